@@ -1,0 +1,73 @@
+// Process groups, and the sessions that hold them.
+
+part of jobcontrol
+
+// A group lasts as long as it has a member, and stays in the session where it began.
+type Group { session: SessionId = no_session, first_member: Pid = no_process }
+
+fn Group.exists(self) -> Bool { @session != no_session }
+
+// A session lasts as long as it has a group.
+type Session { group_count: u32 = 0 }
+
+fn Session.exists(self) -> Bool { @group_count > 0 }
+
+pub data GroupInfo { session: SessionId }
+
+// Describes a group, or returns none if there's no such group.
+pub fn JobControl.group(self, id: GroupId) -> GroupInfo? {
+  if not @has_group(id) { return none }
+  GroupInfo { session: @group_at(id).session }
+}
+
+// Visits each member that hasn't been reaped, in no particular order.
+pub fn JobControl.each_member(self, group: GroupId, visit: fn(Pid)) {
+  if not @has_group(group) { return }
+  var member = @group_at(group).first_member
+  while member != no_process {
+    visit(member)
+    member = @process_at(member).next_member
+  }
+}
+
+fn JobControl.has_group(self, id: GroupId) -> Bool {
+  u32(id) < @entries.size and @group_at(id).exists()
+}
+
+// A process doesn't store its session, so it can't disagree with its group.
+fn JobControl.session_of(self, pid: Pid) -> SessionId { @group_at(@process_at(pid).group).session }
+
+fn JobControl.open_group(edit self, id: GroupId, session: SessionId) {
+  @group_at(id) = Group { session }
+  @session_at(session).group_count += 1
+}
+
+fn JobControl.close_group_if_empty(edit self, id: GroupId) {
+  if @group_at(id).first_member != no_process { return }
+  session = @group_at(id).session
+  @group_at(id) = Group {}
+  @session_at(session).group_count -= 1
+
+  @release_if_unused(u32(id))
+  if u32(session) != u32(id) { @release_if_unused(u32(session)) }
+}
+
+fn JobControl.add_member(edit self, pid: Pid, group: GroupId) {
+  next = replace(edit @group_at(group).first_member, pid)
+  if next != no_process { @process_at(next).previous_member = pid }
+
+  edit process = @process_at(pid)
+  process.group = group
+  process.next_member = next
+  process.previous_member = no_process
+}
+
+fn JobControl.remove_member(edit self, pid: Pid) {
+  Process { group, previous_member: previous, next_member: next, .. } = @process_at(pid)
+  if next != no_process { @process_at(next).previous_member = previous }
+  if previous == no_process {
+    @group_at(group).first_member = next
+  } else {
+    @process_at(previous).next_member = next
+  }
+}

@@ -1,0 +1,42 @@
+// Finds records by id, and keeps the queue of free ids.
+
+part of jobcontrol
+
+const no_process = Pid(0)
+const no_group = GroupId(0)
+const no_session = SessionId(0)
+
+// The id of the group that this process leads, or would lead if it started one.
+pub fn Pid.own_group(self) -> GroupId { GroupId(u32(self)) }
+
+// The id of the session that this process leads, or would lead if it started one.
+pub fn Pid.own_session(self) -> SessionId { SessionId(u32(self)) }
+
+fn JobControl.process_at(self, pid: Pid) -> edit Process { @entries[u32(pid)].process }
+fn JobControl.group_at(self, id: GroupId) -> edit Group { @entries[u32(id)].group }
+fn JobControl.session_at(self, id: SessionId) -> edit Session { @entries[u32(id)].session }
+
+// Takes the id that has been free the longest, so that a stale id rarely names a new process.
+fn JobControl.take_id(edit self) -> Pid fails Refusal {
+  pid = @first_free
+  if pid == no_process { fail :out_of_ids }
+  @first_free = @process_at(pid).next_sibling
+  pid
+}
+
+// Frees a number once no process, group or session has it. Freeing it any sooner would make a new
+// process the leader of an old group or session.
+fn JobControl.release_if_unused(edit self, number: u32) {
+  entry = @entries[number]
+  if entry.process.exists() or entry.group.exists() or entry.session.exists() { return }
+
+  pid = Pid(number)
+  @process_at(pid).next_sibling = no_process
+  if @first_free == no_process {
+    @first_free = pid
+  } else {
+    @process_at(@last_free).next_sibling = pid
+  }
+
+  @last_free = pid
+}

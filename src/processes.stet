@@ -1,0 +1,127 @@
+// The life of a process, from fork to reap, and the links between parents and children.
+
+part of jobcontrol
+
+// A process that has exited keeps its id and its place in its group until it's reaped. That lets
+// the rest of a pipeline join the group of a first command that has already finished.
+pub type State = running | exited
+
+type Process {
+  state: State = :exited,
+  group: GroupId = no_group,
+  parent: Pid = no_process,
+  first_child: Pid = no_process,
+  // While this id is free, next_sibling links the queue of free ids.
+  next_sibling: Pid = no_process,
+  previous_sibling: Pid = no_process,
+  next_member: Pid = no_process,
+  previous_member: Pid = no_process,
+}
+
+fn Process.exists(self) -> Bool { @group != no_group }
+
+pub data ProcessInfo { parent: Pid?, group: GroupId, session: SessionId, state: State }
+
+// Describes a process, or returns none if there's no such process.
+pub fn JobControl.process(self, pid: Pid) -> ProcessInfo? {
+  if not @has_process(pid) { return none }
+  process = @process_at(pid)
+
+  ProcessInfo {
+    parent: if process.parent == no_process { none } else { process.parent },
+    group: process.group,
+    session: @session_of(pid),
+    state: process.state,
+  }
+}
+
+// Visits each child that hasn't been reaped, in no particular order.
+pub fn JobControl.each_child(self, parent: Pid, visit: fn(Pid)) {
+  if not @has_process(parent) { return }
+  var child = @process_at(parent).first_child
+  while child != no_process {
+    visit(child)
+    child = @process_at(child).next_sibling
+  }
+}
+
+// Starts a process that has no parent, and leads a new session, as a kernel does for a login.
+pub fn JobControl.spawn(edit self) -> Pid fails Refusal {
+  pid = @take_id()
+  @process_at(pid) = Process { state: :running }
+  @open_group(pid.own_group(), pid.own_session())
+  @add_member(pid, pid.own_group())
+  pid
+}
+
+// Starts a child in its parent's group.
+pub fn JobControl.fork(edit self, parent: Pid) -> Pid fails Refusal {
+  @check_running(parent)
+  child = @take_id()
+  @process_at(child) = Process { state: :running }
+  @add_child(parent, child)
+  @add_member(child, @process_at(parent).group)
+  child
+}
+
+// Ends a process. Its children are left with no parent.
+pub fn JobControl.exit(edit self, pid: Pid) fails Refusal {
+  if not @is_alive(pid) { fail :no_such_process }
+  @process_at(pid).state = :exited
+
+  var child = replace(edit @process_at(pid).first_child, no_process)
+  while child != no_process {
+    @process_at(child).parent = no_process
+    child = @process_at(child).next_sibling
+  }
+}
+
+// Forgets a process that has exited. The kernel calls this when the parent waits for it, or on its
+// own behalf if there's no parent.
+pub fn JobControl.reap(edit self, pid: Pid) fails Refusal {
+  if not @has_process(pid) { fail :no_such_process }
+  if @process_at(pid).state != :exited { fail :not_exited }
+
+  @remove_child(pid)
+  @remove_member(pid)
+  @close_group_if_empty(@process_at(pid).group)
+
+  // The process exists until here, so that closing its own group doesn't free its id as well.
+  @process_at(pid) = Process {}
+  @release_if_unused(u32(pid))
+}
+
+fn JobControl.has_process(self, pid: Pid) -> Bool {
+  u32(pid) < @entries.size and @process_at(pid).exists()
+}
+
+fn JobControl.is_alive(self, pid: Pid) -> Bool {
+  @has_process(pid) and @process_at(pid).state != :exited
+}
+
+// Only a running process can make a system call.
+fn JobControl.check_running(self, caller: Pid) fails Refusal {
+  if not @has_process(caller) { fail :no_such_process }
+  if @process_at(caller).state != :running { fail :not_running }
+}
+
+fn JobControl.add_child(edit self, parent: Pid, child: Pid) {
+  next = replace(edit @process_at(parent).first_child, child)
+  if next != no_process { @process_at(next).previous_sibling = child }
+
+  edit process = @process_at(child)
+  process.parent = parent
+  process.next_sibling = next
+}
+
+fn JobControl.remove_child(edit self, child: Pid) {
+  Process { parent, previous_sibling: previous, next_sibling: next, .. } = @process_at(child)
+  if parent == no_process { return }
+
+  if next != no_process { @process_at(next).previous_sibling = previous }
+  if previous == no_process {
+    @process_at(parent).first_child = next
+  } else {
+    @process_at(previous).next_sibling = next
+  }
+}
