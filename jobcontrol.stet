@@ -19,6 +19,12 @@ pub table Refusal | errno: Str | reason: Str {
   no_such_process | "ESRCH"    | "there's no such process"
   not_running     | "ESRCH"    | "the caller isn't running"
   not_exited      | "ECHILD"   | "the process hasn't exited"
+  not_a_child     | "ESRCH"    | "the process is neither the caller nor its child"
+  already_execed  | "EACCES"   | "the child has already started a new program"
+  other_session   | "EPERM"    | "the process or group is in another session"
+  no_such_group   | "EPERM"    | "there's no such group"
+  leads_session   | "EPERM"    | "a session's leader can't leave its group"
+  leads_group     | "EPERM"    | "a group already has the caller's id"
 }
 
 Refusal is Shown {

@@ -30,6 +30,51 @@ pub fn JobControl.each_member(self, group: GroupId, visit: fn(Pid)) {
   }
 }
 
+// Moves the caller, or one of its children, to a group in the same session, as setpgid does. If the
+// group is target.own_group() and doesn't exist, this starts it.
+pub fn JobControl.set_group(edit self, caller: Pid, target: Pid, group: GroupId) fails Refusal {
+  @check_move(caller, target, group)
+  if @process_at(target).group == group { return }
+  if not @has_group(group) { @open_group(group, @session_of(target)) }
+  @move(target, group)
+}
+
+// Makes the caller the leader of a new session and a new group, as setsid does.
+pub fn JobControl.start_session(edit self, caller: Pid) fails Refusal {
+  @check_running(caller)
+
+  // Even if the caller has left that group, its other members would be carried to the new session.
+  if @has_group(caller.own_group()) { fail :leads_group }
+  @open_group(caller.own_group(), caller.own_session())
+  @move(caller, caller.own_group())
+}
+
+fn JobControl.check_move(self, caller: Pid, target: Pid, group: GroupId) fails Refusal {
+  @check_running(caller)
+  if not @has_process(target) { fail :no_such_process }
+  session = @session_of(caller)
+
+  if target != caller {
+    if @process_at(target).parent != caller { fail :not_a_child }
+    if @session_of(target) != session { fail :other_session }
+    if @process_at(target).has_execed { fail :already_execed }
+  }
+
+  if session == target.own_session() { fail :leads_session }
+  if @has_group(group) {
+    if @group_at(group).session != session { fail :other_session }
+  } else if group != target.own_group() {
+    fail :no_such_group
+  }
+}
+
+fn JobControl.move(edit self, pid: Pid, to: GroupId) {
+  from = @process_at(pid).group
+  @remove_member(pid)
+  @add_member(pid, to)
+  @close_group_if_empty(from)
+}
+
 fn JobControl.has_group(self, id: GroupId) -> Bool {
   u32(id) < @entries.size and @group_at(id).exists()
 }

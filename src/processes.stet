@@ -8,6 +8,7 @@ pub type State = running | exited
 
 type Process {
   state: State = :exited,
+  has_execed: Bool = false,
   group: GroupId = no_group,
   parent: Pid = no_process,
   first_child: Pid = no_process,
@@ -62,6 +63,12 @@ pub fn JobControl.fork(edit self, parent: Pid) -> Pid fails Refusal {
   @add_child(parent, child)
   @add_member(child, @process_at(parent).group)
   child
+}
+
+// Records that a process has started a new program, after which its parent can't move it.
+pub fn JobControl.exec(edit self, caller: Pid) fails Refusal {
+  @check_running(caller)
+  @process_at(caller).has_execed = true
 }
 
 // Ends a process. Its children are left with no parent.
