@@ -3,7 +3,11 @@
 part of jobcontrol
 
 // A group lasts as long as it has a member, and stays in the session where it began.
-type Group { session: SessionId = no_session, first_member: Pid = no_process }
+type Group {
+  session: SessionId = no_session,
+  first_member: Pid = no_process,
+  outside_parents: u32 = 0,
+}
 
 fn Group.exists(self) -> Bool { @session != no_session }
 
@@ -12,12 +16,20 @@ type Session { group_count: u32 = 0 }
 
 fn Session.exists(self) -> Bool { @group_count > 0 }
 
-pub data GroupInfo { session: SessionId }
+pub data GroupInfo {
+  session: SessionId,
+  // How many living members have a parent in another group of this session.
+  outside_parents: Int,
+}
+
+// Whether nobody is placed to resume this group if it stops.
+pub fn GroupInfo.is_orphaned(self) -> Bool { @outside_parents == 0 }
 
 // Describes a group, or returns none if there's no such group.
 pub fn JobControl.group(self, id: GroupId) -> GroupInfo? {
   if not @has_group(id) { return none }
-  GroupInfo { session: @group_at(id).session }
+  group = @group_at(id)
+  GroupInfo { session: group.session, outside_parents: group.outside_parents }
 }
 
 // Visits each member that hasn't been reaped, in no particular order.
@@ -72,6 +84,7 @@ fn JobControl.move(edit self, pid: Pid, to: GroupId) {
   from = @process_at(pid).group
   @remove_member(pid)
   @add_member(pid, to)
+  if @is_alive(pid) { @count_move(pid, from, to) }
   @close_group_if_empty(from)
 }
 

@@ -75,6 +75,7 @@ pub fn JobControl.exec(edit self, caller: Pid) fails Refusal {
 pub fn JobControl.exit(edit self, pid: Pid) fails Refusal {
   if not @is_alive(pid) { fail :no_such_process }
   @process_at(pid).state = :exited
+  @count_exit(pid)
 
   var child = replace(edit @process_at(pid).first_child, no_process)
   while child != no_process {

@@ -1,0 +1,60 @@
+// Keeps each group's count of outside parents. A group whose count is 0 is orphaned.
+//
+// A fork and a reap change no count: a new child is in its parent's group, and a process that has
+// exited isn't counted. An exit or a move only changes the process's links to its parent and to its
+// children, so those are all that it visits.
+
+part of jobcontrol
+
+// Whether a parent in the first group is an outside parent to a child in the second. A missing
+// parent is in no_group, whose session matches no other.
+fn JobControl.looks_after(self, parent_group: GroupId, child_group: GroupId) -> Bool {
+  parent_group != child_group and @group_at(parent_group).session == @group_at(child_group).session
+}
+
+fn JobControl.parent_group(self, pid: Pid) -> GroupId { @process_at(@process_at(pid).parent).group }
+
+// Updates the counts for a process that has just exited, and still has its children.
+fn JobControl.count_exit(edit self, pid: Pid) {
+  group = @process_at(pid).group
+  if @looks_after(@parent_group(pid), group) { @lose_outside_parent(group) }
+
+  var child = @process_at(pid).first_child
+  while child != no_process {
+    Process { state, group: child_group, next_sibling, .. } = @process_at(child)
+    if state != :exited and @looks_after(group, child_group) { @lose_outside_parent(child_group) }
+    child = next_sibling
+  }
+}
+
+// Updates the counts for a living process that has just moved.
+//
+// The order matters. Each group gets all its gains before any of its losses, so a count only falls
+// to 0 if the move as a whole orphans that group. The children can only add to the group that their
+// parent left, and only take from the others.
+fn JobControl.count_move(edit self, pid: Pid, from: GroupId, to: GroupId) {
+  parent_group = @parent_group(pid)
+  if @looks_after(parent_group, to) { @gain_outside_parent(to) }
+
+  var child = @process_at(pid).first_child
+  while child != no_process {
+    Process { state, group, next_sibling, .. } = @process_at(child)
+    child = next_sibling
+    if state == :exited { continue }
+
+    was_counted = @looks_after(from, group)
+    is_counted = @looks_after(to, group)
+    if is_counted and not was_counted { @gain_outside_parent(group) }
+    if was_counted and not is_counted { @lose_outside_parent(group) }
+  }
+
+  if @looks_after(parent_group, from) { @lose_outside_parent(from) }
+}
+
+fn JobControl.gain_outside_parent(edit self, group: GroupId) {
+  @group_at(group).outside_parents += 1
+}
+
+fn JobControl.lose_outside_parent(edit self, group: GroupId) {
+  @group_at(group).outside_parents -= 1
+}

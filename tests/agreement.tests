@@ -1,0 +1,78 @@
+// Makes the same random calls on the package and on the plain version, and compares them after
+// each.
+
+import jobcontrol { GroupId, JobControl, Pid, Refusal }
+import random { Rng }
+import ./helpers { children, members }
+import ./plain { Call, System }
+
+// With so few ids, calls often meet in the same group, and ids are soon reused.
+type MaxId = u32 where 3 <= it <= 8
+
+test "the package agrees with the plain version" (seed: u64, max_id: MaxId) {
+  var jobs = JobControl.new(max_id), system = System { max_id }, rng = random.new(seed)
+  for _ in 0..300 { step(edit jobs, edit system, random_call(edit rng, system)) }
+}
+
+fn step(edit jobs: JobControl, edit system: System, call: Call) {
+  before = copy jobs
+  var refusal: Refusal? = none, plain_refusal: Refusal? = none, new_pid: Pid? = none
+  { new_pid = make_call(edit jobs, call) } catch e { refusal = e }
+  system.call(call, new_pid) catch e { plain_refusal = e }
+
+  expect (call, refusal) == (call, plain_refusal)
+  if refusal is none { expect_same_state(jobs, system) } else { expect jobs == before }
+}
+
+fn make_call(edit jobs: JobControl, call: Call) -> Pid? fails Refusal {
+  match call {
+    :spawn => return jobs.spawn()
+    :fork(parent) => return jobs.fork(parent)
+    :exec(pid) => jobs.exec(pid)
+    :exit(pid) => jobs.exit(pid)
+    :reap(pid) => jobs.reap(pid)
+    :set_group(caller, target, group) => jobs.set_group(caller, target, group)
+    :start_session(pid) => jobs.start_session(pid)
+  }
+
+  none
+}
+
+fn expect_same_state(jobs: JobControl, system: System) {
+  for number in 1..=system.max_id {
+    pid = Pid(number)
+    group = GroupId(number)
+    expect jobs.process(pid) == system.process(pid)
+    expect jobs.group(group) == system.group(group)  // This has the full recount.
+    expect members(jobs, group) == system.members(group).map(member => member.pid).sorted()
+    expect children(jobs, pid)
+      == system.processes.filter(p => p.parent == pid).map(child => child.pid).sorted()
+  }
+}
+
+fn random_call(edit rng: Rng, system: System) -> Call {
+  if system.processes.is_empty() { return :spawn }
+  pid = random_pid(edit rng, system)
+  other = random_pid(edit rng, system)
+  group = system.process(other)?.group else GroupId(u32(other))
+  parent = system.process(pid)?.parent else other
+
+  match rng.below(32) {
+    0 => :spawn
+    1..=8 => :fork(pid)
+    9 => :exec(pid)
+    10..=12 => :exit(pid)
+    13..=18 => :reap(pid)
+    19..=22 => :set_group(pid, pid, pid.own_group())
+    23..=26 => :set_group(pid, pid, group)
+    27..=29 => :set_group(parent, pid, group)
+    30 => :set_group(other, pid, other.own_group())
+    else => :start_session(pid)
+  }
+}
+
+// Usually a process that exists, and sometimes any number, even one that's out of range.
+fn random_pid(edit rng: Rng, system: System) -> Pid {
+  if rng.below(10) == 0 { return Pid(u32(rng.below(Int(system.max_id) + 2))) }
+  system.processes[rng.below(system.processes.size)].pid
+}
