@@ -5,7 +5,7 @@
 
 pub module
 
-part src/ids, src/processes, src/groups, src/orphans
+part src/ids, src/processes, src/groups, src/orphans, src/signals
 
 // Processes, groups and sessions share one range of numbers, starting at 1. A group or a session
 // has the number of the process that started it.

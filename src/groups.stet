@@ -7,6 +7,7 @@ type Group {
   session: SessionId = no_session,
   first_member: Pid = no_process,
   outside_parents: u32 = 0,
+  stopped_members: u32 = 0,
 }
 
 fn Group.exists(self) -> Bool { @session != no_session }
@@ -20,6 +21,7 @@ pub data GroupInfo {
   session: SessionId,
   // How many living members have a parent in another group of this session.
   outside_parents: Int,
+  stopped_members: Int,
 }
 
 // Whether nobody is placed to resume this group if it stops.
@@ -28,8 +30,8 @@ pub fn GroupInfo.is_orphaned(self) -> Bool { @outside_parents == 0 }
 // Describes a group, or returns none if there's no such group.
 pub fn JobControl.group(self, id: GroupId) -> GroupInfo? {
   if not @has_group(id) { return none }
-  group = @group_at(id)
-  GroupInfo { session: group.session, outside_parents: group.outside_parents }
+  Group { session, outside_parents, stopped_members, .. } = @group_at(id)
+  GroupInfo { session, outside_parents, stopped_members }
 }
 
 // Visits each member that hasn't been reaped, in no particular order.
@@ -81,10 +83,15 @@ fn JobControl.check_move(self, caller: Pid, target: Pid, group: GroupId) fails R
 }
 
 fn JobControl.move(edit self, pid: Pid, to: GroupId) {
-  from = @process_at(pid).group
+  Process { state, group: from, .. } = @process_at(pid)
   @remove_member(pid)
   @add_member(pid, to)
-  if @is_alive(pid) { @count_move(pid, from, to) }
+  if state == :stopped {
+    @group_at(from).stopped_members -= 1
+    @group_at(to).stopped_members += 1
+  }
+
+  if state != :exited { @count_move(pid, from, to) }
   @close_group_if_empty(from)
 }
 

@@ -4,11 +4,12 @@ part of jobcontrol
 
 // A process that has exited keeps its id and its place in its group until it's reaped. That lets
 // the rest of a pipeline join the group of a first command that has already finished.
-pub type State = running | exited
+pub type State = running | stopped | exited
 
 type Process {
   state: State = :exited,
   has_execed: Bool = false,
+  actions: Actions = Actions {},
   group: GroupId = no_group,
   parent: Pid = no_process,
   first_child: Pid = no_process,
@@ -21,7 +22,13 @@ type Process {
 
 fn Process.exists(self) -> Bool { @group != no_group }
 
-pub data ProcessInfo { parent: Pid?, group: GroupId, session: SessionId, state: State }
+pub data ProcessInfo {
+  parent: Pid?,
+  group: GroupId,
+  session: SessionId,
+  state: State,
+  actions: Actions,
+}
 
 // Describes a process, or returns none if there's no such process.
 pub fn JobControl.process(self, pid: Pid) -> ProcessInfo? {
@@ -33,6 +40,7 @@ pub fn JobControl.process(self, pid: Pid) -> ProcessInfo? {
     group: process.group,
     session: @session_of(pid),
     state: process.state,
+    actions: process.actions,
   }
 }
 
@@ -59,21 +67,26 @@ pub fn JobControl.spawn(edit self) -> Pid fails Refusal {
 pub fn JobControl.fork(edit self, parent: Pid) -> Pid fails Refusal {
   @check_running(parent)
   child = @take_id()
-  @process_at(child) = Process { state: :running }
+  @process_at(child) = Process { state: :running, actions: @process_at(parent).actions }
   @add_child(parent, child)
   @add_member(child, @process_at(parent).group)
   child
 }
 
-// Records that a process has started a new program, after which its parent can't move it.
+// Records that a process has started a new program, after which its parent can't move it. Its
+// handlers are gone, so the stop signals that it handled now stop it.
 pub fn JobControl.exec(edit self, caller: Pid) fails Refusal {
   @check_running(caller)
-  @process_at(caller).has_execed = true
+  edit process = @process_at(caller)
+  process.has_execed = true
+  process.actions = process.actions.after_exec()
 }
 
-// Ends a process. Its children are left with no parent.
+// Ends a process, which may be running or stopped. Its children are left with no parent.
 pub fn JobControl.exit(edit self, pid: Pid) fails Refusal {
   if not @is_alive(pid) { fail :no_such_process }
+  Process { state, group, .. } = @process_at(pid)
+  if state == :stopped { @group_at(group).stopped_members -= 1 }
   @process_at(pid).state = :exited
   @count_exit(pid)
 

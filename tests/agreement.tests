@@ -1,7 +1,7 @@
 // Makes the same random calls on the package and on the plain version, and compares them after
 // each.
 
-import jobcontrol { GroupId, JobControl, Pid, Refusal }
+import jobcontrol { Action, Actions, GroupId, JobControl, Notice, Pid, Refusal, Signal }
 import random { Rng }
 import ./helpers { children, members }
 import ./plain { Call, System }
@@ -17,14 +17,25 @@ test "the package agrees with the plain version" (seed: u64, max_id: MaxId) {
 fn step(edit jobs: JobControl, edit system: System, call: Call) {
   before = copy jobs
   var refusal: Refusal? = none, plain_refusal: Refusal? = none, new_pid: Pid? = none
-  { new_pid = make_call(edit jobs, call) } catch e { refusal = e }
+  var notices = List<Notice>()
+  {
+    new_pid = make_call(edit jobs, call, notice => notices.push(notice))
+  } catch e {
+    refusal = e
+  }
+
+  system.notices.clear()
   system.call(call, new_pid) catch e { plain_refusal = e }
 
   expect (call, refusal) == (call, plain_refusal)
+
+  // Processes may be signaled in any order, but each one's own signals have to be in order.
+  expect (call, notices.sorted_by(n => n.process))
+    == (call, system.notices.sorted_by(n => n.process))
   if refusal is none { expect_same_state(jobs, system) } else { expect jobs == before }
 }
 
-fn make_call(edit jobs: JobControl, call: Call) -> Pid? fails Refusal {
+fn make_call(edit jobs: JobControl, call: Call, notify: fn(Notice)) -> Pid? fails Refusal {
   match call {
     :spawn => return jobs.spawn()
     :fork(parent) => return jobs.fork(parent)
@@ -33,6 +44,9 @@ fn make_call(edit jobs: JobControl, call: Call) -> Pid? fails Refusal {
     :reap(pid) => jobs.reap(pid)
     :set_group(caller, target, group) => jobs.set_group(caller, target, group)
     :start_session(pid) => jobs.start_session(pid)
+    :set_actions(pid, actions) => jobs.set_actions(pid, actions)
+    :signal_process(pid, signal) => jobs.signal_process(pid, signal, notify)
+    :signal_group(group, signal) => jobs.signal_group(group, signal, notify)
   }
 
   none
@@ -57,7 +71,7 @@ fn random_call(edit rng: Rng, system: System) -> Call {
   group = system.process(other)?.group else GroupId(u32(other))
   parent = system.process(pid)?.parent else other
 
-  match rng.below(32) {
+  match rng.below(40) {
     0 => :spawn
     1..=8 => :fork(pid)
     9 => :exec(pid)
@@ -67,12 +81,23 @@ fn random_call(edit rng: Rng, system: System) -> Call {
     23..=26 => :set_group(pid, pid, group)
     27..=29 => :set_group(parent, pid, group)
     30 => :set_group(other, pid, other.own_group())
-    else => :start_session(pid)
+    31 => :start_session(pid)
+    32 => :set_actions(pid, Actions {
+      suspend: pick(edit rng, Action.all),
+      background_read: pick(edit rng, Action.all),
+      background_write: pick(edit rng, Action.all),
+    })
+    33..=35 => :signal_process(pid, pick(edit rng, Signal.all))
+    36 => :signal_process(pid, :stop)
+    37 => :signal_group(group, :resume)
+    else => :signal_group(group, pick(edit rng, Signal.all))
   }
 }
 
 // Usually a process that exists, and sometimes any number, even one that's out of range.
 fn random_pid(edit rng: Rng, system: System) -> Pid {
   if rng.below(10) == 0 { return Pid(u32(rng.below(Int(system.max_id) + 2))) }
-  system.processes[rng.below(system.processes.size)].pid
+  pick(edit rng, system.processes).pid
 }
+
+fn pick<T: Copy>(edit rng: Rng, choices: [T]) -> T { choices[rng.below(choices.size)] }

@@ -1,4 +1,4 @@
-import jobcontrol { GroupId, JobControl, Pid }
+import jobcontrol { GroupId, JobControl, Notice, Pid, Signal }
 
 pub fn children(jobs: JobControl, parent: Pid) -> List<Pid> {
   var found = List<Pid>()
@@ -17,4 +17,25 @@ pub fn start_job(edit jobs: JobControl, shell: Pid) -> Pid {
   child = jobs.fork(shell)
   jobs.set_group(shell, child, child.own_group())
   child
+}
+
+// Sends a signal to a group, and returns the notices.
+pub fn signal_job(edit jobs: JobControl, leader: Pid, signal: Signal) -> Text {
+  var notices = Notices {}
+  jobs.signal_group(leader.own_group(), signal, notice => notices.add(notice))
+  notices.text()
+}
+
+// Collects notices. It prints as "SIGHUP 2, SIGCONT 2 resumed".
+pub data Notices { all: List<Notice> = [] }
+
+pub fn Notices.add(edit self, notice: Notice) { @all.push(notice) }
+
+pub fn Notices.text(self) -> Text {
+  @all
+    .map(notice => {
+      change = if notice.change == :unchanged { "" } else { " {notice.change.name}" }
+      "{notice.signal.posix_name} {notice.process}{change}"
+    })
+    .join(", ")
 }

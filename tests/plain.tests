@@ -1,7 +1,10 @@
 // A plain version of the package, written from the rules. It stores no links and no counts, and
 // answers every question by searching all the processes.
 
-import jobcontrol { GroupId, GroupInfo, Pid, ProcessInfo, Refusal, SessionId, State }
+import jobcontrol {
+  Action, Actions, Change, GroupId, GroupInfo, Notice, Pid, ProcessInfo, Refusal, SessionId, Signal,
+  State,
+}
 
 pub type Call =
   | spawn
@@ -11,6 +14,9 @@ pub type Call =
   | reap(Pid)
   | set_group(Pid, Pid, GroupId)
   | start_session(Pid)
+  | set_actions(Pid, Actions)
+  | signal_process(Pid, Signal)
+  | signal_group(GroupId, Signal)
 
 pub data Process {
   pid: Pid,
@@ -19,9 +25,10 @@ pub data Process {
   session: SessionId,
   state: State = :running,
   has_execed: Bool = false,
+  actions: Actions = Actions {},
 }
 
-pub data System { max_id: u32, processes: List<Process> = [] }
+pub data System { max_id: u32, processes: List<Process> = [], notices: List<Notice> = [] }
 
 // Makes a call. The package may choose any unused id for a new process, so that's passed in.
 pub fn System.call(edit self, call: Call, new_pid: Pid?) fails Refusal {
@@ -34,7 +41,16 @@ pub fn System.call(edit self, call: Call, new_pid: Pid?) fails Refusal {
       process = @caller(parent)
       @processes.push(Process { ..process, pid: @unused(new_pid), parent, has_execed: false })
     }
-    :exec(pid) => @put(Process { ..@caller(pid), has_execed: true })
+    :exec(pid) => {
+      process = @caller(pid)
+      actions = Actions {
+        suspend: without_handler(process.actions.suspend),
+        background_read: without_handler(process.actions.background_read),
+        background_write: without_handler(process.actions.background_write),
+      }
+
+      @put(Process { ..process, has_execed: true, actions })
+    }
     :exit(pid) => @exit(pid)
     :reap(pid) => {
       if @find(pid).state != :exited { fail :not_exited }
@@ -46,7 +62,44 @@ pub fn System.call(edit self, call: Call, new_pid: Pid?) fails Refusal {
       if @group(group_of(pid)) is not none { fail :leads_group }
       @put(Process { ..process, group: group_of(pid), session: session_of(pid) })
     }
+    :set_actions(pid, actions) => @put(Process { ..@caller(pid), actions })
+    :signal_process(pid, signal) => @signal(@find(pid), signal)
+    :signal_group(group, signal) => {
+      if @group(group) is none { fail :no_such_process }
+      @signal_group(group, signal)
+    }
   }
+}
+
+fn without_handler(action: Action) -> Action {
+  if action == :ignore { :ignore } else { :stop }
+}
+
+fn System.signal_group(edit self, group: GroupId, signal: Signal) {
+  for member in @members(group) { @signal(member, signal) }
+}
+
+fn System.signal(edit self, process: Process, signal: Signal) {
+  action: Action = match signal {
+    :stop => :stop
+    :suspend => process.actions.suspend
+    :background_read => process.actions.background_read
+    :background_write => process.actions.background_write
+    else => :handle
+  }
+
+  if process.state == :exited or action == :ignore { return }
+  var change: Change = :unchanged
+  if action == :stop {
+    if process.state == :stopped or (signal != :stop and @recount(process.group) == 0) { return }
+    @put(Process { ..process, state: :stopped })
+    change = :stopped
+  } else if signal == :resume and process.state == :stopped {
+    @put(Process { ..process, state: :running })
+    change = :resumed
+  }
+
+  @notices.push(Notice { process: process.pid, signal, change })
 }
 
 fn System.exit(edit self, pid: Pid) fails Refusal {
@@ -70,13 +123,18 @@ fn System.set_group(edit self, caller: Process, target: Process, group: GroupId)
 }
 
 pub fn System.process(self, pid: Pid) -> ProcessInfo? {
-  Process { parent, group, session, state, .. } = try @processes.first_where(p => p.pid == pid)
-  ProcessInfo { parent, group, session, state }
+  Process { parent, group, session, state, actions, .. } =
+    try @processes.first_where(p => p.pid == pid)
+  ProcessInfo { parent, group, session, state, actions }
 }
 
 pub fn System.group(self, id: GroupId) -> GroupInfo? {
   members = @members(id)
-  GroupInfo { session: (try members.first()).session, outside_parents: @recount(id) }
+  GroupInfo {
+    session: (try members.first()).session,
+    outside_parents: @recount(id),
+    stopped_members: members.count(member => member.state == :stopped),
+  }
 }
 
 pub fn System.members(self, group: GroupId) -> List<Process> {

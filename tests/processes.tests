@@ -1,12 +1,20 @@
-import jobcontrol { JobControl, Pid, ProcessInfo }
+import jobcontrol { Actions, JobControl, Pid, ProcessInfo }
 import ./helpers { children, members }
+
+const first_process = ProcessInfo {
+  parent: none,
+  group: 1,
+  session: 1,
+  state: :running,
+  actions: Actions {},
+}
 
 test "a child starts in its parent's group and session" {
   var jobs = JobControl.new(4)
   shell = jobs.spawn()
   child = jobs.fork(shell)
-  expect jobs.process(shell) == ProcessInfo { parent: none, group: 1, session: 1, state: :running }
-  expect jobs.process(child) == ProcessInfo { parent: shell, group: 1, session: 1, state: :running }
+  expect jobs.process(shell) == first_process
+  expect jobs.process(child) == ProcessInfo { ..first_process, parent: shell }
   expect children(jobs, shell) == [child] and members(jobs, 1) == [shell, child]
 }
 
@@ -33,7 +41,7 @@ test "the children of a process that exits have no parent" {
   shell = jobs.spawn()
   child = jobs.fork(shell)
   jobs.exit(shell)
-  expect jobs.process(child) == ProcessInfo { parent: none, group: 1, session: 1, state: :running }
+  expect jobs.process(child) == first_process
   expect children(jobs, shell).is_empty()
 }
 

@@ -1,0 +1,113 @@
+// Stops and resumes processes, and tells the kernel which signals to deliver.
+
+part of jobcontrol
+
+// The signals that job control deals in.
+pub table Signal   | posix_name: Str {
+  hangup           | "SIGHUP"
+  interrupt        | "SIGINT"
+  quit             | "SIGQUIT"
+  resume           | "SIGCONT"
+  stop             | "SIGSTOP"
+  suspend          | "SIGTSTP"
+  background_read  | "SIGTTIN"
+  background_write | "SIGTTOU"
+}
+
+// What a signal did to a process's state, which the kernel's scheduler has to follow.
+pub type Change = stopped | resumed | unchanged
+
+// A signal that has reached a process. Running a handler is the kernel's job, and so is deciding
+// whether the signal ends the process, in which case it calls exit.
+pub data Notice { process: Pid, signal: Signal, change: Change }
+
+// How a process takes a signal. One that's blocked counts as ignored.
+pub type Action = stop | ignore | handle
+
+// How a process takes each of the three stop signals that it may refuse.
+pub data Actions {
+  suspend: Action = :stop,
+  background_read: Action = :stop,
+  background_write: Action = :stop,
+}
+
+// Chooses how the caller takes the stop signals. Its children inherit the choice.
+pub fn JobControl.set_actions(edit self, caller: Pid, actions: Actions) fails Refusal {
+  @check_running(caller)
+  @process_at(caller).actions = actions
+}
+
+// Signals one process. Whether the sender is allowed to is for the kernel to check.
+pub fn JobControl.signal_process(edit self, pid: Pid, signal: Signal, notify: fn(Notice))
+    fails Refusal {
+  if not @has_process(pid) { fail :no_such_process }
+  @send(pid, signal, notify)
+}
+
+// Signals every living member of a group, in no particular order.
+pub fn JobControl.signal_group(edit self, group: GroupId, signal: Signal, notify: fn(Notice))
+    fails Refusal {
+  if not @has_group(group) { fail :no_such_process }
+  @send_to_group(group, signal, notify)
+}
+
+fn JobControl.send_to_group(edit self, group: GroupId, signal: Signal, notify: fn(Notice)) {
+  var member = @group_at(group).first_member
+  while member != no_process {
+    @send(member, signal, notify)
+    member = @process_at(member).next_member
+  }
+}
+
+fn JobControl.send(edit self, pid: Pid, signal: Signal, notify: fn(Notice)) {
+  Process { state, actions, group, .. } = @process_at(pid)
+  is_orphaned = @group_at(group).outside_parents == 0
+  change = effect(signal, state, actions, is_orphaned) else return
+
+  match change {
+    :stopped => {
+      @process_at(pid).state = :stopped
+      @group_at(group).stopped_members += 1
+    }
+    :resumed => {
+      @process_at(pid).state = :running
+      @group_at(group).stopped_members -= 1
+    }
+    :unchanged => {}
+  }
+
+  notify(Notice { process: pid, signal, change })
+}
+
+// What a signal does to a process, or none if it's discarded.
+fn effect(signal: Signal, state: State, actions: Actions, is_orphaned: Bool) -> Change? {
+  if state == :exited { return none }
+  action = match signal {
+    :hangup | :interrupt | :quit => return :unchanged
+    :resume => return if state == :stopped { :resumed } else { :unchanged }
+    :stop => return if state == :running { :stopped } else { none }
+    :suspend => actions.suspend
+    :background_read => actions.background_read
+    :background_write => actions.background_write
+  }
+
+  match action {
+    // A terminal doesn't stop an orphaned group, since nobody would resume it.
+    :stop => if state == :running and not is_orphaned { :stopped } else { none }
+    :ignore => none
+    :handle => :unchanged
+  }
+}
+
+// A new program has none of the old one's handlers, but goes on ignoring what that ignored.
+fn Actions.after_exec(self) -> Actions {
+  Actions {
+    suspend: @suspend.after_exec(),
+    background_read: @background_read.after_exec(),
+    background_write: @background_write.after_exec(),
+  }
+}
+
+fn Action.after_exec(self) -> Action {
+  if self == :handle { :stop } else { self }
+}

@@ -1,0 +1,51 @@
+import jobcontrol { Actions, JobControl, Signal }
+import ./helpers { signal_job, start_job }
+
+test "a job stops once and resumes once" {
+  var jobs = JobControl.new(8)
+  shell = jobs.spawn()
+  job = start_job(edit jobs, shell)
+  _ = jobs.fork(job)
+  expect signal_job(edit jobs, job, :suspend) == "SIGTSTP 3 stopped, SIGTSTP 2 stopped"
+  expect signal_job(edit jobs, job, :stop) == ""
+  expect jobs.group(job.own_group())?.stopped_members == 2
+  expect jobs.fork(job) fails :not_running
+
+  expect signal_job(edit jobs, job, :resume) == "SIGCONT 3 resumed, SIGCONT 2 resumed"
+  expect signal_job(edit jobs, job, :resume) == "SIGCONT 3, SIGCONT 2"
+  expect jobs.group(job.own_group())?.stopped_members == 0
+}
+
+test "only SIGSTOP stops an orphaned group" {
+  var jobs = JobControl.new(8)
+  shell = jobs.spawn()
+  signal = each(Signal.suspend, Signal.background_read, Signal.background_write)
+  expect signal_job(edit jobs, shell, signal) == ""
+  expect signal_job(edit jobs, shell, :stop) == "SIGSTOP 1 stopped"
+}
+
+test "a child inherits its parent's actions, and a new program loses the handlers" {
+  var jobs = JobControl.new(8)
+  shell = jobs.spawn()
+  jobs.set_actions(shell, Actions { suspend: :handle, background_write: :ignore })
+  job = start_job(edit jobs, shell)
+  expect signal_job(edit jobs, job, :suspend) == "SIGTSTP 2"
+  expect signal_job(edit jobs, job, :background_write) == ""
+
+  jobs.exec(job)
+  expect signal_job(edit jobs, job, :background_write) == ""
+  expect signal_job(edit jobs, job, :suspend) == "SIGTSTP 2 stopped"
+}
+
+test "a process that has exited gets no signals" {
+  var jobs = JobControl.new(8)
+  shell = jobs.spawn()
+  job = start_job(edit jobs, shell)
+  _ = signal_job(edit jobs, job, :stop)
+  jobs.exit(job)
+  expect jobs.group(job.own_group())?.stopped_members == 0
+  expect signal_job(edit jobs, job, each(Signal.all)) == ""
+
+  jobs.reap(job)
+  expect signal_job(edit jobs, job, :resume) fails :no_such_process
+}
