@@ -45,22 +45,24 @@ pub fn JobControl.each_member(self, group: GroupId, visit: fn(Pid)) {
 }
 
 // Moves the caller, or one of its children, to a group in the same session, as setpgid does. If the
-// group is target.own_group() and doesn't exist, this starts it.
-pub fn JobControl.set_group(edit self, caller: Pid, target: Pid, group: GroupId) fails Refusal {
+// group is target.own_group() and doesn't exist, this starts it. A move can orphan a group, just as
+// an exit can.
+pub fn JobControl.set_group(edit self, caller: Pid, target: Pid, group: GroupId, notify: fn(Notice))
+    fails Refusal {
   @check_move(caller, target, group)
   if @process_at(target).group == group { return }
   if not @has_group(group) { @open_group(group, @session_of(target)) }
-  @move(target, group)
+  @move(target, group, notify)
 }
 
 // Makes the caller the leader of a new session and a new group, as setsid does.
-pub fn JobControl.start_session(edit self, caller: Pid) fails Refusal {
+pub fn JobControl.start_session(edit self, caller: Pid, notify: fn(Notice)) fails Refusal {
   @check_running(caller)
 
   // Even if the caller has left that group, its other members would be carried to the new session.
   if @has_group(caller.own_group()) { fail :leads_group }
   @open_group(caller.own_group(), caller.own_session())
-  @move(caller, caller.own_group())
+  @move(caller, caller.own_group(), notify)
 }
 
 fn JobControl.check_move(self, caller: Pid, target: Pid, group: GroupId) fails Refusal {
@@ -82,7 +84,7 @@ fn JobControl.check_move(self, caller: Pid, target: Pid, group: GroupId) fails R
   }
 }
 
-fn JobControl.move(edit self, pid: Pid, to: GroupId) {
+fn JobControl.move(edit self, pid: Pid, to: GroupId, notify: fn(Notice)) {
   Process { state, group: from, .. } = @process_at(pid)
   @remove_member(pid)
   @add_member(pid, to)
@@ -91,7 +93,7 @@ fn JobControl.move(edit self, pid: Pid, to: GroupId) {
     @group_at(to).stopped_members += 1
   }
 
-  if state != :exited { @count_move(pid, from, to) }
+  if state != :exited { @count_move(pid, from, to, notify) }
   @close_group_if_empty(from)
 }
 

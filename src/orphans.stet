@@ -1,4 +1,5 @@
-// Keeps each group's count of outside parents. A group whose count is 0 is orphaned.
+// Keeps each group's count of outside parents. A group whose count is 0 is orphaned, and is hung up
+// at the moment that its count falls to 0 if it has a stopped member.
 //
 // A fork and a reap change no count: a new child is in its parent's group, and a process that has
 // exited isn't counted. An exit or a move only changes the process's links to its parent and to its
@@ -15,14 +16,17 @@ fn JobControl.looks_after(self, parent_group: GroupId, child_group: GroupId) -> 
 fn JobControl.parent_group(self, pid: Pid) -> GroupId { @process_at(@process_at(pid).parent).group }
 
 // Updates the counts for a process that has just exited, and still has its children.
-fn JobControl.count_exit(edit self, pid: Pid) {
+fn JobControl.count_exit(edit self, pid: Pid, notify: fn(Notice)) {
   group = @process_at(pid).group
-  if @looks_after(@parent_group(pid), group) { @lose_outside_parent(group) }
+  if @looks_after(@parent_group(pid), group) { @lose_outside_parent(group, notify) }
 
   var child = @process_at(pid).first_child
   while child != no_process {
     Process { state, group: child_group, next_sibling, .. } = @process_at(child)
-    if state != :exited and @looks_after(group, child_group) { @lose_outside_parent(child_group) }
+    if state != :exited and @looks_after(group, child_group) {
+      @lose_outside_parent(child_group, notify)
+    }
+
     child = next_sibling
   }
 }
@@ -32,7 +36,7 @@ fn JobControl.count_exit(edit self, pid: Pid) {
 // The order matters. Each group gets all its gains before any of its losses, so a count only falls
 // to 0 if the move as a whole orphans that group. The children can only add to the group that their
 // parent left, and only take from the others.
-fn JobControl.count_move(edit self, pid: Pid, from: GroupId, to: GroupId) {
+fn JobControl.count_move(edit self, pid: Pid, from: GroupId, to: GroupId, notify: fn(Notice)) {
   parent_group = @parent_group(pid)
   if @looks_after(parent_group, to) { @gain_outside_parent(to) }
 
@@ -45,16 +49,24 @@ fn JobControl.count_move(edit self, pid: Pid, from: GroupId, to: GroupId) {
     was_counted = @looks_after(from, group)
     is_counted = @looks_after(to, group)
     if is_counted and not was_counted { @gain_outside_parent(group) }
-    if was_counted and not is_counted { @lose_outside_parent(group) }
+    if was_counted and not is_counted { @lose_outside_parent(group, notify) }
   }
 
-  if @looks_after(parent_group, from) { @lose_outside_parent(from) }
+  if @looks_after(parent_group, from) { @lose_outside_parent(from, notify) }
 }
 
 fn JobControl.gain_outside_parent(edit self, group: GroupId) {
   @group_at(group).outside_parents += 1
 }
 
-fn JobControl.lose_outside_parent(edit self, group: GroupId) {
-  @group_at(group).outside_parents -= 1
+fn JobControl.lose_outside_parent(edit self, id: GroupId, notify: fn(Notice)) {
+  edit group = @group_at(id)
+  group.outside_parents -= 1
+  if group.outside_parents == 0 and group.stopped_members > 0 { @hang_up_group(id, notify) }
+}
+
+// Every member has its hangup before any of them runs again.
+fn JobControl.hang_up_group(edit self, group: GroupId, notify: fn(Notice)) {
+  @send_to_group(group, :hangup, notify)
+  @send_to_group(group, :resume, notify)
 }

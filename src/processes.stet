@@ -82,13 +82,14 @@ pub fn JobControl.exec(edit self, caller: Pid) fails Refusal {
   process.actions = process.actions.after_exec()
 }
 
-// Ends a process, which may be running or stopped. Its children are left with no parent.
-pub fn JobControl.exit(edit self, pid: Pid) fails Refusal {
+// Ends a process, which may be running or stopped. Its children are left with no parent, and each
+// group that this orphans is hung up if it has a stopped member.
+pub fn JobControl.exit(edit self, pid: Pid, notify: fn(Notice)) fails Refusal {
   if not @is_alive(pid) { fail :no_such_process }
   Process { state, group, .. } = @process_at(pid)
   if state == :stopped { @group_at(group).stopped_members -= 1 }
   @process_at(pid).state = :exited
-  @count_exit(pid)
+  @count_exit(pid, notify)
 
   var child = replace(edit @process_at(pid).first_child, no_process)
   while child != no_process {

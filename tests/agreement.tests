@@ -32,7 +32,19 @@ fn step(edit jobs: JobControl, edit system: System, call: Call) {
   // Processes may be signaled in any order, but each one's own signals have to be in order.
   expect (call, notices.sorted_by(n => n.process))
     == (call, system.notices.sorted_by(n => n.process))
+  expect_hangups_first(jobs, notices)
   if refusal is none { expect_same_state(jobs, system) } else { expect jobs == before }
+}
+
+// No member of a group runs again until all of them have had their hangups.
+fn expect_hangups_first(jobs: JobControl, notices: [Notice]) {
+  for at, notice in notices {
+    if notice.signal != :hangup { continue }
+    group = jobs.process(notice.process)?.group
+    expect not notices[..at].any(
+      n => n.signal == :resume and jobs.process(n.process)?.group == group
+    )
+  }
 }
 
 fn make_call(edit jobs: JobControl, call: Call, notify: fn(Notice)) -> Pid? fails Refusal {
@@ -40,10 +52,10 @@ fn make_call(edit jobs: JobControl, call: Call, notify: fn(Notice)) -> Pid? fail
     :spawn => return jobs.spawn()
     :fork(parent) => return jobs.fork(parent)
     :exec(pid) => jobs.exec(pid)
-    :exit(pid) => jobs.exit(pid)
+    :exit(pid) => jobs.exit(pid, notify)
     :reap(pid) => jobs.reap(pid)
-    :set_group(caller, target, group) => jobs.set_group(caller, target, group)
-    :start_session(pid) => jobs.start_session(pid)
+    :set_group(caller, target, group) => jobs.set_group(caller, target, group, notify)
+    :start_session(pid) => jobs.start_session(pid, notify)
     :set_actions(pid, actions) => jobs.set_actions(pid, actions)
     :signal_process(pid, signal) => jobs.signal_process(pid, signal, notify)
     :signal_group(group, signal) => jobs.signal_group(group, signal, notify)

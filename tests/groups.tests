@@ -1,13 +1,13 @@
 import jobcontrol { JobControl }
-import ./helpers { members, start_job }
+import ./helpers { members, no_notices, start_job }
 
 test "a pipeline can join the group of a command that has already exited" {
   var jobs = JobControl.new(8)
   shell = jobs.spawn()
   first = start_job(edit jobs, shell)
-  jobs.exit(first)
+  jobs.exit(first, no_notices)
   second = jobs.fork(shell)
-  jobs.set_group(second, second, first.own_group())
+  jobs.set_group(second, second, first.own_group(), no_notices)
   expect members(jobs, first.own_group()) == [first, second]
   expect members(jobs, shell.own_group()) == [shell]
 }
@@ -16,12 +16,12 @@ test "a group ends when its last member leaves" {
   var jobs = JobControl.new(8)
   shell = jobs.spawn()
   child = start_job(edit jobs, shell)
-  jobs.set_group(child, child, child.own_group())
+  jobs.set_group(child, child, child.own_group(), no_notices)
   expect jobs.group(child.own_group())?.session == shell.own_session()
 
-  jobs.set_group(child, child, shell.own_group())
+  jobs.set_group(child, child, shell.own_group(), no_notices)
   expect jobs.group(child.own_group()) is none
-  expect jobs.set_group(child, child, each(0, 7, 99)) fails :no_such_group
+  expect jobs.set_group(child, child, each(0, 7, 99), no_notices) fails :no_such_group
 }
 
 test "no process joins a group in another session" {
@@ -29,12 +29,17 @@ test "no process joins a group in another session" {
   shell = jobs.spawn()
   stranger = jobs.spawn()
   child = jobs.fork(shell)
-  expect jobs.set_group(each(shell, child), child, stranger.own_group()) fails :other_session
+  expect jobs.set_group(
+    each(shell, child),
+    child,
+    stranger.own_group(),
+    no_notices,
+  ) fails :other_session
 
   // Nor can a parent fetch back a child that has left the session.
-  jobs.start_session(child)
+  jobs.start_session(child, no_notices)
   expect jobs.process(child)?.session == child.own_session()
-  expect jobs.set_group(shell, child, shell.own_group()) fails :other_session
+  expect jobs.set_group(shell, child, shell.own_group(), no_notices) fails :other_session
 }
 
 test "a process can only move itself, or a child that hasn't started a new program" {
@@ -42,20 +47,20 @@ test "a process can only move itself, or a child that hasn't started a new progr
   shell = jobs.spawn()
   child = jobs.fork(shell)
   grandchild = jobs.fork(child)
-  expect jobs.set_group(shell, grandchild, grandchild.own_group()) fails :not_a_child
-  expect jobs.set_group(shell, 8, 8) fails :no_such_process
+  expect jobs.set_group(shell, grandchild, grandchild.own_group(), no_notices) fails :not_a_child
+  expect jobs.set_group(shell, 8, 8, no_notices) fails :no_such_process
 
   jobs.exec(child)
-  expect jobs.set_group(shell, child, child.own_group()) fails :already_execed
-  expect jobs.set_group(child, child, child.own_group()) succeeds
+  expect jobs.set_group(shell, child, child.own_group(), no_notices) fails :already_execed
+  expect jobs.set_group(child, child, child.own_group(), no_notices) succeeds
 }
 
 test "a session's leader stays where it is" {
   var jobs = JobControl.new(8)
   shell = jobs.spawn()
   job = start_job(edit jobs, shell)
-  expect jobs.set_group(shell, shell, job.own_group()) fails :leads_session
-  expect jobs.start_session(shell) fails :leads_group
+  expect jobs.set_group(shell, shell, job.own_group(), no_notices) fails :leads_session
+  expect jobs.start_session(shell, no_notices) fails :leads_group
 }
 
 test "a process can't start a session while the group that it left has its id" {
@@ -63,23 +68,23 @@ test "a process can't start a session while the group that it left has its id" {
   shell = jobs.spawn()
   leader = start_job(edit jobs, shell)
   member = jobs.fork(leader)
-  jobs.set_group(leader, leader, shell.own_group())
-  expect jobs.start_session(leader) fails :leads_group
+  jobs.set_group(leader, leader, shell.own_group(), no_notices)
+  expect jobs.start_session(leader, no_notices) fails :leads_group
 
-  jobs.set_group(member, member, shell.own_group())
-  expect jobs.start_session(leader) succeeds
+  jobs.set_group(member, member, shell.own_group(), no_notices)
+  expect jobs.start_session(leader, no_notices) succeeds
 }
 
 test "a session keeps its id after its leader's group has ended" {
   var jobs = JobControl.new(2)
   shell = jobs.spawn()
   job = start_job(edit jobs, shell)
-  jobs.exit(shell)
+  jobs.exit(shell, no_notices)
   jobs.reap(shell)
   expect jobs.group(shell.own_group()) is none
   expect jobs.spawn() fails :out_of_ids
 
-  jobs.exit(job)
+  jobs.exit(job, no_notices)
   jobs.reap(job)
   expect [jobs.spawn(), jobs.spawn()].sorted() == [shell, job]
 }

@@ -15,7 +15,7 @@ pub fn members(jobs: JobControl, group: GroupId) -> List<Pid> {
 // Forks a child into a group of its own, as a shell does for a command.
 pub fn start_job(edit jobs: JobControl, shell: Pid) -> Pid {
   child = jobs.fork(shell)
-  jobs.set_group(shell, child, child.own_group())
+  jobs.set_group(shell, child, child.own_group(), no_notices)
   child
 }
 
@@ -38,4 +38,14 @@ pub fn Notices.text(self) -> Text {
       "{notice.signal.posix_name} {notice.process}{change}"
     })
     .join(", ")
+}
+
+// For a call that mustn't signal anyone.
+pub fn no_notices(notice: Notice) { panic("an unexpected notice: {notice}") }
+
+// Ends a process, and returns the notices.
+pub fn exit(edit jobs: JobControl, pid: Pid) -> Text {
+  var notices = Notices {}
+  jobs.exit(pid, notice => notices.add(notice))
+  notices.text()
 }

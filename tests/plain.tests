@@ -32,6 +32,18 @@ pub data System { max_id: u32, processes: List<Process> = [], notices: List<Noti
 
 // Makes a call. The package may choose any unused id for a new process, so that's passed in.
 pub fn System.call(edit self, call: Call, new_pid: Pid?) fails Refusal {
+  looked_after = Set.of(@processes.map(p => p.group).filter(group => @recount(group) > 0))
+  @apply(call, new_pid)
+
+  for group in looked_after {
+    if @recount(group) == 0 and @members(group).any(member => member.state == :stopped) {
+      @signal_group(group, :hangup)
+      @signal_group(group, :resume)
+    }
+  }
+}
+
+fn System.apply(edit self, call: Call, new_pid: Pid?) fails Refusal {
   match call {
     :spawn => {
       pid = @unused(new_pid)

@@ -1,5 +1,5 @@
 import jobcontrol { Actions, JobControl, Pid, ProcessInfo }
-import ./helpers { children, members }
+import ./helpers { children, members, no_notices }
 
 const first_process = ProcessInfo {
   parent: none,
@@ -25,9 +25,9 @@ test "a process that exits stays in its group until it's reaped" {
   child = all[each(0..3)]
   expect jobs.reap(child) fails :not_exited
 
-  jobs.exit(child)
+  jobs.exit(child, no_notices)
   expect jobs.process(child)?.state == :exited and members(jobs, 1).has(child)
-  expect jobs.exit(child) fails :no_such_process
+  expect jobs.exit(child, no_notices) fails :no_such_process
   expect jobs.fork(child) fails :not_running
 
   jobs.reap(child)
@@ -40,7 +40,7 @@ test "the children of a process that exits have no parent" {
   var jobs = JobControl.new(4)
   shell = jobs.spawn()
   child = jobs.fork(shell)
-  jobs.exit(shell)
+  jobs.exit(shell, no_notices)
   expect jobs.process(child) == first_process
   expect children(jobs, shell).is_empty()
 }
@@ -49,11 +49,11 @@ test "an id isn't reused while a group or a session has it" {
   var jobs = JobControl.new(2)
   leader = jobs.spawn()
   child = jobs.fork(leader)
-  jobs.exit(leader)
+  jobs.exit(leader, no_notices)
   jobs.reap(leader)
   expect jobs.fork(child) fails :out_of_ids
 
-  jobs.exit(child)
+  jobs.exit(child, no_notices)
   jobs.reap(child)
   expect jobs.group(1) is none
   expect [jobs.spawn(), jobs.spawn()] == [leader, child]
@@ -66,7 +66,7 @@ test "the id that has been free the longest is used first" {
   for _ in 0..4 {
     child = jobs.fork(shell)
     used.push(child)
-    jobs.exit(child)
+    jobs.exit(child, no_notices)
     jobs.reap(child)
   }
 
@@ -79,6 +79,6 @@ test "an id that's free or out of range names no process" {
   expect jobs.process(pid) is none and jobs.group(pid.own_group()) is none
   expect children(jobs, pid).is_empty() and members(jobs, pid.own_group()).is_empty()
   expect jobs.fork(pid) fails :no_such_process
-  expect jobs.exit(pid) fails :no_such_process
+  expect jobs.exit(pid, no_notices) fails :no_such_process
   expect jobs.reap(pid) fails :no_such_process
 }

@@ -1,5 +1,5 @@
 import jobcontrol { Actions, JobControl, Signal }
-import ./helpers { signal_job, start_job }
+import ./helpers { no_notices, signal_job, start_job }
 
 test "a job stops once and resumes once" {
   var jobs = JobControl.new(8)
@@ -42,7 +42,7 @@ test "a process that has exited gets no signals" {
   shell = jobs.spawn()
   job = start_job(edit jobs, shell)
   _ = signal_job(edit jobs, job, :stop)
-  jobs.exit(job)
+  jobs.exit(job, no_notices)
   expect jobs.group(job.own_group())?.stopped_members == 0
   expect signal_job(edit jobs, job, each(Signal.all)) == ""
 
