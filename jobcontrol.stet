@@ -5,7 +5,7 @@
 
 pub module
 
-part src/ids, src/processes, src/groups, src/orphans, src/signals
+part src/ids, src/processes, src/groups, src/orphans, src/signals, src/terminals
 
 // Processes, groups and sessions share one range of numbers, starting at 1. A group or a session
 // has the number of the process that started it.
@@ -14,17 +14,23 @@ pub type GroupId = distinct u32
 pub type SessionId = distinct u32
 
 // Why a call was refused, and the error that POSIX gives for it. A refused call changes nothing.
-pub table Refusal | errno: Str | reason: Str {
-  out_of_ids      | "EAGAIN"   | "every process id is in use"
-  no_such_process | "ESRCH"    | "there's no such process"
-  not_running     | "ESRCH"    | "the caller isn't running"
-  not_exited      | "ECHILD"   | "the process hasn't exited"
-  not_a_child     | "ESRCH"    | "the process is neither the caller nor its child"
-  already_execed  | "EACCES"   | "the child has already started a new program"
-  other_session   | "EPERM"    | "the process or group is in another session"
-  no_such_group   | "EPERM"    | "there's no such group"
-  leads_session   | "EPERM"    | "a session's leader can't leave its group"
-  leads_group     | "EPERM"    | "a group already has the caller's id"
+pub table Refusal    | errno: Str | reason: Str {
+  out_of_ids         | "EAGAIN"   | "every process id is in use"
+  no_such_process    | "ESRCH"    | "there's no such process"
+  not_running        | "ESRCH"    | "the caller isn't running"
+  not_exited         | "ECHILD"   | "the process hasn't exited"
+  not_a_child        | "ESRCH"    | "the process is neither the caller nor its child"
+  already_execed     | "EACCES"   | "the child has already started a new program"
+  other_session      | "EPERM"    | "the process or group is in another session"
+  no_such_group      | "EPERM"    | "there's no such group"
+  leads_session      | "EPERM"    | "a session's leader can't leave its group"
+  leads_group        | "EPERM"    | "a group already has the caller's id"
+  no_such_terminal   | "ENXIO"    | "there's no such terminal"
+  not_session_leader | "EPERM"    | "only a session's leader can acquire a terminal"
+  has_terminal       | "EPERM"    | "the session already has a terminal"
+  terminal_taken     | "EPERM"    | "the terminal belongs to another session"
+  not_own_terminal   | "ENOTTY"   | "the caller's session doesn't have that terminal"
+  in_background      | "EIO"      | "the caller is in the background, and can't be stopped"
 }
 
 Refusal is Shown {
@@ -40,11 +46,16 @@ pub type JobControl {
   entries: List<Entry>,
   first_free: Pid = no_process,
   last_free: Pid = no_process,
+  terminals: List<Terminal>,
 }
 
 // Makes an empty system, whose ids run from 1 to max_id.
-pub fn JobControl.new(max_id: u32) -> JobControl {
-  var jobs = JobControl { entries: List.filled(Int(max_id) + 1, Entry {}) }
+pub fn JobControl.new(max_id: u32, terminal_count: u32 = 1) -> JobControl {
+  var jobs = JobControl {
+    entries: List.filled(Int(max_id) + 1, Entry {}),
+    terminals: List.filled(terminal_count, Terminal {}),
+  }
+
   for number in 1..=Int(max_id) { jobs.release_if_unused(u32(number)) }
   jobs
 }

@@ -12,8 +12,8 @@ type Group {
 
 fn Group.exists(self) -> Bool { @session != no_session }
 
-// A session lasts as long as it has a group.
-type Session { group_count: u32 = 0 }
+// A session lasts as long as it has a group, but only has a terminal while its leader is alive.
+type Session { group_count: u32 = 0, terminal: TerminalId? = none }
 
 fn Session.exists(self) -> Bool { @group_count > 0 }
 
@@ -111,6 +111,7 @@ fn JobControl.open_group(edit self, id: GroupId, session: SessionId) {
 
 fn JobControl.close_group_if_empty(edit self, id: GroupId) {
   if @group_at(id).first_member != no_process { return }
+  @leave_foreground(id)
   session = @group_at(id).session
   @group_at(id) = Group {}
   @session_at(session).group_count -= 1

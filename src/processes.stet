@@ -26,6 +26,7 @@ pub data ProcessInfo {
   parent: Pid?,
   group: GroupId,
   session: SessionId,
+  terminal: TerminalId?,
   state: State,
   actions: Actions,
 }
@@ -34,11 +35,13 @@ pub data ProcessInfo {
 pub fn JobControl.process(self, pid: Pid) -> ProcessInfo? {
   if not @has_process(pid) { return none }
   process = @process_at(pid)
+  session = @session_of(pid)
 
   ProcessInfo {
     parent: if process.parent == no_process { none } else { process.parent },
     group: process.group,
-    session: @session_of(pid),
+    session,
+    terminal: @session_at(session).terminal,
     state: process.state,
     actions: process.actions,
   }
@@ -83,12 +86,17 @@ pub fn JobControl.exec(edit self, caller: Pid) fails Refusal {
 }
 
 // Ends a process, which may be running or stopped. Its children are left with no parent, and each
-// group that this orphans is hung up if it has a stopped member.
+// group that this orphans is hung up if it has a stopped member. If it led a session, that loses
+// its terminal, and the foreground group is hung up too.
 pub fn JobControl.exit(edit self, pid: Pid, notify: fn(Notice)) fails Refusal {
   if not @is_alive(pid) { fail :no_such_process }
   Process { state, group, .. } = @process_at(pid)
   if state == :stopped { @group_at(group).stopped_members -= 1 }
   @process_at(pid).state = :exited
+
+  // This comes first, and resumes the foreground group. So if the exit also orphans that group, it
+  // has no stopped members by then, and isn't hung up a second time.
+  if @session_of(pid) == pid.own_session() { @release_terminal(pid.own_session(), notify) }
   @count_exit(pid, notify)
 
   var child = replace(edit @process_at(pid).first_child, no_process)

@@ -1,16 +1,21 @@
 // Makes the same random calls on the package and on the plain version, and compares them after
 // each.
 
-import jobcontrol { Action, Actions, GroupId, JobControl, Notice, Pid, Refusal, Signal }
+import jobcontrol {
+  Action, Actions, GroupId, JobControl, Notice, Pid, Refusal, Signal, SignalKey, TerminalId,
+}
 import random { Rng }
 import ./helpers { children, members }
-import ./plain { Call, System }
+import ./plain { Answer, Call, System, Terminal }
 
 // With so few ids, calls often meet in the same group, and ids are soon reused.
 type MaxId = u32 where 3 <= it <= 8
 
+const terminal_count = 2
+
 test "the package agrees with the plain version" (seed: u64, max_id: MaxId) {
-  var jobs = JobControl.new(max_id), system = System { max_id }, rng = random.new(seed)
+  var jobs = JobControl.new(max_id, terminal_count), rng = random.new(seed)
+  var system = System { max_id, terminals: List.filled(terminal_count, Terminal {}) }
   for _ in 0..300 { step(edit jobs, edit system, random_call(edit rng, system)) }
 }
 
@@ -18,16 +23,17 @@ fn step(edit jobs: JobControl, edit system: System, call: Call) {
   before = copy jobs
   var refusal: Refusal? = none, plain_refusal: Refusal? = none, new_pid: Pid? = none
   var notices = List<Notice>()
+  var answer: Answer? = none, plain_answer: Answer? = none
   {
-    new_pid = make_call(edit jobs, call, notice => notices.push(notice))
+    answer = make_call(edit jobs, call, edit new_pid, notice => notices.push(notice))
   } catch e {
     refusal = e
   }
 
   system.notices.clear()
-  system.call(call, new_pid) catch e { plain_refusal = e }
+  { plain_answer = system.call(call, new_pid) } catch e { plain_refusal = e }
 
-  expect (call, refusal) == (call, plain_refusal)
+  expect (call, answer, refusal) == (call, plain_answer, plain_refusal)
 
   // Processes may be signaled in any order, but each one's own signals have to be in order.
   expect (call, notices.sorted_by(n => n.process))
@@ -47,10 +53,11 @@ fn expect_hangups_first(jobs: JobControl, notices: [Notice]) {
   }
 }
 
-fn make_call(edit jobs: JobControl, call: Call, notify: fn(Notice)) -> Pid? fails Refusal {
+fn make_call(edit jobs: JobControl, call: Call, edit new_pid: Pid?, notify: fn(Notice)) -> Answer
+    fails Refusal {
   match call {
-    :spawn => return jobs.spawn()
-    :fork(parent) => return jobs.fork(parent)
+    :spawn => new_pid = jobs.spawn()
+    :fork(parent) => new_pid = jobs.fork(parent)
     :exec(pid) => jobs.exec(pid)
     :exit(pid) => jobs.exit(pid, notify)
     :reap(pid) => jobs.reap(pid)
@@ -59,12 +66,21 @@ fn make_call(edit jobs: JobControl, call: Call, notify: fn(Notice)) -> Pid? fail
     :set_actions(pid, actions) => jobs.set_actions(pid, actions)
     :signal_process(pid, signal) => jobs.signal_process(pid, signal, notify)
     :signal_group(group, signal) => jobs.signal_group(group, signal, notify)
+    :acquire_terminal(pid, id) => jobs.acquire_terminal(pid, id)
+    :set_foreground(pid, id, group) => return :access(jobs.set_foreground(pid, id, group, notify))
+    :press(id, key) => jobs.press(id, key, notify)
+    :hang_up(id) => jobs.hang_up(id, notify)
   }
 
-  none
+  :done
 }
 
 fn expect_same_state(jobs: JobControl, system: System) {
+  for number in 0..=terminal_count {
+    id = TerminalId(u32(number))
+    expect jobs.terminal(id) == system.terminal(id)
+  }
+
   for number in 1..=system.max_id {
     pid = Pid(number)
     group = GroupId(number)
@@ -82,8 +98,10 @@ fn random_call(edit rng: Rng, system: System) -> Call {
   other = random_pid(edit rng, system)
   group = system.process(other)?.group else GroupId(u32(other))
   parent = system.process(pid)?.parent else other
+  any_terminal = TerminalId(u32(rng.below(terminal_count + 1)))
+  terminal = system.process(pid)?.terminal else any_terminal
 
-  match rng.below(40) {
+  match rng.below(52) {
     0 => :spawn
     1..=8 => :fork(pid)
     9 => :exec(pid)
@@ -102,7 +120,12 @@ fn random_call(edit rng: Rng, system: System) -> Call {
     33..=35 => :signal_process(pid, pick(edit rng, Signal.all))
     36 => :signal_process(pid, :stop)
     37 => :signal_group(group, :resume)
-    else => :signal_group(group, pick(edit rng, Signal.all))
+    38..=39 => :signal_group(group, pick(edit rng, Signal.all))
+    40..=43 => :acquire_terminal(pid, any_terminal)
+    44..=47 => :set_foreground(pid, terminal, group)
+    48 => :set_foreground(pid, any_terminal, group)
+    49..=50 => :press(terminal, pick(edit rng, SignalKey.all))
+    else => :hang_up(any_terminal)
   }
 }
 

@@ -1,4 +1,4 @@
-import jobcontrol { GroupId, JobControl, Notice, Pid, Signal }
+import jobcontrol { Actions, GroupId, JobControl, Notice, Pid, Signal, TerminalId }
 
 pub fn children(jobs: JobControl, parent: Pid) -> List<Pid> {
   var found = List<Pid>()
@@ -48,4 +48,25 @@ pub fn exit(edit jobs: JobControl, pid: Pid) -> Text {
   var notices = Notices {}
   jobs.exit(pid, notice => notices.add(notice))
   notices.text()
+}
+
+pub const console = TerminalId(0)
+
+// Starts a shell on the console. Like a real one, it can take the foreground back from its jobs.
+pub fn log_in(edit jobs: JobControl) -> Pid {
+  shell = jobs.spawn()
+  jobs.acquire_terminal(shell, console)
+  jobs.set_actions(shell, Actions { background_write: :ignore })
+  shell
+}
+
+// Starts a job that takes the stop signals in the usual way.
+pub fn start_command(edit jobs: JobControl, shell: Pid) -> Pid {
+  job = start_job(edit jobs, shell)
+  jobs.set_actions(job, Actions {})
+  job
+}
+
+pub fn bring_forward(edit jobs: JobControl, shell: Pid, leader: Pid) {
+  expect jobs.set_foreground(shell, console, leader.own_group(), no_notices) == :granted
 }

@@ -2,8 +2,8 @@
 // answers every question by searching all the processes.
 
 import jobcontrol {
-  Action, Actions, Change, GroupId, GroupInfo, Notice, Pid, ProcessInfo, Refusal, SessionId, Signal,
-  State,
+  Access, Action, Actions, Change, GroupId, GroupInfo, Notice, Pid, ProcessInfo, Refusal, SessionId,
+  Signal, SignalKey, State, TerminalId, TerminalInfo,
 }
 
 pub type Call =
@@ -17,6 +17,14 @@ pub type Call =
   | set_actions(Pid, Actions)
   | signal_process(Pid, Signal)
   | signal_group(GroupId, Signal)
+  | acquire_terminal(Pid, TerminalId)
+  | set_foreground(Pid, TerminalId, GroupId)
+  | press(TerminalId, SignalKey)
+  | hang_up(TerminalId)
+
+pub type Answer = done | access(Access)
+
+pub data Terminal { session: SessionId? = none, foreground: GroupId? = none }
 
 pub data Process {
   pid: Pid,
@@ -28,22 +36,43 @@ pub data Process {
   actions: Actions = Actions {},
 }
 
-pub data System { max_id: u32, processes: List<Process> = [], notices: List<Notice> = [] }
-
-// Makes a call. The package may choose any unused id for a new process, so that's passed in.
-pub fn System.call(edit self, call: Call, new_pid: Pid?) fails Refusal {
-  looked_after = Set.of(@processes.map(p => p.group).filter(group => @recount(group) > 0))
-  @apply(call, new_pid)
-
-  for group in looked_after {
-    if @recount(group) == 0 and @members(group).any(member => member.state == :stopped) {
-      @signal_group(group, :hangup)
-      @signal_group(group, :resume)
-    }
-  }
+pub data System {
+  max_id: u32,
+  terminals: List<Terminal>,
+  processes: List<Process> = [],
+  notices: List<Notice> = [],
 }
 
-fn System.apply(edit self, call: Call, new_pid: Pid?) fails Refusal {
+// Makes a call. The package may choose any unused id for a new process, so that's passed in.
+pub fn System.call(edit self, call: Call, new_pid: Pid?) -> Answer fails Refusal {
+  looked_after = @processes.map(p => p.group).filter(group => @recount(group) > 0)
+  answer = @apply(call, new_pid)
+
+  // This is a set, since a group may have two reasons to be hung up.
+  var hung_up = Set.of(
+    looked_after.filter(
+      group => @recount(group) == 0 and @members(group).any(member => member.state == :stopped)
+    )
+  )
+
+  for at in 0..@terminals.size {
+    Terminal { session, foreground, .. } = copy @terminals[at]
+    if foreground is some(group) and @members(group).is_empty() { @terminals[at].foreground = none }
+    if session is some(id) and @find(Pid(u32(id))).state == :exited {
+      if foreground is some(group) { hung_up.add(group) }
+      @terminals[at] = Terminal {}
+    }
+  }
+
+  for group in hung_up {
+    @signal_group(group, :hangup)
+    @signal_group(group, :resume)
+  }
+
+  answer
+}
+
+fn System.apply(edit self, call: Call, new_pid: Pid?) -> Answer fails Refusal {
   match call {
     :spawn => {
       pid = @unused(new_pid)
@@ -80,7 +109,60 @@ fn System.apply(edit self, call: Call, new_pid: Pid?) fails Refusal {
       if @group(group) is none { fail :no_such_process }
       @signal_group(group, signal)
     }
+    :acquire_terminal(pid, id) => @acquire_terminal(@caller(pid), id)
+    :set_foreground(pid, id, group) => {
+      user = @user(pid, id)
+      if @members(group).is_empty() { fail :no_such_group }
+      if @members(group).any(member => member.session != user.session) { fail :other_session }
+      access = @request_change(user, id)
+      if access == :granted { @terminals[u32(id)].foreground = group }
+      return :access(access)
+    }
+    :press(id, key) => {
+      signal = Signal.from_name(key.name) else panic("each key is named after its signal")
+      if @find_terminal(id).foreground is some(group) { @signal_group(group, signal) }
+    }
+    :hang_up(id) => {
+      terminal = @find_terminal(id)
+      @terminals[u32(id)] = Terminal {}
+      for signal in [Signal.hangup, Signal.resume] {
+        for p in copy @processes {
+          if terminal.foreground == p.group or terminal.session == session_of(p.pid) {
+            @signal(p, signal)
+          }
+        }
+      }
+    }
   }
+
+  :done
+}
+
+fn System.acquire_terminal(edit self, caller: Process, id: TerminalId) fails Refusal {
+  terminal = @find_terminal(id)
+  if caller.session != session_of(caller.pid) { fail :not_session_leader }
+  if terminal.session == caller.session { return }
+  if @terminals.any(other => other.session == caller.session) { fail :has_terminal }
+  if terminal.session is not none { fail :terminal_taken }
+  @terminals[u32(id)] = Terminal { session: caller.session, foreground: caller.group }
+}
+
+fn System.request_change(edit self, user: Process, id: TerminalId) -> Access fails Refusal {
+  if @find_terminal(id).foreground == user.group { return :granted }
+  if user.actions.background_write == :ignore { return :granted }
+  if @recount(user.group) == 0 { fail :in_background }
+  @signal_group(user.group, :background_write)
+  :signaled
+}
+
+fn System.user(self, pid: Pid, id: TerminalId) -> Process fails Refusal {
+  process = @caller(pid)
+  if @find_terminal(id).session != process.session { fail :not_own_terminal }
+  process
+}
+
+fn System.find_terminal(self, id: TerminalId) -> Terminal fails Refusal {
+  @terminals.get(u32(id)) else fail :no_such_terminal
 }
 
 fn without_handler(action: Action) -> Action {
@@ -137,7 +219,13 @@ fn System.set_group(edit self, caller: Process, target: Process, group: GroupId)
 pub fn System.process(self, pid: Pid) -> ProcessInfo? {
   Process { parent, group, session, state, actions, .. } =
     try @processes.first_where(p => p.pid == pid)
-  ProcessInfo { parent, group, session, state, actions }
+  terminal = @terminals.find_where(t => t.session == session).map(at => TerminalId(u32(at)))
+  ProcessInfo { parent, group, session, terminal, state, actions }
+}
+
+pub fn System.terminal(self, id: TerminalId) -> TerminalInfo? {
+  terminal = try @terminals.get(u32(id))
+  TerminalInfo { session: terminal.session, foreground: terminal.foreground }
 }
 
 pub fn System.group(self, id: GroupId) -> GroupInfo? {

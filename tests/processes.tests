@@ -5,6 +5,7 @@ const first_process = ProcessInfo {
   parent: none,
   group: 1,
   session: 1,
+  terminal: none,
   state: :running,
   actions: Actions {},
 }

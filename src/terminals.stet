@@ -1,0 +1,139 @@
+// Which session owns each terminal, and which of its groups has the foreground.
+
+part of jobcontrol
+
+// Terminals are numbered from 0.
+pub type TerminalId = distinct u32
+
+type Terminal { session: SessionId = no_session, foreground: GroupId = no_group }
+
+// A terminal that has a session has no foreground from the end of that group until it's given
+// another.
+pub data TerminalInfo { session: SessionId?, foreground: GroupId? }
+
+// The keys that signal the foreground, which are usually ^C, ^\ and ^Z.
+pub table SignalKey | signal: Signal {
+  interrupt         | :interrupt
+  quit              | :quit
+  suspend           | :suspend
+}
+
+// How a request to use a terminal ended. If it's :signaled, the caller was in the background, so
+// its group was sent a stop signal and nothing else was done. Repeat the call when it next runs.
+pub type Access = granted | signaled
+
+// Describes a terminal, or returns none if there's no such terminal.
+pub fn JobControl.terminal(self, id: TerminalId) -> TerminalInfo? {
+  terminal = try @terminals.get(u32(id))
+
+  TerminalInfo {
+    session: if terminal.session == no_session { none } else { terminal.session },
+    foreground: if terminal.foreground == no_group { none } else { terminal.foreground },
+  }
+}
+
+// Gives a free terminal to the session that the caller leads, with the caller's group in the
+// foreground. If the session has that terminal already, this does nothing.
+pub fn JobControl.acquire_terminal(edit self, caller: Pid, id: TerminalId) fails Refusal {
+  @check_running(caller)
+  @check_terminal(id)
+  session = @session_of(caller)
+  if session != caller.own_session() { fail :not_session_leader }
+  if @terminal_at(id).session == session { return }
+  if @session_at(session).terminal is not none { fail :has_terminal }
+  if @terminal_at(id).session != no_session { fail :terminal_taken }
+
+  @session_at(session).terminal = id
+  @terminal_at(id).session = session
+  @terminal_at(id).foreground = caller.own_group()
+}
+
+// Gives the foreground to a group of the caller's session, as tcsetpgrp does. To take it back from
+// the background, a shell has to ignore :background_write.
+pub fn JobControl.set_foreground(
+  edit self,
+  caller: Pid,
+  id: TerminalId,
+  group: GroupId,
+  notify: fn(Notice),
+) -> Access fails Refusal {
+  @check_user(caller, id)
+  if not @has_group(group) { fail :no_such_group }
+  if @group_at(group).session != @terminal_at(id).session { fail :other_session }
+
+  access = @request_change(caller, id, notify)
+  if access == :granted { @terminal_at(id).foreground = group }
+  access
+}
+
+// Signals the foreground group, if there is one.
+pub fn JobControl.press(edit self, id: TerminalId, key: SignalKey, notify: fn(Notice))
+    fails Refusal {
+  @check_terminal(id)
+  foreground = @terminal_at(id).foreground
+  if foreground != no_group { @send_to_group(foreground, key.signal, notify) }
+}
+
+// Takes a terminal from its session, as when the line drops. The foreground group and the session's
+// leader each get one hangup and one continue.
+pub fn JobControl.hang_up(edit self, id: TerminalId, notify: fn(Notice)) fails Refusal {
+  @check_terminal(id)
+  Terminal { session, foreground, .. } = @terminal_at(id)
+  if session == no_session { return }
+
+  @release_terminal(session, notify)
+  leader = Pid(u32(session))
+  if @process_at(leader).group != foreground {
+    @send(leader, :hangup, notify)
+    @send(leader, :resume, notify)
+  }
+}
+
+fn JobControl.terminal_at(self, id: TerminalId) -> edit Terminal { @terminals[u32(id)] }
+
+fn JobControl.check_terminal(self, id: TerminalId) fails Refusal {
+  if u32(id) >= @terminals.size { fail :no_such_terminal }
+}
+
+fn JobControl.check_user(self, caller: Pid, id: TerminalId) fails Refusal {
+  @check_running(caller)
+  @check_terminal(id)
+  if @terminal_at(id).session != @session_of(caller) { fail :not_own_terminal }
+}
+
+fn JobControl.has_foreground(self, pid: Pid, id: TerminalId) -> Bool {
+  @process_at(pid).group == @terminal_at(id).foreground
+}
+
+fn JobControl.request_change(edit self, caller: Pid, id: TerminalId, notify: fn(Notice)) -> Access
+    fails Refusal {
+  if @has_foreground(caller, id) or @process_at(caller).actions.background_write == :ignore {
+    return :granted
+  }
+
+  @signal_background(caller, :background_write, notify)
+  :signaled
+}
+
+// An orphaned group is refused instead, since nobody would bring it to the foreground.
+fn JobControl.signal_background(edit self, caller: Pid, signal: Signal, notify: fn(Notice))
+    fails Refusal {
+  group = @process_at(caller).group
+  if @group_at(group).outside_parents == 0 { fail :in_background }
+  @send_to_group(group, signal, notify)
+}
+
+// Frees a session's terminal, if it has one, and hangs up the foreground group.
+fn JobControl.release_terminal(edit self, session: SessionId, notify: fn(Notice)) {
+  id = @session_at(session).terminal.take() else return
+  edit terminal = @terminal_at(id)
+  terminal.session = no_session
+  foreground = replace(edit terminal.foreground, no_group)
+  if foreground != no_group { @hang_up_group(foreground, notify) }
+}
+
+// A group that ends gives up the foreground, or a later group with its id would have it.
+fn JobControl.leave_foreground(edit self, group: GroupId) {
+  id = @session_at(@group_at(group).session).terminal else return
+  if @terminal_at(id).foreground == group { @terminal_at(id).foreground = no_group }
+}

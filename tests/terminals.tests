@@ -1,0 +1,95 @@
+import jobcontrol { JobControl, TerminalInfo }
+import ./helpers {
+  Notices, bring_forward, console, exit, log_in, no_notices, signal_job, start_command,
+}
+
+const free = TerminalInfo { session: none, foreground: none }
+
+test "a terminal has one session, and a session has one terminal" {
+  var jobs = JobControl.new(8, terminal_count: 2)
+  shell = log_in(edit jobs)
+  stranger = jobs.spawn()
+  expect jobs.terminal(console) == TerminalInfo { session: 1, foreground: 1 }
+  expect jobs.acquire_terminal(stranger, console) fails :terminal_taken
+  expect jobs.acquire_terminal(shell, 1) fails :has_terminal
+  expect jobs.acquire_terminal(jobs.fork(stranger), 1) fails :not_session_leader
+  expect jobs.acquire_terminal(stranger, 2) fails :no_such_terminal
+}
+
+test "the foreground can't be taken by another session, or given to one" {
+  var jobs = JobControl.new(8)
+  shell = log_in(edit jobs)
+  stranger = jobs.spawn()
+  group = stranger.own_group()
+  expect jobs.set_foreground(stranger, console, group, no_notices) fails :not_own_terminal
+  expect jobs.set_foreground(shell, console, group, no_notices) fails :other_session
+}
+
+test "a background job that grabs the foreground is stopped, or refused if it's orphaned" {
+  var jobs = JobControl.new(8), notices = Notices {}
+  shell = log_in(edit jobs)
+  job = start_command(edit jobs, shell)
+  child = jobs.fork(job)
+  expect jobs.set_foreground(job, console, job.own_group(), n => notices.add(n)) == :signaled
+  expect notices.text() == "SIGTTOU 3 stopped, SIGTTOU 2 stopped"
+
+  _ = signal_job(edit jobs, job, :resume)
+  expect exit(edit jobs, job) == ""
+  expect jobs.set_foreground(child, console, job.own_group(), no_notices) fails :in_background
+  expect jobs.terminal(console)?.foreground == shell.own_group()
+}
+
+test "keys only signal the foreground" {
+  var jobs = JobControl.new(8), notices = Notices {}
+  shell = log_in(edit jobs)
+  _ = start_command(edit jobs, shell)
+  bring_forward(edit jobs, shell, start_command(edit jobs, shell))
+  jobs.press(console, :interrupt, n => notices.add(n))
+  jobs.press(console, :suspend, n => notices.add(n))
+  expect notices.text() == "SIGINT 3, SIGTSTP 3 stopped"
+}
+
+test "a new job with an old one's id doesn't get its foreground" {
+  var jobs = JobControl.new(2)
+  shell = log_in(edit jobs)
+  job = start_command(edit jobs, shell)
+  bring_forward(edit jobs, shell, job)
+  jobs.exit(job, no_notices)
+  jobs.reap(job)
+  expect start_command(edit jobs, shell) == job
+  expect jobs.terminal(console) == TerminalInfo { session: 1, foreground: none }
+  jobs.press(console, :interrupt, no_notices)
+}
+
+test "a stopped foreground job is hung up once, though its leader's exit also orphans it" {
+  var jobs = JobControl.new(8)
+  shell = log_in(edit jobs)
+  job = start_command(edit jobs, shell)
+  bring_forward(edit jobs, shell, job)
+  _ = signal_job(edit jobs, job, :suspend)
+  expect exit(edit jobs, shell) == "SIGHUP 2, SIGCONT 2 resumed"
+  expect jobs.terminal(console) == free and jobs.process(job)?.terminal is none
+}
+
+test "a dropped line hangs up the foreground and the leader, whose exit reaches the stopped jobs" {
+  var jobs = JobControl.new(8), notices = Notices {}
+  shell = log_in(edit jobs)
+  _ = signal_job(edit jobs, start_command(edit jobs, shell), :stop)
+  bring_forward(edit jobs, shell, start_command(edit jobs, shell))
+  jobs.hang_up(console, n => notices.add(n))
+  expect notices.text() == "SIGHUP 3, SIGCONT 3, SIGHUP 1, SIGCONT 1"
+  expect jobs.terminal(console) == free
+  jobs.hang_up(console, no_notices)
+
+  // The old leader's exit leaves the next login alone.
+  next = log_in(edit jobs)
+  expect exit(edit jobs, shell) == "SIGHUP 2, SIGCONT 2 resumed"
+  expect jobs.terminal(console)?.session == next.own_session()
+}
+
+test "a leader in the foreground hears of a dropped line once" {
+  var jobs = JobControl.new(8), notices = Notices {}
+  _ = log_in(edit jobs)
+  jobs.hang_up(console, n => notices.add(n))
+  expect notices.text() == "SIGHUP 1, SIGCONT 1"
+}
