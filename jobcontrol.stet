@@ -5,7 +5,9 @@
 
 pub module
 
-part src/ids, src/processes, src/groups, src/orphans, src/signals, src/terminals
+import ./src/byte_queue { ByteQueue }
+
+part src/ids, src/processes, src/groups, src/orphans, src/signals, src/terminals, src/input
 
 // Processes, groups and sessions share one range of numbers, starting at 1. A group or a session
 // has the number of the process that started it.
@@ -31,6 +33,7 @@ pub table Refusal    | errno: Str | reason: Str {
   terminal_taken     | "EPERM"    | "the terminal belongs to another session"
   not_own_terminal   | "ENOTTY"   | "the caller's session doesn't have that terminal"
   in_background      | "EIO"      | "the caller is in the background, and can't be stopped"
+  no_session         | "EIO"      | "no session has the terminal"
 }
 
 Refusal is Shown {
@@ -49,11 +52,16 @@ pub type JobControl {
   terminals: List<Terminal>,
 }
 
-// Makes an empty system, whose ids run from 1 to max_id.
-pub fn JobControl.new(max_id: u32, terminal_count: u32 = 1) -> JobControl {
+// Makes an empty system, whose ids run from 1 to max_id. Each terminal holds up to
+// input_capacity bytes that haven't been read.
+pub fn JobControl.new(
+  max_id: u32,
+  terminal_count: u32 = 1,
+  input_capacity: Size = 4096,
+) -> JobControl {
   var jobs = JobControl {
     entries: List.filled(Int(max_id) + 1, Entry {}),
-    terminals: List.filled(terminal_count, Terminal {}),
+    terminals: List.filled(terminal_count, Terminal { input: ByteQueue.new(input_capacity) }),
   }
 
   for number in 1..=Int(max_id) { jobs.release_if_unused(u32(number)) }

@@ -5,11 +5,11 @@ part of jobcontrol
 // Terminals are numbered from 0.
 pub type TerminalId = distinct u32
 
-type Terminal { session: SessionId = no_session, foreground: GroupId = no_group }
+type Terminal { session: SessionId = no_session, foreground: GroupId = no_group, input: ByteQueue }
 
 // A terminal that has a session has no foreground from the end of that group until it's given
 // another.
-pub data TerminalInfo { session: SessionId?, foreground: GroupId? }
+pub data TerminalInfo { session: SessionId?, foreground: GroupId?, unread_bytes: Size }
 
 // The keys that signal the foreground, which are usually ^C, ^\ and ^Z.
 pub table SignalKey | signal: Signal {
@@ -29,6 +29,7 @@ pub fn JobControl.terminal(self, id: TerminalId) -> TerminalInfo? {
   TerminalInfo {
     session: if terminal.session == no_session { none } else { terminal.session },
     foreground: if terminal.foreground == no_group { none } else { terminal.foreground },
+    unread_bytes: terminal.input.size,
   }
 }
 
@@ -66,10 +67,12 @@ pub fn JobControl.set_foreground(
   access
 }
 
-// Signals the foreground group, if there is one.
+// Signals the foreground group, if there is one. Unread input is discarded, or else what was typed
+// for an interrupted job would reach the shell as commands.
 pub fn JobControl.press(edit self, id: TerminalId, key: SignalKey, notify: fn(Notice))
     fails Refusal {
   @check_terminal(id)
+  @terminal_at(id).input.clear()
   foreground = @terminal_at(id).foreground
   if foreground != no_group { @send_to_group(foreground, key.signal, notify) }
 }
@@ -78,7 +81,8 @@ pub fn JobControl.press(edit self, id: TerminalId, key: SignalKey, notify: fn(No
 // leader each get one hangup and one continue.
 pub fn JobControl.hang_up(edit self, id: TerminalId, notify: fn(Notice)) fails Refusal {
   @check_terminal(id)
-  Terminal { session, foreground, .. } = @terminal_at(id)
+  session = @terminal_at(id).session
+  foreground = @terminal_at(id).foreground
   if session == no_session { return }
 
   @release_terminal(session, notify)
@@ -128,6 +132,7 @@ fn JobControl.release_terminal(edit self, session: SessionId, notify: fn(Notice)
   id = @session_at(session).terminal.take() else return
   edit terminal = @terminal_at(id)
   terminal.session = no_session
+  terminal.input.clear()
   foreground = replace(edit terminal.foreground, no_group)
   if foreground != no_group { @hang_up_group(foreground, notify) }
 }

@@ -6,7 +6,7 @@ import jobcontrol {
 }
 import random { Rng }
 import ./helpers { children, members }
-import ./plain { Answer, Call, System, Terminal }
+import ./plain { Answer, Call, System, Terminal, input_capacity }
 
 // With so few ids, calls often meet in the same group, and ids are soon reused.
 type MaxId = u32 where 3 <= it <= 8
@@ -14,7 +14,7 @@ type MaxId = u32 where 3 <= it <= 8
 const terminal_count = 2
 
 test "the package agrees with the plain version" (seed: u64, max_id: MaxId) {
-  var jobs = JobControl.new(max_id, terminal_count), rng = random.new(seed)
+  var jobs = JobControl.new(max_id, terminal_count, input_capacity), rng = random.new(seed)
   var system = System { max_id, terminals: List.filled(terminal_count, Terminal {}) }
   for _ in 0..300 { step(edit jobs, edit system, random_call(edit rng, system)) }
 }
@@ -70,6 +70,12 @@ fn make_call(edit jobs: JobControl, call: Call, edit new_pid: Pid?, notify: fn(N
     :set_foreground(pid, id, group) => return :access(jobs.set_foreground(pid, id, group, notify))
     :press(id, key) => jobs.press(id, key, notify)
     :hang_up(id) => jobs.hang_up(id, notify)
+    :type_in(id, bytes) => return :kept(jobs.type_in(id, bytes))
+    :read(pid, id, size) => {
+      var buffer = List.filled(size, u8(0))
+      reading = jobs.read(pid, id, edit buffer, notify)
+      return :reading(reading, buffer)
+    }
   }
 
   :done
@@ -101,7 +107,7 @@ fn random_call(edit rng: Rng, system: System) -> Call {
   any_terminal = TerminalId(u32(rng.below(terminal_count + 1)))
   terminal = system.process(pid)?.terminal else any_terminal
 
-  match rng.below(52) {
+  match rng.below(64) {
     0 => :spawn
     1..=8 => :fork(pid)
     9 => :exec(pid)
@@ -125,7 +131,10 @@ fn random_call(edit rng: Rng, system: System) -> Call {
     44..=47 => :set_foreground(pid, terminal, group)
     48 => :set_foreground(pid, any_terminal, group)
     49..=50 => :press(terminal, pick(edit rng, SignalKey.all))
-    else => :hang_up(any_terminal)
+    51 => :hang_up(any_terminal)
+    52..=56 => :type_in(terminal, rng.bytes(rng.below(input_capacity + 2)))
+    57 => :read(pid, any_terminal, 1)
+    else => :read(pid, terminal, rng.below(input_capacity + 2))
   }
 }
 

@@ -2,8 +2,8 @@
 // answers every question by searching all the processes.
 
 import jobcontrol {
-  Access, Action, Actions, Change, GroupId, GroupInfo, Notice, Pid, ProcessInfo, Refusal, SessionId,
-  Signal, SignalKey, State, TerminalId, TerminalInfo,
+  Access, Action, Actions, Change, GroupId, GroupInfo, Notice, Pid, ProcessInfo, Reading, Refusal,
+  SessionId, Signal, SignalKey, State, TerminalId, TerminalInfo,
 }
 
 pub type Call =
@@ -21,10 +21,14 @@ pub type Call =
   | set_foreground(Pid, TerminalId, GroupId)
   | press(TerminalId, SignalKey)
   | hang_up(TerminalId)
+  | type_in(TerminalId, List<u8>)
+  | read(Pid, TerminalId, Size)
 
-pub type Answer = done | access(Access)
+pub type Answer = done | access(Access) | kept(Size) | reading(Reading, List<u8>)
 
-pub data Terminal { session: SessionId? = none, foreground: GroupId? = none }
+pub data Terminal { session: SessionId? = none, foreground: GroupId? = none, input: List<u8> = [] }
+
+pub const input_capacity = 7
 
 pub data Process {
   pid: Pid,
@@ -121,6 +125,7 @@ fn System.apply(edit self, call: Call, new_pid: Pid?) -> Answer fails Refusal {
     :press(id, key) => {
       signal = Signal.from_name(key.name) else panic("each key is named after its signal")
       if @find_terminal(id).foreground is some(group) { @signal_group(group, signal) }
+      @terminals[u32(id)].input = []
     }
     :hang_up(id) => {
       terminal = @find_terminal(id)
@@ -133,9 +138,35 @@ fn System.apply(edit self, call: Call, new_pid: Pid?) -> Answer fails Refusal {
         }
       }
     }
+    :type_in(id, bytes) => {
+      terminal = @find_terminal(id)
+      if terminal.session is none { fail :no_session }
+      kept = bytes.first_items(input_capacity - terminal.input.size)
+      @terminals[u32(id)].input.extend(kept)
+      return :kept(kept.size)
+    }
+    :read(pid, id, size) => return @read(@user(pid, id), id, size)
   }
 
   :done
+}
+
+// The answer has the whole buffer, which starts as zeros.
+fn System.read(edit self, user: Process, id: TerminalId, size: Size) -> Answer fails Refusal {
+  var buffer = List.filled(size, u8(0)), count = 0
+  if @find_terminal(id).foreground != user.group {
+    if user.actions.background_read == :ignore or @recount(user.group) == 0 { fail :in_background }
+    @signal_group(user.group, :background_read)
+    return :reading(:signaled, buffer)
+  }
+
+  edit input = @terminals[u32(id)].input
+  while count < size and not input.is_empty() {
+    buffer[count] = input.remove(0)
+    count += 1
+  }
+
+  :reading(if count == 0 and size > 0 { :empty } else { :received(count) }, buffer)
 }
 
 fn System.acquire_terminal(edit self, caller: Process, id: TerminalId) fails Refusal {
@@ -225,7 +256,11 @@ pub fn System.process(self, pid: Pid) -> ProcessInfo? {
 
 pub fn System.terminal(self, id: TerminalId) -> TerminalInfo? {
   terminal = try @terminals.get(u32(id))
-  TerminalInfo { session: terminal.session, foreground: terminal.foreground }
+  TerminalInfo {
+    session: terminal.session,
+    foreground: terminal.foreground,
+    unread_bytes: terminal.input.size,
+  }
 }
 
 pub fn System.group(self, id: GroupId) -> GroupInfo? {

@@ -3,13 +3,13 @@ import ./helpers {
   Notices, bring_forward, console, exit, log_in, no_notices, signal_job, start_command,
 }
 
-const free = TerminalInfo { session: none, foreground: none }
+const free = TerminalInfo { session: none, foreground: none, unread_bytes: 0 }
 
 test "a terminal has one session, and a session has one terminal" {
   var jobs = JobControl.new(8, terminal_count: 2)
   shell = log_in(edit jobs)
   stranger = jobs.spawn()
-  expect jobs.terminal(console) == TerminalInfo { session: 1, foreground: 1 }
+  expect jobs.terminal(console) == TerminalInfo { session: 1, foreground: 1, unread_bytes: 0 }
   expect jobs.acquire_terminal(stranger, console) fails :terminal_taken
   expect jobs.acquire_terminal(shell, 1) fails :has_terminal
   expect jobs.acquire_terminal(jobs.fork(stranger), 1) fails :not_session_leader
@@ -57,7 +57,7 @@ test "a new job with an old one's id doesn't get its foreground" {
   jobs.exit(job, no_notices)
   jobs.reap(job)
   expect start_command(edit jobs, shell) == job
-  expect jobs.terminal(console) == TerminalInfo { session: 1, foreground: none }
+  expect jobs.terminal(console) == TerminalInfo { session: 1, foreground: none, unread_bytes: 0 }
   jobs.press(console, :interrupt, no_notices)
 }
 

@@ -1,0 +1,40 @@
+// Holds what's typed, and only gives it to the foreground.
+//
+// The bytes are kept here so that the test and the transfer are one step. A reader that slept in
+// the foreground and woke in the background can't be given input on the strength of an old test.
+
+part of jobcontrol
+
+// How a read ended. After :empty, repeat it when there's more input. After :signaled, the caller's
+// group was sent :background_read, so repeat it when the caller next runs.
+pub type Reading = received(Size) | empty | signaled
+
+// Queues input for whichever group has the foreground when it's read. Returns how many of the bytes
+// fit, and the rest aren't kept.
+pub fn JobControl.type_in(edit self, id: TerminalId, bytes: [u8]) -> Size fails Refusal {
+  @check_terminal(id)
+
+  // Keeping it would hand it to whoever logs in next.
+  if @terminal_at(id).session == no_session { fail :no_session }
+  @terminal_at(id).input.push(bytes)
+}
+
+// Moves input to the start of the buffer, if the caller is in the foreground. Otherwise it signals
+// the caller's group, or refuses if the signal couldn't stop the caller or reach its handler.
+pub fn JobControl.read(
+  edit self,
+  caller: Pid,
+  id: TerminalId,
+  edit buffer: [u8],
+  notify: fn(Notice),
+) -> Reading fails Refusal {
+  @check_user(caller, id)
+  if not @has_foreground(caller, id) {
+    if @process_at(caller).actions.background_read == :ignore { fail :in_background }
+    @signal_background(caller, :background_read, notify)
+    return :signaled
+  }
+
+  edit input = @terminal_at(id).input
+  if input.size == 0 and not buffer.is_empty() { :empty } else { :received(input.pop(edit buffer)) }
+}

@@ -1,0 +1,89 @@
+import jobcontrol { Actions, JobControl, Pid }
+import ./helpers {
+  Notices, bring_forward, console, exit, log_in, no_notices, signal_job, start_command,
+}
+
+// Returns the input that a read got, or else the notices that it caused.
+fn read(edit jobs: JobControl, pid: Pid) -> Text {
+  var buffer = [u8(0); 16], notices = Notices {}
+  match jobs.read(pid, console, edit buffer, notice => notices.add(notice)) {
+    :received(size) => buffer[..size].utf8_lossy()
+    :empty => "(empty)"
+    :signaled => notices.text()
+  }
+}
+
+test "a background reader stops its whole group, and gets its input once it has the foreground" {
+  var jobs = JobControl.new(8)
+  shell = log_in(edit jobs)
+  job = start_command(edit jobs, shell)
+  _ = jobs.fork(job)
+  expect jobs.type_in(console, "secret") == 6
+  expect read(edit jobs, job) == "SIGTTIN 3 stopped, SIGTTIN 2 stopped"
+
+  bring_forward(edit jobs, shell, job)
+  expect read(edit jobs, job) fails :not_running
+  _ = signal_job(edit jobs, job, :resume)
+  expect read(edit jobs, job) == "secret"
+}
+
+test "a reader that began waiting in the foreground gets nothing once it has lost it" {
+  var jobs = JobControl.new(8)
+  shell = log_in(edit jobs)
+  job = start_command(edit jobs, shell)
+  bring_forward(edit jobs, shell, job)
+  expect read(edit jobs, job) == "(empty)"
+
+  bring_forward(edit jobs, shell, shell)
+  _ = jobs.type_in(console, "ls")
+  expect read(edit jobs, job) == "SIGTTIN 2 stopped"
+  expect read(edit jobs, shell) == "ls"
+}
+
+test "a background reader gets nothing by handling or ignoring the signal, or by being orphaned" {
+  var jobs = JobControl.new(8)
+  shell = log_in(edit jobs)
+  job = start_command(edit jobs, shell)
+  child = jobs.fork(job)
+  _ = jobs.type_in(console, "secret")
+  jobs.set_actions(job, Actions { background_read: :ignore })
+  expect read(edit jobs, job) fails :in_background
+
+  jobs.set_actions(child, Actions { background_read: :handle })
+  expect read(edit jobs, child) == "SIGTTIN 3"
+
+  expect exit(edit jobs, job) == ""
+  expect read(edit jobs, child) fails :in_background
+  expect read(edit jobs, jobs.spawn()) fails :not_own_terminal
+  expect read(edit jobs, shell) == "secret"
+}
+
+test "one login's input never reaches the next, nor the next one's the first" {
+  var jobs = JobControl.new(8)
+  first = log_in(edit jobs)
+  _ = jobs.type_in(console, "secret")
+  jobs.hang_up(console, _ => {})
+  expect jobs.type_in(console, "more") fails :no_session
+
+  second = log_in(edit jobs)
+  expect read(edit jobs, second) == "(empty)"
+  _ = jobs.type_in(console, "other")
+  expect read(edit jobs, first) fails :not_own_terminal
+}
+
+test "a signal key discards unread input" {
+  var jobs = JobControl.new(8)
+  shell = log_in(edit jobs)
+  _ = jobs.type_in(console, "rm notes")
+  jobs.press(console, :interrupt, _ => {})
+  expect read(edit jobs, shell) == "(empty)"
+}
+
+test "a full terminal says how much it kept" {
+  var jobs = JobControl.new(8, input_capacity: 4)
+  shell = log_in(edit jobs)
+  expect jobs.type_in(console, "abcdef") == 4 and jobs.type_in(console, "ef") == 0
+  var no_room = List<u8>()
+  expect jobs.read(shell, console, edit no_room, no_notices) == :received(0)
+  expect read(edit jobs, shell) == "abcd"
+}
