@@ -5,11 +5,21 @@ part of jobcontrol
 // Terminals are numbered from 0.
 pub type TerminalId = distinct u32
 
-type Terminal { session: SessionId = no_session, foreground: GroupId = no_group, input: ByteQueue }
+type Terminal {
+  session: SessionId = no_session,
+  foreground: GroupId = no_group,
+  stops_writers: Bool = false,
+  input: ByteQueue,
+}
 
 // A terminal that has a session has no foreground from the end of that group until it's given
 // another.
-pub data TerminalInfo { session: SessionId?, foreground: GroupId?, unread_bytes: Size }
+pub data TerminalInfo {
+  session: SessionId?,
+  foreground: GroupId?,
+  stops_writers: Bool,
+  unread_bytes: Size,
+}
 
 // The keys that signal the foreground, which are usually ^C, ^\ and ^Z.
 pub table SignalKey | signal: Signal {
@@ -29,6 +39,7 @@ pub fn JobControl.terminal(self, id: TerminalId) -> TerminalInfo? {
   TerminalInfo {
     session: if terminal.session == no_session { none } else { terminal.session },
     foreground: if terminal.foreground == no_group { none } else { terminal.foreground },
+    stops_writers: terminal.stops_writers,
     unread_bytes: terminal.input.size,
   }
 }
@@ -62,8 +73,43 @@ pub fn JobControl.set_foreground(
   if not @has_group(group) { fail :no_such_group }
   if @group_at(group).session != @terminal_at(id).session { fail :other_session }
 
-  access = @request_change(caller, id, notify)
+  access = @admit(caller, id, notify)
   if access == :granted { @terminal_at(id).foreground = group }
+  access
+}
+
+// Asks whether the caller may write. The background may, unless the terminal stops writers.
+pub fn JobControl.request_write(
+  edit self,
+  caller: Pid,
+  id: TerminalId,
+  notify: fn(Notice),
+) -> Access fails Refusal {
+  @check_user(caller, id)
+  if @terminal_at(id).stops_writers { @admit(caller, id, notify) } else { :granted }
+}
+
+// Asks whether the caller may change the terminal's settings, as tcsetattr does.
+pub fn JobControl.request_change(
+  edit self,
+  caller: Pid,
+  id: TerminalId,
+  notify: fn(Notice),
+) -> Access fails Refusal {
+  @check_user(caller, id)
+  @admit(caller, id, notify)
+}
+
+// Sets or clears TOSTOP, which is off at the start of each session.
+pub fn JobControl.set_stops_writers(
+  edit self,
+  caller: Pid,
+  id: TerminalId,
+  stops_writers: Bool,
+  notify: fn(Notice),
+) -> Access fails Refusal {
+  access = @request_change(caller, id, notify)
+  if access == :granted { @terminal_at(id).stops_writers = stops_writers }
   access
 }
 
@@ -109,7 +155,8 @@ fn JobControl.has_foreground(self, pid: Pid, id: TerminalId) -> Bool {
   @process_at(pid).group == @terminal_at(id).foreground
 }
 
-fn JobControl.request_change(edit self, caller: Pid, id: TerminalId, notify: fn(Notice)) -> Access
+// The rule for every use of a terminal but a read.
+fn JobControl.admit(edit self, caller: Pid, id: TerminalId, notify: fn(Notice)) -> Access
     fails Refusal {
   if @has_foreground(caller, id) or @process_at(caller).actions.background_write == :ignore {
     return :granted
@@ -132,6 +179,7 @@ fn JobControl.release_terminal(edit self, session: SessionId, notify: fn(Notice)
   id = @session_at(session).terminal.take() else return
   edit terminal = @terminal_at(id)
   terminal.session = no_session
+  terminal.stops_writers = false
   terminal.input.clear()
   foreground = replace(edit terminal.foreground, no_group)
   if foreground != no_group { @hang_up_group(foreground, notify) }

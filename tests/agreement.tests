@@ -68,6 +68,10 @@ fn make_call(edit jobs: JobControl, call: Call, edit new_pid: Pid?, notify: fn(N
     :signal_group(group, signal) => jobs.signal_group(group, signal, notify)
     :acquire_terminal(pid, id) => jobs.acquire_terminal(pid, id)
     :set_foreground(pid, id, group) => return :access(jobs.set_foreground(pid, id, group, notify))
+    :request_write(pid, id) => return :access(jobs.request_write(pid, id, notify))
+    :request_change(pid, id) => return :access(jobs.request_change(pid, id, notify))
+    :set_stops_writers(pid, id, is_on) =>
+      return :access(jobs.set_stops_writers(pid, id, is_on, notify))
     :press(id, key) => jobs.press(id, key, notify)
     :hang_up(id) => jobs.hang_up(id, notify)
     :type_in(id, bytes) => return :kept(jobs.type_in(id, bytes))
@@ -107,7 +111,7 @@ fn random_call(edit rng: Rng, system: System) -> Call {
   any_terminal = TerminalId(u32(rng.below(terminal_count + 1)))
   terminal = system.process(pid)?.terminal else any_terminal
 
-  match rng.below(64) {
+  match rng.below(70) {
     0 => :spawn
     1..=8 => :fork(pid)
     9 => :exec(pid)
@@ -133,7 +137,10 @@ fn random_call(edit rng: Rng, system: System) -> Call {
     49..=50 => :press(terminal, pick(edit rng, SignalKey.all))
     51 => :hang_up(any_terminal)
     52..=56 => :type_in(terminal, rng.bytes(rng.below(input_capacity + 2)))
-    57 => :read(pid, any_terminal, 1)
+    57..=59 => :request_write(pid, terminal)
+    60 => :request_change(pid, terminal)
+    61..=62 => :set_stops_writers(pid, terminal, rng.below(3) > 0)
+    63 => :read(pid, any_terminal, 1)
     else => :read(pid, terminal, rng.below(input_capacity + 2))
   }
 }

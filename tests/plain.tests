@@ -19,6 +19,9 @@ pub type Call =
   | signal_group(GroupId, Signal)
   | acquire_terminal(Pid, TerminalId)
   | set_foreground(Pid, TerminalId, GroupId)
+  | request_write(Pid, TerminalId)
+  | request_change(Pid, TerminalId)
+  | set_stops_writers(Pid, TerminalId, Bool)
   | press(TerminalId, SignalKey)
   | hang_up(TerminalId)
   | type_in(TerminalId, List<u8>)
@@ -26,7 +29,12 @@ pub type Call =
 
 pub type Answer = done | access(Access) | kept(Size) | reading(Reading, List<u8>)
 
-pub data Terminal { session: SessionId? = none, foreground: GroupId? = none, input: List<u8> = [] }
+pub data Terminal {
+  session: SessionId? = none,
+  foreground: GroupId? = none,
+  stops_writers: Bool = false,
+  input: List<u8> = [],
+}
 
 pub const input_capacity = 7
 
@@ -120,6 +128,18 @@ fn System.apply(edit self, call: Call, new_pid: Pid?) -> Answer fails Refusal {
       if @members(group).any(member => member.session != user.session) { fail :other_session }
       access = @request_change(user, id)
       if access == :granted { @terminals[u32(id)].foreground = group }
+      return :access(access)
+    }
+    :request_write(pid, id) => {
+      user = @user(pid, id)
+      return :access(
+        if @find_terminal(id).stops_writers { @request_change(user, id) } else { :granted }
+      )
+    }
+    :request_change(pid, id) => return :access(@request_change(@user(pid, id), id))
+    :set_stops_writers(pid, id, stops_writers) => {
+      access = @request_change(@user(pid, id), id)
+      if access == :granted { @terminals[u32(id)].stops_writers = stops_writers }
       return :access(access)
     }
     :press(id, key) => {
@@ -259,6 +279,7 @@ pub fn System.terminal(self, id: TerminalId) -> TerminalInfo? {
   TerminalInfo {
     session: terminal.session,
     foreground: terminal.foreground,
+    stops_writers: terminal.stops_writers,
     unread_bytes: terminal.input.size,
   }
 }

@@ -3,13 +3,13 @@ import ./helpers {
   Notices, bring_forward, console, exit, log_in, no_notices, signal_job, start_command,
 }
 
-const free = TerminalInfo { session: none, foreground: none, unread_bytes: 0 }
+const free = TerminalInfo { session: none, foreground: none, stops_writers: false, unread_bytes: 0 }
 
 test "a terminal has one session, and a session has one terminal" {
   var jobs = JobControl.new(8, terminal_count: 2)
   shell = log_in(edit jobs)
   stranger = jobs.spawn()
-  expect jobs.terminal(console) == TerminalInfo { session: 1, foreground: 1, unread_bytes: 0 }
+  expect jobs.terminal(console) == TerminalInfo { ..free, session: 1, foreground: 1 }
   expect jobs.acquire_terminal(stranger, console) fails :terminal_taken
   expect jobs.acquire_terminal(shell, 1) fails :has_terminal
   expect jobs.acquire_terminal(jobs.fork(stranger), 1) fails :not_session_leader
@@ -57,7 +57,7 @@ test "a new job with an old one's id doesn't get its foreground" {
   jobs.exit(job, no_notices)
   jobs.reap(job)
   expect start_command(edit jobs, shell) == job
-  expect jobs.terminal(console) == TerminalInfo { session: 1, foreground: none, unread_bytes: 0 }
+  expect jobs.terminal(console) == TerminalInfo { ..free, session: 1 }
   jobs.press(console, :interrupt, no_notices)
 }
 
@@ -92,4 +92,21 @@ test "a leader in the foreground hears of a dropped line once" {
   _ = log_in(edit jobs)
   jobs.hang_up(console, n => notices.add(n))
   expect notices.text() == "SIGHUP 1, SIGCONT 1"
+}
+
+test "the background may write until the terminal stops writers, but may never change settings" {
+  var jobs = JobControl.new(8), notices = Notices {}
+  shell = log_in(edit jobs)
+  writer = start_command(edit jobs, shell)
+  editor = start_command(edit jobs, shell)
+  expect jobs.request_write(writer, console, no_notices) == :granted
+  expect jobs.request_change(editor, console, n => notices.add(n)) == :signaled
+
+  expect jobs.set_stops_writers(shell, console, true, no_notices) == :granted
+  expect jobs.request_write(shell, console, no_notices) == :granted
+  expect jobs.request_write(writer, console, n => notices.add(n)) == :signaled
+  expect notices.text() == "SIGTTOU 3 stopped, SIGTTOU 2 stopped"
+
+  _ = exit(edit jobs, shell)
+  expect jobs.terminal(console) == free
 }
