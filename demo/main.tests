@@ -1,0 +1,30 @@
+import system { FakeLog, FakeStdout }
+
+test "the demo's job is stopped, resumed, suspended and hung up" {
+  var stdout = FakeStdout.new()
+  code = with Console = edit stdout, Log = FakeLog.new() { main() }
+  expect code == 0
+  expect stdout.out.utf8_lossy() == """
+    A shell logs in, and runs `sort | uniq &`.
+      SIGTTIN to process 3, which stops
+      SIGTTIN to process 2, which stops
+      process 2 will read again when it next runs
+    The user runs `fg`, and types a word.
+      SIGCONT to process 3, which runs again
+      SIGCONT to process 2, which runs again
+      process 2 waits for input
+      process 2 reads "pear"
+    The user presses ^Z, and the shell takes the terminal back.
+      SIGTSTP to process 3, which stops
+      SIGTSTP to process 2, which stops
+    The line drops.
+      SIGHUP to process 1
+      SIGCONT to process 1
+    The shell exits, which leaves nobody to resume the job.
+      SIGHUP to process 3
+      SIGHUP to process 2
+      SIGCONT to process 3, which runs again
+      SIGCONT to process 2, which runs again
+
+    """
+}
