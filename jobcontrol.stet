@@ -51,6 +51,10 @@ pub type JobControl {
   last_free: Pid = no_process,
   terminals: List<Terminal>,
 }
+  // A refused call changes nothing.
+  claim every pub method {
+    if fails { identical(self, old self) }
+  }
 
 // Makes an empty system, whose ids run from 1 to max_id. Each terminal holds up to
 // input_capacity bytes that haven't been read.

@@ -7,6 +7,9 @@ pub fn ByteQueue.new(capacity: Size) -> ByteQueue { ByteQueue { ring: List.fille
 
 // Adds as many bytes as fit, and returns how many that was.
 pub fn ByteQueue.push(edit self, bytes: [u8]) -> Size {
+  claim result == min(bytes.size, @ring.size - old @size)
+  claim @contents() == (old self).contents() + bytes[..result]
+
   count = min(bytes.size, @ring.size - @size)
   start = @position(@size)
   before_end = min(count, @ring.size - start)
@@ -18,6 +21,9 @@ pub fn ByteQueue.push(edit self, bytes: [u8]) -> Size {
 
 // Moves the oldest bytes to the start of the buffer, and returns how many it moved.
 pub fn ByteQueue.pop(edit self, edit buffer: [u8]) -> Size {
+  claim result == min(buffer.size, old @size)
+  claim buffer[..result] + @contents() == (old self).contents()
+
   count = min(buffer.size, @size)
   before_end = min(count, @ring.size - @first)
   buffer[..before_end].copy_from(@ring[@first..@first + before_end])
@@ -35,4 +41,11 @@ fn ByteQueue.position(self, offset: Size) -> Size {
 
   at = @first + offset
   if at < @ring.size { at } else { at - @ring.size }
+}
+
+// The bytes in the queue, oldest first.
+pub spec fn ByteQueue.contents(self) -> [u8] {
+  claim result.size == @size
+
+  (@ring[@first..] + @ring[..@first])[..@size]
 }

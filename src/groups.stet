@@ -49,6 +49,18 @@ pub fn JobControl.each_member(self, group: GroupId, visit: fn(Pid)) {
 // an exit can.
 pub fn JobControl.set_group(edit self, caller: Pid, target: Pid, group: GroupId, notify: fn(Notice))
     fails Refusal {
+  // The process ends up in the group that was asked for, and that's in the session it was already
+  // in.
+  claim if succeeds {
+    @entries[u32(target)].process.group == group
+      and @stored_session(target) == (old self).stored_session(target)
+  }
+
+  // Nobody else changes group.
+  claim every number, entry in old @entries {
+    number == u32(target) or @entries[number].process.group == entry.process.group
+  }
+
   @check_move(caller, target, group)
   if @process_at(target).group == group { return }
   if not @has_group(group) { @open_group(group, @session_of(target)) }
@@ -98,7 +110,7 @@ fn JobControl.move(edit self, pid: Pid, to: GroupId, notify: fn(Notice)) {
 }
 
 fn JobControl.has_group(self, id: GroupId) -> Bool {
-  u32(id) < @entries.size and @group_at(id).exists()
+  0 < u32(id) < @entries.size and @group_at(id).exists()
 }
 
 // A process doesn't store its session, so it can't disagree with its group.
@@ -137,5 +149,15 @@ fn JobControl.remove_member(edit self, pid: Pid) {
     @group_at(group).first_member = next
   } else {
     @process_at(previous).next_member = next
+  }
+}
+
+// The session of a process's group, or none if there's no such process.
+pub spec fn JobControl.stored_session(self, pid: Pid) -> SessionId? {
+  group = (try @entries.get(u32(pid))).process.group
+  if pid == no_process or group == no_group {
+    none
+  } else {
+    (try @entries.get(u32(group))).group.session
   }
 }

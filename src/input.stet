@@ -28,6 +28,22 @@ pub fn JobControl.read(
   edit buffer: [u8],
   notify: fn(Notice),
 ) -> Reading fails Refusal {
+  spec is_foreground = (old self).is_foreground_reader(caller, id)
+  spec waiting = (old self).unread(id)
+
+  // Nobody outside the foreground gets any input, or can use it up.
+  claim if not is_foreground {
+    (fails or result == :signaled) and buffer == old buffer and @unread(id) == waiting
+  }
+
+  // The foreground gets the oldest input, and as much of it as fits.
+  claim if is_foreground and waiting.size > 0 {
+    succeeds
+      and result is :received(size)
+      and size == min(buffer.size, waiting.size)
+      and buffer[..size] + @unread(id) == waiting
+  }
+
   @check_user(caller, id)
   if not @has_foreground(caller, id) {
     if @process_at(caller).actions.background_read == :ignore { fail :in_background }
@@ -37,4 +53,18 @@ pub fn JobControl.read(
 
   edit input = @terminal_at(id).input
   if input.size == 0 and not buffer.is_empty() { :empty } else { :received(input.pop(edit buffer)) }
+}
+
+// Whether a process is running, in the session that has this terminal, and in its foreground group.
+pub spec fn JobControl.is_foreground_reader(self, pid: Pid, id: TerminalId) -> Bool {
+  process = @entries.get(u32(pid))?.process else return false
+  terminal = @terminals.get(u32(id)) else return false
+  process.state == :running
+    and terminal.session == @stored_session(pid)
+    and terminal.foreground == process.group
+}
+
+// What has been typed at a terminal and not yet read, oldest first.
+pub spec fn JobControl.unread(self, id: TerminalId) -> [u8] {
+  if @terminals.get(u32(id)) is some(terminal) { terminal.input.contents() } else { [] }
 }

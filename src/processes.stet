@@ -122,7 +122,7 @@ pub fn JobControl.reap(edit self, pid: Pid) fails Refusal {
 }
 
 fn JobControl.has_process(self, pid: Pid) -> Bool {
-  u32(pid) < @entries.size and @process_at(pid).exists()
+  0 < u32(pid) < @entries.size and @process_at(pid).exists()
 }
 
 fn JobControl.is_alive(self, pid: Pid) -> Bool {

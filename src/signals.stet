@@ -81,6 +81,10 @@ fn JobControl.send(edit self, pid: Pid, signal: Signal, notify: fn(Notice)) {
 
 // What a signal does to a process, or none if it's discarded.
 fn effect(signal: Signal, state: State, actions: Actions, is_orphaned: Bool) -> Change? {
+  // Only SIGSTOP stops a process that nobody is left to resume, and SIGCONT always resumes one.
+  claim if is_orphaned and result == :stopped { signal == :stop }
+  claim (result == :resumed) == (signal == :resume and state == :stopped)
+
   if state == :exited { return none }
   action = match signal {
     :hangup | :interrupt | :quit => return :unchanged
