@@ -15,7 +15,7 @@ pub type Pid = distinct u32
 pub type GroupId = distinct u32
 pub type SessionId = distinct u32
 
-// Why a call was refused, and the error that POSIX gives for it. A refused call changes nothing.
+// Why a call was refused, and the nearest POSIX error. A refused call changes nothing.
 pub table Refusal    | errno: Str | reason: Str {
   out_of_ids         | "EAGAIN"   | "every process id is in use"
   no_such_process    | "ESRCH"    | "there's no such process"

@@ -21,7 +21,8 @@ pub type Change = stopped | resumed | unchanged
 // whether the signal ends the process, in which case it calls exit.
 pub data Notice { process: Pid, signal: Signal, change: Change }
 
-// How a process takes a signal. One that's blocked counts as ignored.
+// How a process takes a signal. If it blocks :background_read or :background_write, say :ignore.
+// If it blocks :suspend, say :handle, and send the signal again when it's unblocked.
 pub type Action = stop | ignore | handle
 
 // How a process takes each of the three stop signals that it may refuse.
