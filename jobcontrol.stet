@@ -44,13 +44,17 @@ Refusal is Shown {
 // that reads a leader usually reads its group too.
 type Entry { process: Process = Process {}, group: Group = Group {}, session: Session = Session {} }
 
-pub type JobControl {
+// The records, and the steps that a call is made of. A step may leave them half updated.
+type Tables {
   // Indexed by id. Entry 0 is never in use, so a link of 0 means "none".
   entries: List<Entry>,
   first_free: Pid = no_process,
   last_free: Pid = no_process,
   terminals: List<Terminal>,
 }
+
+// The tables as they are between calls.
+pub type JobControl { tables: Tables }
   // A refused call changes nothing.
   claim every pub method {
     if fails { identical(self, old self) }
@@ -63,11 +67,11 @@ pub fn JobControl.new(
   terminal_count: u32 = 1,
   input_capacity: Size = 4096,
 ) -> JobControl {
-  var jobs = JobControl {
+  var tables = Tables {
     entries: List.filled(Int(max_id) + 1, Entry {}),
     terminals: List.filled(terminal_count, Terminal { input: ByteQueue.new(input_capacity) }),
   }
 
-  for number in 1..=Int(max_id) { jobs.release_if_unused(u32(number)) }
-  jobs
+  for number in 1..=Int(max_id) { tables.release_if_unused(u32(number)) }
+  JobControl { tables }
 }

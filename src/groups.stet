@@ -29,18 +29,18 @@ pub fn GroupInfo.is_orphaned(self) -> Bool { @outside_parents == 0 }
 
 // Describes a group, or returns none if there's no such group.
 pub fn JobControl.group(self, id: GroupId) -> GroupInfo? {
-  if not @has_group(id) { return none }
-  Group { session, outside_parents, stopped_members, .. } = @group_at(id)
+  if not @tables.has_group(id) { return none }
+  Group { session, outside_parents, stopped_members, .. } = @tables.group_at(id)
   GroupInfo { session, outside_parents, stopped_members }
 }
 
 // Visits each member that hasn't been reaped, in no particular order.
 pub fn JobControl.each_member(self, group: GroupId, visit: fn(Pid)) {
-  if not @has_group(group) { return }
-  var member = @group_at(group).first_member
+  if not @tables.has_group(group) { return }
+  var member = @tables.group_at(group).first_member
   while member != no_process {
     visit(member)
-    member = @process_at(member).next_member
+    member = @tables.process_at(member).next_member
   }
 }
 
@@ -52,32 +52,32 @@ pub fn JobControl.set_group(edit self, caller: Pid, target: Pid, group: GroupId,
   // The process ends up in the group that was asked for, and that's in the session it was already
   // in.
   claim if succeeds {
-    @entries[u32(target)].process.group == group
+    @tables.entries[u32(target)].process.group == group
       and @stored_session(target) == (old self).stored_session(target)
   }
 
   // Nobody else changes group.
-  claim every number, entry in old @entries {
-    number == u32(target) or @entries[number].process.group == entry.process.group
+  claim every number, entry in old @tables.entries {
+    number == u32(target) or @tables.entries[number].process.group == entry.process.group
   }
 
-  @check_move(caller, target, group)
-  if @process_at(target).group == group { return }
-  if not @has_group(group) { @open_group(group, @session_of(target)) }
-  @move(target, group, notify)
+  @tables.check_move(caller, target, group)
+  if @tables.process_at(target).group == group { return }
+  if not @tables.has_group(group) { @tables.open_group(group, @tables.session_of(target)) }
+  @tables.move(target, group, notify)
 }
 
 // Makes the caller the leader of a new session and a new group, as setsid does.
 pub fn JobControl.start_session(edit self, caller: Pid, notify: fn(Notice)) fails Refusal {
-  @check_running(caller)
+  @tables.check_running(caller)
 
   // Even if the caller has left that group, its other members would be carried to the new session.
-  if @has_group(caller.own_group()) { fail :leads_group }
-  @open_group(caller.own_group(), caller.own_session())
-  @move(caller, caller.own_group(), notify)
+  if @tables.has_group(caller.own_group()) { fail :leads_group }
+  @tables.open_group(caller.own_group(), caller.own_session())
+  @tables.move(caller, caller.own_group(), notify)
 }
 
-fn JobControl.check_move(self, caller: Pid, target: Pid, group: GroupId) fails Refusal {
+fn Tables.check_move(self, caller: Pid, target: Pid, group: GroupId) fails Refusal {
   @check_running(caller)
   if not @has_process(target) { fail :no_such_process }
   session = @session_of(caller)
@@ -96,7 +96,7 @@ fn JobControl.check_move(self, caller: Pid, target: Pid, group: GroupId) fails R
   }
 }
 
-fn JobControl.move(edit self, pid: Pid, to: GroupId, notify: fn(Notice)) {
+fn Tables.move(edit self, pid: Pid, to: GroupId, notify: fn(Notice)) {
   Process { state, group: from, .. } = @process_at(pid)
   @remove_member(pid)
   @add_member(pid, to)
@@ -109,19 +109,19 @@ fn JobControl.move(edit self, pid: Pid, to: GroupId, notify: fn(Notice)) {
   @close_group_if_empty(from)
 }
 
-fn JobControl.has_group(self, id: GroupId) -> Bool {
+fn Tables.has_group(self, id: GroupId) -> Bool {
   0 < u32(id) < @entries.size and @group_at(id).exists()
 }
 
 // A process doesn't store its session, so it can't disagree with its group.
-fn JobControl.session_of(self, pid: Pid) -> SessionId { @group_at(@process_at(pid).group).session }
+fn Tables.session_of(self, pid: Pid) -> SessionId { @group_at(@process_at(pid).group).session }
 
-fn JobControl.open_group(edit self, id: GroupId, session: SessionId) {
+fn Tables.open_group(edit self, id: GroupId, session: SessionId) {
   @group_at(id) = Group { session }
   @session_at(session).group_count += 1
 }
 
-fn JobControl.close_group_if_empty(edit self, id: GroupId) {
+fn Tables.close_group_if_empty(edit self, id: GroupId) {
   if @group_at(id).first_member != no_process { return }
   @leave_foreground(id)
   session = @group_at(id).session
@@ -132,7 +132,7 @@ fn JobControl.close_group_if_empty(edit self, id: GroupId) {
   if u32(session) != u32(id) { @release_if_unused(u32(session)) }
 }
 
-fn JobControl.add_member(edit self, pid: Pid, group: GroupId) {
+fn Tables.add_member(edit self, pid: Pid, group: GroupId) {
   next = replace(edit @group_at(group).first_member, pid)
   if next != no_process { @process_at(next).previous_member = pid }
 
@@ -142,7 +142,7 @@ fn JobControl.add_member(edit self, pid: Pid, group: GroupId) {
   process.previous_member = no_process
 }
 
-fn JobControl.remove_member(edit self, pid: Pid) {
+fn Tables.remove_member(edit self, pid: Pid) {
   Process { group, previous_member: previous, next_member: next, .. } = @process_at(pid)
   if next != no_process { @process_at(next).previous_member = previous }
   if previous == no_process {
@@ -154,10 +154,10 @@ fn JobControl.remove_member(edit self, pid: Pid) {
 
 // The session of a process's group, or none if there's no such process.
 pub spec fn JobControl.stored_session(self, pid: Pid) -> SessionId? {
-  group = (try @entries.get(u32(pid))).process.group
+  group = (try @tables.entries.get(u32(pid))).process.group
   if pid == no_process or group == no_group {
     none
   } else {
-    (try @entries.get(u32(group))).group.session
+    (try @tables.entries.get(u32(group))).group.session
   }
 }

@@ -12,12 +12,12 @@ pub fn Pid.own_group(self) -> GroupId { GroupId(u32(self)) }
 // The id of the session that this process leads, or would lead if it started one.
 pub fn Pid.own_session(self) -> SessionId { SessionId(u32(self)) }
 
-fn JobControl.process_at(self, pid: Pid) -> edit Process { @entries[u32(pid)].process }
-fn JobControl.group_at(self, id: GroupId) -> edit Group { @entries[u32(id)].group }
-fn JobControl.session_at(self, id: SessionId) -> edit Session { @entries[u32(id)].session }
+fn Tables.process_at(self, pid: Pid) -> edit Process { @entries[u32(pid)].process }
+fn Tables.group_at(self, id: GroupId) -> edit Group { @entries[u32(id)].group }
+fn Tables.session_at(self, id: SessionId) -> edit Session { @entries[u32(id)].session }
 
 // Takes the id that has been free the longest, so that a stale id rarely names a new process.
-fn JobControl.take_id(edit self) -> Pid fails Refusal {
+fn Tables.take_id(edit self) -> Pid fails Refusal {
   pid = @first_free
   if pid == no_process { fail :out_of_ids }
   @first_free = @process_at(pid).next_sibling
@@ -26,7 +26,7 @@ fn JobControl.take_id(edit self) -> Pid fails Refusal {
 
 // Frees a number once no process, group or session has it. Freeing it any sooner would make a new
 // process the leader of an old group or session.
-fn JobControl.release_if_unused(edit self, number: u32) {
+fn Tables.release_if_unused(edit self, number: u32) {
   entry = @entries[number]
   if entry.process.exists() or entry.group.exists() or entry.session.exists() { return }
 

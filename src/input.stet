@@ -12,11 +12,11 @@ pub type Reading = received(Size) | empty | signaled
 // Queues input for whichever group has the foreground when it's read. Returns how many of the bytes
 // fit, and the rest aren't kept.
 pub fn JobControl.type_in(edit self, id: TerminalId, bytes: [u8]) -> Size fails Refusal {
-  @check_terminal(id)
+  @tables.check_terminal(id)
 
   // Keeping it would hand it to whoever logs in next.
-  if @terminal_at(id).session == no_session { fail :no_session }
-  @terminal_at(id).input.push(bytes)
+  if @tables.terminal_at(id).session == no_session { fail :no_session }
+  @tables.terminal_at(id).input.push(bytes)
 }
 
 // Moves input to the start of the buffer, if the caller is in the foreground. Otherwise it signals
@@ -44,21 +44,21 @@ pub fn JobControl.read(
       and buffer[..size] + @unread(id) == waiting
   }
 
-  @check_user(caller, id)
-  if not @has_foreground(caller, id) {
-    if @process_at(caller).actions.background_read == :ignore { fail :in_background }
-    @signal_background(caller, :background_read, notify)
+  @tables.check_user(caller, id)
+  if not @tables.has_foreground(caller, id) {
+    if @tables.process_at(caller).actions.background_read == :ignore { fail :in_background }
+    @tables.signal_background(caller, :background_read, notify)
     return :signaled
   }
 
-  edit input = @terminal_at(id).input
+  edit input = @tables.terminal_at(id).input
   if input.size == 0 and not buffer.is_empty() { :empty } else { :received(input.pop(edit buffer)) }
 }
 
 // Whether a process is running, in the session that has this terminal, and in its foreground group.
 pub spec fn JobControl.is_foreground_reader(self, pid: Pid, id: TerminalId) -> Bool {
-  process = @entries.get(u32(pid))?.process else return false
-  terminal = @terminals.get(u32(id)) else return false
+  process = @tables.entries.get(u32(pid))?.process else return false
+  terminal = @tables.terminals.get(u32(id)) else return false
   process.state == :running
     and terminal.session == @stored_session(pid)
     and terminal.foreground == process.group
@@ -66,5 +66,5 @@ pub spec fn JobControl.is_foreground_reader(self, pid: Pid, id: TerminalId) -> B
 
 // What has been typed at a terminal and not yet read, oldest first.
 pub spec fn JobControl.unread(self, id: TerminalId) -> [u8] {
-  if @terminals.get(u32(id)) is some(terminal) { terminal.input.contents() } else { [] }
+  if @tables.terminals.get(u32(id)) is some(terminal) { terminal.input.contents() } else { [] }
 }

@@ -9,14 +9,14 @@ part of jobcontrol
 
 // Whether a parent in the first group is an outside parent to a child in the second. A missing
 // parent is in no_group, whose session matches no other.
-fn JobControl.looks_after(self, parent_group: GroupId, child_group: GroupId) -> Bool {
+fn Tables.looks_after(self, parent_group: GroupId, child_group: GroupId) -> Bool {
   parent_group != child_group and @group_at(parent_group).session == @group_at(child_group).session
 }
 
-fn JobControl.parent_group(self, pid: Pid) -> GroupId { @process_at(@process_at(pid).parent).group }
+fn Tables.parent_group(self, pid: Pid) -> GroupId { @process_at(@process_at(pid).parent).group }
 
 // Updates the counts for a process that has just exited, and still has its children.
-fn JobControl.count_exit(edit self, pid: Pid, notify: fn(Notice)) {
+fn Tables.count_exit(edit self, pid: Pid, notify: fn(Notice)) {
   group = @process_at(pid).group
   if @looks_after(@parent_group(pid), group) { @lose_outside_parent(group, notify) }
 
@@ -36,7 +36,7 @@ fn JobControl.count_exit(edit self, pid: Pid, notify: fn(Notice)) {
 // The order matters. Each group gets all its gains before any of its losses, so a count only falls
 // to 0 if the move as a whole orphans that group. The children can only add to the group that their
 // parent left, and only take from the others.
-fn JobControl.count_move(edit self, pid: Pid, from: GroupId, to: GroupId, notify: fn(Notice)) {
+fn Tables.count_move(edit self, pid: Pid, from: GroupId, to: GroupId, notify: fn(Notice)) {
   parent_group = @parent_group(pid)
   if @looks_after(parent_group, to) { @gain_outside_parent(to) }
 
@@ -55,18 +55,16 @@ fn JobControl.count_move(edit self, pid: Pid, from: GroupId, to: GroupId, notify
   if @looks_after(parent_group, from) { @lose_outside_parent(from, notify) }
 }
 
-fn JobControl.gain_outside_parent(edit self, group: GroupId) {
-  @group_at(group).outside_parents += 1
-}
+fn Tables.gain_outside_parent(edit self, group: GroupId) { @group_at(group).outside_parents += 1 }
 
-fn JobControl.lose_outside_parent(edit self, id: GroupId, notify: fn(Notice)) {
+fn Tables.lose_outside_parent(edit self, id: GroupId, notify: fn(Notice)) {
   edit group = @group_at(id)
   group.outside_parents -= 1
   if group.outside_parents == 0 and group.stopped_members > 0 { @hang_up_group(id, notify) }
 }
 
 // Every member has its hangup before any of them runs again.
-fn JobControl.hang_up_group(edit self, group: GroupId, notify: fn(Notice)) {
+fn Tables.hang_up_group(edit self, group: GroupId, notify: fn(Notice)) {
   @send_to_group(group, :hangup, notify)
   @send_to_group(group, :resume, notify)
 }

@@ -33,15 +33,15 @@ pub data ProcessInfo {
 
 // Describes a process, or returns none if there's no such process.
 pub fn JobControl.process(self, pid: Pid) -> ProcessInfo? {
-  if not @has_process(pid) { return none }
-  process = @process_at(pid)
-  session = @session_of(pid)
+  if not @tables.has_process(pid) { return none }
+  process = @tables.process_at(pid)
+  session = @tables.session_of(pid)
 
   ProcessInfo {
     parent: if process.parent == no_process { none } else { process.parent },
     group: process.group,
     session,
-    terminal: @session_at(session).terminal,
+    terminal: @tables.session_at(session).terminal,
     state: process.state,
     actions: process.actions,
   }
@@ -49,38 +49,42 @@ pub fn JobControl.process(self, pid: Pid) -> ProcessInfo? {
 
 // Visits each child that hasn't been reaped, in no particular order.
 pub fn JobControl.each_child(self, parent: Pid, visit: fn(Pid)) {
-  if not @has_process(parent) { return }
-  var child = @process_at(parent).first_child
+  if not @tables.has_process(parent) { return }
+  var child = @tables.process_at(parent).first_child
   while child != no_process {
     visit(child)
-    child = @process_at(child).next_sibling
+    child = @tables.process_at(child).next_sibling
   }
 }
 
 // Starts a process that has no parent, and leads a new session, as a kernel does for a login.
 pub fn JobControl.spawn(edit self) -> Pid fails Refusal {
-  pid = @take_id()
-  @process_at(pid) = Process { state: :running }
-  @open_group(pid.own_group(), pid.own_session())
-  @add_member(pid, pid.own_group())
+  pid = @tables.take_id()
+  @tables.process_at(pid) = Process { state: :running }
+  @tables.open_group(pid.own_group(), pid.own_session())
+  @tables.add_member(pid, pid.own_group())
   pid
 }
 
 // Starts a child in its parent's group.
 pub fn JobControl.fork(edit self, parent: Pid) -> Pid fails Refusal {
-  @check_running(parent)
-  child = @take_id()
-  @process_at(child) = Process { state: :running, actions: @process_at(parent).actions }
-  @add_child(parent, child)
-  @add_member(child, @process_at(parent).group)
+  @tables.check_running(parent)
+  child = @tables.take_id()
+  @tables.process_at(child) = Process {
+    state: :running,
+    actions: @tables.process_at(parent).actions,
+  }
+
+  @tables.add_child(parent, child)
+  @tables.add_member(child, @tables.process_at(parent).group)
   child
 }
 
 // Records that a process has started a new program, after which its parent can't move it. Its
 // handlers are gone, so the stop signals that it handled now stop it.
 pub fn JobControl.exec(edit self, caller: Pid) fails Refusal {
-  @check_running(caller)
-  edit process = @process_at(caller)
+  @tables.check_running(caller)
+  edit process = @tables.process_at(caller)
   process.has_execed = true
   process.actions = process.actions.after_exec()
 }
@@ -89,53 +93,56 @@ pub fn JobControl.exec(edit self, caller: Pid) fails Refusal {
 // group that this orphans is hung up if it has a stopped member. If it led a session, that loses
 // its terminal, and the foreground group is hung up too.
 pub fn JobControl.exit(edit self, pid: Pid, notify: fn(Notice)) fails Refusal {
-  if not @is_alive(pid) { fail :no_such_process }
-  Process { state, group, .. } = @process_at(pid)
-  if state == :stopped { @group_at(group).stopped_members -= 1 }
-  @process_at(pid).state = :exited
+  if not @tables.is_alive(pid) { fail :no_such_process }
+  Process { state, group, .. } = @tables.process_at(pid)
+  if state == :stopped { @tables.group_at(group).stopped_members -= 1 }
+  @tables.process_at(pid).state = :exited
 
   // This comes first, and resumes the foreground group. So if the exit also orphans that group, it
   // has no stopped members by then, and isn't hung up a second time.
-  if @session_of(pid) == pid.own_session() { @release_terminal(pid.own_session(), notify) }
-  @count_exit(pid, notify)
+  if @tables.session_of(pid) == pid.own_session() {
+    @tables.release_terminal(pid.own_session(), notify)
+  }
 
-  var child = replace(edit @process_at(pid).first_child, no_process)
+  @tables.count_exit(pid, notify)
+
+  var child = replace(edit @tables.process_at(pid).first_child, no_process)
   while child != no_process {
-    @process_at(child).parent = no_process
-    child = @process_at(child).next_sibling
+    @tables.process_at(child).parent = no_process
+    child = @tables.process_at(child).next_sibling
   }
 }
 
 // Forgets a process that has exited. The kernel calls this when the parent waits for it, or on its
 // own behalf if there's no parent.
 pub fn JobControl.reap(edit self, pid: Pid) fails Refusal {
-  if not @has_process(pid) { fail :no_such_process }
-  if @process_at(pid).state != :exited { fail :not_exited }
+  if not @tables.has_process(pid) { fail :no_such_process }
+  if @tables.process_at(pid).state != :exited { fail :not_exited }
 
-  @remove_child(pid)
-  @remove_member(pid)
-  @close_group_if_empty(@process_at(pid).group)
+  @tables.remove_child(pid)
+  @tables.remove_member(pid)
+  @tables.close_group_if_empty(@tables.process_at(pid).group)
 
   // The process exists until here, so that closing its own group doesn't free its id as well.
-  @process_at(pid) = Process {}
-  @release_if_unused(u32(pid))
+  @tables.process_at(pid) = Process {}
+  @tables.release_if_unused(u32(pid))
 }
 
-fn JobControl.has_process(self, pid: Pid) -> Bool {
+fn Tables.has_process(self, pid: Pid) -> Bool {
   0 < u32(pid) < @entries.size and @process_at(pid).exists()
 }
 
-fn JobControl.is_alive(self, pid: Pid) -> Bool {
+fn Tables.is_alive(self, pid: Pid) -> Bool {
   @has_process(pid) and @process_at(pid).state != :exited
 }
 
 // Only a running process can make a system call.
-fn JobControl.check_running(self, caller: Pid) fails Refusal {
+fn Tables.check_running(self, caller: Pid) fails Refusal {
   if not @has_process(caller) { fail :no_such_process }
   if @process_at(caller).state != :running { fail :not_running }
 }
 
-fn JobControl.add_child(edit self, parent: Pid, child: Pid) {
+fn Tables.add_child(edit self, parent: Pid, child: Pid) {
   next = replace(edit @process_at(parent).first_child, child)
   if next != no_process { @process_at(next).previous_sibling = child }
 
@@ -144,7 +151,7 @@ fn JobControl.add_child(edit self, parent: Pid, child: Pid) {
   process.next_sibling = next
 }
 
-fn JobControl.remove_child(edit self, child: Pid) {
+fn Tables.remove_child(edit self, child: Pid) {
   Process { parent, previous_sibling: previous, next_sibling: next, .. } = @process_at(child)
   if parent == no_process { return }
 

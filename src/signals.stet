@@ -34,25 +34,25 @@ pub data Actions {
 
 // Chooses how the caller takes the stop signals. Its children inherit the choice.
 pub fn JobControl.set_actions(edit self, caller: Pid, actions: Actions) fails Refusal {
-  @check_running(caller)
-  @process_at(caller).actions = actions
+  @tables.check_running(caller)
+  @tables.process_at(caller).actions = actions
 }
 
 // Signals one process. Whether the sender is allowed to is for the kernel to check.
 pub fn JobControl.signal_process(edit self, pid: Pid, signal: Signal, notify: fn(Notice))
     fails Refusal {
-  if not @has_process(pid) { fail :no_such_process }
-  @send(pid, signal, notify)
+  if not @tables.has_process(pid) { fail :no_such_process }
+  @tables.send(pid, signal, notify)
 }
 
 // Signals every living member of a group, in no particular order.
 pub fn JobControl.signal_group(edit self, group: GroupId, signal: Signal, notify: fn(Notice))
     fails Refusal {
-  if not @has_group(group) { fail :no_such_process }
-  @send_to_group(group, signal, notify)
+  if not @tables.has_group(group) { fail :no_such_process }
+  @tables.send_to_group(group, signal, notify)
 }
 
-fn JobControl.send_to_group(edit self, group: GroupId, signal: Signal, notify: fn(Notice)) {
+fn Tables.send_to_group(edit self, group: GroupId, signal: Signal, notify: fn(Notice)) {
   var member = @group_at(group).first_member
   while member != no_process {
     @send(member, signal, notify)
@@ -60,7 +60,7 @@ fn JobControl.send_to_group(edit self, group: GroupId, signal: Signal, notify: f
   }
 }
 
-fn JobControl.send(edit self, pid: Pid, signal: Signal, notify: fn(Notice)) {
+fn Tables.send(edit self, pid: Pid, signal: Signal, notify: fn(Notice)) {
   Process { state, actions, group, .. } = @process_at(pid)
   is_orphaned = @group_at(group).outside_parents == 0
   change = effect(signal, state, actions, is_orphaned) else return

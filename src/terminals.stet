@@ -34,7 +34,7 @@ pub type Access = granted | signaled
 
 // Describes a terminal, or returns none if there's no such terminal.
 pub fn JobControl.terminal(self, id: TerminalId) -> TerminalInfo? {
-  terminal = try @terminals.get(u32(id))
+  terminal = try @tables.terminals.get(u32(id))
 
   TerminalInfo {
     session: if terminal.session == no_session { none } else { terminal.session },
@@ -47,17 +47,17 @@ pub fn JobControl.terminal(self, id: TerminalId) -> TerminalInfo? {
 // Gives a free terminal to the session that the caller leads, with the caller's group in the
 // foreground. If the session has that terminal already, this does nothing.
 pub fn JobControl.acquire_terminal(edit self, caller: Pid, id: TerminalId) fails Refusal {
-  @check_running(caller)
-  @check_terminal(id)
-  session = @session_of(caller)
+  @tables.check_running(caller)
+  @tables.check_terminal(id)
+  session = @tables.session_of(caller)
   if session != caller.own_session() { fail :not_session_leader }
-  if @terminal_at(id).session == session { return }
-  if @session_at(session).terminal is not none { fail :has_terminal }
-  if @terminal_at(id).session != no_session { fail :terminal_taken }
+  if @tables.terminal_at(id).session == session { return }
+  if @tables.session_at(session).terminal is not none { fail :has_terminal }
+  if @tables.terminal_at(id).session != no_session { fail :terminal_taken }
 
-  @session_at(session).terminal = id
-  @terminal_at(id).session = session
-  @terminal_at(id).foreground = caller.own_group()
+  @tables.session_at(session).terminal = id
+  @tables.terminal_at(id).session = session
+  @tables.terminal_at(id).foreground = caller.own_group()
 }
 
 // Gives the foreground to a group of the caller's session, as tcsetpgrp does. To take it back from
@@ -69,12 +69,12 @@ pub fn JobControl.set_foreground(
   group: GroupId,
   notify: fn(Notice),
 ) -> Access fails Refusal {
-  @check_user(caller, id)
-  if not @has_group(group) { fail :no_such_group }
-  if @group_at(group).session != @terminal_at(id).session { fail :other_session }
+  @tables.check_user(caller, id)
+  if not @tables.has_group(group) { fail :no_such_group }
+  if @tables.group_at(group).session != @tables.terminal_at(id).session { fail :other_session }
 
-  access = @admit(caller, id, notify)
-  if access == :granted { @terminal_at(id).foreground = group }
+  access = @tables.admit(caller, id, notify)
+  if access == :granted { @tables.terminal_at(id).foreground = group }
   access
 }
 
@@ -85,8 +85,8 @@ pub fn JobControl.request_write(
   id: TerminalId,
   notify: fn(Notice),
 ) -> Access fails Refusal {
-  @check_user(caller, id)
-  if @terminal_at(id).stops_writers { @admit(caller, id, notify) } else { :granted }
+  @tables.check_user(caller, id)
+  if @tables.terminal_at(id).stops_writers { @tables.admit(caller, id, notify) } else { :granted }
 }
 
 // Asks whether the caller may change the terminal's settings, as tcsetattr does.
@@ -96,8 +96,8 @@ pub fn JobControl.request_change(
   id: TerminalId,
   notify: fn(Notice),
 ) -> Access fails Refusal {
-  @check_user(caller, id)
-  @admit(caller, id, notify)
+  @tables.check_user(caller, id)
+  @tables.admit(caller, id, notify)
 }
 
 // Sets or clears TOSTOP, which is off at the start of each session.
@@ -109,7 +109,7 @@ pub fn JobControl.set_stops_writers(
   notify: fn(Notice),
 ) -> Access fails Refusal {
   access = @request_change(caller, id, notify)
-  if access == :granted { @terminal_at(id).stops_writers = stops_writers }
+  if access == :granted { @tables.terminal_at(id).stops_writers = stops_writers }
   access
 }
 
@@ -117,46 +117,46 @@ pub fn JobControl.set_stops_writers(
 // for an interrupted job would reach the shell as commands.
 pub fn JobControl.press(edit self, id: TerminalId, key: SignalKey, notify: fn(Notice))
     fails Refusal {
-  @check_terminal(id)
-  @terminal_at(id).input.clear()
-  foreground = @terminal_at(id).foreground
-  if foreground != no_group { @send_to_group(foreground, key.signal, notify) }
+  @tables.check_terminal(id)
+  @tables.terminal_at(id).input.clear()
+  foreground = @tables.terminal_at(id).foreground
+  if foreground != no_group { @tables.send_to_group(foreground, key.signal, notify) }
 }
 
 // Takes a terminal from its session, as when the line drops. The foreground group and the session's
 // leader each get one hangup and one continue.
 pub fn JobControl.hang_up(edit self, id: TerminalId, notify: fn(Notice)) fails Refusal {
-  @check_terminal(id)
-  session = @terminal_at(id).session
-  foreground = @terminal_at(id).foreground
+  @tables.check_terminal(id)
+  session = @tables.terminal_at(id).session
+  foreground = @tables.terminal_at(id).foreground
   if session == no_session { return }
 
-  @release_terminal(session, notify)
+  @tables.release_terminal(session, notify)
   leader = Pid(u32(session))
-  if @process_at(leader).group != foreground {
-    @send(leader, :hangup, notify)
-    @send(leader, :resume, notify)
+  if @tables.process_at(leader).group != foreground {
+    @tables.send(leader, :hangup, notify)
+    @tables.send(leader, :resume, notify)
   }
 }
 
-fn JobControl.terminal_at(self, id: TerminalId) -> edit Terminal { @terminals[u32(id)] }
+fn Tables.terminal_at(self, id: TerminalId) -> edit Terminal { @terminals[u32(id)] }
 
-fn JobControl.check_terminal(self, id: TerminalId) fails Refusal {
+fn Tables.check_terminal(self, id: TerminalId) fails Refusal {
   if u32(id) >= @terminals.size { fail :no_such_terminal }
 }
 
-fn JobControl.check_user(self, caller: Pid, id: TerminalId) fails Refusal {
+fn Tables.check_user(self, caller: Pid, id: TerminalId) fails Refusal {
   @check_running(caller)
   @check_terminal(id)
   if @terminal_at(id).session != @session_of(caller) { fail :not_own_terminal }
 }
 
-fn JobControl.has_foreground(self, pid: Pid, id: TerminalId) -> Bool {
+fn Tables.has_foreground(self, pid: Pid, id: TerminalId) -> Bool {
   @process_at(pid).group == @terminal_at(id).foreground
 }
 
 // The rule for every use of a terminal but a read.
-fn JobControl.admit(edit self, caller: Pid, id: TerminalId, notify: fn(Notice)) -> Access
+fn Tables.admit(edit self, caller: Pid, id: TerminalId, notify: fn(Notice)) -> Access
     fails Refusal {
   if @has_foreground(caller, id) or @process_at(caller).actions.background_write == :ignore {
     return :granted
@@ -167,7 +167,7 @@ fn JobControl.admit(edit self, caller: Pid, id: TerminalId, notify: fn(Notice)) 
 }
 
 // An orphaned group is refused instead, since nobody would bring it to the foreground.
-fn JobControl.signal_background(edit self, caller: Pid, signal: Signal, notify: fn(Notice))
+fn Tables.signal_background(edit self, caller: Pid, signal: Signal, notify: fn(Notice))
     fails Refusal {
   group = @process_at(caller).group
   if @group_at(group).outside_parents == 0 { fail :in_background }
@@ -175,7 +175,7 @@ fn JobControl.signal_background(edit self, caller: Pid, signal: Signal, notify: 
 }
 
 // Frees a session's terminal, if it has one, and hangs up the foreground group.
-fn JobControl.release_terminal(edit self, session: SessionId, notify: fn(Notice)) {
+fn Tables.release_terminal(edit self, session: SessionId, notify: fn(Notice)) {
   id = @session_at(session).terminal.take() else return
   edit terminal = @terminal_at(id)
   terminal.session = no_session
@@ -186,7 +186,7 @@ fn JobControl.release_terminal(edit self, session: SessionId, notify: fn(Notice)
 }
 
 // A group that ends gives up the foreground, or a later group with its id would have it.
-fn JobControl.leave_foreground(edit self, group: GroupId) {
+fn Tables.leave_foreground(edit self, group: GroupId) {
   id = @session_at(@group_at(group).session).terminal else return
   if @terminal_at(id).foreground == group { @terminal_at(id).foreground = no_group }
 }
