@@ -37,10 +37,10 @@ pub fn JobControl.group(self, id: GroupId) -> GroupInfo? {
 // Visits each member that hasn't been reaped, in no particular order.
 pub fn JobControl.each_member(self, group: GroupId, visit: fn(Pid)) {
   if not @tables.has_group(group) { return }
-  var member = @tables.group_at(group).first_member
+  var member = @tables.read_group(group).first_member
   while member != no_process {
     visit(member)
-    member = @tables.process_at(member).next_member
+    member = @tables.read_process(member).next_member
   }
 }
 
@@ -62,7 +62,7 @@ pub fn JobControl.set_group(edit self, caller: Pid, target: Pid, group: GroupId,
   }
 
   @tables.check_move(caller, target, group)
-  if @tables.process_at(target).group == group { return }
+  if @tables.read_process(target).group == group { return }
   if not @tables.has_group(group) { @tables.open_group(group, @tables.session_of(target)) }
   @tables.move(target, group, notify)
 }
@@ -97,6 +97,13 @@ fn Tables.check_move(self, caller: Pid, target: Pid, group: GroupId) fails Refus
 }
 
 fn Tables.move(edit self, pid: Pid, to: GroupId, notify: fn(Notice)) {
+  Process { state, group: from, .. } = @read_process(pid)
+  @change_group(pid, to)
+  if state != :exited { @count_move(pid, from, to, notify) }
+  @close_group_if_empty(from)
+}
+
+fn Tables.change_group(edit self, pid: Pid, to: GroupId) {
   Process { state, group: from, .. } = @process_at(pid)
   @remove_member(pid)
   @add_member(pid, to)
@@ -104,9 +111,6 @@ fn Tables.move(edit self, pid: Pid, to: GroupId, notify: fn(Notice)) {
     @group_at(from).stopped_members -= 1
     @group_at(to).stopped_members += 1
   }
-
-  if state != :exited { @count_move(pid, from, to, notify) }
-  @close_group_if_empty(from)
 }
 
 fn Tables.has_group(self, id: GroupId) -> Bool {

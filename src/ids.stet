@@ -16,6 +16,11 @@ fn Tables.process_at(self, pid: Pid) -> edit Process { @entries[u32(pid)].proces
 fn Tables.group_at(self, id: GroupId) -> edit Group { @entries[u32(id)].group }
 fn Tables.session_at(self, id: SessionId) -> edit Session { @entries[u32(id)].session }
 
+// A function that takes a closure is built again for each importer, so no claim can show that its
+// own indexes and counts are in range. It reads copies through these, and leaves writes to helpers.
+fn Tables.read_process(self, pid: Pid) -> Process { @process_at(pid) }
+fn Tables.read_group(self, id: GroupId) -> Group { @group_at(id) }
+
 // Takes the id that has been free the longest, so that a stale id rarely names a new process.
 fn Tables.take_id(edit self) -> Pid fails Refusal {
   pid = @first_free

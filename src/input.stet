@@ -46,12 +46,16 @@ pub fn JobControl.read(
 
   @tables.check_user(caller, id)
   if not @tables.has_foreground(caller, id) {
-    if @tables.process_at(caller).actions.background_read == :ignore { fail :in_background }
+    if @tables.read_process(caller).actions.background_read == :ignore { fail :in_background }
     @tables.signal_background(caller, :background_read, notify)
     return :signaled
   }
 
-  edit input = @tables.terminal_at(id).input
+  @tables.take_input(id, edit buffer)
+}
+
+fn Tables.take_input(edit self, id: TerminalId, edit buffer: [u8]) -> Reading {
+  edit input = @terminal_at(id).input
   if input.size == 0 and not buffer.is_empty() { :empty } else { :received(input.pop(edit buffer)) }
 }
 

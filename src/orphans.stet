@@ -17,12 +17,12 @@ fn Tables.parent_group(self, pid: Pid) -> GroupId { @process_at(@process_at(pid)
 
 // Updates the counts for a process that has just exited, and still has its children.
 fn Tables.count_exit(edit self, pid: Pid, notify: fn(Notice)) {
-  group = @process_at(pid).group
+  group = @read_process(pid).group
   if @looks_after(@parent_group(pid), group) { @lose_outside_parent(group, notify) }
 
-  var child = @process_at(pid).first_child
+  var child = @read_process(pid).first_child
   while child != no_process {
-    Process { state, group: child_group, next_sibling, .. } = @process_at(child)
+    Process { state, group: child_group, next_sibling, .. } = @read_process(child)
     if state != :exited and @looks_after(group, child_group) {
       @lose_outside_parent(child_group, notify)
     }
@@ -40,9 +40,9 @@ fn Tables.count_move(edit self, pid: Pid, from: GroupId, to: GroupId, notify: fn
   parent_group = @parent_group(pid)
   if @looks_after(parent_group, to) { @gain_outside_parent(to) }
 
-  var child = @process_at(pid).first_child
+  var child = @read_process(pid).first_child
   while child != no_process {
-    Process { state, group, next_sibling, .. } = @process_at(child)
+    Process { state, group, next_sibling, .. } = @read_process(child)
     child = next_sibling
     if state == :exited { continue }
 
@@ -58,9 +58,13 @@ fn Tables.count_move(edit self, pid: Pid, from: GroupId, to: GroupId, notify: fn
 fn Tables.gain_outside_parent(edit self, group: GroupId) { @group_at(group).outside_parents += 1 }
 
 fn Tables.lose_outside_parent(edit self, id: GroupId, notify: fn(Notice)) {
-  edit group = @group_at(id)
-  group.outside_parents -= 1
-  if group.outside_parents == 0 and group.stopped_members > 0 { @hang_up_group(id, notify) }
+  @uncount_outside_parent(id)
+  Group { outside_parents, stopped_members, .. } = @read_group(id)
+  if outside_parents == 0 and stopped_members > 0 { @hang_up_group(id, notify) }
+}
+
+fn Tables.uncount_outside_parent(edit self, group: GroupId) {
+  @group_at(group).outside_parents -= 1
 }
 
 // Every member has its hangup before any of them runs again.

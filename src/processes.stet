@@ -50,10 +50,10 @@ pub fn JobControl.process(self, pid: Pid) -> ProcessInfo? {
 // Visits each child that hasn't been reaped, in no particular order.
 pub fn JobControl.each_child(self, parent: Pid, visit: fn(Pid)) {
   if not @tables.has_process(parent) { return }
-  var child = @tables.process_at(parent).first_child
+  var child = @tables.read_process(parent).first_child
   while child != no_process {
     visit(child)
-    child = @tables.process_at(child).next_sibling
+    child = @tables.read_process(child).next_sibling
   }
 }
 
@@ -94,23 +94,14 @@ pub fn JobControl.exec(edit self, caller: Pid) fails Refusal {
 // its terminal, and the foreground group is hung up too.
 pub fn JobControl.exit(edit self, pid: Pid, notify: fn(Notice)) fails Refusal {
   if not @tables.is_alive(pid) { fail :no_such_process }
-  Process { state, group, .. } = @tables.process_at(pid)
-  if state == :stopped { @tables.group_at(group).stopped_members -= 1 }
-  @tables.process_at(pid).state = :exited
+  @tables.mark_exited(pid)
 
   // This comes first, and resumes the foreground group. So if the exit also orphans that group, it
   // has no stopped members by then, and isn't hung up a second time.
-  if @tables.session_of(pid) == pid.own_session() {
-    @tables.release_terminal(pid.own_session(), notify)
-  }
-
+  session = @tables.session_of(pid)
+  if session == pid.own_session() { @tables.release_terminal(session, notify) }
   @tables.count_exit(pid, notify)
-
-  var child = replace(edit @tables.process_at(pid).first_child, no_process)
-  while child != no_process {
-    @tables.process_at(child).parent = no_process
-    child = @tables.process_at(child).next_sibling
-  }
+  @tables.disown_children(pid)
 }
 
 // Forgets a process that has exited. The kernel calls this when the parent waits for it, or on its
@@ -140,6 +131,20 @@ fn Tables.is_alive(self, pid: Pid) -> Bool {
 fn Tables.check_running(self, caller: Pid) fails Refusal {
   if not @has_process(caller) { fail :no_such_process }
   if @process_at(caller).state != :running { fail :not_running }
+}
+
+fn Tables.mark_exited(edit self, pid: Pid) {
+  Process { state, group, .. } = @process_at(pid)
+  if state == :stopped { @group_at(group).stopped_members -= 1 }
+  @process_at(pid).state = :exited
+}
+
+fn Tables.disown_children(edit self, parent: Pid) {
+  var child = replace(edit @process_at(parent).first_child, no_process)
+  while child != no_process {
+    @process_at(child).parent = no_process
+    child = @process_at(child).next_sibling
+  }
 }
 
 fn Tables.add_child(edit self, parent: Pid, child: Pid) {

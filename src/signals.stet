@@ -53,17 +53,22 @@ pub fn JobControl.signal_group(edit self, group: GroupId, signal: Signal, notify
 }
 
 fn Tables.send_to_group(edit self, group: GroupId, signal: Signal, notify: fn(Notice)) {
-  var member = @group_at(group).first_member
+  var member = @read_group(group).first_member
   while member != no_process {
     @send(member, signal, notify)
-    member = @process_at(member).next_member
+    member = @read_process(member).next_member
   }
 }
 
 fn Tables.send(edit self, pid: Pid, signal: Signal, notify: fn(Notice)) {
+  change = @apply_signal(pid, signal) else return
+  notify(Notice { process: pid, signal, change })
+}
+
+fn Tables.apply_signal(edit self, pid: Pid, signal: Signal) -> Change? {
   Process { state, actions, group, .. } = @process_at(pid)
   is_orphaned = @group_at(group).outside_parents == 0
-  change = effect(signal, state, actions, is_orphaned) else return
+  change = try effect(signal, state, actions, is_orphaned)
 
   match change {
     :stopped => {
@@ -77,7 +82,7 @@ fn Tables.send(edit self, pid: Pid, signal: Signal, notify: fn(Notice)) {
     :unchanged => {}
   }
 
-  notify(Notice { process: pid, signal, change })
+  change
 }
 
 // What a signal does to a process, or none if it's discarded.

@@ -71,10 +71,10 @@ pub fn JobControl.set_foreground(
 ) -> Access fails Refusal {
   @tables.check_user(caller, id)
   if not @tables.has_group(group) { fail :no_such_group }
-  if @tables.group_at(group).session != @tables.terminal_at(id).session { fail :other_session }
+  if @tables.read_group(group).session != @tables.session_of(caller) { fail :other_session }
 
   access = @tables.admit(caller, id, notify)
-  if access == :granted { @tables.terminal_at(id).foreground = group }
+  if access == :granted { @tables.give_foreground(id, group) }
   access
 }
 
@@ -86,7 +86,7 @@ pub fn JobControl.request_write(
   notify: fn(Notice),
 ) -> Access fails Refusal {
   @tables.check_user(caller, id)
-  if @tables.terminal_at(id).stops_writers { @tables.admit(caller, id, notify) } else { :granted }
+  if @tables.stops_writers(id) { @tables.admit(caller, id, notify) } else { :granted }
 }
 
 // Asks whether the caller may change the terminal's settings, as tcsetattr does.
@@ -109,7 +109,7 @@ pub fn JobControl.set_stops_writers(
   notify: fn(Notice),
 ) -> Access fails Refusal {
   access = @request_change(caller, id, notify)
-  if access == :granted { @tables.terminal_at(id).stops_writers = stops_writers }
+  if access == :granted { @tables.store_stops_writers(id, stops_writers) }
   access
 }
 
@@ -118,8 +118,8 @@ pub fn JobControl.set_stops_writers(
 pub fn JobControl.press(edit self, id: TerminalId, key: SignalKey, notify: fn(Notice))
     fails Refusal {
   @tables.check_terminal(id)
-  @tables.terminal_at(id).input.clear()
-  foreground = @tables.terminal_at(id).foreground
+  @tables.discard_input(id)
+  foreground = @tables.foreground(id)
   if foreground != no_group { @tables.send_to_group(foreground, key.signal, notify) }
 }
 
@@ -127,19 +127,33 @@ pub fn JobControl.press(edit self, id: TerminalId, key: SignalKey, notify: fn(No
 // leader each get one hangup and one continue.
 pub fn JobControl.hang_up(edit self, id: TerminalId, notify: fn(Notice)) fails Refusal {
   @tables.check_terminal(id)
-  session = @tables.terminal_at(id).session
-  foreground = @tables.terminal_at(id).foreground
+  session = @tables.owner(id)
+  foreground = @tables.foreground(id)
   if session == no_session { return }
 
   @tables.release_terminal(session, notify)
   leader = Pid(u32(session))
-  if @tables.process_at(leader).group != foreground {
+  if @tables.read_process(leader).group != foreground {
     @tables.send(leader, :hangup, notify)
     @tables.send(leader, :resume, notify)
   }
 }
 
 fn Tables.terminal_at(self, id: TerminalId) -> edit Terminal { @terminals[u32(id)] }
+
+// These are for the functions that take a closure, as read_process is.
+fn Tables.owner(self, id: TerminalId) -> SessionId { @terminal_at(id).session }
+fn Tables.foreground(self, id: TerminalId) -> GroupId { @terminal_at(id).foreground }
+fn Tables.stops_writers(self, id: TerminalId) -> Bool { @terminal_at(id).stops_writers }
+fn Tables.discard_input(edit self, id: TerminalId) { @terminal_at(id).input.clear() }
+
+fn Tables.give_foreground(edit self, id: TerminalId, group: GroupId) {
+  @terminal_at(id).foreground = group
+}
+
+fn Tables.store_stops_writers(edit self, id: TerminalId, stops_writers: Bool) {
+  @terminal_at(id).stops_writers = stops_writers
+}
 
 fn Tables.check_terminal(self, id: TerminalId) fails Refusal {
   if u32(id) >= @terminals.size { fail :no_such_terminal }
@@ -158,7 +172,7 @@ fn Tables.has_foreground(self, pid: Pid, id: TerminalId) -> Bool {
 // The rule for every use of a terminal but a read.
 fn Tables.admit(edit self, caller: Pid, id: TerminalId, notify: fn(Notice)) -> Access
     fails Refusal {
-  if @has_foreground(caller, id) or @process_at(caller).actions.background_write == :ignore {
+  if @has_foreground(caller, id) or @read_process(caller).actions.background_write == :ignore {
     return :granted
   }
 
@@ -169,20 +183,25 @@ fn Tables.admit(edit self, caller: Pid, id: TerminalId, notify: fn(Notice)) -> A
 // An orphaned group is refused instead, since nobody would bring it to the foreground.
 fn Tables.signal_background(edit self, caller: Pid, signal: Signal, notify: fn(Notice))
     fails Refusal {
-  group = @process_at(caller).group
-  if @group_at(group).outside_parents == 0 { fail :in_background }
+  group = @read_process(caller).group
+  if @read_group(group).outside_parents == 0 { fail :in_background }
   @send_to_group(group, signal, notify)
 }
 
 // Frees a session's terminal, if it has one, and hangs up the foreground group.
 fn Tables.release_terminal(edit self, session: SessionId, notify: fn(Notice)) {
-  id = @session_at(session).terminal.take() else return
+  foreground = @free_terminal(session)
+  if foreground != no_group { @hang_up_group(foreground, notify) }
+}
+
+// Returns the group that had the foreground, or no_group.
+fn Tables.free_terminal(edit self, session: SessionId) -> GroupId {
+  id = @session_at(session).terminal.take() else return no_group
   edit terminal = @terminal_at(id)
   terminal.session = no_session
   terminal.stops_writers = false
   terminal.input.clear()
-  foreground = replace(edit terminal.foreground, no_group)
-  if foreground != no_group { @hang_up_group(foreground, notify) }
+  replace(edit terminal.foreground, no_group)
 }
 
 // A group that ends gives up the foreground, or a later group with its id would have it.
