@@ -5,9 +5,12 @@
 
 pub module
 
+import ./proofs/lists { Lists, neighbors, start_walk, walk }
+import ./proofs/tally { Tally, bounds }
 import ./src/byte_queue { ByteQueue }
 
 part src/ids, src/processes, src/groups, src/orphans, src/signals, src/terminals, src/input
+part src/valid
 
 // Processes, groups and sessions share one range of numbers, starting at 1. A group or a session
 // has the number of the process that started it.
@@ -51,10 +54,18 @@ type Tables {
   first_free: Pid = no_process,
   last_free: Pid = no_process,
   terminals: List<Terminal>,
+  // These models are only for the proofs, and hold nothing at run time.
+  members: ProofOnly<Lists>,
+  children: ProofOnly<Lists>,
+  free_ids: ProofOnly<Lists>,
+  living: ProofOnly<SpecSet<Int>> = proof_only(SpecSet<Int>()),
+  // Each group is counted toward its session.
+  sessions: ProofOnly<Tally>,
 }
 
 // The tables as they are between calls.
 pub type JobControl { tables: Tables }
+  claim @tables.is_valid()
   // A refused call changes nothing.
   claim every pub method {
     if fails { identical(self, old self) }
@@ -70,8 +81,18 @@ pub fn JobControl.new(
   var tables = Tables {
     entries: List.filled(Int(max_id) + 1, Entry {}),
     terminals: List.filled(terminal_count, Terminal { input: ByteQueue.new(input_capacity) }),
+    members: proof_only(Lists.empty(max_id + 1)),
+    children: proof_only(Lists.empty(max_id + 1)),
+    free_ids: proof_only(Lists.empty(max_id + 1)),
+    sessions: proof_only(Tally.empty(max_id + 1)),
   }
 
-  for number in 1..=Int(max_id) { tables.release_if_unused(u32(number)) }
+  for number in 1..Int(max_id) + 1 {
+    invariant tables.mirrors_models() and tables.entries.size == max_id + 1
+    invariant every id: u32 { tables.is_free(id) == (0 < id < number) }
+
+    tables.release_if_unused(u32(number))
+  }
+
   JobControl { tables }
 }

@@ -62,19 +62,19 @@ pub fn JobControl.set_group(edit self, caller: Pid, target: Pid, group: GroupId,
   }
 
   @tables.check_move(caller, target, group)
+  proof has_a_session(@tables, u32(target))
   if @tables.read_process(target).group == group { return }
-  if not @tables.has_group(group) { @tables.open_group(group, @tables.session_of(target)) }
-  @tables.move(target, group, notify)
+  @tables.move(target, group, @tables.session_of(target), notify)
 }
 
 // Makes the caller the leader of a new session and a new group, as setsid does.
 pub fn JobControl.start_session(edit self, caller: Pid, notify: fn(Notice)) fails Refusal {
   @tables.check_running(caller)
+  proof has_a_session(@tables, u32(caller))
 
   // Even if the caller has left that group, its other members would be carried to the new session.
   if @tables.has_group(caller.own_group()) { fail :leads_group }
-  @tables.open_group(caller.own_group(), caller.own_session())
-  @tables.move(caller, caller.own_group(), notify)
+  @tables.move(caller, caller.own_group(), caller.own_session(), notify)
 }
 
 fn Tables.check_move(self, caller: Pid, target: Pid, group: GroupId) fails Refusal {
@@ -96,17 +96,63 @@ fn Tables.check_move(self, caller: Pid, target: Pid, group: GroupId) fails Refus
   }
 }
 
-fn Tables.move(edit self, pid: Pid, to: GroupId, notify: fn(Notice)) {
+// Moves a process to another group, which starts in the given session if it doesn't exist.
+fn Tables.move(edit self, pid: Pid, to: GroupId, session: SessionId, notify: fn(Notice)) {
+  proved require @is_valid() and @may_move(u32(pid), u32(to), u32(session))
+  claim @is_valid() and @entries.size == old @entries.size
+  claim every other: u32 {
+    @group_of(other) == if other == u32(pid) { u32(to) } else { (old self).group_of(other) }
+  }
+
+  claim @sessions.at(u32(to)) == u32(session)
+
   Process { state, group: from, .. } = @read_process(pid)
-  @change_group(pid, to)
+  @change_group(pid, to, session)
   if state != :exited { @count_move(pid, from, to, notify) }
   @close_group_if_empty(from)
 }
 
-fn Tables.change_group(edit self, pid: Pid, to: GroupId) {
+spec fn Tables.may_move(self, pid: Int, to: Int, session: Int) -> Bool {
+  from = @group_of(pid)
+  stays = session == @sessions.at(from) and session != pid
+  from != 0
+    and to != from
+    and if @sessions.at(to) == 0 {
+      to == pid and (stays or session == pid)
+    } else {
+      stays and @sessions.at(to) == session
+    }
+}
+
+fn Tables.change_group(edit self, pid: Pid, to: GroupId, session: SessionId) {
+  proved require @is_valid() and @may_move(u32(pid), u32(to), u32(session))
+  claim @is_valid_until_closed(u32((old self).group_of(u32(pid))))
+  claim every number: u32 { @is_free_if_unused(number) }
+  claim every other: u32 {
+    @group_of(other) == if other == u32(pid) { u32(to) } else { (old self).group_of(other) }
+  }
+
+  claim every group: u32 {
+    @sessions.at(group) == if group == u32(to) { u32(session) } else { (old @sessions).at(group) }
+  }
+
   Process { state, group: from, .. } = @process_at(pid)
+  proof has_a_session(self, u32(pid))
+  if not @has_group(to) { @open_group(to, session) }
   @remove_member(pid)
   @add_member(pid, to)
+  prove every other: u32 {
+    @group_of(other) == if other == u32(pid) { u32(to) } else { (old self).group_of(other) }
+  }
+
+  prove every other: u32 {
+    other == u32(from) or (@members.at(other).first != 0) == (@sessions.at(other) != 0)
+  }
+
+  prove every other: u32 {
+    other == u32(pid) or (@sessions.count(other) > 0) == ((old @sessions).count(other) > 0)
+  }
+
   if state == :stopped {
     @group_at(from).stopped_members -= 1
     @group_at(to).stopped_members += 1
@@ -121,22 +167,66 @@ fn Tables.has_group(self, id: GroupId) -> Bool {
 fn Tables.session_of(self, pid: Pid) -> SessionId { @group_at(@process_at(pid).group).session }
 
 fn Tables.open_group(edit self, id: GroupId, session: SessionId) {
+  proved require @mirrors_models() and @is_id(u32(id)) and @is_id(u32(session))
+  proved require @sessions.at(u32(id)) == 0 and @members.at(u32(id)).first == 0
+  claim @mirrors_models() and @sessions == (old @sessions).with_item(u32(id), u32(session))
+
   @group_at(id) = Group { session }
   @session_at(session).group_count += 1
+  @sessions = proof_only(@sessions.with_item(u32(id), u32(session)))
 }
 
 fn Tables.close_group_if_empty(edit self, id: GroupId) {
-  if @group_at(id).first_member != no_process { return }
-  @leave_foreground(id)
-  session = @group_at(id).session
-  @group_at(id) = Group {}
-  @session_at(session).group_count -= 1
+  proved require id != no_group and @is_valid_until_closed(u32(id))
+  claim @is_valid_until_closed(0)
+  claim every number: u32 {
+    @is_free(number)
+      == if number == u32(id) or number == (old @sessions).at(u32(id)) {
+        @is_unused(number)
+      } else {
+        (old self).is_free(number)
+      }
+  }
 
+  claim @sessions
+    == if @members.at(u32(id)).first == 0 {
+      (old @sessions).with_item(u32(id), 0)
+    } else {
+      old @sessions
+    }
+
+  proof {
+    start_walk(@members, u32(id))
+    bounds(@sessions, u32(id), @sessions.at(u32(id)))
+  }
+
+  if @group_at(id).first_member != no_process { return }
+  session = @group_at(id).session
+  @leave_foreground(id)
+  @forget_group(id)
   @release_if_unused(u32(id))
   if u32(session) != u32(id) { @release_if_unused(u32(session)) }
 }
 
+fn Tables.forget_group(edit self, id: GroupId) {
+  proved require @mirrors_models()
+    and @sessions.at(u32(id)) != 0
+    and @is_id(u32(id))
+    and @members.at(u32(id)).first == 0
+  claim @mirrors_models() and @sessions == (old @sessions).with_item(u32(id), 0)
+
+  @session_at(@group_at(id).session).group_count -= 1
+  @group_at(id) = Group {}
+  @sessions = proof_only(@sessions.with_item(u32(id), 0))
+}
+
 fn Tables.add_member(edit self, pid: Pid, group: GroupId) {
+  proved require @mirrors_models() and @is_id(u32(pid)) and @is_id(u32(group))
+  proved require @group_of(u32(pid)) == 0
+  claim @mirrors_models() and @members == (old @members).with_first(u32(group), u32(pid))
+
+  proof neighbors(@members, u32(group))
+
   next = replace(edit @group_at(group).first_member, pid)
   if next != no_process { @process_at(next).previous_member = pid }
 
@@ -144,9 +234,15 @@ fn Tables.add_member(edit self, pid: Pid, group: GroupId) {
   process.group = group
   process.next_member = next
   process.previous_member = no_process
+  @members = proof_only(@members.with_first(u32(group), u32(pid)))
 }
 
 fn Tables.remove_member(edit self, pid: Pid) {
+  proved require @mirrors_models() and @group_of(u32(pid)) != 0
+  claim @mirrors_models() and @members == (old @members).without(u32(pid))
+
+  proof neighbors(@members, u32(pid))
+
   Process { group, previous_member: previous, next_member: next, .. } = @process_at(pid)
   if next != no_process { @process_at(next).previous_member = previous }
   if previous == no_process {
@@ -154,6 +250,9 @@ fn Tables.remove_member(edit self, pid: Pid) {
   } else {
     @process_at(previous).next_member = next
   }
+
+  @process_at(pid).group = no_group
+  @members = proof_only(@members.without(u32(pid)))
 }
 
 // The session of a process's group, or none if there's no such process.

@@ -23,15 +23,37 @@ fn Tables.read_group(self, id: GroupId) -> Group { @group_at(id) }
 
 // Takes the id that has been free the longest, so that a stale id rarely names a new process.
 fn Tables.take_id(edit self) -> Pid fails Refusal {
+  proved require @mirrors_models()
+  claim @mirrors_models()
+  claim if succeeds {
+    (old self).is_free(u32(result)) and @free_ids == (old @free_ids).without(u32(result))
+  } else {
+    identical(self, old self)
+  }
+
   pid = @first_free
   if pid == no_process { fail :out_of_ids }
+
+  proof {
+    neighbors(@free_ids, free_queue)
+    neighbors(@free_ids, u32(pid))
+  }
+
   @first_free = @process_at(pid).next_sibling
+  @free_ids = proof_only(@free_ids.without(u32(pid)))
   pid
 }
 
 // Frees a number once no process, group or session has it. Freeing it any sooner would make a new
 // process the leader of an old group or session.
 fn Tables.release_if_unused(edit self, number: u32) {
+  proved require @mirrors_models() and @is_id(number) and not @is_free(number)
+  proved require @group_of(number) != 0 or @parent_of(number) == 0
+  claim @mirrors_models()
+  claim every id: u32 {
+    @is_free(id) == if id == number { @is_unused(id) } else { (old self).is_free(id) }
+  }
+
   entry = @entries[number]
   if entry.process.exists() or entry.group.exists() or entry.session.exists() { return }
 
@@ -39,8 +61,10 @@ fn Tables.release_if_unused(edit self, number: u32) {
   @process_at(pid).next_sibling = no_process
   if @first_free == no_process {
     @first_free = pid
+    @free_ids = proof_only(@free_ids.with_first(free_queue, number))
   } else {
     @process_at(@last_free).next_sibling = pid
+    @free_ids = proof_only(@free_ids.with_last(free_queue, u32(@last_free), number))
   }
 
   @last_free = pid

@@ -17,11 +17,20 @@ fn Tables.parent_group(self, pid: Pid) -> GroupId { @process_at(@process_at(pid)
 
 // Updates the counts for a process that has just exited, and still has its children.
 fn Tables.count_exit(edit self, pid: Pid, notify: fn(Notice)) {
+  proved require @mirrors_models() and @living_are_members() and @has_process(pid)
+  claim @mirrors_models()
+
   group = @read_process(pid).group
   if @looks_after(@parent_group(pid), group) { @lose_outside_parent(group, notify) }
 
+  proof start_walk(@children, u32(pid))
   var child = @read_process(pid).first_child
   while child != no_process {
+    invariant @mirrors_models()
+    invariant child == no_process or @children.at(u32(child)).list == u32(pid)
+    decreases @children.at(u32(child)).rank
+
+    proof walk(@children, u32(child))
     Process { state, group: child_group, next_sibling, .. } = @read_process(child)
     if state != :exited and @looks_after(group, child_group) {
       @lose_outside_parent(child_group, notify)
@@ -37,11 +46,24 @@ fn Tables.count_exit(edit self, pid: Pid, notify: fn(Notice)) {
 // to 0 if the move as a whole orphans that group. The children can only add to the group that their
 // parent left, and only take from the others.
 fn Tables.count_move(edit self, pid: Pid, from: GroupId, to: GroupId, notify: fn(Notice)) {
+  proved require @mirrors_models()
+    and @living_are_members()
+    and @has_process(pid)
+    and from != no_group
+    and to != no_group
+  claim @mirrors_models()
+
   parent_group = @parent_group(pid)
   if @looks_after(parent_group, to) { @gain_outside_parent(to) }
 
+  proof start_walk(@children, u32(pid))
   var child = @read_process(pid).first_child
   while child != no_process {
+    invariant @mirrors_models()
+    invariant child == no_process or @children.at(u32(child)).list == u32(pid)
+    decreases @children.at(u32(child)).rank
+
+    proof walk(@children, u32(child))
     Process { state, group, next_sibling, .. } = @read_process(child)
     child = next_sibling
     if state == :exited { continue }
@@ -55,20 +77,34 @@ fn Tables.count_move(edit self, pid: Pid, from: GroupId, to: GroupId, notify: fn
   if @looks_after(parent_group, from) { @lose_outside_parent(from, notify) }
 }
 
-fn Tables.gain_outside_parent(edit self, group: GroupId) { @group_at(group).outside_parents += 1 }
+fn Tables.gain_outside_parent(edit self, group: GroupId) {
+  proved require @mirrors_models() and group != no_group
+  claim @mirrors_models()
+
+  @group_at(group).outside_parents += 1
+}
 
 fn Tables.lose_outside_parent(edit self, id: GroupId, notify: fn(Notice)) {
+  proved require @mirrors_models() and id != no_group
+  claim @mirrors_models()
+
   @uncount_outside_parent(id)
   Group { outside_parents, stopped_members, .. } = @read_group(id)
   if outside_parents == 0 and stopped_members > 0 { @hang_up_group(id, notify) }
 }
 
 fn Tables.uncount_outside_parent(edit self, group: GroupId) {
+  proved require @mirrors_models() and group != no_group
+  claim @mirrors_models()
+
   @group_at(group).outside_parents -= 1
 }
 
 // Every member has its hangup before any of them runs again.
 fn Tables.hang_up_group(edit self, group: GroupId, notify: fn(Notice)) {
+  proved require @mirrors_models() and group != no_group
+  claim @mirrors_models()
+
   @send_to_group(group, :hangup, notify)
   @send_to_group(group, :resume, notify)
 }

@@ -60,7 +60,7 @@ pub fn JobControl.each_child(self, parent: Pid, visit: fn(Pid)) {
 // Starts a process that has no parent, and leads a new session, as a kernel does for a login.
 pub fn JobControl.spawn(edit self) -> Pid fails Refusal {
   pid = @tables.take_id()
-  @tables.process_at(pid) = Process { state: :running }
+  @tables.start_process(pid, Actions {})
   @tables.open_group(pid.own_group(), pid.own_session())
   @tables.add_member(pid, pid.own_group())
   pid
@@ -69,14 +69,12 @@ pub fn JobControl.spawn(edit self) -> Pid fails Refusal {
 // Starts a child in its parent's group.
 pub fn JobControl.fork(edit self, parent: Pid) -> Pid fails Refusal {
   @tables.check_running(parent)
+  proof has_a_session(@tables, u32(parent))
+  Process { actions, group, .. } = @tables.process_at(parent)
   child = @tables.take_id()
-  @tables.process_at(child) = Process {
-    state: :running,
-    actions: @tables.process_at(parent).actions,
-  }
-
+  @tables.start_process(child, actions)
   @tables.add_child(parent, child)
-  @tables.add_member(child, @tables.process_at(parent).group)
+  @tables.add_member(child, group)
   child
 }
 
@@ -110,13 +108,18 @@ pub fn JobControl.reap(edit self, pid: Pid) fails Refusal {
   if not @tables.has_process(pid) { fail :no_such_process }
   if @tables.process_at(pid).state != :exited { fail :not_exited }
 
+  proof {
+    has_a_session(@tables, u32(pid))
+    neighbors(@tables.children, u32(pid))
+  }
+
+  group = @tables.process_at(pid).group
   @tables.remove_child(pid)
   @tables.remove_member(pid)
-  @tables.close_group_if_empty(@tables.process_at(pid).group)
+  @tables.close_group_if_empty(group)
 
-  // The process exists until here, so that closing its own group doesn't free its id as well.
-  @tables.process_at(pid) = Process {}
-  @tables.release_if_unused(u32(pid))
+  // A leader's number is freed when its group closes, and mustn't be freed twice.
+  if group != pid.own_group() { @tables.release_if_unused(u32(pid)) }
 }
 
 fn Tables.has_process(self, pid: Pid) -> Bool {
@@ -133,30 +136,86 @@ fn Tables.check_running(self, caller: Pid) fails Refusal {
   if @process_at(caller).state != :running { fail :not_running }
 }
 
+fn Tables.start_process(edit self, pid: Pid, actions: Actions) {
+  proved require @mirrors_models() and @is_id(u32(pid)) and not @is_free(u32(pid))
+  proved require @group_of(u32(pid)) == 0
+    and @parent_of(u32(pid)) == 0
+    and @children.at(u32(pid)).first == 0
+  claim @mirrors_models() and identical(@living, (old @living).with_key(u32(pid)))
+
+  @process_at(pid) = Process { state: :running, actions }
+  @living = proof_only(@living.with_key(u32(pid)))
+}
+
 fn Tables.mark_exited(edit self, pid: Pid) {
+  proved require @mirrors_models() and @is_id(u32(pid))
+  claim @mirrors_models() and identical(@living, (old @living).without(u32(pid)))
+
   Process { state, group, .. } = @process_at(pid)
   if state == :stopped { @group_at(group).stopped_members -= 1 }
   @process_at(pid).state = :exited
+  @living = proof_only(@living.without(u32(pid)))
 }
 
 fn Tables.disown_children(edit self, parent: Pid) {
+  proved require @mirrors_models() and @has_process(parent)
+  claim @mirrors_models() and @children == (old @children).with_empty(u32(parent))
+
+  proof start_walk(@children, u32(parent))
   var child = replace(edit @process_at(parent).first_child, no_process)
+  spec before = @entries
   while child != no_process {
+    invariant child == no_process or @children.at(u32(child)).list == u32(parent)
+    invariant @entries.size == before.size
+    invariant every number, entry in @entries {
+      was = before[number]
+      entry
+        == if @children.is_before(number, u32(parent), u32(child)) {
+          Entry { ..was, process: Process { ..was.process, parent: no_process } }
+        } else {
+          was
+        }
+    }
+
+    decreases @children.at(u32(child)).rank
+
+    proof walk(@children, u32(child))
     @process_at(child).parent = no_process
     child = @process_at(child).next_sibling
   }
+
+  @children = proof_only(@children.with_empty(u32(parent)))
 }
 
 fn Tables.add_child(edit self, parent: Pid, child: Pid) {
+  proved require @mirrors_models() and @is_id(u32(parent)) and @is_id(u32(child))
+  proved require @parent_of(u32(child)) == 0 and not @is_free(u32(child))
+  claim @mirrors_models() and @children == (old @children).with_first(u32(parent), u32(child))
+
+  proof neighbors(@children, u32(parent))
+
   next = replace(edit @process_at(parent).first_child, child)
   if next != no_process { @process_at(next).previous_sibling = child }
 
   edit process = @process_at(child)
   process.parent = parent
   process.next_sibling = next
+  process.previous_sibling = no_process
+  @children = proof_only(@children.with_first(u32(parent), u32(child)))
 }
 
 fn Tables.remove_child(edit self, child: Pid) {
+  proved require @mirrors_models() and @is_id(u32(child))
+  claim @mirrors_models()
+  claim @children
+    == if (old self).parent_of(u32(child)) == 0 {
+      old @children
+    } else {
+      (old @children).without(u32(child))
+    }
+
+  proof neighbors(@children, u32(child))
+
   Process { parent, previous_sibling: previous, next_sibling: next, .. } = @process_at(child)
   if parent == no_process { return }
 
@@ -166,4 +225,7 @@ fn Tables.remove_child(edit self, child: Pid) {
   } else {
     @process_at(previous).next_sibling = next
   }
+
+  @process_at(child).parent = no_process
+  @children = proof_only(@children.without(u32(child)))
 }

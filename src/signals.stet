@@ -53,19 +53,34 @@ pub fn JobControl.signal_group(edit self, group: GroupId, signal: Signal, notify
 }
 
 fn Tables.send_to_group(edit self, group: GroupId, signal: Signal, notify: fn(Notice)) {
+  proved require @mirrors_models() and group != no_group
+  claim @mirrors_models()
+
+  proof start_walk(@members, u32(group))
+
   var member = @read_group(group).first_member
   while member != no_process {
+    invariant @mirrors_models()
+    invariant member == no_process or @members.at(u32(member)).list == u32(group)
+    decreases @members.at(u32(member)).rank
+
+    proof walk(@members, u32(member))
     @send(member, signal, notify)
     member = @read_process(member).next_member
   }
 }
 
 fn Tables.send(edit self, pid: Pid, signal: Signal, notify: fn(Notice)) {
+  proved require @mirrors_models() and @group_of(u32(pid)) != 0
+
   change = @apply_signal(pid, signal) else return
   notify(Notice { process: pid, signal, change })
 }
 
 fn Tables.apply_signal(edit self, pid: Pid, signal: Signal) -> Change? {
+  proved require @mirrors_models() and @group_of(u32(pid)) != 0
+  claim @mirrors_models()
+
   Process { state, actions, group, .. } = @process_at(pid)
   is_orphaned = @group_at(group).outside_parents == 0
   change = try effect(signal, state, actions, is_orphaned)

@@ -172,6 +172,8 @@ fn Tables.has_foreground(self, pid: Pid, id: TerminalId) -> Bool {
 // The rule for every use of a terminal but a read.
 fn Tables.admit(edit self, caller: Pid, id: TerminalId, notify: fn(Notice)) -> Access
     fails Refusal {
+  proved require @mirrors_models() and @group_of(u32(caller)) != 0
+
   if @has_foreground(caller, id) or @read_process(caller).actions.background_write == :ignore {
     return :granted
   }
@@ -183,6 +185,8 @@ fn Tables.admit(edit self, caller: Pid, id: TerminalId, notify: fn(Notice)) -> A
 // An orphaned group is refused instead, since nobody would bring it to the foreground.
 fn Tables.signal_background(edit self, caller: Pid, signal: Signal, notify: fn(Notice))
     fails Refusal {
+  proved require @mirrors_models() and @group_of(u32(caller)) != 0
+
   group = @read_process(caller).group
   if @read_group(group).outside_parents == 0 { fail :in_background }
   @send_to_group(group, signal, notify)
@@ -190,12 +194,25 @@ fn Tables.signal_background(edit self, caller: Pid, signal: Signal, notify: fn(N
 
 // Frees a session's terminal, if it has one, and hangs up the foreground group.
 fn Tables.release_terminal(edit self, session: SessionId, notify: fn(Notice)) {
+  proved require @mirrors_models() and @is_id(u32(session))
+
   foreground = @free_terminal(session)
   if foreground != no_group { @hang_up_group(foreground, notify) }
 }
 
 // Returns the group that had the foreground, or no_group.
 fn Tables.free_terminal(edit self, session: SessionId) -> GroupId {
+  proved require @mirrors_models() and @is_id(u32(session))
+  claim @mirrors_models() and @terminals.size == old @terminals.size
+  claim every at, was in old @terminals {
+    terminal = @terminals[at]
+    if was.session == session {
+      result == was.foreground and terminal.session == no_session and @terminal_is_valid(terminal)
+    } else {
+      identical(terminal, was)
+    }
+  }
+
   id = @session_at(session).terminal.take() else return no_group
   edit terminal = @terminal_at(id)
   terminal.session = no_session
@@ -206,6 +223,10 @@ fn Tables.free_terminal(edit self, session: SessionId) -> GroupId {
 
 // A group that ends gives up the foreground, or a later group with its id would have it.
 fn Tables.leave_foreground(edit self, group: GroupId) {
+  proved require @is_valid_until_closed(u32(group)) and group != no_group
+  claim @is_valid_until_closed(u32(group))
+  claim every terminal in @terminals { terminal.foreground != group }
+
   id = @session_at(@group_at(group).session).terminal else return
   if @terminal_at(id).foreground == group { @terminal_at(id).foreground = no_group }
 }

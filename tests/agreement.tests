@@ -3,6 +3,7 @@
 
 import jobcontrol {
   Action, Actions, GroupId, JobControl, Notice, Pid, Refusal, Signal, SignalKey, TerminalId,
+  have_same_records,
 }
 import random { Rng }
 import ./helpers { children, members }
@@ -39,7 +40,11 @@ fn step(edit jobs: JobControl, edit system: System, call: Call) {
   expect (call, notices.sorted_by(n => n.process))
     == (call, system.notices.sorted_by(n => n.process))
   expect_hangups_first(jobs, notices)
-  if refusal is none { expect_same_state(jobs, system) } else { expect jobs == before }
+  if refusal is none {
+    expect_same_state(jobs, system)
+  } else {
+    expect have_same_records(jobs, before)
+  }
 }
 
 // No member of a group runs again until all of them have had their hangups.

@@ -1,0 +1,19 @@
+// Stands in for `==`, which the proofs' models rule out. The pattern has no `..`, so a new field
+// has to be added here.
+pub fn have_same_records(a: JobControl, b: JobControl) -> Bool {
+  Tables {
+    entries,
+    first_free,
+    last_free,
+    terminals,
+    members: _,
+    children: _,
+    free_ids: _,
+    living: _,
+    sessions: _,
+  } = b.tables
+
+  a.tables.entries == entries
+    and a.tables.terminals == terminals
+    and (a.tables.first_free, a.tables.last_free) == (first_free, last_free)
+}
