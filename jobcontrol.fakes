@@ -11,6 +11,8 @@ pub fn have_same_records(a: JobControl, b: JobControl) -> Bool {
     free_ids: _,
     living: _,
     sessions: _,
+    stopped: _,
+    looked_after: _,
   } = b.tables
 
   a.tables.entries == entries

@@ -6,7 +6,7 @@
 pub module
 
 import ./proofs/lists { Lists, neighbors, start_walk, walk }
-import ./proofs/tally { Tally, bounds }
+import ./proofs/tally { Tally, bounds, emptiness, matches_search }
 import ./src/byte_queue { ByteQueue }
 
 part src/ids, src/processes, src/groups, src/orphans, src/signals, src/terminals, src/input
@@ -61,6 +61,9 @@ type Tables {
   living: ProofOnly<SpecSet<Int>> = proof_only(SpecSet<Int>()),
   // Each group is counted toward its session.
   sessions: ProofOnly<Tally>,
+  // The processes that each group counts in stopped_members, and in outside_parents.
+  stopped: ProofOnly<Tally>,
+  looked_after: ProofOnly<Tally>,
 }
 
 // The tables as they are between calls.
@@ -85,6 +88,8 @@ pub fn JobControl.new(
     children: proof_only(Lists.empty(max_id + 1)),
     free_ids: proof_only(Lists.empty(max_id + 1)),
     sessions: proof_only(Tally.empty(max_id + 1)),
+    stopped: proof_only(Tally.empty(max_id + 1)),
+    looked_after: proof_only(Tally.empty(max_id + 1)),
   }
 
   for number in 1..Int(max_id) + 1 {

@@ -19,6 +19,9 @@ pub spec fn Tally.size(self) -> Int { @ids.size }
 // The id that an item is counted toward.
 pub spec fn Tally.at(self, item: Int) -> u32 {
   opaque
+
+  claim 0 <= item < @size() or result == 0
+
   @ids.get(item) else 0
 }
 
@@ -56,4 +59,26 @@ proof fn counts_after_change(tally: Tally, item: u32, id: u32, other: Int) {
 pub proof fn bounds(tally: Tally, item: u32, id: u32) {
   require item < tally.size()
   claim if tally.at(item) == id { tally.count(id) > 0 } else { tally.count(id) < tally.size() }
+}
+
+pub proof fn emptiness(tally: Tally, id: u32) {
+  require id != 0, tally.size() <= 1 << 32
+  claim tally.count(id) >= 0
+  claim (tally.count(id) == 0) == every item: u32 { tally.at(item) != id }
+}
+
+// A count is what a search of the items would find.
+pub proof fn matches_search<T: Exact>(
+  tally: Tally,
+  id: u32,
+  items: [T],
+  is_counted: fn(T) -> Bool,
+) {
+  require items.size == tally.size(),
+    every at, item in items { is_counted(item) == (tally.at(at) == id) }
+  claim items.count(is_counted) == tally.count(id)
+
+  prove every n in 0..=items.size {
+    items[..n].count(is_counted) == tally.ids[..n].count(each => each == id)
+  }
 }

@@ -29,6 +29,14 @@ pub fn GroupInfo.is_orphaned(self) -> Bool { @outside_parents == 0 }
 
 // Describes a group, or returns none if there's no such group.
 pub fn JobControl.group(self, id: GroupId) -> GroupInfo? {
+  // The stored counts match a full recount.
+  claim if result is some(info) {
+    info.outside_parents == @recount_outside_parents(id)
+      and info.stopped_members == @recount_stopped(id)
+  } by {
+    counts_match_recounts(self, id)
+  }
+
   if not @tables.has_group(id) { return none }
   Group { session, outside_parents, stopped_members, .. } = @tables.group_at(id)
   GroupInfo { session, outside_parents, stopped_members }
@@ -37,8 +45,13 @@ pub fn JobControl.group(self, id: GroupId) -> GroupInfo? {
 // Visits each member that hasn't been reaped, in no particular order.
 pub fn JobControl.each_member(self, group: GroupId, visit: fn(Pid)) {
   if not @tables.has_group(group) { return }
+  proof start_walk(@tables.members, u32(group))
   var member = @tables.read_group(group).first_member
   while member != no_process {
+    invariant member == no_process or @tables.group_of(u32(member)) == u32(group)
+    decreases @tables.members.at(u32(member)).rank
+
+    proof walk(@tables.members, u32(member))
     visit(member)
     member = @tables.read_process(member).next_member
   }
@@ -52,13 +65,12 @@ pub fn JobControl.set_group(edit self, caller: Pid, target: Pid, group: GroupId,
   // The process ends up in the group that was asked for, and that's in the session it was already
   // in.
   claim if succeeds {
-    @tables.entries[u32(target)].process.group == group
-      and @stored_session(target) == (old self).stored_session(target)
+    @stored_group(target) == group and @stored_session(target) == (old self).stored_session(target)
   }
 
   // Nobody else changes group.
-  claim every number, entry in old @tables.entries {
-    number == u32(target) or @tables.entries[number].process.group == entry.process.group
+  claim every other: Pid {
+    other == target or @stored_group(other) == (old self).stored_group(other)
   }
 
   @tables.check_move(caller, target, group)
@@ -78,6 +90,8 @@ pub fn JobControl.start_session(edit self, caller: Pid, notify: fn(Notice)) fail
 }
 
 fn Tables.check_move(self, caller: Pid, target: Pid, group: GroupId) fails Refusal {
+  proved require @can_signal()
+
   @check_running(caller)
   if not @has_process(target) { fail :no_such_process }
   session = @session_of(caller)
@@ -128,6 +142,7 @@ fn Tables.change_group(edit self, pid: Pid, to: GroupId, session: SessionId) {
   proved require @is_valid() and @may_move(u32(pid), u32(to), u32(session))
   claim @is_valid_until_closed(u32((old self).group_of(u32(pid))))
   claim every number: u32 { @is_free_if_unused(number) }
+  claim @stops_are_counted() and @is_counted_before_move(u32(pid), (old self).group_of(u32(pid)))
   claim every other: u32 {
     @group_of(other) == if other == u32(pid) { u32(to) } else { (old self).group_of(other) }
   }
@@ -136,39 +151,51 @@ fn Tables.change_group(edit self, pid: Pid, to: GroupId, session: SessionId) {
     @sessions.at(group) == if group == u32(to) { u32(session) } else { (old @sessions).at(group) }
   }
 
-  Process { state, group: from, .. } = @process_at(pid)
+  Process { state, group: from, .. } = @read_process(pid)
   proof has_a_session(self, u32(pid))
-  if not @has_group(to) { @open_group(to, session) }
+  if not @has_group(to) {
+    proof counts_nobody(self, u32(to))
+    @open_group(to, session)
+  }
+
   @remove_member(pid)
   @add_member(pid, to)
-  prove every other: u32 {
-    @group_of(other) == if other == u32(pid) { u32(to) } else { (old self).group_of(other) }
-  }
+  if state == :stopped { @move_stop(pid, from, to) }
+  proof move_keeps_rules(old self, self, u32(pid), u32(to), u32(session))
+}
 
-  prove every other: u32 {
-    other == u32(from) or (@members.at(other).first != 0) == (@sessions.at(other) != 0)
-  }
+fn Tables.move_stop(edit self, _pid: Pid, from: GroupId, to: GroupId) {
+  proved require @mirrors_models()
+    and @is_id(u32(_pid))
+    and @is_id(u32(from))
+    and @is_id(u32(to))
+    and @stopped.at(u32(_pid)) == u32(from)
+  claim @mirrors_models() and @stopped == (old @stopped).with_item(u32(_pid), u32(to))
 
-  prove every other: u32 {
-    other == u32(pid) or (@sessions.count(other) > 0) == ((old @sessions).count(other) > 0)
-  }
-
-  if state == :stopped {
-    @group_at(from).stopped_members -= 1
-    @group_at(to).stopped_members += 1
-  }
+  @group_at(from).stopped_members -= 1
+  @group_at(to).stopped_members += 1
+  @stopped = proof_only(@stopped.with_item(u32(_pid), u32(to)))
 }
 
 fn Tables.has_group(self, id: GroupId) -> Bool {
+  proved require @mirrors_models()
+  claim result == (@sessions.at(u32(id)) != 0)
+  claim if result { @is_id(u32(id)) }
+
   0 < u32(id) < @entries.size and @group_at(id).exists()
 }
 
 // A process doesn't store its session, so it can't disagree with its group.
-fn Tables.session_of(self, pid: Pid) -> SessionId { @group_at(@process_at(pid).group).session }
+fn Tables.session_of(self, pid: Pid) -> SessionId {
+  proved require @mirrors_models() and @is_id(u32(pid))
+  claim u32(result) == @sessions.at(@group_of(u32(pid))) and u32(result) < @entries.size
+
+  @group_at(@process_at(pid).group).session
+}
 
 fn Tables.open_group(edit self, id: GroupId, session: SessionId) {
   proved require @mirrors_models() and @is_id(u32(id)) and @is_id(u32(session))
-  proved require @sessions.at(u32(id)) == 0 and @members.at(u32(id)).first == 0
+  proved require @sessions.at(u32(id)) == 0 and @is_blank_group(u32(id))
   claim @mirrors_models() and @sessions == (old @sessions).with_item(u32(id), u32(session))
 
   @group_at(id) = Group { session }
@@ -178,7 +205,12 @@ fn Tables.open_group(edit self, id: GroupId, session: SessionId) {
 
 fn Tables.close_group_if_empty(edit self, id: GroupId) {
   proved require id != no_group and @is_valid_until_closed(u32(id))
-  claim @is_valid_until_closed(0)
+  proved require @stops_are_counted() and @parents_are_counted()
+  claim @is_valid_until_closed(0) and @parents_are_counted()
+  claim every number: u32 {
+    @is_free_if_unused(number) or not (old self).is_free_if_unused(number)
+  }
+
   claim every number: u32 {
     @is_free(number)
       == if number == u32(id) or number == (old @sessions).at(u32(id)) {
@@ -195,13 +227,13 @@ fn Tables.close_group_if_empty(edit self, id: GroupId) {
       old @sessions
     }
 
+  Group { first_member, session, .. } = @read_group(id)
+  if first_member != no_process { return }
   proof {
-    start_walk(@members, u32(id))
+    counts_nobody(self, u32(id))
     bounds(@sessions, u32(id), @sessions.at(u32(id)))
   }
 
-  if @group_at(id).first_member != no_process { return }
-  session = @group_at(id).session
   @leave_foreground(id)
   @forget_group(id)
   @release_if_unused(u32(id))
@@ -212,7 +244,7 @@ fn Tables.forget_group(edit self, id: GroupId) {
   proved require @mirrors_models()
     and @sessions.at(u32(id)) != 0
     and @is_id(u32(id))
-    and @members.at(u32(id)).first == 0
+    and @is_blank_group(u32(id))
   claim @mirrors_models() and @sessions == (old @sessions).with_item(u32(id), 0)
 
   @session_at(@group_at(id).session).group_count -= 1
@@ -255,6 +287,15 @@ fn Tables.remove_member(edit self, pid: Pid) {
   @members = proof_only(@members.without(u32(pid)))
 }
 
+// A process's group, or 0 if there's no such process.
+pub spec fn JobControl.stored_group(self, pid: Pid) -> GroupId {
+  opaque
+
+  claim u32(result) == @tables.group_of(u32(pid))
+
+  @tables.entries.get(u32(pid))?.process.group else no_group
+}
+
 // The session of a process's group, or none if there's no such process.
 pub spec fn JobControl.stored_session(self, pid: Pid) -> SessionId? {
   group = (try @tables.entries.get(u32(pid))).process.group
@@ -263,4 +304,31 @@ pub spec fn JobControl.stored_session(self, pid: Pid) -> SessionId? {
   } else {
     (try @tables.entries.get(u32(group))).group.session
   }
+}
+
+// Searches all the processes for living members whose parent is in another group of their session.
+pub spec fn JobControl.recount_outside_parents(self, id: GroupId) -> Int {
+  @tables.entries.count(entry => @is_looked_after(entry.process, id))
+}
+
+spec fn JobControl.is_looked_after(self, process: Process, id: GroupId) -> Bool {
+  parent_group = @stored_group(process.parent)
+  process.group == id
+    and process.state != :exited
+    and parent_group != no_group
+    and parent_group != id
+    and @group_session(parent_group) == @group_session(id)
+}
+
+pub spec fn JobControl.recount_stopped(self, id: GroupId) -> Int {
+  @tables.entries.count(entry => entry.process.group == id and entry.process.state == :stopped)
+}
+
+// A group's session, or 0 if there's no such group.
+pub spec fn JobControl.group_session(self, id: GroupId) -> SessionId {
+  opaque
+
+  claim u32(result) == @tables.sessions.at(u32(id))
+
+  @tables.entries.get(u32(id))?.group.session else no_session
 }

@@ -18,8 +18,19 @@ fn Tables.session_at(self, id: SessionId) -> edit Session { @entries[u32(id)].se
 
 // A function that takes a closure is built again for each importer, so no claim can show that its
 // own indexes and counts are in range. It reads copies through these, and leaves writes to helpers.
-fn Tables.read_process(self, pid: Pid) -> Process { @process_at(pid) }
-fn Tables.read_group(self, id: GroupId) -> Group { @group_at(id) }
+fn Tables.read_process(self, pid: Pid) -> Process {
+  proved require @mirrors_models() and u32(pid) < @entries.size
+  claim result == @entries[u32(pid)].process and @process_mirrors_models(u32(pid), result)
+
+  @process_at(pid)
+}
+
+fn Tables.read_group(self, id: GroupId) -> Group {
+  proved require @mirrors_models() and u32(id) < @entries.size
+  claim result == @entries[u32(id)].group and @group_mirrors_models(u32(id), result)
+
+  @group_at(id)
+}
 
 // Takes the id that has been free the longest, so that a stale id rarely names a new process.
 fn Tables.take_id(edit self) -> Pid fails Refusal {

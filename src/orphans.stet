@@ -10,30 +10,52 @@ part of jobcontrol
 // Whether a parent in the first group is an outside parent to a child in the second. A missing
 // parent is in no_group, whose session matches no other.
 fn Tables.looks_after(self, parent_group: GroupId, child_group: GroupId) -> Bool {
+  proved require @mirrors_models()
+    and u32(parent_group) < @entries.size
+    and @is_id(u32(child_group))
+  claim result == (@counted_in(u32(child_group), u32(parent_group)) != 0)
+
   parent_group != child_group and @group_at(parent_group).session == @group_at(child_group).session
 }
 
-fn Tables.parent_group(self, pid: Pid) -> GroupId { @process_at(@process_at(pid).parent).group }
+fn Tables.parent_group(self, pid: Pid) -> GroupId {
+  proved require @mirrors_models() and @is_id(u32(pid))
+  claim u32(result) == @group_of(@parent_of(u32(pid)))
+
+  @process_at(@process_at(pid).parent).group
+}
 
 // Updates the counts for a process that has just exited, and still has its children.
 fn Tables.count_exit(edit self, pid: Pid, notify: fn(Notice)) {
-  proved require @mirrors_models() and @living_are_members() and @has_process(pid)
-  claim @mirrors_models()
+  proved require @can_signal() and @is_counted_before_exit(u32(pid))
+  claim @can_signal()
+  claim every other: u32 {
+    @looked_after.at(other)
+      == if other == u32(pid) or @parent_of(other) == u32(pid) {
+        0
+      } else {
+        (old @looked_after).at(other)
+      }
+  }
 
   group = @read_process(pid).group
-  if @looks_after(@parent_group(pid), group) { @lose_outside_parent(group, notify) }
+  if @looks_after(@parent_group(pid), group) { @lose_outside_parent(pid, group, notify) }
 
   proof start_walk(@children, u32(pid))
   var child = @read_process(pid).first_child
   while child != no_process {
-    invariant @mirrors_models()
-    invariant child == no_process or @children.at(u32(child)).list == u32(pid)
+    invariant @can_signal() and (child == no_process or @parent_of(u32(child)) == u32(pid))
+    invariant every other: u32 {
+      is_done = other == u32(pid) or @children.is_before(other, u32(pid), u32(child))
+      @looked_after.at(other) == if is_done { 0 } else { (old @looked_after).at(other) }
+    }
+
     decreases @children.at(u32(child)).rank
 
     proof walk(@children, u32(child))
     Process { state, group: child_group, next_sibling, .. } = @read_process(child)
     if state != :exited and @looks_after(group, child_group) {
-      @lose_outside_parent(child_group, notify)
+      @lose_outside_parent(child, child_group, notify)
     }
 
     child = next_sibling
@@ -46,65 +68,124 @@ fn Tables.count_exit(edit self, pid: Pid, notify: fn(Notice)) {
 // to 0 if the move as a whole orphans that group. The children can only add to the group that their
 // parent left, and only take from the others.
 fn Tables.count_move(edit self, pid: Pid, from: GroupId, to: GroupId, notify: fn(Notice)) {
-  proved require @mirrors_models()
-    and @living_are_members()
-    and @has_process(pid)
-    and from != no_group
-    and to != no_group
-  claim @mirrors_models()
+  proved require @can_signal() and @is_counted_before_move(u32(pid), u32(from))
+  proved require @living.has(u32(pid))
+    and @group_of(u32(pid)) == u32(to)
+    and @is_id(u32(from))
+    and from != to
+  claim @can_signal() and @parents_are_counted()
 
   parent_group = @parent_group(pid)
-  if @looks_after(parent_group, to) { @gain_outside_parent(to) }
+  @set_count_aside(pid)
+  if @looks_after(parent_group, to) { @gain_outside_parent(pid, to) }
 
   proof start_walk(@children, u32(pid))
   var child = @read_process(pid).first_child
   while child != no_process {
-    invariant @mirrors_models()
-    invariant child == no_process or @children.at(u32(child)).list == u32(pid)
+    invariant @can_signal() and (child == no_process or @parent_of(u32(child)) == u32(pid))
+    invariant @looked_after.at(0) == (old @looked_after).at(u32(pid))
+    invariant every other: u32 {
+      is_done = other == u32(pid) or @children.is_before(other, u32(pid), u32(child))
+      other == 0
+        or @looked_after.at(other)
+          == if is_done { @due_in(other) } else { (old @looked_after).at(other) }
+    }
+
     decreases @children.at(u32(child)).rank
 
     proof walk(@children, u32(child))
     Process { state, group, next_sibling, .. } = @read_process(child)
-    child = next_sibling
-    if state == :exited { continue }
+    if state != :exited {
+      was_counted = @looks_after(from, group)
+      is_counted = @looks_after(to, group)
+      if is_counted and not was_counted { @gain_outside_parent(child, group) }
+      if was_counted and not is_counted { @lose_outside_parent(child, group, notify) }
+    }
 
-    was_counted = @looks_after(from, group)
-    is_counted = @looks_after(to, group)
-    if is_counted and not was_counted { @gain_outside_parent(group) }
-    if was_counted and not is_counted { @lose_outside_parent(group, notify) }
+    child = next_sibling
   }
 
-  if @looks_after(parent_group, from) { @lose_outside_parent(from, notify) }
+  if @looks_after(parent_group, from) { @lose_outside_parent(no_process, from, notify) }
 }
 
-fn Tables.gain_outside_parent(edit self, group: GroupId) {
-  proved require @mirrors_models() and group != no_group
+// A process that moves is briefly counted in two groups, so the model keeps its old place under
+// no_process.
+fn Tables.set_count_aside(edit self, _pid: Pid) {
+  proved require @mirrors_models() and @is_id(u32(_pid)) and @looked_after.at(0) == 0
   claim @mirrors_models()
+  claim @looked_after
+    == (old @looked_after).with_item(0, (old @looked_after).at(u32(_pid))).with_item(u32(_pid), 0)
+
+  @looked_after =
+    proof_only(@looked_after.with_item(0, @looked_after.at(u32(_pid))).with_item(u32(_pid), 0))
+}
+
+fn Tables.gain_outside_parent(edit self, _member: Pid, group: GroupId) {
+  proved require @mirrors_models()
+    and @is_id(u32(_member))
+    and @is_id(u32(group))
+    and @looked_after.at(u32(_member)) == 0
+  claim @mirrors_models()
+    and @looked_after == (old @looked_after).with_item(u32(_member), u32(group))
 
   @group_at(group).outside_parents += 1
+  @looked_after = proof_only(@looked_after.with_item(u32(_member), u32(group)))
 }
 
-fn Tables.lose_outside_parent(edit self, id: GroupId, notify: fn(Notice)) {
-  proved require @mirrors_models() and id != no_group
-  claim @mirrors_models()
+fn Tables.lose_outside_parent(edit self, member: Pid, id: GroupId, notify: fn(Notice)) {
+  proved require @can_signal()
+    and @is_id(u32(id))
+    and u32(member) < @entries.size
+    and @looked_after.at(u32(member)) == u32(id)
+  claim @can_signal() and @looked_after == (old @looked_after).with_item(u32(member), 0)
 
-  @uncount_outside_parent(id)
+  @uncount_outside_parent(member, id)
   Group { outside_parents, stopped_members, .. } = @read_group(id)
   if outside_parents == 0 and stopped_members > 0 { @hang_up_group(id, notify) }
 }
 
-fn Tables.uncount_outside_parent(edit self, group: GroupId) {
-  proved require @mirrors_models() and group != no_group
-  claim @mirrors_models()
+fn Tables.uncount_outside_parent(edit self, _member: Pid, group: GroupId) {
+  proved require @mirrors_models()
+    and @is_id(u32(group))
+    and u32(_member) < @entries.size
+    and @looked_after.at(u32(_member)) == u32(group)
+  claim @mirrors_models() and @looked_after == (old @looked_after).with_item(u32(_member), 0)
 
   @group_at(group).outside_parents -= 1
+  @looked_after = proof_only(@looked_after.with_item(u32(_member), 0))
 }
 
 // Every member has its hangup before any of them runs again.
 fn Tables.hang_up_group(edit self, group: GroupId, notify: fn(Notice)) {
-  proved require @mirrors_models() and group != no_group
-  claim @mirrors_models()
+  proved require @can_signal() and @is_id(u32(group))
+  claim @can_signal()
 
   @send_to_group(group, :hangup, notify)
   @send_to_group(group, :resume, notify)
+}
+
+// The counts are as they were before this process exited.
+spec fn Tables.is_counted_before_exit(self, pid: u32) -> Bool {
+  @group_of(pid) != 0 and not @living.has(pid) and every other: u32 {
+    @looked_after.at(other)
+      == if other == pid or @living.has(other) {
+        @counted_in(@group_of(other), @group_of(@parent_of(other)))
+      } else {
+        0
+      }
+  }
+}
+
+// The counts are as they were before this process left a group.
+spec fn Tables.is_counted_before_move(self, pid: u32, from: Int) -> Bool {
+  opaque
+
+  every other: u32 {
+    parent = @parent_of(other)
+    group = if other == pid { from } else { @group_of(other) }
+    parent_group = if parent == pid { from } else { @group_of(parent) }
+    (other == 0 or parent != other)
+      and @looked_after.at(other)
+        == if @living.has(other) { @counted_in(group, parent_group) } else { 0 }
+  }
 }

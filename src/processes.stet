@@ -50,8 +50,13 @@ pub fn JobControl.process(self, pid: Pid) -> ProcessInfo? {
 // Visits each child that hasn't been reaped, in no particular order.
 pub fn JobControl.each_child(self, parent: Pid, visit: fn(Pid)) {
   if not @tables.has_process(parent) { return }
+  proof start_walk(@tables.children, u32(parent))
   var child = @tables.read_process(parent).first_child
   while child != no_process {
+    invariant child == no_process or @tables.parent_of(u32(child)) == u32(parent)
+    decreases @tables.children.at(u32(child)).rank
+
+    proof walk(@tables.children, u32(child))
     visit(child)
     child = @tables.read_process(child).next_sibling
   }
@@ -60,9 +65,11 @@ pub fn JobControl.each_child(self, parent: Pid, visit: fn(Pid)) {
 // Starts a process that has no parent, and leads a new session, as a kernel does for a login.
 pub fn JobControl.spawn(edit self) -> Pid fails Refusal {
   pid = @tables.take_id()
+  proof { counts_nobody(old @tables, u32(pid)) }
   @tables.start_process(pid, Actions {})
   @tables.open_group(pid.own_group(), pid.own_session())
   @tables.add_member(pid, pid.own_group())
+  proof birth_keeps_rules(old @tables, @tables, u32(pid), 0)
   pid
 }
 
@@ -70,11 +77,12 @@ pub fn JobControl.spawn(edit self) -> Pid fails Refusal {
 pub fn JobControl.fork(edit self, parent: Pid) -> Pid fails Refusal {
   @tables.check_running(parent)
   proof has_a_session(@tables, u32(parent))
-  Process { actions, group, .. } = @tables.process_at(parent)
+  Process { actions, group, .. } = @tables.read_process(parent)
   child = @tables.take_id()
   @tables.start_process(child, actions)
   @tables.add_child(parent, child)
   @tables.add_member(child, group)
+  proof birth_keeps_rules(old @tables, @tables, u32(child), u32(parent))
   child
 }
 
@@ -100,20 +108,22 @@ pub fn JobControl.exit(edit self, pid: Pid, notify: fn(Notice)) fails Refusal {
   if session == pid.own_session() { @tables.release_terminal(session, notify) }
   @tables.count_exit(pid, notify)
   @tables.disown_children(pid)
+  proof exit_keeps_counts(old @tables, @tables, u32(pid))
 }
 
 // Forgets a process that has exited. The kernel calls this when the parent waits for it, or on its
 // own behalf if there's no parent.
 pub fn JobControl.reap(edit self, pid: Pid) fails Refusal {
   if not @tables.has_process(pid) { fail :no_such_process }
-  if @tables.process_at(pid).state != :exited { fail :not_exited }
+  if @tables.is_alive(pid) { fail :not_exited }
 
   proof {
     has_a_session(@tables, u32(pid))
     neighbors(@tables.children, u32(pid))
+    start_walk(@tables.children, u32(pid))
   }
 
-  group = @tables.process_at(pid).group
+  group = @tables.read_process(pid).group
   @tables.remove_child(pid)
   @tables.remove_member(pid)
   @tables.close_group_if_empty(group)
@@ -123,21 +133,31 @@ pub fn JobControl.reap(edit self, pid: Pid) fails Refusal {
 }
 
 fn Tables.has_process(self, pid: Pid) -> Bool {
+  proved require @mirrors_models()
+  claim result == (@group_of(u32(pid)) != 0)
+
   0 < u32(pid) < @entries.size and @process_at(pid).exists()
 }
 
 fn Tables.is_alive(self, pid: Pid) -> Bool {
+  proved require @can_signal()
+  claim result == @living.has(u32(pid))
+
   @has_process(pid) and @process_at(pid).state != :exited
 }
 
 // Only a running process can make a system call.
 fn Tables.check_running(self, caller: Pid) fails Refusal {
+  proved require @can_signal()
+  claim succeeds == (@living.has(u32(caller)) and @stopped.at(u32(caller)) == 0)
+
   if not @has_process(caller) { fail :no_such_process }
   if @process_at(caller).state != :running { fail :not_running }
 }
 
 fn Tables.start_process(edit self, pid: Pid, actions: Actions) {
   proved require @mirrors_models() and @is_id(u32(pid)) and not @is_free(u32(pid))
+  proved require @stopped.at(u32(pid)) == 0
   proved require @group_of(u32(pid)) == 0
     and @parent_of(u32(pid)) == 0
     and @children.at(u32(pid)).first == 0
@@ -148,13 +168,15 @@ fn Tables.start_process(edit self, pid: Pid, actions: Actions) {
 }
 
 fn Tables.mark_exited(edit self, pid: Pid) {
-  proved require @mirrors_models() and @is_id(u32(pid))
-  claim @mirrors_models() and identical(@living, (old @living).without(u32(pid)))
+  proved require @can_signal() and @living.has(u32(pid))
+  claim @can_signal() and identical(@living, (old @living).without(u32(pid)))
+  claim @stopped == (old @stopped).with_item(u32(pid), 0)
 
   Process { state, group, .. } = @process_at(pid)
   if state == :stopped { @group_at(group).stopped_members -= 1 }
   @process_at(pid).state = :exited
   @living = proof_only(@living.without(u32(pid)))
+  @stopped = proof_only(@stopped.with_item(u32(pid), 0))
 }
 
 fn Tables.disown_children(edit self, parent: Pid) {

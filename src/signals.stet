@@ -53,14 +53,14 @@ pub fn JobControl.signal_group(edit self, group: GroupId, signal: Signal, notify
 }
 
 fn Tables.send_to_group(edit self, group: GroupId, signal: Signal, notify: fn(Notice)) {
-  proved require @mirrors_models() and group != no_group
-  claim @mirrors_models()
+  proved require @can_signal() and @is_id(u32(group))
+  claim @can_signal()
 
   proof start_walk(@members, u32(group))
 
   var member = @read_group(group).first_member
   while member != no_process {
-    invariant @mirrors_models()
+    invariant @can_signal()
     invariant member == no_process or @members.at(u32(member)).list == u32(group)
     decreases @members.at(u32(member)).rank
 
@@ -71,15 +71,15 @@ fn Tables.send_to_group(edit self, group: GroupId, signal: Signal, notify: fn(No
 }
 
 fn Tables.send(edit self, pid: Pid, signal: Signal, notify: fn(Notice)) {
-  proved require @mirrors_models() and @group_of(u32(pid)) != 0
+  proved require @can_signal() and @group_of(u32(pid)) != 0
 
   change = @apply_signal(pid, signal) else return
   notify(Notice { process: pid, signal, change })
 }
 
 fn Tables.apply_signal(edit self, pid: Pid, signal: Signal) -> Change? {
-  proved require @mirrors_models() and @group_of(u32(pid)) != 0
-  claim @mirrors_models()
+  proved require @can_signal() and @group_of(u32(pid)) != 0
+  claim @can_signal()
 
   Process { state, actions, group, .. } = @process_at(pid)
   is_orphaned = @group_at(group).outside_parents == 0
@@ -89,10 +89,12 @@ fn Tables.apply_signal(edit self, pid: Pid, signal: Signal) -> Change? {
     :stopped => {
       @process_at(pid).state = :stopped
       @group_at(group).stopped_members += 1
+      @stopped = proof_only(@stopped.with_item(u32(pid), u32(group)))
     }
     :resumed => {
       @process_at(pid).state = :running
       @group_at(group).stopped_members -= 1
+      @stopped = proof_only(@stopped.with_item(u32(pid), 0))
     }
     :unchanged => {}
   }

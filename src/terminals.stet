@@ -49,6 +49,7 @@ pub fn JobControl.terminal(self, id: TerminalId) -> TerminalInfo? {
 pub fn JobControl.acquire_terminal(edit self, caller: Pid, id: TerminalId) fails Refusal {
   @tables.check_running(caller)
   @tables.check_terminal(id)
+  proof has_a_session(@tables, u32(caller))
   session = @tables.session_of(caller)
   if session != caller.own_session() { fail :not_session_leader }
   if @tables.terminal_at(id).session == session { return }
@@ -160,6 +161,8 @@ fn Tables.check_terminal(self, id: TerminalId) fails Refusal {
 }
 
 fn Tables.check_user(self, caller: Pid, id: TerminalId) fails Refusal {
+  proved require @can_signal()
+
   @check_running(caller)
   @check_terminal(id)
   if @terminal_at(id).session != @session_of(caller) { fail :not_own_terminal }
@@ -172,7 +175,7 @@ fn Tables.has_foreground(self, pid: Pid, id: TerminalId) -> Bool {
 // The rule for every use of a terminal but a read.
 fn Tables.admit(edit self, caller: Pid, id: TerminalId, notify: fn(Notice)) -> Access
     fails Refusal {
-  proved require @mirrors_models() and @group_of(u32(caller)) != 0
+  proved require @can_signal() and @group_of(u32(caller)) != 0
 
   if @has_foreground(caller, id) or @read_process(caller).actions.background_write == :ignore {
     return :granted
@@ -185,7 +188,7 @@ fn Tables.admit(edit self, caller: Pid, id: TerminalId, notify: fn(Notice)) -> A
 // An orphaned group is refused instead, since nobody would bring it to the foreground.
 fn Tables.signal_background(edit self, caller: Pid, signal: Signal, notify: fn(Notice))
     fails Refusal {
-  proved require @mirrors_models() and @group_of(u32(caller)) != 0
+  proved require @can_signal() and @group_of(u32(caller)) != 0
 
   group = @read_process(caller).group
   if @read_group(group).outside_parents == 0 { fail :in_background }
@@ -194,7 +197,8 @@ fn Tables.signal_background(edit self, caller: Pid, signal: Signal, notify: fn(N
 
 // Frees a session's terminal, if it has one, and hangs up the foreground group.
 fn Tables.release_terminal(edit self, session: SessionId, notify: fn(Notice)) {
-  proved require @mirrors_models() and @is_id(u32(session))
+  proved require @can_signal() and @is_id(u32(session))
+  proved require every terminal in @terminals { u32(terminal.foreground) < @entries.size }
 
   foreground = @free_terminal(session)
   if foreground != no_group { @hang_up_group(foreground, notify) }
@@ -204,6 +208,8 @@ fn Tables.release_terminal(edit self, session: SessionId, notify: fn(Notice)) {
 fn Tables.free_terminal(edit self, session: SessionId) -> GroupId {
   proved require @mirrors_models() and @is_id(u32(session))
   claim @mirrors_models() and @terminals.size == old @terminals.size
+  claim result == no_group
+    or any was in old @terminals { was.session == session and was.foreground == result }
   claim every at, was in old @terminals {
     terminal = @terminals[at]
     if was.session == session {
