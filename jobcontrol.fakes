@@ -12,6 +12,7 @@ pub fn have_same_records(a: JobControl, b: JobControl) -> Bool {
     living: _,
     sessions: _,
     stopped: _,
+    notices: _,
     looked_after: _,
   } = b.tables
 

@@ -10,7 +10,7 @@ import ./proofs/tally { Tally, bounds, emptiness, matches_search }
 import ./src/byte_queue { ByteQueue }
 
 part src/ids, src/processes, src/groups, src/orphans, src/signals, src/terminals, src/input
-part src/valid
+part src/valid, src/stranded
 
 // Processes, groups and sessions share one range of numbers, starting at 1. A group or a session
 // has the number of the process that started it.
@@ -64,12 +64,21 @@ type Tables {
   // The processes that each group counts in stopped_members, and in outside_parents.
   stopped: ProofOnly<Tally>,
   looked_after: ProofOnly<Tally>,
+  // Every notice that has been passed to the kernel.
+  notices: ProofOnly<List<Notice>> = proof_only([]),
 }
 
 // The tables as they are between calls.
 pub type JobControl { tables: Tables }
   claim @tables.is_valid()
-  // A refused call changes nothing.
+  // No other call can orphan a group.
+  claim every pub method except [exit, set_group, start_session] {
+    every group: GroupId {
+      group == no_group
+        or @recount_outside_parents(group) == (old self).recount_outside_parents(group)
+    }
+  }
+  // A refused call changes nothing, and signals nobody.
   claim every pub method {
     if fails { identical(self, old self) }
   }

@@ -27,6 +27,9 @@ pub spec fn Tally.at(self, item: Int) -> u32 {
 
 pub spec fn Tally.count(self, id: Int) -> Int {
   opaque
+
+  claim result >= 0
+
   @ids.count(each => each == id)
 }
 
@@ -63,7 +66,6 @@ pub proof fn bounds(tally: Tally, item: u32, id: u32) {
 
 pub proof fn emptiness(tally: Tally, id: u32) {
   require id != 0, tally.size() <= 1 << 32
-  claim tally.count(id) >= 0
   claim (tally.count(id) == 0) == every item: u32 { tally.at(item) != id }
 }
 

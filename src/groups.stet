@@ -33,8 +33,6 @@ pub fn JobControl.group(self, id: GroupId) -> GroupInfo? {
   claim if result is some(info) {
     info.outside_parents == @recount_outside_parents(id)
       and info.stopped_members == @recount_stopped(id)
-  } by {
-    counts_match_recounts(self, id)
   }
 
   if not @tables.has_group(id) { return none }
@@ -73,20 +71,26 @@ pub fn JobControl.set_group(edit self, caller: Pid, target: Pid, group: GroupId,
     other == target or @stored_group(other) == (old self).stored_group(other)
   }
 
+  claim if succeeds { @has_hung_up_just_the_stranded(old self, no_group) }
+
   @tables.check_move(caller, target, group)
   proof has_a_session(@tables, u32(target))
   if @tables.read_process(target).group == group { return }
   @tables.move(target, group, @tables.session_of(target), notify)
+  proof hangups_in_public(old self, self, no_group)
 }
 
 // Makes the caller the leader of a new session and a new group, as setsid does.
 pub fn JobControl.start_session(edit self, caller: Pid, notify: fn(Notice)) fails Refusal {
+  claim if succeeds { @has_hung_up_just_the_stranded(old self, no_group) }
+
   @tables.check_running(caller)
   proof has_a_session(@tables, u32(caller))
 
   // Even if the caller has left that group, its other members would be carried to the new session.
   if @tables.has_group(caller.own_group()) { fail :leads_group }
   @tables.move(caller, caller.own_group(), caller.own_session(), notify)
+  proof hangups_in_public(old self, self, no_group)
 }
 
 fn Tables.check_move(self, caller: Pid, target: Pid, group: GroupId) fails Refusal {
@@ -119,11 +123,22 @@ fn Tables.move(edit self, pid: Pid, to: GroupId, session: SessionId, notify: fn(
   }
 
   claim @sessions.at(u32(to)) == u32(session)
+  claim @has_hung_up(old self, 0)
 
   Process { state, group: from, .. } = @read_process(pid)
   @change_group(pid, to, session)
-  if state != :exited { @count_move(pid, from, to, notify) }
+  spec moved = self
+  if state != :exited {
+    @count_move(pid, from, to, notify)
+    proof join_steps(old self, moved, self, 0)
+  }
+
+  spec counted = self
   @close_group_if_empty(from)
+  proof {
+    quiet_step(counted, self)
+    join_steps(old self, counted, self, 0)
+  }
 }
 
 spec fn Tables.may_move(self, pid: Int, to: Int, session: Int) -> Bool {
@@ -142,6 +157,7 @@ fn Tables.change_group(edit self, pid: Pid, to: GroupId, session: SessionId) {
   proved require @is_valid() and @may_move(u32(pid), u32(to), u32(session))
   claim @is_valid_until_closed(u32((old self).group_of(u32(pid))))
   claim every number: u32 { @is_free_if_unused(number) }
+  claim @has_hung_up(old self, 0)
   claim @stops_are_counted() and @is_counted_before_move(u32(pid), (old self).group_of(u32(pid)))
   claim every other: u32 {
     @group_of(other) == if other == u32(pid) { u32(to) } else { (old self).group_of(other) }
@@ -161,7 +177,10 @@ fn Tables.change_group(edit self, pid: Pid, to: GroupId, session: SessionId) {
   @remove_member(pid)
   @add_member(pid, to)
   if state == :stopped { @move_stop(pid, from, to) }
-  proof move_keeps_rules(old self, self, u32(pid), u32(to), u32(session))
+  proof {
+    move_keeps_rules(old self, self, u32(pid), u32(to), u32(session))
+    quiet_step(old self, self)
+  }
 }
 
 fn Tables.move_stop(edit self, _pid: Pid, from: GroupId, to: GroupId) {
@@ -308,6 +327,19 @@ pub spec fn JobControl.stored_session(self, pid: Pid) -> SessionId? {
 
 // Searches all the processes for living members whose parent is in another group of their session.
 pub spec fn JobControl.recount_outside_parents(self, id: GroupId) -> Int {
+  opaque
+
+  claim id == no_group or result == @tables.looked_after.count(u32(id)) by {
+    if id != no_group {
+      matches_search(
+        @tables.looked_after,
+        u32(id),
+        @tables.entries,
+        entry => @is_looked_after(entry.process, id),
+      )
+    }
+  }
+
   @tables.entries.count(entry => @is_looked_after(entry.process, id))
 }
 
@@ -321,6 +353,19 @@ spec fn JobControl.is_looked_after(self, process: Process, id: GroupId) -> Bool 
 }
 
 pub spec fn JobControl.recount_stopped(self, id: GroupId) -> Int {
+  opaque
+
+  claim id == no_group or result == @tables.stopped.count(u32(id)) by {
+    if id != no_group {
+      matches_search(
+        @tables.stopped,
+        u32(id),
+        @tables.entries,
+        entry => entry.process.group == id and entry.process.state == :stopped,
+      )
+    }
+  }
+
   @tables.entries.count(entry => entry.process.group == id and entry.process.state == :stopped)
 }
 

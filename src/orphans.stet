@@ -28,7 +28,11 @@ fn Tables.parent_group(self, pid: Pid) -> GroupId {
 // Updates the counts for a process that has just exited, and still has its children.
 fn Tables.count_exit(edit self, pid: Pid, notify: fn(Notice)) {
   proved require @can_signal() and @is_counted_before_exit(u32(pid))
-  claim @can_signal()
+  claim @can_signal() and @has_hung_up(old self, 0)
+  claim every group: u32 {
+    group == 0 or @looked_after.count(group) <= (old @looked_after).count(group)
+  }
+
   claim every other: u32 {
     @looked_after.at(other)
       == if other == u32(pid) or @parent_of(other) == u32(pid) {
@@ -38,6 +42,7 @@ fn Tables.count_exit(edit self, pid: Pid, notify: fn(Notice)) {
       }
   }
 
+  proof quiet_step(self, self)
   group = @read_process(pid).group
   if @looks_after(@parent_group(pid), group) { @lose_outside_parent(pid, group, notify) }
 
@@ -45,6 +50,11 @@ fn Tables.count_exit(edit self, pid: Pid, notify: fn(Notice)) {
   var child = @read_process(pid).first_child
   while child != no_process {
     invariant @can_signal() and (child == no_process or @parent_of(u32(child)) == u32(pid))
+    invariant @has_hung_up(old self, 0)
+    invariant every id: u32 {
+      id == 0 or @looked_after.count(id) <= (old @looked_after).count(id)
+    }
+
     invariant every other: u32 {
       is_done = other == u32(pid) or @children.is_before(other, u32(pid), u32(child))
       @looked_after.at(other) == if is_done { 0 } else { (old @looked_after).at(other) }
@@ -55,7 +65,9 @@ fn Tables.count_exit(edit self, pid: Pid, notify: fn(Notice)) {
     proof walk(@children, u32(child))
     Process { state, group: child_group, next_sibling, .. } = @read_process(child)
     if state != :exited and @looks_after(group, child_group) {
+      spec before = self
       @lose_outside_parent(child, child_group, notify)
+      proof join_steps(old self, before, self, 0)
     }
 
     child = next_sibling
@@ -73,16 +85,22 @@ fn Tables.count_move(edit self, pid: Pid, from: GroupId, to: GroupId, notify: fn
     and @group_of(u32(pid)) == u32(to)
     and @is_id(u32(from))
     and from != to
-  claim @can_signal() and @parents_are_counted()
+  claim @can_signal() and @parents_are_counted() and @has_hung_up(old self, 0)
 
   parent_group = @parent_group(pid)
   @set_count_aside(pid)
   if @looks_after(parent_group, to) { @gain_outside_parent(pid, to) }
+  proof quiet_step(old self, self)
 
   proof start_walk(@children, u32(pid))
   var child = @read_process(pid).first_child
   while child != no_process {
     invariant @can_signal() and (child == no_process or @parent_of(u32(child)) == u32(pid))
+    invariant @has_hung_up(old self, 0)
+    invariant every id: u32 {
+      @counted_in(id, u32(to)) == 0 or @looked_after.count(id) >= (old @looked_after).count(id)
+    }
+
     invariant @looked_after.at(0) == (old @looked_after).at(u32(pid))
     invariant every other: u32 {
       is_done = other == u32(pid) or @children.is_before(other, u32(pid), u32(child))
@@ -98,14 +116,38 @@ fn Tables.count_move(edit self, pid: Pid, from: GroupId, to: GroupId, notify: fn
     if state != :exited {
       was_counted = @looks_after(from, group)
       is_counted = @looks_after(to, group)
-      if is_counted and not was_counted { @gain_outside_parent(child, group) }
-      if was_counted and not is_counted { @lose_outside_parent(child, group, notify) }
+      spec before = self
+      if is_counted and not was_counted {
+        @gain_outside_parent(child, group)
+        proof {
+          quiet_step(before, self)
+          join_steps(old self, before, self, 0)
+        }
+      } else if was_counted and not is_counted {
+        @lose_outside_parent(child, group, notify)
+        proof {
+          bounds(old @looked_after, u32(child), u32(group))
+          join_steps(old self, before, self, 0)
+        }
+      }
     }
 
     child = next_sibling
   }
 
-  if @looks_after(parent_group, from) { @lose_outside_parent(no_process, from, notify) }
+  prove every other: u32 {
+    other == 0 or (@parent_of(other) != other and @looked_after.at(other) == @due_in(other))
+  }
+
+  prove @looked_after.at(0) == @counted_in(u32(from), u32(parent_group)) and @due_in(0) == 0
+  if @looks_after(parent_group, from) {
+    spec before = self
+    @lose_outside_parent(no_process, from, notify)
+    proof {
+      bounds(old @looked_after, u32(pid), u32(from))
+      join_steps(old self, before, self, 0)
+    }
+  }
 }
 
 // A process that moves is briefly counted in two groups, so the model keeps its old place under
@@ -138,10 +180,13 @@ fn Tables.lose_outside_parent(edit self, member: Pid, id: GroupId, notify: fn(No
     and u32(member) < @entries.size
     and @looked_after.at(u32(member)) == u32(id)
   claim @can_signal() and @looked_after == (old @looked_after).with_item(u32(member), 0)
+  claim @has_hung_up(old self, 0)
 
   @uncount_outside_parent(member, id)
+  spec uncounted = self
   Group { outside_parents, stopped_members, .. } = @read_group(id)
   if outside_parents == 0 and stopped_members > 0 { @hang_up_group(id, notify) }
+  proof lost_parent(old self, uncounted, self, u32(member), u32(id))
 }
 
 fn Tables.uncount_outside_parent(edit self, _member: Pid, group: GroupId) {
@@ -158,7 +203,7 @@ fn Tables.uncount_outside_parent(edit self, _member: Pid, group: GroupId) {
 // Every member has its hangup before any of them runs again.
 fn Tables.hang_up_group(edit self, group: GroupId, notify: fn(Notice)) {
   proved require @can_signal() and @is_id(u32(group))
-  claim @can_signal()
+  claim @can_signal() and @has_hung_up(old self, u32(group))
 
   @send_to_group(group, :hangup, notify)
   @send_to_group(group, :resume, notify)

@@ -99,16 +99,33 @@ pub fn JobControl.exec(edit self, caller: Pid) fails Refusal {
 // group that this orphans is hung up if it has a stopped member. If it led a session, that loses
 // its terminal, and the foreground group is hung up too.
 pub fn JobControl.exit(edit self, pid: Pid, notify: fn(Notice)) fails Refusal {
+  spec lost_terminal = (old self).foreground_under(pid)
+
+  claim if succeeds {
+    @state(pid) == :exited and @has_hung_up_just_the_stranded(old self, lost_terminal)
+  }
+
   if not @tables.is_alive(pid) { fail :no_such_process }
   @tables.mark_exited(pid)
+  spec exited = @tables
+  proof quiet_step(exited, exited)
 
   // This comes first, and resumes the foreground group. So if the exit also orphans that group, it
   // has no stopped members by then, and isn't hung up a second time.
   session = @tables.session_of(pid)
   if session == pid.own_session() { @tables.release_terminal(session, notify) }
+  spec released = @tables
+  proof same_start(old @tables, exited, released, u32(lost_terminal))
   @tables.count_exit(pid, notify)
+  spec counted = @tables
   @tables.disown_children(pid)
-  proof exit_keeps_counts(old @tables, @tables, u32(pid))
+  proof {
+    exit_keeps_rules(old @tables, @tables, u32(pid))
+    join_steps(old @tables, released, counted, u32(lost_terminal))
+    quiet_step(counted, @tables)
+    join_steps(old @tables, counted, @tables, u32(lost_terminal))
+    hangups_in_public(old self, self, lost_terminal)
+  }
 }
 
 // Forgets a process that has exited. The kernel calls this when the parent waits for it, or on its
@@ -171,6 +188,7 @@ fn Tables.mark_exited(edit self, pid: Pid) {
   proved require @can_signal() and @living.has(u32(pid))
   claim @can_signal() and identical(@living, (old @living).without(u32(pid)))
   claim @stopped == (old @stopped).with_item(u32(pid), 0)
+  claim every session: SessionId { @foreground_of(session) == (old self).foreground_of(session) }
 
   Process { state, group, .. } = @process_at(pid)
   if state == :stopped { @group_at(group).stopped_members -= 1 }
@@ -250,4 +268,14 @@ fn Tables.remove_child(edit self, child: Pid) {
 
   @process_at(child).parent = no_process
   @children = proof_only(@children.without(u32(child)))
+}
+
+// A process's state, which is :exited if there's no such process.
+pub spec fn JobControl.state(self, pid: Pid) -> State {
+  opaque
+
+  claim (result != :exited) == @tables.living.has(u32(pid))
+  claim (result == :stopped) == (@tables.stopped.at(u32(pid)) != 0)
+
+  @tables.entries.get(u32(pid))?.process.state else :exited
 }

@@ -55,13 +55,18 @@ pub fn JobControl.signal_group(edit self, group: GroupId, signal: Signal, notify
 fn Tables.send_to_group(edit self, group: GroupId, signal: Signal, notify: fn(Notice)) {
   proved require @can_signal() and @is_id(u32(group))
   claim @can_signal()
+  claim every pid: u32 {
+    @has_sent(old self, pid, signal, @group_of(pid) == u32(group))
+  }
 
   proof start_walk(@members, u32(group))
-
   var member = @read_group(group).first_member
   while member != no_process {
-    invariant @can_signal()
-    invariant member == no_process or @members.at(u32(member)).list == u32(group)
+    invariant @can_signal() and (member == no_process or @group_of(u32(member)) == u32(group))
+    invariant every pid: u32 {
+      @has_sent(old self, pid, signal, @members.is_before(pid, u32(group), u32(member)))
+    }
+
     decreases @members.at(u32(member)).rank
 
     proof walk(@members, u32(member))
@@ -70,16 +75,21 @@ fn Tables.send_to_group(edit self, group: GroupId, signal: Signal, notify: fn(No
   }
 }
 
+// This is the only function that calls notify, so the proofs' list has just what the kernel is
+// given.
 fn Tables.send(edit self, pid: Pid, signal: Signal, notify: fn(Notice)) {
   proved require @can_signal() and @group_of(u32(pid)) != 0
+  claim @can_signal()
+  claim every other: u32 { @has_sent(old self, other, signal, other == u32(pid)) }
 
-  change = @apply_signal(pid, signal) else return
-  notify(Notice { process: pid, signal, change })
+  notify(@apply_signal(pid, signal) else return)
 }
 
-fn Tables.apply_signal(edit self, pid: Pid, signal: Signal) -> Change? {
+fn Tables.apply_signal(edit self, pid: Pid, signal: Signal) -> Notice? {
   proved require @can_signal() and @group_of(u32(pid)) != 0
   claim @can_signal()
+  claim @notices == if result is some(notice) { old @notices + [notice] } else { old @notices }
+  claim every other: u32 { @has_sent(old self, other, signal, other == u32(pid)) }
 
   Process { state, actions, group, .. } = @process_at(pid)
   is_orphaned = @group_at(group).outside_parents == 0
@@ -99,7 +109,9 @@ fn Tables.apply_signal(edit self, pid: Pid, signal: Signal) -> Change? {
     :unchanged => {}
   }
 
-  change
+  notice = Notice { process: pid, signal, change }
+  @notices = proof_only(@notices + [notice])
+  notice
 }
 
 // What a signal does to a process, or none if it's discarded.
@@ -137,4 +149,19 @@ fn Actions.after_exec(self) -> Actions {
 
 fn Action.after_exec(self) -> Action {
   if self == :handle { :stop } else { self }
+}
+
+// What sending a signal has done to one process. Only hangups and continues are described in full.
+spec fn Tables.has_sent(self, before: Tables, pid: u32, signal: Signal, is_target: Bool) -> Bool {
+  signals = signals_in(@notices, pid)
+  earlier = signals_in(before.notices, pid)
+  if not (is_target and @living.has(pid)) {
+    return signals == earlier and @stopped.at(pid) == before.stopped.at(pid)
+  }
+
+  match signal {
+    :hangup => signals == earlier + [signal] and @stopped.at(pid) == before.stopped.at(pid)
+    :resume => signals == earlier + [signal] and @stopped.at(pid) == 0
+    else => signals == earlier or signals == earlier + [signal]
+  }
 }

@@ -199,25 +199,25 @@ fn Tables.signal_background(edit self, caller: Pid, signal: Signal, notify: fn(N
 fn Tables.release_terminal(edit self, session: SessionId, notify: fn(Notice)) {
   proved require @can_signal() and @is_id(u32(session))
   proved require every terminal in @terminals { u32(terminal.foreground) < @entries.size }
+  claim @has_freed_terminal(old self, session)
+  claim @can_signal() and @has_hung_up(old self, u32((old self).foreground_of(session)))
 
   foreground = @free_terminal(session)
+  spec freed = self
   if foreground != no_group { @hang_up_group(foreground, notify) }
+  proof if foreground == no_group {
+    quiet_step(old self, self)
+  } else {
+    same_start(old self, freed, self, u32(foreground))
+  }
 }
 
 // Returns the group that had the foreground, or no_group.
 fn Tables.free_terminal(edit self, session: SessionId) -> GroupId {
   proved require @mirrors_models() and @is_id(u32(session))
-  claim @mirrors_models() and @terminals.size == old @terminals.size
-  claim result == no_group
-    or any was in old @terminals { was.session == session and was.foreground == result }
-  claim every at, was in old @terminals {
-    terminal = @terminals[at]
-    if was.session == session {
-      result == was.foreground and terminal.session == no_session and @terminal_is_valid(terminal)
-    } else {
-      identical(terminal, was)
-    }
-  }
+  claim @mirrors_models() and @has_freed_terminal(old self, session)
+  claim result == (old self).foreground_of(session)
+  claim result == no_group or any was in old @terminals { was.foreground == result }
 
   id = @session_at(session).terminal.take() else return no_group
   edit terminal = @terminal_at(id)
@@ -235,4 +235,25 @@ fn Tables.leave_foreground(edit self, group: GroupId) {
 
   id = @session_at(@group_at(group).session).terminal else return
   if @terminal_at(id).foreground == group { @terminal_at(id).foreground = no_group }
+}
+
+// The foreground group of a session's terminal, or no_group.
+spec fn Tables.foreground_of(self, session: SessionId) -> GroupId {
+  id = @entries.get(u32(session))?.session.terminal else return no_group
+  @terminals.get(u32(id))?.foreground else no_group
+}
+
+// The group that has the foreground in the session that a process leads, or else 0.
+pub spec fn JobControl.foreground_under(self, leader: Pid) -> GroupId {
+  @tables.foreground_of(leader.own_session())
+}
+
+spec fn Tables.has_freed_terminal(self, before: Tables, session: SessionId) -> Bool {
+  @terminals.size == before.terminals.size and every id, was in before.terminals {
+    if was.session == session { @terminals[id].is_free() } else { identical(@terminals[id], was) }
+  }
+}
+
+spec fn Terminal.is_free(self) -> Bool {
+  @session == no_session and @foreground == no_group and @input.size == 0 and not @stops_writers
 }

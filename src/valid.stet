@@ -85,7 +85,7 @@ spec fn Tables.id_is_valid(self, number: u32, emptied: u32) -> Bool {
 spec fn Tables.terminal_is_valid(self, terminal: Terminal) -> Bool {
   session = u32(terminal.session)
   if session == 0 {
-    terminal.foreground == no_group and terminal.input.size == 0 and not terminal.stops_writers
+    terminal.is_free()
   } else {
     @living.has(session)
       and @leads_session(session)
@@ -295,11 +295,19 @@ proof fn birth_keeps_rules(before: Tables, after: Tables, pid: u32, parent: u32)
   }
 }
 
-proof fn exit_keeps_counts(before: Tables, after: Tables, pid: u32) {
-  require before.is_valid(), pid != 0
-  require after.members == before.members, after.sessions == before.sessions
+proof fn exit_keeps_rules(before: Tables, after: Tables, pid: u32) {
+  require before.is_valid(), before.living.has(pid), after.can_signal()
+  require after.members == before.members,
+    after.sessions == before.sessions,
+    after.free_ids == before.free_ids
   require identical(after.living, before.living.without(pid)),
     after.children == before.children.with_empty(pid)
+  require if before.sessions.at(before.group_of(pid)) == pid {
+    after.has_freed_terminal(before, SessionId(pid))
+  } else {
+    identical(after.terminals, before.terminals)
+  }
+
   require every other: u32 {
     after.looked_after.at(other)
       == if other == pid or before.parent_of(other) == pid {
@@ -309,6 +317,8 @@ proof fn exit_keeps_counts(before: Tables, after: Tables, pid: u32) {
       }
   }
 
+  claim after.is_valid_until_closed(0)
+  claim every number: u32 { after.is_free_if_unused(number) }
   claim after.parents_are_counted()
 
   prove every other: u32 {
@@ -316,26 +326,4 @@ proof fn exit_keeps_counts(before: Tables, after: Tables, pid: u32) {
   } by {
     if before.group_of(other) != 0 { has_a_session(before, other) }
   }
-}
-
-proof fn counts_match_recounts(jobs: JobControl, id: GroupId) {
-  spec tables = jobs.tables
-
-  require tables.sessions.at(u32(id)) != 0
-
-  claim jobs.recount_outside_parents(id) == tables.looked_after.count(u32(id))
-  claim jobs.recount_stopped(id) == tables.stopped.count(u32(id))
-
-  matches_search(
-    tables.looked_after,
-    u32(id),
-    tables.entries,
-    entry => jobs.is_looked_after(entry.process, id),
-  )
-  matches_search(
-    tables.stopped,
-    u32(id),
-    tables.entries,
-    entry => entry.process.group == id and entry.process.state == :stopped,
-  )
 }

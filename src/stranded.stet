@@ -1,0 +1,152 @@
+// Says who is hung up when a call orphans a group. None of this is compiled.
+
+part of jobcontrol
+
+// Whether a call gave one hangup and then one continue to each living member of the groups that it
+// stranded, and of the one that lost its terminal, if any. It signaled nobody else.
+pub spec fn JobControl.has_hung_up_just_the_stranded(
+  self,
+  before: JobControl,
+  lost_terminal: GroupId,
+) -> Bool {
+  every pid: Pid {
+    group = @stored_group(pid)
+    if @state(pid) != :exited and (group == lost_terminal or @has_stranded(before, group)) {
+      @signals_to(pid) == before.signals_to(pid) + [Signal.hangup, :resume]
+        and @state(pid) == :running
+    } else {
+      @signals_to(pid) == before.signals_to(pid)
+        and (@state(pid) == before.state(pid) or @state(pid) == :exited)
+    }
+  }
+}
+
+// Whether a call orphaned a group, and left it with a member that was stopped.
+pub spec fn JobControl.has_stranded(self, before: JobControl, group: GroupId) -> Bool {
+  before.recount_outside_parents(group) > 0
+    and @recount_outside_parents(group) == 0
+    and any member: Pid {
+      @stored_group(member) == group
+        and @state(member) != :exited
+        and before.state(member) == :stopped
+    }
+}
+
+// The signals in all the notices that an id has ever been given, oldest first.
+pub spec fn JobControl.signals_to(self, pid: Pid) -> [Signal] {
+  signals_in(@tables.notices, u32(pid))
+}
+
+spec fn signals_in(notices: [Notice], pid: Int) -> [Signal] {
+  opaque
+  notices.filter(notice => u32(notice.process) == pid).map(notice => notice.signal)
+}
+
+// The same rule on the models, where it also describes each part of a call.
+spec fn Tables.has_hung_up(self, before: Tables, lost_terminal: Int) -> Bool {
+  opaque
+  every pid: u32 {
+    group = @group_of(pid)
+    if @living.has(pid) and (group == lost_terminal or @has_stranded(before, group)) {
+      signals_in(@notices, pid) == signals_in(before.notices, pid) + [Signal.hangup, :resume]
+        and @stopped.at(pid) == 0
+    } else {
+      signals_in(@notices, pid) == signals_in(before.notices, pid)
+        and (not @living.has(pid) or (@stopped.at(pid) == 0) == (before.stopped.at(pid) == 0))
+    }
+  }
+}
+
+spec fn Tables.has_stranded(self, before: Tables, group: Int) -> Bool {
+  before.looked_after.count(group) > 0 and @looked_after.count(group) == 0 and any member: u32 {
+    @group_of(member) == group and @living.has(member) and before.stopped.at(member) != 0
+  }
+}
+
+// A step that signals nobody, and orphans no group.
+proof fn quiet_step(before: Tables, after: Tables) {
+  require after.stops_are_counted(), after.notices == before.notices
+  require every pid: u32 {
+    not after.living.has(pid) or (after.stopped.at(pid) == 0) == (before.stopped.at(pid) == 0)
+  }
+
+  require every group: u32 {
+    group == 0 or after.looked_after.count(group) >= before.looked_after.count(group)
+  }
+
+  require after.mirrors_models()
+  claim after.has_hung_up(before, 0)
+}
+
+// Two steps make one, unless a count falls to 0 and rises again, or rises from 0 and falls again.
+proof fn join_steps(start: Tables, middle: Tables, end: Tables, lost_terminal: u32) {
+  require middle.has_hung_up(start, lost_terminal), end.has_hung_up(middle, 0)
+  require end.can_signal(), end.members == middle.members, identical(end.living, middle.living)
+  require every group: u32 {
+    group == 0
+      or end.looked_after.count(group) == middle.looked_after.count(group)
+      or (start.looked_after.count(group) > 0) == (middle.looked_after.count(group) > 0)
+        and (start.looked_after.count(group) > 0 or end.looked_after.count(group) > 0)
+      or (middle.looked_after.count(group) > 0 and end.looked_after.count(group) > 0)
+  }
+
+  claim end.has_hung_up(start, lost_terminal)
+}
+
+proof fn hangups_in_public(before: JobControl, after: JobControl, lost_terminal: GroupId) {
+  require after.tables.has_hung_up(before.tables, u32(lost_terminal))
+  require every pid: u32 {
+    before.tables.living.has(pid) or not after.tables.living.has(pid)
+  }
+
+  claim after.has_hung_up_just_the_stranded(before, lost_terminal)
+
+  prove every group: GroupId {
+    group == no_group
+      or after.has_stranded(before, group) == after.tables.has_stranded(before.tables, u32(group))
+  }
+}
+
+proof fn lost_parent(start: Tables, middle: Tables, end: Tables, member: u32, group: u32) {
+  require start.can_signal(),
+    start.is_id(group),
+    member < start.entries.size,
+    start.looked_after.at(member) == group
+  require identical(middle, Tables {
+    ..start,
+    entries: middle.entries,
+    looked_after: start.looked_after.with_item(member, 0),
+  })
+
+  require end.members == start.members,
+    identical(end.living, start.living),
+    end.looked_after == middle.looked_after
+  require if middle.looked_after.count(group) == 0 and middle.stopped.count(group) > 0 {
+    end.has_hung_up(middle, group)
+  } else {
+    identical(end, middle)
+  }
+
+  claim end.has_hung_up(start, 0)
+
+  emptiness(start.stopped, group)
+  bounds(start.looked_after, member, group)
+  prove every other: u32 {
+    other == 0
+      or end.has_stranded(start, other)
+        == (other == group
+          and middle.looked_after.count(group) == 0
+          and middle.stopped.count(group) > 0)
+  }
+}
+
+// A first step that signals nobody and changes no count makes no difference.
+proof fn same_start(start: Tables, middle: Tables, end: Tables, lost_terminal: u32) {
+  require end.has_hung_up(middle, lost_terminal)
+  require middle.notices == start.notices, middle.looked_after == start.looked_after
+  require every pid: u32 {
+    not end.living.has(pid) or middle.stopped.at(pid) == start.stopped.at(pid)
+  }
+
+  claim end.has_hung_up(start, lost_terminal)
+}
