@@ -10,7 +10,7 @@ import ./proofs/tally { Tally, bounds, emptiness, matches_search }
 import ./src/byte_queue { ByteQueue }
 
 part src/ids, src/processes, src/groups, src/orphans, src/signals, src/terminals, src/input
-part src/valid, src/stranded
+part src/valid, src/stranded, src/moves
 
 // Processes, groups and sessions share one range of numbers, starting at 1. A group or a session
 // has the number of the process that started it.

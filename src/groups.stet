@@ -74,8 +74,15 @@ pub fn JobControl.set_group(edit self, caller: Pid, target: Pid, group: GroupId,
   claim if succeeds { @has_hung_up_just_the_stranded(old self, no_group) }
 
   @tables.check_move(caller, target, group)
-  proof has_a_session(@tables, u32(target))
-  if @tables.read_process(target).group == group { return }
+  if @tables.read_process(target).group == group {
+    proof {
+      quiet_step(@tables, @tables)
+      hangups_in_public(self, self, no_group)
+    }
+
+    return
+  }
+
   @tables.move(target, group, @tables.session_of(target), notify)
   proof hangups_in_public(old self, self, no_group)
 }
@@ -95,6 +102,10 @@ pub fn JobControl.start_session(edit self, caller: Pid, notify: fn(Notice)) fail
 
 fn Tables.check_move(self, caller: Pid, target: Pid, group: GroupId) fails Refusal {
   proved require @can_signal()
+  claim if succeeds { @group_of(u32(target)) != 0 }
+  claim if succeeds and @group_of(u32(target)) != u32(group) {
+    @may_move(u32(target), u32(group), @sessions.at(@group_of(u32(target))))
+  }
 
   @check_running(caller)
   if not @has_process(target) { fail :no_such_process }

@@ -80,73 +80,68 @@ fn Tables.count_exit(edit self, pid: Pid, notify: fn(Notice)) {
 // to 0 if the move as a whole orphans that group. The children can only add to the group that their
 // parent left, and only take from the others.
 fn Tables.count_move(edit self, pid: Pid, from: GroupId, to: GroupId, notify: fn(Notice)) {
-  proved require @can_signal() and @is_counted_before_move(u32(pid), u32(from))
-  proved require @living.has(u32(pid))
-    and @group_of(u32(pid)) == u32(to)
-    and @is_id(u32(from))
-    and from != to
+  proved require @can_signal() and @has_just_moved(pid, from, to)
   claim @can_signal() and @parents_are_counted() and @has_hung_up(old self, 0)
 
-  parent_group = @parent_group(pid)
-  @set_count_aside(pid)
-  if @looks_after(parent_group, to) { @gain_outside_parent(pid, to) }
-  proof quiet_step(old self, self)
-
+  had_outside_parent = @count_own_move(pid, from, to)
   proof start_walk(@children, u32(pid))
   var child = @read_process(pid).first_child
   while child != no_process {
     invariant @can_signal() and (child == no_process or @parent_of(u32(child)) == u32(pid))
-    invariant @has_hung_up(old self, 0)
-    invariant every id: u32 {
-      @counted_in(id, u32(to)) == 0 or @looked_after.count(id) >= (old @looked_after).count(id)
-    }
-
-    invariant @looked_after.at(0) == (old @looked_after).at(u32(pid))
-    invariant every other: u32 {
-      is_done = other == u32(pid) or @children.is_before(other, u32(pid), u32(child))
-      other == 0
-        or @looked_after.at(other)
-          == if is_done { @due_in(other) } else { (old @looked_after).at(other) }
-    }
-
+    invariant @has_counted_move_up_to(old self, pid, to, child) and @has_hung_up(old self, 0)
     decreases @children.at(u32(child)).rank
 
-    proof walk(@children, u32(child))
-    Process { state, group, next_sibling, .. } = @read_process(child)
-    if state != :exited {
-      was_counted = @looks_after(from, group)
-      is_counted = @looks_after(to, group)
-      spec before = self
-      if is_counted and not was_counted {
-        @gain_outside_parent(child, group)
-        proof {
-          quiet_step(before, self)
-          join_steps(old self, before, self, 0)
-        }
-      } else if was_counted and not is_counted {
-        @lose_outside_parent(child, group, notify)
-        proof {
-          bounds(old @looked_after, u32(child), u32(group))
-          join_steps(old self, before, self, 0)
-        }
-      }
-    }
-
-    child = next_sibling
-  }
-
-  prove every other: u32 {
-    other == 0 or (@parent_of(other) != other and @looked_after.at(other) == @due_in(other))
-  }
-
-  prove @looked_after.at(0) == @counted_in(u32(from), u32(parent_group)) and @due_in(0) == 0
-  if @looks_after(parent_group, from) {
     spec before = self
-    @lose_outside_parent(no_process, from, notify)
     proof {
-      bounds(old @looked_after, u32(pid), u32(from))
-      join_steps(old self, before, self, 0)
+      walk(@children, u32(child))
+      before_child_is_recounted(old self, self, pid, from, to, child)
     }
+
+    @recount_child(child, from, to, notify)
+    proof after_child_is_recounted(old self, before, self, pid, from, to, child)
+    child = @read_process(child).next_sibling
+  }
+
+  spec before = self
+  proof after_all_children(old self, self, pid, from, to)
+  if had_outside_parent { @lose_outside_parent(no_process, from, notify) }
+  proof after_move_is_counted(old self, before, self, pid, from, to)
+}
+
+// Counts a process in its new group, and returns whether its old one still has to lose it.
+fn Tables.count_own_move(edit self, pid: Pid, from: GroupId, to: GroupId) -> Bool {
+  proved require @can_signal() and @has_just_moved(pid, from, to)
+  claim @can_signal() and @has_hung_up(old self, 0)
+  claim @has_counted_move_up_to(old self, pid, to, Pid(u32(@children.at(u32(pid)).first)))
+  claim result == ((old @looked_after).at(u32(pid)) != 0)
+
+  parent_group = @parent_group(pid)
+  @set_count_aside(pid)
+  if @looks_after(parent_group, to) { @gain_outside_parent(pid, to) }
+  proof {
+    quiet_step(old self, self)
+    start_walk(@children, u32(pid))
+  }
+
+  @looks_after(parent_group, from)
+}
+
+fn Tables.recount_child(edit self, child: Pid, from: GroupId, to: GroupId, notify: fn(Notice)) {
+  proved require @can_signal() and @is_id(u32(child)) and @is_id(u32(from)) and @is_id(u32(to))
+  proved require (not @living.has(u32(child)) and @looked_after.at(u32(child)) == 0)
+    or (@living.has(u32(child))
+      and @looked_after.at(u32(child)) == @counted_in(@group_of(u32(child)), u32(from)))
+  claim @can_signal() and @has_hung_up(old self, 0)
+  claim @has_recounted(old self, u32(child), u32(to))
+
+  Process { state, group, .. } = @read_process(child)
+  was_counted = state != :exited and @looks_after(from, group)
+  is_counted = state != :exited and @looks_after(to, group)
+  if was_counted and not is_counted {
+    @lose_outside_parent(child, group, notify)
+  } else {
+    if is_counted and not was_counted { @gain_outside_parent(child, group) }
+    proof quiet_step(old self, self)
   }
 }
 
@@ -218,19 +213,5 @@ spec fn Tables.is_counted_before_exit(self, pid: u32) -> Bool {
       } else {
         0
       }
-  }
-}
-
-// The counts are as they were before this process left a group.
-spec fn Tables.is_counted_before_move(self, pid: u32, from: Int) -> Bool {
-  opaque
-
-  every other: u32 {
-    parent = @parent_of(other)
-    group = if other == pid { from } else { @group_of(other) }
-    parent_group = if parent == pid { from } else { @group_of(parent) }
-    (other == 0 or parent != other)
-      and @looked_after.at(other)
-        == if @living.has(other) { @counted_in(group, parent_group) } else { 0 }
   }
 }
