@@ -5,8 +5,12 @@
 
 pub module
 
+// In a kernel, a panic or an endless loop stops the machine.
+must only panic explicitly
+must terminate
+
 import ./proofs/lists { Lists, neighbors, start_walk, walk }
-import ./proofs/tally { Tally, bounds, emptiness, matches_search }
+import ./proofs/tally { Tally, bounds, emptiness, has_room, matches_search }
 import ./src/byte_queue { ByteQueue }
 
 part src/ids, src/processes, src/groups, src/orphans, src/signals, src/terminals, src/input

@@ -1,7 +1,7 @@
-// This file is only here for its proof, and the package's users can't import it.
+// This file is only here for its proofs, and the package's users can't import it.
 //
-// The claim isn't on the methods themselves, since it would then forbid a caller's own `notify` to
-// allocate. A new method needs a line here.
+// The claims aren't on the methods themselves, since they would then forbid a caller's own `notify`
+// to allocate or panic. A new method needs a line here.
 
 import ./jobcontrol { Actions, GroupId, JobControl, Notice, Pid, Signal, SignalKey, TerminalId }
 
@@ -16,32 +16,72 @@ pub data Arguments {
   stops_writers: Bool,
 }
 
+// A notice function about which the proofs know nothing.
+pub port Kernel {
+  deliver(notice: Notice)
+}
+
+// Whatever it's given, no method panics or runs forever, unless the kernel's own function does.
+pub fn call_for_any_kernel(
+  edit jobs: JobControl,
+  choice: Int,
+  arguments: Arguments,
+  edit bytes: [u8],
+) {
+  claim never panics
+  claim terminates
+
+  call_any_method(edit jobs, choice, arguments, edit bytes, notice => Kernel.deliver(notice))
+}
+
 // Once a JobControl is made, none of its methods uses the heap.
-pub fn call_any_method(edit jobs: JobControl, choice: Int, arguments: Arguments, edit bytes: [u8]) {
+pub fn call_with_no_heap(
+  edit jobs: JobControl,
+  choice: Int,
+  arguments: Arguments,
+  edit bytes: [u8],
+) {
   claim never allocates
   claim never frees
 
+  call_any_method(edit jobs, choice, arguments, edit bytes, _ => {})
+}
+
+pub fn boot(max_id: u32, terminal_count: u32, input_capacity: Size) -> JobControl {
+  claim never panics
+  claim terminates
+
+  JobControl.new(max_id, terminal_count, input_capacity)
+}
+
+fn call_any_method(
+  edit jobs: JobControl,
+  choice: Int,
+  arguments: Arguments,
+  edit bytes: [u8],
+  notify: fn(Notice),
+) {
   Arguments { caller, target, group, terminal, actions, signal, key, stops_writers } = arguments
   match choice {
     0 => _ = jobs.spawn()
     1 => _ = jobs.fork(caller)
     2 => jobs.exec(caller)
-    3 => jobs.exit(target, ignore)
+    3 => jobs.exit(target, notify)
     4 => jobs.reap(target)
-    5 => jobs.set_group(caller, target, group, ignore)
-    6 => jobs.start_session(caller, ignore)
+    5 => jobs.set_group(caller, target, group, notify)
+    6 => jobs.start_session(caller, notify)
     7 => jobs.set_actions(caller, actions)
-    8 => jobs.signal_process(target, signal, ignore)
-    9 => jobs.signal_group(group, signal, ignore)
+    8 => jobs.signal_process(target, signal, notify)
+    9 => jobs.signal_group(group, signal, notify)
     10 => jobs.acquire_terminal(caller, terminal)
-    11 => _ = jobs.set_foreground(caller, terminal, group, ignore)
-    12 => _ = jobs.request_write(caller, terminal, ignore)
-    13 => _ = jobs.request_change(caller, terminal, ignore)
-    14 => _ = jobs.set_stops_writers(caller, terminal, stops_writers, ignore)
-    15 => jobs.press(terminal, key, ignore)
-    16 => jobs.hang_up(terminal, ignore)
+    11 => _ = jobs.set_foreground(caller, terminal, group, notify)
+    12 => _ = jobs.request_write(caller, terminal, notify)
+    13 => _ = jobs.request_change(caller, terminal, notify)
+    14 => _ = jobs.set_stops_writers(caller, terminal, stops_writers, notify)
+    15 => jobs.press(terminal, key, notify)
+    16 => jobs.hang_up(terminal, notify)
     17 => _ = jobs.type_in(terminal, bytes)
-    18 => _ = jobs.read(caller, terminal, edit bytes, ignore)
+    18 => _ = jobs.read(caller, terminal, edit bytes, notify)
     19 => _ = jobs.process(target)
     20 => _ = jobs.group(group)
     21 => _ = jobs.terminal(terminal)
@@ -49,5 +89,3 @@ pub fn call_any_method(edit jobs: JobControl, choice: Int, arguments: Arguments,
     else => jobs.each_member(group, _ => {})
   }
 }
-
-fn ignore(_notice: Notice) {}

@@ -84,3 +84,15 @@ pub proof fn matches_search<T: Exact>(
     items[..n].count(is_counted) == tally.ids[..n].count(each => each == id)
   }
 }
+
+// Two items that are counted elsewhere leave room for a count to grow.
+pub proof fn has_room(tally: Tally, item: u32, other: u32, id: u32) {
+  require item < tally.size(),
+    other < tally.size(),
+    item != other,
+    tally.at(item) != id,
+    tally.at(other) != id
+  claim tally.count(id) < tally.size() - 1
+
+  bounds(tally.with_item(item, id), other, id)
+}

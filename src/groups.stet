@@ -36,7 +36,7 @@ pub fn JobControl.group(self, id: GroupId) -> GroupInfo? {
   }
 
   if not @tables.has_group(id) { return none }
-  Group { session, outside_parents, stopped_members, .. } = @tables.group_at(id)
+  Group { session, outside_parents, stopped_members, .. } = @tables.entries[u32(id)].group
   GroupInfo { session, outside_parents, stopped_members }
 }
 
@@ -112,14 +112,14 @@ fn Tables.check_move(self, caller: Pid, target: Pid, group: GroupId) fails Refus
   session = @session_of(caller)
 
   if target != caller {
-    if @process_at(target).parent != caller { fail :not_a_child }
+    if @entries[u32(target)].process.parent != caller { fail :not_a_child }
     if @session_of(target) != session { fail :other_session }
-    if @process_at(target).has_execed { fail :already_execed }
+    if @entries[u32(target)].process.has_execed { fail :already_execed }
   }
 
   if session == target.own_session() { fail :leads_session }
   if @has_group(group) {
-    if @group_at(group).session != session { fail :other_session }
+    if @entries[u32(group)].group.session != session { fail :other_session }
   } else if group != target.own_group() {
     fail :no_such_group
   }
@@ -200,10 +200,16 @@ fn Tables.move_stop(edit self, _pid: Pid, from: GroupId, to: GroupId) {
     and @is_id(u32(from))
     and @is_id(u32(to))
     and @stopped.at(u32(_pid)) == u32(from)
+    and from != to
   claim @mirrors_models() and @stopped == (old @stopped).with_item(u32(_pid), u32(to))
 
-  @group_at(from).stopped_members -= 1
-  @group_at(to).stopped_members += 1
+  proof {
+    bounds(@stopped, u32(_pid), u32(from))
+    has_room(@stopped, u32(_pid), 0, u32(to))
+  }
+
+  @entries[u32(from)].group.stopped_members -= 1
+  @entries[u32(to)].group.stopped_members += 1
   @stopped = proof_only(@stopped.with_item(u32(_pid), u32(to)))
 }
 
@@ -212,7 +218,7 @@ fn Tables.has_group(self, id: GroupId) -> Bool {
   claim result == (@sessions.at(u32(id)) != 0)
   claim if result { @is_id(u32(id)) }
 
-  0 < u32(id) < @entries.size and @group_at(id).exists()
+  0 < u32(id) < @entries.size and @entries[u32(id)].group.exists()
 }
 
 // A process doesn't store its session, so it can't disagree with its group.
@@ -220,7 +226,7 @@ fn Tables.session_of(self, pid: Pid) -> SessionId {
   proved require @mirrors_models() and @is_id(u32(pid))
   claim u32(result) == @sessions.at(@group_of(u32(pid))) and u32(result) < @entries.size
 
-  @group_at(@process_at(pid).group).session
+  @read_group(@read_process(pid).group).session
 }
 
 fn Tables.open_group(edit self, id: GroupId, session: SessionId) {
@@ -228,8 +234,9 @@ fn Tables.open_group(edit self, id: GroupId, session: SessionId) {
   proved require @sessions.at(u32(id)) == 0 and @is_blank_group(u32(id))
   claim @mirrors_models() and @sessions == (old @sessions).with_item(u32(id), u32(session))
 
-  @group_at(id) = Group { session }
-  @session_at(session).group_count += 1
+  @entries[u32(id)].group = Group { session }
+  proof has_room(@sessions, u32(id), 0, u32(session))
+  @entries[u32(session)].session.group_count += 1
   @sessions = proof_only(@sessions.with_item(u32(id), u32(session)))
 }
 
@@ -265,9 +272,17 @@ fn Tables.close_group_if_empty(edit self, id: GroupId) {
   }
 
   @leave_foreground(id)
+  spec left = self
   @forget_group(id)
+  spec closed = self
+  proof close_keeps_rules(left, self, u32(id))
   @release_if_unused(u32(id))
-  if u32(session) != u32(id) { @release_if_unused(u32(session)) }
+  spec released = self
+  proof release_keeps_rules(closed, self, u32(id))
+  if u32(session) != u32(id) {
+    @release_if_unused(u32(session))
+    proof release_keeps_rules(released, self, u32(session))
+  }
 }
 
 fn Tables.forget_group(edit self, id: GroupId) {
@@ -277,8 +292,10 @@ fn Tables.forget_group(edit self, id: GroupId) {
     and @is_blank_group(u32(id))
   claim @mirrors_models() and @sessions == (old @sessions).with_item(u32(id), 0)
 
-  @session_at(@group_at(id).session).group_count -= 1
-  @group_at(id) = Group {}
+  session = @entries[u32(id)].group.session
+  proof bounds(@sessions, u32(id), u32(session))
+  @entries[u32(session)].session.group_count -= 1
+  @entries[u32(id)].group = Group {}
   @sessions = proof_only(@sessions.with_item(u32(id), 0))
 }
 
@@ -289,10 +306,10 @@ fn Tables.add_member(edit self, pid: Pid, group: GroupId) {
 
   proof neighbors(@members, u32(group))
 
-  next = replace(edit @group_at(group).first_member, pid)
-  if next != no_process { @process_at(next).previous_member = pid }
+  next = replace(edit @entries[u32(group)].group.first_member, pid)
+  if next != no_process { @entries[u32(next)].process.previous_member = pid }
 
-  edit process = @process_at(pid)
+  edit process = @entries[u32(pid)].process
   process.group = group
   process.next_member = next
   process.previous_member = no_process
@@ -305,15 +322,15 @@ fn Tables.remove_member(edit self, pid: Pid) {
 
   proof neighbors(@members, u32(pid))
 
-  Process { group, previous_member: previous, next_member: next, .. } = @process_at(pid)
-  if next != no_process { @process_at(next).previous_member = previous }
+  Process { group, previous_member: previous, next_member: next, .. } = @entries[u32(pid)].process
+  if next != no_process { @entries[u32(next)].process.previous_member = previous }
   if previous == no_process {
-    @group_at(group).first_member = next
+    @entries[u32(group)].group.first_member = next
   } else {
-    @process_at(previous).next_member = next
+    @entries[u32(previous)].process.next_member = next
   }
 
-  @process_at(pid).group = no_group
+  @entries[u32(pid)].process.group = no_group
   @members = proof_only(@members.without(u32(pid)))
 }
 

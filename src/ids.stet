@@ -12,24 +12,20 @@ pub fn Pid.own_group(self) -> GroupId { GroupId(u32(self)) }
 // The id of the session that this process leads, or would lead if it started one.
 pub fn Pid.own_session(self) -> SessionId { SessionId(u32(self)) }
 
-fn Tables.process_at(self, pid: Pid) -> edit Process { @entries[u32(pid)].process }
-fn Tables.group_at(self, id: GroupId) -> edit Group { @entries[u32(id)].group }
-fn Tables.session_at(self, id: SessionId) -> edit Session { @entries[u32(id)].session }
-
 // A function that takes a closure is built again for each importer, so no claim can show that its
 // own indexes and counts are in range. It reads copies through these, and leaves writes to helpers.
 fn Tables.read_process(self, pid: Pid) -> Process {
   proved require @mirrors_models() and u32(pid) < @entries.size
   claim result == @entries[u32(pid)].process and @process_mirrors_models(u32(pid), result)
 
-  @process_at(pid)
+  @entries[u32(pid)].process
 }
 
 fn Tables.read_group(self, id: GroupId) -> Group {
   proved require @mirrors_models() and u32(id) < @entries.size
   claim result == @entries[u32(id)].group and @group_mirrors_models(u32(id), result)
 
-  @group_at(id)
+  @entries[u32(id)].group
 }
 
 // Takes the id that has been free the longest, so that a stale id rarely names a new process.
@@ -50,7 +46,7 @@ fn Tables.take_id(edit self) -> Pid fails Refusal {
     neighbors(@free_ids, u32(pid))
   }
 
-  @first_free = @process_at(pid).next_sibling
+  @first_free = @entries[u32(pid)].process.next_sibling
   @free_ids = proof_only(@free_ids.without(u32(pid)))
   pid
 }
@@ -69,12 +65,12 @@ fn Tables.release_if_unused(edit self, number: u32) {
   if entry.process.exists() or entry.group.exists() or entry.session.exists() { return }
 
   pid = Pid(number)
-  @process_at(pid).next_sibling = no_process
+  @entries[u32(pid)].process.next_sibling = no_process
   if @first_free == no_process {
     @first_free = pid
     @free_ids = proof_only(@free_ids.with_first(free_queue, number))
   } else {
-    @process_at(@last_free).next_sibling = pid
+    @entries[u32(@last_free)].process.next_sibling = pid
     @free_ids = proof_only(@free_ids.with_last(free_queue, u32(@last_free), number))
   }
 

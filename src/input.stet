@@ -15,8 +15,8 @@ pub fn JobControl.type_in(edit self, id: TerminalId, bytes: [u8]) -> Size fails 
   @tables.check_terminal(id)
 
   // Keeping it would hand it to whoever logs in next.
-  if @tables.terminal_at(id).session == no_session { fail :no_session }
-  @tables.terminal_at(id).input.push(bytes)
+  if @tables.terminals[u32(id)].session == no_session { fail :no_session }
+  @tables.terminals[u32(id)].input.push(bytes)
 }
 
 // Moves input to the start of the buffer, if the caller is in the foreground. Otherwise it signals
@@ -55,7 +55,9 @@ pub fn JobControl.read(
 }
 
 fn Tables.take_input(edit self, id: TerminalId, edit buffer: [u8]) -> Reading {
-  edit input = @terminal_at(id).input
+  proved require u32(id) < @terminals.size
+
+  edit input = @terminals[u32(id)].input
   if input.size == 0 and not buffer.is_empty() { :empty } else { :received(input.pop(edit buffer)) }
 }
 

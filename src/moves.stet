@@ -78,6 +78,15 @@ proof fn before_child_is_recounted(
     start.parent_of(number) == u32(pid)
   require now.has_counted_move_up_to(start, pid, to, child)
 
+  require now.can_signal(), now.has_same_processes(start)
+
+  claim now.has_room_for(number, u32(to)) by {
+    group = u32(now.group_of(number))
+    if group != u32(to) and group != 0 and group != now.looked_after.at(number) {
+      has_room(now.looked_after, number, u32(pid), group)
+    }
+  }
+
   claim child != pid and now.looked_after.at(number) == start.looked_after.at(number)
   claim start.looked_after.at(number)
     == if start.living.has(number) {
@@ -157,4 +166,12 @@ proof fn after_move_is_counted(
   after_all_children(start, before, pid, from, to)
   bounds(start.looked_after, u32(pid), u32(from))
   if before.looked_after.at(0) != 0 { join_steps(start, before, now, 0) }
+}
+
+spec fn Tables.has_room_for(self, child: u32, parent_group: u32) -> Bool {
+  group = @group_of(child)
+  group == parent_group
+    or group == @looked_after.at(child)
+    or group == 0
+    or @looked_after.count(group) < @entries.size - 1
 }

@@ -15,14 +15,15 @@ fn Tables.looks_after(self, parent_group: GroupId, child_group: GroupId) -> Bool
     and @is_id(u32(child_group))
   claim result == (@counted_in(u32(child_group), u32(parent_group)) != 0)
 
-  parent_group != child_group and @group_at(parent_group).session == @group_at(child_group).session
+  parent_group != child_group
+    and @read_group(parent_group).session == @read_group(child_group).session
 }
 
 fn Tables.parent_group(self, pid: Pid) -> GroupId {
   proved require @mirrors_models() and @is_id(u32(pid))
   claim u32(result) == @group_of(@parent_of(u32(pid)))
 
-  @process_at(@process_at(pid).parent).group
+  @read_process(@read_process(pid).parent).group
 }
 
 // Updates the counts for a process that has just exited, and still has its children.
@@ -117,6 +118,7 @@ fn Tables.count_own_move(edit self, pid: Pid, from: GroupId, to: GroupId) -> Boo
 
   parent_group = @parent_group(pid)
   @set_count_aside(pid)
+  proof has_room(@looked_after, u32(pid), 0, u32(to))
   if @looks_after(parent_group, to) { @gain_outside_parent(pid, to) }
   proof {
     quiet_step(old self, self)
@@ -127,6 +129,7 @@ fn Tables.count_own_move(edit self, pid: Pid, from: GroupId, to: GroupId) -> Boo
 }
 
 fn Tables.recount_child(edit self, child: Pid, from: GroupId, to: GroupId, notify: fn(Notice)) {
+  proved require @has_room_for(u32(child), u32(to))
   proved require @can_signal() and @is_id(u32(child)) and @is_id(u32(from)) and @is_id(u32(to))
   proved require (not @living.has(u32(child)) and @looked_after.at(u32(child)) == 0)
     or (@living.has(u32(child))
@@ -158,6 +161,7 @@ fn Tables.set_count_aside(edit self, _pid: Pid) {
 }
 
 fn Tables.gain_outside_parent(edit self, _member: Pid, group: GroupId) {
+  proved require @looked_after.count(u32(group)) < @entries.size - 1
   proved require @mirrors_models()
     and @is_id(u32(_member))
     and @is_id(u32(group))
@@ -165,7 +169,7 @@ fn Tables.gain_outside_parent(edit self, _member: Pid, group: GroupId) {
   claim @mirrors_models()
     and @looked_after == (old @looked_after).with_item(u32(_member), u32(group))
 
-  @group_at(group).outside_parents += 1
+  @entries[u32(group)].group.outside_parents += 1
   @looked_after = proof_only(@looked_after.with_item(u32(_member), u32(group)))
 }
 
@@ -191,7 +195,8 @@ fn Tables.uncount_outside_parent(edit self, _member: Pid, group: GroupId) {
     and @looked_after.at(u32(_member)) == u32(group)
   claim @mirrors_models() and @looked_after == (old @looked_after).with_item(u32(_member), 0)
 
-  @group_at(group).outside_parents -= 1
+  proof bounds(@looked_after, u32(_member), u32(group))
+  @entries[u32(group)].group.outside_parents -= 1
   @looked_after = proof_only(@looked_after.with_item(u32(_member), 0))
 }
 

@@ -34,14 +34,14 @@ pub data ProcessInfo {
 // Describes a process, or returns none if there's no such process.
 pub fn JobControl.process(self, pid: Pid) -> ProcessInfo? {
   if not @tables.has_process(pid) { return none }
-  process = @tables.process_at(pid)
+  process = @tables.entries[u32(pid)].process
   session = @tables.session_of(pid)
 
   ProcessInfo {
     parent: if process.parent == no_process { none } else { process.parent },
     group: process.group,
     session,
-    terminal: @tables.session_at(session).terminal,
+    terminal: @tables.entries[u32(session)].session.terminal,
     state: process.state,
     actions: process.actions,
   }
@@ -90,7 +90,7 @@ pub fn JobControl.fork(edit self, parent: Pid) -> Pid fails Refusal {
 // handlers are gone, so the stop signals that it handled now stop it.
 pub fn JobControl.exec(edit self, caller: Pid) fails Refusal {
   @tables.check_running(caller)
-  edit process = @tables.process_at(caller)
+  edit process = @tables.entries[u32(caller)].process
   process.has_execed = true
   process.actions = process.actions.after_exec()
 }
@@ -134,33 +134,32 @@ pub fn JobControl.reap(edit self, pid: Pid) fails Refusal {
   if not @tables.has_process(pid) { fail :no_such_process }
   if @tables.is_alive(pid) { fail :not_exited }
 
-  proof {
-    has_a_session(@tables, u32(pid))
-    neighbors(@tables.children, u32(pid))
-    start_walk(@tables.children, u32(pid))
-  }
-
   group = @tables.read_process(pid).group
   @tables.remove_child(pid)
   @tables.remove_member(pid)
+  proof reap_keeps_rules(old @tables, @tables, u32(pid))
   @tables.close_group_if_empty(group)
 
   // A leader's number is freed when its group closes, and mustn't be freed twice.
-  if group != pid.own_group() { @tables.release_if_unused(u32(pid)) }
+  if group != pid.own_group() {
+    spec closed = @tables
+    @tables.release_if_unused(u32(pid))
+    proof release_keeps_rules(closed, @tables, u32(pid))
+  }
 }
 
 fn Tables.has_process(self, pid: Pid) -> Bool {
   proved require @mirrors_models()
   claim result == (@group_of(u32(pid)) != 0)
 
-  0 < u32(pid) < @entries.size and @process_at(pid).exists()
+  0 < u32(pid) < @entries.size and @entries[u32(pid)].process.exists()
 }
 
 fn Tables.is_alive(self, pid: Pid) -> Bool {
   proved require @can_signal()
   claim result == @living.has(u32(pid))
 
-  @has_process(pid) and @process_at(pid).state != :exited
+  @has_process(pid) and @entries[u32(pid)].process.state != :exited
 }
 
 // Only a running process can make a system call.
@@ -169,7 +168,7 @@ fn Tables.check_running(self, caller: Pid) fails Refusal {
   claim succeeds == (@living.has(u32(caller)) and @stopped.at(u32(caller)) == 0)
 
   if not @has_process(caller) { fail :no_such_process }
-  if @process_at(caller).state != :running { fail :not_running }
+  if @entries[u32(caller)].process.state != :running { fail :not_running }
 }
 
 fn Tables.start_process(edit self, pid: Pid, actions: Actions) {
@@ -180,7 +179,7 @@ fn Tables.start_process(edit self, pid: Pid, actions: Actions) {
     and @children.at(u32(pid)).first == 0
   claim @mirrors_models() and identical(@living, (old @living).with_key(u32(pid)))
 
-  @process_at(pid) = Process { state: :running, actions }
+  @entries[u32(pid)].process = Process { state: :running, actions }
   @living = proof_only(@living.with_key(u32(pid)))
 }
 
@@ -190,9 +189,10 @@ fn Tables.mark_exited(edit self, pid: Pid) {
   claim @stopped == (old @stopped).with_item(u32(pid), 0)
   claim every session: SessionId { @foreground_of(session) == (old self).foreground_of(session) }
 
-  Process { state, group, .. } = @process_at(pid)
-  if state == :stopped { @group_at(group).stopped_members -= 1 }
-  @process_at(pid).state = :exited
+  Process { state, group, .. } = @entries[u32(pid)].process
+  proof bounds(@stopped, u32(pid), u32(group))
+  if state == :stopped { @entries[u32(group)].group.stopped_members -= 1 }
+  @entries[u32(pid)].process.state = :exited
   @living = proof_only(@living.without(u32(pid)))
   @stopped = proof_only(@stopped.with_item(u32(pid), 0))
 }
@@ -202,7 +202,7 @@ fn Tables.disown_children(edit self, parent: Pid) {
   claim @mirrors_models() and @children == (old @children).with_empty(u32(parent))
 
   proof start_walk(@children, u32(parent))
-  var child = replace(edit @process_at(parent).first_child, no_process)
+  var child = replace(edit @entries[u32(parent)].process.first_child, no_process)
   spec before = @entries
   while child != no_process {
     invariant child == no_process or @children.at(u32(child)).list == u32(parent)
@@ -220,8 +220,8 @@ fn Tables.disown_children(edit self, parent: Pid) {
     decreases @children.at(u32(child)).rank
 
     proof walk(@children, u32(child))
-    @process_at(child).parent = no_process
-    child = @process_at(child).next_sibling
+    @entries[u32(child)].process.parent = no_process
+    child = @entries[u32(child)].process.next_sibling
   }
 
   @children = proof_only(@children.with_empty(u32(parent)))
@@ -234,10 +234,10 @@ fn Tables.add_child(edit self, parent: Pid, child: Pid) {
 
   proof neighbors(@children, u32(parent))
 
-  next = replace(edit @process_at(parent).first_child, child)
-  if next != no_process { @process_at(next).previous_sibling = child }
+  next = replace(edit @entries[u32(parent)].process.first_child, child)
+  if next != no_process { @entries[u32(next)].process.previous_sibling = child }
 
-  edit process = @process_at(child)
+  edit process = @entries[u32(child)].process
   process.parent = parent
   process.next_sibling = next
   process.previous_sibling = no_process
@@ -256,17 +256,18 @@ fn Tables.remove_child(edit self, child: Pid) {
 
   proof neighbors(@children, u32(child))
 
-  Process { parent, previous_sibling: previous, next_sibling: next, .. } = @process_at(child)
+  Process { parent, previous_sibling: previous, next_sibling: next, .. } =
+    @entries[u32(child)].process
   if parent == no_process { return }
 
-  if next != no_process { @process_at(next).previous_sibling = previous }
+  if next != no_process { @entries[u32(next)].process.previous_sibling = previous }
   if previous == no_process {
-    @process_at(parent).first_child = next
+    @entries[u32(parent)].process.first_child = next
   } else {
-    @process_at(previous).next_sibling = next
+    @entries[u32(previous)].process.next_sibling = next
   }
 
-  @process_at(child).parent = no_process
+  @entries[u32(child)].process.parent = no_process
   @children = proof_only(@children.without(u32(child)))
 }
 

@@ -35,7 +35,7 @@ pub data Actions {
 // Chooses how the caller takes the stop signals. Its children inherit the choice.
 pub fn JobControl.set_actions(edit self, caller: Pid, actions: Actions) fails Refusal {
   @tables.check_running(caller)
-  @tables.process_at(caller).actions = actions
+  @tables.entries[u32(caller)].process.actions = actions
 }
 
 // Signals one process. Whether the sender is allowed to is for the kernel to check.
@@ -91,19 +91,24 @@ fn Tables.apply_signal(edit self, pid: Pid, signal: Signal) -> Notice? {
   claim @notices == if result is some(notice) { old @notices + [notice] } else { old @notices }
   claim every other: u32 { @has_sent(old self, other, signal, other == u32(pid)) }
 
-  Process { state, actions, group, .. } = @process_at(pid)
-  is_orphaned = @group_at(group).outside_parents == 0
+  Process { state, actions, group, .. } = @entries[u32(pid)].process
+  is_orphaned = @entries[u32(group)].group.outside_parents == 0
   change = try effect(signal, state, actions, is_orphaned)
+
+  proof {
+    bounds(@stopped, u32(pid), u32(group))
+    if state == :running { has_room(@stopped, u32(pid), 0, u32(group)) }
+  }
 
   match change {
     :stopped => {
-      @process_at(pid).state = :stopped
-      @group_at(group).stopped_members += 1
+      @entries[u32(pid)].process.state = :stopped
+      @entries[u32(group)].group.stopped_members += 1
       @stopped = proof_only(@stopped.with_item(u32(pid), u32(group)))
     }
     :resumed => {
-      @process_at(pid).state = :running
-      @group_at(group).stopped_members -= 1
+      @entries[u32(pid)].process.state = :running
+      @entries[u32(group)].group.stopped_members -= 1
       @stopped = proof_only(@stopped.with_item(u32(pid), 0))
     }
     :unchanged => {}

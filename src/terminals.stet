@@ -52,13 +52,13 @@ pub fn JobControl.acquire_terminal(edit self, caller: Pid, id: TerminalId) fails
   proof has_a_session(@tables, u32(caller))
   session = @tables.session_of(caller)
   if session != caller.own_session() { fail :not_session_leader }
-  if @tables.terminal_at(id).session == session { return }
-  if @tables.session_at(session).terminal is not none { fail :has_terminal }
-  if @tables.terminal_at(id).session != no_session { fail :terminal_taken }
+  if @tables.terminals[u32(id)].session == session { return }
+  if @tables.entries[u32(session)].session.terminal is not none { fail :has_terminal }
+  if @tables.terminals[u32(id)].session != no_session { fail :terminal_taken }
 
-  @tables.session_at(session).terminal = id
-  @tables.terminal_at(id).session = session
-  @tables.terminal_at(id).foreground = caller.own_group()
+  @tables.entries[u32(session)].session.terminal = id
+  @tables.terminals[u32(id)].session = session
+  @tables.terminals[u32(id)].foreground = caller.own_group()
 }
 
 // Gives the foreground to a group of the caller's session, as tcsetpgrp does. To take it back from
@@ -109,7 +109,9 @@ pub fn JobControl.set_stops_writers(
   stops_writers: Bool,
   notify: fn(Notice),
 ) -> Access fails Refusal {
-  access = @request_change(caller, id, notify)
+  @tables.check_user(caller, id)
+  proof has_a_session(@tables, u32(caller))
+  access = @tables.admit(caller, id, notify)
   if access == :granted { @tables.store_stops_writers(id, stops_writers) }
   access
 }
@@ -140,20 +142,41 @@ pub fn JobControl.hang_up(edit self, id: TerminalId, notify: fn(Notice)) fails R
   }
 }
 
-fn Tables.terminal_at(self, id: TerminalId) -> edit Terminal { @terminals[u32(id)] }
-
 // These are for the functions that take a closure, as read_process is.
-fn Tables.owner(self, id: TerminalId) -> SessionId { @terminal_at(id).session }
-fn Tables.foreground(self, id: TerminalId) -> GroupId { @terminal_at(id).foreground }
-fn Tables.stops_writers(self, id: TerminalId) -> Bool { @terminal_at(id).stops_writers }
-fn Tables.discard_input(edit self, id: TerminalId) { @terminal_at(id).input.clear() }
+fn Tables.owner(self, id: TerminalId) -> SessionId {
+  proved require u32(id) < @terminals.size
+
+  @terminals[u32(id)].session
+}
+
+fn Tables.foreground(self, id: TerminalId) -> GroupId {
+  proved require u32(id) < @terminals.size
+
+  @terminals[u32(id)].foreground
+}
+
+fn Tables.stops_writers(self, id: TerminalId) -> Bool {
+  proved require u32(id) < @terminals.size
+
+  @terminals[u32(id)].stops_writers
+}
+
+fn Tables.discard_input(edit self, id: TerminalId) {
+  proved require u32(id) < @terminals.size
+
+  @terminals[u32(id)].input.clear()
+}
 
 fn Tables.give_foreground(edit self, id: TerminalId, group: GroupId) {
-  @terminal_at(id).foreground = group
+  proved require u32(id) < @terminals.size
+
+  @terminals[u32(id)].foreground = group
 }
 
 fn Tables.store_stops_writers(edit self, id: TerminalId, stops_writers: Bool) {
-  @terminal_at(id).stops_writers = stops_writers
+  proved require u32(id) < @terminals.size
+
+  @terminals[u32(id)].stops_writers = stops_writers
 }
 
 fn Tables.check_terminal(self, id: TerminalId) fails Refusal {
@@ -162,20 +185,29 @@ fn Tables.check_terminal(self, id: TerminalId) fails Refusal {
 
 fn Tables.check_user(self, caller: Pid, id: TerminalId) fails Refusal {
   proved require @can_signal()
+  claim if succeeds {
+    @living.has(u32(caller))
+      and u32(id) < @terminals.size
+      and u32(@terminals[u32(id)].session) == @sessions.at(@group_of(u32(caller)))
+  }
 
   @check_running(caller)
   @check_terminal(id)
-  if @terminal_at(id).session != @session_of(caller) { fail :not_own_terminal }
+  if @terminals[u32(id)].session != @session_of(caller) { fail :not_own_terminal }
 }
 
 fn Tables.has_foreground(self, pid: Pid, id: TerminalId) -> Bool {
-  @process_at(pid).group == @terminal_at(id).foreground
+  proved require @is_id(u32(pid)) and u32(id) < @terminals.size
+
+  @entries[u32(pid)].process.group == @terminals[u32(id)].foreground
 }
 
 // The rule for every use of a terminal but a read.
 fn Tables.admit(edit self, caller: Pid, id: TerminalId, notify: fn(Notice)) -> Access
     fails Refusal {
+  proved require u32(id) < @terminals.size
   proved require @can_signal() and @group_of(u32(caller)) != 0
+  claim @can_signal() and if fails { identical(self, old self) }
 
   if @has_foreground(caller, id) or @read_process(caller).actions.background_write == :ignore {
     return :granted
@@ -189,6 +221,7 @@ fn Tables.admit(edit self, caller: Pid, id: TerminalId, notify: fn(Notice)) -> A
 fn Tables.signal_background(edit self, caller: Pid, signal: Signal, notify: fn(Notice))
     fails Refusal {
   proved require @can_signal() and @group_of(u32(caller)) != 0
+  claim @can_signal() and if fails { identical(self, old self) }
 
   group = @read_process(caller).group
   if @read_group(group).outside_parents == 0 { fail :in_background }
@@ -219,8 +252,8 @@ fn Tables.free_terminal(edit self, session: SessionId) -> GroupId {
   claim result == (old self).foreground_of(session)
   claim result == no_group or any was in old @terminals { was.foreground == result }
 
-  id = @session_at(session).terminal.take() else return no_group
-  edit terminal = @terminal_at(id)
+  id = @entries[u32(session)].session.terminal.take() else return no_group
+  edit terminal = @terminals[u32(id)]
   terminal.session = no_session
   terminal.stops_writers = false
   terminal.input.clear()
@@ -230,11 +263,13 @@ fn Tables.free_terminal(edit self, session: SessionId) -> GroupId {
 // A group that ends gives up the foreground, or a later group with its id would have it.
 fn Tables.leave_foreground(edit self, group: GroupId) {
   proved require @is_valid_until_closed(u32(group)) and group != no_group
-  claim @is_valid_until_closed(u32(group))
+  proved require @parents_are_counted()
+  claim @is_valid_until_closed(u32(group)) and @parents_are_counted()
   claim every terminal in @terminals { terminal.foreground != group }
 
-  id = @session_at(@group_at(group).session).terminal else return
-  if @terminal_at(id).foreground == group { @terminal_at(id).foreground = no_group }
+  session = @entries[u32(group)].group.session
+  id = @entries[u32(session)].session.terminal else return
+  if @terminals[u32(id)].foreground == group { @terminals[u32(id)].foreground = no_group }
 }
 
 // The foreground group of a session's terminal, or no_group.

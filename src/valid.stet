@@ -106,6 +106,7 @@ spec fn Tables.mirrors_models(self) -> Bool {
     and @sessions.size() == size
     and @sessions.at(0) == 0
     and @stopped.size() == size
+    and @stopped.at(0) == 0
     and @looked_after.size() == size
     and @records_mirror_models()
 }
@@ -326,4 +327,83 @@ proof fn exit_keeps_rules(before: Tables, after: Tables, pid: u32) {
   } by {
     if before.group_of(other) != 0 { has_a_session(before, other) }
   }
+}
+
+proof fn reap_keeps_rules(before: Tables, after: Tables, pid: u32) {
+  spec group = u32(before.group_of(pid))
+
+  require before.is_valid(), group != 0, not before.living.has(pid), after.mirrors_models()
+  require identical(after, Tables {
+    ..before,
+    entries: after.entries,
+    members: before.members.without(pid),
+    children: if before.parent_of(pid) == 0 {
+      before.children
+    } else {
+      before.children.without(pid)
+    },
+  })
+
+  claim after.is_valid_until_closed(group)
+  claim every number: u32 {
+    after.is_free_if_unused(number) or (number == pid and group != pid)
+  }
+
+  claim after.stops_are_counted()
+  claim after.parents_are_counted()
+  claim not after.is_free(pid) and after.group_of(pid) == 0 and after.parent_of(pid) == 0
+  claim group == pid or before.sessions.at(group) != pid
+
+  has_a_session(before, pid)
+  neighbors(before.children, pid)
+  start_walk(before.children, pid)
+  prove after.entries.size == before.entries.size
+  prove every other: u32 {
+    after.group_of(other) == if other == pid { 0 } else { before.group_of(other) }
+  }
+
+  prove every other: u32 {
+    after.parent_of(other) == if other == pid { 0 } else { before.parent_of(other) }
+  }
+}
+
+proof fn close_keeps_rules(before: Tables, after: Tables, group: u32) {
+  spec session = before.sessions.at(group)
+
+  require group != 0, before.is_valid_until_closed(group), before.members.at(group).first == 0
+  require before.parents_are_counted(), after.mirrors_models()
+  require every terminal in before.terminals { u32(terminal.foreground) != group }
+  require identical(after, Tables {
+    ..before,
+    entries: after.entries,
+    sessions: before.sessions.with_item(group, 0),
+  })
+
+  claim after.is_valid_until_closed(0)
+  claim after.parents_are_counted()
+
+  start_walk(before.members, group)
+  bounds(before.sessions, group, session)
+  prove after.entries.size == before.entries.size
+  prove every other: u32 {
+    after.sessions.at(other) == if other == group { 0 } else { before.sessions.at(other) }
+  }
+}
+
+proof fn release_keeps_rules(before: Tables, after: Tables, number: u32) {
+  require before.is_valid_until_closed(0), before.parents_are_counted(), after.mirrors_models()
+  require identical(after, Tables {
+    ..before,
+    entries: after.entries,
+    first_free: after.first_free,
+    last_free: after.last_free,
+    free_ids: after.free_ids,
+  })
+
+  require every id: u32 {
+    after.is_free(id) == if id == number { after.is_unused(id) } else { before.is_free(id) }
+  }
+
+  claim after.is_valid_until_closed(0)
+  claim after.parents_are_counted()
 }
