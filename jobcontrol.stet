@@ -75,6 +75,17 @@ type Tables {
 // The tables as they are between calls.
 pub type JobControl { tables: Tables }
   claim @tables.is_valid()
+  // A group stays in its session for as long as it exists.
+  claim every pub method {
+    every group: GroupId {
+      was = (old self).group_session(group)
+      was == no_session or @group_session(group) == no_session or @group_session(group) == was
+    }
+  }
+  // No other call puts a process in a group, or takes one out.
+  claim every pub method except [spawn, fork, reap, set_group, start_session] {
+    every pid: Pid { @stored_group(pid) == (old self).stored_group(pid) }
+  }
   // No other call can orphan a group.
   claim every pub method except [exit, set_group, start_session] {
     every group: GroupId {

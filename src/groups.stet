@@ -66,13 +66,21 @@ pub fn JobControl.set_group(edit self, caller: Pid, target: Pid, group: GroupId,
     @stored_group(target) == group and @stored_session(target) == (old self).stored_session(target)
   }
 
-  // Nobody else changes group.
-  claim every other: Pid {
-    other == target or @stored_group(other) == (old self).stored_group(other)
+  claim @has_moved_only(old self, target)
+
+  // A process that doesn't lead a session can always start a group, or join one in its session.
+  claim if caller == target and (old self).state(caller) == :running {
+    session = (old self).stored_session(caller)
+    group_session = (old self).group_session(group)
+    succeeds
+      == (session != caller.own_session()
+        and (session == group_session
+          or (group_session == no_session and group == caller.own_group())))
   }
 
   claim if succeeds { @has_hung_up_just_the_stranded(old self, no_group) }
 
+  proof all_have_sessions(@tables)
   @tables.check_move(caller, target, group)
   if @tables.read_process(target).group == group {
     proof {
@@ -84,25 +92,51 @@ pub fn JobControl.set_group(edit self, caller: Pid, target: Pid, group: GroupId,
   }
 
   @tables.move(target, group, @tables.session_of(target), notify)
-  proof hangups_in_public(old self, self, no_group)
+  proof {
+    hangups_in_public(old self, self, no_group)
+    moved_only(old self, self, target)
+  }
 }
 
 // Makes the caller the leader of a new session and a new group, as setsid does.
 pub fn JobControl.start_session(edit self, caller: Pid, notify: fn(Notice)) fails Refusal {
+  // The caller ends up in a session that nobody was in before.
+  claim if succeeds {
+    @stored_group(caller) == caller.own_group()
+      and @stored_session(caller) == caller.own_session()
+      and every pid: Pid { (old self).stored_session(pid) != caller.own_session() }
+  }
+
+  claim @has_moved_only(old self, caller)
+  claim succeeds
+    == ((old self).state(caller) == :running
+      and (old self).group_session(caller.own_group()) == no_session)
   claim if succeeds { @has_hung_up_just_the_stranded(old self, no_group) }
 
   @tables.check_running(caller)
-  proof has_a_session(@tables, u32(caller))
+  proof all_have_sessions(@tables)
 
   // Even if the caller has left that group, its other members would be carried to the new session.
   if @tables.has_group(caller.own_group()) { fail :leads_group }
   @tables.move(caller, caller.own_group(), caller.own_session(), notify)
-  proof hangups_in_public(old self, self, no_group)
+  proof {
+    hangups_in_public(old self, self, no_group)
+    moved_only(old self, self, caller)
+  }
 }
 
 fn Tables.check_move(self, caller: Pid, target: Pid, group: GroupId) fails Refusal {
   proved require @can_signal()
+    and (@group_of(u32(caller)) != 0) == (@sessions.at(@group_of(u32(caller))) != 0)
   claim if succeeds { @group_of(u32(target)) != 0 }
+  claim if caller == target and @living.has(u32(caller)) and @stopped.at(u32(caller)) == 0 {
+    session = @sessions.at(@group_of(u32(caller)))
+    succeeds
+      == (session != u32(caller)
+        and (@sessions.at(u32(group)) == session
+          or (@sessions.at(u32(group)) == 0 and u32(group) == u32(caller))))
+  }
+
   claim if succeeds and @group_of(u32(target)) != u32(group) {
     @may_move(u32(target), u32(group), @sessions.at(@group_of(u32(target))))
   }
@@ -134,6 +168,12 @@ fn Tables.move(edit self, pid: Pid, to: GroupId, session: SessionId, notify: fn(
   }
 
   claim @sessions.at(u32(to)) == u32(session)
+  claim every group: u32 {
+    group == u32(to)
+      or @sessions.at(group) == (old @sessions).at(group)
+      or (@sessions.at(group) == 0 and @members.at(group).first == 0)
+  }
+
   claim @has_hung_up(old self, 0)
 
   Process { state, group: from, .. } = @read_process(pid)
@@ -345,12 +385,8 @@ pub spec fn JobControl.stored_group(self, pid: Pid) -> GroupId {
 
 // The session of a process's group, or none if there's no such process.
 pub spec fn JobControl.stored_session(self, pid: Pid) -> SessionId? {
-  group = (try @tables.entries.get(u32(pid))).process.group
-  if pid == no_process or group == no_group {
-    none
-  } else {
-    (try @tables.entries.get(u32(group))).group.session
-  }
+  group = @stored_group(pid)
+  if group == no_group { none } else { @group_session(group) }
 }
 
 // Searches all the processes for living members whose parent is in another group of their session.
@@ -404,4 +440,30 @@ pub spec fn JobControl.group_session(self, id: GroupId) -> SessionId {
   claim u32(result) == @tables.sessions.at(u32(id))
 
   @tables.entries.get(u32(id))?.group.session else no_session
+}
+
+// Whether every process but this one is in the group and the session that it was in before.
+pub spec fn JobControl.has_moved_only(self, before: JobControl, pid: Pid) -> Bool {
+  every other: Pid {
+    other == pid
+      or (@stored_group(other) == before.stored_group(other)
+        and @stored_session(other) == before.stored_session(other))
+  }
+}
+
+proof fn moved_only(before: JobControl, after: JobControl, pid: Pid) {
+  require every other: u32 {
+    other == u32(pid) or after.tables.group_of(other) == before.tables.group_of(other)
+  }
+
+  require every id: u32 {
+    before.tables.sessions.at(id) == 0
+      or after.tables.sessions.at(id) == 0
+      or after.tables.sessions.at(id) == before.tables.sessions.at(id)
+  }
+
+  claim after.has_moved_only(before, pid)
+
+  all_have_sessions(before.tables)
+  all_have_sessions(after.tables)
 }

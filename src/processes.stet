@@ -64,7 +64,21 @@ pub fn JobControl.each_child(self, parent: Pid, visit: fn(Pid)) {
 
 // Starts a process that has no parent, and leads a new session, as a kernel does for a login.
 pub fn JobControl.spawn(edit self) -> Pid fails Refusal {
+  claim fails == (old self).is_full()
+  claim if succeeds {
+    not (old self).is_in_use(result)
+      and @has_moved_only(old self, result)
+      and @stored_group(result) == result.own_group()
+      and @stored_session(result) == result.own_session()
+  }
+
+  proof {
+    full_means_none_free(self)
+    all_have_sessions(@tables)
+  }
+
   pid = @tables.take_id()
+  proof free_means_not_in_use(old self, pid)
   proof { counts_nobody(old @tables, u32(pid)) }
   @tables.start_process(pid, Actions {})
   @tables.open_group(pid.own_group(), pid.own_session())
@@ -75,10 +89,20 @@ pub fn JobControl.spawn(edit self) -> Pid fails Refusal {
 
 // Starts a child in its parent's group.
 pub fn JobControl.fork(edit self, parent: Pid) -> Pid fails Refusal {
+  claim fails == ((old self).state(parent) != :running or (old self).is_full())
+  claim if succeeds {
+    not (old self).is_in_use(result)
+      and @has_moved_only(old self, result)
+      and @stored_parent(result) == parent
+      and @stored_group(result) == @stored_group(parent)
+  }
+
   @tables.check_running(parent)
   proof has_a_session(@tables, u32(parent))
   Process { actions, group, .. } = @tables.read_process(parent)
+  proof full_means_none_free(self)
   child = @tables.take_id()
+  proof free_means_not_in_use(old self, child)
   @tables.start_process(child, actions)
   @tables.add_child(parent, child)
   @tables.add_member(child, group)
@@ -101,6 +125,7 @@ pub fn JobControl.exec(edit self, caller: Pid) fails Refusal {
 pub fn JobControl.exit(edit self, pid: Pid, notify: fn(Notice)) fails Refusal {
   spec lost_terminal = (old self).foreground_under(pid)
 
+  claim fails == ((old self).state(pid) == :exited)
   claim if succeeds {
     @state(pid) == :exited and @has_hung_up_just_the_stranded(old self, lost_terminal)
   }
@@ -131,6 +156,9 @@ pub fn JobControl.exit(edit self, pid: Pid, notify: fn(Notice)) fails Refusal {
 // Forgets a process that has exited. The kernel calls this when the parent waits for it, or on its
 // own behalf if there's no parent.
 pub fn JobControl.reap(edit self, pid: Pid) fails Refusal {
+  claim @has_moved_only(old self, pid)
+  claim if succeeds { @stored_group(pid) == no_group }
+
   if not @tables.has_process(pid) { fail :no_such_process }
   if @tables.is_alive(pid) { fail :not_exited }
 
@@ -146,6 +174,16 @@ pub fn JobControl.reap(edit self, pid: Pid) fails Refusal {
     @tables.release_if_unused(u32(pid))
     proof release_keeps_rules(closed, @tables, u32(pid))
   }
+
+  prove every other: u32 {
+    other == u32(pid) or @tables.group_of(other) == (old @tables).group_of(other)
+  }
+
+  prove every id: u32 {
+    @tables.sessions.at(id) == 0 or @tables.sessions.at(id) == (old @tables).sessions.at(id)
+  }
+
+  proof moved_only(old self, self, pid)
 }
 
 fn Tables.has_process(self, pid: Pid) -> Bool {
@@ -279,4 +317,13 @@ pub spec fn JobControl.state(self, pid: Pid) -> State {
   claim (result == :stopped) == (@tables.stopped.at(u32(pid)) != 0)
 
   @tables.entries.get(u32(pid))?.process.state else :exited
+}
+
+// A process's parent, or 0 if it has none.
+pub spec fn JobControl.stored_parent(self, pid: Pid) -> Pid {
+  opaque
+
+  claim u32(result) == @tables.parent_of(u32(pid))
+
+  @tables.entries.get(u32(pid))?.process.parent else no_process
 }

@@ -322,11 +322,7 @@ proof fn exit_keeps_rules(before: Tables, after: Tables, pid: u32) {
   claim every number: u32 { after.is_free_if_unused(number) }
   claim after.parents_are_counted()
 
-  prove every other: u32 {
-    before.group_of(other) == 0 or before.sessions.at(before.group_of(other)) != 0
-  } by {
-    if before.group_of(other) != 0 { has_a_session(before, other) }
-  }
+  all_have_sessions(before)
 }
 
 proof fn reap_keeps_rules(before: Tables, after: Tables, pid: u32) {
@@ -406,4 +402,14 @@ proof fn release_keeps_rules(before: Tables, after: Tables, number: u32) {
 
   claim after.is_valid_until_closed(0)
   claim after.parents_are_counted()
+}
+
+proof fn all_have_sessions(tables: Tables) {
+  require tables.is_valid()
+  claim every pid: u32 {
+    session = tables.sessions.at(tables.group_of(pid))
+    tables.group_of(pid) == 0 or (session != 0 and tables.sessions.count(session) > 0)
+  } by {
+    if tables.group_of(pid) != 0 { has_a_session(tables, pid) }
+  }
 }
