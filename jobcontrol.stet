@@ -93,6 +93,29 @@ pub type JobControl { tables: Tables }
         or @recount_outside_parents(group) == (old self).recount_outside_parents(group)
     }
   }
+  // No other call gives a terminal to a session, or takes it away.
+  claim every pub method except [acquire_terminal, hang_up, exit] {
+    every id: TerminalId { @owner(id) == (old self).owner(id) }
+  }
+  // No other call gives a group the foreground, and it's only lost with the group or the terminal.
+  claim every pub method except [acquire_terminal, set_foreground] {
+    every id: TerminalId {
+      was = (old self).foreground(id)
+      @foreground(id) == was
+        or (@foreground(id) == no_group
+          and (@owner(id) == no_session or @group_session(was) == no_session))
+    }
+  }
+  // Input that was typed for one session is never left for the next.
+  claim every pub method {
+    every id: TerminalId { @owner(id) == (old self).owner(id) or @unread(id).is_empty() }
+  }
+  // No other call adds to the input, or takes any without discarding it all.
+  claim every pub method except [type_in, read] {
+    every id: TerminalId {
+      @unread(id) == (old self).unread(id) or @unread(id).is_empty()
+    }
+  }
   // A refused call changes nothing, and signals nobody.
   claim every pub method {
     if fails { identical(self, old self) }

@@ -162,7 +162,7 @@ fn Tables.check_move(self, caller: Pid, target: Pid, group: GroupId) fails Refus
 // Moves a process to another group, which starts in the given session if it doesn't exist.
 fn Tables.move(edit self, pid: Pid, to: GroupId, session: SessionId, notify: fn(Notice)) {
   proved require @is_valid() and @may_move(u32(pid), u32(to), u32(session))
-  claim @is_valid() and @entries.size == old @entries.size
+  claim @is_valid() and @keeps_terminals(old self)
   claim every other: u32 {
     @group_of(other) == if other == u32(pid) { u32(to) } else { (old self).group_of(other) }
   }
@@ -283,7 +283,7 @@ fn Tables.open_group(edit self, id: GroupId, session: SessionId) {
 fn Tables.close_group_if_empty(edit self, id: GroupId) {
   proved require id != no_group and @is_valid_until_closed(u32(id))
   proved require @stops_are_counted() and @parents_are_counted()
-  claim @is_valid_until_closed(0) and @parents_are_counted()
+  claim @is_valid_until_closed(0) and @parents_are_counted() and @keeps_terminals(old self)
   claim every number: u32 {
     @is_free_if_unused(number) or not (old self).is_free_if_unused(number)
   }

@@ -12,6 +12,12 @@ pub type Reading = received(Size) | empty | signaled
 // Queues input for whichever group has the foreground when it's read. Returns how many of the bytes
 // fit, and the rest aren't kept.
 pub fn JobControl.type_in(edit self, id: TerminalId, bytes: [u8]) -> Size fails Refusal {
+  claim @keeps_other_terminals(old self, id)
+  claim fails == ((old self).owner(id) == no_session)
+  claim if succeeds {
+    result <= bytes.size and @unread(id) == (old self).unread(id) + bytes[..result]
+  }
+
   @tables.check_terminal(id)
 
   // Keeping it would hand it to whoever logs in next.
@@ -30,6 +36,8 @@ pub fn JobControl.read(
 ) -> Reading fails Refusal {
   spec is_foreground = (old self).is_foreground_reader(caller, id)
   spec waiting = (old self).unread(id)
+
+  claim @keeps_other_terminals(old self, id)
 
   // Nobody outside the foreground gets any input, or can use it up.
   claim if not is_foreground {

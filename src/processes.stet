@@ -126,6 +126,11 @@ pub fn JobControl.exit(edit self, pid: Pid, notify: fn(Notice)) fails Refusal {
   spec lost_terminal = (old self).foreground_under(pid)
 
   claim fails == ((old self).state(pid) == :exited)
+  claim every id: TerminalId {
+    was = (old self).owner(id)
+    @owner(id) == if was == pid.own_session() { no_session } else { was }
+  }
+
   claim if succeeds {
     @state(pid) == :exited and @has_hung_up_just_the_stranded(old self, lost_terminal)
   }

@@ -34,6 +34,10 @@ pub type Access = granted | signaled
 
 // Describes a terminal, or returns none if there's no such terminal.
 pub fn JobControl.terminal(self, id: TerminalId) -> TerminalInfo? {
+  // The foreground is always a group of the terminal's own session, whose leader is alive.
+  claim if result?.foreground is some(group) { result?.session == @group_session(group) }
+  claim if result?.session is some(session) { @state(Pid(u32(session))) != :exited }
+
   terminal = try @tables.terminals.get(u32(id))
 
   TerminalInfo {
@@ -47,6 +51,18 @@ pub fn JobControl.terminal(self, id: TerminalId) -> TerminalInfo? {
 // Gives a free terminal to the session that the caller leads, with the caller's group in the
 // foreground. If the session has that terminal already, this does nothing.
 pub fn JobControl.acquire_terminal(edit self, caller: Pid, id: TerminalId) fails Refusal {
+  claim @keeps_other_terminals(old self, id)
+  claim if succeeds {
+    @owner(id) == caller.own_session() and @stored_session(caller) == @owner(id)
+  }
+
+  // It never takes a terminal from another session, or the foreground from a job.
+  claim if (old self).owner(id) != no_session {
+    identical(self, old self)
+  } else {
+    fails or @foreground(id) == @stored_group(caller)
+  }
+
   @tables.check_running(caller)
   @tables.check_terminal(id)
   proof has_a_session(@tables, u32(caller))
@@ -70,6 +86,14 @@ pub fn JobControl.set_foreground(
   group: GroupId,
   notify: fn(Notice),
 ) -> Access fails Refusal {
+  claim @keeps_other_terminals(old self, id)
+  claim @foreground(id)
+    == if succeeds and result == :granted { group } else { (old self).foreground(id) }
+
+  // Only the terminal's session can choose, and from the background only by ignoring SIGTTOU.
+  claim (succeeds and result == :granted) == (old self).may_set_foreground(caller, id, group)
+
+  proof all_have_sessions(@tables)
   @tables.check_user(caller, id)
   if not @tables.has_group(group) { fail :no_such_group }
   if @tables.read_group(group).session != @tables.session_of(caller) { fail :other_session }
@@ -129,6 +153,15 @@ pub fn JobControl.press(edit self, id: TerminalId, key: SignalKey, notify: fn(No
 // Takes a terminal from its session, as when the line drops. The foreground group and the session's
 // leader each get one hangup and one continue.
 pub fn JobControl.hang_up(edit self, id: TerminalId, notify: fn(Notice)) fails Refusal {
+  claim @keeps_other_terminals(old self, id) and @owner(id) == no_session
+  claim every pid: Pid {
+    is_hung_up = @state(pid) != :exited
+      and (@stored_group(pid) == (old self).foreground(id)
+        or pid.own_session() == (old self).owner(id))
+    @signals_to(pid)
+      == (old self).signals_to(pid) + if is_hung_up { [Signal.hangup, :resume] } else { [] }
+  }
+
   @tables.check_terminal(id)
   session = @tables.owner(id)
   foreground = @tables.foreground(id)
@@ -168,13 +201,19 @@ fn Tables.discard_input(edit self, id: TerminalId) {
 }
 
 fn Tables.give_foreground(edit self, id: TerminalId, group: GroupId) {
-  proved require u32(id) < @terminals.size
+  proved require @is_valid() and u32(id) < @terminals.size
+  proved require @terminals[u32(id)].session != no_session
+    and @sessions.at(u32(group)) == u32(@terminals[u32(id)].session)
+  claim @is_valid()
 
   @terminals[u32(id)].foreground = group
 }
 
 fn Tables.store_stops_writers(edit self, id: TerminalId, stops_writers: Bool) {
-  proved require u32(id) < @terminals.size
+  proved require @is_valid()
+    and u32(id) < @terminals.size
+    and @terminals[u32(id)].session != no_session
+  claim @is_valid()
 
   @terminals[u32(id)].stops_writers = stops_writers
 }
@@ -185,11 +224,11 @@ fn Tables.check_terminal(self, id: TerminalId) fails Refusal {
 
 fn Tables.check_user(self, caller: Pid, id: TerminalId) fails Refusal {
   proved require @can_signal()
-  claim if succeeds {
-    @living.has(u32(caller))
+  claim succeeds
+    == (@living.has(u32(caller))
+      and @stopped.at(u32(caller)) == 0
       and u32(id) < @terminals.size
-      and u32(@terminals[u32(id)].session) == @sessions.at(@group_of(u32(caller)))
-  }
+      and u32(@terminals[u32(id)].session) == @sessions.at(@group_of(u32(caller))))
 
   @check_running(caller)
   @check_terminal(id)
@@ -208,6 +247,9 @@ fn Tables.admit(edit self, caller: Pid, id: TerminalId, notify: fn(Notice)) -> A
   proved require u32(id) < @terminals.size
   proved require @can_signal() and @group_of(u32(caller)) != 0
   claim @can_signal() and if fails { identical(self, old self) }
+  claim (succeeds and result == :granted)
+    == (@group_of(u32(caller)) == u32(@terminals[u32(id)].foreground)
+      or (old @entries)[u32(caller)].process.actions.background_write == :ignore)
 
   if @has_foreground(caller, id) or @read_process(caller).actions.background_write == :ignore {
     return :granted
@@ -265,7 +307,13 @@ fn Tables.leave_foreground(edit self, group: GroupId) {
   proved require @is_valid_until_closed(u32(group)) and group != no_group
   proved require @parents_are_counted()
   claim @is_valid_until_closed(u32(group)) and @parents_are_counted()
-  claim every terminal in @terminals { terminal.foreground != group }
+  claim @terminals.size == old @terminals.size
+  claim every at, was in old @terminals {
+    identical(
+      @terminals[at],
+      if was.foreground == group { Terminal { ..was, foreground: no_group } } else { was },
+    )
+  }
 
   session = @entries[u32(group)].group.session
   id = @entries[u32(session)].session.terminal else return
@@ -291,4 +339,45 @@ spec fn Tables.has_freed_terminal(self, before: Tables, session: SessionId) -> B
 
 spec fn Terminal.is_free(self) -> Bool {
   @session == no_session and @foreground == no_group and @input.size == 0 and not @stops_writers
+}
+
+// The session that has a terminal, or 0 if none does.
+pub spec fn JobControl.owner(self, id: TerminalId) -> SessionId {
+  @tables.terminals.get(u32(id))?.session else no_session
+}
+
+// A terminal's foreground group, or 0 if it has none.
+pub spec fn JobControl.foreground(self, id: TerminalId) -> GroupId {
+  @tables.terminals.get(u32(id))?.foreground else no_group
+}
+
+// Whether every terminal but this one is just as it was.
+pub spec fn JobControl.keeps_other_terminals(self, before: JobControl, id: TerminalId) -> Bool {
+  every other: TerminalId {
+    other == id
+      or identical(@tables.terminals.get(u32(other)), before.tables.terminals.get(u32(other)))
+  }
+}
+
+// Whether the terminals are as they were, except that a group which has ended has no foreground.
+spec fn Tables.keeps_terminals(self, before: Tables) -> Bool {
+  @terminals.size == before.terminals.size and every id, was in before.terminals {
+    identical(@terminals[id], was)
+      or (identical(@terminals[id], Terminal { ..was, foreground: no_group })
+        and @sessions.at(u32(was.foreground)) == 0)
+  }
+}
+
+pub spec fn JobControl.may_set_foreground(
+  self,
+  caller: Pid,
+  id: TerminalId,
+  group: GroupId,
+) -> Bool {
+  ignores_signal = @tables.entries.get(u32(caller))?.process.actions.background_write == :ignore
+  @state(caller) == :running
+    and @stored_session(caller) == @owner(id)
+    and @owner(id) != no_session
+    and @group_session(group) == @owner(id)
+    and (@stored_group(caller) == @foreground(id) or ignores_signal)
 }
