@@ -86,6 +86,10 @@ pub type JobControl { tables: Tables }
   claim every pub method except [spawn, fork, reap, set_group, start_session] {
     every pid: Pid { @stored_group(pid) == (old self).stored_group(pid) }
   }
+  // No other call ends a process.
+  claim every pub method except [exit] {
+    every pid: Pid { @state(pid) != :exited or (old self).state(pid) == :exited }
+  }
   // No other call can orphan a group.
   claim every pub method except [exit, set_group, start_session] {
     every group: GroupId {

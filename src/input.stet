@@ -44,6 +44,9 @@ pub fn JobControl.read(
     (fails or result == :signaled) and buffer == old buffer and @unread(id) == waiting
   }
 
+  // Nothing is read that wasn't typed.
+  claim if waiting.is_empty() { buffer == old buffer and @unread(id).is_empty() }
+
   // The foreground gets the oldest input, and as much of it as fits.
   claim if is_foreground and waiting.size > 0 {
     succeeds

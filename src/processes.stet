@@ -126,6 +126,11 @@ pub fn JobControl.exit(edit self, pid: Pid, notify: fn(Notice)) fails Refusal {
   spec lost_terminal = (old self).foreground_under(pid)
 
   claim fails == ((old self).state(pid) == :exited)
+  claim every other: Pid {
+    (@state(other) == :exited) == (other == pid or (old self).state(other) == :exited)
+  }
+
+  // Only a session's leader takes the terminal with it.
   claim every id: TerminalId {
     was = (old self).owner(id)
     @owner(id) == if was == pid.own_session() { no_session } else { was }
