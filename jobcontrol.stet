@@ -14,7 +14,7 @@ import ./proofs/tally { Tally, bounds, emptiness, has_room, matches_search }
 import ./src/byte_queue { ByteQueue }
 
 part src/ids, src/processes, src/groups, src/orphans, src/signals, src/terminals, src/input
-part src/valid, src/stranded, src/moves
+part src/terms, src/valid, proofs/mirror, proofs/rules, proofs/hangups, proofs/moves
 
 // Processes, groups and sessions share one range of numbers, starting at 1. A group or a session
 // has the number of the process that started it.
@@ -74,6 +74,7 @@ type Tables {
 
 // The tables as they are between calls.
 pub type JobControl { tables: Tables }
+  // The links, counts, free ids and terminals all agree with each other.
   claim @tables.is_valid()
   // A group stays in its session for as long as it exists.
   claim every pub method {
@@ -82,6 +83,7 @@ pub type JobControl { tables: Tables }
       was == no_session or @group_session(group) == no_session or @group_session(group) == was
     }
   }
+  // The next few claims each list the calls that can do something, and those say more themselves.
   // No other call puts a process in a group, or takes one out.
   claim every pub method except [spawn, fork, reap, set_group, start_session] {
     every pid: Pid { @stored_group(pid) == (old self).stored_group(pid) }

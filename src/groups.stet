@@ -192,18 +192,6 @@ fn Tables.move(edit self, pid: Pid, to: GroupId, session: SessionId, notify: fn(
   }
 }
 
-spec fn Tables.may_move(self, pid: Int, to: Int, session: Int) -> Bool {
-  from = @group_of(pid)
-  stays = session == @sessions.at(from) and session != pid
-  from != 0
-    and to != from
-    and if @sessions.at(to) == 0 {
-      to == pid and (stays or session == pid)
-    } else {
-      stays and @sessions.at(to) == session
-    }
-}
-
 fn Tables.change_group(edit self, pid: Pid, to: GroupId, session: SessionId) {
   proved require @is_valid() and @may_move(u32(pid), u32(to), u32(session))
   claim @is_valid_until_closed(u32((old self).group_of(u32(pid))))
@@ -372,98 +360,4 @@ fn Tables.remove_member(edit self, pid: Pid) {
 
   @entries[u32(pid)].process.group = no_group
   @members = proof_only(@members.without(u32(pid)))
-}
-
-// A process's group, or 0 if there's no such process.
-pub spec fn JobControl.stored_group(self, pid: Pid) -> GroupId {
-  opaque
-
-  claim u32(result) == @tables.group_of(u32(pid))
-
-  @tables.entries.get(u32(pid))?.process.group else no_group
-}
-
-// The session of a process's group, or none if there's no such process.
-pub spec fn JobControl.stored_session(self, pid: Pid) -> SessionId? {
-  group = @stored_group(pid)
-  if group == no_group { none } else { @group_session(group) }
-}
-
-// Searches all the processes for living members whose parent is in another group of their session.
-pub spec fn JobControl.recount_outside_parents(self, id: GroupId) -> Int {
-  opaque
-
-  claim id == no_group or result == @tables.looked_after.count(u32(id)) by {
-    if id != no_group {
-      matches_search(
-        @tables.looked_after,
-        u32(id),
-        @tables.entries,
-        entry => @is_looked_after(entry.process, id),
-      )
-    }
-  }
-
-  @tables.entries.count(entry => @is_looked_after(entry.process, id))
-}
-
-spec fn JobControl.is_looked_after(self, process: Process, id: GroupId) -> Bool {
-  parent_group = @stored_group(process.parent)
-  process.group == id
-    and process.state != :exited
-    and parent_group != no_group
-    and parent_group != id
-    and @group_session(parent_group) == @group_session(id)
-}
-
-pub spec fn JobControl.recount_stopped(self, id: GroupId) -> Int {
-  opaque
-
-  claim id == no_group or result == @tables.stopped.count(u32(id)) by {
-    if id != no_group {
-      matches_search(
-        @tables.stopped,
-        u32(id),
-        @tables.entries,
-        entry => entry.process.group == id and entry.process.state == :stopped,
-      )
-    }
-  }
-
-  @tables.entries.count(entry => entry.process.group == id and entry.process.state == :stopped)
-}
-
-// A group's session, or 0 if there's no such group.
-pub spec fn JobControl.group_session(self, id: GroupId) -> SessionId {
-  opaque
-
-  claim u32(result) == @tables.sessions.at(u32(id))
-
-  @tables.entries.get(u32(id))?.group.session else no_session
-}
-
-// Whether every process but this one is in the group and the session that it was in before.
-pub spec fn JobControl.has_moved_only(self, before: JobControl, pid: Pid) -> Bool {
-  every other: Pid {
-    other == pid
-      or (@stored_group(other) == before.stored_group(other)
-        and @stored_session(other) == before.stored_session(other))
-  }
-}
-
-proof fn moved_only(before: JobControl, after: JobControl, pid: Pid) {
-  require every other: u32 {
-    other == u32(pid) or after.tables.group_of(other) == before.tables.group_of(other)
-  }
-
-  require every id: u32 {
-    before.tables.sessions.at(id) == 0
-      or after.tables.sessions.at(id) == 0
-      or after.tables.sessions.at(id) == before.tables.sessions.at(id)
-  }
-
-  claim after.has_moved_only(before, pid)
-
-  all_have_sessions(before.tables)
-  all_have_sessions(after.tables)
 }

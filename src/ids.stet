@@ -78,63 +78,3 @@ fn Tables.release_if_unused(edit self, number: u32) {
 
   @last_free = pid
 }
-
-// Whether anything refers to this number, as a process, a parent, a group or a session.
-pub spec fn JobControl.is_in_use(self, id: Pid) -> Bool {
-  opaque
-
-  @stored_group(id) != no_group
-    or (any pid: Pid {
-      @stored_parent(pid) == id
-        or @stored_group(pid) == id.own_group()
-        or @stored_session(pid) == id.own_session()
-    })
-    or any terminal in @tables.terminals {
-      terminal.session == id.own_session() or terminal.foreground == id.own_group()
-    }
-}
-
-pub spec fn JobControl.is_full(self) -> Bool {
-  opaque
-
-  every id: Pid { not 0 < u32(id) < @tables.entries.size or @is_in_use(id) }
-}
-
-proof fn free_means_not_in_use(jobs: JobControl, id: Pid) {
-  spec tables = jobs.tables
-  spec number = u32(id)
-
-  require tables.is_id(number)
-
-  claim tables.is_free(number) == not jobs.is_in_use(id)
-
-  all_have_sessions(tables)
-  start_walk(tables.members, number)
-  start_walk(tables.children, number)
-  emptiness(tables.sessions, number)
-  if tables.is_free(number) {
-    prove tables.is_unused(number)
-    prove every pid: Pid {
-      jobs.stored_parent(pid) != id
-        and jobs.stored_group(pid) != id.own_group()
-        and jobs.stored_session(pid) != id.own_session()
-    }
-  } else {
-    prove every group: u32 {
-      tables.sessions.at(group) == 0
-        or jobs.stored_group(Pid(u32(tables.members.at(group).first))) == GroupId(group)
-    } by {
-      neighbors(tables.members, group)
-    }
-  }
-}
-
-proof fn full_means_none_free(jobs: JobControl) {
-  claim jobs.is_full() == every id: u32 { not jobs.tables.is_free(id) }
-
-  prove every id: Pid {
-    not jobs.tables.is_id(u32(id)) or jobs.tables.is_free(u32(id)) == not jobs.is_in_use(id)
-  } by {
-    if jobs.tables.is_id(u32(id)) { free_means_not_in_use(jobs, id) }
-  }
-}

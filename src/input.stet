@@ -71,17 +71,3 @@ fn Tables.take_input(edit self, id: TerminalId, edit buffer: [u8]) -> Reading {
   edit input = @terminals[u32(id)].input
   if input.size == 0 and not buffer.is_empty() { :empty } else { :received(input.pop(edit buffer)) }
 }
-
-// Whether a process is running, in the session that has this terminal, and in its foreground group.
-pub spec fn JobControl.is_foreground_reader(self, pid: Pid, id: TerminalId) -> Bool {
-  process = @tables.entries.get(u32(pid))?.process else return false
-  terminal = @tables.terminals.get(u32(id)) else return false
-  process.state == :running
-    and terminal.session == @stored_session(pid)
-    and terminal.foreground == process.group
-}
-
-// What has been typed at a terminal and not yet read, oldest first.
-pub spec fn JobControl.unread(self, id: TerminalId) -> [u8] {
-  if @tables.terminals.get(u32(id)) is some(terminal) { terminal.input.contents() } else { [] }
-}

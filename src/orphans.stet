@@ -208,15 +208,3 @@ fn Tables.hang_up_group(edit self, group: GroupId, notify: fn(Notice)) {
   @send_to_group(group, :hangup, notify)
   @send_to_group(group, :resume, notify)
 }
-
-// The counts are as they were before this process exited.
-spec fn Tables.is_counted_before_exit(self, pid: u32) -> Bool {
-  @group_of(pid) != 0 and not @living.has(pid) and every other: u32 {
-    @looked_after.at(other)
-      == if other == pid or @living.has(other) {
-        @counted_in(@group_of(other), @group_of(@parent_of(other)))
-      } else {
-        0
-      }
-  }
-}

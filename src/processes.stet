@@ -318,22 +318,3 @@ fn Tables.remove_child(edit self, child: Pid) {
   @entries[u32(child)].process.parent = no_process
   @children = proof_only(@children.without(u32(child)))
 }
-
-// A process's state, which is :exited if there's no such process.
-pub spec fn JobControl.state(self, pid: Pid) -> State {
-  opaque
-
-  claim (result != :exited) == @tables.living.has(u32(pid))
-  claim (result == :stopped) == (@tables.stopped.at(u32(pid)) != 0)
-
-  @tables.entries.get(u32(pid))?.process.state else :exited
-}
-
-// A process's parent, or 0 if it has none.
-pub spec fn JobControl.stored_parent(self, pid: Pid) -> Pid {
-  opaque
-
-  claim u32(result) == @tables.parent_of(u32(pid))
-
-  @tables.entries.get(u32(pid))?.process.parent else no_process
-}

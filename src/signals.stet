@@ -155,18 +155,3 @@ fn Actions.after_exec(self) -> Actions {
 fn Action.after_exec(self) -> Action {
   if self == :handle { :stop } else { self }
 }
-
-// What sending a signal has done to one process. Only hangups and continues are described in full.
-spec fn Tables.has_sent(self, before: Tables, pid: u32, signal: Signal, is_target: Bool) -> Bool {
-  signals = signals_in(@notices, pid)
-  earlier = signals_in(before.notices, pid)
-  if not (is_target and @living.has(pid)) {
-    return signals == earlier and @stopped.at(pid) == before.stopped.at(pid)
-  }
-
-  match signal {
-    :hangup => signals == earlier + [signal] and @stopped.at(pid) == before.stopped.at(pid)
-    :resume => signals == earlier + [signal] and @stopped.at(pid) == 0
-    else => signals == earlier or signals == earlier + [signal]
-  }
-}

@@ -319,65 +319,3 @@ fn Tables.leave_foreground(edit self, group: GroupId) {
   id = @entries[u32(session)].session.terminal else return
   if @terminals[u32(id)].foreground == group { @terminals[u32(id)].foreground = no_group }
 }
-
-// The foreground group of a session's terminal, or no_group.
-spec fn Tables.foreground_of(self, session: SessionId) -> GroupId {
-  id = @entries.get(u32(session))?.session.terminal else return no_group
-  @terminals.get(u32(id))?.foreground else no_group
-}
-
-// The group that has the foreground in the session that a process leads, or else 0.
-pub spec fn JobControl.foreground_under(self, leader: Pid) -> GroupId {
-  @tables.foreground_of(leader.own_session())
-}
-
-spec fn Tables.has_freed_terminal(self, before: Tables, session: SessionId) -> Bool {
-  @terminals.size == before.terminals.size and every id, was in before.terminals {
-    if was.session == session { @terminals[id].is_free() } else { identical(@terminals[id], was) }
-  }
-}
-
-spec fn Terminal.is_free(self) -> Bool {
-  @session == no_session and @foreground == no_group and @input.size == 0 and not @stops_writers
-}
-
-// The session that has a terminal, or 0 if none does.
-pub spec fn JobControl.owner(self, id: TerminalId) -> SessionId {
-  @tables.terminals.get(u32(id))?.session else no_session
-}
-
-// A terminal's foreground group, or 0 if it has none.
-pub spec fn JobControl.foreground(self, id: TerminalId) -> GroupId {
-  @tables.terminals.get(u32(id))?.foreground else no_group
-}
-
-// Whether every terminal but this one is just as it was.
-pub spec fn JobControl.keeps_other_terminals(self, before: JobControl, id: TerminalId) -> Bool {
-  every other: TerminalId {
-    other == id
-      or identical(@tables.terminals.get(u32(other)), before.tables.terminals.get(u32(other)))
-  }
-}
-
-// Whether the terminals are as they were, except that a group which has ended has no foreground.
-spec fn Tables.keeps_terminals(self, before: Tables) -> Bool {
-  @terminals.size == before.terminals.size and every id, was in before.terminals {
-    identical(@terminals[id], was)
-      or (identical(@terminals[id], Terminal { ..was, foreground: no_group })
-        and @sessions.at(u32(was.foreground)) == 0)
-  }
-}
-
-pub spec fn JobControl.may_set_foreground(
-  self,
-  caller: Pid,
-  id: TerminalId,
-  group: GroupId,
-) -> Bool {
-  ignores_signal = @tables.entries.get(u32(caller))?.process.actions.background_write == :ignore
-  @state(caller) == :running
-    and @stored_session(caller) == @owner(id)
-    and @owner(id) != no_session
-    and @group_session(group) == @owner(id)
-    and (@stored_group(caller) == @foreground(id) or ignores_signal)
-}

@@ -47,6 +47,7 @@ spec fn Tables.has_counted_move_up_to(
     }
 }
 
+// The child, and nobody else, is now counted as its parent's new group requires.
 spec fn Tables.has_recounted(self, before: Tables, child: u32, parent_group: u32) -> Bool {
   due = if @living.has(child) { @counted_in(@group_of(child), parent_group) } else { 0 }
   if before.looked_after.at(child) == due {
@@ -54,6 +55,15 @@ spec fn Tables.has_recounted(self, before: Tables, child: u32, parent_group: u32
   } else {
     @looked_after == before.looked_after.with_item(child, u32(due))
   }
+}
+
+// The child's group can count one more without overflow, if it has to.
+spec fn Tables.has_room_for(self, child: u32, parent_group: u32) -> Bool {
+  group = @group_of(child)
+  group == parent_group
+    or group == @looked_after.at(child)
+    or group == 0
+    or @looked_after.count(group) < @entries.size - 1
 }
 
 spec fn Tables.has_same_processes(self, other: Tables) -> Bool {
@@ -166,12 +176,4 @@ proof fn after_move_is_counted(
   after_all_children(start, before, pid, from, to)
   bounds(start.looked_after, u32(pid), u32(from))
   if before.looked_after.at(0) != 0 { join_steps(start, before, now, 0) }
-}
-
-spec fn Tables.has_room_for(self, child: u32, parent_group: u32) -> Bool {
-  group = @group_of(child)
-  group == parent_group
-    or group == @looked_after.at(child)
-    or group == 0
-    or @looked_after.count(group) < @entries.size - 1
 }

@@ -1,48 +1,34 @@
-// Says who is hung up when a call orphans a group. None of this is compiled.
+// The proof that a call hangs up just the groups that it strands, a step at a time.
 
 part of jobcontrol
-
-// Whether a call gave one hangup and then one continue to each living member of the groups that it
-// stranded, and of the one that lost its terminal, if any. It signaled nobody else.
-pub spec fn JobControl.has_hung_up_just_the_stranded(
-  self,
-  before: JobControl,
-  lost_terminal: GroupId,
-) -> Bool {
-  every pid: Pid {
-    group = @stored_group(pid)
-    if @state(pid) != :exited and (group == lost_terminal or @has_stranded(before, group)) {
-      @signals_to(pid) == before.signals_to(pid) + [Signal.hangup, :resume]
-        and @state(pid) == :running
-    } else {
-      @signals_to(pid) == before.signals_to(pid)
-        and (@state(pid) == before.state(pid) or @state(pid) == :exited)
-    }
-  }
-}
-
-// Whether a call orphaned a group, and left it with a member that was stopped.
-pub spec fn JobControl.has_stranded(self, before: JobControl, group: GroupId) -> Bool {
-  before.recount_outside_parents(group) > 0
-    and @recount_outside_parents(group) == 0
-    and any member: Pid {
-      @stored_group(member) == group
-        and @state(member) != :exited
-        and before.state(member) == :stopped
-    }
-}
-
-// The signals in all the notices that an id has ever been given, oldest first.
-pub spec fn JobControl.signals_to(self, pid: Pid) -> [Signal] {
-  signals_in(@tables.notices, u32(pid))
-}
 
 spec fn signals_in(notices: [Notice], pid: Int) -> [Signal] {
   opaque
   notices.filter(notice => u32(notice.process) == pid).map(notice => notice.signal)
 }
 
-// The same rule on the models, where it also describes each part of a call.
+// What sending a signal has done to one process. Only hangups and continues are described in full.
+spec fn Tables.has_sent(self, before: Tables, pid: u32, signal: Signal, is_target: Bool) -> Bool {
+  signals = signals_in(@notices, pid)
+  earlier = signals_in(before.notices, pid)
+  if not (is_target and @living.has(pid)) {
+    return signals == earlier and @stopped.at(pid) == before.stopped.at(pid)
+  }
+
+  match signal {
+    :hangup => signals == earlier + [signal] and @stopped.at(pid) == before.stopped.at(pid)
+    :resume => signals == earlier + [signal] and @stopped.at(pid) == 0
+    else => signals == earlier or signals == earlier + [signal]
+  }
+}
+
+// The foreground group of a session's terminal, or no_group.
+spec fn Tables.foreground_of(self, session: SessionId) -> GroupId {
+  id = @entries.get(u32(session))?.session.terminal else return no_group
+  @terminals.get(u32(id))?.foreground else no_group
+}
+
+// has_hung_up_just_the_stranded on the models, where it also describes each part of a call.
 spec fn Tables.has_hung_up(self, before: Tables, lost_terminal: Int) -> Bool {
   opaque
   every pid: u32 {
@@ -78,6 +64,17 @@ proof fn quiet_step(before: Tables, after: Tables) {
   claim after.has_hung_up(before, 0)
 }
 
+// A first step that signals nobody and changes no count makes no difference.
+proof fn same_start(start: Tables, middle: Tables, end: Tables, lost_terminal: u32) {
+  require end.has_hung_up(middle, lost_terminal)
+  require middle.notices == start.notices, middle.looked_after == start.looked_after
+  require every pid: u32 {
+    not end.living.has(pid) or middle.stopped.at(pid) == start.stopped.at(pid)
+  }
+
+  claim end.has_hung_up(start, lost_terminal)
+}
+
 // Two steps make one, unless a count falls to 0 and rises again, or rises from 0 and falls again.
 proof fn join_steps(start: Tables, middle: Tables, end: Tables, lost_terminal: u32) {
   require middle.has_hung_up(start, lost_terminal), end.has_hung_up(middle, 0)
@@ -93,20 +90,7 @@ proof fn join_steps(start: Tables, middle: Tables, end: Tables, lost_terminal: u
   claim end.has_hung_up(start, lost_terminal)
 }
 
-proof fn hangups_in_public(before: JobControl, after: JobControl, lost_terminal: GroupId) {
-  require after.tables.has_hung_up(before.tables, u32(lost_terminal))
-  require every pid: u32 {
-    before.tables.living.has(pid) or not after.tables.living.has(pid)
-  }
-
-  claim after.has_hung_up_just_the_stranded(before, lost_terminal)
-
-  prove every group: GroupId {
-    group == no_group
-      or after.has_stranded(before, group) == after.tables.has_stranded(before.tables, u32(group))
-  }
-}
-
+// The loss of one outside parent strands that group or none.
 proof fn lost_parent(start: Tables, middle: Tables, end: Tables, member: u32, group: u32) {
   require start.can_signal(),
     start.is_id(group),
@@ -140,13 +124,17 @@ proof fn lost_parent(start: Tables, middle: Tables, end: Tables, member: u32, gr
   }
 }
 
-// A first step that signals nobody and changes no count makes no difference.
-proof fn same_start(start: Tables, middle: Tables, end: Tables, lost_terminal: u32) {
-  require end.has_hung_up(middle, lost_terminal)
-  require middle.notices == start.notices, middle.looked_after == start.looked_after
+// Restates the rule on the models in the terms that callers use.
+proof fn hangups_in_public(before: JobControl, after: JobControl, lost_terminal: GroupId) {
+  require after.tables.has_hung_up(before.tables, u32(lost_terminal))
   require every pid: u32 {
-    not end.living.has(pid) or middle.stopped.at(pid) == start.stopped.at(pid)
+    before.tables.living.has(pid) or not after.tables.living.has(pid)
   }
 
-  claim end.has_hung_up(start, lost_terminal)
+  claim after.has_hung_up_just_the_stranded(before, lost_terminal)
+
+  prove every group: GroupId {
+    group == no_group
+      or after.has_stranded(before, group) == after.tables.has_stranded(before.tables, u32(group))
+  }
 }

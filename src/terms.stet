@@ -1,0 +1,211 @@
+// The terms that the package's claims use, and that an importer's can use too. None of this is
+// compiled. Each reads the real records, apart from signals_to, and its own claim ties it to the
+// proofs' models.
+
+part of jobcontrol
+
+// A process's state, which is :exited if there's no such process.
+pub spec fn JobControl.state(self, pid: Pid) -> State {
+  opaque
+
+  claim (result != :exited) == @tables.living.has(u32(pid))
+  claim (result == :stopped) == (@tables.stopped.at(u32(pid)) != 0)
+
+  @tables.entries.get(u32(pid))?.process.state else :exited
+}
+
+// A process's parent, or 0 if it has none.
+pub spec fn JobControl.stored_parent(self, pid: Pid) -> Pid {
+  opaque
+
+  claim u32(result) == @tables.parent_of(u32(pid))
+
+  @tables.entries.get(u32(pid))?.process.parent else no_process
+}
+
+// A process's group, or 0 if there's no such process.
+pub spec fn JobControl.stored_group(self, pid: Pid) -> GroupId {
+  opaque
+
+  claim u32(result) == @tables.group_of(u32(pid))
+
+  @tables.entries.get(u32(pid))?.process.group else no_group
+}
+
+// A group's session, or 0 if there's no such group.
+pub spec fn JobControl.group_session(self, id: GroupId) -> SessionId {
+  opaque
+
+  claim u32(result) == @tables.sessions.at(u32(id))
+
+  @tables.entries.get(u32(id))?.group.session else no_session
+}
+
+// The session of a process's group, or none if there's no such process.
+pub spec fn JobControl.stored_session(self, pid: Pid) -> SessionId? {
+  group = @stored_group(pid)
+  if group == no_group { none } else { @group_session(group) }
+}
+
+// Whether every process but this one is in the group and the session that it was in before.
+pub spec fn JobControl.has_moved_only(self, before: JobControl, pid: Pid) -> Bool {
+  every other: Pid {
+    other == pid
+      or (@stored_group(other) == before.stored_group(other)
+        and @stored_session(other) == before.stored_session(other))
+  }
+}
+
+// Whether anything refers to this number, as a process, a parent, a group or a session.
+pub spec fn JobControl.is_in_use(self, id: Pid) -> Bool {
+  opaque
+
+  @stored_group(id) != no_group
+    or (any pid: Pid {
+      @stored_parent(pid) == id
+        or @stored_group(pid) == id.own_group()
+        or @stored_session(pid) == id.own_session()
+    })
+    or any terminal in @tables.terminals {
+      terminal.session == id.own_session() or terminal.foreground == id.own_group()
+    }
+}
+
+// Whether every id is in use.
+pub spec fn JobControl.is_full(self) -> Bool {
+  opaque
+
+  every id: Pid { not 0 < u32(id) < @tables.entries.size or @is_in_use(id) }
+}
+
+// Searches all the processes for living members whose parent is in another group of their session.
+pub spec fn JobControl.recount_outside_parents(self, id: GroupId) -> Int {
+  opaque
+
+  claim id == no_group or result == @tables.looked_after.count(u32(id)) by {
+    if id != no_group {
+      matches_search(
+        @tables.looked_after,
+        u32(id),
+        @tables.entries,
+        entry => @is_looked_after(entry.process, id),
+      )
+    }
+  }
+
+  @tables.entries.count(entry => @is_looked_after(entry.process, id))
+}
+
+spec fn JobControl.is_looked_after(self, process: Process, id: GroupId) -> Bool {
+  parent_group = @stored_group(process.parent)
+  process.group == id
+    and process.state != :exited
+    and parent_group != no_group
+    and parent_group != id
+    and @group_session(parent_group) == @group_session(id)
+}
+
+// Searches all the processes for a group's stopped members.
+pub spec fn JobControl.recount_stopped(self, id: GroupId) -> Int {
+  opaque
+
+  claim id == no_group or result == @tables.stopped.count(u32(id)) by {
+    if id != no_group {
+      matches_search(
+        @tables.stopped,
+        u32(id),
+        @tables.entries,
+        entry => entry.process.group == id and entry.process.state == :stopped,
+      )
+    }
+  }
+
+  @tables.entries.count(entry => entry.process.group == id and entry.process.state == :stopped)
+}
+
+// The signals in all the notices that an id has ever been given, oldest first.
+pub spec fn JobControl.signals_to(self, pid: Pid) -> [Signal] {
+  signals_in(@tables.notices, u32(pid))
+}
+
+// Whether a call orphaned a group, and left it with a member that was stopped.
+pub spec fn JobControl.has_stranded(self, before: JobControl, group: GroupId) -> Bool {
+  before.recount_outside_parents(group) > 0
+    and @recount_outside_parents(group) == 0
+    and any member: Pid {
+      @stored_group(member) == group
+        and @state(member) != :exited
+        and before.state(member) == :stopped
+    }
+}
+
+// Whether a call gave one hangup and then one continue to each living member of the groups that it
+// stranded, and of the one that lost its terminal, if any. It signaled nobody else.
+pub spec fn JobControl.has_hung_up_just_the_stranded(
+  self,
+  before: JobControl,
+  lost_terminal: GroupId,
+) -> Bool {
+  every pid: Pid {
+    group = @stored_group(pid)
+    if @state(pid) != :exited and (group == lost_terminal or @has_stranded(before, group)) {
+      @signals_to(pid) == before.signals_to(pid) + [Signal.hangup, :resume]
+        and @state(pid) == :running
+    } else {
+      @signals_to(pid) == before.signals_to(pid)
+        and (@state(pid) == before.state(pid) or @state(pid) == :exited)
+    }
+  }
+}
+
+// The session that has a terminal, or 0 if none does.
+pub spec fn JobControl.owner(self, id: TerminalId) -> SessionId {
+  @tables.terminals.get(u32(id))?.session else no_session
+}
+
+// A terminal's foreground group, or 0 if it has none.
+pub spec fn JobControl.foreground(self, id: TerminalId) -> GroupId {
+  @tables.terminals.get(u32(id))?.foreground else no_group
+}
+
+// The group that has the foreground in the session that a process leads, or else 0.
+pub spec fn JobControl.foreground_under(self, leader: Pid) -> GroupId {
+  @tables.foreground_of(leader.own_session())
+}
+
+// Whether tcsetpgrp's rules let a process give a group the foreground at once.
+pub spec fn JobControl.may_set_foreground(
+  self,
+  caller: Pid,
+  id: TerminalId,
+  group: GroupId,
+) -> Bool {
+  ignores_signal = @tables.entries.get(u32(caller))?.process.actions.background_write == :ignore
+  @state(caller) == :running
+    and @stored_session(caller) == @owner(id)
+    and @owner(id) != no_session
+    and @group_session(group) == @owner(id)
+    and (@stored_group(caller) == @foreground(id) or ignores_signal)
+}
+
+// Whether every terminal but this one is just as it was.
+pub spec fn JobControl.keeps_other_terminals(self, before: JobControl, id: TerminalId) -> Bool {
+  every other: TerminalId {
+    other == id
+      or identical(@tables.terminals.get(u32(other)), before.tables.terminals.get(u32(other)))
+  }
+}
+
+// Whether a process is running, in the session that has this terminal, and in its foreground group.
+pub spec fn JobControl.is_foreground_reader(self, pid: Pid, id: TerminalId) -> Bool {
+  process = @tables.entries.get(u32(pid))?.process else return false
+  terminal = @tables.terminals.get(u32(id)) else return false
+  process.state == :running
+    and terminal.session == @stored_session(pid)
+    and terminal.foreground == process.group
+}
+
+// What has been typed at a terminal and not yet read, oldest first.
+pub spec fn JobControl.unread(self, id: TerminalId) -> [u8] {
+  if @tables.terminals.get(u32(id)) is some(terminal) { terminal.input.contents() } else { [] }
+}
