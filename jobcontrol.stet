@@ -146,7 +146,6 @@ pub fn JobControl.new(
   }
 
   for number in 1..Int(max_id) + 1 {
-    invariant tables.mirrors_models() and tables.entries.size == max_id + 1
     invariant every id: u32 { tables.is_free(id) == (0 < id < number) }
 
     tables.release_if_unused(u32(number))

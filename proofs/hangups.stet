@@ -114,14 +114,6 @@ proof fn lost_parent(start: Tables, middle: Tables, end: Tables, member: u32, gr
   claim end.has_hung_up(start, 0)
 
   emptiness(start.stopped, group)
-  bounds(start.looked_after, member, group)
-  prove every other: u32 {
-    other == 0
-      or end.has_stranded(start, other)
-        == (other == group
-          and middle.looked_after.count(group) == 0
-          and middle.stopped.count(group) > 0)
-  }
 }
 
 // Restates the rule on the models in the terms that callers use.
@@ -132,9 +124,4 @@ proof fn hangups_in_public(before: JobControl, after: JobControl, lost_terminal:
   }
 
   claim after.has_hung_up_just_the_stranded(before, lost_terminal)
-
-  prove every group: GroupId {
-    group == no_group
-      or after.has_stranded(before, group) == after.tables.has_stranded(before.tables, u32(group))
-  }
 }

@@ -174,6 +174,5 @@ proof fn after_move_is_counted(
   claim now.has_hung_up(start, 0)
 
   after_all_children(start, before, pid, from, to)
-  bounds(start.looked_after, u32(pid), u32(from))
   if before.looked_after.at(0) != 0 { join_steps(start, before, now, 0) }
 }

@@ -15,7 +15,6 @@ proof fn has_a_session(tables: Tables, pid: u32) {
     and tables.is_id(session)
     and tables.sessions.count(session) > 0
 
-  neighbors(tables.members, pid)
   prove u32(tables.entries[group].group.session) == session
   bounds(tables.sessions, u32(group), session)
 }
@@ -41,7 +40,6 @@ proof fn counts_nobody(tables: Tables, group: u32) {
   claim tables.stopped.count(group) == 0 and tables.looked_after.count(group) == 0
   claim every pid: u32 { tables.group_of(pid) != group }
 
-  start_walk(tables.members, group)
   emptiness(tables.stopped, group)
   emptiness(tables.looked_after, group)
 }
@@ -319,32 +317,12 @@ proof fn free_means_not_in_use(jobs: JobControl, id: Pid) {
   claim tables.is_free(number) == not jobs.is_in_use(id)
 
   all_have_sessions(tables)
-  start_walk(tables.members, number)
   start_walk(tables.children, number)
   emptiness(tables.sessions, number)
-  if tables.is_free(number) {
-    prove tables.is_unused(number)
-    prove every pid: Pid {
-      jobs.stored_parent(pid) != id
-        and jobs.stored_group(pid) != id.own_group()
-        and jobs.stored_session(pid) != id.own_session()
-    }
-  } else {
+  if not tables.is_free(number) {
     prove every group: u32 {
       tables.sessions.at(group) == 0
         or jobs.stored_group(Pid(u32(tables.members.at(group).first))) == GroupId(group)
-    } by {
-      neighbors(tables.members, group)
     }
-  }
-}
-
-proof fn full_means_none_free(jobs: JobControl) {
-  claim jobs.is_full() == every id: u32 { not jobs.tables.is_free(id) }
-
-  prove every id: Pid {
-    not jobs.tables.is_id(u32(id)) or jobs.tables.is_free(u32(id)) == not jobs.is_in_use(id)
-  } by {
-    if jobs.tables.is_id(u32(id)) { free_means_not_in_use(jobs, id) }
   }
 }

@@ -79,10 +79,6 @@ pub proof fn matches_search<T: Exact>(
   require items.size == tally.size(),
     every at, item in items { is_counted(item) == (tally.at(at) == id) }
   claim items.count(is_counted) == tally.count(id)
-
-  prove every n in 0..=items.size {
-    items[..n].count(is_counted) == tally.ids[..n].count(each => each == id)
-  }
 }
 
 // Two items that are counted elsewhere leave room for a count to grow.
@@ -93,6 +89,4 @@ pub proof fn has_room(tally: Tally, item: u32, other: u32, id: u32) {
     tally.at(item) != id,
     tally.at(other) != id
   claim tally.count(id) < tally.size() - 1
-
-  bounds(tally.with_item(item, id), other, id)
 }

@@ -43,13 +43,11 @@ pub fn JobControl.group(self, id: GroupId) -> GroupInfo? {
 // Visits each member that hasn't been reaped, in no particular order.
 pub fn JobControl.each_member(self, group: GroupId, visit: fn(Pid)) {
   if not @tables.has_group(group) { return }
-  proof start_walk(@tables.members, u32(group))
   var member = @tables.read_group(group).first_member
   while member != no_process {
     invariant member == no_process or @tables.group_of(u32(member)) == u32(group)
     decreases @tables.members.at(u32(member)).rank
 
-    proof walk(@tables.members, u32(member))
     visit(member)
     member = @tables.read_process(member).next_member
   }
@@ -80,22 +78,15 @@ pub fn JobControl.set_group(edit self, caller: Pid, target: Pid, group: GroupId,
 
   claim if succeeds { @has_hung_up_just_the_stranded(old self, no_group) }
 
-  proof all_have_sessions(@tables)
   @tables.check_move(caller, target, group)
   if @tables.read_process(target).group == group {
-    proof {
-      quiet_step(@tables, @tables)
-      hangups_in_public(self, self, no_group)
-    }
+    proof hangups_in_public(self, self, no_group)
 
     return
   }
 
   @tables.move(target, group, @tables.session_of(target), notify)
-  proof {
-    hangups_in_public(old self, self, no_group)
-    moved_only(old self, self, target)
-  }
+  proof moved_only(old self, self, target)
 }
 
 // Makes the caller the leader of a new session and a new group, as setsid does.
@@ -184,12 +175,7 @@ fn Tables.move(edit self, pid: Pid, to: GroupId, session: SessionId, notify: fn(
     proof join_steps(old self, moved, self, 0)
   }
 
-  spec counted = self
   @close_group_if_empty(from)
-  proof {
-    quiet_step(counted, self)
-    join_steps(old self, counted, self, 0)
-  }
 }
 
 fn Tables.change_group(edit self, pid: Pid, to: GroupId, session: SessionId) {
@@ -230,11 +216,6 @@ fn Tables.move_stop(edit self, _pid: Pid, from: GroupId, to: GroupId) {
     and @stopped.at(u32(_pid)) == u32(from)
     and from != to
   claim @mirrors_models() and @stopped == (old @stopped).with_item(u32(_pid), u32(to))
-
-  proof {
-    bounds(@stopped, u32(_pid), u32(from))
-    has_room(@stopped, u32(_pid), 0, u32(to))
-  }
 
   @entries[u32(from)].group.stopped_members -= 1
   @entries[u32(to)].group.stopped_members += 1
@@ -294,10 +275,7 @@ fn Tables.close_group_if_empty(edit self, id: GroupId) {
 
   Group { first_member, session, .. } = @read_group(id)
   if first_member != no_process { return }
-  proof {
-    counts_nobody(self, u32(id))
-    bounds(@sessions, u32(id), @sessions.at(u32(id)))
-  }
+  proof counts_nobody(self, u32(id))
 
   @leave_foreground(id)
   spec left = self
@@ -321,7 +299,6 @@ fn Tables.forget_group(edit self, id: GroupId) {
   claim @mirrors_models() and @sessions == (old @sessions).with_item(u32(id), 0)
 
   session = @entries[u32(id)].group.session
-  proof bounds(@sessions, u32(id), u32(session))
   @entries[u32(session)].session.group_count -= 1
   @entries[u32(id)].group = Group {}
   @sessions = proof_only(@sessions.with_item(u32(id), 0))

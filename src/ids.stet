@@ -40,13 +40,7 @@ fn Tables.take_id(edit self) -> Pid fails Refusal {
   }
 
   pid = @first_free
-  proof start_walk(@free_ids, free_queue)
   if pid == no_process { fail :out_of_ids }
-
-  proof {
-    neighbors(@free_ids, free_queue)
-    neighbors(@free_ids, u32(pid))
-  }
 
   @first_free = @entries[u32(pid)].process.next_sibling
   @free_ids = proof_only(@free_ids.without(u32(pid)))

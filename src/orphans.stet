@@ -51,6 +51,8 @@ fn Tables.count_exit(edit self, pid: Pid, notify: fn(Notice)) {
   var child = @read_process(pid).first_child
   while child != no_process {
     invariant @can_signal() and (child == no_process or @parent_of(u32(child)) == u32(pid))
+
+    // Each group that has been stranded so far has been hung up once.
     invariant @has_hung_up(old self, 0)
     invariant every id: u32 {
       id == 0 or @looked_after.count(id) <= (old @looked_after).count(id)
@@ -89,12 +91,13 @@ fn Tables.count_move(edit self, pid: Pid, from: GroupId, to: GroupId, notify: fn
   var child = @read_process(pid).first_child
   while child != no_process {
     invariant @can_signal() and (child == no_process or @parent_of(u32(child)) == u32(pid))
+
+    // The earlier children are recounted, and each group that this stranded has been hung up once.
     invariant @has_counted_move_up_to(old self, pid, to, child) and @has_hung_up(old self, 0)
     decreases @children.at(u32(child)).rank
 
     spec before = self
     proof {
-      walk(@children, u32(child))
       before_child_is_recounted(old self, self, pid, from, to, child)
     }
 
@@ -195,7 +198,6 @@ fn Tables.uncount_outside_parent(edit self, _member: Pid, group: GroupId) {
     and @looked_after.at(u32(_member)) == u32(group)
   claim @mirrors_models() and @looked_after == (old @looked_after).with_item(u32(_member), 0)
 
-  proof bounds(@looked_after, u32(_member), u32(group))
   @entries[u32(group)].group.outside_parents -= 1
   @looked_after = proof_only(@looked_after.with_item(u32(_member), 0))
 }

@@ -50,13 +50,11 @@ pub fn JobControl.process(self, pid: Pid) -> ProcessInfo? {
 // Visits each child that hasn't been reaped, in no particular order.
 pub fn JobControl.each_child(self, parent: Pid, visit: fn(Pid)) {
   if not @tables.has_process(parent) { return }
-  proof start_walk(@tables.children, u32(parent))
   var child = @tables.read_process(parent).first_child
   while child != no_process {
     invariant child == no_process or @tables.parent_of(u32(child)) == u32(parent)
     decreases @tables.children.at(u32(child)).rank
 
-    proof walk(@tables.children, u32(child))
     visit(child)
     child = @tables.read_process(child).next_sibling
   }
@@ -72,14 +70,11 @@ pub fn JobControl.spawn(edit self) -> Pid fails Refusal {
       and @stored_session(result) == result.own_session()
   }
 
-  proof {
-    full_means_none_free(self)
-    all_have_sessions(@tables)
-  }
+  proof all_have_sessions(@tables)
 
   pid = @tables.take_id()
   proof free_means_not_in_use(old self, pid)
-  proof { counts_nobody(old @tables, u32(pid)) }
+  proof counts_nobody(old @tables, u32(pid))
   @tables.start_process(pid, Actions {})
   @tables.open_group(pid.own_group(), pid.own_session())
   @tables.add_member(pid, pid.own_group())
@@ -100,7 +95,6 @@ pub fn JobControl.fork(edit self, parent: Pid) -> Pid fails Refusal {
   @tables.check_running(parent)
   proof has_a_session(@tables, u32(parent))
   Process { actions, group, .. } = @tables.read_process(parent)
-  proof full_means_none_free(self)
   child = @tables.take_id()
   proof free_means_not_in_use(old self, child)
   @tables.start_process(child, actions)
@@ -157,8 +151,6 @@ pub fn JobControl.exit(edit self, pid: Pid, notify: fn(Notice)) fails Refusal {
   proof {
     exit_keeps_rules(old @tables, @tables, u32(pid))
     join_steps(old @tables, released, counted, u32(lost_terminal))
-    quiet_step(counted, @tables)
-    join_steps(old @tables, counted, @tables, u32(lost_terminal))
     hangups_in_public(old self, self, lost_terminal)
   }
 }
@@ -254,7 +246,6 @@ fn Tables.disown_children(edit self, parent: Pid) {
   spec before = @entries
   while child != no_process {
     invariant child == no_process or @children.at(u32(child)).list == u32(parent)
-    invariant @entries.size == before.size
     invariant every number, entry in @entries {
       was = before[number]
       entry

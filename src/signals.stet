@@ -69,7 +69,6 @@ fn Tables.send_to_group(edit self, group: GroupId, signal: Signal, notify: fn(No
 
     decreases @members.at(u32(member)).rank
 
-    proof walk(@members, u32(member))
     @send(member, signal, notify)
     member = @read_process(member).next_member
   }

@@ -93,7 +93,6 @@ pub fn JobControl.set_foreground(
   // Only the terminal's session can choose, and from the background only by ignoring SIGTTOU.
   claim (succeeds and result == :granted) == (old self).may_set_foreground(caller, id, group)
 
-  proof all_have_sessions(@tables)
   @tables.check_user(caller, id)
   if not @tables.has_group(group) { fail :no_such_group }
   if @tables.read_group(group).session != @tables.session_of(caller) { fail :other_session }
@@ -278,13 +277,7 @@ fn Tables.release_terminal(edit self, session: SessionId, notify: fn(Notice)) {
   claim @can_signal() and @has_hung_up(old self, u32((old self).foreground_of(session)))
 
   foreground = @free_terminal(session)
-  spec freed = self
   if foreground != no_group { @hang_up_group(foreground, notify) }
-  proof if foreground == no_group {
-    quiet_step(old self, self)
-  } else {
-    same_start(old self, freed, self, u32(foreground))
-  }
 }
 
 // Returns the group that had the foreground, or no_group.
