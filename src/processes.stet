@@ -162,9 +162,9 @@ pub fn JobControl.reap(edit self, pid: Pid) fails Refusal {
   claim if succeeds { @stored_group(pid) == no_group }
 
   if not @tables.has_process(pid) { fail :no_such_process }
-  if @tables.is_alive(pid) { fail :not_exited }
+  Process { state, group, .. } = @tables.read_process(pid)
+  if state != :exited { fail :not_exited }
 
-  group = @tables.read_process(pid).group
   @tables.remove_child(pid)
   @tables.remove_member(pid)
   proof reap_keeps_rules(old @tables, @tables, u32(pid))
@@ -211,6 +211,7 @@ fn Tables.check_running(self, caller: Pid) fails Refusal {
   if @entries[u32(caller)].process.state != :running { fail :not_running }
 }
 
+// A free id has no group, parent or children, so its links are left for add_member and add_child.
 fn Tables.start_process(edit self, pid: Pid, actions: Actions) {
   proved require @mirrors_models() and @is_id(u32(pid)) and not @is_free(u32(pid))
   proved require @stopped.at(u32(pid)) == 0
@@ -219,7 +220,10 @@ fn Tables.start_process(edit self, pid: Pid, actions: Actions) {
     and @children.at(u32(pid)).first == 0
   claim @mirrors_models() and identical(@living, (old @living).with_key(u32(pid)))
 
-  @entries[u32(pid)].process = Process { state: :running, actions }
+  edit process = @entries[u32(pid)].process
+  process.state = :running
+  process.has_execed = false
+  process.actions = actions
   @living = proof_only(@living.with_key(u32(pid)))
 }
 
