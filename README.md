@@ -3,7 +3,8 @@ POSIX-style job control for a small kernel, as a Stet package. It keeps processe
 sessions, and decides who may use each terminal. It stops a job that reads from the background, and
 hangs up a stopped job when nobody is left to resume it.
 
-Add it to a program with `stet add PATH/TO/THIS/FOLDER kernel/jobcontrol`.
+Add it to a program with `stet add PATH/TO/THIS/FOLDER kernel/jobcontrol`. That runs some of
+its proofs, which can take a minute or two.
 
 ```stet
 import kernel/jobcontrol { JobControl, Notice, TerminalId }
@@ -84,21 +85,63 @@ test/scale.stet times these with a million ids, which take 64 MB:
 | An exit and reap, in random order across a million processes | about 300 ns |
 
 ## What's proved
-These hold for calls that return. They're proved with this project's own notice functions.
+These hold after any sequence of calls, with any arguments. The claims are on `JobControl` and its
+methods, src/terms.stet defines their terms, and src/valid.stet says what's true between calls.
+
+**Counts and orphans**
+- A group's counts of outside parents and of stopped members always match a search of all the
+  processes.
+- When `exit`, `set_group` or `start_session` orphans a group that has a stopped member, each living
+  member gets exactly one hangup and then one continue, and is left running. So does the foreground
+  group when its session's leader exits, just once even if that also orphans it. Those calls signal
+  nobody else, and no other call can orphan a group.
+- `hang_up` gives one hangup and then one continue to the session's leader and to each living member
+  of the foreground group, and signals nobody else.
+
+**Sessions and ids**
+- No process joins a group in another session. A group keeps its session while it exists, a child
+  starts in its parent's group, and `set_group` leaves a process in its session. `start_session`
+  only moves the caller, to a session that nobody was in. No call moves any other process.
+- A running process that doesn't lead a session can always start a group, or join one in its session.
+- `spawn` and `fork` return an id that no process, group, session or terminal refers to. They only
+  fail if there's no such id, or the parent isn't running.
+
+**Terminals**
 - `read` gives nothing to a process outside its terminal's foreground group, and leaves the input
-  unread. A running process in that group gets the oldest input, as much as fits. That the right
-  group has the foreground is only tested.
-- `set_group` leaves the process in the session that it was in, and changes nobody else's group.
-  That it accepts every legal move is only tested.
-- A refused call changes nothing.
-- No method of a `JobControl` allocates or frees memory, unless the function that you pass it does.
+  unread. A running process in that group gets the oldest input, as much as fits.
+- The foreground is always a group of the terminal's own session. Only `acquire_terminal` and
+  `set_foreground` give it to a group. The first never takes a terminal that has a session. The
+  second is granted just to a running process of that session, which is in the foreground or ignores
+  SIGTTOU.
+- Input that was typed for one session is never read by the next. Only `type_in` adds any, and only
+  while the terminal has a session.
+
+**Every call**
+- A refused call changes nothing, and signals nobody.
+- No call panics, loops forever, or allocates or frees memory, unless the function that you pass it
+  does. `JobControl.new` allocates, and can run out of memory.
+
+### Where the proofs stop
+- **Notices.** The claims are about a list that only the proofs keep, to which `apply_signal` adds
+  each notice. That your function is passed just those notices is only tested.
+- **Your notice function.** Stet proves a function that takes a closure once for each closure. Here
+  one of them is a port about which the proofs know nothing (proved.stet), so they don't depend on
+  what it does. To have a rule proved on your own code too, claim it on your function that makes the
+  call, as slow/importer.sh does.
 
 ## What's only tested
-The rest, including that the counts of outside parents match a full recount, that a newly orphaned
-group gets exactly one hangup and then one continue, and that an id isn't reused too soon. The tests
-make long runs of random calls on the package and on a plain version that searches for everything
-(tests/plain.tests), and compare every answer, notice and count after each call. The counts are also
-recounted at a million processes.
+- **That no call searches all the processes.** A proved limit on a call's work would have to limit
+  your notice function too. test/crowded.stet times random calls of every method that changes
+  something, beside a million other processes, and fails if any one is slow enough to have searched
+  them. test/scale.stet runs the largest exits.
+- **The finer rules:** what the other signals do and whom they reach, a notice's `change`, that all
+  of a group's hangups come before its continues, the rules for writes and settings, when a parent
+  may move a child, which refusal a call gives, the order in which ids are reused, and what
+  `process`, `each_child` and `each_member` report.
 
-Every id that you pass in is checked. The package's own links and counts are checked for range as it
-runs, so a bug there would panic.
+For those finer rules, the tests make long runs of random calls on the package and on a plain version
+that searches for everything (tests/plain.tests), and compare every answer, notice and count after
+each call. The order of ids has a test of its own.
+
+Every id that you pass in is checked. The built code also keeps range checks on the package's own
+links and counts, though they're proved never to fail.
