@@ -1,5 +1,5 @@
-import jobcontrol { Actions, JobControl }
-import ./helpers { Notices, bring_forward, console, log_in, start_command }
+import jobcontrol { Actions, JobControl, Notice, Signal }
+import ./helpers { Notices, bring_forward, console, log_in, no_notices, start_command }
 
 // What the package asks a kernel to say of a process that blocks all three stop signals.
 const blocks_all = Actions { suspend: :handle, background_read: :ignore, background_write: :ignore }
@@ -21,4 +21,43 @@ test "a member that blocks SIGTTIN still gets it when its job reads from the bac
   jobs.set_actions(jobs.fork(reader), blocks_all)
   expect jobs.read(reader, console, edit buffer, notice => notices.add(notice)) == :signaled
   expect notices.text() == "SIGTTIN 3, SIGTTIN 2 stopped"
+}
+
+type Step = fork | exec | lose_parent | lose_foreground | stop_and_resume
+
+// A mask outlasts all these steps, so none of them can change what it does.
+test "a blocked signal never stops a process, and is never lost" (steps: List<Step>) {
+  var jobs = JobControl.new(u32(steps.size + 2)), notices = Notices {}
+  shell = log_in(edit jobs)
+  var pid = start_command(edit jobs, shell)
+  group = pid.own_group()
+  bring_forward(edit jobs, shell, pid)
+  jobs.set_actions(pid, blocks_all)
+  for step in steps {
+    match step {
+      :fork => pid = jobs.fork(pid)
+      :exec => jobs.exec(pid)
+      :lose_parent => {
+        child = jobs.fork(pid)
+        jobs.exit(pid, no_notices)
+        pid = child
+      }
+      :lose_foreground => bring_forward(edit jobs, shell, shell)
+      :stop_and_resume => {
+        jobs.signal_group(group, :stop, _ => {})
+        jobs.signal_group(group, :resume, _ => {})
+      }
+    }
+  }
+
+  signal = each(Signal.suspend, Signal.background_read, Signal.background_write)
+  jobs.signal_process(pid, signal, notice => notices.add(notice))
+  expect notices.all == [Notice { process: pid, signal, change: :unchanged }]
+
+  // Nor does the terminal signal for it. It lets the process change settings, and refuses a read.
+  expect jobs.request_change(pid, console, no_notices) == :granted
+  if steps.has(:lose_foreground) {
+    var buffer = [u8(0); 4]
+    expect jobs.read(pid, console, edit buffer, no_notices) fails :in_background
+  }
 }
