@@ -25,15 +25,16 @@ SPEC.md is a brief, so POSIX decides what it leaves open, apart from these.
 - A group that's already orphaned isn't hung up again. If a member is then stopped by SIGSTOP, or a
   parent moves a stopped child into it, that process stays stopped until someone continues it.
 - SIGTSTP, SIGTTIN and SIGTTOU don't stop an orphaned group's members, though a handler still gets
-  them. A stop signal that changes nothing and has no handler gives no notice.
+  them. A stop signal that changes nothing gives no notice, unless it's handled or blocked.
+- A signal that's blocked stays blocked in a child and in a new program.
 - A hangup is always followed by a continue, even for a process that's running.
 - When a session's leader exits, the session loses its terminal and the foreground group is hung up.
   If that exit also orphans the group, it's still hung up just once.
 - A process that has exited stays in its group until it's reaped, but gets no signals, and its
   parent doesn't count as an outside parent.
-- A background read is refused if the reader is orphaned or ignores SIGTTIN. A background write
-  under TOSTOP, or a change of settings or foreground, is allowed if the caller ignores SIGTTOU, and
-  is otherwise refused if it's orphaned.
+- A background read is refused if the reader is orphaned, or ignores or blocks SIGTTIN. A background
+  write under TOSTOP, or a change of settings or foreground, is allowed if the caller ignores or
+  blocks SIGTTOU, and is otherwise refused if it's orphaned.
 - When the foreground group ends, no group has the foreground until one is given it.
 - Unread input goes to whichever group next reads in the foreground. A signal key or the loss of the
   terminal discards it, and a terminal with no session takes no input.

@@ -51,7 +51,7 @@ demo/main.stet follows a whole login. Build it with `stet build demo/main.stet -
 | `fork`, `exec`, `exit`, `reap` | fork, exec, exit or a fatal signal, and wait |
 | `set_group`, `start_session` | setpgid and setsid |
 | `signal_process`, `signal_group` | kill and killpg |
-| `set_actions` | sigaction, for SIGTSTP, SIGTTIN and SIGTTOU |
+| `set_actions` | sigaction and sigprocmask, for SIGTSTP, SIGTTIN and SIGTTOU |
 | `acquire_terminal`, `set_foreground` | TIOCSCTTY and tcsetpgrp |
 | `read` | A read from a terminal |
 | `request_write`, `request_change`, `set_stops_writers` | The checks before write and tcsetattr, and TOSTOP |
@@ -65,6 +65,9 @@ has the finer rules, and the places where they differ from POSIX.
 - **Deliver the notices.** A call that can signal takes a function, and passes it a `Notice` for
   each process. Its `change` says whether to park or wake that process. The function can't call back
   into the package, so if a signal is fatal, call `exit` afterward.
+- **Keep blocked signals pending.** Say `:block` in `set_actions` while a process blocks a stop
+  signal. It then gets a notice that changes nothing. When it unblocks the signal, set its real
+  action and send the signal again, unless a SIGCONT has come since.
 - **Repeat a call that waits.** After `:signaled`, repeat it when the process next runs. After
   `:empty`, repeat it when there's input, or the terminal is hung up.
 - **Reap every process that exits,** even one with no parent, or its id is never freed. To give a
@@ -111,8 +114,8 @@ methods, src/terms.stet defines their terms, and src/valid.stet says what's true
   unread. A running process in that group gets the oldest input, as much as fits.
 - The foreground is always a group of the terminal's own session. Only `acquire_terminal` and
   `set_foreground` give it to a group. The first never takes a terminal that has a session. The
-  second is granted just to a running process of that session, which is in the foreground or ignores
-  SIGTTOU.
+  second is granted just to a running process of that session, which is in the foreground, or
+  ignores or blocks SIGTTOU.
 - Input that was typed for one session is never read by the next. Only `type_in` adds any, and only
   while the terminal has a session.
 

@@ -57,7 +57,8 @@ pub fn JobControl.read(
 
   @tables.check_user(caller, id)
   if not @tables.has_foreground(caller, id) {
-    if @tables.read_process(caller).actions.background_read == :ignore { fail :in_background }
+    action = @tables.read_process(caller).actions.background_read
+    if action.is_ignored_or_blocked() { fail :in_background }
     @tables.signal_background(caller, :background_read, notify)
     return :signaled
   }

@@ -21,9 +21,12 @@ pub type Change = stopped | resumed | unchanged
 // whether the signal ends the process, in which case it calls exit.
 pub data Notice { process: Pid, signal: Signal, change: Change }
 
-// How a process takes a signal. If it blocks :background_read or :background_write, say :ignore.
-// If it blocks :suspend, say :handle, and send the signal again when it's unblocked.
-pub type Action = stop | ignore | handle
+// How a process takes a signal. While it blocks one, say :block, whatever it would do otherwise.
+// The kernel then gets a notice to keep pending, and sends the signal again when it's unblocked.
+pub type Action = stop | ignore | handle | block
+
+// Whether a terminal sends no signal on behalf of a caller that takes it this way.
+fn Action.is_ignored_or_blocked(self) -> Bool { self is :ignore | :block }
 
 // How a process takes each of the three stop signals that it may refuse.
 pub data Actions {
@@ -138,11 +141,11 @@ fn effect(signal: Signal, state: State, actions: Actions, is_orphaned: Bool) -> 
     // A terminal doesn't stop an orphaned group, since nobody would resume it.
     :stop => if state == :running and not is_orphaned { :stopped } else { none }
     :ignore => none
-    :handle => :unchanged
+    :handle | :block => :unchanged
   }
 }
 
-// A new program has none of the old one's handlers, but goes on ignoring what that ignored.
+// A new program has none of the old one's handlers, but ignores and blocks what that did.
 fn Actions.after_exec(self) -> Actions {
   Actions {
     suspend: @suspend.after_exec(),

@@ -78,7 +78,7 @@ pub fn JobControl.acquire_terminal(edit self, caller: Pid, id: TerminalId) fails
 }
 
 // Gives the foreground to a group of the caller's session, as tcsetpgrp does. To take it back from
-// the background, a shell has to ignore :background_write.
+// the background, a shell has to ignore or block :background_write.
 pub fn JobControl.set_foreground(
   edit self,
   caller: Pid,
@@ -90,7 +90,7 @@ pub fn JobControl.set_foreground(
   claim @foreground(id)
     == if succeeds and result == :granted { group } else { (old self).foreground(id) }
 
-  // Only the terminal's session can choose, and from the background only by ignoring SIGTTOU.
+  // Only the terminal's session can choose. From the background, it must ignore or block SIGTTOU.
   claim (succeeds and result == :granted) == (old self).may_set_foreground(caller, id, group)
 
   @tables.check_user(caller, id)
@@ -248,11 +248,10 @@ fn Tables.admit(edit self, caller: Pid, id: TerminalId, notify: fn(Notice)) -> A
   claim @can_signal() and if fails { identical(self, old self) }
   claim (succeeds and result == :granted)
     == (@group_of(u32(caller)) == u32(@terminals[u32(id)].foreground)
-      or (old @entries)[u32(caller)].process.actions.background_write == :ignore)
+      or (old @entries)[u32(caller)].process.actions.background_write is :ignore | :block)
 
-  if @has_foreground(caller, id) or @read_process(caller).actions.background_write == :ignore {
-    return :granted
-  }
+  action = @read_process(caller).actions.background_write
+  if @has_foreground(caller, id) or action.is_ignored_or_blocked() { return :granted }
 
   @signal_background(caller, :background_write, notify)
   :signaled

@@ -180,12 +180,12 @@ pub spec fn JobControl.may_set_foreground(
   id: TerminalId,
   group: GroupId,
 ) -> Bool {
-  ignores_signal = @tables.entries.get(u32(caller))?.process.actions.background_write == :ignore
+  action = @tables.entries.get(u32(caller))?.process.actions.background_write
   @state(caller) == :running
     and @stored_session(caller) == @owner(id)
     and @owner(id) != no_session
     and @group_session(group) == @owner(id)
-    and (@stored_group(caller) == @foreground(id) or ignores_signal)
+    and (@stored_group(caller) == @foreground(id) or action == :ignore or action == :block)
 }
 
 // Whether every terminal but this one is just as it was.

@@ -1,8 +1,7 @@
 import jobcontrol { Actions, JobControl, Notice, Signal }
 import ./helpers { Notices, bring_forward, console, log_in, no_notices, start_command }
 
-// What the package asks a kernel to say of a process that blocks all three stop signals.
-const blocks_all = Actions { suspend: :handle, background_read: :ignore, background_write: :ignore }
+const blocks_all = Actions { suspend: :block, background_read: :block, background_write: :block }
 
 test "^Z doesn't stop a program that was started with SIGTSTP blocked" {
   var jobs = JobControl.new(8), notices = Notices {}

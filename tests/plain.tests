@@ -175,7 +175,8 @@ fn System.apply(edit self, call: Call, new_pid: Pid?) -> Answer fails Refusal {
 fn System.read(edit self, user: Process, id: TerminalId, size: Size) -> Answer fails Refusal {
   var buffer = List.filled(size, u8(0)), count = 0
   if @find_terminal(id).foreground != user.group {
-    if user.actions.background_read == :ignore or @recount(user.group) == 0 { fail :in_background }
+    if user.actions.background_read is :ignore | :block { fail :in_background }
+    if @recount(user.group) == 0 { fail :in_background }
     @signal_group(user.group, :background_read)
     return :reading(:signaled, buffer)
   }
@@ -200,7 +201,7 @@ fn System.acquire_terminal(edit self, caller: Process, id: TerminalId) fails Ref
 
 fn System.request_change(edit self, user: Process, id: TerminalId) -> Access fails Refusal {
   if @find_terminal(id).foreground == user.group { return :granted }
-  if user.actions.background_write == :ignore { return :granted }
+  if user.actions.background_write is :ignore | :block { return :granted }
   if @recount(user.group) == 0 { fail :in_background }
   @signal_group(user.group, :background_write)
   :signaled
@@ -217,7 +218,7 @@ fn System.find_terminal(self, id: TerminalId) -> Terminal fails Refusal {
 }
 
 fn without_handler(action: Action) -> Action {
-  if action == :ignore { :ignore } else { :stop }
+  if action is :ignore | :block { action } else { :stop }
 }
 
 fn System.signal_group(edit self, group: GroupId, signal: Signal) {
