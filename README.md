@@ -111,13 +111,14 @@ methods, src/terms.stet defines their terms, and src/valid.stet says what's true
 
 **Terminals**
 - `read` gives nothing to a process outside its terminal's foreground group, and leaves the input
-  unread. A running process in that group gets the oldest input, as much as fits.
+  unread. A running process in that group gets the oldest input, as much as fits, or is told that
+  there's none. Nothing else is written to its buffer.
 - The foreground is always a group of the terminal's own session. Only `acquire_terminal` and
   `set_foreground` give it to a group. The first never takes a terminal that has a session. The
   second is granted just to a running process of that session, which is in the foreground, or
   ignores or blocks SIGTTOU.
 - Input that was typed for one session is never read by the next. Only `type_in` adds any, and only
-  while the terminal has a session.
+  while the terminal has a session. It keeps as much as there's room for.
 
 **Every call**
 - A refused call changes nothing, and signals nobody.

@@ -7,7 +7,7 @@ pub fn ByteQueue.new(capacity: Size) -> ByteQueue { ByteQueue { ring: List.fille
 
 // Adds as many bytes as fit, and returns how many that was.
 pub fn ByteQueue.push(edit self, bytes: [u8]) -> Size {
-  claim result == min(bytes.size, @ring.size - old @size)
+  claim result == min(bytes.size, @capacity() - old @size)
   claim @contents() == (old self).contents() + bytes[..result]
 
   count = min(bytes.size, @ring.size - @size)
@@ -23,6 +23,7 @@ pub fn ByteQueue.push(edit self, bytes: [u8]) -> Size {
 pub fn ByteQueue.pop(edit self, edit buffer: [u8]) -> Size {
   claim result == min(buffer.size, old @size)
   claim buffer[..result] + @contents() == (old self).contents()
+  claim buffer[result..] == (old buffer)[result..]
 
   count = min(buffer.size, @size)
   before_end = min(count, @ring.size - @first)
@@ -42,6 +43,8 @@ fn ByteQueue.position(self, offset: Size) -> Size {
   at = @first + offset
   if at < @ring.size { at } else { at - @ring.size }
 }
+
+pub spec fn ByteQueue.capacity(self) -> Int { @ring.size }
 
 // The bytes in the queue, oldest first.
 pub spec fn ByteQueue.contents(self) -> [u8] {

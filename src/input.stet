@@ -15,7 +15,8 @@ pub fn JobControl.type_in(edit self, id: TerminalId, bytes: [u8]) -> Size fails 
   claim @keeps_other_terminals(old self, id)
   claim fails == ((old self).owner(id) == no_session)
   claim if succeeds {
-    result <= bytes.size and @unread(id) == (old self).unread(id) + bytes[..result]
+    result == min(bytes.size, (old self).input_capacity(id) - (old self).unread(id).size)
+      and @unread(id) == (old self).unread(id) + bytes[..result]
   }
 
   @tables.check_terminal(id)
@@ -47,12 +48,18 @@ pub fn JobControl.read(
   // Nothing is read that wasn't typed.
   claim if waiting.is_empty() { buffer == old buffer and @unread(id).is_empty() }
 
-  // The foreground gets the oldest input, and as much of it as fits.
+  claim if is_foreground and waiting.is_empty() {
+    succeeds and if buffer.is_empty() { result is :received(0) } else { result is :empty }
+  }
+
+  // The foreground gets the oldest input, and as much of it as fits. The rest of the buffer is left
+  // alone, since the ring still holds bytes that were typed for earlier sessions.
   claim if is_foreground and waiting.size > 0 {
     succeeds
       and result is :received(size)
       and size == min(buffer.size, waiting.size)
       and buffer[..size] + @unread(id) == waiting
+      and buffer[size..] == (old buffer)[size..]
   }
 
   @tables.check_user(caller, id)

@@ -209,3 +209,8 @@ pub spec fn JobControl.is_foreground_reader(self, pid: Pid, id: TerminalId) -> B
 pub spec fn JobControl.unread(self, id: TerminalId) -> [u8] {
   if @tables.terminals.get(u32(id)) is some(terminal) { terminal.input.contents() } else { [] }
 }
+
+// How many unread bytes a terminal can hold.
+pub spec fn JobControl.input_capacity(self, id: TerminalId) -> Int {
+  if @tables.terminals.get(u32(id)) is some(terminal) { terminal.input.capacity() } else { 0 }
+}
