@@ -113,6 +113,9 @@ methods, src/terms.stet defines their terms, and src/valid.stet says what's true
 - `read` gives nothing to a process outside its terminal's foreground group, and leaves the input
   unread. A running process in that group gets the oldest input, as much as fits, or is told that
   there's none. Nothing else is written to its buffer.
+- A reader in the background of its own terminal is stopped, if it leaves SIGTTIN to stop it and its
+  group isn't orphaned. A read signals nobody outside a background reader's own group.
+- A signal key never reaches a process outside the foreground group.
 - The foreground is always a group of the terminal's own session. Only `acquire_terminal` and
   `set_foreground` give it to a group. The first never takes a terminal that has a session. The
   second is granted just to a running process of that session, which is in the foreground, or
@@ -138,7 +141,7 @@ methods, src/terms.stet defines their terms, and src/valid.stet says what's true
   your notice function too. test/crowded.stet times random calls of every method that changes
   something, beside a million other processes, and fails if any one is slow enough to have searched
   them. test/scale.stet runs the largest exits.
-- **The finer rules:** what the other signals do and whom they reach, a notice's `change`, that all
+- **The finer rules:** the rest of what signals do and whom they reach, a notice's `change`, that all
   of a group's hangups come before its continues, the rules for writes and settings, when a parent
   may move a child, which refusal a call gives, the order in which ids are reused, and what
   `process`, `each_child` and `each_member` report.

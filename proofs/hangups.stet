@@ -7,7 +7,8 @@ spec fn signals_in(notices: [Notice], pid: Int) -> [Signal] {
   notices.filter(notice => u32(notice.process) == pid).map(notice => notice.signal)
 }
 
-// What sending a signal has done to one process. Only hangups and continues are described in full.
+// What sending a signal has done to one process. Only hangups, continues and a SIGTTIN that stops
+// it are described in full.
 spec fn Tables.has_sent(self, before: Tables, pid: u32, signal: Signal, is_target: Bool) -> Bool {
   signals = signals_in(@notices, pid)
   earlier = signals_in(before.notices, pid)
@@ -18,8 +19,16 @@ spec fn Tables.has_sent(self, before: Tables, pid: u32, signal: Signal, is_targe
   match signal {
     :hangup => signals == earlier + [signal] and @stopped.at(pid) == before.stopped.at(pid)
     :resume => signals == earlier + [signal] and @stopped.at(pid) == 0
+    :background_read if before.stops_for_reading(pid) =>
+      signals == earlier + [signal] and @stopped.at(pid) != 0
     else => signals == earlier or signals == earlier + [signal]
   }
+}
+
+spec fn Tables.stops_for_reading(self, pid: u32) -> Bool {
+  @entries.get(pid)?.process.actions.background_read == :stop
+    and @stopped.at(pid) == 0
+    and @looked_after.count(@group_of(pid)) > 0
 }
 
 // The foreground group of a session's terminal, or no_group.

@@ -45,6 +45,19 @@ pub fn JobControl.read(
     (fails or result == :signaled) and buffer == old buffer and @unread(id) == waiting
   }
 
+  // A reader in the background of its own terminal is stopped, and no other job is disturbed.
+  claim if not is_foreground
+      and (old self).stored_session(caller) == (old self).owner(id)
+      and (old self).stops_for_reading(caller) {
+    succeeds and @state(caller) == :stopped
+  }
+
+  claim @has_signaled_only(
+    old self,
+    if is_foreground { no_group } else { @stored_group(caller) },
+    :background_read,
+  )
+
   // Nothing is read that wasn't typed.
   claim if waiting.is_empty() { buffer == old buffer and @unread(id).is_empty() }
 

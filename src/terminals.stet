@@ -143,6 +143,9 @@ pub fn JobControl.set_stops_writers(
 // for an interrupted job would reach the shell as commands.
 pub fn JobControl.press(edit self, id: TerminalId, key: SignalKey, notify: fn(Notice))
     fails Refusal {
+  // A key is input too, so the background never gets it.
+  claim @has_signaled_only(old self, (old self).foreground(id), key.signal)
+
   @tables.check_terminal(id)
   @tables.discard_input(id)
   foreground = @tables.foreground(id)
@@ -262,6 +265,12 @@ fn Tables.signal_background(edit self, caller: Pid, signal: Signal, notify: fn(N
     fails Refusal {
   proved require @can_signal() and @group_of(u32(caller)) != 0
   claim @can_signal() and if fails { identical(self, old self) }
+  claim fails == (@looked_after.count(@group_of(u32(caller))) == 0)
+  claim if succeeds {
+    every pid: u32 {
+      @has_sent(old self, pid, signal, @group_of(pid) == @group_of(u32(caller)))
+    }
+  }
 
   group = @read_process(caller).group
   if @read_group(group).outside_parents == 0 { fail :in_background }

@@ -158,6 +158,31 @@ pub spec fn JobControl.has_hung_up_just_the_stranded(
   }
 }
 
+// Whether a call gave no signal but this one, at most once each, to a group's living members, and
+// neither signaled, stopped nor resumed anyone else.
+pub spec fn JobControl.has_signaled_only(
+  self,
+  before: JobControl,
+  group: GroupId,
+  signal: Signal,
+) -> Bool {
+  every pid: Pid {
+    if @state(pid) != :exited and @stored_group(pid) == group {
+      @signals_to(pid) == before.signals_to(pid)
+        or @signals_to(pid) == before.signals_to(pid) + [signal]
+    } else {
+      @signals_to(pid) == before.signals_to(pid) and @state(pid) == before.state(pid)
+    }
+  }
+}
+
+// Whether a process is running, leaves SIGTTIN to stop it, and is in a group that isn't orphaned.
+pub spec fn JobControl.stops_for_reading(self, pid: Pid) -> Bool {
+  @state(pid) == :running
+    and @tables.entries.get(u32(pid))?.process.actions.background_read == :stop
+    and @recount_outside_parents(@stored_group(pid)) > 0
+}
+
 // The session that has a terminal, or 0 if none does.
 pub spec fn JobControl.owner(self, id: TerminalId) -> SessionId {
   @tables.terminals.get(u32(id))?.session else no_session
