@@ -93,7 +93,7 @@ methods, src/terms.stet defines their terms, and src/valid.stet says what's true
 
 **Counts and orphans**
 - A group's counts of outside parents and of stopped members always match a search of all the
-  processes.
+  processes. A process keeps its parent until that exits.
 - When `exit`, `set_group` or `start_session` orphans a group that has a stopped member, each living
   member gets exactly one hangup and then one continue, and is left running. So does the foreground
   group when its session's leader exits, just once even if that also orphans it. Those calls signal
@@ -107,7 +107,7 @@ methods, src/terms.stet defines their terms, and src/valid.stet says what's true
   only moves the caller, to a session that nobody was in. No call moves any other process.
 - A running process that doesn't lead a session can always start a group, or join one in its session.
 - `spawn` and `fork` return an id that no process, group, session or terminal refers to. They only
-  fail if there's no such id, or the parent isn't running.
+  fail if there's no such id up to `max_id`, or the parent isn't running.
 
 **Terminals**
 - `read` gives nothing to a process outside its terminal's foreground group, and leaves the input

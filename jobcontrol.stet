@@ -83,6 +83,20 @@ pub type JobControl { tables: Tables }
       was == no_session or @group_session(group) == no_session or @group_session(group) == was
     }
   }
+  // A process keeps its parent until that exits. Every recount rests on this.
+  claim every pub method {
+    every pid: Pid {
+      was = (old self).stored_parent(pid)
+      (old self).stored_group(pid) == no_group
+        or @stored_group(pid) == no_group
+        or @stored_parent(pid) == if @state(was) == :exited { no_process } else { was }
+    }
+  }
+  // No call changes the limits that it was made with.
+  claim every pub method {
+    @max_id() == (old self).max_id()
+      and every id: TerminalId { @input_capacity(id) == (old self).input_capacity(id) }
+  }
   // The next few claims each list the calls that can do something, and those say more themselves.
   // No other call puts a process in a group, or takes one out.
   claim every pub method except [spawn, fork, reap, set_group, start_session] {
@@ -134,6 +148,11 @@ pub fn JobControl.new(
   terminal_count: u32 = 1,
   input_capacity: Size = 4096,
 ) -> JobControl {
+  claim result.max_id() == max_id and every pid: Pid { result.stored_group(pid) == no_group }
+  claim every id: TerminalId {
+    result.input_capacity(id) == if u32(id) < terminal_count { input_capacity } else { 0 }
+  }
+
   var tables = Tables {
     entries: List.filled(Int(max_id) + 1, Entry {}),
     terminals: List.filled(terminal_count, Terminal { input: ByteQueue.new(input_capacity) }),

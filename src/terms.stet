@@ -71,11 +71,14 @@ pub spec fn JobControl.is_in_use(self, id: Pid) -> Bool {
     }
 }
 
+// The highest id that a process can have.
+pub spec fn JobControl.max_id(self) -> Int { @tables.entries.size - 1 }
+
 // Whether every id is in use.
 pub spec fn JobControl.is_full(self) -> Bool {
   opaque
 
-  every id: Pid { not 0 < u32(id) < @tables.entries.size or @is_in_use(id) }
+  every id: Pid { not 0 < u32(id) <= @max_id() or @is_in_use(id) }
 }
 
 // Searches all the processes for living members whose parent is in another group of their session.
