@@ -124,13 +124,12 @@ methods, src/terms.stet defines their terms, and src/valid.stet says what's true
   while the terminal has a session. It keeps as much as there's room for.
 
 **Every call**
+- Your function is passed each notice that these rules speak of, once and in order, and no others.
 - A refused call changes nothing, and signals nobody.
 - No call panics, loops forever, or allocates or frees memory, unless the function that you pass it
   does. `JobControl.new` allocates, and can run out of memory.
 
 ### Where the proofs stop
-- **Notices.** The claims are about a list that only the proofs keep, to which `apply_signal` adds
-  each notice. That your function is passed just those notices is only tested.
 - **Your notice function.** Stet proves a function that takes a closure once for each closure. Here
   one of them is a port about which the proofs know nothing (proved.stet), so they don't depend on
   what it does. To have a rule proved on your own code too, claim it on your function that makes the

@@ -31,6 +31,22 @@ pub fn call_for_any_kernel(
   claim never panics
   claim terminates
 
+  // The kernel is only given the notice that a signal has just caused, and only once.
+  claim before Kernel.deliver(notice) {
+    last jobcontrol.Tables.apply_signal returned some(notice)
+      and not after jobcontrol.Tables.apply_signal returned _ { Kernel.deliver called }
+  }
+
+  // The proofs' list only gets the notice that the kernel has just been given, and only once.
+  claim before jobcontrol.Tables.record(_, notice) {
+    last Kernel.deliver(given) returned _
+      and given == notice
+      and not after Kernel.deliver returned _ { jobcontrol.Tables.record called }
+  }
+
+  // Every signal goes through `send`, whose own claim is that it records the notice.
+  claim never uses jobcontrol.Tables.apply_signal except [jobcontrol.Tables.send]
+
   call_any_method(edit jobs, choice, arguments, edit bytes, notice => Kernel.deliver(notice))
 }
 

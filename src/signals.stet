@@ -77,21 +77,24 @@ fn Tables.send_to_group(edit self, group: GroupId, signal: Signal, notify: fn(No
   }
 }
 
-// This is the only function that calls notify, so the proofs' list has just what the kernel is
-// given.
+// This is the only function that calls notify. proved.stet shows that the proofs' list has just
+// what the kernel is given.
 fn Tables.send(edit self, pid: Pid, signal: Signal, notify: fn(Notice)) {
   proved require @can_signal() and @group_of(u32(pid)) != 0
   claim @can_signal()
   claim every other: u32 { @has_sent(old self, other, signal, other == u32(pid)) }
+  claim after Tables.apply_signal returned some(notice) { Tables.record(_, notice) called }
 
-  notify(@apply_signal(pid, signal) else return)
+  notice = @apply_signal(pid, signal) else return
+  notify(notice)
+  @record(notice)
 }
+
+fn Tables.record(edit self, _notice: Notice) { @notices = proof_only(@notices + [_notice]) }
 
 fn Tables.apply_signal(edit self, pid: Pid, signal: Signal) -> Notice? {
   proved require @can_signal() and @group_of(u32(pid)) != 0
   claim @can_signal()
-  claim @notices == if result is some(notice) { old @notices + [notice] } else { old @notices }
-  claim every other: u32 { @has_sent(old self, other, signal, other == u32(pid)) }
 
   Process { state, actions, group, .. } = @entries[u32(pid)].process
   is_orphaned = @entries[u32(group)].group.outside_parents == 0
@@ -116,9 +119,7 @@ fn Tables.apply_signal(edit self, pid: Pid, signal: Signal) -> Notice? {
     :unchanged => {}
   }
 
-  notice = Notice { process: pid, signal, change }
-  @notices = proof_only(@notices + [notice])
-  notice
+  Notice { process: pid, signal, change }
 }
 
 // What a signal does to a process, or none if it's discarded.
