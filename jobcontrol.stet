@@ -14,7 +14,8 @@ import ./proofs/tally { Tally, bounds, emptiness, has_room, matches_search }
 import ./src/byte_queue { ByteQueue }
 
 part src/ids, src/processes, src/groups, src/orphans, src/signals, src/terminals, src/input
-part src/terms, src/valid, proofs/mirror, proofs/rules, proofs/hangups, proofs/moves
+part src/terms, src/valid, proofs/mirror, proofs/rules, proofs/hangups
+part proofs/exits, proofs/moves
 
 // Processes, groups and sessions share one range of numbers, starting at 1. A group or a session
 // has the number of the process that started it.
@@ -89,7 +90,8 @@ pub type JobControl { tables: Tables }
       was = (old self).stored_parent(pid)
       (old self).stored_group(pid) == no_group
         or @stored_group(pid) == no_group
-        or @stored_parent(pid) == if @state(was) == :exited { no_process } else { was }
+        or @stored_parent(pid) == was
+        or (@stored_parent(pid) == no_process and @state(was) == :exited)
     }
   }
   // No call changes the limits that it was made with.

@@ -43,9 +43,9 @@ fn Tables.count_exit(edit self, pid: Pid, notify: fn(Notice)) {
       }
   }
 
-  proof quiet_step(self, self)
   group = @read_process(pid).group
   if @looks_after(@parent_group(pid), group) { @lose_outside_parent(pid, group, notify) }
+  proof before_any_child(old self, self, pid)
 
   proof start_walk(@children, u32(pid))
   var child = @read_process(pid).first_child
@@ -53,28 +53,21 @@ fn Tables.count_exit(edit self, pid: Pid, notify: fn(Notice)) {
     invariant @can_signal() and (child == no_process or @parent_of(u32(child)) == u32(pid))
 
     // Each group that has been stranded so far has been hung up once.
-    invariant @has_hung_up(old self, 0)
-    invariant every id: u32 {
-      id == 0 or @looked_after.count(id) <= (old @looked_after).count(id)
-    }
-
-    invariant every other: u32 {
-      is_done = other == u32(pid) or @children.is_before(other, u32(pid), u32(child))
-      @looked_after.at(other) == if is_done { 0 } else { (old @looked_after).at(other) }
-    }
-
+    invariant @has_counted_exit_up_to(old self, pid, child) and @has_hung_up(old self, 0)
     decreases @children.at(u32(child)).rank
 
-    proof walk(@children, u32(child))
+    spec before = self
+    proof before_child_is_uncounted(old self, self, pid, child)
     Process { state, group: child_group, next_sibling, .. } = @read_process(child)
     if state != :exited and @looks_after(group, child_group) {
-      spec before = self
       @lose_outside_parent(child, child_group, notify)
-      proof join_steps(old self, before, self, 0)
     }
 
+    proof after_child_is_uncounted(old self, before, self, pid, child)
     child = next_sibling
   }
+
+  proof after_exit_is_counted(old self, self, pid)
 }
 
 // Updates the counts for a living process that has just moved.

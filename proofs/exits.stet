@@ -1,0 +1,89 @@
+// The proof that count_exit gets the counts right, and hangs up just the groups that it strands.
+
+part of jobcontrol
+
+// The process and its children before this one are no longer counted, and no count has risen.
+spec fn Tables.has_counted_exit_up_to(self, start: Tables, pid: Pid, child: Pid) -> Bool {
+  opaque
+  (every other: u32 {
+    is_done = other == u32(pid) or start.children.is_before(other, u32(pid), u32(child))
+    @looked_after.at(other) == if is_done { 0 } else { start.looked_after.at(other) }
+  })
+    and every group: u32 {
+      group == 0 or @looked_after.count(group) <= start.looked_after.count(group)
+    }
+}
+
+// This process, and nobody else, has stopped being counted, if it was.
+spec fn Tables.has_uncounted(self, before: Tables, pid: u32) -> Bool {
+  if before.looked_after.at(pid) == 0 {
+    identical(self, before)
+  } else {
+    @looked_after == before.looked_after.with_item(pid, 0) and @has_hung_up(before, 0)
+  }
+}
+
+proof fn before_any_child(start: Tables, now: Tables, pid: Pid) {
+  require start.can_signal(), start.is_counted_before_exit(u32(pid))
+  require now.has_uncounted(start, u32(pid))
+  claim now.has_counted_exit_up_to(start, pid, Pid(u32(start.children.at(u32(pid)).first)))
+  claim now.has_hung_up(start, 0)
+
+  start_walk(start.children, u32(pid))
+  quiet_step(start, start)
+}
+
+proof fn before_child_is_uncounted(start: Tables, now: Tables, pid: Pid, child: Pid) {
+  spec number = u32(child)
+
+  require start.can_signal(),
+    start.is_counted_before_exit(u32(pid)),
+    start.parent_of(number) == u32(pid)
+  require now.has_counted_exit_up_to(start, pid, child)
+
+  claim now.looked_after.at(number)
+    == if start.living.has(number) {
+      start.counted_in(start.group_of(number), start.group_of(u32(pid)))
+    } else {
+      0
+    }
+}
+
+proof fn after_child_is_uncounted(
+  start: Tables,
+  before: Tables,
+  now: Tables,
+  pid: Pid,
+  child: Pid,
+) {
+  spec number = u32(child)
+
+  require start.can_signal(), pid != no_process, start.parent_of(number) == u32(pid)
+  require before.can_signal(),
+    before.has_same_processes(start),
+    before.has_counted_exit_up_to(start, pid, child),
+    before.has_hung_up(start, 0)
+  require now.can_signal(), now.has_same_processes(start), now.has_uncounted(before, number)
+
+  claim now.has_counted_exit_up_to(start, pid, Pid(u32(start.children.at(number).next)))
+  claim now.has_hung_up(start, 0)
+
+  walk(start.children, number)
+  if before.looked_after.at(number) != 0 { join_steps(start, before, now, 0) }
+}
+
+proof fn after_exit_is_counted(start: Tables, now: Tables, pid: Pid) {
+  require start.can_signal(), pid != no_process, now.has_counted_exit_up_to(start, pid, no_process)
+  claim every group: u32 {
+    group == 0 or now.looked_after.count(group) <= start.looked_after.count(group)
+  }
+
+  claim every other: u32 {
+    now.looked_after.at(other)
+      == if other == u32(pid) or start.parent_of(other) == u32(pid) {
+        0
+      } else {
+        start.looked_after.at(other)
+      }
+  }
+}
