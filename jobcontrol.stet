@@ -9,7 +9,8 @@ pub module
 must only panic explicitly
 must terminate
 
-import ./proofs/lists { Lists, neighbors, start_walk, walk }
+import cost
+import ./proofs/lists { Lists, neighbors, start_walk, walk, walk_length, walk_shortens }
 import ./proofs/tally { Tally, bounds, emptiness, has_room, matches_search }
 import ./src/byte_queue { ByteQueue }
 
