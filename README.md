@@ -69,11 +69,14 @@ has the finer rules, and the places where they differ from POSIX.
   signal. It then gets a notice that changes nothing. When it unblocks the signal, set its real
   action and send the signal again, unless a SIGCONT has come since.
 - **Repeat a call that waits.** After `:signaled`, repeat it when the process next runs. After
-  `:empty`, repeat it when there's input, or the terminal is hung up.
+  `:empty`, repeat it when there's input, or when the session loses the terminal, which happens in
+  `hang_up` and in its leader's `exit`.
 - **Reap every process that exits,** even one with no parent, or its id is never freed. To give a
   process's children to your init, list them with `each_child` before its `exit`.
 - **Check permissions, edit lines and hold a lock.** The package has no users and no line
-  discipline, and a `JobControl` is a plain value with one owner.
+  discipline, and a `JobControl` is a plain value with one owner. Any session's leader can acquire a
+  free terminal, even one that was just hung up on it, so check who's asking, or an old login could
+  read the next one's password.
 
 ## Speed
 An exit or a move visits the process's own children, and the members of any group that it hangs up.
@@ -89,7 +92,8 @@ test/scale.stet times these with a million ids, which take 64 MB:
 
 ## What's proved
 These hold after any sequence of calls, with any arguments. The claims are on `JobControl` and its
-methods, src/terms.stet defines their terms, and src/valid.stet says what's true between calls.
+methods, and in proved.stet. src/terms.stet defines their terms, and src/valid.stet says what's true
+between calls.
 
 **Counts and orphans**
 - A group's counts of outside parents and of stopped members always match a search of all the
@@ -147,10 +151,10 @@ methods, src/terms.stet defines their terms, and src/valid.stet says what's true
   test/crowded.stet times random calls of every method that changes something, beside a million
   other processes, and fails if any one is slow enough to have searched them. test/scale.stet runs
   the largest exits.
-- **The finer rules:** the rest of what signals do and whom they reach, a notice's `change`, that all
-  of a group's hangups come before its continues, the rules for writes and settings, when a parent
-  may move a child, which refusal a call gives, the order in which ids are reused, and what
-  `process`, `each_child` and `each_member` report.
+- **The finer rules:** the rest of what signals do and whom they reach, blocked signals, a notice's
+  `change`, that all of a group's hangups come before its continues, the rules for writes and
+  settings, when a parent may move a child, which refusal a call gives, the order in which ids are
+  reused, and what the calls that only describe things report, apart from a group's counts.
 
 For those finer rules, the tests make long runs of random calls on the package and on a plain version
 that searches for everything (tests/plain.tests), and compare every answer, notice and count after

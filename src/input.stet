@@ -5,8 +5,9 @@
 
 part of jobcontrol
 
-// How a read ended. After :empty, repeat it when there's more input. After :signaled, the caller's
-// group was sent :background_read, so repeat it when the caller next runs.
+// How a read ended. After :empty, repeat it when there's more input, or the session loses the
+// terminal. After :signaled, the caller's group was sent :background_read, so repeat it when the
+// caller next runs.
 pub type Reading = received(Size) | empty | signaled
 
 // Queues input for whichever group has the foreground when it's read. Returns how many of the bytes

@@ -87,3 +87,11 @@ test "a job that's looked after again can be orphaned again" {
   _ = signal_job(edit jobs, job, :suspend)
   expect exit(edit jobs, member) == "SIGHUP 3, SIGCONT 3 resumed"
 }
+
+test "a stopped process stays stopped if its group was an orphan all along" {
+  var jobs = JobControl.new(8)
+  leader = jobs.spawn()
+  child = jobs.fork(leader)
+  jobs.signal_process(child, :stop, _ => {})
+  expect exit(edit jobs, leader) == "" and jobs.process(child)?.state == :stopped
+}

@@ -110,3 +110,27 @@ test "the background may write until the terminal stops writers, but may never c
   _ = exit(edit jobs, shell)
   expect jobs.terminal(console) == free
 }
+
+test "only a terminal's own session may write to it or change it, and not after the line drops" {
+  var jobs = JobControl.new(8)
+  shell = log_in(edit jobs)
+  var outsider = jobs.spawn()
+  if each(false, true) {
+    jobs.hang_up(console, _ => {})
+    outsider = shell
+  }
+
+  expect jobs.request_write(outsider, console, no_notices) fails :not_own_terminal
+  expect jobs.request_change(outsider, console, no_notices) fails :not_own_terminal
+}
+
+test "a leader that outlives a dropped line can take the terminal again, until another does" {
+  var jobs = JobControl.new(8)
+  shell = log_in(edit jobs)
+  jobs.hang_up(console, _ => {})
+  expect jobs.acquire_terminal(shell, console) succeeds
+
+  jobs.hang_up(console, _ => {})
+  _ = log_in(edit jobs)
+  expect jobs.acquire_terminal(shell, console) fails :terminal_taken
+}
