@@ -28,9 +28,6 @@ proof fn before_any_child(start: Tables, now: Tables, pid: Pid) {
   require now.has_uncounted(start, u32(pid))
   claim now.has_counted_exit_up_to(start, pid, Pid(u32(start.children.at(u32(pid)).first)))
   claim now.has_hung_up(start, 0)
-
-  start_walk(start.children, u32(pid))
-  quiet_step(start, start)
 }
 
 proof fn before_child_is_uncounted(start: Tables, now: Tables, pid: Pid, child: Pid) {

@@ -14,9 +14,6 @@ proof fn has_a_session(tables: Tables, pid: u32) {
   claim tables.members.at(group).first != 0
     and tables.is_id(session)
     and tables.sessions.count(session) > 0
-
-  prove u32(tables.entries[group].group.session) == session
-  bounds(tables.sessions, u32(group), session)
 }
 
 proof fn all_have_sessions(tables: Tables) {

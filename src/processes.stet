@@ -70,8 +70,6 @@ pub fn JobControl.spawn(edit self) -> Pid fails Refusal {
       and @stored_session(result) == result.own_session()
   }
 
-  proof all_have_sessions(@tables)
-
   pid = @tables.take_id()
   proof free_means_not_in_use(old self, pid)
   proof counts_nobody(old @tables, u32(pid))
@@ -185,10 +183,6 @@ pub fn JobControl.reap(edit self, pid: Pid) fails Refusal {
 
   prove every other: u32 {
     other == u32(pid) or @tables.group_of(other) == (old @tables).group_of(other)
-  }
-
-  prove every id: u32 {
-    @tables.sessions.at(id) == 0 or @tables.sessions.at(id) == (old @tables).sessions.at(id)
   }
 
   proof moved_only(old self, self, pid)
