@@ -209,6 +209,9 @@ fn Tables.hang_up_group(edit self, group: GroupId, notify: fn(Notice)) {
   proved require @can_signal() and @is_id(u32(group))
   claim @can_signal() and @has_hung_up(old self, u32(group))
 
+  // As in send_to_group, this saves the prover from guessing at a limit.
+  claim if succeeds { Tables.send_to_group called or cost.steps() <= 0 }
+
   @send_to_group(group, :hangup, notify)
   @send_to_group(group, :resume, notify)
 }
