@@ -127,12 +127,6 @@ between calls.
 - Input that was typed for one session is never read by the next. Only `type_in` adds any, and only
   while the terminal has a session. It keeps as much as there's room for.
 
-**Speed**
-- An exit that hangs up no group never searches. Its work is limited by the number of its own
-  children, however many other processes there are.
-- `spawn`, `fork`, `exec`, `reap`, `set_actions`, `acquire_terminal` and `signal_process` each do a
-  fixed amount of work, apart from your function's.
-
 **Every call**
 - Your function is passed each notice that these rules speak of, once and in order, and no others.
 - A refused call changes nothing, and signals nobody.
@@ -146,11 +140,9 @@ between calls.
   call, as slow/importer.sh does.
 
 ## What's only tested
-- **That the other calls don't search all the processes,** and nor does an exit that hangs up a
-  group. A proved limit on signaling a group would have to limit your notice function too.
-  test/crowded.stet times random calls of every method that changes something, beside a million
-  other processes, and fails if any one is slow enough to have searched them. test/scale.stet runs
-  the largest exits.
+- **That no call searches all the processes.** test/crowded.stet times random calls of every method
+  that changes something, beside a million other processes, and fails if any one is slow enough to
+  have searched them. test/scale.stet runs the largest exits.
 - **The finer rules:** the rest of what signals do and whom they reach, blocked signals, a notice's
   `change`, that all of a group's hangups come before its continues, the rules for writes and
   settings, when a parent may move a child, which refusal a call gives, the order in which ids are

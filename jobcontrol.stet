@@ -9,8 +9,7 @@ pub module
 must only panic explicitly
 must terminate
 
-import cost
-import ./proofs/lists { Lists, neighbors, start_walk, walk, walk_length, walk_shortens }
+import ./proofs/lists { Lists, neighbors, start_walk, walk }
 import ./proofs/tally { Tally, bounds, emptiness, has_room, matches_search }
 import ./src/byte_queue { ByteQueue }
 

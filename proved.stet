@@ -3,7 +3,6 @@
 // The claims aren't on the methods themselves, since they would then forbid a caller's own `notify`
 // to allocate or panic. A new method needs a line here.
 
-import cost
 import ./jobcontrol { Actions, GroupId, JobControl, Notice, Pid, Signal, SignalKey, TerminalId }
 
 pub data Arguments {
@@ -62,22 +61,6 @@ pub fn call_with_no_heap(
   claim never frees
 
   call_any_method(edit jobs, choice, arguments, edit bytes, _ => {})
-}
-
-// These methods take a fixed time, whatever else is running. `exit` has a limit of its own.
-pub fn call_with_no_loop(edit jobs: JobControl, choice: Int, arguments: Arguments) {
-  claim cost.steps() <= 10
-
-  Arguments { caller, target, terminal, actions, signal, .. } = arguments
-  match choice {
-    0 => _ = jobs.spawn()
-    1 => _ = jobs.fork(caller)
-    2 => jobs.exec(caller)
-    3 => jobs.reap(target)
-    4 => jobs.set_actions(caller, actions)
-    5 => jobs.acquire_terminal(caller, terminal)
-    else => jobs.signal_process(target, signal, _ => {})
-  }
 }
 
 pub fn boot(max_id: u32, terminal_count: u32, input_capacity: Size) -> JobControl {

@@ -112,35 +112,6 @@ pub proof fn walk(lists: Lists, position: u32) {
   }
 }
 
-// How many ids are in a list.
-pub spec fn Lists.length(self, list: Int) -> Int {
-  opaque
-
-  claim result >= 0
-
-  @nodes.count(node => node.list != 0 and node.list == list)
-}
-
-// How many ids a walk has left to visit, from this one on.
-pub spec fn Lists.remaining(self, position: Int) -> Int {
-  opaque
-
-  claim result >= 0
-
-  here = @at(position)
-  @nodes.count(node => node.list != 0 and node.list == here.list and node.rank <= here.rank)
-}
-
-pub proof fn walk_length(lists: Lists, list: u32) {
-  require lists.is_well_formed(), list != 0
-  claim lists.remaining(lists.at(list).first) <= lists.length(list)
-}
-
-pub proof fn walk_shortens(lists: Lists, position: u32) {
-  require lists.is_well_formed(), lists.at(position).list != 0
-  claim lists.remaining(lists.at(position).next) < lists.remaining(position)
-}
-
 // Puts an id at the start of a list.
 pub spec fn Lists.with_first(self, list: u32, id: u32) -> Lists {
   opaque

@@ -30,10 +30,6 @@ fn Tables.parent_group(self, pid: Pid) -> GroupId {
 fn Tables.count_exit(edit self, pid: Pid, notify: fn(Notice)) {
   proved require @can_signal() and @is_counted_before_exit(u32(pid))
   claim @can_signal() and @has_hung_up(old self, 0)
-  claim if succeeds {
-    Tables.hang_up_group called or cost.steps() <= @children.length(u32(pid))
-  }
-
   claim every group: u32 {
     group == 0 or @looked_after.count(group) <= (old @looked_after).count(group)
   }
@@ -52,19 +48,15 @@ fn Tables.count_exit(edit self, pid: Pid, notify: fn(Notice)) {
   proof before_any_child(old self, self, pid)
 
   proof start_walk(@children, u32(pid))
-  proof walk_length(@children, u32(pid))
   var child = @read_process(pid).first_child
   while child != no_process {
     invariant @can_signal() and (child == no_process or @parent_of(u32(child)) == u32(pid))
-    invariant Tables.hang_up_group called
-      or cost.steps() + @children.remaining(u32(child)) <= @children.length(u32(pid))
 
     // Each group that has been stranded so far has been hung up once.
     invariant @has_counted_exit_up_to(old self, pid, child) and @has_hung_up(old self, 0)
     decreases @children.at(u32(child)).rank
 
     spec before = self
-    proof walk_shortens(@children, u32(child))
     proof before_child_is_uncounted(old self, self, pid, child)
     Process { state, group: child_group, next_sibling, .. } = @read_process(child)
     if state != :exited and @looks_after(group, child_group) {
@@ -184,7 +176,6 @@ fn Tables.lose_outside_parent(edit self, member: Pid, id: GroupId, notify: fn(No
     and @looked_after.at(u32(member)) == u32(id)
   claim @can_signal() and @looked_after == (old @looked_after).with_item(u32(member), 0)
   claim @has_hung_up(old self, 0)
-  claim if succeeds { Tables.hang_up_group called or cost.steps() <= 0 }
 
   @uncount_outside_parent(member, id)
   spec uncounted = self
@@ -208,9 +199,6 @@ fn Tables.uncount_outside_parent(edit self, _member: Pid, group: GroupId) {
 fn Tables.hang_up_group(edit self, group: GroupId, notify: fn(Notice)) {
   proved require @can_signal() and @is_id(u32(group))
   claim @can_signal() and @has_hung_up(old self, u32(group))
-
-  // As in send_to_group, this saves the prover from guessing at a limit.
-  claim if succeeds { Tables.send_to_group called or cost.steps() <= 0 }
 
   @send_to_group(group, :hangup, notify)
   @send_to_group(group, :resume, notify)

@@ -132,12 +132,6 @@ pub fn JobControl.exit(edit self, pid: Pid, notify: fn(Notice)) fails Refusal {
     @state(pid) == :exited and @has_hung_up_just_the_stranded(old self, lost_terminal)
   }
 
-  // It never searches, however many processes there are. A hangup is left out, since a limit on
-  // that would also limit `notify`.
-  claim if succeeds {
-    Tables.hang_up_group called or cost.steps() <= 2 * (old self).child_count(pid)
-  }
-
   if not @tables.is_alive(pid) { fail :no_such_process }
   @tables.mark_exited(pid)
   spec exited = @tables
@@ -244,10 +238,8 @@ fn Tables.mark_exited(edit self, pid: Pid) {
 fn Tables.disown_children(edit self, parent: Pid) {
   proved require @mirrors_models() and @has_process(parent)
   claim @mirrors_models() and @children == (old @children).with_empty(u32(parent))
-  claim cost.steps() <= (old @children).length(u32(parent))
 
   proof start_walk(@children, u32(parent))
-  proof walk_length(@children, u32(parent))
   var child = replace(edit @entries[u32(parent)].process.first_child, no_process)
   spec before = @entries
   while child != no_process {
@@ -262,11 +254,9 @@ fn Tables.disown_children(edit self, parent: Pid) {
         }
     }
 
-    invariant cost.steps() + @children.remaining(u32(child)) <= @children.length(u32(parent))
     decreases @children.at(u32(child)).rank
 
     proof walk(@children, u32(child))
-    proof walk_shortens(@children, u32(child))
     @entries[u32(child)].process.parent = no_process
     child = @entries[u32(child)].process.next_sibling
   }

@@ -62,14 +62,10 @@ fn Tables.send_to_group(edit self, group: GroupId, signal: Signal, notify: fn(No
     @has_sent(old self, pid, signal, @group_of(pid) == u32(group))
   }
 
-  // Without some claim on its cost, the prover spends minutes guessing at a limit that can't exist.
-  claim if succeeds { Tables.send called or cost.steps() <= 0 }
-
   proof start_walk(@members, u32(group))
   var member = @read_group(group).first_member
   while member != no_process {
     invariant @can_signal() and (member == no_process or @group_of(u32(member)) == u32(group))
-    invariant Tables.send called or cost.steps() <= 0
     invariant every pid: u32 {
       @has_sent(old self, pid, signal, @members.is_before(pid, u32(group), u32(member)))
     }

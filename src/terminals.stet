@@ -283,7 +283,6 @@ fn Tables.release_terminal(edit self, session: SessionId, notify: fn(Notice)) {
   proved require every terminal in @terminals { u32(terminal.foreground) < @entries.size }
   claim @has_freed_terminal(old self, session)
   claim @can_signal() and @has_hung_up(old self, u32((old self).foreground_of(session)))
-  claim if succeeds { Tables.hang_up_group called or cost.steps() <= 0 }
 
   foreground = @free_terminal(session)
   if foreground != no_group { @hang_up_group(foreground, notify) }

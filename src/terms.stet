@@ -126,15 +126,6 @@ pub spec fn JobControl.recount_stopped(self, id: GroupId) -> Int {
   @tables.entries.count(entry => entry.process.group == id and entry.process.state == :stopped)
 }
 
-// Searches all the processes for one's children.
-pub spec fn JobControl.child_count(self, pid: Pid) -> Int {
-  opaque
-
-  claim pid == no_process or result == @tables.children.length(u32(pid))
-
-  @tables.entries.count(entry => entry.process.parent == pid)
-}
-
 // The signals in all the notices that an id has ever been given, oldest first.
 pub spec fn JobControl.signals_to(self, pid: Pid) -> [Signal] {
   signals_in(@tables.notices, u32(pid))
