@@ -1,24 +1,9 @@
 # Notes
 
 ## Open questions
-SPEC.md is a brief, so POSIX decides what it leaves open, apart from these.
-
-- **Does a move orphan a group, or only an exit?** POSIX hangs up a group only when an exit orphans
-  it. SPEC.md says "a newly orphaned group", so a move to another group or session counts too.
-- **Does init look after the children that it adopts?** Here it doesn't. There's no init, and a
-  process whose parent exits has no parent. Otherwise a stopped job in init's session would wait for
-  a parent that has never heard of it.
-- **May a process use a terminal that isn't its session's?** POSIX lets it, with no job control.
-  Here a read is refused, since such a process isn't in that terminal's foreground. So are a write
-  and a change of settings, which also rules out `wall` and a daemon that logs to the console.
-  Granting them would let an old login's jobs write on the next one's screen.
-- **What does a job get after its session loses the terminal?** Here it's refused with ENOTTY, like
-  any outsider. After a dropped line, POSIX gives a read the end of the file, and a write EIO.
-- **Who hears of a dropped line?** POSIX hangs up only the session's leader, and the foreground
-  group when that exits. Here both are hung up at once, so a leader that stays can't shield the job.
-- **Should a stopped process be rescued if its group was an orphan all along?** SPEC.md and POSIX
-  only hang up a newly orphaned group. So a process that's stopped in its session leader's own group
-  stays stopped when that leader exits, unless the group has the foreground.
+- **Should a move send SIGCHLD?** A child can take an uncollected change into a group that its parent
+  is waiting for. The parent has already had its SIGCHLD for that change, so here it gets no second
+  one. README.md tells a kernel to repeat a wait for a group when a child moves.
 
 ## Rules that must always hold
 1. What I type goes only to the job in my terminal's foreground. A background process never gets it.
@@ -27,12 +12,23 @@ SPEC.md is a brief, so POSIX decides what it leaves open, apart from these.
    one hangup and then one continue. A job that someone still looks after isn't hung up as an orphan.
 4. The stored counts of outside parents always match a full recount.
 5. An exit never searches all processes, so it's as quick on a full machine as on an empty one.
+   Nor does it search the adopter's children, unless they're its own.
 6. A new process never inherits an old job, session or terminal by getting its number.
 7. A call that's refused changes nothing and signals nobody.
+8. A parent collects each child's exit at most once, and can always do so until that child is reaped.
+   It's never told of a process that isn't its child, or of a change that's no longer true.
+9. A parent that sleeps until SIGCHLD never misses something to collect.
+10. Adoption never spares a stopped job its hangup.
+11. A wait for any child, or for one, is as quick with a million children as with a few.
+12. Nothing allocates after boot.
 
 ## Other rules
+SPEC.md is a brief, so POSIX decides what it leaves open, apart from these.
+
+- A move to another group or session can orphan a group, just as an exit can.
 - A group that's already orphaned isn't hung up again. If a member is then stopped by SIGSTOP, or a
-  parent moves a stopped child into it, that process stays stopped until someone continues it.
+  parent moves a stopped child into it, that process stays stopped until someone continues it. So
+  does one in its session leader's own group when that leader exits, unless it has the foreground.
 - SIGTSTP, SIGTTIN and SIGTTOU don't stop an orphaned group's members, though a handler still gets
   them. A stop signal that changes nothing gives no notice, unless it's handled or blocked.
 - A signal that's blocked stays blocked in a child and in a new program.
@@ -40,6 +36,9 @@ SPEC.md is a brief, so POSIX decides what it leaves open, apart from these.
   running. One that's sent by `signal_process` or `signal_group` comes alone.
 - When a session's leader exits, the session loses its terminal and the foreground group is hung up.
   If that exit also orphans the group, it's still hung up just once.
+- A dropped line hangs up the session's leader and the foreground group at once.
+- A process can't read, write or change a terminal that isn't its session's. It's refused with
+  ENOTTY, and so is a job whose session has lost the terminal.
 - A process that has exited stays in its group until it's reaped, but gets no signals, and its
   parent doesn't count as an outside parent.
 - A background read is refused if the reader is orphaned, or ignores or blocks SIGTTIN. A background
@@ -52,3 +51,18 @@ SPEC.md is a brief, so POSIX decides what it leaves open, apart from these.
   terminal discards it, and a terminal with no session takes no input.
 - The id that has been free the longest is used first.
 - A stopped process can make no calls, but the kernel can still end it.
+- A child has at most one uncollected change: its exit, stop or continue, whatever caused that. A
+  newer one replaces it, and a signal that leaves the child's state alone is no change.
+- An exit's status is any unsigned 32-bit number, and is 0 if none is given.
+- A wait is refused with ECHILD if no unreaped child fits. It goes by the group that a child is in
+  now, and a group or a process that doesn't exist is refused in the same way.
+- A wait collects exits first, then stops, then continues, and the oldest first within each. Those
+  from one call come in any order. Collecting an exit reaps the child, and `reap` discards its change.
+- A call sends a living parent one SIGCHLD for each child that has something new to collect, in no
+  fixed order among its other notices. SIGCHLD never resumes a stopped parent.
+- Only a living process with no parent can be named the adopter, even if it's stopped. One that has a
+  parent is refused with EPERM, and one that has exited with ESRCH.
+- The adopter gets the unreaped children of each process that exits, and their uncollected changes
+  count as new. A process with no parent never gets one. Once the adopter exits, there's none.
+- An adopter is never an outside parent to a child that it adopted, even after another is named in
+  its place. In every other way it's that child's parent.
