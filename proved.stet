@@ -44,8 +44,8 @@ pub fn call_for_any_kernel(
       and not after Kernel.deliver returned _ { jobcontrol.Tables.record called }
   }
 
-  // Every signal goes through `send`, whose own claim is that it records the notice.
-  claim never uses jobcontrol.Tables.apply_signal except [jobcontrol.Tables.send]
+  // Every signal goes through `deliver`, whose own claim is that it records the notice.
+  claim never uses jobcontrol.Tables.apply_signal except [jobcontrol.Tables.deliver]
 
   call_any_method(edit jobs, choice, arguments, edit bytes, notice => Kernel.deliver(notice))
 }

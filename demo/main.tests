@@ -7,16 +7,22 @@ test "the demo's job is stopped, resumed, suspended and hung up" {
   expect stdout.out.utf8_lossy() == """
     A shell logs in, and runs `sort | uniq &`.
       SIGTTIN to process 3, which stops
+      SIGCHLD to process 1
       SIGTTIN to process 2, which stops
+      SIGCHLD to process 1
       process 2 will read again when it next runs
     The user runs `fg`, and types a word.
       SIGCONT to process 3, which runs again
+      SIGCHLD to process 1
       SIGCONT to process 2, which runs again
+      SIGCHLD to process 1
       process 2 waits for input
       process 2 reads "pear"
     The user presses ^Z, and the shell takes the terminal back.
       SIGTSTP to process 3, which stops
+      SIGCHLD to process 1
       SIGTSTP to process 2, which stops
+      SIGCHLD to process 1
     The line drops.
       SIGHUP to process 1
       SIGCONT to process 1

@@ -146,6 +146,7 @@ pub fn JobControl.exit(edit self, pid: Pid, notify: fn(Notice)) fails Refusal {
   @tables.count_exit(pid, notify)
   spec counted = @tables
   @tables.disown_children(pid)
+  @tables.tell_parent(pid, notify)
   proof {
     exit_keeps_rules(old @tables, @tables, u32(pid))
     join_steps(old @tables, released, counted, u32(lost_terminal))

@@ -12,6 +12,7 @@ pub table Signal   | posix_name: Str {
   suspend          | "SIGTSTP"
   background_read  | "SIGTTIN"
   background_write | "SIGTTOU"
+  child_changed    | "SIGCHLD"
 }
 
 // What a signal did to a process's state, which the kernel's scheduler has to follow.
@@ -77,17 +78,33 @@ fn Tables.send_to_group(edit self, group: GroupId, signal: Signal, notify: fn(No
   }
 }
 
-// This is the only function that calls notify. proved.stet shows that the proofs' list has just
-// what the kernel is given.
+// Signals a process, and tells its parent if that stops or resumes it.
 fn Tables.send(edit self, pid: Pid, signal: Signal, notify: fn(Notice)) {
   proved require @can_signal() and @group_of(u32(pid)) != 0
   claim @can_signal()
   claim every other: u32 { @has_sent(old self, other, signal, other == u32(pid)) }
+
+  if @deliver(pid, signal, notify) != :unchanged { @tell_parent(pid, notify) }
+}
+
+// A parent that's in the middle of its own exit gets no signal.
+fn Tables.tell_parent(edit self, child: Pid, notify: fn(Notice)) {
+  parent = @read_process(child).parent
+  if parent == no_process { return }
+  _ = @deliver(parent, :child_changed, notify)
+}
+
+// This is the only function that calls notify. proved.stet shows that the proofs' list has just
+// what the kernel is given.
+fn Tables.deliver(edit self, pid: Pid, signal: Signal, notify: fn(Notice)) -> Change {
+  proved require @can_signal() and @group_of(u32(pid)) != 0
+  claim @can_signal()
   claim after Tables.apply_signal returned some(notice) { Tables.record(_, notice) called }
 
-  notice = @apply_signal(pid, signal) else return
+  notice = @apply_signal(pid, signal) else return :unchanged
   notify(notice)
   @record(notice)
+  notice.change
 }
 
 fn Tables.record(edit self, _notice: Notice) { @notices = proof_only(@notices + [_notice]) }
@@ -130,7 +147,7 @@ fn effect(signal: Signal, state: State, actions: Actions, is_orphaned: Bool) -> 
 
   if state == :exited { return none }
   action = match signal {
-    :hangup | :interrupt | :quit => return :unchanged
+    :hangup | :interrupt | :quit | :child_changed => return :unchanged
     :resume => return if state == :stopped { :resumed } else { :unchanged }
     :stop => return if state == :running { :stopped } else { none }
     :suspend => actions.suspend

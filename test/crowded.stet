@@ -73,16 +73,16 @@ fn make_call(edit jobs: JobControl, edit rng: Rng, edit reached: Reached) {
   other = Pid(u32(1 + rng.below(few)))
   terminal = TerminalId(u32(rng.below(2)))
   process = jobs.process(pid)
-  var buffer = [u8(0); 4], notices = 0
+  var buffer = [u8(0); 4], hangups = 0
 
   match rng.below(40) {
     0 => _ = jobs.spawn()
     1..=8 => _ = jobs.fork(pid)
     9 => jobs.exec(pid)
     10..=11 => {
-      jobs.exit(pid, _ => notices += 1)
+      jobs.exit(pid, notice => hangups += Int(notice.signal == :hangup))
       reached.stopped_exits += Int(process?.state == :stopped)
-      if notices > 0 and process?.terminal is none { reached.orphaning_exits += 1 }
+      if hangups > 0 and process?.terminal is none { reached.orphaning_exits += 1 }
       if process?.terminal is some(id) and jobs.terminal(id)?.session is none {
         reached.terminal_exits += 1
       }
@@ -90,8 +90,13 @@ fn make_call(edit jobs: JobControl, edit rng: Rng, edit reached: Reached) {
     12..=15 => jobs.reap(pid)
     16..=19 => jobs.set_group(process?.parent else pid, pid, pid.own_group(), ignore)
     20..=23 => {
-      jobs.set_group(pid, pid, other.own_group(), _ => notices += 1)
-      reached.orphaning_moves += Int(notices > 0)
+      jobs.set_group(
+        pid,
+        pid,
+        other.own_group(),
+        notice => hangups += Int(notice.signal == :hangup),
+      )
+      reached.orphaning_moves += Int(hangups > 0)
     }
     24 => jobs.start_session(pid, ignore)
     25 => jobs.set_actions(pid, Actions { background_write: pick(edit rng, Action.all) })

@@ -36,15 +36,19 @@ fn step(edit jobs: JobControl, edit system: System, call: Call) {
 
   expect (call, answer, refusal) == (call, plain_answer, plain_refusal)
 
-  // Processes may be signaled in any order, but each one's own signals have to be in order.
-  expect (call, notices.sorted_by(n => n.process))
-    == (call, system.notices.sorted_by(n => n.process))
+  expect (call, in_fixed_order(notices)) == (call, in_fixed_order(system.notices))
   expect_hangups_first(jobs, notices)
   if refusal is none {
     expect_same_state(jobs, system)
   } else {
     expect have_same_records(jobs, before)
   }
+}
+
+// Processes may be signaled in any order, but each one's own signals have to be in order, apart
+// from SIGCHLD.
+fn in_fixed_order(notices: [Notice]) -> List<Notice> {
+  notices.sorted_by(n => (n.process, n.signal == :child_changed))
 }
 
 // No member of a group runs again until all of them have had their hangups.

@@ -1,5 +1,5 @@
 import jobcontrol { Actions, JobControl, Notice, Signal }
-import ./helpers { Notices, bring_forward, console, log_in, no_notices, start_command }
+import ./helpers { Notices, bring_forward, console, exit, log_in, no_notices, start_command }
 
 const blocks_all = Actions { suspend: :block, background_read: :block, background_write: :block }
 
@@ -19,7 +19,7 @@ test "a member that blocks SIGTTIN still gets it when its job reads from the bac
   reader = start_command(edit jobs, log_in(edit jobs))
   jobs.set_actions(jobs.fork(reader), blocks_all)
   expect jobs.read(reader, console, edit buffer, notice => notices.add(notice)) == :signaled
-  expect notices.text() == "SIGTTIN 3, SIGTTIN 2 stopped"
+  expect notices.text() == "SIGTTIN 3, SIGTTIN 2 stopped, SIGCHLD 1"
 }
 
 type Step = fork | exec | lose_parent | lose_foreground | stop_and_resume
@@ -38,7 +38,8 @@ test "a blocked signal never stops a process, and is never lost" (steps: List<St
       :exec => jobs.exec(pid)
       :lose_parent => {
         child = jobs.fork(pid)
-        jobs.exit(pid, no_notices)
+        expected = if jobs.process(pid)?.parent is some(parent) { "SIGCHLD {parent}" } else { "" }
+        expect exit(edit jobs, pid) == expected
         pid = child
       }
       :lose_foreground => bring_forward(edit jobs, shell, shell)

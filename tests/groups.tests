@@ -1,11 +1,11 @@
 import jobcontrol { JobControl }
-import ./helpers { members, no_notices, start_job }
+import ./helpers { exit, members, no_notices, start_job }
 
 test "a pipeline can join the group of a command that has already exited" {
   var jobs = JobControl.new(8)
   shell = jobs.spawn()
   first = start_job(edit jobs, shell)
-  jobs.exit(first, no_notices)
+  expect exit(edit jobs, first) == "SIGCHLD 1"
   second = jobs.fork(shell)
   jobs.set_group(second, second, first.own_group(), no_notices)
   expect members(jobs, first.own_group()) == [first, second]

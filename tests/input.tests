@@ -19,7 +19,7 @@ test "a background reader stops its whole group, and gets its input once it has 
   job = start_command(edit jobs, shell)
   _ = jobs.fork(job)
   expect jobs.type_in(console, "secret") == 6
-  expect read(edit jobs, job) == "SIGTTIN 3 stopped, SIGTTIN 2 stopped"
+  expect read(edit jobs, job) == "SIGTTIN 3 stopped, SIGCHLD 2, SIGTTIN 2 stopped, SIGCHLD 1"
 
   bring_forward(edit jobs, shell, job)
   expect read(edit jobs, job) fails :not_running
@@ -36,7 +36,7 @@ test "a reader that began waiting in the foreground gets nothing once it has los
 
   bring_forward(edit jobs, shell, shell)
   _ = jobs.type_in(console, "ls")
-  expect read(edit jobs, job) == "SIGTTIN 2 stopped"
+  expect read(edit jobs, job) == "SIGTTIN 2 stopped, SIGCHLD 1"
   expect read(edit jobs, shell) == "ls"
 }
 
@@ -52,7 +52,7 @@ test "a background reader gets nothing by handling or ignoring the signal, or by
   jobs.set_actions(child, Actions { background_read: :handle })
   expect read(edit jobs, child) == "SIGTTIN 3"
 
-  expect exit(edit jobs, job) == ""
+  expect exit(edit jobs, job) == "SIGCHLD 1"
   expect read(edit jobs, child) fails :in_background
   expect read(edit jobs, jobs.spawn()) fails :not_own_terminal
   expect read(edit jobs, shell) == "secret"

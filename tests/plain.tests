@@ -58,6 +58,7 @@ pub data System {
 // Makes a call. The package may choose any unused id for a new process, so that's passed in.
 pub fn System.call(edit self, call: Call, new_pid: Pid?) -> Answer fails Refusal {
   looked_after = @processes.map(p => p.group).filter(group => @recount(group) > 0)
+  before = copy @processes
   answer = @apply(call, new_pid)
 
   // This is a set, since a group may have two reasons to be hung up.
@@ -81,7 +82,18 @@ pub fn System.call(edit self, call: Call, new_pid: Pid?) -> Answer fails Refusal
     @signal_group(group, :resume)
   }
 
+  @tell_parents(before)
   answer
+}
+
+// Finds what's new by comparing each process with what it was, whatever the cause.
+fn System.tell_parents(edit self, before: [Process]) {
+  for was in before {
+    child = @find(was.pid) catch _ { continue }
+    parent = child.parent else continue
+    if child.state == was.state { continue }
+    @notices.push(Notice { process: parent, signal: :child_changed, change: :unchanged })
+  }
 }
 
 fn System.apply(edit self, call: Call, new_pid: Pid?) -> Answer fails Refusal {

@@ -1,5 +1,5 @@
 import jobcontrol { Actions, JobControl, Pid, ProcessInfo }
-import ./helpers { children, members, no_notices }
+import ./helpers { children, exit, members, no_notices }
 
 const first_process = ProcessInfo {
   parent: none,
@@ -26,7 +26,7 @@ test "a process that exits stays in its group until it's reaped" {
   child = all[each(0..3)]
   expect jobs.reap(child) fails :not_exited
 
-  jobs.exit(child, no_notices)
+  expect exit(edit jobs, child) == "SIGCHLD 1"
   expect jobs.process(child)?.state == :exited and members(jobs, 1).has(child)
   expect jobs.exit(child, no_notices) fails :no_such_process
   expect jobs.fork(child) fails :not_running
@@ -67,7 +67,7 @@ test "the id that has been free the longest is used first" {
   for _ in 0..4 {
     child = jobs.fork(shell)
     used.push(child)
-    jobs.exit(child, no_notices)
+    expect exit(edit jobs, child) == "SIGCHLD 1"
     jobs.reap(child)
   }
 

@@ -1,17 +1,19 @@
 import jobcontrol { Actions, JobControl, Signal }
-import ./helpers { no_notices, signal_job, start_job }
+import ./helpers { exit, signal_job, start_job }
 
 test "a job stops once and resumes once" {
   var jobs = JobControl.new(8)
   shell = jobs.spawn()
   job = start_job(edit jobs, shell)
   _ = jobs.fork(job)
-  expect signal_job(edit jobs, job, :suspend) == "SIGTSTP 3 stopped, SIGTSTP 2 stopped"
+  expect signal_job(edit jobs, job, :suspend)
+    == "SIGTSTP 3 stopped, SIGCHLD 2, SIGTSTP 2 stopped, SIGCHLD 1"
   expect signal_job(edit jobs, job, :stop) == ""
   expect jobs.group(job.own_group())?.stopped_members == 2
   expect jobs.fork(job) fails :not_running
 
-  expect signal_job(edit jobs, job, :resume) == "SIGCONT 3 resumed, SIGCONT 2 resumed"
+  expect signal_job(edit jobs, job, :resume)
+    == "SIGCONT 3 resumed, SIGCHLD 2, SIGCONT 2 resumed, SIGCHLD 1"
   expect signal_job(edit jobs, job, :resume) == "SIGCONT 3, SIGCONT 2"
   expect jobs.group(job.own_group())?.stopped_members == 0
 }
@@ -34,7 +36,7 @@ test "a child inherits its parent's actions, and a new program loses the handler
 
   jobs.exec(job)
   expect signal_job(edit jobs, job, :background_write) == ""
-  expect signal_job(edit jobs, job, :suspend) == "SIGTSTP 2 stopped"
+  expect signal_job(edit jobs, job, :suspend) == "SIGTSTP 2 stopped, SIGCHLD 1"
 }
 
 test "a process that has exited gets no signals" {
@@ -42,10 +44,20 @@ test "a process that has exited gets no signals" {
   shell = jobs.spawn()
   job = start_job(edit jobs, shell)
   _ = signal_job(edit jobs, job, :stop)
-  jobs.exit(job, no_notices)
+  expect exit(edit jobs, job) == "SIGCHLD 1"
   expect jobs.group(job.own_group())?.stopped_members == 0
   expect signal_job(edit jobs, job, each(Signal.all)) == ""
 
   jobs.reap(job)
   expect signal_job(edit jobs, job, :resume) fails :no_such_process
+}
+
+test "SIGCHLD leaves a stopped parent stopped, whether a child or the kernel causes it" {
+  var jobs = JobControl.new(8)
+  shell = jobs.spawn()
+  job = start_job(edit jobs, shell)
+  expect signal_job(edit jobs, shell, :stop) == "SIGSTOP 1 stopped"
+  expect signal_job(edit jobs, job, :stop) == "SIGSTOP 2 stopped, SIGCHLD 1"
+  expect signal_job(edit jobs, job, :child_changed) == "SIGCHLD 2"
+  expect jobs.process(each(shell, job))?.state == :stopped
 }

@@ -31,10 +31,10 @@ test "a background job that grabs the foreground is stopped, or refused if it's 
   job = start_command(edit jobs, shell)
   child = jobs.fork(job)
   expect jobs.set_foreground(job, console, job.own_group(), n => notices.add(n)) == :signaled
-  expect notices.text() == "SIGTTOU 3 stopped, SIGTTOU 2 stopped"
+  expect notices.text() == "SIGTTOU 3 stopped, SIGCHLD 2, SIGTTOU 2 stopped, SIGCHLD 1"
 
   _ = signal_job(edit jobs, job, :resume)
-  expect exit(edit jobs, job) == ""
+  expect exit(edit jobs, job) == "SIGCHLD 1"
   expect jobs.set_foreground(child, console, job.own_group(), no_notices) fails :in_background
   expect jobs.terminal(console)?.foreground == shell.own_group()
 }
@@ -46,7 +46,7 @@ test "keys only signal the foreground" {
   bring_forward(edit jobs, shell, start_command(edit jobs, shell))
   jobs.press(console, :interrupt, n => notices.add(n))
   jobs.press(console, :suspend, n => notices.add(n))
-  expect notices.text() == "SIGINT 3, SIGTSTP 3 stopped"
+  expect notices.text() == "SIGINT 3, SIGTSTP 3 stopped, SIGCHLD 1"
 }
 
 test "a new job with an old one's id doesn't get its foreground" {
@@ -54,7 +54,7 @@ test "a new job with an old one's id doesn't get its foreground" {
   shell = log_in(edit jobs)
   job = start_command(edit jobs, shell)
   bring_forward(edit jobs, shell, job)
-  jobs.exit(job, no_notices)
+  expect exit(edit jobs, job) == "SIGCHLD 1"
   jobs.reap(job)
   expect start_command(edit jobs, shell) == job
   expect jobs.terminal(console) == TerminalInfo { ..free, session: 1 }
@@ -105,7 +105,7 @@ test "the background may write until the terminal stops writers, but may never c
   expect jobs.set_stops_writers(shell, console, true, no_notices) == :granted
   expect jobs.request_write(shell, console, no_notices) == :granted
   expect jobs.request_write(writer, console, n => notices.add(n)) == :signaled
-  expect notices.text() == "SIGTTOU 3 stopped, SIGTTOU 2 stopped"
+  expect notices.text() == "SIGTTOU 3 stopped, SIGCHLD 1, SIGTTOU 2 stopped, SIGCHLD 1"
 
   _ = exit(edit jobs, shell)
   expect jobs.terminal(console) == free
