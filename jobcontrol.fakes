@@ -6,6 +6,7 @@ pub fn have_same_records(a: JobControl, b: JobControl) -> Bool {
     first_free,
     last_free,
     terminals,
+    changes,
     members: _,
     children: _,
     free_ids: _,
@@ -18,5 +19,7 @@ pub fn have_same_records(a: JobControl, b: JobControl) -> Bool {
 
   a.tables.entries == entries
     and a.tables.terminals == terminals
+    and a.tables.changes.slots == changes.slots
+    and a.tables.changes.queues == changes.queues
     and (a.tables.first_free, a.tables.last_free) == (first_free, last_free)
 }

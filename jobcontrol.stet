@@ -14,6 +14,7 @@ import ./proofs/tally { Tally, bounds, emptiness, has_room, matches_search }
 import ./src/byte_queue { ByteQueue }
 
 part src/ids, src/processes, src/groups, src/orphans, src/signals, src/terminals, src/input
+part src/changes, src/waiting
 part src/terms, src/valid, proofs/mirror, proofs/rules, proofs/hangups
 part proofs/exits, proofs/moves
 
@@ -42,6 +43,7 @@ pub table Refusal    | errno: Str | reason: Str {
   not_own_terminal   | "ENOTTY"   | "the caller's session doesn't have that terminal"
   in_background      | "EIO"      | "the caller is in the background, and can't be stopped"
   no_session         | "EIO"      | "no session has the terminal"
+  no_such_child      | "ECHILD"   | "the caller has no such child"
 }
 
 Refusal is Shown {
@@ -59,6 +61,7 @@ type Tables {
   first_free: Pid = no_process,
   last_free: Pid = no_process,
   terminals: List<Terminal>,
+  changes: Changes,
   // These models are only for the proofs, and hold nothing at run time.
   members: ProofOnly<Lists>,
   children: ProofOnly<Lists>,
@@ -101,7 +104,7 @@ pub type JobControl { tables: Tables }
   }
   // The next few claims each list the calls that can do something, and those say more themselves.
   // No other call puts a process in a group, or takes one out.
-  claim every pub method except [spawn, fork, reap, set_group, start_session] {
+  claim every pub method except [spawn, fork, reap, wait, set_group, start_session] {
     every pid: Pid { @stored_group(pid) == (old self).stored_group(pid) }
   }
   // No other call ends a process.
@@ -158,6 +161,7 @@ pub fn JobControl.new(
   var tables = Tables {
     entries: List.filled(Int(max_id) + 1, Entry {}),
     terminals: List.filled(terminal_count, Terminal { input: ByteQueue.new(input_capacity) }),
+    changes: Changes.new(max_id),
     members: proof_only(Lists.empty(max_id + 1)),
     children: proof_only(Lists.empty(max_id + 1)),
     free_ids: proof_only(Lists.empty(max_id + 1)),

@@ -3,7 +3,9 @@
 // The claims aren't on the methods themselves, since they would then forbid a caller's own `notify`
 // to allocate or panic. A new method needs a line here.
 
-import ./jobcontrol { Actions, GroupId, JobControl, Notice, Pid, Signal, SignalKey, TerminalId }
+import ./jobcontrol {
+  Actions, GroupId, JobControl, Notice, Pid, Signal, SignalKey, TerminalId, WaitOptions, WaitTarget,
+}
 
 pub data Arguments {
   caller: Pid,
@@ -14,6 +16,9 @@ pub data Arguments {
   signal: Signal,
   key: SignalKey,
   stops_writers: Bool,
+  status: u32,
+  children: WaitTarget,
+  options: WaitOptions,
 }
 
 // A notice function about which the proofs know nothing.
@@ -77,12 +82,12 @@ fn call_any_method(
   edit bytes: [u8],
   notify: fn(Notice),
 ) {
-  Arguments { caller, target, group, terminal, actions, signal, key, stops_writers } = arguments
+  Arguments { caller, target, group, terminal, actions, signal, key, stops_writers, .. } = arguments
   match choice {
     0 => _ = jobs.spawn()
     1 => _ = jobs.fork(caller)
     2 => jobs.exec(caller)
-    3 => jobs.exit(target, notify)
+    3 => jobs.exit(target, notify, arguments.status)
     4 => jobs.reap(target)
     5 => jobs.set_group(caller, target, group, notify)
     6 => jobs.start_session(caller, notify)
@@ -102,6 +107,7 @@ fn call_any_method(
     20 => _ = jobs.group(group)
     21 => _ = jobs.terminal(terminal)
     22 => jobs.each_child(target, _ => {})
+    23 => _ = jobs.wait(caller, arguments.children, arguments.options)
     else => jobs.each_member(group, _ => {})
   }
 }

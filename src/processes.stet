@@ -113,8 +113,8 @@ pub fn JobControl.exec(edit self, caller: Pid) fails Refusal {
 
 // Ends a process, which may be running or stopped. Its children are left with no parent, and each
 // group that this orphans is hung up if it has a stopped member. If it led a session, that loses
-// its terminal, and the foreground group is hung up too.
-pub fn JobControl.exit(edit self, pid: Pid, notify: fn(Notice)) fails Refusal {
+// its terminal, and the foreground group is hung up too. Its parent can then collect the status.
+pub fn JobControl.exit(edit self, pid: Pid, notify: fn(Notice), status: u32 = 0) fails Refusal {
   spec lost_terminal = (old self).foreground_under(pid)
 
   claim fails == ((old self).state(pid) == :exited)
@@ -146,7 +146,7 @@ pub fn JobControl.exit(edit self, pid: Pid, notify: fn(Notice)) fails Refusal {
   @tables.count_exit(pid, notify)
   spec counted = @tables
   @tables.disown_children(pid)
-  @tables.tell_parent(pid, notify)
+  @tables.tell_parent(pid, :exited(status), notify)
   proof {
     exit_keeps_rules(old @tables, @tables, u32(pid))
     join_steps(old @tables, released, counted, u32(lost_terminal))
@@ -154,8 +154,8 @@ pub fn JobControl.exit(edit self, pid: Pid, notify: fn(Notice)) fails Refusal {
   }
 }
 
-// Forgets a process that has exited. The kernel calls this when the parent waits for it, or on its
-// own behalf if there's no parent.
+// Forgets a process that has exited. If its parent hasn't collected the exit, it never will. The
+// kernel has to call this for a process that has no parent.
 pub fn JobControl.reap(edit self, pid: Pid) fails Refusal {
   claim @has_moved_only(old self, pid)
   claim if succeeds { @stored_group(pid) == no_group }
@@ -164,6 +164,7 @@ pub fn JobControl.reap(edit self, pid: Pid) fails Refusal {
   Process { state, group, .. } = @tables.read_process(pid)
   if state != :exited { fail :not_exited }
 
+  @tables.changes.discard(pid)
   @tables.remove_child(pid)
   @tables.remove_member(pid)
   proof reap_keeps_rules(old @tables, @tables, u32(pid))
@@ -258,6 +259,7 @@ fn Tables.disown_children(edit self, parent: Pid) {
     decreases @children.at(u32(child)).rank
 
     proof walk(@children, u32(child))
+    @changes.discard(child)
     @entries[u32(child)].process.parent = no_process
     child = @entries[u32(child)].process.next_sibling
   }

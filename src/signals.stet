@@ -84,14 +84,11 @@ fn Tables.send(edit self, pid: Pid, signal: Signal, notify: fn(Notice)) {
   claim @can_signal()
   claim every other: u32 { @has_sent(old self, other, signal, other == u32(pid)) }
 
-  if @deliver(pid, signal, notify) != :unchanged { @tell_parent(pid, notify) }
-}
-
-// A parent that's in the middle of its own exit gets no signal.
-fn Tables.tell_parent(edit self, child: Pid, notify: fn(Notice)) {
-  parent = @read_process(child).parent
-  if parent == no_process { return }
-  _ = @deliver(parent, :child_changed, notify)
+  match @deliver(pid, signal, notify) {
+    :stopped => @tell_parent(pid, :stopped(signal), notify)
+    :resumed => @tell_parent(pid, :continued, notify)
+    :unchanged => {}
+  }
 }
 
 // This is the only function that calls notify. proved.stet shows that the proofs' list has just

@@ -1,4 +1,6 @@
-import jobcontrol { Actions, GroupId, JobControl, Notice, Pid, Signal, TerminalId }
+import jobcontrol {
+  Actions, GroupId, JobControl, Notice, Pid, Signal, TerminalId, WaitOptions, WaitTarget,
+}
 
 pub fn children(jobs: JobControl, parent: Pid) -> List<Pid> {
   var found = List<Pid>()
@@ -26,6 +28,13 @@ pub fn signal_job(edit jobs: JobControl, leader: Pid, signal: Signal) -> Text {
   notices.text()
 }
 
+// Sends a signal to one process, and returns the notices.
+pub fn signal_one(edit jobs: JobControl, pid: Pid, signal: Signal) -> Text {
+  var notices = Notices {}
+  jobs.signal_process(pid, signal, notice => notices.add(notice))
+  notices.text()
+}
+
 // Collects notices. It prints as "SIGHUP 2, SIGCONT 2 resumed".
 pub data Notices { all: List<Notice> = [] }
 
@@ -44,10 +53,27 @@ pub fn Notices.text(self) -> Text {
 pub fn no_notices(notice: Notice) { panic("an unexpected notice: {notice}") }
 
 // Ends a process, and returns the notices.
-pub fn exit(edit jobs: JobControl, pid: Pid) -> Text {
+pub fn exit(edit jobs: JobControl, pid: Pid, status: u32 = 0) -> Text {
   var notices = Notices {}
-  jobs.exit(pid, notice => notices.add(notice))
+  jobs.exit(pid, notice => notices.add(notice), status)
   notices.text()
+}
+
+pub const everything = WaitOptions { stops: true, continues: true }
+
+// Waits, and returns the answer in words.
+pub fn wait(
+  edit jobs: JobControl,
+  caller: Pid,
+  target: WaitTarget,
+  options: WaitOptions = WaitOptions {},
+) -> Text {
+  found = jobs.wait(caller, target, options) else return "nothing yet"
+  match found.change {
+    :exited(status) => "{found.child} exited with {status}"
+    :stopped(signal) => "{found.child} stopped by {signal.posix_name}"
+    :continued => "{found.child} continued"
+  }
 }
 
 pub const console = TerminalId(0)

@@ -1,0 +1,84 @@
+// The changes that parents have yet to collect.
+//
+// Each parent has a queue for each kind of change, so a wait never has to pass over one that it
+// didn't ask for. They're linked both ways, since a change can be replaced from anywhere in one.
+
+part of jobcontrol
+
+// What a child did. An exit has its status, and a stop has the signal that caused it.
+pub type ChildChange = exited(u32) | stopped(Signal) | continued
+
+// The kinds of change are numbered in the order that they're collected.
+const kind_count = 3
+
+type Kind = Int where 0 <= it < kind_count
+
+const exit_kind: Kind = 0
+const stop_kind: Kind = 1
+const continue_kind: Kind = 2
+
+fn ChildChange.kind(self) -> Kind {
+  match self {
+    :exited(_) => exit_kind
+    :stopped(_) => stop_kind
+    :continued => continue_kind
+  }
+}
+
+// A child's place in a queue. If the parent is no_process, it has none, and the rest is stale.
+type Slot {
+  parent: Pid = no_process,
+  change: ChildChange = :continued,
+  older: Pid = no_process,
+  newer: Pid = no_process,
+}
+
+type Queue { oldest: Pid = no_process, newest: Pid = no_process }
+
+type Changes {
+  // Indexed by the child's id.
+  slots: List<Slot>,
+  // Indexed by queue_number.
+  queues: List<Queue>,
+}
+
+fn queue_number(parent: Pid, kind: Kind) -> Int { Int(u32(parent)) * kind_count + kind }
+
+fn Changes.new(max_id: u32) -> Changes {
+  size = Int(max_id) + 1
+  Changes { slots: List.filled(size, Slot {}), queues: List.filled(size * kind_count, Queue {}) }
+}
+
+// A child's uncollected change, if it has one.
+fn Changes.get(self, child: Pid) -> ChildChange? {
+  slot = @slots[u32(child)]
+  if slot.parent == no_process { none } else { slot.change }
+}
+
+// The child that has a parent's oldest change of this kind, or no_process.
+fn Changes.oldest(self, parent: Pid, kind: Kind) -> Pid {
+  @queues[queue_number(parent, kind)].oldest
+}
+
+// The child that's behind this one in its queue, or no_process.
+fn Changes.next(self, child: Pid) -> Pid { @slots[u32(child)].newer }
+
+// Puts a change at the back of its queue, in place of any that the child had.
+fn Changes.post(edit self, child: Pid, parent: Pid, change: ChildChange) {
+  @discard(child)
+  queue = queue_number(parent, change.kind())
+  older = replace(edit @queues[queue].newest, child)
+  if older == no_process { @queues[queue].oldest = child } else { @slots[u32(older)].newer = child }
+  @slots[u32(child)] = Slot { parent, change, older }
+}
+
+// Drops a child's change, if it has one.
+fn Changes.discard(edit self, child: Pid) {
+  Slot { parent, change, older, newer } = @slots[u32(child)]
+  if parent == no_process { return }
+
+  queue = queue_number(parent, change.kind())
+  if older == no_process { @queues[queue].oldest = newer } else { @slots[u32(older)].newer = newer }
+  if newer == no_process { @queues[queue].newest = older } else { @slots[u32(newer)].older = older }
+  @slots[u32(child)].parent = no_process
+}

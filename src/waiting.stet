@@ -1,0 +1,86 @@
+// Tells a parent that its child has changed, and lets it collect the change.
+
+part of jobcontrol
+
+// The children that a wait is for.
+pub type WaitTarget = any_child | child(Pid) | group(GroupId)
+
+// The changes that a wait asks for besides exits, as WUNTRACED and WCONTINUED do.
+pub data WaitOptions { stops: Bool = false, continues: Bool = false }
+
+fn WaitOptions.asks_for(self, kind: Kind) -> Bool {
+  kind == exit_kind or (kind == stop_kind and @stops) or (kind == continue_kind and @continues)
+}
+
+pub data Collected { child: Pid, change: ChildChange }
+
+// Collects one change, as waitpid does with WNOHANG, or returns none if there's nothing yet. Exits
+// come first, then stops, then continues, and the oldest first within each. Collecting an exit
+// reaps the child.
+pub fn JobControl.wait(
+  edit self,
+  caller: Pid,
+  target: WaitTarget,
+  options: WaitOptions = WaitOptions {},
+) -> Collected? fails Refusal {
+  @tables.check_running(caller)
+  if not @tables.has_child(caller, target) { fail :no_such_child }
+
+  found = try @tables.find_change(caller, target, options)
+  if found.change is :exited(_) { @reap(found.child) } else { @tables.changes.discard(found.child) }
+  found
+}
+
+fn Tables.has_child(self, parent: Pid, target: WaitTarget) -> Bool {
+  match target {
+    :any_child => @read_process(parent).first_child != no_process
+    :child(child) => @has_process(child) and @read_process(child).parent == parent
+    :group(group) => @has_child_in(parent, group)
+  }
+}
+
+fn Tables.has_child_in(self, parent: Pid, group: GroupId) -> Bool {
+  var child = @read_process(parent).first_child
+  while child != no_process {
+    decreases @children.at(u32(child)).rank
+
+    if @read_process(child).group == group { return true }
+    child = @read_process(child).next_sibling
+  }
+
+  false
+}
+
+fn Tables.find_change(self, parent: Pid, target: WaitTarget, options: WaitOptions) -> Collected? {
+  for kind in 0..kind_count {
+    if not options.asks_for(kind) { continue }
+    child = match target {
+      :any_child => @changes.oldest(parent, kind)
+      :child(pid) => pid
+      :group(group) => @oldest_in(parent, kind, group)
+    }
+
+    if @changes.get(child) is some(change) and change.kind() == kind {
+      return Collected { child, change }
+    }
+  }
+
+  none
+}
+
+// The first child in a parent's queue that's in this group, or no_process.
+fn Tables.oldest_in(self, parent: Pid, kind: Kind, group: GroupId) -> Pid {
+  var child = @changes.oldest(parent, kind)
+  while child != no_process and @read_process(child).group != group { child = @changes.next(child) }
+
+  child
+}
+
+// Gives a child's parent a change to collect, and a SIGCHLD. A parent that's in the middle of its
+// own exit gets no signal.
+fn Tables.tell_parent(edit self, child: Pid, change: ChildChange, notify: fn(Notice)) {
+  parent = @read_process(child).parent
+  if parent == no_process { return }
+  @changes.post(child, parent, change)
+  _ = @deliver(parent, :child_changed, notify)
+}
