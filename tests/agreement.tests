@@ -3,7 +3,7 @@
 
 import jobcontrol {
   Action, Actions, GroupId, JobControl, Notice, Pid, Refusal, Signal, SignalKey, TerminalId,
-  have_same_records,
+  WaitOptions, have_same_records,
 }
 import random { Rng }
 import ./helpers { children, members }
@@ -20,19 +20,30 @@ test "the package agrees with the plain version" (seed: u64, max_id: MaxId) {
   for _ in 0..300 { step(edit jobs, edit system, random_call(edit rng, system)) }
 }
 
+// Calls of every kind seldom leave one parent with many changes, so these only make and collect
+// them.
+test "the two agree on the order of one parent's changes" (seed: u64) {
+  var jobs = JobControl.new(12, terminal_count, input_capacity), rng = random.new(seed)
+  var system = System { max_id: 12, terminals: List.filled(terminal_count, Terminal {}) }
+  step(edit jobs, edit system, :spawn)
+  for _ in 0..200 {
+    step(edit jobs, edit system, random_family_call(edit rng, system))
+  }
+}
+
 fn step(edit jobs: JobControl, edit system: System, call: Call) {
   before = copy jobs
-  var refusal: Refusal? = none, plain_refusal: Refusal? = none, new_pid: Pid? = none
+  var refusal: Refusal? = none, plain_refusal: Refusal? = none, choice: Pid? = none
   var notices = List<Notice>()
   var answer: Answer? = none, plain_answer: Answer? = none
   {
-    answer = make_call(edit jobs, call, edit new_pid, notice => notices.push(notice))
+    answer = make_call(edit jobs, call, edit choice, notice => notices.push(notice))
   } catch e {
     refusal = e
   }
 
   system.notices.clear()
-  { plain_answer = system.call(call, new_pid) } catch e { plain_refusal = e }
+  { plain_answer = system.call(call, choice) } catch e { plain_refusal = e }
 
   expect (call, answer, refusal) == (call, plain_answer, plain_refusal)
 
@@ -62,14 +73,19 @@ fn expect_hangups_first(jobs: JobControl, notices: [Notice]) {
   }
 }
 
-fn make_call(edit jobs: JobControl, call: Call, edit new_pid: Pid?, notify: fn(Notice)) -> Answer
+fn make_call(edit jobs: JobControl, call: Call, edit choice: Pid?, notify: fn(Notice)) -> Answer
     fails Refusal {
   match call {
-    :spawn => new_pid = jobs.spawn()
-    :fork(parent) => new_pid = jobs.fork(parent)
+    :spawn => choice = jobs.spawn()
+    :fork(parent) => choice = jobs.fork(parent)
     :exec(pid) => jobs.exec(pid)
-    :exit(pid) => jobs.exit(pid, notify)
+    :exit(pid, status) => jobs.exit(pid, notify, status)
     :reap(pid) => jobs.reap(pid)
+    :wait(pid, target, options) => {
+      found = jobs.wait(pid, target, options)
+      choice = found?.child
+      return :collected(found)
+    }
     :set_group(caller, target, group) => jobs.set_group(caller, target, group, notify)
     :start_session(pid) => jobs.start_session(pid, notify)
     :set_actions(pid, actions) => jobs.set_actions(pid, actions)
@@ -119,12 +135,13 @@ fn random_call(edit rng: Rng, system: System) -> Call {
   parent = system.process(pid)?.parent else other
   any_terminal = TerminalId(u32(rng.below(terminal_count + 1)))
   terminal = system.process(pid)?.terminal else any_terminal
+  options = WaitOptions { stops: rng.chance(0.5), continues: rng.chance(0.5) }
 
-  match rng.below(70) {
+  match rng.below(77) {
     0 => :spawn
     1..=8 => :fork(pid)
     9 => :exec(pid)
-    10..=12 => :exit(pid)
+    10..=12 => :exit(pid, u32(rng.below(1 << 32)))
     13..=18 => :reap(pid)
     19..=22 => :set_group(pid, pid, pid.own_group())
     23..=26 => :set_group(pid, pid, group)
@@ -150,7 +167,31 @@ fn random_call(edit rng: Rng, system: System) -> Call {
     60 => :request_change(pid, terminal)
     61..=62 => :set_stops_writers(pid, terminal, rng.below(3) > 0)
     63 => :read(pid, any_terminal, 1)
+    64..=65 => :wait(parent, :any_child, options)
+    66..=67 => :wait(parent, :child(pid), options)
+    68 => :wait(other, :child(pid), options)
+    69..=70 => :wait(parent, :group(group), options)
     else => :read(pid, terminal, rng.below(input_capacity + 2))
+  }
+}
+
+// Process 1 is the parent, and keeps running.
+fn random_family_call(edit rng: Rng, system: System) -> Call {
+  child = Pid(u32(2 + rng.below(system.max_id - 1)))
+  group = GroupId(u32(2 + rng.below(2)))
+  signal = pick(edit rng, [Signal.stop, :suspend, :resume])
+  options = WaitOptions { stops: rng.chance(0.5), continues: rng.chance(0.5) }
+
+  match rng.below(24) {
+    0..=3 => :fork(1)
+    4..=5 => :exit(child, u32(rng.below(256)))
+    6 => :reap(child)
+    7..=10 => :set_group(1, child, group)
+    11..=17 => :signal_process(child, signal)
+    18 => :signal_group(group, signal)
+    19 => :wait(1, :child(child), options)
+    20..=21 => :wait(1, :group(group), options)
+    else => :wait(1, :any_child, options)
   }
 }
 

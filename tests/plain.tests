@@ -2,16 +2,18 @@
 // answers every question by searching all the processes.
 
 import jobcontrol {
-  Access, Action, Actions, Change, GroupId, GroupInfo, Notice, Pid, ProcessInfo, Reading, Refusal,
-  SessionId, Signal, SignalKey, State, TerminalId, TerminalInfo,
+  Access, Action, Actions, Change, ChildChange, Collected, GroupId, GroupInfo, Notice, Pid,
+  ProcessInfo, Reading, Refusal, SessionId, Signal, SignalKey, State, TerminalId, TerminalInfo,
+  WaitOptions, WaitTarget,
 }
 
 pub type Call =
   | spawn
   | fork(Pid)
   | exec(Pid)
-  | exit(Pid)
+  | exit(Pid, u32)
   | reap(Pid)
+  | wait(Pid, WaitTarget, WaitOptions)
   | set_group(Pid, Pid, GroupId)
   | start_session(Pid)
   | set_actions(Pid, Actions)
@@ -27,7 +29,12 @@ pub type Call =
   | type_in(TerminalId, List<u8>)
   | read(Pid, TerminalId, Size)
 
-pub type Answer = done | access(Access) | kept(Size) | reading(Reading, List<u8>)
+pub type Answer =
+  | done
+  | access(Access)
+  | kept(Size)
+  | reading(Reading, List<u8>)
+  | collected(Collected?)
 
 pub data Terminal {
   session: SessionId? = none,
@@ -46,6 +53,9 @@ pub data Process {
   state: State = :running,
   has_execed: Bool = false,
   actions: Actions = Actions {},
+  change: ChildChange? = none,
+  // The number of the call that gave its parent that change.
+  changed_in: Int = 0,
 }
 
 pub data System {
@@ -53,13 +63,16 @@ pub data System {
   terminals: List<Terminal>,
   processes: List<Process> = [],
   notices: List<Notice> = [],
+  call_count: Int = 0,
 }
 
-// Makes a call. The package may choose any unused id for a new process, so that's passed in.
-pub fn System.call(edit self, call: Call, new_pid: Pid?) -> Answer fails Refusal {
+// Makes a call. The package may choose any unused id for a new process, and any of the children
+// that tie in a wait, so its choice is passed in.
+pub fn System.call(edit self, call: Call, choice: Pid?) -> Answer fails Refusal {
+  @call_count += 1
   looked_after = @processes.map(p => p.group).filter(group => @recount(group) > 0)
   before = copy @processes
-  answer = @apply(call, new_pid)
+  answer = @apply(call, choice)
 
   // This is a set, since a group may have two reasons to be hung up.
   var hung_up = Set.of(
@@ -92,19 +105,20 @@ fn System.tell_parents(edit self, before: [Process]) {
     child = @find(was.pid) catch _ { continue }
     parent = child.parent else continue
     if child.state == was.state { continue }
+    @put(Process { ..child, changed_in: @call_count })
     @notices.push(Notice { process: parent, signal: :child_changed, change: :unchanged })
   }
 }
 
-fn System.apply(edit self, call: Call, new_pid: Pid?) -> Answer fails Refusal {
+fn System.apply(edit self, call: Call, choice: Pid?) -> Answer fails Refusal {
   match call {
     :spawn => {
-      pid = @unused(new_pid)
+      pid = @unused(choice)
       @processes.push(Process { pid, parent: none, group: group_of(pid), session: session_of(pid) })
     }
     :fork(parent) => {
-      process = @caller(parent)
-      @processes.push(Process { ..process, pid: @unused(new_pid), parent, has_execed: false })
+      Process { group, session, actions, .. } = @caller(parent)
+      @processes.push(Process { pid: @unused(choice), parent, group, session, actions })
     }
     :exec(pid) => {
       process = @caller(pid)
@@ -116,11 +130,12 @@ fn System.apply(edit self, call: Call, new_pid: Pid?) -> Answer fails Refusal {
 
       @put(Process { ..process, has_execed: true, actions })
     }
-    :exit(pid) => @exit(pid)
+    :exit(pid, status) => @exit(pid, status)
     :reap(pid) => {
       if @find(pid).state != :exited { fail :not_exited }
       @processes.retain(process => process.pid != pid)
     }
+    :wait(pid, target, options) => return :collected(@wait(@caller(pid), target, options, choice))
     :set_group(caller, target, group) => @set_group(@caller(caller), @find(target), group)
     :start_session(pid) => {
       process = @caller(pid)
@@ -250,22 +265,54 @@ fn System.signal(edit self, process: Process, signal: Signal) {
   var change: Change = :unchanged
   if action == :stop {
     if process.state == :stopped or (signal != :stop and @recount(process.group) == 0) { return }
-    @put(Process { ..process, state: :stopped })
+    @put(Process { ..process, state: :stopped, change: :stopped(signal) })
     change = :stopped
   } else if signal == :resume and process.state == :stopped {
-    @put(Process { ..process, state: :running })
+    @put(Process { ..process, state: :running, change: :continued })
     change = :resumed
   }
 
   @notices.push(Notice { process: process.pid, signal, change })
 }
 
-fn System.exit(edit self, pid: Pid) fails Refusal {
+fn System.exit(edit self, pid: Pid, status: u32) fails Refusal {
   process = @find(pid)
   if process.state == :exited { fail :no_such_process }
-  @put(Process { ..process, state: :exited })
+  @put(Process { ..process, state: :exited, change: :exited(status) })
   for edit other in @processes {
     if other.parent == pid { other.parent = none }
+  }
+}
+
+fn System.wait(
+  edit self,
+  caller: Process,
+  target: WaitTarget,
+  options: WaitOptions,
+  choice: Pid?,
+) -> Collected? fails Refusal {
+  children = @processes.filter(
+    p => p.parent == caller.pid
+      and [WaitTarget.any_child, :child(p.pid), :group(p.group)].has(target)
+  )
+
+  if children.is_empty() { fail :no_such_child }
+  first = try children.filter_map(child => child.priority(options)).min()
+  child = children.first_where(p => p.pid == choice and p.priority(options) == first)
+    else panic("the package didn't collect a change that comes first")
+  change = try child.change
+  @put(Process { ..child, change: none })
+  if change is :exited(_) { @processes.retain(process => process.pid != child.pid) }
+  Collected { child: child.pid, change }
+}
+
+// The lowest is collected first. It's none if there's no change that was asked for.
+fn Process.priority(self, options: WaitOptions) -> (Int, Int)? {
+  match try @change {
+    :exited(_) => (1, @changed_in)
+    :stopped(_) if options.stops => (2, @changed_in)
+    :continued if options.continues => (3, @changed_in)
+    else => none
   }
 }
 
