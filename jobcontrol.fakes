@@ -7,6 +7,7 @@ pub fn have_same_records(a: JobControl, b: JobControl) -> Bool {
     last_free,
     terminals,
     changes,
+    adopter,
     members: _,
     children: _,
     free_ids: _,
@@ -21,5 +22,6 @@ pub fn have_same_records(a: JobControl, b: JobControl) -> Bool {
     and a.tables.terminals == terminals
     and a.tables.changes.slots == changes.slots
     and a.tables.changes.queues == changes.queues
+    and a.tables.adopter == adopter
     and (a.tables.first_free, a.tables.last_free) == (first_free, last_free)
 }

@@ -14,7 +14,7 @@ import ./proofs/tally { Tally, bounds, emptiness, has_room, matches_search }
 import ./src/byte_queue { ByteQueue }
 
 part src/ids, src/processes, src/groups, src/orphans, src/signals, src/terminals, src/input
-part src/changes, src/waiting
+part src/changes, src/waiting, src/adoption
 part src/terms, src/valid, proofs/mirror, proofs/rules, proofs/hangups
 part proofs/exits, proofs/moves
 
@@ -44,6 +44,7 @@ pub table Refusal    | errno: Str | reason: Str {
   in_background      | "EIO"      | "the caller is in the background, and can't be stopped"
   no_session         | "EIO"      | "no session has the terminal"
   no_such_child      | "ECHILD"   | "the caller has no such child"
+  has_parent         | "EPERM"    | "a process that has a parent can't be the adopter"
 }
 
 Refusal is Shown {
@@ -62,6 +63,7 @@ type Tables {
   last_free: Pid = no_process,
   terminals: List<Terminal>,
   changes: Changes,
+  adopter: Pid = no_process,
   // These models are only for the proofs, and hold nothing at run time.
   members: ProofOnly<Lists>,
   children: ProofOnly<Lists>,

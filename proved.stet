@@ -108,6 +108,7 @@ fn call_any_method(
     21 => _ = jobs.terminal(terminal)
     22 => jobs.each_child(target, _ => {})
     23 => _ = jobs.wait(caller, arguments.children, arguments.options)
+    24 => jobs.set_adopter(target)
     else => jobs.each_member(group, _ => {})
   }
 }

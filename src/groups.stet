@@ -19,7 +19,7 @@ fn Session.exists(self) -> Bool { @group_count > 0 }
 
 pub data GroupInfo {
   session: SessionId,
-  // How many living members have a parent in another group of this session.
+  // How many living members have a parent in another group of this session, and aren't adopted.
   outside_parents: Int,
   stopped_members: Int,
 }

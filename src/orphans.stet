@@ -19,6 +19,9 @@ fn Tables.looks_after(self, parent_group: GroupId, child_group: GroupId) -> Bool
     and @read_group(parent_group).session == @read_group(child_group).session
 }
 
+// Whether its parent would count as an outside parent, if their groups allowed it.
+fn Process.can_be_looked_after(self) -> Bool { @state != :exited and not @is_adopted }
+
 fn Tables.parent_group(self, pid: Pid) -> GroupId {
   proved require @mirrors_models() and @is_id(u32(pid))
   claim u32(result) == @group_of(@parent_of(u32(pid)))
@@ -43,8 +46,11 @@ fn Tables.count_exit(edit self, pid: Pid, notify: fn(Notice)) {
       }
   }
 
-  group = @read_process(pid).group
-  if @looks_after(@parent_group(pid), group) { @lose_outside_parent(pid, group, notify) }
+  Process { group, is_adopted, .. } = @read_process(pid)
+  if not is_adopted and @looks_after(@parent_group(pid), group) {
+    @lose_outside_parent(pid, group, notify)
+  }
+
   proof before_any_child(old self, self, pid)
 
   proof start_walk(@children, u32(pid))
@@ -58,13 +64,13 @@ fn Tables.count_exit(edit self, pid: Pid, notify: fn(Notice)) {
 
     spec before = self
     proof before_child_is_uncounted(old self, self, pid, child)
-    Process { state, group: child_group, next_sibling, .. } = @read_process(child)
-    if state != :exited and @looks_after(group, child_group) {
-      @lose_outside_parent(child, child_group, notify)
+    process = @read_process(child)
+    if process.can_be_looked_after() and @looks_after(group, process.group) {
+      @lose_outside_parent(child, process.group, notify)
     }
 
     proof after_child_is_uncounted(old self, before, self, pid, child)
-    child = next_sibling
+    child = process.next_sibling
   }
 
   proof after_exit_is_counted(old self, self, pid)
@@ -112,16 +118,17 @@ fn Tables.count_own_move(edit self, pid: Pid, from: GroupId, to: GroupId) -> Boo
   claim @has_counted_move_up_to(old self, pid, to, Pid(u32(@children.at(u32(pid)).first)))
   claim result == ((old @looked_after).at(u32(pid)) != 0)
 
+  is_adopted = @read_process(pid).is_adopted
   parent_group = @parent_group(pid)
   @set_count_aside(pid)
   proof has_room(@looked_after, u32(pid), 0, u32(to))
-  if @looks_after(parent_group, to) { @gain_outside_parent(pid, to) }
+  if not is_adopted and @looks_after(parent_group, to) { @gain_outside_parent(pid, to) }
   proof {
     quiet_step(old self, self)
     start_walk(@children, u32(pid))
   }
 
-  @looks_after(parent_group, from)
+  not is_adopted and @looks_after(parent_group, from)
 }
 
 fn Tables.recount_child(edit self, child: Pid, from: GroupId, to: GroupId, notify: fn(Notice)) {
@@ -133,9 +140,10 @@ fn Tables.recount_child(edit self, child: Pid, from: GroupId, to: GroupId, notif
   claim @can_signal() and @has_hung_up(old self, 0)
   claim @has_recounted(old self, u32(child), u32(to))
 
-  Process { state, group, .. } = @read_process(child)
-  was_counted = state != :exited and @looks_after(from, group)
-  is_counted = state != :exited and @looks_after(to, group)
+  process = @read_process(child)
+  group = process.group
+  was_counted = process.can_be_looked_after() and @looks_after(from, group)
+  is_counted = process.can_be_looked_after() and @looks_after(to, group)
   if was_counted and not is_counted {
     @lose_outside_parent(child, group, notify)
   } else {

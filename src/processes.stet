@@ -9,6 +9,7 @@ pub type State = running | stopped | exited
 type Process {
   state: State = :exited,
   has_execed: Bool = false,
+  is_adopted: Bool = false,
   actions: Actions = Actions {},
   group: GroupId = no_group,
   parent: Pid = no_process,
@@ -111,9 +112,10 @@ pub fn JobControl.exec(edit self, caller: Pid) fails Refusal {
   process.actions = process.actions.after_exec()
 }
 
-// Ends a process, which may be running or stopped. Its children are left with no parent, and each
-// group that this orphans is hung up if it has a stopped member. If it led a session, that loses
-// its terminal, and the foreground group is hung up too. Its parent can then collect the status.
+// Ends a process, which may be running or stopped, and lets its parent collect the status. Its
+// children go to the adopter, or else have no parent. Each group that this orphans is hung up if it
+// has a stopped member. If it led a session, that loses its terminal, and the foreground group is
+// hung up too.
 pub fn JobControl.exit(edit self, pid: Pid, notify: fn(Notice), status: u32 = 0) fails Refusal {
   spec lost_terminal = (old self).foreground_under(pid)
 
@@ -145,7 +147,8 @@ pub fn JobControl.exit(edit self, pid: Pid, notify: fn(Notice), status: u32 = 0)
   proof same_start(old @tables, exited, released, u32(lost_terminal))
   @tables.count_exit(pid, notify)
   spec counted = @tables
-  @tables.disown_children(pid)
+  if @tables.adopter == pid { @tables.adopter = no_process }
+  @tables.hand_over_children(pid, notify)
   @tables.tell_parent(pid, :exited(status), notify)
   proof {
     exit_keeps_rules(old @tables, @tables, u32(pid))
@@ -219,6 +222,7 @@ fn Tables.start_process(edit self, pid: Pid, actions: Actions) {
   edit process = @entries[u32(pid)].process
   process.state = :running
   process.has_execed = false
+  process.is_adopted = false
   process.actions = actions
   @living = proof_only(@living.with_key(u32(pid)))
 }
@@ -235,36 +239,6 @@ fn Tables.mark_exited(edit self, pid: Pid) {
   @entries[u32(pid)].process.state = :exited
   @living = proof_only(@living.without(u32(pid)))
   @stopped = proof_only(@stopped.with_item(u32(pid), 0))
-}
-
-fn Tables.disown_children(edit self, parent: Pid) {
-  proved require @mirrors_models() and @has_process(parent)
-  claim @mirrors_models() and @children == (old @children).with_empty(u32(parent))
-
-  proof start_walk(@children, u32(parent))
-  var child = replace(edit @entries[u32(parent)].process.first_child, no_process)
-  spec before = @entries
-  while child != no_process {
-    invariant child == no_process or @children.at(u32(child)).list == u32(parent)
-    invariant every number, entry in @entries {
-      was = before[number]
-      entry
-        == if @children.is_before(number, u32(parent), u32(child)) {
-          Entry { ..was, process: Process { ..was.process, parent: no_process } }
-        } else {
-          was
-        }
-    }
-
-    decreases @children.at(u32(child)).rank
-
-    proof walk(@children, u32(child))
-    @changes.discard(child)
-    @entries[u32(child)].process.parent = no_process
-    child = @entries[u32(child)].process.next_sibling
-  }
-
-  @children = proof_only(@children.with_empty(u32(parent)))
 }
 
 fn Tables.add_child(edit self, parent: Pid, child: Pid) {

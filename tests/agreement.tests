@@ -17,7 +17,7 @@ const terminal_count = 2
 test "the package agrees with the plain version" (seed: u64, max_id: MaxId) {
   var jobs = JobControl.new(max_id, terminal_count, input_capacity), rng = random.new(seed)
   var system = System { max_id, terminals: List.filled(terminal_count, Terminal {}) }
-  for _ in 0..300 { step(edit jobs, edit system, random_call(edit rng, system)) }
+  for _ in 0..350 { step(edit jobs, edit system, random_call(edit rng, system)) }
 }
 
 // Calls of every kind seldom leave one parent with many changes, so these only make and collect
@@ -81,6 +81,7 @@ fn make_call(edit jobs: JobControl, call: Call, edit choice: Pid?, notify: fn(No
     :exec(pid) => jobs.exec(pid)
     :exit(pid, status) => jobs.exit(pid, notify, status)
     :reap(pid) => jobs.reap(pid)
+    :set_adopter(pid) => jobs.set_adopter(pid)
     :wait(pid, target, options) => {
       found = jobs.wait(pid, target, options)
       choice = found?.child
@@ -137,7 +138,7 @@ fn random_call(edit rng: Rng, system: System) -> Call {
   terminal = system.process(pid)?.terminal else any_terminal
   options = WaitOptions { stops: rng.chance(0.5), continues: rng.chance(0.5) }
 
-  match rng.below(77) {
+  match rng.below(80) {
     0 => :spawn
     1..=8 => :fork(pid)
     9 => :exec(pid)
@@ -171,6 +172,7 @@ fn random_call(edit rng: Rng, system: System) -> Call {
     66..=67 => :wait(parent, :child(pid), options)
     68 => :wait(other, :child(pid), options)
     69..=70 => :wait(parent, :group(group), options)
+    71..=73 => :set_adopter(pid)
     else => :read(pid, terminal, rng.below(input_capacity + 2))
   }
 }

@@ -13,6 +13,7 @@ pub type Call =
   | exec(Pid)
   | exit(Pid, u32)
   | reap(Pid)
+  | set_adopter(Pid)
   | wait(Pid, WaitTarget, WaitOptions)
   | set_group(Pid, Pid, GroupId)
   | start_session(Pid)
@@ -52,6 +53,7 @@ pub data Process {
   session: SessionId,
   state: State = :running,
   has_execed: Bool = false,
+  is_adopted: Bool = false,
   actions: Actions = Actions {},
   change: ChildChange? = none,
   // The number of the call that gave its parent that change.
@@ -63,6 +65,7 @@ pub data System {
   terminals: List<Terminal>,
   processes: List<Process> = [],
   notices: List<Notice> = [],
+  adopter: Pid? = none,
   call_count: Int = 0,
 }
 
@@ -104,7 +107,7 @@ fn System.tell_parents(edit self, before: [Process]) {
   for was in before {
     child = @find(was.pid) catch _ { continue }
     parent = child.parent else continue
-    if child.state == was.state { continue }
+    if child.change is none or (child.state, child.parent) == (was.state, was.parent) { continue }
     @put(Process { ..child, changed_in: @call_count })
     @notices.push(Notice { process: parent, signal: :child_changed, change: :unchanged })
   }
@@ -134,6 +137,11 @@ fn System.apply(edit self, call: Call, choice: Pid?) -> Answer fails Refusal {
     :reap(pid) => {
       if @find(pid).state != :exited { fail :not_exited }
       @processes.retain(process => process.pid != pid)
+    }
+    :set_adopter(pid) => {
+      if @find(pid).state == :exited { fail :no_such_process }
+      if @find(pid).parent is not none { fail :has_parent }
+      @adopter = pid
     }
     :wait(pid, target, options) => return :collected(@wait(@caller(pid), target, options, choice))
     :set_group(caller, target, group) => @set_group(@caller(caller), @find(target), group)
@@ -279,8 +287,11 @@ fn System.exit(edit self, pid: Pid, status: u32) fails Refusal {
   process = @find(pid)
   if process.state == :exited { fail :no_such_process }
   @put(Process { ..process, state: :exited, change: :exited(status) })
+  if @adopter == pid { @adopter = none }
   for edit other in @processes {
-    if other.parent == pid { other.parent = none }
+    if other.parent == pid {
+      other = Process { ..other, parent: @adopter, is_adopted: true }
+    }
   }
 }
 
@@ -360,6 +371,7 @@ pub fn System.members(self, group: GroupId) -> List<Process> {
 fn System.recount(self, group: GroupId) -> Int {
   @members(group).count(
     member => member.state != :exited
+      and not member.is_adopted
       and @processes.any(
         parent => member.parent == parent.pid
           and parent.group != group
