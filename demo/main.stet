@@ -1,7 +1,7 @@
 // A login from start to finish, as a kernel would see it. Each step is a system call or a terminal
 // event, and each notice is a signal for the kernel to deliver.
 
-import jobcontrol { Actions, JobControl, Notice, Pid, TerminalId }
+import jobcontrol { Actions, JobControl, Notice, Pid, TerminalId, WaitOptions }
 
 const console = TerminalId(0)
 
@@ -41,6 +41,22 @@ fn give_foreground(edit jobs: JobControl, shell: Pid, leader: Pid) {
   }
 }
 
+// What a parent does when it gets SIGCHLD.
+fn collect_changes(edit jobs: JobControl, parent: Pid) {
+  options = WaitOptions { stops: true, continues: true }
+  loop {
+    answer = jobs.wait(parent, :any_child, options) catch :no_such_child { return }
+    found = answer else return
+    outcome = match found.change {
+      :exited(status) => "exited with {status}"
+      :stopped(signal) => "was stopped by {signal.posix_name}"
+      :continued => "continued"
+    }
+
+    Console.print("  process {parent} learns that process {found.child} {outcome}")
+  }
+}
+
 fn main() {
   var jobs = JobControl.new(max_id: 1024)
 
@@ -62,11 +78,15 @@ fn main() {
   Console.print("The user presses ^Z, and the shell takes the terminal back.")
   jobs.press(console, :suspend, deliver)
   give_foreground(edit jobs, shell, shell)
+  collect_changes(edit jobs, shell)
 
   Console.print("The line drops.")
   jobs.hang_up(console, deliver)
 
-  Console.print("The shell exits, which leaves nobody to resume the job.")
+  Console.print("The shell exits, which leaves nobody to resume the job. Init adopts it.")
+  init = jobs.spawn()
+  jobs.set_adopter(init)
   jobs.exit(shell, deliver)
   jobs.reap(shell)
+  collect_changes(edit jobs, init)
 }

@@ -1,12 +1,17 @@
 // Makes random calls of every kind among a few processes, beside a million others, and fails if
 // even one of them takes long enough to have searched those.
 
-import jobcontrol { Action, Actions, JobControl, Notice, Pid, Signal, SignalKey, TerminalId }
+import jobcontrol {
+  Action, Actions, JobControl, Notice, Pid, Signal, SignalKey, TerminalId, WaitOptions, WaitTarget,
+}
 import random { Rng }
 
 const few: u32 = 6
 const max_id: u32 = 1 << 20
 const call_count = 200_000
+
+// The parent of all the bystanders.
+const shell = Pid(few + 1)
 
 // A call takes about 30 ns, and one pass over the table takes milliseconds.
 const call_limit = 100us
@@ -17,6 +22,8 @@ data Reached {
   terminal_exits: Int = 0,
   orphaning_exits: Int = 0,
   orphaning_moves: Int = 0,
+  // Exits that the shell collected, of children that it had adopted.
+  adopted_exits: Int = 0,
 }
 
 fn main() {
@@ -41,8 +48,9 @@ fn slow_calls() -> Set<Int> {
     if Clock.monotonic() - start > call_limit { slow.add(number) }
   }
 
-  Reached { stopped_exits, terminal_exits, orphaning_exits, orphaning_moves } = reached
-  if [stopped_exits, terminal_exits, orphaning_exits, orphaning_moves].has(0) {
+  Reached { stopped_exits, terminal_exits, orphaning_exits, orphaning_moves, adopted_exits } =
+    reached
+  if [stopped_exits, terminal_exits, orphaning_exits, orphaning_moves, adopted_exits].has(0) {
     panic("the calls missed a path: {reached}")
   }
 
@@ -52,8 +60,7 @@ fn slow_calls() -> Set<Int> {
 // Only the first few ids are free. The rest are a shell and its jobs, half of which are stopped.
 fn with_bystanders() -> JobControl {
   var jobs = JobControl.new(max_id, terminal_count: 2, input_capacity: 8)
-  for _ in 0..few { _ = jobs.spawn() }
-  shell = jobs.spawn()
+  for _ in 0..=few { _ = jobs.spawn() }
   for number in few + 1..max_id {
     job = jobs.fork(shell)
     jobs.set_group(shell, job, job.own_group(), ignore)
@@ -73,9 +80,10 @@ fn make_call(edit jobs: JobControl, edit rng: Rng, edit reached: Reached) {
   other = Pid(u32(1 + rng.below(few)))
   terminal = TerminalId(u32(rng.below(2)))
   process = jobs.process(pid)
+  options = WaitOptions { stops: rng.chance(0.5), continues: rng.chance(0.5) }
   var buffer = [u8(0); 4], hangups = 0
 
-  match rng.below(40) {
+  match rng.below(46) {
     0 => _ = jobs.spawn()
     1..=8 => _ = jobs.fork(pid)
     9 => jobs.exec(pid)
@@ -110,6 +118,15 @@ fn make_call(edit jobs: JobControl, edit rng: Rng, edit reached: Reached) {
     36 => jobs.press(terminal, pick(edit rng, SignalKey.all), ignore)
     37 => jobs.hang_up(terminal, ignore)
     38 => _ = jobs.type_in(terminal, buffer)
+    39..=40 => jobs.set_adopter(pick(edit rng, [pid, shell]))
+    41..=42 => {
+      target = pick(edit rng, [WaitTarget.any_child, :child(other), :group(other.own_group())])
+      _ = jobs.wait(pid, target, options)
+    }
+    43..=44 => {
+      found = jobs.wait(shell, pick(edit rng, [WaitTarget.any_child, :child(pid)]), options)
+      reached.adopted_exits += Int(found?.change is some(:exited(_)))
+    }
     else => _ = jobs.read(pid, terminal, edit buffer, ignore)
   }
 }

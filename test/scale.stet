@@ -1,16 +1,17 @@
 // Runs the package with a million processes, checks its answers there, and prints how long each
 // call takes. If any of these calls searched all the processes, this would run for hours.
 
-import jobcontrol { JobControl, Notice, Pid }
+import jobcontrol { Collected, JobControl, Notice, Pid, WaitOptions }
 import random
 
 const max_id = 1 << 20
 
-type Tally { hangups: Int = 0, resumes: Int = 0 }
+type Tally { hangups: Int = 0, resumes: Int = 0, child_changes: Int = 0 }
 
 fn Tally.add(edit self, notice: Notice) {
   @hangups += Int(notice.signal == :hangup)
   @resumes += Int(notice.change == :resumed)
+  @child_changes += Int(notice.signal == :child_changed)
 }
 
 fn main() {
@@ -18,6 +19,8 @@ fn main() {
   orphan_jobs(job_size: 1)
   orphan_jobs(job_size: max_id - 1)
   exit_in_random_order()
+  collect_stops()
+  adopt_stopped_jobs()
 }
 
 // A shell runs one command after another, beside other jobs that are idle.
@@ -54,7 +57,7 @@ fn orphan_jobs(job_size: Int) {
   start = Clock.monotonic()
   jobs.exit(shell, notice => tally.add(notice))
   report("hanging up a process, in jobs of {job_size}", start, children)
-  if tally != Tally { hangups: children, resumes: children } {
+  if tally != Tally { hangups: children, resumes: children, child_changes: children } {
     panic("a process missed its notices")
   }
 }
@@ -84,6 +87,56 @@ fn exit_in_random_order() {
 
   // This fails if any id wasn't freed.
   for _ in 0..max_id { _ = jobs.spawn() }
+}
+
+// Every other process is a stopped child of one parent. They stop in a random order.
+fn collect_stops() {
+  var jobs = JobControl.new(max_id), rng = random.new(1)
+  shell = jobs.spawn()
+  var children = List.filled_by(max_id - 1, _ => jobs.fork(shell))
+  rng.shuffle(edit children)
+  for child in children {
+    jobs.signal_process(child, :stop, _ => {})
+  }
+
+  var start = Clock.monotonic()
+  for child in children {
+    if jobs.wait(shell, :any_child) is not none or jobs.wait(shell, :child(child)) is not none {
+      panic("a wait for exits collected a stop")
+    }
+  }
+
+  report("a wait that finds nothing yet", start, 2 * children.size)
+  start = Clock.monotonic()
+  for child in children {
+    found = jobs.wait(shell, :any_child, WaitOptions { stops: true })
+    if found != Collected { child, change: :stopped(:stop) } { panic("a stop was out of order") }
+  }
+
+  report("a wait that collects a stop", start, children.size)
+}
+
+// A shell exits with a million stopped jobs, and init adopts them and collects their changes.
+fn adopt_stopped_jobs() {
+  var jobs = JobControl.new(max_id), tally = Tally {}
+  init = jobs.spawn()
+  jobs.set_adopter(init)
+  shell = jobs.fork(init)
+  children = max_id - 2
+  for _ in 0..children {
+    jobs.signal_process(start_job(edit jobs, shell, edit tally), :stop, _ => {})
+  }
+
+  start = Clock.monotonic()
+  jobs.exit(shell, notice => tally.add(notice))
+  report("hanging up a process, and adopting it", start, children)
+  if tally != Tally { hangups: children, resumes: children, child_changes: children + 1 } {
+    panic("a process missed its notices")
+  }
+
+  var collected = 0
+  while jobs.wait(init, :any_child, WaitOptions { continues: true }) is not none { collected += 1 }
+  if collected != children + 1 { panic("init missed a change") }
 }
 
 fn recount(jobs: JobControl) {
