@@ -16,7 +16,7 @@ import ./src/byte_queue { ByteQueue }
 part src/ids, src/processes, src/groups, src/orphans, src/signals, src/terminals, src/input
 part src/changes, src/waiting, src/adoption
 part src/terms, src/valid, proofs/mirror, proofs/rules, proofs/hangups
-part proofs/exits, proofs/moves
+part proofs/exits, proofs/moves, proofs/queues
 
 // Processes, groups and sessions share one range of numbers, starting at 1. A group or a session
 // has the number of the process that started it.
