@@ -12,6 +12,7 @@ pub fn have_same_records(a: JobControl, b: JobControl) -> Bool {
     children: _,
     free_ids: _,
     living: _,
+    adopted: _,
     sessions: _,
     stopped: _,
     notices: _,

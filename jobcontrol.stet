@@ -16,7 +16,7 @@ import ./src/byte_queue { ByteQueue }
 part src/ids, src/processes, src/groups, src/orphans, src/signals, src/terminals, src/input
 part src/changes, src/waiting, src/adoption
 part src/terms, src/valid, proofs/mirror, proofs/rules, proofs/hangups
-part proofs/exits, proofs/moves, proofs/queues
+part proofs/exits, proofs/moves, proofs/queues, proofs/waits
 
 // Processes, groups and sessions share one range of numbers, starting at 1. A group or a session
 // has the number of the process that started it.
@@ -69,19 +69,22 @@ type Tables {
   children: ProofOnly<Lists>,
   free_ids: ProofOnly<Lists>,
   living: ProofOnly<SpecSet<Int>> = proof_only(SpecSet<Int>()),
+  adopted: ProofOnly<SpecSet<Int>> = proof_only(SpecSet<Int>()),
   // Each group is counted toward its session.
   sessions: ProofOnly<Tally>,
   // The processes that each group counts in stopped_members, and in outside_parents.
   stopped: ProofOnly<Tally>,
   looked_after: ProofOnly<Tally>,
   // Every notice that has been passed to the kernel.
-  notices: ProofOnly<List<Notice>> = proof_only([]),
+  notices: ProofOnly<List<Sent>> = proof_only([]),
 }
 
 // The tables as they are between calls.
 pub type JobControl { tables: Tables }
   // The links, counts, free ids and terminals all agree with each other.
   claim @tables.is_valid()
+  // The adopter is alive, and has no parent.
+  claim @tables.has_valid_adopter()
   // A group stays in its session for as long as it exists.
   claim every pub method {
     every group: GroupId {
@@ -89,14 +92,18 @@ pub type JobControl { tables: Tables }
       was == no_session or @group_session(group) == no_session or @group_session(group) == was
     }
   }
-  // A process keeps its parent until that exits. Every recount rests on this.
+  // A process keeps its parent until that exits, and then has the adopter, if any. Only that makes
+  // it an adopted child. Every recount rests on this.
   claim every pub method {
     every pid: Pid {
       was = (old self).stored_parent(pid)
       (old self).stored_group(pid) == no_group
         or @stored_group(pid) == no_group
-        or @stored_parent(pid) == was
-        or (@stored_parent(pid) == no_process and @state(was) == :exited)
+        or if was != no_process and @state(was) == :exited {
+          @stored_parent(pid) == @adopter() and (@adopter() == no_process or @is_adopted(pid))
+        } else {
+          @stored_parent(pid) == was and @is_adopted(pid) == (old self).is_adopted(pid)
+        }
     }
   }
   // No call changes the limits that it was made with.
@@ -113,6 +120,8 @@ pub type JobControl { tables: Tables }
   claim every pub method except [exit] {
     every pid: Pid { @state(pid) != :exited or (old self).state(pid) == :exited }
   }
+  // No other call changes the adopter.
+  claim every pub method except [set_adopter, exit] { @adopter() == (old self).adopter() }
   // No other call can orphan a group.
   claim every pub method except [exit, set_group, start_session] {
     every group: GroupId {
@@ -156,6 +165,7 @@ pub fn JobControl.new(
   input_capacity: Size = 4096,
 ) -> JobControl {
   claim result.max_id() == max_id and every pid: Pid { result.stored_group(pid) == no_group }
+  claim result.adopter() == no_process
   claim every id: TerminalId {
     result.input_capacity(id) == if u32(id) < terminal_count { input_capacity } else { 0 }
   }

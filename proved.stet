@@ -43,7 +43,7 @@ pub fn call_for_any_kernel(
   }
 
   // The proofs' list only gets the notice that the kernel has just been given, and only once.
-  claim before jobcontrol.Tables.record(_, notice) {
+  claim before jobcontrol.Tables.record(_, notice, _) {
     last Kernel.deliver(given) returned _
       and given == notice
       and not after Kernel.deliver returned _ { jobcontrol.Tables.record called }

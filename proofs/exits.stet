@@ -39,7 +39,7 @@ proof fn before_child_is_uncounted(start: Tables, now: Tables, pid: Pid, child: 
   require now.has_counted_exit_up_to(start, pid, child)
 
   claim now.looked_after.at(number)
-    == if start.living.has(number) {
+    == if start.can_be_looked_after(number) {
       start.counted_in(start.group_of(number), start.group_of(u32(pid)))
     } else {
       0
@@ -83,4 +83,10 @@ proof fn after_exit_is_counted(start: Tables, now: Tables, pid: Pid) {
         start.looked_after.at(other)
       }
   }
+}
+
+// Whether a process has gone to the adopter, if it's one that should have, or else been left alone.
+spec fn Tables.has_handed_over(self, before: Tables, pid: u32, is_target: Bool) -> Bool {
+  @parent_of(pid) == (if is_target { u32(@adopter) } else { before.parent_of(pid) })
+    and @adopted.has(pid) == (before.adopted.has(pid) or (is_target and @adopter != no_process))
 }

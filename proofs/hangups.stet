@@ -2,9 +2,20 @@
 
 part of jobcontrol
 
-spec fn signals_in(notices: [Notice], pid: Int) -> [Signal] {
+// A notice, and the child whose change it reports, or else no_process.
+type Sent { notice: Notice, about: Pid }
+
+spec fn signals_in(notices: [Sent], pid: Int) -> [Signal] {
   opaque
-  notices.filter(notice => u32(notice.process) == pid).map(notice => notice.signal)
+  notices
+    .filter(sent => sent.about == no_process and u32(sent.notice.process) == pid)
+    .map(sent => sent.notice.signal)
+}
+
+// Whether a step stopped and resumed nobody, and sent nothing but reports of children's changes.
+spec fn Tables.has_only_reported(self, before: Tables) -> Bool {
+  @stopped == before.stopped
+    and every pid: u32 { signals_in(@notices, pid) == signals_in(before.notices, pid) }
 }
 
 // What sending a signal has done to one process. Only hangups, continues and a SIGTTIN that stops
@@ -23,6 +34,36 @@ spec fn Tables.has_sent(self, before: Tables, pid: u32, signal: Signal, is_targe
       signals == earlier + [signal] and @stopped.at(pid) != 0
     else => signals == earlier or signals == earlier + [signal]
   }
+}
+
+// What a signal has done to a process's state, given the notice that it caused, if any.
+spec fn Tables.has_applied(
+  self,
+  before: Tables,
+  pid: Pid,
+  signal: Signal,
+  caused: Notice?,
+) -> Bool {
+  was_stopped = before.stopped.at(u32(pid)) != 0
+  must_stop = signal == :background_read and before.stops_for_reading(u32(pid))
+  always_arrives = signal is :hangup | :resume | :child_changed
+  notice = caused
+    else return @stopped == before.stopped
+      and not (@living.has(u32(pid)) and (always_arrives or must_stop))
+
+  @living.has(u32(pid))
+    and notice.process == pid
+    and notice.signal == signal
+    and match notice.change {
+      :stopped => not was_stopped
+        and not always_arrives
+        and @stopped == before.stopped.with_item(u32(pid), @stopped.at(u32(pid)))
+        and @stopped.at(u32(pid)) != 0
+      :resumed =>
+        was_stopped and signal == :resume and @stopped == before.stopped.with_item(u32(pid), 0)
+      :unchanged =>
+        not must_stop and not (was_stopped and signal == :resume) and @stopped == before.stopped
+    }
 }
 
 spec fn Tables.stops_for_reading(self, pid: u32) -> Bool {
@@ -81,6 +122,15 @@ proof fn same_start(start: Tables, middle: Tables, end: Tables, lost_terminal: u
     not end.living.has(pid) or middle.stopped.at(pid) == start.stopped.at(pid)
   }
 
+  claim end.has_hung_up(start, lost_terminal)
+}
+
+// Nor does a last one.
+proof fn same_end(start: Tables, middle: Tables, end: Tables, lost_terminal: u32) {
+  require middle.has_hung_up(start, lost_terminal), end.has_only_reported(middle)
+  require end.members == middle.members,
+    identical(end.living, middle.living),
+    end.looked_after == middle.looked_after
   claim end.has_hung_up(start, lost_terminal)
 }
 

@@ -243,32 +243,3 @@ proof fn without_is_well_formed(lists: Lists, id: u32) {
   claim lists.without(id).size() == lists.size()
   claim lists.without(id).is_well_formed()
 }
-
-// Takes every id out of a list.
-pub spec fn Lists.with_empty(self, list: u32) -> Lists {
-  opaque
-  Lists { nodes: range_list(0, @size()).map(other => @node_with_empty(list, other)) }
-}
-
-pub spec fn Lists.node_with_empty(self, list: u32, other: Int) -> Node {
-  node = @at(other)
-  first = if other == list { 0 } else { node.first }
-  if node.list == list { Node { first } } else { Node { ..node, first } }
-}
-
-proof fn nodes_with_empty(lists: Lists, list: u32, other: Int) {
-  about lists.with_empty(list).at(other)
-
-  require lists.is_well_formed(), list != 0
-
-  claim lists.with_empty(list).at(other) == lists.node_with_empty(list, other)
-}
-
-proof fn with_empty_is_well_formed(lists: Lists, list: u32) {
-  about lists.with_empty(list)
-
-  require lists.is_well_formed(), list != 0
-
-  claim lists.with_empty(list).size() == lists.size()
-  claim lists.with_empty(list).is_well_formed()
-}

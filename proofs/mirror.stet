@@ -21,6 +21,7 @@ spec fn Tables.mirrors_models(self) -> Bool {
     and @stopped.size() == size
     and @stopped.at(0) == 0
     and @looked_after.size() == size
+    and @changes.size() == size
     and @records_mirror_models()
 }
 
@@ -55,6 +56,7 @@ spec fn Tables.process_mirrors_models(self, pid: Int, process: Process) -> Bool 
 
   (process.state != :exited) == @living.has(pid)
     and (process.state == :stopped) == (@stopped.at(pid) != 0)
+    and process.is_adopted == @adopted.has(pid)
     and u32(process.group) == member.list
     and (member.list == 0
       or (u32(process.previous_member) == member.previous

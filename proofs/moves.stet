@@ -12,7 +12,7 @@ spec fn Tables.is_counted_before_move(self, pid: u32, from: Int) -> Bool {
     parent_group = if parent == pid { from } else { @group_of(parent) }
     (other == 0 or parent != other)
       and @looked_after.at(other)
-        == if @living.has(other) { @counted_in(group, parent_group) } else { 0 }
+        == if @can_be_looked_after(other) { @counted_in(group, parent_group) } else { 0 }
   }
 }
 
@@ -49,7 +49,7 @@ spec fn Tables.has_counted_move_up_to(
 
 // The child, and nobody else, is now counted as its parent's new group requires.
 spec fn Tables.has_recounted(self, before: Tables, child: u32, parent_group: u32) -> Bool {
-  due = if @living.has(child) { @counted_in(@group_of(child), parent_group) } else { 0 }
+  due = if @can_be_looked_after(child) { @counted_in(@group_of(child), parent_group) } else { 0 }
   if before.looked_after.at(child) == due {
     @looked_after == before.looked_after
   } else {
@@ -71,6 +71,7 @@ spec fn Tables.has_same_processes(self, other: Tables) -> Bool {
     and @children == other.children
     and @sessions == other.sessions
     and identical(@living, other.living)
+    and identical(@adopted, other.adopted)
 }
 
 proof fn before_child_is_recounted(
@@ -99,7 +100,7 @@ proof fn before_child_is_recounted(
 
   claim child != pid and now.looked_after.at(number) == start.looked_after.at(number)
   claim start.looked_after.at(number)
-    == if start.living.has(number) {
+    == if start.can_be_looked_after(number) {
       start.counted_in(start.group_of(number), u32(from))
     } else {
       0

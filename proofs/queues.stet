@@ -20,6 +20,7 @@ spec fn Changes.at(self, child: u32) -> Pending {
   opaque
 
   claim result.time < @now()
+  claim result == Pending {} or (result.parent != no_process and 0 < child < @size())
 
   pending_in(@slots, @times, child)
 }
@@ -36,7 +37,7 @@ spec fn Slot.queue(self) -> Int {
 }
 
 spec fn links_are_in_range(slots: [Slot], queues: [Queue], times: Times) -> Bool {
-  (every id, slot in slots {
+  (every slot in slots {
     u32(slot.parent) < slots.size and u32(slot.older) < slots.size and u32(slot.newer) < slots.size
   })
     and (every queue in queues {

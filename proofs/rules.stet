@@ -55,6 +55,7 @@ proof fn birth_keeps_rules(before: Tables, after: Tables, pid: u32, parent: u32)
     first_free: after.first_free,
     free_ids: before.free_ids.without(pid),
     living: before.living.with_key(pid),
+    adopted: before.adopted.without(pid),
     members: before.members.with_first(group, pid),
     children: if parent == 0 { before.children } else { before.children.with_first(parent, pid) },
     sessions: if parent == 0 { before.sessions.with_item(pid, pid) } else { before.sessions },
@@ -96,7 +97,7 @@ proof fn birth_keeps_rules(before: Tables, after: Tables, pid: u32, parent: u32)
 spec fn Tables.is_counted_before_exit(self, pid: u32) -> Bool {
   @group_of(pid) != 0 and not @living.has(pid) and every other: u32 {
     @looked_after.at(other)
-      == if other == pid or @living.has(other) {
+      == if (other == pid or @living.has(other)) and not @adopted.has(other) {
         @counted_in(@group_of(other), @group_of(@parent_of(other)))
       } else {
         0
@@ -115,8 +116,11 @@ proof fn exit_keeps_rules(before: Tables, after: Tables, pid: u32) {
   require after.members == before.members,
     after.sessions == before.sessions,
     after.free_ids == before.free_ids
-  require identical(after.living, before.living.without(pid)),
-    after.children == before.children.with_empty(pid)
+  require identical(after.living, before.living.without(pid)), after.has_valid_adopter()
+  require every other: u32 {
+    after.has_handed_over(before, other, before.parent_of(other) == pid)
+  }
+
   require if before.sessions.at(before.group_of(pid)) == pid {
     after.has_freed_terminal(before, SessionId(pid))
   } else {
@@ -137,6 +141,14 @@ proof fn exit_keeps_rules(before: Tables, after: Tables, pid: u32) {
   claim after.parents_are_counted()
 
   all_have_sessions(before)
+  prove every number: u32 {
+    after.living.has(number) or after.children.at(number).first == 0
+  } by {
+    if number != 0 {
+      start_walk(before.children, number)
+      start_walk(after.children, number)
+    }
+  }
 }
 
 proof fn reap_keeps_rules(before: Tables, after: Tables, pid: u32) {
@@ -146,6 +158,7 @@ proof fn reap_keeps_rules(before: Tables, after: Tables, pid: u32) {
   require identical(after, Tables {
     ..before,
     entries: after.entries,
+    changes: after.changes,
     members: before.members.without(pid),
     children: if before.parent_of(pid) == 0 {
       before.children
@@ -162,6 +175,10 @@ proof fn reap_keeps_rules(before: Tables, after: Tables, pid: u32) {
   claim after.stops_are_counted()
   claim after.parents_are_counted()
   claim not after.is_free(pid) and after.group_of(pid) == 0 and after.parent_of(pid) == 0
+  claim every other: u32 {
+    after.parent_of(other) == if other == pid { 0 } else { before.parent_of(other) }
+  }
+
   claim group == pid or before.sessions.at(group) != pid
 
   has_a_session(before, pid)

@@ -7,6 +7,10 @@ part of jobcontrol
 // Names the process that adopts children from now on, as init does, in place of any earlier one. It
 // has to be alive and have no parent. When it exits, there's none until another is named.
 pub fn JobControl.set_adopter(edit self, pid: Pid) fails Refusal {
+  claim succeeds
+    == ((old self).state(pid) != :exited and (old self).stored_parent(pid) == no_process)
+  claim if succeeds { @adopter() == pid }
+
   if not @tables.is_alive(pid) { fail :no_such_process }
   if @tables.read_process(pid).parent != no_process { fail :has_parent }
   @tables.adopter = pid
@@ -14,16 +18,46 @@ pub fn JobControl.set_adopter(edit self, pid: Pid) fails Refusal {
 
 // An exit does this after its hangups, so that the adopter only hears of each child's last change.
 fn Tables.hand_over_children(edit self, parent: Pid, notify: fn(Notice)) {
+  proved require @can_signal()
+    and @is_id(u32(parent))
+    and @has_valid_adopter()
+    and @adopter != parent
+  claim @can_signal() and @has_only_reported(old self)
+  claim every other: u32 {
+    @has_handed_over(old self, other, (old self).parent_of(other) == u32(parent))
+  }
+
+  proof start_walk(@children, u32(parent))
   var child = @read_process(parent).first_child
   while child != no_process {
+    invariant @can_signal() and @has_only_reported(old self) and @has_valid_adopter()
+    invariant u32(child) == @children.at(u32(parent)).first
+    invariant every other: u32 {
+      is_done = (old self).parent_of(other) == u32(parent) and @parent_of(other) != u32(parent)
+      @has_handed_over(old self, other, is_done)
+    }
+
     decreases @children.at(u32(child)).rank
 
+    proof start_walk(@children, u32(parent))
     @hand_over(child, notify)
     child = @read_process(parent).first_child
   }
+
+  proof start_walk(@children, u32(parent))
 }
 
 fn Tables.hand_over(edit self, child: Pid, notify: fn(Notice)) {
+  spec parent = (old self).parent_of(u32(child))
+
+  proved require @can_signal() and @has_valid_adopter()
+  proved require @parent_of(u32(child)) != 0 and @parent_of(u32(child)) != u32(@adopter)
+  proved require @children.at(@parent_of(u32(child))).first == u32(child)
+  claim @can_signal() and @has_only_reported(old self)
+  claim every other: u32 { @has_handed_over(old self, other, other == u32(child)) }
+  claim @children.at(@children.at(parent).first).rank < (old @children).at(u32(child)).rank
+
+  proof neighbors(@children, u32(child))
   uncollected = @changes.get(child)
   @changes.discard(child)
   @remove_child(child)
@@ -34,4 +68,10 @@ fn Tables.hand_over(edit self, child: Pid, notify: fn(Notice)) {
   if uncollected is some(change) { @tell_parent(child, change, notify) }
 }
 
-fn Tables.mark_adopted(edit self, child: Pid) { @entries[u32(child)].process.is_adopted = true }
+fn Tables.mark_adopted(edit self, child: Pid) {
+  proved require @mirrors_models() and @is_id(u32(child))
+  claim @mirrors_models() and identical(@adopted, (old @adopted).with_key(u32(child)))
+
+  @entries[u32(child)].process.is_adopted = true
+  @adopted = proof_only(@adopted.with_key(u32(child)))
+}

@@ -217,6 +217,7 @@ fn Tables.move_stop(edit self, _pid: Pid, from: GroupId, to: GroupId) {
     and from != to
   claim @mirrors_models() and @stopped == (old @stopped).with_item(u32(_pid), u32(to))
 
+  proof has_room(@stopped, u32(_pid), 0, u32(to))
   @entries[u32(from)].group.stopped_members -= 1
   @entries[u32(to)].group.stopped_members += 1
   @stopped = proof_only(@stopped.with_item(u32(_pid), u32(to)))

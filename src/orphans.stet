@@ -134,8 +134,8 @@ fn Tables.count_own_move(edit self, pid: Pid, from: GroupId, to: GroupId) -> Boo
 fn Tables.recount_child(edit self, child: Pid, from: GroupId, to: GroupId, notify: fn(Notice)) {
   proved require @has_room_for(u32(child), u32(to))
   proved require @can_signal() and @is_id(u32(child)) and @is_id(u32(from)) and @is_id(u32(to))
-  proved require (not @living.has(u32(child)) and @looked_after.at(u32(child)) == 0)
-    or (@living.has(u32(child))
+  proved require (not @can_be_looked_after(u32(child)) and @looked_after.at(u32(child)) == 0)
+    or (@can_be_looked_after(u32(child))
       and @looked_after.at(u32(child)) == @counted_in(@group_of(u32(child)), u32(from)))
   claim @can_signal() and @has_hung_up(old self, 0)
   claim @has_recounted(old self, u32(child), u32(to))

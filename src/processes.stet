@@ -67,6 +67,7 @@ pub fn JobControl.spawn(edit self) -> Pid fails Refusal {
   claim if succeeds {
     not (old self).is_in_use(result)
       and @has_moved_only(old self, result)
+      and @stored_parent(result) == no_process
       and @stored_group(result) == result.own_group()
       and @stored_session(result) == result.own_session()
   }
@@ -88,6 +89,7 @@ pub fn JobControl.fork(edit self, parent: Pid) -> Pid fails Refusal {
     not (old self).is_in_use(result)
       and @has_moved_only(old self, result)
       and @stored_parent(result) == parent
+      and not @is_adopted(result)
       and @stored_group(result) == @stored_group(parent)
   }
 
@@ -124,6 +126,8 @@ pub fn JobControl.exit(edit self, pid: Pid, notify: fn(Notice), status: u32 = 0)
     (@state(other) == :exited) == (other == pid or (old self).state(other) == :exited)
   }
 
+  claim @adopter() == if (old self).adopter() == pid { no_process } else { (old self).adopter() }
+
   // Only a session's leader takes the terminal with it.
   claim every id: TerminalId {
     was = (old self).owner(id)
@@ -153,6 +157,7 @@ pub fn JobControl.exit(edit self, pid: Pid, notify: fn(Notice), status: u32 = 0)
   proof {
     exit_keeps_rules(old @tables, @tables, u32(pid))
     join_steps(old @tables, released, counted, u32(lost_terminal))
+    same_end(old @tables, counted, @tables, u32(lost_terminal))
     hangups_in_public(old self, self, lost_terminal)
   }
 }
@@ -218,6 +223,7 @@ fn Tables.start_process(edit self, pid: Pid, actions: Actions) {
     and @parent_of(u32(pid)) == 0
     and @children.at(u32(pid)).first == 0
   claim @mirrors_models() and identical(@living, (old @living).with_key(u32(pid)))
+  claim identical(@adopted, (old @adopted).without(u32(pid)))
 
   edit process = @entries[u32(pid)].process
   process.state = :running
@@ -225,6 +231,7 @@ fn Tables.start_process(edit self, pid: Pid, actions: Actions) {
   process.is_adopted = false
   process.actions = actions
   @living = proof_only(@living.with_key(u32(pid)))
+  @adopted = proof_only(@adopted.without(u32(pid)))
 }
 
 fn Tables.mark_exited(edit self, pid: Pid) {

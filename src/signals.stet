@@ -84,7 +84,7 @@ fn Tables.send(edit self, pid: Pid, signal: Signal, notify: fn(Notice)) {
   claim @can_signal()
   claim every other: u32 { @has_sent(old self, other, signal, other == u32(pid)) }
 
-  match @deliver(pid, signal, notify) {
+  match @deliver(pid, signal, no_process, notify) {
     :stopped => @tell_parent(pid, :stopped(signal), notify)
     :resumed => @tell_parent(pid, :continued, notify)
     :unchanged => {}
@@ -92,23 +92,36 @@ fn Tables.send(edit self, pid: Pid, signal: Signal, notify: fn(Notice)) {
 }
 
 // This is the only function that calls notify. proved.stet shows that the proofs' list has just
-// what the kernel is given.
-fn Tables.deliver(edit self, pid: Pid, signal: Signal, notify: fn(Notice)) -> Change {
-  proved require @can_signal() and @group_of(u32(pid)) != 0
+// what the kernel is given. That list also notes which child a SIGCHLD is about, if any.
+fn Tables.deliver(edit self, pid: Pid, signal: Signal, about: Pid, notify: fn(Notice)) -> Change {
+  proved require @can_signal() and @is_id(u32(pid))
   claim @can_signal()
-  claim after Tables.apply_signal returned some(notice) { Tables.record(_, notice) called }
+  claim if about == no_process {
+    every other: u32 { @has_sent(old self, other, signal, other == u32(pid)) }
+  }
+
+  claim if about != no_process and signal == :child_changed { @has_only_reported(old self) }
+  claim after Tables.apply_signal returned some(notice) { Tables.record(_, notice, _) called }
 
   notice = @apply_signal(pid, signal) else return :unchanged
   notify(notice)
-  @record(notice)
+  @record(notice, about)
   notice.change
 }
 
-fn Tables.record(edit self, _notice: Notice) { @notices = proof_only(@notices + [_notice]) }
+fn Tables.record(edit self, _notice: Notice, _about: Pid) {
+  claim every pid: u32 {
+    is_added = _about == no_process and pid == u32(_notice.process)
+    earlier = signals_in(old @notices, pid)
+    signals_in(@notices, pid) == if is_added { earlier + [_notice.signal] } else { earlier }
+  }
+
+  @notices = proof_only(@notices + [Sent { notice: _notice, about: _about }])
+}
 
 fn Tables.apply_signal(edit self, pid: Pid, signal: Signal) -> Notice? {
-  proved require @can_signal() and @group_of(u32(pid)) != 0
-  claim @can_signal()
+  proved require @can_signal() and @is_id(u32(pid))
+  claim @can_signal() and @has_applied(old self, pid, signal, result)
 
   Process { state, actions, group, .. } = @entries[u32(pid)].process
   is_orphaned = @entries[u32(group)].group.outside_parents == 0

@@ -23,6 +23,18 @@ pub spec fn JobControl.stored_parent(self, pid: Pid) -> Pid {
   @tables.entries.get(u32(pid))?.process.parent else no_process
 }
 
+// The process that adopts children, or 0 if there's none.
+pub spec fn JobControl.adopter(self) -> Pid { @tables.adopter }
+
+// Whether a process has been adopted since it started.
+pub spec fn JobControl.is_adopted(self, pid: Pid) -> Bool {
+  opaque
+
+  claim u32(pid) > @max_id() or result == @tables.adopted.has(u32(pid))
+
+  @tables.entries.get(u32(pid))?.process.is_adopted else false
+}
+
 // A process's group, or 0 if there's no such process.
 pub spec fn JobControl.stored_group(self, pid: Pid) -> GroupId {
   opaque
@@ -82,6 +94,7 @@ pub spec fn JobControl.is_full(self) -> Bool {
 }
 
 // Searches all the processes for living members whose parent is in another group of their session.
+// Those that were adopted don't count.
 pub spec fn JobControl.recount_outside_parents(self, id: GroupId) -> Int {
   opaque
 
@@ -103,6 +116,7 @@ spec fn JobControl.is_looked_after(self, process: Process, id: GroupId) -> Bool 
   parent_group = @stored_group(process.parent)
   process.group == id
     and process.state != :exited
+    and not process.is_adopted
     and parent_group != no_group
     and parent_group != id
     and @group_session(parent_group) == @group_session(id)
@@ -126,7 +140,8 @@ pub spec fn JobControl.recount_stopped(self, id: GroupId) -> Int {
   @tables.entries.count(entry => entry.process.group == id and entry.process.state == :stopped)
 }
 
-// The signals in all the notices that an id has ever been given, oldest first.
+// The signals in all the notices that an id has ever been given, oldest first, apart from each
+// SIGCHLD that a child's change caused.
 pub spec fn JobControl.signals_to(self, pid: Pid) -> [Signal] {
   signals_in(@tables.notices, u32(pid))
 }

@@ -82,16 +82,28 @@ spec fn Tables.parents_are_counted(self) -> Bool {
 
 // The group that ought to count a process as having an outside parent, or else 0.
 spec fn Tables.due_in(self, pid: u32) -> Int {
-  if @living.has(pid) { @counted_in(@group_of(pid), @group_of(@parent_of(pid))) } else { 0 }
+  if @can_be_looked_after(pid) {
+    @counted_in(@group_of(pid), @group_of(@parent_of(pid)))
+  } else {
+    0
+  }
 }
 
-// The group that counts a living process, given its own group and its parent's, or else 0.
+spec fn Tables.can_be_looked_after(self, pid: u32) -> Bool {
+  @living.has(pid) and not @adopted.has(pid)
+}
+
+// The group that counts such a process, given its own group and its parent's, or else 0.
 spec fn Tables.counted_in(self, group: Int, parent_group: Int) -> Int {
   if parent_group != group and @sessions.at(parent_group) == @sessions.at(group) {
     group
   } else {
     0
   }
+}
+
+spec fn Tables.has_valid_adopter(self) -> Bool {
+  @adopter == no_process or (@living.has(u32(@adopter)) and @parent_of(u32(@adopter)) == 0)
 }
 
 // What sending a signal needs, which holds even in the middle of an exit or a move.

@@ -23,6 +23,11 @@ pub fn JobControl.wait(
   target: WaitTarget,
   options: WaitOptions = WaitOptions {},
 ) -> Collected? fails Refusal {
+  claim @has_moved_only(
+    old self,
+    if succeeds and result is some(found) { found.child } else { no_process },
+  )
+
   @tables.check_running(caller)
   if not @tables.has_child(caller, target) { fail :no_such_child }
 
@@ -32,6 +37,9 @@ pub fn JobControl.wait(
 }
 
 fn Tables.has_child(self, parent: Pid, target: WaitTarget) -> Bool {
+  proved require @is_valid() and @is_id(u32(parent))
+  claim result == any child: u32 { @fits(child, parent, target) }
+
   match target {
     :any_child => @read_process(parent).first_child != no_process
     :child(child) => @has_process(child) and @read_process(child).parent == parent
@@ -40,10 +48,20 @@ fn Tables.has_child(self, parent: Pid, target: WaitTarget) -> Bool {
 }
 
 fn Tables.has_child_in(self, parent: Pid, group: GroupId) -> Bool {
+  proved require @mirrors_models() and @is_id(u32(parent))
+  claim result == any other: u32 { @fits(other, parent, :group(group)) }
+
+  proof start_walk(@children, u32(parent))
   var child = @read_process(parent).first_child
   while child != no_process {
+    invariant child == no_process or @parent_of(u32(child)) == u32(parent)
+    invariant every other: u32 {
+      if @children.is_before(other, u32(parent), u32(child)) { @group_of(other) != u32(group) }
+    }
+
     decreases @children.at(u32(child)).rank
 
+    proof walk(@children, u32(child))
     if @read_process(child).group == group { return true }
     child = @read_process(child).next_sibling
   }
@@ -52,6 +70,10 @@ fn Tables.has_child_in(self, parent: Pid, group: GroupId) -> Bool {
 }
 
 fn Tables.find_change(self, parent: Pid, target: WaitTarget, options: WaitOptions) -> Collected? {
+  proved require @mirrors_models() and @is_id(u32(parent))
+  proved require if target is :child(pid) { @parent_of(u32(pid)) == u32(parent) }
+  claim if result is some(found) { @changes.at(u32(found.child)).parent != no_process }
+
   for kind in 0..kind_count {
     if not options.asks_for(kind) { continue }
     child = match target {
@@ -70,8 +92,19 @@ fn Tables.find_change(self, parent: Pid, target: WaitTarget, options: WaitOption
 
 // The first child in a parent's queue that's in this group, or no_process.
 fn Tables.oldest_in(self, parent: Pid, kind: Kind, group: GroupId) -> Pid {
+  proved require @mirrors_models() and @is_id(u32(parent))
+  claim u32(result) < @entries.size
+  claim result == no_process
+    or (@changes.at(u32(result)).is_in(parent, kind) and @group_of(u32(result)) == u32(group))
+
   var child = @changes.oldest(parent, kind)
-  while child != no_process and @read_process(child).group != group { child = @changes.next(child) }
+  while child != no_process and @read_process(child).group != group {
+    invariant u32(child) < @entries.size
+    invariant child == no_process or @changes.at(u32(child)).is_in(parent, kind)
+    decreases if child == no_process { 0 } else { @changes.now() - @changes.at(u32(child)).time }
+
+    child = @changes.next(child)
+  }
 
   child
 }
@@ -79,8 +112,11 @@ fn Tables.oldest_in(self, parent: Pid, kind: Kind, group: GroupId) -> Pid {
 // Gives a child's parent a change to collect, and a SIGCHLD. A parent that's in the middle of its
 // own exit gets no signal.
 fn Tables.tell_parent(edit self, child: Pid, change: ChildChange, notify: fn(Notice)) {
+  proved require @can_signal() and @is_id(u32(child))
+  claim @can_signal() and @has_only_reported(old self)
+
   parent = @read_process(child).parent
   if parent == no_process { return }
   @changes.post(child, parent, change)
-  _ = @deliver(parent, :child_changed, notify)
+  _ = @deliver(parent, :child_changed, about: child, notify)
 }

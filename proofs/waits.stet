@@ -1,0 +1,12 @@
+// The proofs that a parent is told of each change, and that a wait collects the right one.
+
+part of jobcontrol
+
+// Whether a process is one of the children that a parent's wait is for.
+spec fn Tables.fits(self, child: u32, parent: Pid, target: WaitTarget) -> Bool {
+  @parent_of(child) == u32(parent) and match target {
+    :any_child => true
+    :child(pid) => child == u32(pid)
+    :group(group) => @group_of(child) == u32(group)
+  }
+}
