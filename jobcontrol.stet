@@ -16,7 +16,7 @@ import ./src/byte_queue { ByteQueue }
 part src/ids, src/processes, src/groups, src/orphans, src/signals, src/terminals, src/input
 part src/changes, src/waiting, src/adoption
 part src/terms, src/valid, proofs/mirror, proofs/rules, proofs/hangups
-part proofs/exits, proofs/moves, proofs/queues, proofs/waits
+part proofs/exits, proofs/moves, proofs/queues, proofs/reports, proofs/waits
 
 // Processes, groups and sessions share one range of numbers, starting at 1. A group or a session
 // has the number of the process that started it.
@@ -85,6 +85,12 @@ pub type JobControl { tables: Tables }
   claim @tables.is_valid()
   // The adopter is alive, and has no parent.
   claim @tables.has_valid_adopter()
+  // Each uncollected change is still true, and an exit stays until its child is reaped.
+  claim @tables.changes_are_true()
+  // A parent that sleeps until SIGCHLD never misses something to collect.
+  claim every pub method { @has_woken_parents(old self) }
+  // A parent gets each new change, with one SIGCHLD. Only a wait or a reap takes a change from it.
+  claim every pub method except [wait, reap] { @has_told_parents(old self) }
   // A group stays in its session for as long as it exists.
   claim every pub method {
     every group: GroupId {

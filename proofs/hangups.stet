@@ -78,8 +78,13 @@ spec fn Tables.foreground_of(self, session: SessionId) -> GroupId {
   @terminals.get(u32(id))?.foreground else no_group
 }
 
-// has_hung_up_just_the_stranded on the models, where it also describes each part of a call.
+// What a call that hangs up groups does, and so does each part of one.
 spec fn Tables.has_hung_up(self, before: Tables, lost_terminal: Int) -> Bool {
+  @has_sent_hangups(before, lost_terminal) and @has_reported(before)
+}
+
+// has_hung_up_just_the_stranded on the models.
+spec fn Tables.has_sent_hangups(self, before: Tables, lost_terminal: Int) -> Bool {
   opaque
   every pid: u32 {
     group = @group_of(pid)
@@ -101,7 +106,9 @@ spec fn Tables.has_stranded(self, before: Tables, group: Int) -> Bool {
 
 // A step that signals nobody, and orphans no group.
 proof fn quiet_step(before: Tables, after: Tables) {
-  require after.stops_are_counted(), after.notices == before.notices
+  require after.stops_are_counted(),
+    after.notices == before.notices,
+    identical(after.changes, before.changes)
   require every pid: u32 {
     not after.living.has(pid) or (after.stopped.at(pid) == 0) == (before.stopped.at(pid) == 0)
   }
@@ -117,7 +124,9 @@ proof fn quiet_step(before: Tables, after: Tables) {
 // A first step that signals nobody and changes no count makes no difference.
 proof fn same_start(start: Tables, middle: Tables, end: Tables, lost_terminal: u32) {
   require end.has_hung_up(middle, lost_terminal)
-  require middle.notices == start.notices, middle.looked_after == start.looked_after
+  require middle.notices == start.notices,
+    identical(middle.changes, start.changes),
+    middle.looked_after == start.looked_after
   require every pid: u32 {
     not end.living.has(pid) or middle.stopped.at(pid) == start.stopped.at(pid)
   }
@@ -131,13 +140,16 @@ proof fn same_end(start: Tables, middle: Tables, end: Tables, lost_terminal: u32
   require end.members == middle.members,
     identical(end.living, middle.living),
     end.looked_after == middle.looked_after
-  claim end.has_hung_up(start, lost_terminal)
+  claim end.has_sent_hangups(start, lost_terminal)
 }
 
 // Two steps make one, unless a count falls to 0 and rises again, or rises from 0 and falls again.
 proof fn join_steps(start: Tables, middle: Tables, end: Tables, lost_terminal: u32) {
   require middle.has_hung_up(start, lost_terminal), end.has_hung_up(middle, 0)
-  require end.can_signal(), end.members == middle.members, identical(end.living, middle.living)
+  require end.can_signal(),
+    end.members == middle.members,
+    end.children == middle.children,
+    identical(end.living, middle.living)
   require every group: u32 {
     group == 0
       or end.looked_after.count(group) == middle.looked_after.count(group)
@@ -147,6 +159,8 @@ proof fn join_steps(start: Tables, middle: Tables, end: Tables, lost_terminal: u
   }
 
   claim end.has_hung_up(start, lost_terminal)
+
+  join_reports(start, middle, end)
 }
 
 // The loss of one outside parent strands that group or none.
@@ -177,7 +191,7 @@ proof fn lost_parent(start: Tables, middle: Tables, end: Tables, member: u32, gr
 
 // Restates the rule on the models in the terms that callers use.
 proof fn hangups_in_public(before: JobControl, after: JobControl, lost_terminal: GroupId) {
-  require after.tables.has_hung_up(before.tables, u32(lost_terminal))
+  require after.tables.has_sent_hangups(before.tables, u32(lost_terminal))
   require every pid: u32 {
     before.tables.living.has(pid) or not after.tables.living.has(pid)
   }

@@ -26,6 +26,16 @@ proof fn all_have_sessions(tables: Tables) {
   }
 }
 
+proof fn parents_are_alive(tables: Tables) {
+  require tables.is_valid()
+  claim every pid: u32 {
+    parent = tables.parent_of(pid)
+    parent == 0 or (tables.living.has(parent) and parent != pid and tables.group_of(pid) != 0)
+  } by {
+    neighbors(tables.children, pid)
+  }
+}
+
 spec fn Tables.is_blank_group(self, group: u32) -> Bool {
   @members.at(group).first == 0 and @stopped.count(group) == 0 and @looked_after.count(group) == 0
 }

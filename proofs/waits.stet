@@ -1,4 +1,4 @@
-// The proofs that a parent is told of each change, and that a wait collects the right one.
+// The proof that a wait collects the right change.
 
 part of jobcontrol
 

@@ -27,6 +27,11 @@ fn Tables.hand_over_children(edit self, parent: Pid, notify: fn(Notice)) {
     @has_handed_over(old self, other, (old self).parent_of(other) == u32(parent))
   }
 
+  claim @changes.now() >= (old @changes).now()
+  claim every other: u32 {
+    @has_passed_on_change(old self, other, (old self).parent_of(other) == u32(parent))
+  }
+
   proof start_walk(@children, u32(parent))
   var child = @read_process(parent).first_child
   while child != no_process {
@@ -34,9 +39,10 @@ fn Tables.hand_over_children(edit self, parent: Pid, notify: fn(Notice)) {
     invariant u32(child) == @children.at(u32(parent)).first
     invariant every other: u32 {
       is_done = (old self).parent_of(other) == u32(parent) and @parent_of(other) != u32(parent)
-      @has_handed_over(old self, other, is_done)
+      @has_handed_over(old self, other, is_done) and @has_passed_on_change(old self, other, is_done)
     }
 
+    invariant @changes.now() >= (old @changes).now()
     decreases @children.at(u32(child)).rank
 
     proof start_walk(@children, u32(parent))
@@ -55,6 +61,8 @@ fn Tables.hand_over(edit self, child: Pid, notify: fn(Notice)) {
   proved require @children.at(@parent_of(u32(child))).first == u32(child)
   claim @can_signal() and @has_only_reported(old self)
   claim every other: u32 { @has_handed_over(old self, other, other == u32(child)) }
+  claim every other: u32 { @has_passed_on_change(old self, other, other == u32(child)) }
+  claim @changes.now() >= (old @changes).now()
   claim @children.at(@children.at(parent).first).rank < (old @children).at(u32(child)).rank
 
   proof neighbors(@children, u32(child))

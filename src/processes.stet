@@ -126,6 +126,7 @@ pub fn JobControl.exit(edit self, pid: Pid, notify: fn(Notice), status: u32 = 0)
     (@state(other) == :exited) == (other == pid or (old self).state(other) == :exited)
   }
 
+  claim if succeeds and @stored_parent(pid) != no_process { @uncollected(pid) == :exited(status) }
   claim @adopter() == if (old self).adopter() == pid { no_process } else { (old self).adopter() }
 
   // Only a session's leader takes the terminal with it.
@@ -153,12 +154,16 @@ pub fn JobControl.exit(edit self, pid: Pid, notify: fn(Notice), status: u32 = 0)
   spec counted = @tables
   if @tables.adopter == pid { @tables.adopter = no_process }
   @tables.hand_over_children(pid, notify)
+  spec handed = @tables
   @tables.tell_parent(pid, :exited(status), notify)
   proof {
     exit_keeps_rules(old @tables, @tables, u32(pid))
     join_steps(old @tables, released, counted, u32(lost_terminal))
     same_end(old @tables, counted, @tables, u32(lost_terminal))
+    parents_are_alive(old @tables)
+    exit_is_reported(old @tables, counted, handed, @tables, u32(pid), status)
     hangups_in_public(old self, self, lost_terminal)
+    exit_in_public(old self, self, u32(pid), status)
   }
 }
 
@@ -166,7 +171,9 @@ pub fn JobControl.exit(edit self, pid: Pid, notify: fn(Notice), status: u32 = 0)
 // kernel has to call this for a process that has no parent.
 pub fn JobControl.reap(edit self, pid: Pid) fails Refusal {
   claim @has_moved_only(old self, pid)
-  claim if succeeds { @stored_group(pid) == no_group }
+  claim if succeeds {
+    @stored_group(pid) == no_group and @has_taken_only(old self, pid)
+  }
 
   if not @tables.has_process(pid) { fail :no_such_process }
   Process { state, group, .. } = @tables.read_process(pid)

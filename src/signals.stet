@@ -58,7 +58,7 @@ pub fn JobControl.signal_group(edit self, group: GroupId, signal: Signal, notify
 
 fn Tables.send_to_group(edit self, group: GroupId, signal: Signal, notify: fn(Notice)) {
   proved require @can_signal() and @is_id(u32(group))
-  claim @can_signal()
+  claim @can_signal() and @has_reported(old self)
   claim every pid: u32 {
     @has_sent(old self, pid, signal, @group_of(pid) == u32(group))
   }
@@ -71,9 +71,12 @@ fn Tables.send_to_group(edit self, group: GroupId, signal: Signal, notify: fn(No
       @has_sent(old self, pid, signal, @members.is_before(pid, u32(group), u32(member)))
     }
 
+    invariant @has_reported(old self)
     decreases @members.at(u32(member)).rank
 
+    spec before = self
     @send(member, signal, notify)
+    proof join_reports(old self, before, self)
     member = @read_process(member).next_member
   }
 }
@@ -81,7 +84,7 @@ fn Tables.send_to_group(edit self, group: GroupId, signal: Signal, notify: fn(No
 // Signals a process, and tells its parent if that stops or resumes it.
 fn Tables.send(edit self, pid: Pid, signal: Signal, notify: fn(Notice)) {
   proved require @can_signal() and @group_of(u32(pid)) != 0
-  claim @can_signal()
+  claim @can_signal() and @has_reported(old self)
   claim every other: u32 { @has_sent(old self, other, signal, other == u32(pid)) }
 
   match @deliver(pid, signal, no_process, notify) {
@@ -101,6 +104,15 @@ fn Tables.deliver(edit self, pid: Pid, signal: Signal, about: Pid, notify: fn(No
   }
 
   claim if about != no_process and signal == :child_changed { @has_only_reported(old self) }
+  claim if about == no_process { @has_delivered(old self, u32(pid), signal, result) }
+  claim if about == no_process or signal == :child_changed {
+    every child: u32 {
+      is_added = about != no_process and child == u32(about) and @living.has(u32(pid))
+      earlier = reports_in(old @notices, child)
+      reports_in(@notices, child) == if is_added { earlier + [sigchld_to(pid)] } else { earlier }
+    }
+  }
+
   claim after Tables.apply_signal returned some(notice) { Tables.record(_, notice, _) called }
 
   notice = @apply_signal(pid, signal) else return :unchanged
@@ -114,6 +126,12 @@ fn Tables.record(edit self, _notice: Notice, _about: Pid) {
     is_added = _about == no_process and pid == u32(_notice.process)
     earlier = signals_in(old @notices, pid)
     signals_in(@notices, pid) == if is_added { earlier + [_notice.signal] } else { earlier }
+  }
+
+  claim every child: u32 {
+    is_added = _about != no_process and child == u32(_about)
+    earlier = reports_in(old @notices, child)
+    reports_in(@notices, child) == if is_added { earlier + [_notice] } else { earlier }
   }
 
   @notices = proof_only(@notices + [Sent { notice: _notice, about: _about }])

@@ -172,8 +172,14 @@ pub fn JobControl.hang_up(edit self, id: TerminalId, notify: fn(Notice)) fails R
   @tables.release_terminal(session, notify)
   leader = Pid(u32(session))
   if @tables.read_process(leader).group != foreground {
+    spec released = @tables
     @tables.send(leader, :hangup, notify)
+    spec hung_up = @tables
     @tables.send(leader, :resume, notify)
+    proof {
+      join_reports(old @tables, released, hung_up)
+      join_reports(old @tables, hung_up, @tables)
+    }
   }
 }
 
@@ -249,6 +255,7 @@ fn Tables.admit(edit self, caller: Pid, id: TerminalId, notify: fn(Notice)) -> A
   proved require u32(id) < @terminals.size
   proved require @can_signal() and @group_of(u32(caller)) != 0
   claim @can_signal() and if fails { identical(self, old self) }
+  claim @has_reported(old self)
   claim (succeeds and result == :granted)
     == (@group_of(u32(caller)) == u32(@terminals[u32(id)].foreground)
       or (old @entries)[u32(caller)].process.actions.background_write is :ignore | :block)
@@ -265,6 +272,7 @@ fn Tables.signal_background(edit self, caller: Pid, signal: Signal, notify: fn(N
     fails Refusal {
   proved require @can_signal() and @group_of(u32(caller)) != 0
   claim @can_signal() and if fails { identical(self, old self) }
+  claim @has_reported(old self)
   claim fails == (@looked_after.count(@group_of(u32(caller))) == 0)
   claim if succeeds {
     every pid: u32 {

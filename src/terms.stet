@@ -1,6 +1,6 @@
 // The terms that the package's claims use, and that an importer's can use too. None of this is
-// compiled. Each reads the real records, apart from signals_to, and its own claim ties it to the
-// proofs' models.
+// compiled. Each reads the real records, apart from those about past notices and times, and its
+// own claim ties it to the proofs' models.
 
 part of jobcontrol
 
@@ -256,4 +256,91 @@ pub spec fn JobControl.unread(self, id: TerminalId) -> [u8] {
 // How many unread bytes a terminal can hold.
 pub spec fn JobControl.input_capacity(self, id: TerminalId) -> Int {
   if @tables.terminals.get(u32(id)) is some(terminal) { terminal.input.capacity() } else { 0 }
+}
+
+// The change that a child's parent has yet to collect, if any.
+pub spec fn JobControl.uncollected(self, child: Pid) -> ChildChange? {
+  pending = @tables.changes.at(u32(child))
+  if pending.parent == no_process { none } else { pending.change }
+}
+
+// When a parent was given its child's uncollected change, by a clock that only orders the changes.
+pub spec fn JobControl.changed_at(self, child: Pid) -> Int {
+  claim result < @clock()
+
+  @tables.changes.at(u32(child)).time
+}
+
+pub spec fn JobControl.clock(self) -> Int { @tables.changes.now() }
+
+// All the notices that have ever reported a change of this id, oldest first. Each notice is either
+// in one of these lists or in signals_to.
+pub spec fn JobControl.reports_of(self, child: Pid) -> [Notice] {
+  reports_in(@tables.notices, u32(child))
+}
+
+pub spec fn sigchld_to(parent: Pid) -> Notice {
+  Notice { process: parent, signal: :child_changed, change: :unchanged }
+}
+
+// Whether a call changed the state of a process that has a parent, or had it adopted with a change.
+pub spec fn JobControl.has_news_of(self, before: JobControl, child: Pid) -> Bool {
+  @stored_parent(child) != no_process
+    and before.stored_group(child) != no_group
+    and (@state(child) != before.state(child)
+      or (@stored_parent(child) != before.stored_parent(child)
+        and before.uncollected(child) is not none))
+}
+
+// Whether a call gave a parent one new change and one SIGCHLD for each child that it has news of,
+// and none for any other. A stop names the signal that caused it.
+pub spec fn JobControl.has_told_parents(self, before: JobControl) -> Bool {
+  opaque
+
+  every child: Pid {
+    change = @uncollected(child)
+    if @has_news_of(before, child) {
+      @reports_of(child) == before.reports_of(child) + [sigchld_to(@stored_parent(child))]
+        and @changed_at(child) >= before.clock()
+        and if @state(child) == before.state(child) {
+          change == before.uncollected(child)
+        } else {
+          match @state(child) {
+            :exited => change is some(:exited(_))
+            :stopped => change is some(:stopped(signal))
+              and @signals_to(child) == before.signals_to(child) + [signal]
+            :running => change == :continued
+          }
+        }
+    } else {
+      @reports_of(child) == before.reports_of(child)
+        and (@stored_parent(child) == no_process or @keeps_change(before, child))
+    }
+  }
+}
+
+// Whether a child has the same uncollected change as before, in the same place in line.
+pub spec fn JobControl.keeps_change(self, before: JobControl, child: Pid) -> Bool {
+  @uncollected(child) == before.uncollected(child)
+    and @changed_at(child) == before.changed_at(child)
+}
+
+// Whether a call sent SIGCHLD to each parent that can collect something which it couldn't before.
+pub spec fn JobControl.has_woken_parents(self, before: JobControl) -> Bool {
+  opaque
+
+  every child: Pid {
+    parent = @stored_parent(child)
+    @uncollected(child) is none
+      or (@uncollected(child) == before.uncollected(child)
+        and parent == before.stored_parent(child))
+      or @reports_of(child) == before.reports_of(child) + [sigchld_to(parent)]
+  }
+}
+
+// Whether a call took this child's change and no other, and signaled, stopped and resumed nobody.
+pub spec fn JobControl.has_taken_only(self, before: JobControl, child: Pid) -> Bool {
+  @uncollected(child) is none and @tables.notices == before.tables.notices and every other: Pid {
+    @state(other) == before.state(other) and (other == child or @keeps_change(before, other))
+  }
 }

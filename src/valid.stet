@@ -106,5 +106,24 @@ spec fn Tables.has_valid_adopter(self) -> Bool {
   @adopter == no_process or (@living.has(u32(@adopter)) and @parent_of(u32(@adopter)) == 0)
 }
 
+// A change is queued for the child's own parent, and matches the child's state. A child that has
+// exited always has one.
+spec fn Tables.changes_are_true(self) -> Bool {
+  opaque
+
+  every pid: u32 {
+    Pending { parent, change, .. } = @changes.at(pid)
+    if parent == no_process {
+      @parent_of(pid) == 0 or @living.has(pid)
+    } else {
+      u32(parent) == @parent_of(pid) and match change {
+        :exited(_) => not @living.has(pid)
+        :stopped(_) => @living.has(pid) and @stopped.at(pid) != 0
+        :continued => @living.has(pid) and @stopped.at(pid) == 0
+      }
+    }
+  }
+}
+
 // What sending a signal needs, which holds even in the middle of an exit or a move.
 spec fn Tables.can_signal(self) -> Bool { @mirrors_models() and @stops_are_counted() }

@@ -23,6 +23,10 @@ pub fn JobControl.wait(
   target: WaitTarget,
   options: WaitOptions = WaitOptions {},
 ) -> Collected? fails Refusal {
+  claim @has_taken_only(
+    old self,
+    if succeeds and result is some(found) { found.child } else { no_process },
+  )
   claim @has_moved_only(
     old self,
     if succeeds and result is some(found) { found.child } else { no_process },
@@ -114,6 +118,7 @@ fn Tables.oldest_in(self, parent: Pid, kind: Kind, group: GroupId) -> Pid {
 fn Tables.tell_parent(edit self, child: Pid, change: ChildChange, notify: fn(Notice)) {
   proved require @can_signal() and @is_id(u32(child))
   claim @can_signal() and @has_only_reported(old self)
+  claim @has_posted_only(old self, u32(child), change)
 
   parent = @read_process(child).parent
   if parent == no_process { return }
