@@ -90,3 +90,36 @@ spec fn Tables.has_handed_over(self, before: Tables, pid: u32, is_target: Bool) 
   @parent_of(pid) == (if is_target { u32(@adopter) } else { before.parent_of(pid) })
     and @adopted.has(pid) == (before.adopted.has(pid) or (is_target and @adopter != no_process))
 }
+
+proof fn exit_rescues_dependents(
+  before: JobControl,
+  after: JobControl,
+  pid: Pid,
+  lost_terminal: GroupId,
+) {
+  spec start = before.tables
+  spec end = after.tables
+
+  require end.has_sent_hangups(start, u32(lost_terminal))
+  require end.members == start.members, identical(end.living, start.living.without(u32(pid)))
+  require every other: u32 {
+    is_uncounted = other == u32(pid) or start.parent_of(other) == u32(pid)
+    end.looked_after.at(other) == if is_uncounted { 0 } else { start.looked_after.at(other) }
+  }
+
+  claim after.has_rescued_dependents(before, pid)
+
+  prove every group: GroupId {
+    if group != no_group and before.depends_on(group, pid) {
+      start.looked_after.count(u32(group)) > 0 and end.looked_after.count(u32(group)) == 0
+    }
+  } by {
+    all_have_sessions(start)
+    emptiness(end.looked_after, u32(group))
+    prove every other: u32 {
+      if start.looked_after.at(other) == u32(group) {
+        before.is_looked_after(start.entries[other].process, group)
+      }
+    }
+  }
+}

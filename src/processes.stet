@@ -139,6 +139,9 @@ pub fn JobControl.exit(edit self, pid: Pid, notify: fn(Notice), status: u32 = 0)
     @state(pid) == :exited and @has_hung_up_just_the_stranded(old self, lost_terminal)
   }
 
+  // Adoption never spares a stopped job its hangup, whoever the adopter is.
+  claim if succeeds { @has_rescued_dependents(old self, pid) }
+
   if not @tables.is_alive(pid) { fail :no_such_process }
   @tables.mark_exited(pid)
   spec exited = @tables
@@ -164,6 +167,7 @@ pub fn JobControl.exit(edit self, pid: Pid, notify: fn(Notice), status: u32 = 0)
     exit_is_reported(old @tables, counted, handed, @tables, u32(pid), status)
     hangups_in_public(old self, self, lost_terminal)
     exit_in_public(old self, self, u32(pid), status)
+    exit_rescues_dependents(old self, self, pid, lost_terminal)
   }
 }
 

@@ -344,3 +344,60 @@ pub spec fn JobControl.has_taken_only(self, before: JobControl, child: Pid) -> B
     @state(other) == before.state(other) and (other == child or @keeps_change(before, other))
   }
 }
+
+// Whether a process is one of the unreaped children that a parent's wait is for.
+pub spec fn JobControl.fits(self, child: Pid, parent: Pid, target: WaitTarget) -> Bool {
+  @stored_parent(child) == parent and match target {
+    :any_child => true
+    :child(pid) => child == pid
+    :group(group) => @stored_group(child) == group
+  }
+}
+
+// Whether such a child has a change that the wait asks for.
+pub spec fn JobControl.can_collect(
+  self,
+  child: Pid,
+  parent: Pid,
+  target: WaitTarget,
+  options: WaitOptions,
+) -> Bool {
+  change = @uncollected(child) else return false
+  @fits(child, parent, target) and match change {
+    :exited(_) => true
+    :stopped(_) => options.stops
+    :continued => options.continues
+  }
+}
+
+// Whether one child's change has to be collected before another's.
+pub spec fn JobControl.comes_before(self, child: Pid, other: Pid) -> Bool {
+  if @state(child) == @state(other) {
+    @changed_at(child) < @changed_at(other)
+  } else {
+    @state(child) == :exited or @state(other) == :running
+  }
+}
+
+// Whether a group has outside parents, and this process is each of them or else its child.
+pub spec fn JobControl.depends_on(self, group: GroupId, pid: Pid) -> Bool {
+  opaque
+
+  @recount_outside_parents(group) > 0 and every member, entry in @tables.entries {
+    if @is_looked_after(entry.process, group) { member == u32(pid) or entry.process.parent == pid }
+  }
+}
+
+// Whether an exit hung up and resumed each stopped member of the groups that depended on it.
+pub spec fn JobControl.has_rescued_dependents(self, before: JobControl, pid: Pid) -> Bool {
+  opaque
+
+  every member: Pid {
+    if member != pid
+        and before.state(member) == :stopped
+        and before.depends_on(before.stored_group(member), pid) {
+      @signals_to(member) == before.signals_to(member) + [Signal.hangup, :resume]
+        and @state(member) == :running
+    }
+  }
+}

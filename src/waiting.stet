@@ -23,6 +23,43 @@ pub fn JobControl.wait(
   target: WaitTarget,
   options: WaitOptions = WaitOptions {},
 ) -> Collected? fails Refusal {
+  spec before = old self
+  spec is_running = before.state(caller) == :running
+
+  claim succeeds == (is_running and any child: Pid { before.fits(child, caller, target) })
+  claim if fails and is_running { fails :no_such_child }
+  claim if succeeds and result is none {
+    identical(self, before)
+      and every child: Pid { not before.can_collect(child, caller, target, options) }
+  }
+
+  // It collects the first of the changes that were asked for.
+  claim if succeeds and result is some(found) {
+    before.can_collect(found.child, caller, target, options)
+      and before.uncollected(found.child) == found.change
+      and every other: Pid {
+        not (before.can_collect(other, caller, target, options)
+          and before.comes_before(other, found.child))
+      }
+  }
+
+  // A parent only hears of its own child, and only what's still true. Just an exit reaps the child,
+  // so that can't be collected twice.
+  claim if succeeds and result is some(Collected { child, change }) {
+    before.stored_parent(child) == caller and match change {
+      :exited(_) => before.state(child) == :exited and @stored_group(child) == no_group
+      :stopped(_) => @state(child) == :stopped and @has_moved_only(before, no_process)
+      :continued => @state(child) == :running and @has_moved_only(before, no_process)
+    }
+  }
+
+  // An exit can always be collected, until its child is reaped.
+  claim every child: Pid {
+    if is_running and before.fits(child, caller, target) and before.state(child) == :exited {
+      succeeds and result is some(found) and found.change is :exited(_)
+    }
+  }
+
   claim @has_taken_only(
     old self,
     if succeeds and result is some(found) { found.child } else { no_process },
@@ -74,24 +111,40 @@ fn Tables.has_child_in(self, parent: Pid, group: GroupId) -> Bool {
 }
 
 fn Tables.find_change(self, parent: Pid, target: WaitTarget, options: WaitOptions) -> Collected? {
-  proved require @mirrors_models() and @is_id(u32(parent))
-  proved require if target is :child(pid) { @parent_of(u32(pid)) == u32(parent) }
-  claim if result is some(found) { @changes.at(u32(found.child)).parent != no_process }
+  proved require @can_search(parent, target)
+  claim if result is some(found) {
+    @is_oldest(found, parent, target)
+      and options.asks_for(found.change.kind())
+      and @has_none_below(found.change.kind(), parent, target, options)
+  } else {
+    @has_none_below(kind_count, parent, target, options)
+  }
 
   for kind in 0..kind_count {
-    if not options.asks_for(kind) { continue }
-    child = match target {
-      :any_child => @changes.oldest(parent, kind)
-      :child(pid) => pid
-      :group(group) => @oldest_in(parent, kind, group)
-    }
+    invariant @has_none_below(kind, parent, target, options)
 
-    if @changes.get(child) is some(change) and change.kind() == kind {
-      return Collected { child, change }
-    }
+    if options.asks_for(kind) and @find_oldest(parent, target, kind) is some(found) { return found }
   }
 
   none
+}
+
+fn Tables.find_oldest(self, parent: Pid, target: WaitTarget, kind: Kind) -> Collected? {
+  proved require @can_search(parent, target)
+  claim if result is some(found) {
+    @is_oldest(found, parent, target) and found.change.kind() == kind
+  } else {
+    every other: u32 { not @offers(other, parent, target, kind) }
+  }
+
+  child = match target {
+    :any_child => @changes.oldest(parent, kind)
+    :child(pid) => pid
+    :group(group) => @oldest_in(parent, kind, group)
+  }
+
+  change = try @changes.get(child)
+  if change.kind() == kind { Collected { child, change } } else { none }
 }
 
 // The first child in a parent's queue that's in this group, or no_process.
@@ -101,10 +154,22 @@ fn Tables.oldest_in(self, parent: Pid, kind: Kind, group: GroupId) -> Pid {
   claim result == no_process
     or (@changes.at(u32(result)).is_in(parent, kind) and @group_of(u32(result)) == u32(group))
 
+  claim every other: u32 {
+    if @changes.at(other).is_in(parent, kind) and @group_of(other) == u32(group) {
+      @is_no_newer(result, other)
+    }
+  }
+
   var child = @changes.oldest(parent, kind)
   while child != no_process and @read_process(child).group != group {
     invariant u32(child) < @entries.size
     invariant child == no_process or @changes.at(u32(child)).is_in(parent, kind)
+    invariant every other: u32 {
+      if @changes.at(other).is_in(parent, kind) and @group_of(other) == u32(group) {
+        @is_no_newer(child, other)
+      }
+    }
+
     decreases if child == no_process { 0 } else { @changes.now() - @changes.at(u32(child)).time }
 
     child = @changes.next(child)
