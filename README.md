@@ -1,7 +1,8 @@
 # jobcontrol
 POSIX-style job control for a small kernel, as a Stet package. It keeps processes in groups and
 sessions, and decides who may use each terminal. It stops a job that reads from the background, and
-hangs up a stopped job when nobody is left to resume it.
+hangs up a stopped job when nobody is left to resume it. Parents wait for their children through it,
+and your init can adopt the ones that are left behind.
 
 Add it to a program with `stet add PATH/TO/THIS/FOLDER kernel/jobcontrol`. That runs some of
 its proofs, which can take a minute or two.
@@ -36,6 +37,7 @@ fn main() {
 ```
 ```text
 SIGTTIN to 2: stopped
+SIGCHLD to 1: unchanged
 cat is in the background
 SIGHUP to 2: unchanged
 SIGCONT to 2: resumed
@@ -48,7 +50,11 @@ demo/main.stet follows a whole login. Build it with `stet build demo/main.stet -
 |-|-|
 | `JobControl.new(max_id, terminal_count, input_capacity)` | Boot. It allocates all the memory that the package will use |
 | `spawn` | A process with no parent, in a new session |
-| `fork`, `exec`, `exit`, `reap` | fork, exec, exit or a fatal signal, and wait |
+| `fork`, `exec` | fork and exec |
+| `exit(pid, notify, status)` | exit or a fatal signal. The status is a u32 of your choosing, or 0 if you leave it out |
+| `wait(caller, target, options)` | waitpid, for `:any_child`, `:child(pid)` or `:group(id)`. It returns the child and its change, or none for "nothing yet" |
+| `reap` | Forgetting a process that has exited, when nobody will wait for it |
+| `set_adopter` | Naming your init, which then gets the children of each process that exits |
 | `set_group`, `start_session` | setpgid and setsid |
 | `signal_process`, `signal_group` | kill and killpg |
 | `set_actions` | sigaction and sigprocmask, for SIGTSTP, SIGTTIN and SIGTTOU |
@@ -71,8 +77,16 @@ has the finer rules, and the places where they differ from POSIX.
 - **Repeat a call that waits.** After `:signaled`, repeat it when the process next runs. After
   `:empty`, repeat it when there's input, or when the session loses the terminal, which happens in
   `hang_up` and in its leader's `exit`.
-- **Reap every process that exits,** even one with no parent, or its id is never freed. To give a
-  process's children to your init, list them with `each_child` before its `exit`.
+- **Put a waiting parent to sleep.** `wait` never blocks. After none, park the caller before you
+  release your lock, and repeat the call at its next SIGCHLD notice, even if it ignores or blocks
+  that signal. A move or a `reap` sends no SIGCHLD for the child itself, but changes which children
+  fit, so repeat its parent's wait after those too.
+- **Reap each process that has exited and has no parent,** or its id is never freed. While there's
+  no adopter, that includes the children that an `exit` leaves, so list them first with `each_child`.
+  The adopter's own exit leaves its children in the same way.
+- **Give end of file or EIO after a dropped line.** The package refuses the old session's jobs with
+  ENOTTY, like any outsider. POSIX gives their reads the end of the file and their writes EIO. That's
+  your job, since only you know which files were open.
 - **Check permissions, edit lines and hold a lock.** The package has no users and no line
   discipline, and a `JobControl` is a plain value with one owner. Any session's leader can acquire a
   free terminal, even one that was just hung up on it, so check who's asking, or an old login could
@@ -80,30 +94,54 @@ has the finer rules, and the places where they differ from POSIX.
 
 ## Speed
 An exit or a move visits the process's own children, and the members of any group that it hangs up.
-Signaling a group visits its members. Nothing searches all the processes.
+Signaling a group visits its members, and a wait for a group visits the caller's children. Any other
+wait takes a fixed time. Nothing searches all the processes, and adoption never searches the
+adopter's children.
 
-test/scale.stet times these with a million ids, which take 64 MB:
+test/scale.stet times these with a million ids, which take 108 MB:
 
 | Work | Time |
 |-|-|
-| A fork, set_group, exit and reap, on an empty system or a full one | about 30 ns |
-| Hanging up and continuing an orphan, for each process | 35 to 80 ns |
+| A fork, set_group, exit and reap, on an empty system or a full one | about 20 ns |
+| Hanging up, continuing and adopting an orphan, for each process | about 20 ns |
 | An exit and reap, in random order across a million processes | about 300 ns |
+| A wait that finds nothing yet, among a million stopped children | about 50 ns |
+| A wait that collects one of their stops, which came in random order | about 200 ns |
 
 ## What's proved
 These hold after any sequence of calls, with any arguments. The claims are on `JobControl` and its
 methods, and in proved.stet. src/terms.stet defines their terms, and src/valid.stet says what's true
-between calls.
+between calls. Who gets SIGCHLD is under "Waiting", and the other rules about who's signaled leave it
+out.
 
 **Counts and orphans**
 - A group's counts of outside parents and of stopped members always match a search of all the
-  processes. A process keeps its parent until that exits.
+  processes. An adopted child never counts as having an outside parent.
 - When `exit`, `set_group` or `start_session` orphans a group that has a stopped member, each living
   member gets exactly one hangup and then one continue, and is left running. So does the foreground
   group when its session's leader exits, just once even if that also orphans it. Those calls signal
   nobody else, and no other call can orphan a group.
 - `hang_up` gives one hangup and then one continue to the session's leader and to each living member
   of the foreground group, and signals nobody else.
+
+**Waiting**
+- A running process's `wait` is refused just when none of its unreaped children fits, and gives
+  nothing just when none that fits has a change that it asked for. Otherwise it collects one of
+  those: exits first, then stops, then continues, and the oldest first. Other changes stay.
+- A parent is only told of its own child, and of a change that's still true. It can always collect an
+  exit until that child is reaped. Collecting it reaps the child, so it's never collected twice.
+- When a call stops, resumes or ends a child, its parent gets that change, with its signal or status,
+  and exactly one SIGCHLD for that child. So does the adopter for each child that comes to it with a
+  change. Nothing else gives a parent a change, so one that sleeps until SIGCHLD hears of them all.
+- A change stays, in its place in line, until it's collected or replaced, or the child is reaped or
+  loses its parent.
+
+**Adoption**
+- Just a living process with no parent can be named the adopter. It stays so until it exits or
+  another is named.
+- A process keeps its parent until that exits. It then has the adopter, or no parent if there's none.
+  One that has no parent never gets one.
+- An exit that takes away a stopped job's last outside parent hangs it up, whoever adopts it.
 
 **Sessions and ids**
 - No process joins a group in another session. A group keeps its session while it exists, a child
@@ -142,10 +180,11 @@ between calls.
 ## What's only tested
 - **That no call searches all the processes.** test/crowded.stet times random calls of every method
   that changes something, beside a million other processes, and fails if any one is slow enough to
-  have searched them. test/scale.stet runs the largest exits.
+  have searched them. Those are the children of one process, which also waits and adopts.
+  test/scale.stet runs the largest exits, waits and adoption.
 - **The finer rules:** the rest of what signals do and whom they reach, blocked signals, a notice's
   `change`, that all of a group's hangups come before its continues, the rules for writes and
-  settings, when a parent may move a child, which refusal a call gives, the order in which ids are
+  settings, when a parent may move a child, which refusal most calls give, the order in which ids are
   reused, and what the calls that only describe things report, apart from a group's counts.
 
 For those finer rules, the tests make long runs of random calls on the package and on a plain version

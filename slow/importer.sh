@@ -26,6 +26,9 @@ fn sys_exit(edit jobs: JobControl, pid: Pid, edit pending: List<Notice>) {
     jobs.has_hung_up_just_the_stranded(old jobs, (old jobs).foreground_under(pid))
   }
 
+  claim jobs.has_told_parents(old jobs) and jobs.has_woken_parents(old jobs)
+  claim if succeeds { jobs.has_rescued_dependents(old jobs, pid) }
+
   jobs.exit(pid, notice => deliver(edit pending, notice))
 }
 
@@ -42,11 +45,12 @@ fn main() {
   job = jobs.fork(shell)
   sys_setpgid(edit jobs, job, job.own_group(), edit pending)
   jobs.signal_process(job, :stop, _ => {})
+  jobs.set_adopter(jobs.spawn())
   sys_exit(edit jobs, shell, edit pending)
   Console.print(pending.map(notice => notice.signal.posix_name).join(" "))
 }
 END
 
 stet prove --thorough
-test "$(stet run src/main.stet)" = "SIGHUP SIGCONT"
+test "$(stet run src/main.stet)" = "SIGHUP SIGCONT SIGCHLD"
 echo "The importer's claims are proved."
