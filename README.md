@@ -111,8 +111,8 @@ test/scale.stet times these with a million ids, which take 108 MB:
 ## What's proved
 These hold after any sequence of calls, with any arguments. The claims are on `JobControl` and its
 methods, and in proved.stet. src/terms.stet defines their terms, and src/valid.stet says what's true
-between calls. Who gets SIGCHLD is under "Waiting", and the other rules about who's signaled leave it
-out.
+between calls. The SIGCHLD that a child's change causes is under "Waiting", and the other rules about
+who's signaled leave it out.
 
 **Counts and orphans**
 - A group's counts of outside parents and of stopped members always match a search of all the

@@ -134,15 +134,6 @@ proof fn same_start(start: Tables, middle: Tables, end: Tables, lost_terminal: u
   claim end.has_hung_up(start, lost_terminal)
 }
 
-// Nor does a last one.
-proof fn same_end(start: Tables, middle: Tables, end: Tables, lost_terminal: u32) {
-  require middle.has_hung_up(start, lost_terminal), end.has_only_reported(middle)
-  require end.members == middle.members,
-    identical(end.living, middle.living),
-    end.looked_after == middle.looked_after
-  claim end.has_sent_hangups(start, lost_terminal)
-}
-
 // Two steps make one, unless a count falls to 0 and rises again, or rises from 0 and falls again.
 proof fn join_steps(start: Tables, middle: Tables, end: Tables, lost_terminal: u32) {
   require middle.has_hung_up(start, lost_terminal), end.has_hung_up(middle, 0)

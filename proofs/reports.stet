@@ -183,7 +183,6 @@ proof fn reports_in_public(before: JobControl, after: JobControl) {
   claim after.has_told_parents(before)
 
   parents_are_alive(after.tables)
-  parents_are_alive(before.tables)
 }
 
 proof fn exit_in_public(before: JobControl, after: JobControl, pid: u32, status: u32) {
@@ -197,7 +196,6 @@ proof fn exit_in_public(before: JobControl, after: JobControl, pid: u32, status:
   claim after.has_told_parents(before)
 
   parents_are_alive(after.tables)
-  parents_are_alive(before.tables)
 }
 
 proof fn telling_wakes_parents(before: JobControl, after: JobControl) {

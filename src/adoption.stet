@@ -32,10 +32,8 @@ fn Tables.hand_over_children(edit self, parent: Pid, notify: fn(Notice)) {
     @has_passed_on_change(old self, other, (old self).parent_of(other) == u32(parent))
   }
 
-  proof start_walk(@children, u32(parent))
   var child = @read_process(parent).first_child
   while child != no_process {
-    invariant @can_signal() and @has_only_reported(old self) and @has_valid_adopter()
     invariant u32(child) == @children.at(u32(parent)).first
     invariant every other: u32 {
       is_done = (old self).parent_of(other) == u32(parent) and @parent_of(other) != u32(parent)

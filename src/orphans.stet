@@ -209,7 +209,5 @@ fn Tables.hang_up_group(edit self, group: GroupId, notify: fn(Notice)) {
   claim @can_signal() and @has_hung_up(old self, u32(group))
 
   @send_to_group(group, :hangup, notify)
-  spec hung_up = self
   @send_to_group(group, :resume, notify)
-  proof join_reports(old self, hung_up, self)
 }

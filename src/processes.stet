@@ -162,7 +162,6 @@ pub fn JobControl.exit(edit self, pid: Pid, notify: fn(Notice), status: u32 = 0)
   proof {
     exit_keeps_rules(old @tables, @tables, u32(pid))
     join_steps(old @tables, released, counted, u32(lost_terminal))
-    same_end(old @tables, counted, @tables, u32(lost_terminal))
     parents_are_alive(old @tables)
     exit_is_reported(old @tables, counted, handed, @tables, u32(pid), status)
     hangups_in_public(old self, self, lost_terminal)

@@ -71,6 +71,7 @@ fn Tables.send_to_group(edit self, group: GroupId, signal: Signal, notify: fn(No
       @has_sent(old self, pid, signal, @members.is_before(pid, u32(group), u32(member)))
     }
 
+    // The parent of each member that has changed so far has been told.
     invariant @has_reported(old self)
     decreases @members.at(u32(member)).rank
 
@@ -145,6 +146,7 @@ fn Tables.apply_signal(edit self, pid: Pid, signal: Signal) -> Notice? {
   is_orphaned = @entries[u32(group)].group.outside_parents == 0
   change = try effect(signal, state, actions, is_orphaned)
 
+  // The group's count of stopped members can't go out of range.
   proof {
     bounds(@stopped, u32(pid), u32(group))
     if state == :running { has_room(@stopped, u32(pid), 0, u32(group)) }

@@ -92,7 +92,6 @@ fn Tables.has_child_in(self, parent: Pid, group: GroupId) -> Bool {
   proved require @mirrors_models() and @is_id(u32(parent))
   claim result == any other: u32 { @fits(other, parent, :group(group)) }
 
-  proof start_walk(@children, u32(parent))
   var child = @read_process(parent).first_child
   while child != no_process {
     invariant child == no_process or @parent_of(u32(child)) == u32(parent)
@@ -102,7 +101,6 @@ fn Tables.has_child_in(self, parent: Pid, group: GroupId) -> Bool {
 
     decreases @children.at(u32(child)).rank
 
-    proof walk(@children, u32(child))
     if @read_process(child).group == group { return true }
     child = @read_process(child).next_sibling
   }
@@ -162,8 +160,9 @@ fn Tables.oldest_in(self, parent: Pid, kind: Kind, group: GroupId) -> Pid {
 
   var child = @changes.oldest(parent, kind)
   while child != no_process and @read_process(child).group != group {
-    invariant u32(child) < @entries.size
     invariant child == no_process or @changes.at(u32(child)).is_in(parent, kind)
+
+    // The queue is in order, so the walk hasn't passed any child that's in the group.
     invariant every other: u32 {
       if @changes.at(other).is_in(parent, kind) and @group_of(other) == u32(group) {
         @is_no_newer(child, other)
