@@ -1,9 +1,11 @@
 # Notes
 
 ## Open questions
-- **Should a move send SIGCHLD?** A child can take an uncollected change into a group that its parent
-  is waiting for. The parent has already had its SIGCHLD for that change, so here it gets no second
-  one. README.md tells a kernel to repeat a wait for a group when a child moves.
+- **Should giving up a child hang up its stopped job?** The ticket says that the child carries on as it
+  was, and that the caller's other children stay as they are. But the caller may be the last outside
+  parent of a job with stopped members, and the adopter never takes its place. Rules 3 and 10 outrank
+  the ticket, so just then each living member is hung up and continued, as after an exit. A shell that
+  wants the job to survive has to continue it first.
 
 ## Rules that must always hold
 1. What I type goes only to the job in my terminal's foreground. A background process never gets it.
@@ -15,17 +17,20 @@
    Nor does it search the adopter's children, unless they're its own.
 6. A new process never inherits an old job, session or terminal by getting its number.
 7. A call that's refused changes nothing and signals nobody.
-8. A parent collects each child's exit at most once, and can always do so until that child is reaped.
-   It's never told of a process that isn't its child, or of a change that's no longer true.
+8. A parent collects each child's exit at most once, and can always do so until that child is reaped
+   or given up. It's never told of a process that isn't its child, or of a change that's no longer true.
 9. A parent that sleeps until SIGCHLD never misses something to collect.
 10. Adoption never spares a stopped job its hangup.
 11. A wait for any child, or for one, is as quick with a million children as with a few.
 12. Nothing allocates after boot.
+13. Once I've given up a child, I'm never told of it again, unless I later adopt it.
+14. If there's an adopter, giving up a child never loses its exit status.
+15. Giving up a child never searches the caller's children or the adopter's.
 
 ## Other rules
 SPEC.md is a brief, so POSIX decides what it leaves open, apart from these.
 
-- A move to another group or session can orphan a group, just as an exit can.
+- Moving to another group or session, or giving up a child, can orphan a group, just as an exit can.
 - A group that's already orphaned isn't hung up again. If a member is then stopped by SIGSTOP, or a
   parent moves a stopped child into it, that process stays stopped until someone continues it. So
   does one in its session leader's own group when that leader exits, unless it has the foreground.
@@ -60,9 +65,16 @@ SPEC.md is a brief, so POSIX decides what it leaves open, apart from these.
   from one call come in any order. Collecting an exit reaps the child, and `reap` discards its change.
 - A call sends a living parent one SIGCHLD for each child that has something new to collect, in no
   fixed order among its other notices. SIGCHLD never resumes a stopped parent.
+- A child that moves to another group with an uncollected change causes no second SIGCHLD.
 - Only a living process with no parent can be named the adopter, even if it's stopped. One that has a
   parent is refused with EPERM, and one that has exited with ESRCH.
 - The adopter gets the unreaped children of each process that exits, and their uncollected changes
   count as new. A process with no parent never gets one. Once the adopter exits, there's none.
 - An adopter is never an outside parent to a child that it adopted, even after another is named in
   its place. In every other way it's that child's parent.
+- A running process can give up any unreaped child, even one that has exited, started a new program
+  or left its session. The adopter adopts it at once, and its uncollected change counts as new. With no
+  adopter, it has no parent and its change is dropped. It keeps its id, group, session and children.
+- Giving up a child is refused if the caller doesn't exist or isn't running, then with ECHILD if it has
+  no such unreaped child, and then with EPERM if it's the adopter.
+- If giving up a stopped child hangs it up, the adopter gets just its continue, with one SIGCHLD.
