@@ -45,6 +45,7 @@ pub table Refusal    | errno: Str | reason: Str {
   no_session         | "EIO"      | "no session has the terminal"
   no_such_child      | "ECHILD"   | "the caller has no such child"
   has_parent         | "EPERM"    | "a process that has a parent can't be the adopter"
+  is_adopter         | "EPERM"    | "the adopter has nobody to give a child to"
 }
 
 Refusal is Shown {

@@ -109,6 +109,7 @@ fn call_any_method(
     22 => jobs.each_child(target, _ => {})
     23 => _ = jobs.wait(caller, arguments.children, arguments.options)
     24 => jobs.set_adopter(target)
+    25 => jobs.give_up_child(caller, target, notify)
     else => jobs.each_member(group, _ => {})
   }
 }

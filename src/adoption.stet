@@ -1,6 +1,6 @@
-// Gives the children of a process that exits to the adopter, if there is one.
+// Gives a child to the adopter, if there is one, when its parent exits or gives it up.
 //
-// An adopter is never an outside parent to those children, so adoption changes no group's count.
+// An adopter is never an outside parent to those children, so adoption adds to no group's count.
 
 part of jobcontrol
 
@@ -14,6 +14,31 @@ pub fn JobControl.set_adopter(edit self, pid: Pid) fails Refusal {
   if not @tables.is_alive(pid) { fail :no_such_process }
   if @tables.read_process(pid).parent != no_process { fail :has_parent }
   @tables.adopter = pid
+}
+
+// Gives one of the caller's unreaped children to the adopter, along with any uncollected change. If
+// there's no adopter, the child has no parent, and its change is dropped. This can orphan the
+// child's group, which is then hung up if it has a stopped member, just as after an exit.
+pub fn JobControl.give_up_child(edit self, caller: Pid, child: Pid, notify: fn(Notice))
+    fails Refusal {
+  @tables.check_running(caller)
+  if not @tables.has_child(caller, :child(child)) { fail :no_such_child }
+  if caller == @tables.adopter { fail :is_adopter }
+  @tables.give_up(child, notify)
+}
+
+// The child changes parents before any hangup, so that its old one never hears of the continue.
+fn Tables.give_up(edit self, child: Pid, notify: fn(Notice)) {
+  process = @read_process(child)
+  was_counted = process.can_be_looked_after() and @looks_after(@parent_group(child), process.group)
+  uncollected = @changes.get(child)
+  @change_parent(child)
+  if was_counted { @lose_outside_parent(child, process.group, notify) }
+
+  // If a hangup resumed the child, the adopter has been told of that newer change instead.
+  if uncollected is some(change) and @changes.get(child) is none {
+    @tell_parent(child, change, notify)
+  }
 }
 
 // An exit does this after its hangups, so that the adopter only hears of each child's last change.
@@ -65,13 +90,18 @@ fn Tables.hand_over(edit self, child: Pid, notify: fn(Notice)) {
 
   proof neighbors(@children, u32(child))
   uncollected = @changes.get(child)
+  @change_parent(child)
+  if uncollected is some(change) { @tell_parent(child, change, notify) }
+}
+
+// Makes a child the adopter's, or else nobody's. Its change is dropped, and nobody is told.
+fn Tables.change_parent(edit self, child: Pid) {
   @changes.discard(child)
   @remove_child(child)
   if @adopter == no_process { return }
 
   @add_child(@adopter, child)
   @mark_adopted(child)
-  if uncollected is some(change) { @tell_parent(child, change, notify) }
 }
 
 fn Tables.mark_adopted(edit self, child: Pid) {

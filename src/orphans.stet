@@ -3,7 +3,7 @@
 //
 // A fork and a reap change no count: a new child is in its parent's group, and a process that has
 // exited isn't counted. An exit or a move only changes the process's links to its parent and to its
-// children, so those are all that it visits.
+// children, so those are all that it visits. Giving up a child only changes that one link.
 
 part of jobcontrol
 

@@ -1,12 +1,6 @@
-import jobcontrol { JobControl, Pid }
-import ./helpers { Notices, children, everything, exit, no_notices, signal_one, start_job, wait }
-
-const init = Pid(1)
-
-fn with_init(max_id: u32 = 8) -> JobControl {
-  var jobs = JobControl.new(max_id)
-  jobs.set_adopter(jobs.spawn())
-  jobs
+import jobcontrol { Pid }
+import ./helpers {
+  Notices, children, everything, exit, init, no_notices, signal_one, start_job, wait, with_init,
 }
 
 test "the adopter gets each child's change, and a stopped job is still hung up" {

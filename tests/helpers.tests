@@ -76,6 +76,15 @@ pub fn wait(
   }
 }
 
+pub const init = Pid(1)
+
+// A new system whose only process is the adopter.
+pub fn with_init(max_id: u32 = 8) -> JobControl {
+  var jobs = JobControl.new(max_id)
+  jobs.set_adopter(jobs.spawn())
+  jobs
+}
+
 pub const console = TerminalId(0)
 
 // Starts a shell on the console. Like a real one, it can take the foreground back from its jobs.
