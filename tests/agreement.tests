@@ -31,6 +31,15 @@ test "the two agree on the order of one parent's changes" (seed: u64) {
   }
 }
 
+// Nor do they often give up a member of a stopped job.
+test "the two agree on giving up children that are in jobs" (seed: u64) {
+  var jobs = JobControl.new(8, terminal_count, input_capacity), rng = random.new(seed)
+  var system = System { max_id: 8, terminals: List.filled(terminal_count, Terminal {}) }
+  for _ in 0..200 {
+    step(edit jobs, edit system, random_launcher_call(edit rng, system))
+  }
+}
+
 fn step(edit jobs: JobControl, edit system: System, call: Call) {
   before = copy jobs
   var refusal: Refusal? = none, plain_refusal: Refusal? = none, choice: Pid? = none
@@ -82,6 +91,7 @@ fn make_call(edit jobs: JobControl, call: Call, edit choice: Pid?, notify: fn(No
     :exit(pid, status) => jobs.exit(pid, notify, status)
     :reap(pid) => jobs.reap(pid)
     :set_adopter(pid) => jobs.set_adopter(pid)
+    :give_up_child(caller, child) => jobs.give_up_child(caller, child, notify)
     :wait(pid, target, options) => {
       found = jobs.wait(pid, target, options)
       choice = found?.child
@@ -138,7 +148,7 @@ fn random_call(edit rng: Rng, system: System) -> Call {
   terminal = system.process(pid)?.terminal else any_terminal
   options = WaitOptions { stops: rng.chance(0.5), continues: rng.chance(0.5) }
 
-  match rng.below(80) {
+  match rng.below(83) {
     0 => :spawn
     1..=8 => :fork(pid)
     9 => :exec(pid)
@@ -173,6 +183,8 @@ fn random_call(edit rng: Rng, system: System) -> Call {
     68 => :wait(other, :child(pid), options)
     69..=70 => :wait(parent, :group(group), options)
     71..=73 => :set_adopter(pid)
+    74..=75 => :give_up_child(parent, pid)
+    76 => :give_up_child(other, pid)
     else => :read(pid, terminal, rng.below(input_capacity + 2))
   }
 }
@@ -194,6 +206,25 @@ fn random_family_call(edit rng: Rng, system: System) -> Call {
     19 => :wait(1, :child(child), options)
     20..=21 => :wait(1, :group(group), options)
     else => :wait(1, :any_child, options)
+  }
+}
+
+fn random_launcher_call(edit rng: Rng, system: System) -> Call {
+  if system.processes.is_empty() { return :spawn }
+  pid = random_pid(edit rng, system)
+  other = random_pid(edit rng, system)
+  parent = system.process(pid)?.parent else other
+
+  match rng.below(24) {
+    0..=4 => :fork(pid)
+    5..=6 => :exit(pid, u32(rng.below(256)))
+    7..=9 => :reap(pid)
+    10..=12 => :set_group(parent, pid, pid.own_group())
+    13..=14 => :set_group(parent, pid, other.own_group())
+    15..=17 => :signal_process(pid, pick(edit rng, [Signal.stop, :suspend, :resume]))
+    18 => :set_adopter(pid)
+    19 => :wait(parent, :any_child, WaitOptions { stops: true, continues: true })
+    else => :give_up_child(parent, pid)
   }
 }
 

@@ -14,6 +14,7 @@ pub type Call =
   | exit(Pid, u32)
   | reap(Pid)
   | set_adopter(Pid)
+  | give_up_child(Pid, Pid)
   | wait(Pid, WaitTarget, WaitOptions)
   | set_group(Pid, Pid, GroupId)
   | start_session(Pid)
@@ -143,6 +144,7 @@ fn System.apply(edit self, call: Call, choice: Pid?) -> Answer fails Refusal {
       if @find(pid).parent is not none { fail :has_parent }
       @adopter = pid
     }
+    :give_up_child(caller, child) => @give_up_child(@caller(caller), child)
     :wait(pid, target, options) => return :collected(@wait(@caller(pid), target, options, choice))
     :set_group(caller, target, group) => @set_group(@caller(caller), @find(target), group)
     :start_session(pid) => {
@@ -293,6 +295,14 @@ fn System.exit(edit self, pid: Pid, status: u32) fails Refusal {
       other = Process { ..other, parent: @adopter, is_adopted: true }
     }
   }
+}
+
+fn System.give_up_child(edit self, caller: Process, pid: Pid) fails Refusal {
+  child =
+    @processes.first_where(p => p.pid == pid and p.parent == caller.pid) else fail :no_such_child
+  if @adopter == caller.pid { fail :is_adopter }
+  change = if @adopter is none { none } else { child.change }
+  @put(Process { ..child, parent: @adopter, is_adopted: true, change })
 }
 
 fn System.wait(
