@@ -24,6 +24,15 @@ data Reached {
   orphaning_moves: Int = 0,
   // Exits that the shell collected, of children that it had adopted.
   adopted_exits: Int = 0,
+  // Children that were given up to the shell, and by it.
+  given_to_shell: Int = 0,
+  given_by_shell: Int = 0,
+  orphaning_give_ups: Int = 0,
+}
+
+fn Reached.has_missed_a_path(self) -> Bool {
+  [@stopped_exits, @terminal_exits, @orphaning_exits, @orphaning_moves, @adopted_exits].has(0)
+    or [@given_to_shell, @given_by_shell, @orphaning_give_ups].has(0)
 }
 
 fn main() {
@@ -48,12 +57,7 @@ fn slow_calls() -> Set<Int> {
     if Clock.monotonic() - start > call_limit { slow.add(number) }
   }
 
-  Reached { stopped_exits, terminal_exits, orphaning_exits, orphaning_moves, adopted_exits } =
-    reached
-  if [stopped_exits, terminal_exits, orphaning_exits, orphaning_moves, adopted_exits].has(0) {
-    panic("the calls missed a path: {reached}")
-  }
-
+  if reached.has_missed_a_path() { panic("the calls missed a path: {reached}") }
   slow
 }
 
@@ -83,7 +87,7 @@ fn make_call(edit jobs: JobControl, edit rng: Rng, edit reached: Reached) {
   options = WaitOptions { stops: rng.chance(0.5), continues: rng.chance(0.5) }
   var buffer = [u8(0); 4], hangups = 0
 
-  match rng.below(46) {
+  match rng.below(48) {
     0 => _ = jobs.spawn()
     1..=8 => _ = jobs.fork(pid)
     9 => jobs.exec(pid)
@@ -126,6 +130,13 @@ fn make_call(edit jobs: JobControl, edit rng: Rng, edit reached: Reached) {
     43..=44 => {
       found = jobs.wait(shell, pick(edit rng, [WaitTarget.any_child, :child(pid)]), options)
       reached.adopted_exits += Int(found?.change is some(:exited(_)))
+    }
+    45..=46 => {
+      parent = process?.parent else other
+      jobs.give_up_child(parent, pid, notice => hangups += Int(notice.signal == :hangup))
+      reached.given_to_shell += Int(jobs.process(pid)?.parent == shell)
+      reached.given_by_shell += Int(parent == shell)
+      reached.orphaning_give_ups += Int(hangups > 0)
     }
     else => _ = jobs.read(pid, terminal, edit buffer, ignore)
   }

@@ -21,6 +21,8 @@ fn main() {
   exit_in_random_order()
   collect_stops()
   adopt_stopped_jobs()
+  give_up_exited_children()
+  give_up_stopped_job()
 }
 
 // A shell runs one command after another, beside other jobs that are idle.
@@ -137,6 +139,52 @@ fn adopt_stopped_jobs() {
   var collected = 0
   while jobs.wait(init, :any_child, WaitOptions { continues: true }) is not none { collected += 1 }
   if collected != children + 1 { panic("init missed a change") }
+}
+
+// A launcher gives up a million children that have exited, in a random order.
+fn give_up_exited_children() {
+  var jobs = JobControl.new(max_id), tally = Tally {}, rng = random.new(1)
+  init = jobs.spawn()
+  jobs.set_adopter(init)
+  launcher = jobs.fork(init)
+  var children = List.filled_by(max_id - 2, _ => jobs.fork(launcher))
+  for child in children {
+    jobs.exit(child, _ => {}, status: u32(child))
+  }
+
+  rng.shuffle(edit children)
+
+  start = Clock.monotonic()
+  for child in children {
+    jobs.give_up_child(launcher, child, notice => tally.add(notice))
+  }
+
+  report("giving up a child, in random order", start, children.size)
+  if tally != Tally { child_changes: children.size } { panic("init missed its notices") }
+  for child in children {
+    if jobs.wait(init, :any_child) != Collected { child, change: :exited(u32(child)) } {
+      panic("an exit was lost or out of order")
+    }
+  }
+}
+
+// A shell gives up the leader of a stopped job, whose children are all the other processes.
+fn give_up_stopped_job() {
+  var jobs = JobControl.new(max_id), tally = Tally {}
+  init = jobs.spawn()
+  jobs.set_adopter(init)
+  shell = jobs.fork(init)
+  leader = start_job(edit jobs, shell, edit tally)
+  members = max_id - 2
+  for _ in 1..members { _ = jobs.fork(leader) }
+  jobs.signal_group(leader.own_group(), :suspend, _ => {})
+
+  start = Clock.monotonic()
+  jobs.give_up_child(shell, leader, notice => tally.add(notice))
+  report("hanging up a process, in a job that's given up", start, members)
+  if tally != Tally { hangups: members, resumes: members, child_changes: members } {
+    panic("a process missed its notices")
+  }
 }
 
 fn recount(jobs: JobControl) {
