@@ -16,7 +16,7 @@ import ./src/byte_queue { ByteQueue }
 part src/ids, src/processes, src/groups, src/orphans, src/signals, src/terminals, src/input
 part src/changes, src/waiting, src/adoption
 part src/terms, src/valid, proofs/mirror, proofs/rules, proofs/hangups
-part proofs/exits, proofs/moves, proofs/queues, proofs/reports, proofs/waits
+part proofs/exits, proofs/moves, proofs/queues, proofs/reports, proofs/waits, proofs/giving_up
 
 // Processes, groups and sessions share one range of numbers, starting at 1. A group or a session
 // has the number of the process that started it.
@@ -90,7 +90,8 @@ pub type JobControl { tables: Tables }
   claim @tables.changes_are_true()
   // A parent that sleeps until SIGCHLD never misses something to collect.
   claim every pub method { @has_woken_parents(old self) }
-  // A parent gets each new change, with one SIGCHLD. Only a wait or a reap takes a change from it.
+  // A parent gets each new change, with one SIGCHLD. While the child is its own, only a wait or a
+  // reap takes that change from it.
   claim every pub method except [wait, reap] { @has_told_parents(old self) }
   // A group stays in its session for as long as it exists.
   claim every pub method {
@@ -99,9 +100,9 @@ pub type JobControl { tables: Tables }
       was == no_session or @group_session(group) == no_session or @group_session(group) == was
     }
   }
-  // A process keeps its parent until that exits, and then has the adopter, if any. Only that makes
-  // it an adopted child. Every recount rests on this.
-  claim every pub method {
+  // Unless it's given up, a process keeps its parent until that exits, and then has the adopter, if
+  // any. Nothing else makes it an adopted child. Every recount rests on this.
+  claim every pub method except [give_up_child] {
     every pid: Pid {
       was = (old self).stored_parent(pid)
       (old self).stored_group(pid) == no_group
@@ -130,7 +131,7 @@ pub type JobControl { tables: Tables }
   // No other call changes the adopter.
   claim every pub method except [set_adopter, exit] { @adopter() == (old self).adopter() }
   // No other call can orphan a group.
-  claim every pub method except [exit, set_group, start_session] {
+  claim every pub method except [exit, set_group, start_session, give_up_child] {
     every group: GroupId {
       group == no_group
         or @recount_outside_parents(group) == (old self).recount_outside_parents(group)

@@ -21,23 +21,63 @@ pub fn JobControl.set_adopter(edit self, pid: Pid) fails Refusal {
 // child's group, which is then hung up if it has a stopped member, just as after an exit.
 pub fn JobControl.give_up_child(edit self, caller: Pid, child: Pid, notify: fn(Notice))
     fails Refusal {
+  spec before = old self
+  spec is_running = before.state(caller) == :running
+  spec is_child = before.stored_parent(child) == caller
+
+  claim succeeds == (is_running and is_child and before.adopter() != caller)
+  claim if fails and is_running {
+    if is_child { fails :is_adopter } else { fails :no_such_child }
+  }
+
+  // That child, and no other, goes to the adopter or else to nobody.
+  claim every pid: Pid {
+    if succeeds and pid == child {
+      @stored_parent(pid) == @adopter()
+        and if @adopter() == no_process { @uncollected(pid) is none } else { @is_adopted(pid) }
+    } else {
+      @stored_parent(pid) == before.stored_parent(pid)
+        and @is_adopted(pid) == before.is_adopted(pid)
+    }
+  }
+
+  claim if succeeds { @has_hung_up_just_the_stranded(before, no_group) }
+
   @tables.check_running(caller)
   if not @tables.has_child(caller, :child(child)) { fail :no_such_child }
   if caller == @tables.adopter { fail :is_adopter }
   @tables.give_up(child, notify)
+  proof {
+    hangups_in_public(old self, self, no_group)
+    giving_up_in_public(old self, self, u32(child))
+  }
 }
 
 // The child changes parents before any hangup, so that its old one never hears of the continue.
 fn Tables.give_up(edit self, child: Pid, notify: fn(Notice)) {
+  proved require @may_give_up(u32(child))
+  claim @is_valid() and @changes_are_true() and @has_sent_hangups(old self, 0)
+  claim every other: u32 { @has_handed_over(old self, other, other == u32(child)) }
+  claim @has_reported_giving_up(old self, u32(child))
+
+  proof before_giving_up(self, u32(child))
   process = @read_process(child)
   was_counted = process.can_be_looked_after() and @looks_after(@parent_group(child), process.group)
   uncollected = @changes.get(child)
   @change_parent(child)
+  spec handed = self
   if was_counted { @lose_outside_parent(child, process.group, notify) }
+  spec counted = self
 
   // If a hangup resumed the child, the adopter has been told of that newer change instead.
   if uncollected is some(change) and @changes.get(child) is none {
     @tell_parent(child, change, notify)
+  }
+
+  proof {
+    giving_up_hangs_up(old self, handed, counted, self, u32(child))
+    giving_up_is_reported(old self, handed, counted, self, u32(child))
+    giving_up_keeps_rules(old self, self, u32(child))
   }
 }
 
@@ -96,6 +136,16 @@ fn Tables.hand_over(edit self, child: Pid, notify: fn(Notice)) {
 
 // Makes a child the adopter's, or else nobody's. Its change is dropped, and nobody is told.
 fn Tables.change_parent(edit self, child: Pid) {
+  spec parent = (old self).parent_of(u32(child))
+
+  proved require @mirrors_models() and @has_valid_adopter() and @stops_are_counted()
+  proved require @parent_of(u32(child)) != 0 and @parent_of(u32(child)) != u32(@adopter)
+  claim @mirrors_models() and @has_changed_parent(old self, u32(child))
+  claim if (old @children).at(parent).first == u32(child) {
+    @children.at(@children.at(parent).first).rank < (old @children).at(u32(child)).rank
+  }
+
+  proof neighbors(@children, u32(child))
   @changes.discard(child)
   @remove_child(child)
   if @adopter == no_process { return }

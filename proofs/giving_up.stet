@@ -1,0 +1,136 @@
+// The proof that giving up a child keeps the rules. Its three steps take the tables from `start` to
+// `handed` (the child has its new parent), `counted` (any hangup is done) and `end`.
+
+part of jobcontrol
+
+spec fn Tables.may_give_up(self, child: u32) -> Bool {
+  @is_valid()
+    and @has_valid_adopter()
+    and @changes_are_true()
+    and @parent_of(child) != 0
+    and @parent_of(child) != u32(@adopter)
+}
+
+// What change_parent does.
+spec fn Tables.has_changed_parent(self, before: Tables, child: u32) -> Bool {
+  @changes.now() == before.changes.now()
+    and (every other: u32 { @has_handed_over(before, other, other == child) })
+    and every other: u32 {
+      @changes.at(other) == if other == child { Pending {} } else { before.changes.at(other) }
+    }
+}
+
+// What the whole call does to the changes.
+spec fn Tables.has_reported_giving_up(self, before: Tables, child: u32) -> Bool {
+  opaque
+  every other: u32 {
+    if @parent_of(other) != 0 and @has_stopped_or_resumed(before, other) {
+      @stopped.at(other) == 0 and @has_posted(before, other, :continued)
+    } else {
+      @has_passed_on_change(before, other, other == child)
+    }
+  }
+}
+
+proof fn before_giving_up(tables: Tables, child: u32) {
+  require tables.may_give_up(child)
+  claim tables.is_id(tables.group_of(child))
+    and tables.looked_after.at(child) == tables.due_in(child)
+
+  parents_are_alive(tables)
+}
+
+proof fn giving_up_hangs_up(
+  start: Tables,
+  handed: Tables,
+  counted: Tables,
+  end: Tables,
+  child: u32,
+) {
+  require handed.can_signal(), counted.has_uncounted(handed, child), end.has_only_reported(counted)
+  require handed.notices == start.notices,
+    handed.stopped == start.stopped,
+    handed.looked_after == start.looked_after
+  require end.members == counted.members,
+    identical(end.living, counted.living),
+    end.looked_after == counted.looked_after
+
+  claim end.has_sent_hangups(start, 0) and counted.has_hung_up(handed, 0)
+
+  if handed.looked_after.at(child) == 0 { quiet_step(handed, handed) }
+}
+
+proof fn giving_up_is_reported(
+  start: Tables,
+  handed: Tables,
+  counted: Tables,
+  end: Tables,
+  child: u32,
+) {
+  spec was = start.changes.at(child)
+
+  require start.changes_are_true(),
+    start.parent_of(child) != 0,
+    handed.has_changed_parent(start, child)
+  require handed.notices == start.notices, handed.stopped == start.stopped
+  require counted.has_hung_up(handed, 0),
+    counted.children == handed.children,
+    identical(counted.living, start.living)
+  require if was.parent != no_process and counted.changes.at(child).parent == no_process {
+    end.has_posted_only(counted, child, was.change)
+  } else {
+    identical(end, counted)
+  }
+
+  require end.children == handed.children,
+    end.adopter == handed.adopter,
+    identical(end.living, start.living),
+    end.stopped == counted.stopped
+
+  claim end.has_reported_giving_up(start, child)
+  claim end.changes_are_true()
+}
+
+proof fn giving_up_keeps_rules(before: Tables, after: Tables, child: u32) {
+  require before.may_give_up(child), after.can_signal(), after.adopter == before.adopter
+  require after.members == before.members,
+    after.sessions == before.sessions,
+    after.free_ids == before.free_ids,
+    identical(after.living, before.living),
+    identical(after.terminals, before.terminals)
+  require every other: u32 { after.has_handed_over(before, other, other == child) }
+  require every other: u32 {
+    after.looked_after.at(other) == if other == child { 0 } else { before.looked_after.at(other) }
+  }
+
+  claim after.is_valid_until_closed(0)
+  claim every number: u32 { after.is_free_if_unused(number) }
+  claim after.parents_are_counted()
+
+  all_have_sessions(before)
+  prove every number: u32 {
+    after.living.has(number) or after.children.at(number).first == 0
+  } by {
+    if number != 0 {
+      start_walk(before.children, number)
+      start_walk(after.children, number)
+    }
+  }
+}
+
+// Restates the rule on the models in the terms that callers use.
+proof fn giving_up_in_public(before: JobControl, after: JobControl, child: u32) {
+  require after.tables.has_reported_giving_up(before.tables, child)
+  require identical(after.tables.living, before.tables.living),
+    before.tables.parent_of(child) != 0,
+    before.tables.parent_of(child) != u32(after.adopter())
+  require every other: u32 {
+    after.tables.has_handed_over(before.tables, other, other == child)
+  }
+
+  claim after.has_told_parents(before)
+  claim after.adopter() != no_process or after.uncollected(Pid(child)) is none
+
+  parents_are_alive(before.tables)
+  parents_are_alive(after.tables)
+}
