@@ -93,6 +93,8 @@ pub type JobControl { tables: Tables }
   // A parent gets each new change, with one SIGCHLD. While the child is its own, only a wait or a
   // reap takes that change from it.
   claim every pub method except [wait, reap] { @has_told_parents(old self) }
+  // A process that has given up a child never hears of it again, unless it adopts it.
+  claim every pub method { @has_kept_strangers_apart(old self) }
   // A group stays in its session for as long as it exists.
   claim every pub method {
     every group: GroupId {

@@ -134,3 +134,18 @@ proof fn giving_up_in_public(before: JobControl, after: JobControl, child: u32) 
   parents_are_alive(before.tables)
   parents_are_alive(after.tables)
 }
+
+proof fn strangers_stay_apart(before: JobControl, after: JobControl) {
+  about after.has_kept_strangers_apart(before)
+
+  require after.has_told_parents(before) or after.tables.notices == before.tables.notices
+  require every child: u32 {
+    parent = after.tables.parent_of(child)
+    before.tables.group_of(child) == 0
+      or parent == 0
+      or parent == before.tables.parent_of(child)
+      or parent == u32(after.adopter())
+  }
+
+  claim after.has_kept_strangers_apart(before)
+}

@@ -43,6 +43,23 @@ pub fn JobControl.give_up_child(edit self, caller: Pid, child: Pid, notify: fn(N
 
   claim if succeeds { @has_hung_up_just_the_stranded(before, no_group) }
 
+  // The caller hears no more of the child, even if this call resumes it.
+  claim if succeeds { @is_stranger_to(before, caller, child) }
+
+  // If there's an adopter, the child's exit status isn't lost.
+  claim if succeeds and @adopter() != no_process and before.state(child) == :exited {
+    @can_collect(child, @adopter(), :any_child, WaitOptions {})
+      and @uncollected(child) == before.uncollected(child)
+  }
+
+  // No job is left stopped by the loss of its last outside parent.
+  claim every pid: Pid {
+    group = @stored_group(pid)
+    if @state(pid) == :stopped and before.recount_outside_parents(group) > 0 {
+      @recount_outside_parents(group) > 0
+    }
+  }
+
   @tables.check_running(caller)
   if not @tables.has_child(caller, :child(child)) { fail :no_such_child }
   if caller == @tables.adopter { fail :is_adopter }

@@ -338,6 +338,30 @@ pub spec fn JobControl.has_woken_parents(self, before: JobControl) -> Bool {
   }
 }
 
+// Whether a process isn't a child's parent after a call, and got no SIGCHLD for it during the call.
+pub spec fn JobControl.is_stranger_to(self, before: JobControl, pid: Pid, child: Pid) -> Bool {
+  @stored_parent(child) != pid and every at, notice in @reports_of(child) {
+    at < before.reports_of(child).size or notice.process != pid
+  }
+}
+
+// Whether a call left each process, apart from the adopter, a stranger to those that weren't its
+// children. One that the call forked is a new process, even if its id was used before.
+pub spec fn JobControl.has_kept_strangers_apart(self, before: JobControl) -> Bool {
+  opaque
+
+  every child: Pid {
+    every pid: Pid {
+      if before.stored_group(child) != no_group
+          and pid != no_process
+          and pid != before.stored_parent(child)
+          and pid != @adopter() {
+        @is_stranger_to(before, pid, child)
+      }
+    }
+  }
+}
+
 // Whether a call took this child's change and no other, and signaled, stopped and resumed nobody.
 pub spec fn JobControl.has_taken_only(self, before: JobControl, child: Pid) -> Bool {
   @uncollected(child) is none and @tables.notices == before.tables.notices and every other: Pid {
