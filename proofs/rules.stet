@@ -103,6 +103,27 @@ proof fn birth_keeps_rules(before: Tables, after: Tables, pid: u32, parent: u32)
   }
 }
 
+proof fn birth_keeps_parents(before: JobControl, after: JobControl, child: Pid) {
+  spec number = u32(child)
+
+  require before.tables.group_of(number) == 0, after.max_id() == before.max_id()
+  require identical(after.tables.living, before.tables.living.with_key(number)),
+    identical(after.tables.adopted, before.tables.adopted.without(number))
+  require every other: u32 {
+    other == number or after.tables.parent_of(other) == before.tables.parent_of(other)
+  }
+
+  claim every pid: Pid {
+    was = before.stored_parent(pid)
+    before.stored_group(pid) == no_group
+      or ((was == no_process or after.state(was) != :exited)
+        and after.stored_parent(pid) == was
+        and after.is_adopted(pid) == before.is_adopted(pid))
+  }
+
+  parents_are_alive(before.tables)
+}
+
 // The counts are as they were before this process exited.
 spec fn Tables.is_counted_before_exit(self, pid: u32) -> Bool {
   @group_of(pid) != 0 and not @living.has(pid) and every other: u32 {

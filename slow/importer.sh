@@ -39,6 +39,14 @@ fn sys_setpgid(edit jobs: JobControl, pid: Pid, group: GroupId, edit pending: Li
   jobs.set_group(pid, pid, group, notice => deliver(edit pending, notice))
 }
 
+fn sys_give_up(edit jobs: JobControl, caller: Pid, child: Pid, edit pending: List<Notice>) {
+  claim if succeeds { jobs.is_stranger_to(old jobs, caller, child) }
+  claim if succeeds { jobs.has_hung_up_just_the_stranded(old jobs, GroupId(0)) }
+  claim jobs.has_told_parents(old jobs) and jobs.has_kept_strangers_apart(old jobs)
+
+  jobs.give_up_child(caller, child, notice => deliver(edit pending, notice))
+}
+
 fn main() {
   var jobs = JobControl.new(max_id: 8), pending = List<Notice>()
   shell = jobs.spawn()
@@ -46,6 +54,7 @@ fn main() {
   sys_setpgid(edit jobs, job, job.own_group(), edit pending)
   jobs.signal_process(job, :stop, _ => {})
   jobs.set_adopter(jobs.spawn())
+  sys_give_up(edit jobs, shell, jobs.fork(shell), edit pending)
   sys_exit(edit jobs, shell, edit pending)
   Console.print(pending.map(notice => notice.signal.posix_name).join(" "))
 }

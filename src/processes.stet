@@ -102,6 +102,9 @@ pub fn JobControl.fork(edit self, parent: Pid) -> Pid fails Refusal {
   @tables.add_child(parent, child)
   @tables.add_member(child, group)
   proof birth_keeps_rules(old @tables, @tables, u32(child), u32(parent))
+
+  // An importer has no saved proofs, and its search runs out without this step.
+  proof birth_keeps_parents(old self, self, child)
   child
 }
 
