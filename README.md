@@ -2,7 +2,7 @@
 POSIX-style job control for a small kernel, as a Stet package. It keeps processes in groups and
 sessions, and decides who may use each terminal. It stops a job that reads from the background, and
 hangs up a stopped job when nobody is left to resume it. Parents wait for their children through it,
-and your init can adopt the ones that are left behind.
+and your init can adopt the ones that are left behind or given up.
 
 Add it to a program with `stet add PATH/TO/THIS/FOLDER kernel/jobcontrol`. That runs some of
 its proofs, which can take a minute or two.
@@ -55,6 +55,7 @@ demo/main.stet follows a whole login. Build it with `stet build demo/main.stet -
 | `wait(caller, target, options)` | waitpid, for `:any_child`, `:child(pid)` or `:group(id)`. It returns the child and its change, or none for "nothing yet" |
 | `reap` | Forgetting a process that has exited, when nobody will wait for it |
 | `set_adopter` | Naming your init, which then gets the children of each process that exits |
+| `give_up_child(caller, child, notify)` | A child that its parent will never wait for, in place of forking twice. The adopter gets it at once. If that orphans a job with a stopped member, the job is hung up |
 | `set_group`, `start_session` | setpgid and setsid |
 | `signal_process`, `signal_group` | kill and killpg |
 | `set_actions` | sigaction and sigprocmask, for SIGTSTP, SIGTTIN and SIGTTOU |
@@ -79,11 +80,12 @@ has the finer rules, and the places where they differ from POSIX.
   `hang_up` and in its leader's `exit`.
 - **Put a waiting parent to sleep.** `wait` never blocks. After none, park the caller before you
   release your lock, and repeat the call at its next SIGCHLD notice, even if it ignores or blocks
-  that signal. A move or a `reap` sends no SIGCHLD for the child itself, but changes which children
-  fit, so repeat its parent's wait after those too.
+  that signal. A move, a `reap` or a `give_up_child` sends that parent no SIGCHLD for the child
+  itself, but changes which children fit, so repeat its wait after those too.
 - **Reap each process that has exited and has no parent,** or its id is never freed. While there's
   no adopter, that includes the children that an `exit` leaves, so list them first with `each_child`.
-  The adopter's own exit leaves its children in the same way.
+  The adopter's own exit leaves its children in the same way, and so does `give_up_child` while
+  there's no adopter, even if the child has already exited.
 - **Give end of file or EIO after a dropped line.** The package refuses the old session's jobs with
   ENOTTY, like any outsider. POSIX gives their reads the end of the file and their writes EIO. That's
   your job, since only you know which files were open.
@@ -95,8 +97,8 @@ has the finer rules, and the places where they differ from POSIX.
 ## Speed
 An exit or a move visits the process's own children, and the members of any group that it hangs up.
 Signaling a group visits its members, and a wait for a group visits the caller's children. Any other
-wait takes a fixed time. Nothing searches all the processes, and adoption never searches the
-adopter's children.
+wait takes a fixed time, and so does giving up a child, unless that hangs up its group. Nothing
+searches all the processes, and adoption never searches the adopter's children.
 
 test/scale.stet times these with a million ids, which take 108 MB:
 
@@ -107,6 +109,7 @@ test/scale.stet times these with a million ids, which take 108 MB:
 | An exit and reap, in random order across a million processes | about 300 ns |
 | A wait that finds nothing yet, among a million stopped children | about 50 ns |
 | A wait that collects one of their stops, which came in random order | about 200 ns |
+| Giving up one of a million children, in random order | about 120 ns |
 
 ## What's proved
 These hold after any sequence of calls, with any arguments. The claims are on `JobControl` and its
@@ -117,10 +120,10 @@ who's signaled leave it out.
 **Counts and orphans**
 - A group's counts of outside parents and of stopped members always match a search of all the
   processes. An adopted child never counts as having an outside parent.
-- When `exit`, `set_group` or `start_session` orphans a group that has a stopped member, each living
-  member gets exactly one hangup and then one continue, and is left running. So does the foreground
-  group when its session's leader exits, just once even if that also orphans it. Those calls signal
-  nobody else, and no other call can orphan a group.
+- When `exit`, `set_group`, `start_session` or `give_up_child` orphans a group that has a stopped
+  member, each living member gets exactly one hangup and then one continue, and is left running. So
+  does the foreground group when its session's leader exits, just once even if that also orphans it.
+  Those calls signal nobody else, and no other call can orphan a group.
 - `hang_up` gives one hangup and then one continue to the session's leader and to each living member
   of the foreground group, and signals nobody else.
 
@@ -129,7 +132,8 @@ who's signaled leave it out.
   nothing just when none that fits has a change that it asked for. Otherwise it collects one of
   those: exits first, then stops, then continues, and the oldest first. Other changes stay.
 - A parent is only told of its own child, and of a change that's still true. It can always collect an
-  exit until that child is reaped. Collecting it reaps the child, so it's never collected twice.
+  exit until that child is reaped or given up. Collecting it reaps the child, so it's never collected
+  twice.
 - When a call stops, resumes or ends a child, its parent gets that change, with its signal or status,
   and exactly one SIGCHLD for that child. So does the adopter for each child that comes to it with a
   change. Nothing else gives a parent a change, so one that sleeps until SIGCHLD hears of them all.
@@ -139,9 +143,15 @@ who's signaled leave it out.
 **Adoption**
 - Just a living process with no parent can be named the adopter. It stays so until it exits or
   another is named.
-- A process keeps its parent until that exits. It then has the adopter, or no parent if there's none.
-  One that has no parent never gets one.
-- An exit that takes away a stopped job's last outside parent hangs it up, whoever adopts it.
+- A process keeps its parent until that exits or gives it up. It then has the adopter, or no parent if
+  there's none. One that has no parent never gets one.
+- An exit that takes away a stopped job's last outside parent hangs it up, whoever adopts it. So does
+  giving up a child.
+- A running process can give up any of its unreaped children, unless it's the adopter. Nothing else
+  can be given up.
+- Once a process has given up a child, it gets no SIGCHLD for that child and can't collect its changes,
+  unless it later adopts it.
+- If there's an adopter, it can collect the exit of a child that's given up, with the same status.
 
 **Sessions and ids**
 - No process joins a group in another session. A group keeps its session while it exists, a child
@@ -180,8 +190,8 @@ who's signaled leave it out.
 ## What's only tested
 - **That no call searches all the processes.** test/crowded.stet times random calls of every method
   that changes something, beside a million other processes, and fails if any one is slow enough to
-  have searched them. Those are the children of one process, which also waits and adopts.
-  test/scale.stet runs the largest exits, waits and adoption.
+  have searched them. Those are the children of one process, which also waits, adopts and gives up
+  children. test/scale.stet runs the largest exits, waits and adoption, and gives up a million children.
 - **The finer rules:** the rest of what signals do and whom they reach, blocked signals, a notice's
   `change`, that all of a group's hangups come before its continues, the rules for writes and
   settings, when a parent may move a child, which refusal most calls give, the order in which ids are
