@@ -36,8 +36,6 @@ proof fn before_giving_up(tables: Tables, child: u32) {
   require tables.may_give_up(child)
   claim tables.is_id(tables.group_of(child))
     and tables.looked_after.at(child) == tables.due_in(child)
-
-  parents_are_alive(tables)
 }
 
 proof fn giving_up_hangs_up(
@@ -56,8 +54,6 @@ proof fn giving_up_hangs_up(
     end.looked_after == counted.looked_after
 
   claim end.has_sent_hangups(start, 0) and counted.has_hung_up(handed, 0)
-
-  if handed.looked_after.at(child) == 0 { quiet_step(handed, handed) }
 }
 
 proof fn giving_up_is_reported(
@@ -111,10 +107,7 @@ proof fn giving_up_keeps_rules(before: Tables, after: Tables, child: u32) {
   prove every number: u32 {
     after.living.has(number) or after.children.at(number).first == 0
   } by {
-    if number != 0 {
-      start_walk(before.children, number)
-      start_walk(after.children, number)
-    }
+    if number != 0 { start_walk(after.children, number) }
   }
 }
 
@@ -132,7 +125,6 @@ proof fn giving_up_in_public(before: JobControl, after: JobControl, child: u32) 
   claim after.adopter() != no_process or after.uncollected(Pid(child)) is none
 
   parents_are_alive(before.tables)
-  parents_are_alive(after.tables)
 }
 
 proof fn strangers_stay_apart(before: JobControl, after: JobControl) {

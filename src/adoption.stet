@@ -145,7 +145,6 @@ fn Tables.hand_over(edit self, child: Pid, notify: fn(Notice)) {
   claim @changes.now() >= (old @changes).now()
   claim @children.at(@children.at(parent).first).rank < (old @children).at(u32(child)).rank
 
-  proof neighbors(@children, u32(child))
   uncollected = @changes.get(child)
   @change_parent(child)
   if uncollected is some(change) { @tell_parent(child, change, notify) }
