@@ -114,41 +114,47 @@ test/scale.stet times these with a million ids, which take 108 MB:
 ## What's proved
 These hold after any sequence of calls, with any arguments. The claims are on `JobControl` and its
 methods, and in proved.stet. src/terms.stet defines their terms, and src/valid.stet says what's true
-between calls. The SIGCHLD that a child's change causes is under "Waiting", and the other rules about
-who's signaled leave it out.
+between calls.
+
+An *outside parent* is a member's parent that's in another group of the same session, and a group
+with none is *orphaned*. A child's *change* is its latest exit, stop or continue, which its parent
+collects with `wait`. Where a rule says that nobody else is signaled, a parent still gets its SIGCHLD
+for a change.
 
 **Counts and orphans**
 - A group's counts of outside parents and of stopped members always match a search of all the
   processes. An adopted child never counts as having an outside parent.
 - When `exit`, `set_group`, `start_session` or `give_up_child` orphans a group that has a stopped
-  member, each living member gets exactly one hangup and then one continue, and is left running. So
-  does the foreground group when its session's leader exits, just once even if that also orphans it.
-  Those calls signal nobody else, and no other call can orphan a group.
+  member, each living member gets exactly one hangup and then one continue, and is left running.
+- The foreground group gets the same when its session's leader exits, just once even if that also
+  orphans it.
+- Those four calls signal nobody else, and no other call can orphan a group.
 - `hang_up` gives one hangup and then one continue to the session's leader and to each living member
   of the foreground group, and signals nobody else.
 
 **Waiting**
-- A running process's `wait` is refused just when none of its unreaped children fits, and gives
-  nothing just when none that fits has a change that it asked for. Otherwise it collects one of
-  those: exits first, then stops, then continues, and the oldest first. Other changes stay.
+- A running process's `wait` is refused if it has no unreaped child that fits the target. It gives
+  nothing if those that fit have no change that it asked for. Otherwise it collects one such change:
+  exits first, then stops, then continues, and the oldest first within each. Other changes stay.
 - A parent is only told of its own child, and of a change that's still true. It can always collect an
   exit until that child is reaped or given up. Collecting it reaps the child, so it's never collected
   twice.
 - When a call stops, resumes or ends a child, its parent gets that change, with its signal or status,
   and exactly one SIGCHLD for that child. So does the adopter for each child that comes to it with a
   change. Nothing else gives a parent a change, so one that sleeps until SIGCHLD hears of them all.
+  It isn't told again if the child then moves to the group that it's waiting for.
 - A change stays, in its place in line, until it's collected or replaced, or the child is reaped or
   loses its parent.
 
 **Adoption**
-- Just a living process with no parent can be named the adopter. It stays so until it exits or
+- Only a living process with no parent can be named the adopter. It stays so until it exits or
   another is named.
 - A process keeps its parent until that exits or gives it up. It then has the adopter, or no parent if
   there's none. One that has no parent never gets one.
-- An exit that takes away a stopped job's last outside parent hangs it up, whoever adopts it. So does
-  giving up a child.
-- A running process can give up any of its unreaped children, unless it's the adopter. Nothing else
-  can be given up.
+- A stopped job that loses its last outside parent, by an exit or by being given up, is hung up
+  whoever adopts it.
+- Any running process but the adopter can give up any of its own unreaped children. Every other
+  `give_up_child` is refused.
 - Once a process has given up a child, it gets no SIGCHLD for that child and can't collect its changes,
   unless it later adopts it.
 - If there's an adopter, it can collect the exit of a child that's given up, with the same status.
@@ -165,37 +171,45 @@ who's signaled leave it out.
 - `read` gives nothing to a process outside its terminal's foreground group, and leaves the input
   unread. A running process in that group gets the oldest input, as much as fits, or is told that
   there's none. Nothing else is written to its buffer.
-- A reader in the background of its own terminal is stopped, if it leaves SIGTTIN to stop it and its
-  group isn't orphaned. A read signals nobody outside a background reader's own group.
+- A reader in the background of its own terminal is stopped, if its action for SIGTTIN is `:stop` and
+  its group isn't orphaned. A read signals nobody outside a background reader's own group.
 - A signal key never reaches a process outside the foreground group.
 - The foreground is always a group of the terminal's own session. Only `acquire_terminal` and
-  `set_foreground` give it to a group. The first never takes a terminal that has a session. The
-  second is granted just to a running process of that session, which is in the foreground, or
-  ignores or blocks SIGTTOU.
+  `set_foreground` give it to a group.
+- `acquire_terminal` never takes a terminal from another session.
+- To set the foreground, a process has to be running and in the terminal's session. It also has to
+  be in the foreground already, or else ignore or block SIGTTOU.
 - Input that was typed for one session is never read by the next. Only `type_in` adds any, and only
-  while the terminal has a session. It keeps as much as there's room for.
+  while the terminal has a session. It adds as much as there's room for. That the input then stays
+  until it's read, a signal key is pressed or the session loses the terminal is only tested.
 
 **Every call**
-- Your function is passed each notice that these rules speak of, once and in order, and no others.
+- Your function is passed every signal that the package sends, once and in order, and nothing else.
 - A refused call changes nothing, and signals nobody.
 - No call panics, loops forever, or allocates or frees memory, unless the function that you pass it
   does. `JobControl.new` allocates, and can run out of memory.
 
 ### Where the proofs stop
-- **Your notice function.** Stet proves a function that takes a closure once for each closure. Here
-  one of them is a port about which the proofs know nothing (proved.stet), so they don't depend on
-  what it does. To have a rule proved on your own code too, claim it on your function that makes the
-  call, as slow/importer.sh does.
+- **Ignoring, handling and blocking a signal.** The rules for background readers and for setting the
+  foreground go by the actions that the package has stored for a process. It's only tested that those
+  are right: `set_actions` stores them, a child inherits them, `exec` drops the handlers, and a
+  spawned process starts with `:stop`.
+- **Calls that ought to succeed.** For some calls it's only tested that they succeed when they should.
+  For example, it isn't proved that a session's leader can acquire a free terminal.
+- **Your notice function.** The rules are proved with a stand-in for it that could do anything
+  (proved.stet), so they don't depend on what yours does. To have a rule proved on your own code too,
+  claim it on your function that makes the call, as slow/importer.sh does.
 
 ## What's only tested
 - **That no call searches all the processes.** test/crowded.stet times random calls of every method
   that changes something, beside a million other processes, and fails if any one is slow enough to
   have searched them. Those are the children of one process, which also waits, adopts and gives up
   children. test/scale.stet runs the largest exits, waits and adoption, and gives up a million children.
-- **The finer rules:** the rest of what signals do and whom they reach, blocked signals, a notice's
-  `change`, that all of a group's hangups come before its continues, the rules for writes and
-  settings, when a parent may move a child, which refusal most calls give, the order in which ids are
-  reused, and what the calls that only describe things report, apart from a group's counts.
+- **The finer rules:** the rest of what signals do and whom they reach (such as that ^C reaches the
+  whole foreground group, and that ^Z stops it), blocked signals, a notice's `change`, that all of a
+  group's hangups come before its continues, the rules for writes and settings, when a parent may
+  move a child, which refusal most calls give, the order in which ids are reused, and what the calls
+  that only describe things report, apart from a group's counts.
 
 For those finer rules, the tests make long runs of random calls on the package and on a plain version
 that searches for everything (tests/plain.tests), and compare every answer, notice and count after
