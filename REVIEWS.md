@@ -38,3 +38,40 @@ README.md or NOTES.md names each of these, so none is a bug, but each could hurt
 6. **Collecting a large group takes quadratic time.** A parent has two equal groups of exited children,
    and collects the older by waits for that group. That took 1.3 s with 50,000 children and 18 s with
    200,000, so a million would take minutes. As many waits for any child took 0.1 s.
+
+## 2027-01-07, at 038f590 (a second review, of what the first left out)
+**No bug found.**
+
+### What I tried
+- A small kernel that imports the package and makes every call that changes something, released as a
+  C library under `must not panic` and `must terminate`. The release passed, and the runs below used it.
+- 540,000 random calls, made both on the package and on real Linux processes with a pseudoterminal. I
+  compared answers, errors, bytes read, states, parents, groups, sessions and the signals that arrived.
+  That leaves out `give_up_child`, `hang_up` and the order in which waits collect.
+  - Most differences follow rules in NOTES.md: whom an orphaning hangs up, moves that orphan, the
+    continue after a leader's exit, and a foreground group that ends.
+  - Two are harmless. `set_foreground` checks its group before it signals the caller, and gives an
+    orphan EIO where Linux gives ENOTTY. `acquire_terminal` also covers the session's earlier members.
+- Callbacks that read or change the `JobControl` during a call. The compiler refuses them.
+- Random typing, reading and ^C, with room for 1 byte up to 1 MB. Every byte was accounted for.
+- A million exited children, handed through ten adopters in turn. Each status was collected once.
+
+### For the owner to decide
+These add to the list above. None breaks a stated rule, but each could hurt a user. I saw them all.
+
+7. **Repeating a call just when README.md says can give ESRCH.** Job 2 reads, gets `:empty`, and is
+   stopped by ^Z. When the user next types, the repeated read is refused with `not_running`. So is a
+   stopped parent's `wait`, repeated at its SIGCHLD. A kernel has to put off both until the process
+   resumes, when no new SIGCHLD comes. NOTES.md says that a stopped process can make no calls, but
+   "What your kernel does" doesn't mention it.
+8. **setsid or setpgid can hang up a stopped job.** 1 forks 2, which forks 3 and gives it its own group.
+   3 is stopped by SIGTSTP, and 2 starts a session. 3 gets SIGHUP, which usually ends it. That follows
+   SPEC.md, but Linux leaves it stopped, so a ported program may not expect it.
+9. **A job can hang up its login shell.** Shell 1's job 2 forks 3, which joins group 1 and forks 4. 4 is
+   stopped and 3 exits. Group 1 is newly orphaned, so the shell gets SIGHUP, with no kill for the kernel
+   to check. POSIX has the same rule.
+10. **A foreground job that leaves its group and comes back has lost the foreground.** 2 is alone in
+    the foreground, joins group 1, and starts group 2 again. ^C then reaches nobody, and the shell can't
+    take the terminal back unless it ignores or blocks SIGTTOU. On Linux, 2 still has the foreground.
+11. **`set_group` doesn't take 0 to mean the caller.** README.md offers it for setpgid, but the usual
+    `setpgid(0, 0)`, passed straight on, is refused with ESRCH. Nothing tells a kernel to translate it.
