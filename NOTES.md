@@ -1,11 +1,7 @@
 # Notes
 
 ## Open questions
-- **Should giving up a child hang up its stopped job?** The ticket says that the child carries on as it
-  was, and that the caller's other children stay as they are. But the caller may be the last outside
-  parent of a job with stopped members, and the adopter never takes its place. Rules 3 and 10 outrank
-  the ticket, so just then each living member is hung up and continued, as after an exit. A shell that
-  wants the job to survive has to continue it first.
+None.
 
 ## Rules that must always hold
 1. What I type goes only to the job in my terminal's foreground. A background process never gets it.
@@ -31,6 +27,7 @@
 SPEC.md is a brief, so POSIX decides what it leaves open, apart from these.
 
 - Moving to another group or session, or giving up a child, can orphan a group, just as an exit can.
+  A shell that wants a stopped job to survive being given up has to continue it first.
 - A group that's already orphaned isn't hung up again. If a member is then stopped by SIGSTOP, or a
   parent moves a stopped child into it, that process stays stopped until someone continues it. So
   does one in its session leader's own group when that leader exits, unless it has the foreground.
