@@ -82,7 +82,7 @@ fn expect_hangups_first(jobs: JobControl, notices: [Notice]) {
   }
 }
 
-fn make_call(edit jobs: JobControl, call: Call, edit choice: Pid?, notify: fn(Notice)) -> Answer
+pub fn make_call(edit jobs: JobControl, call: Call, edit choice: Pid?, notify: fn(Notice)) -> Answer
     fails Refusal {
   match call {
     :spawn => choice = jobs.spawn()
