@@ -234,4 +234,4 @@ fn random_pid(edit rng: Rng, system: System) -> Pid {
   pick(edit rng, system.processes).pid
 }
 
-fn pick<T: Copy>(edit rng: Rng, choices: [T]) -> T { choices[rng.below(choices.size)] }
+pub fn pick<T: Copy>(edit rng: Rng, choices: [T]) -> T { choices[rng.below(choices.size)] }
