@@ -15,13 +15,15 @@ None.
 7. A call that's refused changes nothing and signals nobody.
 8. A parent collects each child's exit at most once, and can always do so until that child is reaped
    or given up. It's never told of a process that isn't its child, or of a change that's no longer true.
-9. A parent that sleeps until SIGCHLD never misses something to collect.
+9. A parent that sleeps until SIGCHLD, or until it resumes if it's stopped, never misses something to
+   collect.
 10. Adoption never spares a stopped job its hangup.
 11. A wait for any child, or for one, is as quick with a million children as with a few.
 12. Nothing allocates after boot.
 13. Once I've given up a child, I'm never told of it again, unless I later adopt it.
 14. If there's an adopter, giving up a child never loses its exit status.
 15. Giving up a child never searches the caller's children or the adopter's.
+16. A process that sleeps as README.md says misses nothing by being stopped and continued.
 
 ## Other rules
 SPEC.md is a brief, so POSIX decides what it leaves open, apart from these.
@@ -52,7 +54,8 @@ SPEC.md is a brief, so POSIX decides what it leaves open, apart from these.
 - Unread input goes to whichever group next reads in the foreground. A signal key or the loss of the
   terminal discards it, and a terminal with no session takes no input.
 - The id that has been free the longest is used first.
-- A stopped process can make no calls, but the kernel can still end it.
+- A stopped process can make no calls, but the kernel can still end it. Its sleeping call is put off,
+  and is repeated when it resumes, whether or not anything came meanwhile.
 - A child has at most one uncollected change: its exit, stop or continue, whatever caused that. A
   newer one replaces it, and a signal that leaves the child's state alone is no change.
 - An exit's status is any unsigned 32-bit number, and is 0 if none is given.

@@ -77,11 +77,17 @@ has the finer rules, and the places where they differ from POSIX.
   action and send the signal again, unless a SIGCONT has come since.
 - **Repeat a call that waits.** After `:signaled`, repeat it when the process next runs. After
   `:empty`, repeat it when there's input, or when the session loses the terminal, which happens in
-  `hang_up` and in its leader's `exit`.
+  `hang_up` and in its leader's `exit`. If the process is stopped, put that off, as below.
 - **Put a waiting parent to sleep.** `wait` never blocks. After none, park the caller before you
   release your lock, and repeat the call at its next SIGCHLD notice, even if it ignores or blocks
   that signal. A move, a `reap` or a `give_up_child` sends that parent no SIGCHLD for the child
-  itself, but changes which children fit, so repeat its wait after those too.
+  itself, but changes which children fit, so repeat its wait after those too. If the parent is
+  stopped, put that off, as below.
+- **Put off a stopped process's sleeping call until it resumes.** A stopped process can make no calls,
+  so a repeat would be refused with ESRCH. Check just before each repeat, since a process can be
+  stopped after it's woken, even by the same call. At a notice whose `change` is `:resumed`, repeat
+  its sleeping call whether or not anything came meanwhile. No second SIGCHLD will come, and a reader
+  may now be in the background.
 - **Reap each process that has exited and has no parent,** or its id is never freed. While there's
   no adopter, that includes the children that an `exit` leaves, so list them first with `each_child`.
   The adopter's own exit leaves its children in the same way, and so does `give_up_child` while
@@ -205,6 +211,9 @@ for a change.
   that changes something, beside a million other processes, and fails if any one is slow enough to
   have searched them. Those are the children of one process, which also waits, adopts and gives up
   children. test/scale.stet runs the largest exits, waits and adoption, and gives up a million children.
+- **That a sleeper misses nothing by being stopped and continued.** tests/kernel.tests is a kernel that
+  sleeps and repeats calls as this page says. On random calls, it never has a repeat refused for being
+  stopped, and never leaves a running process asleep beside input or a change that it could take.
 - **The finer rules:** the rest of what signals do and whom they reach (such as that ^C reaches the
   whole foreground group, and that ^Z stops it), blocked signals, a notice's `change`, that all of a
   group's hangups come before its continues, the rules for writes and settings, when a parent may

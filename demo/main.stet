@@ -41,7 +41,7 @@ fn give_foreground(edit jobs: JobControl, shell: Pid, leader: Pid) {
   }
 }
 
-// What a parent does when it gets SIGCHLD.
+// What a parent does when it gets SIGCHLD. One that's stopped does it when it resumes instead.
 fn collect_changes(edit jobs: JobControl, parent: Pid) {
   options = WaitOptions { stops: true, continues: true }
   loop {

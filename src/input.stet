@@ -6,8 +6,9 @@
 part of jobcontrol
 
 // How a read ended. After :empty, repeat it when there's more input, or the session loses the
-// terminal. After :signaled, the caller's group was sent :background_read, so repeat it when the
-// caller next runs.
+// terminal. If the caller is stopped, put that off, and repeat it when the caller resumes, whether
+// or not anything came meanwhile. After :signaled, the caller's group was sent :background_read, so
+// repeat it when the caller next runs.
 pub type Reading = received(Size) | empty | signaled
 
 // Queues input for whichever group has the foreground when it's read. Returns how many of the bytes

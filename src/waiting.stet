@@ -17,6 +17,10 @@ pub data Collected { child: Pid, change: ChildChange }
 // Collects one change, as waitpid does with WNOHANG, or returns none if there's nothing yet. Exits
 // come first, then stops, then continues, and the oldest first within each. Collecting an exit
 // reaps the child.
+//
+// After none, repeat it at the caller's next SIGCHLD, or when one of its children is moved, reaped
+// or given up. If the caller is stopped, put that off, and repeat it when the caller resumes,
+// whether or not anything came meanwhile.
 pub fn JobControl.wait(
   edit self,
   caller: Pid,

@@ -6,7 +6,7 @@ import ./agreement { make_call }
 import ./plain { Answer, Call }
 
 // A call that has to be repeated. A process can have several, as its threads would.
-pub data Sleeper { pid: Pid, call: Call, was_signaled: Bool, is_due: Bool }
+pub data Sleeper { pid: Pid, call: Call, is_due: Bool }
 
 // How a repeat ended. It has no answer if it was refused.
 pub data Repeat { pid: Pid, answer: Answer? = none, refusal: Refusal? = none }
@@ -37,7 +37,7 @@ pub fn Kernel.call(edit self, call: Call) -> Answer fails Refusal {
     :read(pid, _, _) | :wait(pid, _, _) | :request_change(pid, _) => {
       was_signaled = answer is :reading(:signaled, _) | :access(:signaled)
       if was_signaled or answer is :reading(:empty, _) | :collected(none) {
-        @sleepers.push(Sleeper { pid, call, was_signaled, is_due: was_signaled })
+        @sleepers.push(Sleeper { pid, call, is_due: was_signaled })
       }
     }
     else => {}
@@ -46,13 +46,13 @@ pub fn Kernel.call(edit self, call: Call) -> Answer fails Refusal {
   answer
 }
 
-// Repeats each call that's due, once.
+// Repeats each call that's due, once. A stopped process's call is put off until it resumes.
 pub fn Kernel.run(edit self) -> List<Repeat> {
   var repeats = List<Repeat>()
   for _ in 0..@sleepers.size {
     sleeper = @sleepers.remove(0)
-    if not sleeper.is_due or (sleeper.was_signaled and @stopped.has(sleeper.pid)) {
-      @sleepers.push(sleeper)
+    if not sleeper.is_due or @stopped.has(sleeper.pid) {
+      @sleepers.push(Sleeper { ..sleeper, is_due: false })
       continue
     }
 
@@ -67,7 +67,10 @@ pub fn Kernel.run(edit self) -> List<Repeat> {
 fn Kernel.deliver(edit self, notice: Notice) {
   match notice.change {
     :stopped => _ = @stopped.add(notice.process)
-    :resumed => _ = @stopped.swap_remove(notice.process)
+    :resumed => {
+      _ = @stopped.swap_remove(notice.process)
+      @wake(sleeper => sleeper.pid == notice.process)
+    }
     :unchanged => {}
   }
 
