@@ -24,6 +24,7 @@ None.
 14. If there's an adopter, giving up a child never loses its exit status.
 15. Giving up a child never searches the caller's children or the adopter's.
 16. A process that sleeps as README.md says misses nothing by being stopped and continued.
+17. Input that has been discarded is never read by anyone, and a discard that isn't granted loses none.
 
 ## Other rules
 SPEC.md is a brief, so POSIX decides what it leaves open, apart from these.
@@ -53,6 +54,8 @@ SPEC.md is a brief, so POSIX decides what it leaves open, apart from these.
 - When the foreground group ends, no group has the foreground until one is given it.
 - Unread input goes to whichever group next reads in the foreground. A signal key or the loss of the
   terminal discards it, and a terminal with no session takes no input.
+- A process's discard of unread input is granted, refused or answered with SIGTTOU exactly when a
+  change of settings would be. It succeeds if there's none, and when granted changes nothing else.
 - The id that has been free the longest is used first.
 - A stopped process can make no calls, but the kernel can still end it. Its sleeping call is put off,
   and is repeated when it resumes, whether or not anything came meanwhile.

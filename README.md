@@ -61,6 +61,7 @@ demo/main.stet follows a whole login. Build it with `stet build demo/main.stet -
 | `set_actions` | sigaction and sigprocmask, for SIGTSTP, SIGTTIN and SIGTTOU |
 | `acquire_terminal`, `set_foreground` | TIOCSCTTY and tcsetpgrp |
 | `read` | A read from a terminal |
+| `discard_input` | tcflush, for input. Unread input outlasts an exit or a change of foreground, so a shell calls this to drop what was typed for a job, such as a password. It's allowed just when `request_change` is |
 | `request_write`, `request_change`, `set_stops_writers` | The checks before write and tcsetattr, and TOSTOP |
 | `type_in`, `press`, `hang_up` | The driver's input, its ^C, ^\ and ^Z, and a dropped line |
 | `process`, `group`, `terminal`, `each_child`, `each_member` | getpgid, getsid, tcgetpgrp, ps and the like |

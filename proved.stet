@@ -110,6 +110,7 @@ fn call_any_method(
     23 => _ = jobs.wait(caller, arguments.children, arguments.options)
     24 => jobs.set_adopter(target)
     25 => jobs.give_up_child(caller, target, notify)
+    26 => _ = jobs.discard_input(caller, terminal, notify)
     else => jobs.each_member(group, _ => {})
   }
 }

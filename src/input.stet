@@ -88,6 +88,19 @@ pub fn JobControl.read(
   @tables.take_input(id, edit buffer)
 }
 
+// Throws away all of a terminal's unread input, as tcflush does, if the caller may change the
+// terminal's settings. A shell can use it to drop what was typed for a job that has ended.
+pub fn JobControl.discard_input(
+  edit self,
+  caller: Pid,
+  id: TerminalId,
+  notify: fn(Notice),
+) -> Access fails Refusal {
+  access = @request_change(caller, id, notify)
+  if access == :granted { @tables.discard_input(id) }
+  access
+}
+
 fn Tables.take_input(edit self, id: TerminalId, edit buffer: [u8]) -> Reading {
   proved require u32(id) < @terminals.size
 

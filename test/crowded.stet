@@ -87,7 +87,7 @@ fn make_call(edit jobs: JobControl, edit rng: Rng, edit reached: Reached) {
   options = WaitOptions { stops: rng.chance(0.5), continues: rng.chance(0.5) }
   var buffer = [u8(0); 4], hangups = 0
 
-  match rng.below(48) {
+  match rng.below(49) {
     0 => _ = jobs.spawn()
     1..=8 => _ = jobs.fork(pid)
     9 => jobs.exec(pid)
@@ -138,6 +138,7 @@ fn make_call(edit jobs: JobControl, edit rng: Rng, edit reached: Reached) {
       reached.given_by_shell += Int(parent == shell)
       reached.orphaning_give_ups += Int(hangups > 0)
     }
+    47 => _ = jobs.discard_input(pid, terminal, ignore)
     else => _ = jobs.read(pid, terminal, edit buffer, ignore)
   }
 }

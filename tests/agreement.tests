@@ -116,6 +116,7 @@ pub fn make_call(edit jobs: JobControl, call: Call, edit choice: Pid?, notify: f
       reading = jobs.read(pid, id, edit buffer, notify)
       return :reading(reading, buffer)
     }
+    :discard_input(pid, id) => return :access(jobs.discard_input(pid, id, notify))
   }
 
   :done
@@ -148,7 +149,7 @@ fn random_call(edit rng: Rng, system: System) -> Call {
   terminal = system.process(pid)?.terminal else any_terminal
   options = WaitOptions { stops: rng.chance(0.5), continues: rng.chance(0.5) }
 
-  match rng.below(83) {
+  match rng.below(86) {
     0 => :spawn
     1..=8 => :fork(pid)
     9 => :exec(pid)
@@ -185,6 +186,8 @@ fn random_call(edit rng: Rng, system: System) -> Call {
     71..=73 => :set_adopter(pid)
     74..=75 => :give_up_child(parent, pid)
     76 => :give_up_child(other, pid)
+    77..=78 => :discard_input(pid, terminal)
+    79 => :discard_input(pid, any_terminal)
     else => :read(pid, terminal, rng.below(input_capacity + 2))
   }
 }

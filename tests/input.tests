@@ -1,6 +1,7 @@
-import jobcontrol { Actions, JobControl, Pid }
+import jobcontrol { Actions, JobControl, Pid, Refusal }
 import ./helpers {
-  Notices, bring_forward, console, exit, log_in, no_notices, signal_job, start_command,
+  Notices, bring_forward, console, exit, log_in, no_notices, signal_job, signal_one, start_command,
+  wait,
 }
 
 // Returns the input that a read got, or else the notices that it caused.
@@ -77,6 +78,43 @@ test "a signal key discards unread input" {
   _ = jobs.type_in(console, "rm notes")
   jobs.press(console, :interrupt, _ => {})
   expect read(edit jobs, shell) == "(empty)"
+}
+
+test "a shell can discard what was typed for a job that exited without reading it" {
+  var jobs = JobControl.new(8)
+  shell = log_in(edit jobs)
+  job = start_command(edit jobs, shell)
+  bring_forward(edit jobs, shell, job)
+  _ = jobs.type_in(console, "secret")
+  _ = exit(edit jobs, job)
+  expect wait(edit jobs, shell, :any_child) == "2 exited with 0"
+  expect jobs.terminal(console)?.unread_bytes == 6
+  for _ in 0..2 {
+    expect jobs.discard_input(shell, console, no_notices) == :granted
+  }
+
+  bring_forward(edit jobs, shell, shell)
+  expect read(edit jobs, shell) == "(empty)"
+  _ = jobs.type_in(console, "ls")
+  expect read(edit jobs, shell) == "ls"
+}
+
+test "a discard that isn't granted loses no input" {
+  var jobs = JobControl.new(8), notices = Notices {}
+  shell = log_in(edit jobs)
+  job = start_command(edit jobs, shell)
+  _ = jobs.type_in(console, "ls")
+  expect jobs.discard_input(job, console, notice => notices.add(notice)) == :signaled
+  expect notices.text() == "SIGTTOU 2 stopped, SIGCHLD 1"
+  expect jobs.discard_input(jobs.spawn(), console, no_notices) fails :not_own_terminal
+
+  jobs.set_actions(shell, Actions {})
+  bring_forward(edit jobs, shell, job)
+  expect jobs.discard_input(shell, console, no_notices) fails :in_background
+  expect Refusal.not_own_terminal.errno == "ENOTTY" and Refusal.in_background.errno == "EIO"
+
+  _ = signal_one(edit jobs, job, :resume)
+  expect read(edit jobs, job) == "ls"
 }
 
 test "a full terminal says how much it kept" {

@@ -34,7 +34,7 @@ pub fn Kernel.call(edit self, call: Call) -> Answer fails Refusal {
     :set_group(_, child, _) | :start_session(child) | :reap(child) | :give_up_child(_, child) => {
       if before.process(child)?.parent is some(parent) { @wake_waits(parent) }
     }
-    :read(pid, _, _) | :wait(pid, _, _) | :request_change(pid, _) => {
+    :read(pid, _, _) | :wait(pid, _, _) | :request_change(pid, _) | :discard_input(pid, _) => {
       was_signaled = answer is :reading(:signaled, _) | :access(:signaled)
       if was_signaled or answer is :reading(:empty, _) | :collected(none) {
         @sleepers.push(Sleeper { pid, call, is_due: was_signaled })

@@ -30,6 +30,7 @@ pub type Call =
   | hang_up(TerminalId)
   | type_in(TerminalId, List<u8>)
   | read(Pid, TerminalId, Size)
+  | discard_input(Pid, TerminalId)
 
 pub type Answer =
   | done
@@ -203,6 +204,11 @@ fn System.apply(edit self, call: Call, choice: Pid?) -> Answer fails Refusal {
       return :kept(kept.size)
     }
     :read(pid, id, size) => return @read(@user(pid, id), id, size)
+    :discard_input(pid, id) => {
+      access = @request_change(@user(pid, id), id)
+      if access == :granted { @terminals[u32(id)].input = [] }
+      return :access(access)
+    }
   }
 
   :done

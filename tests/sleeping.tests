@@ -88,7 +88,7 @@ fn random_call(edit rng: Rng, kernel: Kernel) -> Call {
   target = pick(edit rng, [WaitTarget.any_child, :child(pid), :group(group)])
   options = WaitOptions { stops: rng.chance(0.5), continues: rng.chance(0.5) }
 
-  match rng.below(64) {
+  match rng.below(65) {
     0 => :spawn
     1..=6 => :fork(pid)
     7..=8 => :exit(pid, 0)
@@ -108,6 +108,7 @@ fn random_call(edit rng: Rng, kernel: Kernel) -> Call {
     42 => if rng.chance(0.2) { :hang_up(console) } else { :request_change(pid, console) }
     43..=46 => :type_in(console, rng.bytes(1 + rng.below(2)))
     47..=56 => :read(pid, console, 1 + rng.below(2))
+    57 => :discard_input(pid, console)
     else => :wait(parent, target, options)
   }
 }
