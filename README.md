@@ -187,8 +187,12 @@ for a change.
 - To set the foreground, a process has to be running and in the terminal's session. It also has to
   be in the foreground already, or else ignore or block SIGTTOU.
 - Input that was typed for one session is never read by the next. Only `type_in` adds any, and only
-  while the terminal has a session. It adds as much as there's room for. That the input then stays
-  until it's read, a signal key is pressed or the session loses the terminal is only tested.
+  while the terminal has a session. It adds as much as there's room for. Only a read, a signal key,
+  `discard_input` or the session's loss of the terminal takes any away.
+- `discard_input` and `request_change` are granted just to a running process of the terminal's session
+  that's in the foreground, or else ignores or blocks SIGTTOU. A granted discard leaves nothing for
+  anyone to read, signals nobody and changes nothing else. One that isn't granted loses no input.
+  Whether that one is refused or answered with SIGTTOU is only tested.
 
 **Every call**
 - Your function is passed every signal that the package sends, once and in order, and nothing else.
@@ -197,10 +201,10 @@ for a change.
   does. `JobControl.new` allocates, and can run out of memory.
 
 ### Where the proofs stop
-- **Ignoring, handling and blocking a signal.** The rules for background readers and for setting the
-  foreground go by the actions that the package has stored for a process. It's only tested that those
-  are right: `set_actions` stores them, a child inherits them, `exec` drops the handlers, and a
-  spawned process starts with `:stop`.
+- **Ignoring, handling and blocking a signal.** The rules for background readers, for discarding input
+  and for setting the foreground go by the actions that the package has stored for a process. It's
+  only tested that those are right: `set_actions` stores them, a child inherits them, `exec` drops the
+  handlers, and a spawned process starts with `:stop`.
 - **Calls that ought to succeed.** For some calls it's only tested that they succeed when they should.
   For example, it isn't proved that a session's leader can acquire a free terminal.
 - **Your notice function.** The rules are proved with a stand-in for it that could do anything
@@ -217,7 +221,7 @@ for a change.
   stopped, and never leaves a running process asleep beside input or a change that it could take.
 - **The finer rules:** the rest of what signals do and whom they reach (such as that ^C reaches the
   whole foreground group, and that ^Z stops it), blocked signals, a notice's `change`, that all of a
-  group's hangups come before its continues, the rules for writes and settings, when a parent may
+  group's hangups come before its continues, the rules for writes and TOSTOP, when a parent may
   move a child, which refusal most calls give, the order in which ids are reused, and what the calls
   that only describe things report, apart from a group's counts.
 

@@ -162,6 +162,12 @@ pub type JobControl { tables: Tables }
       @unread(id) == (old self).unread(id) or @unread(id).is_empty()
     }
   }
+  // No other call discards input while the session keeps its terminal, so typing ahead works.
+  claim every pub method except [type_in, read, press, discard_input] {
+    every id: TerminalId {
+      @owner(id) != (old self).owner(id) or @unread(id) == (old self).unread(id)
+    }
+  }
   // A refused call changes nothing, and signals nobody.
   claim every pub method {
     if fails { identical(self, old self) }

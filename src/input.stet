@@ -96,6 +96,18 @@ pub fn JobControl.discard_input(
   id: TerminalId,
   notify: fn(Notice),
 ) -> Access fails Refusal {
+  spec before = old self
+  spec is_allowed = before.may_change_settings(caller, id)
+
+  claim (succeeds and result == :granted) == is_allowed
+  claim @keeps_other_terminals(before, id)
+
+  // Nothing is left for anyone to read, and nothing but the input changes.
+  claim if is_allowed { @unread(id).is_empty() and @has_changed_only_input(before) }
+
+  // A discard that isn't granted loses none.
+  claim if not is_allowed { @unread(id) == before.unread(id) }
+
   access = @request_change(caller, id, notify)
   if access == :granted { @tables.discard_input(id) }
   access

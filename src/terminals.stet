@@ -120,6 +120,9 @@ pub fn JobControl.request_change(
   id: TerminalId,
   notify: fn(Notice),
 ) -> Access fails Refusal {
+  claim (succeeds and result == :granted) == (old self).may_change_settings(caller, id)
+  claim if succeeds and result == :granted { identical(self, old self) }
+
   @tables.check_user(caller, id)
   @tables.admit(caller, id, notify)
 }
@@ -256,6 +259,7 @@ fn Tables.admit(edit self, caller: Pid, id: TerminalId, notify: fn(Notice)) -> A
   proved require @can_signal() and @group_of(u32(caller)) != 0
   claim @can_signal() and if fails { identical(self, old self) }
   claim @has_reported(old self)
+  claim if succeeds and result == :granted { identical(self, old self) }
   claim (succeeds and result == :granted)
     == (@group_of(u32(caller)) == u32(@terminals[u32(id)].foreground)
       or (old @entries)[u32(caller)].process.actions.background_write is :ignore | :block)

@@ -223,11 +223,15 @@ pub spec fn JobControl.may_set_foreground(
   id: TerminalId,
   group: GroupId,
 ) -> Bool {
+  @may_change_settings(caller, id) and @group_session(group) == @owner(id)
+}
+
+// Whether tcsetattr's rules let a process change a terminal at once.
+pub spec fn JobControl.may_change_settings(self, caller: Pid, id: TerminalId) -> Bool {
   action = @tables.entries.get(u32(caller))?.process.actions.background_write
   @state(caller) == :running
     and @stored_session(caller) == @owner(id)
     and @owner(id) != no_session
-    and @group_session(group) == @owner(id)
     and (@stored_group(caller) == @foreground(id) or action == :ignore or action == :block)
 }
 
@@ -237,6 +241,15 @@ pub spec fn JobControl.keeps_other_terminals(self, before: JobControl, id: Termi
     other == id
       or identical(@tables.terminals.get(u32(other)), before.tables.terminals.get(u32(other)))
   }
+}
+
+// Whether a call changed nothing but the terminals' input, and so signaled nobody.
+pub spec fn JobControl.has_changed_only_input(self, before: JobControl) -> Bool {
+  identical(@tables, Tables { ..before.tables, terminals: @tables.terminals })
+    and @tables.terminals.size == before.tables.terminals.size
+    and every id, was in before.tables.terminals {
+      identical(@tables.terminals[id], Terminal { ..was, input: @tables.terminals[id].input })
+    }
 }
 
 // Whether a process is running, in the session that has this terminal, and in its foreground group.
