@@ -1,5 +1,5 @@
-import jobcontrol { JobControl }
-import ./helpers { exit, members, no_notices, start_job }
+import jobcontrol { JobControl, Refusal }
+import ./helpers { exit, members, no_notices, signal_one, start_job }
 
 test "a pipeline can join the group of a command that has already exited" {
   var jobs = JobControl.new(8)
@@ -21,7 +21,37 @@ test "a group ends when its last member leaves" {
 
   jobs.set_group(child, child, shell.own_group(), no_notices)
   expect jobs.group(child.own_group()) is none
-  expect jobs.set_group(child, child, each(0, 7, 99), no_notices) fails :no_such_group
+  expect jobs.set_group(child, child, each(7, 99), no_notices) fails :no_such_group
+}
+
+test "in a move, process 0 is the caller, and group 0 has the moved process's id" {
+  var jobs = JobControl.new(8)
+  shell = jobs.spawn()
+  for _ in 0..3 { _ = jobs.fork(shell) }
+  jobs.set_group(2, 0, 0, no_notices)
+  expect jobs.process(2)?.group == 2
+  jobs.set_group(shell, 3, 0, no_notices)
+  expect jobs.process(3)?.group == 3
+  jobs.set_group(4, 0, 2, no_notices)
+  expect jobs.process(4)?.group == 2
+  expect jobs.set_group(shell, 0, 0, no_notices) fails :leads_session
+  expect Refusal.leads_session.errno == "EPERM"
+
+  // No other call takes 0 that way, and nor does the caller of this one.
+  expect jobs.signal_process(0, :hangup, no_notices) fails :no_such_process
+  expect jobs.wait(shell, :group(0)) fails :no_such_child
+  expect jobs.set_group(0, each(0, 2), 0, no_notices) fails :no_such_process
+}
+
+test "process 0 can join its stopped child's group, and leave it for group 0" {
+  var jobs = JobControl.new(8)
+  parent = jobs.fork(jobs.spawn())
+  child = start_job(edit jobs, parent)
+  expect signal_one(edit jobs, child, :suspend) == "SIGTSTP 3 stopped, SIGCHLD 2"
+  jobs.set_group(parent, 0, 3, no_notices)
+  expect jobs.process(parent)?.group == 3
+  jobs.set_group(parent, 0, 0, no_notices)
+  expect jobs.process(parent)?.group == 2
 }
 
 test "no process joins a group in another session" {
