@@ -58,22 +58,25 @@ pub fn JobControl.each_member(self, group: GroupId, visit: fn(Pid)) {
 // an exit can.
 pub fn JobControl.set_group(edit self, caller: Pid, target: Pid, group: GroupId, notify: fn(Notice))
     fails Refusal {
+  spec moved = if target == no_process { caller } else { target }
+  spec joined = if group == no_group { moved.own_group() } else { group }
+
   // The process ends up in the group that was asked for, and that's in the session it was already
   // in.
   claim if succeeds {
-    @stored_group(target) == group and @stored_session(target) == (old self).stored_session(target)
+    @stored_group(moved) == joined and @stored_session(moved) == (old self).stored_session(moved)
   }
 
-  claim @has_moved_only(old self, target)
+  claim @has_moved_only(old self, moved)
 
   // A process that doesn't lead a session can always start a group, or join one in its session.
-  claim if caller == target and (old self).state(caller) == :running {
+  claim if caller == moved and (old self).state(caller) == :running {
     session = (old self).stored_session(caller)
-    group_session = (old self).group_session(group)
+    group_session = (old self).group_session(joined)
     succeeds
       == (session != caller.own_session()
         and (session == group_session
-          or (group_session == no_session and group == caller.own_group())))
+          or (group_session == no_session and joined == caller.own_group())))
   }
 
   claim if succeeds { @has_hung_up_just_the_stranded(old self, no_group) }

@@ -149,7 +149,7 @@ fn random_call(edit rng: Rng, system: System) -> Call {
   terminal = system.process(pid)?.terminal else any_terminal
   options = WaitOptions { stops: rng.chance(0.5), continues: rng.chance(0.5) }
 
-  match rng.below(86) {
+  match rng.below(88) {
     0 => :spawn
     1..=8 => :fork(pid)
     9 => :exec(pid)
@@ -188,6 +188,8 @@ fn random_call(edit rng: Rng, system: System) -> Call {
     76 => :give_up_child(other, pid)
     77..=78 => :discard_input(pid, terminal)
     79 => :discard_input(pid, any_terminal)
+    80 => :set_group(pid, 0, pick(edit rng, [GroupId(0), group]))
+    81 => :set_group(pick(edit rng, [parent, other]), pid, 0)
     else => :read(pid, terminal, rng.below(input_capacity + 2))
   }
 }

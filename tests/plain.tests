@@ -147,7 +147,11 @@ fn System.apply(edit self, call: Call, choice: Pid?) -> Answer fails Refusal {
     }
     :give_up_child(caller, child) => @give_up_child(@caller(caller), child)
     :wait(pid, target, options) => return :collected(@wait(@caller(pid), target, options, choice))
-    :set_group(caller, target, group) => @set_group(@caller(caller), @find(target), group)
+    :set_group(pid, target, group) => {
+      caller = @caller(pid)
+      moved = if target == 0 { caller } else { @find(target) }
+      @set_group(caller, moved, if group == 0 { group_of(moved.pid) } else { group })
+    }
     :start_session(pid) => {
       process = @caller(pid)
       if @group(group_of(pid)) is not none { fail :leads_group }
