@@ -31,6 +31,7 @@ SPEC.md is a brief, so POSIX decides what it leaves open, apart from these.
 
 - Moving to another group or session, or giving up a child, can orphan a group, just as an exit can.
   A shell that wants a stopped job to survive being given up has to continue it first.
+- A move with a process or a group of 0 answers just as if the ids that they stand for had been given.
 - A group that's already orphaned isn't hung up again. If a member is then stopped by SIGSTOP, or a
   parent moves a stopped child into it, that process stays stopped until someone continues it. So
   does one in its session leader's own group when that leader exits, unless it has the foreground.

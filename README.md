@@ -56,7 +56,7 @@ demo/main.stet follows a whole login. Build it with `stet build demo/main.stet -
 | `reap` | Forgetting a process that has exited, when nobody will wait for it |
 | `set_adopter` | Naming your init, which then gets the children of each process that exits |
 | `give_up_child(caller, child, notify)` | A child that its parent will never wait for, in place of forking twice. The adopter gets it at once. If that orphans a job with a stopped member, the job is hung up |
-| `set_group`, `start_session` | setpgid and setsid |
+| `set_group`, `start_session` | setpgid and setsid. In `set_group`, a process of 0 means the caller, and a group of 0 means the one with the moved process's id |
 | `signal_process`, `signal_group` | kill and killpg |
 | `set_actions` | sigaction and sigprocmask, for SIGTSTP, SIGTTIN and SIGTTOU |
 | `acquire_terminal`, `set_foreground` | TIOCSCTTY and tcsetpgrp |
@@ -96,6 +96,8 @@ has the finer rules, and the places where they differ from POSIX.
 - **Give end of file or EIO after a dropped line.** The package refuses the old session's jobs with
   ENOTTY, like any outsider. POSIX gives their reads the end of the file and their writes EIO. That's
   your job, since only you know which files were open.
+- **Translate 0 for every call but `set_group`.** To the others, it's an id that doesn't exist. So for
+  kill, killpg or waitpid of 0, pass the caller's group, and for getpgid or getsid of 0, the caller.
 - **Check permissions, edit lines and hold a lock.** The package has no users and no line
   discipline, and a `JobControl` is a plain value with one owner. Any session's leader can acquire a
   free terminal, even one that was just hung up on it, so check who's asking, or an old login could

@@ -54,8 +54,9 @@ pub fn JobControl.each_member(self, group: GroupId, visit: fn(Pid)) {
 }
 
 // Moves the caller, or one of its children, to a group in the same session, as setpgid does. If the
-// group is target.own_group() and doesn't exist, this starts it. A move can orphan a group, just as
-// an exit can.
+// group is target.own_group() and doesn't exist, this starts it. A target of 0 means the caller,
+// and a group of 0 means the one with the moved process's id. A move can orphan a group, just as an
+// exit can.
 pub fn JobControl.set_group(edit self, caller: Pid, target: Pid, group: GroupId, notify: fn(Notice))
     fails Refusal {
   spec moved = if target == no_process { caller } else { target }
@@ -81,15 +82,17 @@ pub fn JobControl.set_group(edit self, caller: Pid, target: Pid, group: GroupId,
 
   claim if succeeds { @has_hung_up_just_the_stranded(old self, no_group) }
 
-  @tables.check_move(caller, target, group)
-  if @tables.read_process(target).group == group {
+  pid = if target == no_process { caller } else { target }
+  to = if group == no_group { pid.own_group() } else { group }
+  @tables.check_move(caller, pid, to)
+  if @tables.read_process(pid).group == to {
     proof hangups_in_public(self, self, no_group)
 
     return
   }
 
-  @tables.move(target, group, @tables.session_of(target), notify)
-  proof moved_only(old self, self, target)
+  @tables.move(pid, to, @tables.session_of(pid), notify)
+  proof moved_only(old self, self, pid)
 }
 
 // Makes the caller the leader of a new session and a new group, as setsid does.
