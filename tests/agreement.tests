@@ -31,7 +31,24 @@ test "the two agree on the order of one parent's changes" (seed: u64) {
   }
 }
 
-// Nor do they often give up a member of a stopped job.
+// A run of waits for one group has to stay right, whatever comes between them.
+test "the two agree on runs of waits for a group" (seed: u64) {
+  var jobs = JobControl.new(12, terminal_count, input_capacity), rng = random.new(seed)
+  var system = System { max_id: 12, terminals: List.filled(terminal_count, Terminal {}) }
+  step(edit jobs, edit system, :spawn)
+  for _ in 0..5 {
+    group = GroupId(u32(1 + rng.below(3)))
+    for _ in 0..30 {
+      step(edit jobs, edit system, random_family_call(edit rng, system))
+      options = WaitOptions { stops: rng.chance(0.5), continues: rng.chance(0.5) }
+      if rng.chance(0.3) {
+        step(edit jobs, edit system, :wait(1, :group(group), options))
+      }
+    }
+  }
+}
+
+// Calls of every kind seldom give up a member of a stopped job.
 test "the two agree on giving up children that are in jobs" (seed: u64) {
   var jobs = JobControl.new(8, terminal_count, input_capacity), rng = random.new(seed)
   var system = System { max_id: 8, terminals: List.filled(terminal_count, Terminal {}) }

@@ -88,6 +88,20 @@ test "a child that moves takes its change to the new group, with no second SIGCH
   expect wait(edit jobs, 1, :group(3), stops) == "3 stopped by SIGSTOP"
 }
 
+test "a child that joins a job that's being collected keeps its place in line" {
+  var jobs = with_children(4)
+  for child in [Pid(2), 3] { jobs.set_group(1, child, 2, no_notices) }
+  for child in [Pid(4), 5] { jobs.set_group(1, child, 4, no_notices) }
+  for child in [Pid(4), 2, 5, 3] { _ = exit(edit jobs, child) }
+  expect wait(edit jobs, 1, :group(2)) == "2 exited with 0"
+
+  jobs.set_group(1, 4, 2, no_notices)
+  expect wait(edit jobs, 1, :group(2)) == "4 exited with 0"
+  expect wait(edit jobs, 1, :group(2)) == "3 exited with 0"
+  expect jobs.wait(1, :group(2)) fails :no_such_child
+  expect wait(edit jobs, 1, :group(4)) == "5 exited with 0"
+}
+
 test "a stop keeps the signal that caused it, and a hangup's continue is a change" {
   var jobs = JobControl.new(8), buffer = [u8(0); 4]
   shell = log_in(edit jobs)
