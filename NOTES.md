@@ -25,6 +25,8 @@ None.
 15. Giving up a child never searches the caller's children or the adopter's.
 16. A process that sleeps as README.md says misses nothing by being stopped and continued.
 17. Input that has been discarded is never read by anyone, and a discard that isn't granted loses none.
+18. Collecting a job by waits for its group doesn't take quadratic time because the parent has another
+    large job.
 
 ## Other rules
 SPEC.md is a brief, so POSIX decides what it leaves open, apart from these.

@@ -105,11 +105,20 @@ has the finer rules, and the places where they differ from POSIX.
 
 ## Speed
 An exit or a move visits the process's own children, and the members of any group that it hangs up.
-Signaling a group visits its members, and a wait for a group visits the caller's children. Any other
-wait takes a fixed time, and so does giving up a child, unless that hangs up its group. Nothing
-searches all the processes, and adoption never searches the adopter's children.
+Signaling a group visits its members. A wait for any child or for one takes a fixed time, and so does
+giving up a child, unless that hangs up its group. Nothing searches all the processes, and adoption
+never searches the adopter's children.
 
-test/scale.stet times these with a million ids, which take 108 MB:
+One wait for a group can visit all the caller's children, but the next carries on from where it
+stopped. So a whole run of waits for one group takes time in proportion to the caller's children and
+their changes, whatever other jobs it has. A parent only remembers its place for one group at a time,
+so in these patterns each wait can still visit all its children, and many of them take quadratic time:
+- The parent keeps switching between groups, when it has children in three or more. Collect one large
+  job at a time, or wait for any child.
+- Between the waits, children that have uncollected changes keep moving into the group.
+- The waits are refused, since the parent has no child in that group.
+
+test/scale.stet and test/collecting.stet time these with a million ids, which take 136 MB:
 
 | Work | Time |
 |-|-|
@@ -118,6 +127,7 @@ test/scale.stet times these with a million ids, which take 108 MB:
 | An exit and reap, in random order across a million processes | about 300 ns |
 | A wait that finds nothing yet, among a million stopped children | about 50 ns |
 | A wait that collects one of their stops, which came in random order | about 200 ns |
+| A wait for one of two groups of 500,000 exited children, with the test's own checks | about 80 ns |
 | Giving up one of a million children, in random order | about 120 ns |
 
 ## What's proved
@@ -218,6 +228,8 @@ for a change.
   that changes something, beside a million other processes, and fails if any one is slow enough to
   have searched them. Those are the children of one process, which also waits, adopts and gives up
   children. test/scale.stet runs the largest exits, waits and adoption, and gives up a million children.
+- **That collecting a job doesn't take quadratic time.** test/collecting.stet collects one of two large
+  jobs by waits for its group, with drawn orders, kinds of change and calls between the waits.
 - **That a sleeper misses nothing by being stopped and continued.** tests/kernel.tests is a kernel that
   sleeps and repeats calls as this page says. On random calls, it never has a repeat refused for being
   stopped, and never leaves a running process asleep beside input or a change that it could take.

@@ -64,6 +64,8 @@ type Tables {
   last_free: Pid = no_process,
   terminals: List<Terminal>,
   changes: Changes,
+  // Indexed by a parent's id. It's where has_child_in last stopped, and may no longer be a child.
+  child_guesses: List<Pid>,
   adopter: Pid = no_process,
   // These models are only for the proofs, and hold nothing at run time.
   members: ProofOnly<Lists>,
@@ -190,6 +192,7 @@ pub fn JobControl.new(
     entries: List.filled(Int(max_id) + 1, Entry {}),
     terminals: List.filled(terminal_count, Terminal { input: ByteQueue.new(input_capacity) }),
     changes: Changes.new(max_id),
+    child_guesses: List.filled(Int(max_id) + 1, no_process),
     members: proof_only(Lists.empty(max_id + 1)),
     children: proof_only(Lists.empty(max_id + 1)),
     free_ids: proof_only(Lists.empty(max_id + 1)),

@@ -22,6 +22,7 @@ spec fn Tables.mirrors_models(self) -> Bool {
     and @stopped.at(0) == 0
     and @looked_after.size() == size
     and @changes.size() == size
+    and @child_guesses.size == size
     and @records_mirror_models()
 }
 

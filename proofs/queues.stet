@@ -100,3 +100,12 @@ spec fn are_linked(slots: [Slot], queues: [Queue], times: Times) -> Bool {
       }
     }
 }
+
+// A bookmark only names a child that's in its own queue.
+spec fn are_in_their_queues(bookmarks: [Bookmark], slots: [Slot]) -> Bool {
+  opaque
+  bookmarks.size == slots.size * kind_count and every number, bookmark in bookmarks {
+    child = u32(bookmark.last_passed)
+    child == 0 or (child < slots.size and slots[child].queue() == number)
+  }
+}

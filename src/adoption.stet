@@ -61,7 +61,7 @@ pub fn JobControl.give_up_child(edit self, caller: Pid, child: Pid, notify: fn(N
   }
 
   @tables.check_running(caller)
-  if not @tables.has_child(caller, :child(child)) { fail :no_such_child }
+  if not @tables.is_child_of(child, caller) { fail :no_such_child }
   if caller == @tables.adopter { fail :is_adopter }
   @tables.give_up(child, notify)
   proof {

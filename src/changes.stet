@@ -35,14 +35,20 @@ type Slot {
 
 type Queue { oldest: Pid = no_process, newest: Pid = no_process }
 
+// How far waits for a group have searched a queue, so that the next one needn't start again. No
+// child from the front of the queue up to last_passed is in that group.
+type Bookmark { group: GroupId = no_group, last_passed: Pid = no_process }
+
 type Changes {
   // Indexed by the child's id.
   slots: List<Slot>,
-  // Indexed by queue_number.
+  // These two are indexed by queue_number.
   queues: List<Queue>,
+  bookmarks: List<Bookmark>,
   times: ProofOnly<Times>,
 }
   claim are_linked(@slots, @queues, @times)
+  claim are_in_their_queues(@bookmarks, @slots)
 
 fn queue_number(parent: Pid, kind: Kind) -> Int { Int(u32(parent)) * kind_count + kind }
 
@@ -53,6 +59,7 @@ fn Changes.new(max_id: u32) -> Changes {
   Changes {
     slots: List.filled(size, Slot {}),
     queues: List.filled(size * kind_count, Queue {}),
+    bookmarks: List.filled(size * kind_count, Bookmark {}),
     times: proof_only(Times { now: 1, posted: range_list(0, size).map(_ => 0) }),
   }
 }
@@ -99,6 +106,37 @@ fn Changes.next(self, child: Pid) -> Pid {
   @slots[u32(child)].newer
 }
 
+// The first child in a parent's queue that waits for this group haven't passed, or no_process.
+fn Changes.first_unpassed(self, parent: Pid, kind: Kind, group: GroupId) -> Pid {
+  proved require u32(parent) < @size()
+
+  bookmark = @bookmarks[queue_number(parent, kind)]
+  if bookmark.group == group and bookmark.last_passed != no_process {
+    @next(bookmark.last_passed)
+  } else {
+    @oldest(parent, kind)
+  }
+}
+
+// Notes that neither this child nor any ahead of it in its queue is in the group.
+fn Changes.pass(edit self, child: Pid, group: GroupId) {
+  proved require @at(u32(child)).parent != no_process
+
+  Slot { parent, change, .. } = @slots[u32(child)]
+  @bookmarks[queue_number(parent, change.kind())] = Bookmark { group, last_passed: child }
+}
+
+// Waits for a group may have passed a child that's about to join it, so they have to start again.
+fn Changes.rewind(edit self, child: Pid, group: GroupId) {
+  proved require u32(child) < @size()
+
+  Slot { parent, change, .. } = @slots[u32(child)]
+  if parent == no_process { return }
+
+  edit bookmark = @bookmarks[queue_number(parent, change.kind())]
+  if bookmark.group == group { bookmark.last_passed = no_process }
+}
+
 // Puts a change at the back of its queue, in place of any that the child had.
 fn Changes.post(edit self, child: Pid, parent: Pid, change: ChildChange) {
   proved require 0 < u32(child) < @size() and 0 < u32(parent) < @size()
@@ -129,5 +167,6 @@ fn Changes.discard(edit self, child: Pid) {
   queue = queue_number(parent, change.kind())
   if older == no_process { @queues[queue].oldest = newer } else { @slots[u32(older)].newer = newer }
   if newer == no_process { @queues[queue].newest = older } else { @slots[u32(newer)].older = older }
+  if @bookmarks[queue].last_passed == child { @bookmarks[queue].last_passed = older }
   @slots[u32(child)].parent = no_process
 }

@@ -205,6 +205,7 @@ fn Tables.change_group(edit self, pid: Pid, to: GroupId, session: SessionId) {
     @open_group(to, session)
   }
 
+  @changes.rewind(pid, to)
   @remove_member(pid)
   @add_member(pid, to)
   if state == :stopped { @move_stop(pid, from, to) }

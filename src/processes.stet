@@ -219,6 +219,12 @@ fn Tables.is_alive(self, pid: Pid) -> Bool {
   @has_process(pid) and @entries[u32(pid)].process.state != :exited
 }
 
+fn Tables.is_child_of(self, pid: Pid, parent: Pid) -> Bool {
+  proved require @mirrors_models()
+
+  @has_process(pid) and @read_process(pid).parent == parent
+}
+
 // Only a running process can make a system call.
 fn Tables.check_running(self, caller: Pid) fails Refusal {
   proved require @can_signal()
@@ -294,7 +300,11 @@ fn Tables.remove_child(edit self, child: Pid) {
     @entries[u32(child)].process
   if parent == no_process { return }
 
-  if next != no_process { @entries[u32(next)].process.previous_sibling = previous }
+  if next != no_process {
+    @entries[u32(next)].process.previous_sibling = previous
+    if @child_guesses[u32(parent)] == child { @child_guesses[u32(parent)] = next }
+  }
+
   if previous == no_process {
     @entries[u32(parent)].process.first_child = next
   } else {

@@ -81,22 +81,26 @@ pub fn JobControl.wait(
   found
 }
 
-fn Tables.has_child(self, parent: Pid, target: WaitTarget) -> Bool {
+fn Tables.has_child(edit self, parent: Pid, target: WaitTarget) -> Bool {
   proved require @is_valid() and @is_id(u32(parent))
   claim result == any child: u32 { @fits(child, parent, target) }
 
   match target {
     :any_child => @read_process(parent).first_child != no_process
-    :child(child) => @has_process(child) and @read_process(child).parent == parent
+    :child(child) => @is_child_of(child, parent)
     :group(group) => @has_child_in(parent, group)
   }
 }
 
-fn Tables.has_child_in(self, parent: Pid, group: GroupId) -> Bool {
+// Two walks take turns. One starts at the first child, and so finds a new one at once. The other
+// goes round from where it last stopped, so a run of waits doesn't keep passing another job's
+// members.
+fn Tables.has_child_in(edit self, parent: Pid, group: GroupId) -> Bool {
   proved require @mirrors_models() and @is_id(u32(parent))
   claim result == any other: u32 { @fits(other, parent, :group(group)) }
 
-  var child = @read_process(parent).first_child
+  first = @read_process(parent).first_child
+  var child = first, guess = @child_guesses[u32(parent)]
   while child != no_process {
     invariant child == no_process or @parent_of(u32(child)) == u32(parent)
     invariant every other: u32 {
@@ -105,14 +109,25 @@ fn Tables.has_child_in(self, parent: Pid, group: GroupId) -> Bool {
 
     decreases @children.at(u32(child)).rank
 
-    if @read_process(child).group == group { return true }
+    if not @is_child_of(guess, parent) { guess = first }
+    if @read_process(child).group == group or @read_process(guess).group == group {
+      @child_guesses[u32(parent)] = guess
+      return true
+    }
+
     child = @read_process(child).next_sibling
+    guess = @read_process(guess).next_sibling
   }
 
   false
 }
 
-fn Tables.find_change(self, parent: Pid, target: WaitTarget, options: WaitOptions) -> Collected? {
+fn Tables.find_change(
+  edit self,
+  parent: Pid,
+  target: WaitTarget,
+  options: WaitOptions,
+) -> Collected? {
   proved require @can_search(parent, target)
   claim if result is some(found) {
     @is_oldest(found, parent, target)
@@ -131,7 +146,7 @@ fn Tables.find_change(self, parent: Pid, target: WaitTarget, options: WaitOption
   none
 }
 
-fn Tables.find_oldest(self, parent: Pid, target: WaitTarget, kind: Kind) -> Collected? {
+fn Tables.find_oldest(edit self, parent: Pid, target: WaitTarget, kind: Kind) -> Collected? {
   proved require @can_search(parent, target)
   claim if result is some(found) {
     @is_oldest(found, parent, target) and found.change.kind() == kind
@@ -150,7 +165,7 @@ fn Tables.find_oldest(self, parent: Pid, target: WaitTarget, kind: Kind) -> Coll
 }
 
 // The first child in a parent's queue that's in this group, or no_process.
-fn Tables.oldest_in(self, parent: Pid, kind: Kind, group: GroupId) -> Pid {
+fn Tables.oldest_in(edit self, parent: Pid, kind: Kind, group: GroupId) -> Pid {
   proved require @mirrors_models() and @is_id(u32(parent))
   claim u32(result) < @entries.size
   claim result == no_process
@@ -162,7 +177,7 @@ fn Tables.oldest_in(self, parent: Pid, kind: Kind, group: GroupId) -> Pid {
     }
   }
 
-  var child = @changes.oldest(parent, kind)
+  var child = @changes.first_unpassed(parent, kind, group)
   while child != no_process and @read_process(child).group != group {
     invariant child == no_process or @changes.at(u32(child)).is_in(parent, kind)
 
@@ -175,6 +190,7 @@ fn Tables.oldest_in(self, parent: Pid, kind: Kind, group: GroupId) -> Pid {
 
     decreases if child == no_process { 0 } else { @changes.now() - @changes.at(u32(child)).time }
 
+    @changes.pass(child, group)
     child = @changes.next(child)
   }
 
