@@ -24,6 +24,7 @@ spec fn Tables.mirrors_models(self) -> Bool {
     and @changes.size() == size
     and @child_guesses.size == size
     and @records_mirror_models()
+    and has_passed_no_member(@changes, @members)
 }
 
 spec fn Tables.records_mirror_models(self) -> Bool {

@@ -15,6 +15,7 @@ spec fn Tables.can_search(self, parent: Pid, target: WaitTarget) -> Bool {
   @mirrors_models()
     and @changes_are_true()
     and @is_id(u32(parent))
+    and target != :group(no_group)
     and if target is :child(pid) { @parent_of(u32(pid)) == u32(parent) }
 }
 
@@ -49,4 +50,18 @@ spec fn Tables.has_none_below(
     kind = @changes.at(child).change.kind()
     not (kind < limit and options.asks_for(kind) and @offers(child, parent, target, kind))
   }
+}
+
+// No wait for a group has passed over the change of a child that's now in it.
+spec fn has_passed_no_member(changes: Changes, members: Lists) -> Bool {
+  opaque
+  every child: u32 {
+    changes.passed_by(child) == no_group or u32(changes.passed_by(child)) != members.at(child).list
+  }
+}
+
+// What a wait's search does.
+spec fn Tables.has_only_searched(self, before: Tables) -> Bool {
+  identical(self, Tables { ..before, changes: @changes, child_guesses: @child_guesses })
+    and @changes.differs_only_in_bookmarks(before.changes)
 }

@@ -108,7 +108,13 @@ fn Changes.next(self, child: Pid) -> Pid {
 
 // The first child in a parent's queue that waits for this group haven't passed, or no_process.
 fn Changes.first_unpassed(self, parent: Pid, kind: Kind, group: GroupId) -> Pid {
-  proved require u32(parent) < @size()
+  proved require u32(parent) < @size() and group != no_group
+  claim u32(result) < @size() and (result == no_process or @at(u32(result)).is_in(parent, kind))
+  claim every other: u32 {
+    if @at(other).is_in(parent, kind) and @passed_by(other) != group {
+      result != no_process and @at(u32(result)).time <= @at(other).time
+    }
+  }
 
   bookmark = @bookmarks[queue_number(parent, kind)]
   if bookmark.group == group and bookmark.last_passed != no_process {
@@ -120,7 +126,20 @@ fn Changes.first_unpassed(self, parent: Pid, kind: Kind, group: GroupId) -> Pid 
 
 // Notes that neither this child nor any ahead of it in its queue is in the group.
 fn Changes.pass(edit self, child: Pid, group: GroupId) {
-  proved require @at(u32(child)).parent != no_process
+  spec own = (old self).at(u32(child))
+
+  proved require own.parent != no_process
+  claim @differs_only_in_bookmarks(old self)
+  claim every other: u32 {
+    @passed_by(other)
+      == if not @at(other).is_in(own.parent, own.change.kind()) {
+        (old self).passed_by(other)
+      } else if @at(other).time <= own.time {
+        group
+      } else {
+        no_group
+      }
+  }
 
   Slot { parent, change, .. } = @slots[u32(child)]
   @bookmarks[queue_number(parent, change.kind())] = Bookmark { group, last_passed: child }
@@ -129,6 +148,8 @@ fn Changes.pass(edit self, child: Pid, group: GroupId) {
 // Waits for a group may have passed a child that's about to join it, so they have to start again.
 fn Changes.rewind(edit self, child: Pid, group: GroupId) {
   proved require u32(child) < @size()
+  claim @differs_only_in_bookmarks(old self) and @has_passed_no_more(old self)
+  claim group == no_group or @passed_by(u32(child)) != group
 
   Slot { parent, change, .. } = @slots[u32(child)]
   if parent == no_process { return }
@@ -143,6 +164,7 @@ fn Changes.post(edit self, child: Pid, parent: Pid, change: ChildChange) {
   claim @size() == (old self).size() and @now() > (old self).now()
   claim @at(u32(child)) == Pending { parent, change, time: (old self).now() }
   claim every other: u32 { other == u32(child) or @at(other) == (old self).at(other) }
+  claim @has_passed_no_more(old self)
 
   @discard(child)
   queue = queue_number(parent, change.kind())
@@ -160,6 +182,7 @@ fn Changes.discard(edit self, child: Pid) {
   claim @size() == (old self).size() and @now() == (old self).now()
   claim @at(u32(child)) == Pending {}
   claim every other: u32 { other == u32(child) or @at(other) == (old self).at(other) }
+  claim @has_passed_no_more(old self)
 
   Slot { parent, change, older, newer } = @slots[u32(child)]
   if parent == no_process { return }

@@ -314,7 +314,7 @@ fn Tables.forget_group(edit self, id: GroupId) {
 
 fn Tables.add_member(edit self, pid: Pid, group: GroupId) {
   proved require @mirrors_models() and @is_id(u32(pid)) and @is_id(u32(group))
-  proved require @group_of(u32(pid)) == 0
+  proved require @group_of(u32(pid)) == 0 and @changes.passed_by(u32(pid)) != group
   claim @mirrors_models() and @members == (old @members).with_first(u32(group), u32(pid))
 
   proof neighbors(@members, u32(group))

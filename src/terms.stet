@@ -382,6 +382,11 @@ pub spec fn JobControl.has_taken_only(self, before: JobControl, child: Pid) -> B
   }
 }
 
+// Whether a call changed nothing but where the next wait for a group starts its search.
+pub spec fn JobControl.has_only_searched(self, before: JobControl) -> Bool {
+  @tables.has_only_searched(before.tables)
+}
+
 // Whether a process is one of the unreaped children that a parent's wait is for.
 pub spec fn JobControl.fits(self, child: Pid, parent: Pid, target: WaitTarget) -> Bool {
   @stored_parent(child) == parent and match target {

@@ -33,7 +33,7 @@ pub fn JobControl.wait(
   claim succeeds == (is_running and any child: Pid { before.fits(child, caller, target) })
   claim if fails and is_running { fails :no_such_child }
   claim if succeeds and result is none {
-    identical(self, before)
+    @has_only_searched(before)
       and every child: Pid { not before.can_collect(child, caller, target, options) }
   }
 
@@ -83,7 +83,8 @@ pub fn JobControl.wait(
 
 fn Tables.has_child(edit self, parent: Pid, target: WaitTarget) -> Bool {
   proved require @is_valid() and @is_id(u32(parent))
-  claim result == any child: u32 { @fits(child, parent, target) }
+  claim result == any child: u32 { (old self).fits(child, parent, target) }
+  claim @mirrors_models() and (result or identical(self, old self))
 
   match target {
     :any_child => @read_process(parent).first_child != no_process
@@ -97,7 +98,8 @@ fn Tables.has_child(edit self, parent: Pid, target: WaitTarget) -> Bool {
 // members.
 fn Tables.has_child_in(edit self, parent: Pid, group: GroupId) -> Bool {
   proved require @mirrors_models() and @is_id(u32(parent))
-  claim result == any other: u32 { @fits(other, parent, :group(group)) }
+  claim result == any other: u32 { (old self).fits(other, parent, :group(group)) }
+  claim @mirrors_models() and (result or identical(self, old self))
 
   first = @read_process(parent).first_child
   var child = first, guess = @child_guesses[u32(parent)]
@@ -129,6 +131,7 @@ fn Tables.find_change(
   options: WaitOptions,
 ) -> Collected? {
   proved require @can_search(parent, target)
+  claim @can_search(parent, target) and @has_only_searched(old self)
   claim if result is some(found) {
     @is_oldest(found, parent, target)
       and options.asks_for(found.change.kind())
@@ -138,6 +141,7 @@ fn Tables.find_change(
   }
 
   for kind in 0..kind_count {
+    invariant @can_search(parent, target) and @has_only_searched(old self)
     invariant @has_none_below(kind, parent, target, options)
 
     if options.asks_for(kind) and @find_oldest(parent, target, kind) is some(found) { return found }
@@ -148,6 +152,7 @@ fn Tables.find_change(
 
 fn Tables.find_oldest(edit self, parent: Pid, target: WaitTarget, kind: Kind) -> Collected? {
   proved require @can_search(parent, target)
+  claim @can_search(parent, target) and @has_only_searched(old self)
   claim if result is some(found) {
     @is_oldest(found, parent, target) and found.change.kind() == kind
   } else {
@@ -166,7 +171,8 @@ fn Tables.find_oldest(edit self, parent: Pid, target: WaitTarget, kind: Kind) ->
 
 // The first child in a parent's queue that's in this group, or no_process.
 fn Tables.oldest_in(edit self, parent: Pid, kind: Kind, group: GroupId) -> Pid {
-  proved require @mirrors_models() and @is_id(u32(parent))
+  proved require @mirrors_models() and @is_id(u32(parent)) and group != no_group
+  claim @mirrors_models() and @has_only_searched(old self)
   claim u32(result) < @entries.size
   claim result == no_process
     or (@changes.at(u32(result)).is_in(parent, kind) and @group_of(u32(result)) == u32(group))
@@ -179,6 +185,7 @@ fn Tables.oldest_in(edit self, parent: Pid, kind: Kind, group: GroupId) -> Pid {
 
   var child = @changes.first_unpassed(parent, kind, group)
   while child != no_process and @read_process(child).group != group {
+    invariant @mirrors_models() and @has_only_searched(old self)
     invariant child == no_process or @changes.at(u32(child)).is_in(parent, kind)
 
     // The queue is in order, so the walk hasn't passed any child that's in the group.
