@@ -13,7 +13,7 @@ stet add "$package" kernel/jobcontrol > added.txt 2>&1 || { cat added.txt; exit 
 if grep -E 'unproved|may not terminate|NOT PROVED' added.txt; then exit 1; fi
 
 cat > src/main.stet << 'END'
-import kernel/jobcontrol { GroupId, JobControl, Notice, Pid }
+import kernel/jobcontrol { Access, GroupId, JobControl, Notice, Pid, TerminalId }
 
 // Unlike the package's own notice functions, this one edits, allocates, loops and can panic.
 fn deliver(edit pending: List<Notice>, notice: Notice) {
@@ -47,6 +47,17 @@ fn sys_give_up(edit jobs: JobControl, caller: Pid, child: Pid, edit pending: Lis
   jobs.give_up_child(caller, child, notice => deliver(edit pending, notice))
 }
 
+fn sys_tcflush(edit jobs: JobControl, pid: Pid, id: TerminalId, edit pending: List<Notice>)
+    -> Access {
+  claim if succeeds and result == :granted {
+    jobs.unread(id).is_empty()
+  } else {
+    jobs.unread(id) == (old jobs).unread(id)
+  }
+
+  jobs.discard_input(pid, id, notice => deliver(edit pending, notice))
+}
+
 fn main() {
   var jobs = JobControl.new(max_id: 8), pending = List<Notice>()
   shell = jobs.spawn()
@@ -56,6 +67,9 @@ fn main() {
   jobs.set_adopter(jobs.spawn())
   sys_give_up(edit jobs, shell, jobs.fork(shell), edit pending)
   sys_exit(edit jobs, shell, edit pending)
+  login = jobs.spawn()
+  jobs.acquire_terminal(login, TerminalId(0))
+  _ = sys_tcflush(edit jobs, login, TerminalId(0), edit pending)
   Console.print(pending.map(notice => notice.signal.posix_name).join(" "))
 }
 END
