@@ -141,7 +141,6 @@ fn Tables.find_change(
   }
 
   for kind in 0..kind_count {
-    invariant @can_search(parent, target) and @has_only_searched(old self)
     invariant @has_none_below(kind, parent, target, options)
 
     if options.asks_for(kind) and @find_oldest(parent, target, kind) is some(found) { return found }
