@@ -111,11 +111,11 @@ never searches the adopter's children.
 
 One wait for a group can visit all the caller's children, but the next carries on from where it
 stopped. So a whole run of waits for one group takes time in proportion to the caller's children and
-their changes, whatever other jobs it has. A parent only remembers its place for one group at a time,
-so in these patterns each wait can still visit all its children, and many of them take quadratic time:
-- The parent keeps switching between groups, when it has children in three or more. Collect one large
-  job at a time, or wait for any child.
-- Between the waits, children that have uncollected changes keep moving into the group.
+their changes, whatever other jobs it has. In these patterns the parent can lose its place, so each
+wait may still visit all its children, and a long run may take quadratic time:
+- The parent keeps switching between groups, as when it polls each of several jobs in turn. Collect
+  one large job at a time, or wait for any child.
+- Children keep joining the group between the waits, above all ones that have uncollected changes.
 - The waits are refused, since the parent has no child in that group.
 
 test/scale.stet and test/collecting.stet time these with a million ids, which take 136 MB:
