@@ -96,8 +96,9 @@ has the finer rules, and the places where they differ from POSIX.
 - **Give end of file or EIO after a dropped line.** The package refuses the old session's jobs with
   ENOTTY, like any outsider. POSIX gives their reads the end of the file and their writes EIO. That's
   your job, since only you know which files were open.
-- **Translate 0 for every call but `set_group`.** To the others, it's an id that doesn't exist. So for
-  kill, killpg or waitpid of 0, pass the caller's group, and for getpgid or getsid of 0, the caller.
+- **Translate a process or a group of 0, for every call but `set_group`.** To the others, it's one that
+  doesn't exist. So for kill, killpg or waitpid of 0, pass the caller's group, and for getpgid or
+  getsid of 0, pass the caller.
 - **Check permissions, edit lines and hold a lock.** The package has no users and no line
   discipline, and a `JobControl` is a plain value with one owner. Any session's leader can acquire a
   free terminal, even one that was just hung up on it, so check who's asking, or an old login could
