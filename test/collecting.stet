@@ -1,8 +1,9 @@
 // Collects one large job by waits for its group, while its parent has another. That takes a
 // fraction of a second, and would take minutes if each wait searched the other job again.
 
-import jobcontrol { ChildChange, Collected, GroupId, JobControl, Notice, Pid, WaitOptions }
+import jobcontrol { ChildChange, Collected, GroupId, JobControl, Pid }
 import random { Rng }
+import /tests/common { everything, ignore, pick, start_job }
 
 const time_limit = 10s
 const trial_count = 100
@@ -20,8 +21,8 @@ fn collect_exits(arrangement: Arrangement) {
   size = 500_000
   var jobs = JobControl.new(u32(2 * size + 1))
   shell = jobs.spawn()
-  first = start_job(edit jobs, shell, size)
-  second = start_job(edit jobs, shell, size)
+  first = start_pipeline(edit jobs, shell, size)
+  second = start_pipeline(edit jobs, shell, size)
   if arrangement == :in_turn {
     for at in 0..size {
       for child in [first[at], second[at]] { jobs.exit(child, ignore) }
@@ -73,7 +74,6 @@ data Trial {
 }
 
 const trial_size = 200_000
-const everything = WaitOptions { stops: true, continues: true }
 
 fn random_trial(edit rng: Rng) -> Trial {
   changes = [ChildChange.exited(0), :stopped(:stop), :continued]
@@ -132,8 +132,8 @@ fn run_trial(trial: Trial, edit rng: Rng) {
 fn start_family(trial: Trial, edit children: List<Pid>) -> Family {
   var jobs = JobControl.new(3 * trial_size + 8)
   shell = jobs.spawn()
-  group = start_job(edit jobs, shell, 1)[0].own_group()
-  other_group = start_job(edit jobs, shell, 1)[0].own_group()
+  group = start_job(edit jobs, shell).own_group()
+  other_group = start_job(edit jobs, shell).own_group()
   other_parent = jobs.fork(shell)
   for id in [other_group, group] {
     child = jobs.fork(other_parent)
@@ -201,10 +201,8 @@ fn Family.interrupt(edit self, meanwhile: Meanwhile) {
   }
 }
 
-fn pick<T: Copy>(edit rng: Rng, choices: [T]) -> T { choices[rng.below(choices.size)] }
-
 // Forks children into a group that the first of them leads.
-fn start_job(edit jobs: JobControl, shell: Pid, size: Size) -> List<Pid> {
+fn start_pipeline(edit jobs: JobControl, shell: Pid, size: Size) -> List<Pid> {
   members = List.filled_by(size, _ => jobs.fork(shell))
   for member in members {
     jobs.set_group(shell, member, members[0].own_group(), ignore)
@@ -212,5 +210,3 @@ fn start_job(edit jobs: JobControl, shell: Pid, size: Size) -> List<Pid> {
 
   members
 }
-
-fn ignore(_notice: Notice) {}

@@ -1,10 +1,9 @@
 // Makes random calls of every kind among a few processes, beside a million others, and fails if
 // even one of them takes long enough to have searched those.
 
-import jobcontrol {
-  Action, Actions, JobControl, Notice, Pid, Signal, SignalKey, TerminalId, WaitOptions, WaitTarget,
-}
+import jobcontrol { Action, Actions, JobControl, Pid, Signal, SignalKey, TerminalId, WaitTarget }
 import random { Rng }
+import /tests/common { ignore, pick, random_options }
 
 const few: u32 = 6
 const max_id: u32 = 1 << 20
@@ -84,7 +83,7 @@ fn make_call(edit jobs: JobControl, edit rng: Rng, edit reached: Reached) {
   other = Pid(u32(1 + rng.below(few)))
   terminal = TerminalId(u32(rng.below(2)))
   process = jobs.process(pid)
-  options = WaitOptions { stops: rng.chance(0.5), continues: rng.chance(0.5) }
+  options = random_options(edit rng)
   var buffer = [u8(0); 4], hangups = 0
 
   match rng.below(49) {
@@ -142,7 +141,3 @@ fn make_call(edit jobs: JobControl, edit rng: Rng, edit reached: Reached) {
     else => _ = jobs.read(pid, terminal, edit buffer, ignore)
   }
 }
-
-fn pick<T: Copy>(edit rng: Rng, choices: [T]) -> T { choices[rng.below(choices.size)] }
-
-fn ignore(_notice: Notice) {}

@@ -3,12 +3,13 @@
 
 import jobcontrol { Collected, JobControl, Notice, Pid, WaitOptions }
 import random
+import /tests/common { ignore, start_job }
 
 const max_id = 1 << 20
 
-type Tally { hangups: Int = 0, resumes: Int = 0, child_changes: Int = 0 }
+type NoticeCounts { hangups: Int = 0, resumes: Int = 0, child_changes: Int = 0 }
 
-fn Tally.add(edit self, notice: Notice) {
+fn NoticeCounts.add(edit self, notice: Notice) {
   @hangups += Int(notice.signal == :hangup)
   @resumes += Int(notice.change == :resumed)
   @child_changes += Int(notice.signal == :child_changed)
@@ -27,52 +28,50 @@ fn main() {
 
 // A shell runs one command after another, beside other jobs that are idle.
 fn run_short_jobs(bystanders: Int) {
-  var jobs = JobControl.new(max_id), tally = Tally {}
+  var jobs = JobControl.new(max_id), notices = NoticeCounts {}
   shell = jobs.spawn()
-  for _ in 0..bystanders { _ = start_job(edit jobs, shell, edit tally) }
+  for _ in 0..bystanders { _ = start_job(edit jobs, shell) }
 
   start = Clock.monotonic()
   for _ in 0..max_id {
-    job = start_job(edit jobs, shell, edit tally)
-    jobs.exit(job, notice => tally.add(notice))
+    job = start_job(edit jobs, shell)
+    jobs.exit(job, notice => notices.add(notice))
     jobs.reap(job)
   }
 
   report("fork, set_group, exit and reap, beside {bystanders} jobs", start, max_id)
-  if tally.hangups != 0 { panic("a job was hung up") }
+  if notices.hangups != 0 { panic("a job was hung up") }
 }
 
 // A shell exits while every other process is a stopped child of it.
 fn orphan_jobs(job_size: Int) {
-  var jobs = JobControl.new(max_id), tally = Tally {}
+  var jobs = JobControl.new(max_id), notices = NoticeCounts {}
   shell = jobs.spawn()
   children = max_id - 1
   for _ in 0..children / job_size {
-    group = start_job(edit jobs, shell, edit tally).own_group()
+    group = start_job(edit jobs, shell).own_group()
     for _ in 1..job_size {
-      jobs.set_group(shell, jobs.fork(shell), group, notice => tally.add(notice))
+      jobs.set_group(shell, jobs.fork(shell), group, notice => notices.add(notice))
     }
 
-    jobs.signal_group(group, :suspend, notice => tally.add(notice))
+    jobs.signal_group(group, :suspend, notice => notices.add(notice))
   }
 
   start = Clock.monotonic()
-  jobs.exit(shell, notice => tally.add(notice))
+  jobs.exit(shell, notice => notices.add(notice))
   report("hanging up a process, in jobs of {job_size}", start, children)
-  if tally != Tally { hangups: children, resumes: children, child_changes: children } {
+  if notices != NoticeCounts { hangups: children, resumes: children, child_changes: children } {
     panic("a process missed its notices")
   }
 }
 
 // A random tree of processes ends in a random order, which is the worst case for the cache.
 fn exit_in_random_order() {
-  var jobs = JobControl.new(max_id), tally = Tally {}, rng = random.new(1)
+  var jobs = JobControl.new(max_id), notices = NoticeCounts {}, rng = random.new(1)
   var pids: List<Pid> = [jobs.spawn()]
   while pids.size < max_id {
     parent = pids[rng.below(pids.size)]
-    pids.push(
-      if rng.chance(0.5) { start_job(edit jobs, parent, edit tally) } else { jobs.fork(parent) }
-    )
+    pids.push(if rng.chance(0.5) { start_job(edit jobs, parent) } else { jobs.fork(parent) })
   }
 
   rng.shuffle(edit pids)
@@ -80,7 +79,7 @@ fn exit_in_random_order() {
     recount(jobs)
     start = Clock.monotonic()
     for pid in half {
-      jobs.exit(pid, notice => tally.add(notice))
+      jobs.exit(pid, notice => notices.add(notice))
       jobs.reap(pid)
     }
 
@@ -97,9 +96,7 @@ fn collect_stops() {
   shell = jobs.spawn()
   var children = List.filled_by(max_id - 1, _ => jobs.fork(shell))
   rng.shuffle(edit children)
-  for child in children {
-    jobs.signal_process(child, :stop, _ => {})
-  }
+  for child in children { jobs.signal_process(child, :stop, ignore) }
 
   var start = Clock.monotonic()
   for child in children {
@@ -120,19 +117,19 @@ fn collect_stops() {
 
 // A shell exits with a million stopped jobs, and init adopts them and collects their changes.
 fn adopt_stopped_jobs() {
-  var jobs = JobControl.new(max_id), tally = Tally {}
+  var jobs = JobControl.new(max_id), notices = NoticeCounts {}
   init = jobs.spawn()
   jobs.set_adopter(init)
   shell = jobs.fork(init)
   children = max_id - 2
   for _ in 0..children {
-    jobs.signal_process(start_job(edit jobs, shell, edit tally), :stop, _ => {})
+    jobs.signal_process(start_job(edit jobs, shell), :stop, ignore)
   }
 
   start = Clock.monotonic()
-  jobs.exit(shell, notice => tally.add(notice))
+  jobs.exit(shell, notice => notices.add(notice))
   report("hanging up a process, and adopting it", start, children)
-  if tally != Tally { hangups: children, resumes: children, child_changes: children + 1 } {
+  if notices != NoticeCounts { hangups: children, resumes: children, child_changes: children + 1 } {
     panic("a process missed its notices")
   }
 
@@ -143,24 +140,22 @@ fn adopt_stopped_jobs() {
 
 // A launcher gives up a million children that have exited, in a random order.
 fn give_up_exited_children() {
-  var jobs = JobControl.new(max_id), tally = Tally {}, rng = random.new(1)
+  var jobs = JobControl.new(max_id), notices = NoticeCounts {}, rng = random.new(1)
   init = jobs.spawn()
   jobs.set_adopter(init)
   launcher = jobs.fork(init)
   var children = List.filled_by(max_id - 2, _ => jobs.fork(launcher))
-  for child in children {
-    jobs.exit(child, _ => {}, status: u32(child))
-  }
+  for child in children { jobs.exit(child, ignore, status: u32(child)) }
 
   rng.shuffle(edit children)
 
   start = Clock.monotonic()
   for child in children {
-    jobs.give_up_child(launcher, child, notice => tally.add(notice))
+    jobs.give_up_child(launcher, child, notice => notices.add(notice))
   }
 
   report("giving up a child, in random order", start, children.size)
-  if tally != Tally { child_changes: children.size } { panic("init missed its notices") }
+  if notices != NoticeCounts { child_changes: children.size } { panic("init missed its notices") }
   for child in children {
     if jobs.wait(init, :any_child) != Collected { child, change: :exited(u32(child)) } {
       panic("an exit was lost or out of order")
@@ -170,19 +165,19 @@ fn give_up_exited_children() {
 
 // A shell gives up the leader of a stopped job, whose children are all the other processes.
 fn give_up_stopped_job() {
-  var jobs = JobControl.new(max_id), tally = Tally {}
+  var jobs = JobControl.new(max_id), notices = NoticeCounts {}
   init = jobs.spawn()
   jobs.set_adopter(init)
   shell = jobs.fork(init)
-  leader = start_job(edit jobs, shell, edit tally)
+  leader = start_job(edit jobs, shell)
   members = max_id - 2
   for _ in 1..members { _ = jobs.fork(leader) }
-  jobs.signal_group(leader.own_group(), :suspend, _ => {})
+  jobs.signal_group(leader.own_group(), :suspend, ignore)
 
   start = Clock.monotonic()
-  jobs.give_up_child(shell, leader, notice => tally.add(notice))
+  jobs.give_up_child(shell, leader, notice => notices.add(notice))
   report("hanging up a process, in a job that's given up", start, members)
-  if tally != Tally { hangups: members, resumes: members, child_changes: members } {
+  if notices != NoticeCounts { hangups: members, resumes: members, child_changes: members } {
     panic("a process missed its notices")
   }
 }
@@ -201,12 +196,6 @@ fn recount(jobs: JobControl) {
     group = jobs.group(Pid(u32(number)).own_group()) else continue
     if group.outside_parents != count { panic("a stored count differs from the recount") }
   }
-}
-
-fn start_job(edit jobs: JobControl, shell: Pid, edit tally: Tally) -> Pid {
-  child = jobs.fork(shell)
-  jobs.set_group(shell, child, child.own_group(), notice => tally.add(notice))
-  child
 }
 
 fn report(work: Str, start: MonotonicTime, count: Int) {

@@ -1,7 +1,6 @@
 import jobcontrol { Pid }
-import ./helpers {
-  Notices, children, everything, exit, init, no_notices, signal_one, start_job, wait, with_init,
-}
+import ./common { everything, no_notices, start_job }
+import ./helpers { Notices, children, exit, init, signal_one, wait, with_init }
 
 test "the adopter gets each child's change, and a stopped job is still hung up" {
   var jobs = with_init()

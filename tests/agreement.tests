@@ -6,6 +6,7 @@ import jobcontrol {
   WaitOptions, have_same_records,
 }
 import random { Rng }
+import ./common { everything, pick, random_options }
 import ./helpers { children, members }
 import ./plain { Answer, Call, System, Terminal, input_capacity }
 
@@ -40,7 +41,7 @@ test "the two agree on runs of waits for a group" (seed: u64) {
     group = GroupId(u32(1 + rng.below(3)))
     for _ in 0..30 {
       step(edit jobs, edit system, random_family_call(edit rng, system))
-      options = WaitOptions { stops: rng.chance(0.5), continues: rng.chance(0.5) }
+      options = random_options(edit rng)
       if rng.chance(0.3) {
         step(edit jobs, edit system, :wait(1, :group(group), options))
       }
@@ -164,7 +165,7 @@ fn random_call(edit rng: Rng, system: System) -> Call {
   parent = system.process(pid)?.parent else other
   any_terminal = TerminalId(u32(rng.below(terminal_count + 1)))
   terminal = system.process(pid)?.terminal else any_terminal
-  options = WaitOptions { stops: rng.chance(0.5), continues: rng.chance(0.5) }
+  options = random_options(edit rng)
 
   match rng.below(88) {
     0 => :spawn
@@ -216,7 +217,7 @@ fn random_family_call(edit rng: Rng, system: System) -> Call {
   child = Pid(u32(2 + rng.below(system.max_id - 1)))
   group = GroupId(u32(2 + rng.below(2)))
   signal = pick(edit rng, [Signal.stop, :suspend, :resume])
-  options = WaitOptions { stops: rng.chance(0.5), continues: rng.chance(0.5) }
+  options = random_options(edit rng)
 
   match rng.below(24) {
     0..=3 => :fork(1)
@@ -245,7 +246,7 @@ fn random_launcher_call(edit rng: Rng, system: System) -> Call {
     13..=14 => :set_group(parent, pid, other.own_group())
     15..=17 => :signal_process(pid, pick(edit rng, [Signal.stop, :suspend, :resume]))
     18 => :set_adopter(pid)
-    19 => :wait(parent, :any_child, WaitOptions { stops: true, continues: true })
+    19 => :wait(parent, :any_child, everything)
     else => :give_up_child(parent, pid)
   }
 }
@@ -255,5 +256,3 @@ fn random_pid(edit rng: Rng, system: System) -> Pid {
   if rng.below(10) == 0 { return Pid(u32(rng.below(Int(system.max_id) + 2))) }
   pick(edit rng, system.processes).pid
 }
-
-pub fn pick<T: Copy>(edit rng: Rng, choices: [T]) -> T { choices[rng.below(choices.size)] }

@@ -1,5 +1,6 @@
 import jobcontrol { Actions, JobControl, Notice, Signal }
-import ./helpers { Notices, bring_forward, console, exit, log_in, no_notices, start_command }
+import ./common { ignore, no_notices }
+import ./helpers { Notices, bring_forward, console, exit, log_in, start_command }
 
 const blocks_all = Actions { suspend: :block, background_read: :block, background_write: :block }
 
@@ -44,8 +45,8 @@ test "a blocked signal never stops a process, and is never lost" (steps: List<St
       }
       :lose_foreground => bring_forward(edit jobs, shell, shell)
       :stop_and_resume => {
-        jobs.signal_group(group, :stop, _ => {})
-        jobs.signal_group(group, :resume, _ => {})
+        jobs.signal_group(group, :stop, ignore)
+        jobs.signal_group(group, :resume, ignore)
       }
     }
   }

@@ -1,7 +1,6 @@
 import jobcontrol { JobControl, Pid, Refusal, WaitOptions }
-import ./helpers {
-  Notices, children, everything, exit, init, no_notices, signal_one, start_job, wait, with_init,
-}
+import ./common { everything, no_notices, start_job }
+import ./helpers { Notices, children, exit, init, signal_one, wait, with_init }
 
 // Gives up a child, and returns the notices.
 fn give_up(edit jobs: JobControl, caller: Pid, child: Pid) -> Text {

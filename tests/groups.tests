@@ -1,5 +1,6 @@
 import jobcontrol { JobControl, Refusal }
-import ./helpers { exit, members, no_notices, signal_one, start_job }
+import ./common { no_notices, start_job }
+import ./helpers { exit, members, signal_one }
 
 test "a pipeline can join the group of a command that has already exited" {
   var jobs = JobControl.new(8)

@@ -1,6 +1,7 @@
 import jobcontrol {
   Actions, GroupId, JobControl, Notice, Pid, Signal, TerminalId, WaitOptions, WaitTarget,
 }
+import ./common { no_notices, start_job }
 
 pub fn children(jobs: JobControl, parent: Pid) -> List<Pid> {
   var found = List<Pid>()
@@ -12,13 +13,6 @@ pub fn members(jobs: JobControl, group: GroupId) -> List<Pid> {
   var found = List<Pid>()
   jobs.each_member(group, member => found.push(member))
   found.sorted()
-}
-
-// Forks a child into a group of its own, as a shell does for a command.
-pub fn start_job(edit jobs: JobControl, shell: Pid) -> Pid {
-  child = jobs.fork(shell)
-  jobs.set_group(shell, child, child.own_group(), no_notices)
-  child
 }
 
 // Sends a signal to a group, and returns the notices.
@@ -49,17 +43,12 @@ pub fn Notices.text(self) -> Text {
     .join(", ")
 }
 
-// For a call that mustn't signal anyone.
-pub fn no_notices(notice: Notice) { panic("an unexpected notice: {notice}") }
-
 // Ends a process, and returns the notices.
 pub fn exit(edit jobs: JobControl, pid: Pid, status: u32 = 0) -> Text {
   var notices = Notices {}
   jobs.exit(pid, notice => notices.add(notice), status)
   notices.text()
 }
-
-pub const everything = WaitOptions { stops: true, continues: true }
 
 // Waits, and returns the answer in words.
 pub fn wait(

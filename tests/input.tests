@@ -1,7 +1,7 @@
 import jobcontrol { Actions, JobControl, Pid, Refusal }
+import ./common { ignore, no_notices }
 import ./helpers {
-  Notices, bring_forward, console, exit, log_in, no_notices, signal_job, signal_one, start_command,
-  wait,
+  Notices, bring_forward, console, exit, log_in, signal_job, signal_one, start_command, wait,
 }
 
 // Returns the input that a read got, or else the notices that it caused.
@@ -63,7 +63,7 @@ test "one login's input never reaches the next, nor the next one's the first" {
   var jobs = JobControl.new(8)
   first = log_in(edit jobs)
   _ = jobs.type_in(console, "secret")
-  jobs.hang_up(console, _ => {})
+  jobs.hang_up(console, ignore)
   expect jobs.type_in(console, "more") fails :no_session
 
   second = log_in(edit jobs)
@@ -76,7 +76,7 @@ test "a signal key discards unread input" {
   var jobs = JobControl.new(8)
   shell = log_in(edit jobs)
   _ = jobs.type_in(console, "rm notes")
-  jobs.press(console, :interrupt, _ => {})
+  jobs.press(console, :interrupt, ignore)
   expect read(edit jobs, shell) == "(empty)"
 }
 

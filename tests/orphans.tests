@@ -1,5 +1,6 @@
 import jobcontrol { JobControl, Pid }
-import ./helpers { Notices, exit, no_notices, signal_job, start_job }
+import ./common { ignore, no_notices, start_job }
+import ./helpers { Notices, exit, signal_job }
 
 const login = Pid(1)
 const shell = Pid(2)
@@ -92,6 +93,6 @@ test "a stopped process stays stopped if its group was an orphan all along" {
   var jobs = JobControl.new(8)
   leader = jobs.spawn()
   child = jobs.fork(leader)
-  jobs.signal_process(child, :stop, _ => {})
+  jobs.signal_process(child, :stop, ignore)
   expect exit(edit jobs, leader) == "" and jobs.process(child)?.state == :stopped
 }

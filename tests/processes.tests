@@ -1,5 +1,6 @@
 import jobcontrol { Actions, JobControl, Pid, ProcessInfo }
-import ./helpers { children, exit, members, no_notices }
+import ./common { no_notices }
+import ./helpers { children, exit, members }
 
 const first_process = ProcessInfo {
   parent: none,

@@ -1,5 +1,6 @@
 import jobcontrol { Actions, JobControl, Signal }
-import ./helpers { exit, signal_job, start_job }
+import ./common { start_job }
+import ./helpers { exit, signal_job }
 
 test "a job stops once and resumes once" {
   var jobs = JobControl.new(8)

@@ -2,7 +2,8 @@ import jobcontrol {
   Action, Actions, Collected, JobControl, Pid, Signal, SignalKey, WaitOptions, WaitTarget,
 }
 import random { Rng }
-import ./agreement { make_call, pick }
+import ./agreement { make_call }
+import ./common { ignore, pick, random_options }
 import ./helpers { bring_forward, console, log_in, start_command }
 import ./kernel { Kernel, Repeat, Sleeper }
 import ./plain { Call }
@@ -73,7 +74,7 @@ test "no repeat is refused for being stopped, and no running sleeper misses anyt
 // Tries the call on a copy. A reader mustn't find input, and a wait has to find nothing yet.
 fn is_rightly_asleep(jobs: JobControl, sleeper: Sleeper) -> Bool {
   var trial = copy jobs, choice: Pid? = none
-  answer = make_call(edit trial, sleeper.call, edit choice, _ => {}) catch _ {
+  answer = make_call(edit trial, sleeper.call, edit choice, ignore) catch _ {
     return sleeper.call is :read(_, _, _)
   }
 
@@ -86,7 +87,7 @@ fn random_call(edit rng: Rng, kernel: Kernel) -> Call {
   parent = kernel.jobs.process(pid)?.parent else other
   group = kernel.jobs.process(other)?.group else other.own_group()
   target = pick(edit rng, [WaitTarget.any_child, :child(pid), :group(group)])
-  options = WaitOptions { stops: rng.chance(0.5), continues: rng.chance(0.5) }
+  options = random_options(edit rng)
 
   match rng.below(65) {
     0 => :spawn

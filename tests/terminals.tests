@@ -1,7 +1,6 @@
 import jobcontrol { JobControl, TerminalInfo }
-import ./helpers {
-  Notices, bring_forward, console, exit, log_in, no_notices, signal_job, start_command,
-}
+import ./common { ignore, no_notices }
+import ./helpers { Notices, bring_forward, console, exit, log_in, signal_job, start_command }
 
 const free = TerminalInfo { session: none, foreground: none, stops_writers: false, unread_bytes: 0 }
 
@@ -116,7 +115,7 @@ test "only a terminal's own session may write to it or change it, and not after 
   shell = log_in(edit jobs)
   var outsider = jobs.spawn()
   if each(false, true) {
-    jobs.hang_up(console, _ => {})
+    jobs.hang_up(console, ignore)
     outsider = shell
   }
 
@@ -127,10 +126,10 @@ test "only a terminal's own session may write to it or change it, and not after 
 test "a leader that outlives a dropped line can take the terminal again, until another does" {
   var jobs = JobControl.new(8)
   shell = log_in(edit jobs)
-  jobs.hang_up(console, _ => {})
+  jobs.hang_up(console, ignore)
   expect jobs.acquire_terminal(shell, console) succeeds
 
-  jobs.hang_up(console, _ => {})
+  jobs.hang_up(console, ignore)
   _ = log_in(edit jobs)
   expect jobs.acquire_terminal(shell, console) fails :terminal_taken
 }

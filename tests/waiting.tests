@@ -1,7 +1,7 @@
 import jobcontrol { JobControl, Pid, Refusal, Signal, WaitOptions, WaitTarget }
+import ./common { everything, ignore, no_notices, start_job }
 import ./helpers {
-  Notices, bring_forward, console, everything, exit, log_in, no_notices, signal_job, signal_one,
-  start_command, start_job, wait,
+  Notices, bring_forward, console, exit, log_in, signal_job, signal_one, start_command, wait,
 }
 
 const stops = WaitOptions { stops: true }
@@ -106,12 +106,12 @@ test "a stop keeps the signal that caused it, and a hangup's continue is a chang
   var jobs = JobControl.new(8), buffer = [u8(0); 4]
   shell = log_in(edit jobs)
   job = start_command(edit jobs, shell)
-  expect jobs.read(job, console, edit buffer, _ => {}) == :signaled
+  expect jobs.read(job, console, edit buffer, ignore) == :signaled
   expect signal_one(edit jobs, job, :stop) == ""
   expect wait(edit jobs, shell, :child(job), everything) == "2 stopped by SIGTTIN"
 
   bring_forward(edit jobs, shell, job)
-  jobs.hang_up(console, _ => {})
+  jobs.hang_up(console, ignore)
   expect wait(edit jobs, shell, :child(job), everything) == "2 continued"
 }
 
