@@ -3,12 +3,13 @@
 
 import jobcontrol {
   Action, Actions, GroupId, JobControl, Notice, Pid, Refusal, Signal, SignalKey, TerminalId,
-  WaitOptions, have_same_records,
+  have_same_records,
 }
 import random { Rng }
+import ./calls { Answer, Call, make_call }
 import ./common { everything, pick, random_options }
 import ./helpers { children, members }
-import ./plain { Answer, Call, System, Terminal, input_capacity }
+import ./plain { System, Terminal, input_capacity }
 
 // With so few ids, calls often meet in the same group, and ids are soon reused.
 type MaxId = u32 where 3 <= it <= 8
@@ -16,70 +17,70 @@ type MaxId = u32 where 3 <= it <= 8
 const terminal_count = 2
 
 test "the package agrees with the plain version" (seed: u64, max_id: MaxId) {
-  var jobs = JobControl.new(max_id, terminal_count, input_capacity), rng = random.new(seed)
-  var system = System { max_id, terminals: List.filled(terminal_count, Terminal {}) }
-  for _ in 0..350 { step(edit jobs, edit system, random_call(edit rng, system)) }
+  var pair = Pair.new(max_id), rng = random.new(seed)
+  for _ in 0..350 { pair.step(random_call(edit rng, pair.system)) }
 }
 
 // Calls of every kind seldom leave one parent with many changes, so these only make and collect
 // them.
 test "the two agree on the order of one parent's changes" (seed: u64) {
-  var jobs = JobControl.new(12, terminal_count, input_capacity), rng = random.new(seed)
-  var system = System { max_id: 12, terminals: List.filled(terminal_count, Terminal {}) }
-  step(edit jobs, edit system, :spawn)
-  for _ in 0..200 {
-    step(edit jobs, edit system, random_family_call(edit rng, system))
-  }
+  var pair = Pair.new(12), rng = random.new(seed)
+  pair.step(:spawn)
+  for _ in 0..200 { pair.step(random_family_call(edit rng, pair.system)) }
 }
 
 // A run of waits for one group has to stay right, whatever comes between them.
 test "the two agree on runs of waits for a group" (seed: u64) {
-  var jobs = JobControl.new(12, terminal_count, input_capacity), rng = random.new(seed)
-  var system = System { max_id: 12, terminals: List.filled(terminal_count, Terminal {}) }
-  step(edit jobs, edit system, :spawn)
+  var pair = Pair.new(12), rng = random.new(seed)
+  pair.step(:spawn)
   for _ in 0..5 {
     group = GroupId(u32(1 + rng.below(3)))
     for _ in 0..30 {
-      step(edit jobs, edit system, random_family_call(edit rng, system))
+      pair.step(random_family_call(edit rng, pair.system))
       options = random_options(edit rng)
-      if rng.chance(0.3) {
-        step(edit jobs, edit system, :wait(1, :group(group), options))
-      }
+      if rng.chance(0.3) { pair.step(:wait(1, :group(group), options)) }
     }
   }
 }
 
 // Calls of every kind seldom give up a member of a stopped job.
 test "the two agree on giving up children that are in jobs" (seed: u64) {
-  var jobs = JobControl.new(8, terminal_count, input_capacity), rng = random.new(seed)
-  var system = System { max_id: 8, terminals: List.filled(terminal_count, Terminal {}) }
-  for _ in 0..200 {
-    step(edit jobs, edit system, random_launcher_call(edit rng, system))
+  var pair = Pair.new(8), rng = random.new(seed)
+  for _ in 0..200 { pair.step(random_launcher_call(edit rng, pair.system)) }
+}
+
+// The package and the plain version, which have been given the same calls.
+type Pair { jobs: JobControl, system: System }
+
+fn Pair.new(max_id: u32) -> Pair {
+  Pair {
+    jobs: JobControl.new(max_id, terminal_count, input_capacity),
+    system: System { max_id, terminals: List.filled(terminal_count, Terminal {}) },
   }
 }
 
-fn step(edit jobs: JobControl, edit system: System, call: Call) {
-  before = copy jobs
+fn Pair.step(edit self, call: Call) {
+  before = copy @jobs
   var refusal: Refusal? = none, plain_refusal: Refusal? = none, choice: Pid? = none
   var notices = List<Notice>()
   var answer: Answer? = none, plain_answer: Answer? = none
   {
-    answer = make_call(edit jobs, call, edit choice, notice => notices.push(notice))
+    answer = make_call(edit @jobs, call, edit choice, notice => notices.push(notice))
   } catch e {
     refusal = e
   }
 
-  system.notices.clear()
-  { plain_answer = system.call(call, choice) } catch e { plain_refusal = e }
+  @system.notices.clear()
+  { plain_answer = @system.call(call, choice) } catch e { plain_refusal = e }
 
   expect (call, answer, refusal) == (call, plain_answer, plain_refusal)
 
-  expect (call, in_fixed_order(notices)) == (call, in_fixed_order(system.notices))
-  expect_hangups_first(jobs, notices)
+  expect (call, in_fixed_order(notices)) == (call, in_fixed_order(@system.notices))
+  expect_hangups_first(@jobs, notices)
   if refusal is none {
-    expect_same_state(jobs, system)
+    expect_same_state(@jobs, @system)
   } else {
-    expect have_same_records(jobs, before)
+    expect have_same_records(@jobs, before)
   }
 }
 
@@ -98,46 +99,6 @@ fn expect_hangups_first(jobs: JobControl, notices: [Notice]) {
       n => n.signal == :resume and jobs.process(n.process)?.group == group
     )
   }
-}
-
-pub fn make_call(edit jobs: JobControl, call: Call, edit choice: Pid?, notify: fn(Notice)) -> Answer
-    fails Refusal {
-  match call {
-    :spawn => choice = jobs.spawn()
-    :fork(parent) => choice = jobs.fork(parent)
-    :exec(pid) => jobs.exec(pid)
-    :exit(pid, status) => jobs.exit(pid, notify, status)
-    :reap(pid) => jobs.reap(pid)
-    :set_adopter(pid) => jobs.set_adopter(pid)
-    :give_up_child(caller, child) => jobs.give_up_child(caller, child, notify)
-    :wait(pid, target, options) => {
-      found = jobs.wait(pid, target, options)
-      choice = found?.child
-      return :collected(found)
-    }
-    :set_group(caller, target, group) => jobs.set_group(caller, target, group, notify)
-    :start_session(pid) => jobs.start_session(pid, notify)
-    :set_actions(pid, actions) => jobs.set_actions(pid, actions)
-    :signal_process(pid, signal) => jobs.signal_process(pid, signal, notify)
-    :signal_group(group, signal) => jobs.signal_group(group, signal, notify)
-    :acquire_terminal(pid, id) => jobs.acquire_terminal(pid, id)
-    :set_foreground(pid, id, group) => return :access(jobs.set_foreground(pid, id, group, notify))
-    :request_write(pid, id) => return :access(jobs.request_write(pid, id, notify))
-    :request_change(pid, id) => return :access(jobs.request_change(pid, id, notify))
-    :set_stops_writers(pid, id, is_on) =>
-      return :access(jobs.set_stops_writers(pid, id, is_on, notify))
-    :press(id, key) => jobs.press(id, key, notify)
-    :hang_up(id) => jobs.hang_up(id, notify)
-    :type_in(id, bytes) => return :kept(jobs.type_in(id, bytes))
-    :read(pid, id, size) => {
-      var buffer = List.filled(size, u8(0))
-      reading = jobs.read(pid, id, edit buffer, notify)
-      return :reading(reading, buffer)
-    }
-    :discard_input(pid, id) => return :access(jobs.discard_input(pid, id, notify))
-  }
-
-  :done
 }
 
 fn expect_same_state(jobs: JobControl, system: System) {

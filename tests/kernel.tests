@@ -2,8 +2,7 @@
 // two in step. It only knows what the package's answers and notices tell it.
 
 import jobcontrol { JobControl, Notice, Pid, Refusal, TerminalId }
-import ./agreement { make_call }
-import ./plain { Answer, Call }
+import ./calls { Answer, Call, make_call }
 
 // A call that has to be repeated. A process can have several, as its threads would.
 pub data Sleeper { pid: Pid, call: Call, is_due: Bool }

@@ -3,41 +3,9 @@
 
 import jobcontrol {
   Access, Action, Actions, Change, ChildChange, Collected, GroupId, GroupInfo, Notice, Pid,
-  ProcessInfo, Reading, Refusal, SessionId, Signal, SignalKey, State, TerminalId, TerminalInfo,
-  WaitOptions, WaitTarget,
+  ProcessInfo, Refusal, SessionId, Signal, State, TerminalId, TerminalInfo, WaitOptions, WaitTarget,
 }
-
-pub type Call =
-  | spawn
-  | fork(Pid)
-  | exec(Pid)
-  | exit(Pid, u32)
-  | reap(Pid)
-  | set_adopter(Pid)
-  | give_up_child(Pid, Pid)
-  | wait(Pid, WaitTarget, WaitOptions)
-  | set_group(Pid, Pid, GroupId)
-  | start_session(Pid)
-  | set_actions(Pid, Actions)
-  | signal_process(Pid, Signal)
-  | signal_group(GroupId, Signal)
-  | acquire_terminal(Pid, TerminalId)
-  | set_foreground(Pid, TerminalId, GroupId)
-  | request_write(Pid, TerminalId)
-  | request_change(Pid, TerminalId)
-  | set_stops_writers(Pid, TerminalId, Bool)
-  | press(TerminalId, SignalKey)
-  | hang_up(TerminalId)
-  | type_in(TerminalId, List<u8>)
-  | read(Pid, TerminalId, Size)
-  | discard_input(Pid, TerminalId)
-
-pub type Answer =
-  | done
-  | access(Access)
-  | kept(Size)
-  | reading(Reading, List<u8>)
-  | collected(Collected?)
+import ./calls { Answer, Call }
 
 pub data Terminal {
   session: SessionId? = none,

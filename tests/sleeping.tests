@@ -2,11 +2,10 @@ import jobcontrol {
   Action, Actions, Collected, JobControl, Pid, Signal, SignalKey, WaitOptions, WaitTarget,
 }
 import random { Rng }
-import ./agreement { make_call }
+import ./calls { Call, make_call }
 import ./common { ignore, pick, random_options }
 import ./helpers { bring_forward, console, log_in, start_command }
 import ./kernel { Kernel, Repeat, Sleeper }
-import ./plain { Call }
 
 // Shell 1's job 2 has the foreground, and was stopped by ^Z while it slept in a read.
 fn with_stopped_reader() -> Kernel {
