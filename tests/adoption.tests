@@ -1,6 +1,6 @@
 import jobcontrol { Pid }
 import ./common { everything, no_notices, start_job }
-import ./helpers { Notices, children, exit, init, signal_one, wait, with_init }
+import ./helpers { children, exit, init, notices_of, signal_one, wait, with_init }
 
 test "the adopter gets each child's change, and a stopped job is still hung up" {
   var jobs = with_init()
@@ -62,7 +62,7 @@ test "an adopter that's replaced keeps its children until it exits" {
 }
 
 test "no move makes an adopter the outside parent of a child that it adopted" {
-  var jobs = with_init(), notices = Notices {}
+  var jobs = with_init()
   shell = jobs.fork(init)
   adopted = jobs.fork(shell)
   _ = exit(edit jobs, shell)
@@ -73,8 +73,8 @@ test "no move makes an adopter the outside parent of a child that it adopted" {
   expect jobs.group(own.own_group())?.outside_parents == 1
 
   _ = signal_one(edit jobs, adopted, :suspend)
-  jobs.set_group(init, own, init.own_group(), notice => notices.add(notice))
-  expect notices.text() == "SIGHUP 3, SIGCONT 3 resumed, SIGCHLD 1"
+  expect notices_of(notify => jobs.set_group(init, own, init.own_group(), notify))
+    == "SIGHUP 3, SIGCONT 3 resumed, SIGCHLD 1"
 }
 
 test "a child that the adopter forks counts as usual, even with an adopted one's id" {

@@ -1,33 +1,31 @@
-import jobcontrol { Actions, JobControl, Notice, Signal }
+import jobcontrol { Actions, JobControl, Signal }
 import ./common { ignore, no_notices }
-import ./helpers { Notices, bring_forward, console, exit, log_in, start_command }
+import ./helpers { bring_forward, console, exit, log_in, press, read, signal_one, start_command }
 
 const blocks_all = Actions { suspend: :block, background_read: :block, background_write: :block }
 
 test "^Z doesn't stop a program that was started with SIGTSTP blocked" {
-  var jobs = JobControl.new(8), notices = Notices {}
+  var jobs = JobControl.new(8)
   shell = log_in(edit jobs)
   job = start_command(edit jobs, shell)
   bring_forward(edit jobs, shell, job)
   jobs.set_actions(job, blocks_all)
   jobs.exec(job)
-  jobs.press(console, :suspend, notice => notices.add(notice))
-  expect notices.text() == "SIGTSTP 2"
+  expect press(edit jobs, :suspend) == "SIGTSTP 2"
 }
 
 test "a member that blocks SIGTTIN still gets it when its job reads from the background" {
-  var jobs = JobControl.new(8), notices = Notices {}, buffer = [u8(0); 4]
+  var jobs = JobControl.new(8)
   reader = start_command(edit jobs, log_in(edit jobs))
   jobs.set_actions(jobs.fork(reader), blocks_all)
-  expect jobs.read(reader, console, edit buffer, notice => notices.add(notice)) == :signaled
-  expect notices.text() == "SIGTTIN 3, SIGTTIN 2 stopped, SIGCHLD 1"
+  expect read(edit jobs, reader) == "SIGTTIN 3, SIGTTIN 2 stopped, SIGCHLD 1"
 }
 
 type Step = fork | exec | lose_parent | lose_foreground | stop_and_resume
 
 // A mask outlasts all these steps, so none of them can change what it does.
 test "a blocked signal never stops a process, and is never lost" (steps: List<Step>) {
-  var jobs = JobControl.new(u32(steps.size + 2)), notices = Notices {}
+  var jobs = JobControl.new(u32(steps.size + 2))
   shell = log_in(edit jobs)
   var pid = start_command(edit jobs, shell)
   group = pid.own_group()
@@ -52,8 +50,7 @@ test "a blocked signal never stops a process, and is never lost" (steps: List<St
   }
 
   signal = each(Signal.suspend, Signal.background_read, Signal.background_write)
-  jobs.signal_process(pid, signal, notice => notices.add(notice))
-  expect notices.all == [Notice { process: pid, signal, change: :unchanged }]
+  expect signal_one(edit jobs, pid, signal) == "{signal.posix_name} {pid}"
 
   // Nor does the terminal signal for it. It lets the process change settings, and refuses a read.
   expect jobs.request_change(pid, console, no_notices) == :granted

@@ -1,12 +1,10 @@
 import jobcontrol { JobControl, Pid, Refusal, WaitOptions }
 import ./common { everything, no_notices, start_job }
-import ./helpers { Notices, children, exit, init, signal_one, wait, with_init }
+import ./helpers { children, exit, init, notices_of, signal_one, wait, with_init }
 
 // Gives up a child, and returns the notices.
 fn give_up(edit jobs: JobControl, caller: Pid, child: Pid) -> Text {
-  var notices = Notices {}
-  jobs.give_up_child(caller, child, notice => notices.add(notice))
-  notices.text()
+  notices_of(notify => jobs.give_up_child(caller, child, notify))
 }
 
 test "a running child that's given up carries on, and the adopter collects its exit" {

@@ -1,5 +1,6 @@
 import jobcontrol {
-  Actions, GroupId, JobControl, Notice, Pid, Signal, TerminalId, WaitOptions, WaitTarget,
+  Access, Actions, GroupId, JobControl, Notice, Pid, Reading, Refusal, Signal, SignalKey,
+  TerminalId, WaitOptions, WaitTarget,
 }
 import ./common { no_notices, start_job }
 
@@ -15,39 +16,35 @@ pub fn members(jobs: JobControl, group: GroupId) -> List<Pid> {
   found.sorted()
 }
 
+// Makes a call, and returns its notices in order, as in "SIGHUP 2, SIGCONT 2 resumed".
+pub fn notices_of(call: fn(fn(Notice)) fails Refusal) -> Text fails Refusal {
+  var notices = List<Text>()
+  call(notice => {
+    change = if notice.change == :unchanged { "" } else { " {notice.change.name}" }
+    notices.push("{notice.signal.posix_name} {notice.process}{change}")
+  })
+
+  notices.join(", ")
+}
+
+// The same for a request to use a terminal, which has to be answered with :signaled.
+pub fn signaled_by(request: fn(fn(Notice)) -> Access fails Refusal) -> Text fails Refusal {
+  notices_of(notify => { expect request(notify) == :signaled })
+}
+
 // Sends a signal to a group, and returns the notices.
 pub fn signal_job(edit jobs: JobControl, leader: Pid, signal: Signal) -> Text {
-  var notices = Notices {}
-  jobs.signal_group(leader.own_group(), signal, notice => notices.add(notice))
-  notices.text()
+  notices_of(notify => jobs.signal_group(leader.own_group(), signal, notify))
 }
 
 // Sends a signal to one process, and returns the notices.
 pub fn signal_one(edit jobs: JobControl, pid: Pid, signal: Signal) -> Text {
-  var notices = Notices {}
-  jobs.signal_process(pid, signal, notice => notices.add(notice))
-  notices.text()
-}
-
-// Collects notices. It prints as "SIGHUP 2, SIGCONT 2 resumed".
-pub data Notices { all: List<Notice> = [] }
-
-pub fn Notices.add(edit self, notice: Notice) { @all.push(notice) }
-
-pub fn Notices.text(self) -> Text {
-  @all
-    .map(notice => {
-      change = if notice.change == :unchanged { "" } else { " {notice.change.name}" }
-      "{notice.signal.posix_name} {notice.process}{change}"
-    })
-    .join(", ")
+  notices_of(notify => jobs.signal_process(pid, signal, notify))
 }
 
 // Ends a process, and returns the notices.
 pub fn exit(edit jobs: JobControl, pid: Pid, status: u32 = 0) -> Text {
-  var notices = Notices {}
-  jobs.exit(pid, notice => notices.add(notice), status)
-  notices.text()
+  notices_of(notify => jobs.exit(pid, notify, status))
 }
 
 // Waits, and returns the answer in words.
@@ -93,4 +90,20 @@ pub fn start_command(edit jobs: JobControl, shell: Pid) -> Pid {
 
 pub fn bring_forward(edit jobs: JobControl, shell: Pid, leader: Pid) {
   expect jobs.set_foreground(shell, console, leader.own_group(), no_notices) == :granted
+}
+
+// Returns the input that a read got, or else the notices that it caused.
+pub fn read(edit jobs: JobControl, pid: Pid) -> Text {
+  var buffer = [u8(0); 16], reading: Reading = :empty
+  notices = notices_of(notify => reading = jobs.read(pid, console, edit buffer, notify))
+  match reading {
+    :received(size) => buffer[..size].utf8_lossy()
+    :empty => "(empty)"
+    :signaled => notices
+  }
+}
+
+// Presses a key at the console, and returns the notices.
+pub fn press(edit jobs: JobControl, key: SignalKey) -> Text {
+  notices_of(notify => jobs.press(console, key, notify))
 }

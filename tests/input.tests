@@ -1,17 +1,8 @@
-import jobcontrol { Actions, JobControl, Pid, Refusal }
+import jobcontrol { Actions, JobControl, Refusal }
 import ./common { ignore, no_notices }
 import ./helpers {
-  Notices, bring_forward, console, exit, log_in, signal_job, signal_one, start_command, wait,
-}
-
-// Returns the input that a read got, or else the notices that it caused.
-fn read(edit jobs: JobControl, pid: Pid) -> Text {
-  var buffer = [u8(0); 16], notices = Notices {}
-  match jobs.read(pid, console, edit buffer, notice => notices.add(notice)) {
-    :received(size) => buffer[..size].utf8_lossy()
-    :empty => "(empty)"
-    :signaled => notices.text()
-  }
+  bring_forward, console, exit, log_in, read, signal_job, signal_one, signaled_by, start_command,
+  wait,
 }
 
 test "a background reader stops its whole group, and gets its input once it has the foreground" {
@@ -100,12 +91,12 @@ test "a shell can discard what was typed for a job that exited without reading i
 }
 
 test "a discard that isn't granted loses no input" {
-  var jobs = JobControl.new(8), notices = Notices {}
+  var jobs = JobControl.new(8)
   shell = log_in(edit jobs)
   job = start_command(edit jobs, shell)
   _ = jobs.type_in(console, "ls")
-  expect jobs.discard_input(job, console, notice => notices.add(notice)) == :signaled
-  expect notices.text() == "SIGTTOU 2 stopped, SIGCHLD 1"
+  expect signaled_by(notify => jobs.discard_input(job, console, notify))
+    == "SIGTTOU 2 stopped, SIGCHLD 1"
   expect jobs.discard_input(jobs.spawn(), console, no_notices) fails :not_own_terminal
 
   jobs.set_actions(shell, Actions {})

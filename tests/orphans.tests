@@ -1,6 +1,6 @@
 import jobcontrol { JobControl, Pid }
 import ./common { ignore, no_notices, start_job }
-import ./helpers { Notices, exit, signal_job }
+import ./helpers { exit, notices_of, signal_job }
 
 const login = Pid(1)
 const shell = Pid(2)
@@ -55,17 +55,17 @@ test "a member that has exited doesn't keep its group from being orphaned" {
 }
 
 test "a job is orphaned when its parent leaves the session" {
-  var jobs = with_stopped_job(), notices = Notices {}
+  var jobs = with_stopped_job()
   jobs.set_group(shell, shell, login.own_group(), no_notices)
-  jobs.start_session(shell, notice => notices.add(notice))
-  expect notices.text() == "SIGHUP 3, SIGCONT 3 resumed, SIGCHLD 2"
+  expect notices_of(notify => jobs.start_session(shell, notify))
+    == "SIGHUP 3, SIGCONT 3 resumed, SIGCHLD 2"
 }
 
 test "a job is orphaned when its last outside parent joins it" {
-  var jobs = with_stopped_job(), notices = Notices {}
+  var jobs = with_stopped_job()
   expect exit(edit jobs, login) == ""
-  jobs.set_group(shell, shell, job.own_group(), notice => notices.add(notice))
-  expect notices.text() == "SIGHUP 2, SIGHUP 3, SIGCONT 2, SIGCONT 3 resumed, SIGCHLD 2"
+  expect notices_of(notify => jobs.set_group(shell, shell, job.own_group(), notify))
+    == "SIGHUP 2, SIGHUP 3, SIGCONT 2, SIGCONT 3 resumed, SIGCHLD 2"
 }
 
 test "a move that swaps one outside parent for another hangs up nobody" {

@@ -1,6 +1,8 @@
 import jobcontrol { JobControl, TerminalInfo }
 import ./common { ignore, no_notices }
-import ./helpers { Notices, bring_forward, console, exit, log_in, signal_job, start_command }
+import ./helpers {
+  bring_forward, console, exit, log_in, notices_of, press, signal_job, signaled_by, start_command,
+}
 
 const free = TerminalInfo { session: none, foreground: none, stops_writers: false, unread_bytes: 0 }
 
@@ -25,12 +27,12 @@ test "the foreground can't be taken by another session, or given to one" {
 }
 
 test "a background job that grabs the foreground is stopped, or refused if it's orphaned" {
-  var jobs = JobControl.new(8), notices = Notices {}
+  var jobs = JobControl.new(8)
   shell = log_in(edit jobs)
   job = start_command(edit jobs, shell)
   child = jobs.fork(job)
-  expect jobs.set_foreground(job, console, job.own_group(), n => notices.add(n)) == :signaled
-  expect notices.text() == "SIGTTOU 3 stopped, SIGCHLD 2, SIGTTOU 2 stopped, SIGCHLD 1"
+  expect signaled_by(notify => jobs.set_foreground(job, console, job.own_group(), notify))
+    == "SIGTTOU 3 stopped, SIGCHLD 2, SIGTTOU 2 stopped, SIGCHLD 1"
 
   _ = signal_job(edit jobs, job, :resume)
   expect exit(edit jobs, job) == "SIGCHLD 1"
@@ -39,13 +41,12 @@ test "a background job that grabs the foreground is stopped, or refused if it's 
 }
 
 test "keys only signal the foreground" {
-  var jobs = JobControl.new(8), notices = Notices {}
+  var jobs = JobControl.new(8)
   shell = log_in(edit jobs)
   _ = start_command(edit jobs, shell)
   bring_forward(edit jobs, shell, start_command(edit jobs, shell))
-  jobs.press(console, :interrupt, n => notices.add(n))
-  jobs.press(console, :suspend, n => notices.add(n))
-  expect notices.text() == "SIGINT 3, SIGTSTP 3 stopped, SIGCHLD 1"
+  expect press(edit jobs, :interrupt) == "SIGINT 3"
+  expect press(edit jobs, :suspend) == "SIGTSTP 3 stopped, SIGCHLD 1"
 }
 
 test "a new job with an old one's id doesn't get its foreground" {
@@ -71,12 +72,12 @@ test "a stopped foreground job is hung up once, though its leader's exit also or
 }
 
 test "a dropped line hangs up the foreground and the leader, whose exit reaches the stopped jobs" {
-  var jobs = JobControl.new(8), notices = Notices {}
+  var jobs = JobControl.new(8)
   shell = log_in(edit jobs)
   _ = signal_job(edit jobs, start_command(edit jobs, shell), :stop)
   bring_forward(edit jobs, shell, start_command(edit jobs, shell))
-  jobs.hang_up(console, n => notices.add(n))
-  expect notices.text() == "SIGHUP 3, SIGCONT 3, SIGHUP 1, SIGCONT 1"
+  expect notices_of(notify => jobs.hang_up(console, notify))
+    == "SIGHUP 3, SIGCONT 3, SIGHUP 1, SIGCONT 1"
   expect jobs.terminal(console) == free
   jobs.hang_up(console, no_notices)
 
@@ -87,24 +88,24 @@ test "a dropped line hangs up the foreground and the leader, whose exit reaches 
 }
 
 test "a leader in the foreground hears of a dropped line once" {
-  var jobs = JobControl.new(8), notices = Notices {}
+  var jobs = JobControl.new(8)
   _ = log_in(edit jobs)
-  jobs.hang_up(console, n => notices.add(n))
-  expect notices.text() == "SIGHUP 1, SIGCONT 1"
+  expect notices_of(notify => jobs.hang_up(console, notify)) == "SIGHUP 1, SIGCONT 1"
 }
 
 test "the background may write until the terminal stops writers, but may never change settings" {
-  var jobs = JobControl.new(8), notices = Notices {}
+  var jobs = JobControl.new(8)
   shell = log_in(edit jobs)
   writer = start_command(edit jobs, shell)
   editor = start_command(edit jobs, shell)
   expect jobs.request_write(writer, console, no_notices) == :granted
-  expect jobs.request_change(editor, console, n => notices.add(n)) == :signaled
+  expect signaled_by(notify => jobs.request_change(editor, console, notify))
+    == "SIGTTOU 3 stopped, SIGCHLD 1"
 
   expect jobs.set_stops_writers(shell, console, true, no_notices) == :granted
   expect jobs.request_write(shell, console, no_notices) == :granted
-  expect jobs.request_write(writer, console, n => notices.add(n)) == :signaled
-  expect notices.text() == "SIGTTOU 3 stopped, SIGCHLD 1, SIGTTOU 2 stopped, SIGCHLD 1"
+  expect signaled_by(notify => jobs.request_write(writer, console, notify))
+    == "SIGTTOU 2 stopped, SIGCHLD 1"
 
   _ = exit(edit jobs, shell)
   expect jobs.terminal(console) == free

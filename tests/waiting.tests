@@ -1,7 +1,7 @@
 import jobcontrol { JobControl, Pid, Refusal, Signal, WaitOptions, WaitTarget }
 import ./common { everything, ignore, no_notices, start_job }
 import ./helpers {
-  Notices, bring_forward, console, exit, log_in, signal_job, signal_one, start_command, wait,
+  bring_forward, console, exit, log_in, press, signal_job, signal_one, start_command, wait,
 }
 
 const stops = WaitOptions { stops: true }
@@ -16,15 +16,14 @@ fn with_children(count: Int) -> JobControl {
 }
 
 test "a shell learns that its job stopped, continued and exited" {
-  var jobs = JobControl.new(8), notices = Notices {}
+  var jobs = JobControl.new(8)
   shell = jobs.spawn()
   jobs.acquire_terminal(shell, console)
   job = start_job(edit jobs, shell)
   bring_forward(edit jobs, shell, job)
   expect wait(edit jobs, shell, :any_child) == "nothing yet"
 
-  jobs.press(console, :suspend, notice => notices.add(notice))
-  expect notices.text() == "SIGTSTP 2 stopped, SIGCHLD 1"
+  expect press(edit jobs, :suspend) == "SIGTSTP 2 stopped, SIGCHLD 1"
   expect wait(edit jobs, shell, :any_child) == "nothing yet"
   expect wait(edit jobs, shell, :any_child, stops) == "2 stopped by SIGTSTP"
   expect wait(edit jobs, shell, :any_child, stops) == "nothing yet"
