@@ -86,3 +86,17 @@ test "a child that the adopter forks counts as usual, even with an adopted one's
   expect start_job(edit jobs, init) == adopted
   expect jobs.group(adopted.own_group())?.outside_parents == 1
 }
+
+test "a wait for a group finds an adopted exit that's older than one that it passed over" {
+  var jobs = with_init()
+  expect [start_job(edit jobs, init), jobs.fork(init), jobs.fork(2)] == [2, 3, 4]
+  _ = exit(edit jobs, 4, status: 9)
+  _ = exit(edit jobs, 3, status: 5)
+  expect wait(edit jobs, init, :group(2)) == "nothing yet"
+
+  expect exit(edit jobs, 2) == "SIGCHLD 1, SIGCHLD 1"
+  expect wait(edit jobs, init, :child(2)) == "2 exited with 0"
+  expect wait(edit jobs, init, :group(2)) == "4 exited with 9"
+  expect jobs.wait(init, :group(2)) fails :no_such_child
+  expect wait(edit jobs, init, :any_child) == "3 exited with 5"
+}

@@ -73,6 +73,15 @@ pub fn with_init(max_id: u32 = 8) -> JobControl {
 
 pub const console = TerminalId(0)
 
+// Process 1 has the console and the foreground, and its child 2 has a group of its own.
+pub fn with_background_job() -> JobControl {
+  var jobs = JobControl.new(8)
+  shell = jobs.spawn()
+  jobs.acquire_terminal(shell, console)
+  _ = start_job(edit jobs, shell)
+  jobs
+}
+
 // Starts a shell on the console. Like a real one, it can take the foreground back from its jobs.
 pub fn log_in(edit jobs: JobControl) -> Pid {
   shell = jobs.spawn()
@@ -93,9 +102,9 @@ pub fn bring_forward(edit jobs: JobControl, shell: Pid, leader: Pid) {
 }
 
 // Returns the input that a read got, or else the notices that it caused.
-pub fn read(edit jobs: JobControl, pid: Pid) -> Text {
+pub fn read(edit jobs: JobControl, pid: Pid, terminal: TerminalId = console) -> Text {
   var buffer = [u8(0); 16], reading: Reading = :empty
-  notices = notices_of(notify => reading = jobs.read(pid, console, edit buffer, notify))
+  notices = notices_of(notify => reading = jobs.read(pid, terminal, edit buffer, notify))
   match reading {
     :received(size) => buffer[..size].utf8_lossy()
     :empty => "(empty)"

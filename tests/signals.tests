@@ -1,6 +1,6 @@
 import jobcontrol { Actions, JobControl, Signal }
-import ./common { start_job }
-import ./helpers { exit, signal_job }
+import ./common { everything, start_job }
+import ./helpers { exit, signal_job, signal_one, wait, with_background_job }
 
 test "a job stops once and resumes once" {
   var jobs = JobControl.new(8)
@@ -61,4 +61,14 @@ test "SIGCHLD leaves a stopped parent stopped, whether a child or the kernel cau
   expect signal_job(edit jobs, job, :stop) == "SIGSTOP 2 stopped, SIGCHLD 1"
   expect signal_job(edit jobs, job, :child_changed) == "SIGCHLD 2"
   expect jobs.process(each(shell, job))?.state == :stopped
+}
+
+test "a hangup that the kernel sends comes alone, and leaves a stopped job stopped" {
+  var jobs = with_background_job()
+  _ = signal_one(edit jobs, 2, :stop)
+  expect signal_job(edit jobs, 2, :hangup) == "SIGHUP 2"
+  expect jobs.process(2)?.state == :stopped
+  for answer in ["2 stopped by SIGSTOP", "nothing yet"] {
+    expect wait(edit jobs, 1, :any_child, everything) == answer
+  }
 }

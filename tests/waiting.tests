@@ -101,6 +101,34 @@ test "a child that joins a job that's being collected keeps its place in line" {
   expect wait(edit jobs, 1, :group(4)) == "5 exited with 0"
 }
 
+test "changes that a wait for a group passed over can be replaced, and are still collected" {
+  var jobs = with_children(3)
+  jobs.set_group(1, 4, 4, no_notices)
+  for child in [Pid(2), 3] { _ = signal_one(edit jobs, child, :stop) }
+  expect wait(edit jobs, 1, :group(4), stops) == "nothing yet"
+
+  _ = signal_one(edit jobs, 3, :resume)
+  _ = signal_one(edit jobs, 4, :stop)
+  expect wait(edit jobs, 1, :group(4), stops) == "4 stopped by SIGSTOP"
+  for answer in ["2 stopped by SIGSTOP", "3 continued", "nothing yet"] {
+    expect wait(edit jobs, 1, :group(1), everything) == answer
+  }
+}
+
+test "a wait for a group finds a new member that has the id of a child that it passed over" {
+  var jobs = JobControl.new(3)
+  expect [jobs.spawn(), jobs.fork(1), start_job(edit jobs, 1)] == [1, 2, 3]
+  _ = exit(edit jobs, 2, status: 1)
+  expect wait(edit jobs, 1, :group(3)) == "nothing yet"
+
+  jobs.reap(2)
+  expect jobs.fork(1) == 2
+  jobs.set_group(1, 2, 3, no_notices)
+  expect wait(edit jobs, 1, :group(3)) == "nothing yet"
+  _ = exit(edit jobs, 2, status: 6)
+  expect wait(edit jobs, 1, :group(3)) == "2 exited with 6"
+}
+
 test "a stop keeps the signal that caused it, and a hangup's continue is a change" {
   var jobs = JobControl.new(8), buffer = [u8(0); 4]
   shell = log_in(edit jobs)
