@@ -7,7 +7,7 @@ pub fn have_same_records(a: JobControl, b: JobControl) -> Bool {
     last_free,
     terminals,
     changes,
-    child_guesses,
+    bookmarks,
     adopter,
     members: _,
     children: _,
@@ -24,8 +24,7 @@ pub fn have_same_records(a: JobControl, b: JobControl) -> Bool {
     and a.tables.terminals == terminals
     and a.tables.changes.slots == changes.slots
     and a.tables.changes.queues == changes.queues
-    and a.tables.changes.bookmarks == changes.bookmarks
-    and a.tables.child_guesses == child_guesses
+    and a.tables.bookmarks == bookmarks
     and a.tables.adopter == adopter
     and (a.tables.first_free, a.tables.last_free) == (first_free, last_free)
 }

@@ -14,9 +14,10 @@ import ./proofs/tally { Tally, bounds, emptiness, has_room, matches_search }
 import ./src/byte_queue { ByteQueue }
 
 part src/ids, src/processes, src/groups, src/orphans, src/signals, src/terminals, src/input
-part src/changes, src/waiting, src/adoption
+part src/changes, src/waiting, src/bookmarks, src/adoption
 part src/terms, src/valid, proofs/mirror, proofs/rules, proofs/hangups
 part proofs/exits, proofs/moves, proofs/queues, proofs/reports, proofs/waits, proofs/giving_up
+part proofs/bookmarks
 
 // Processes, groups and sessions share one range of numbers, starting at 1. A group or a session
 // has the number of the process that started it.
@@ -64,8 +65,8 @@ type Tables {
   last_free: Pid = no_process,
   terminals: List<Terminal>,
   changes: Changes,
-  // Indexed by a parent's id. It's where has_child_in last stopped, and may no longer be a child.
-  child_guesses: List<Pid>,
+  // Indexed by a parent's id.
+  bookmarks: List<Bookmark>,
   adopter: Pid = no_process,
   // These models are only for the proofs, and hold nothing at run time.
   members: ProofOnly<Lists>,
@@ -192,7 +193,7 @@ pub fn JobControl.new(
     entries: List.filled(Int(max_id) + 1, Entry {}),
     terminals: List.filled(terminal_count, Terminal { input: ByteQueue.new(input_capacity) }),
     changes: Changes.new(max_id),
-    child_guesses: List.filled(Int(max_id) + 1, no_process),
+    bookmarks: List.filled(Int(max_id) + 1, Bookmark {}),
     members: proof_only(Lists.empty(max_id + 1)),
     children: proof_only(Lists.empty(max_id + 1)),
     free_ids: proof_only(Lists.empty(max_id + 1)),

@@ -108,7 +108,7 @@ spec fn Tables.has_stranded(self, before: Tables, group: Int) -> Bool {
 proof fn quiet_step(before: Tables, after: Tables) {
   require after.stops_are_counted(),
     after.notices == before.notices,
-    after.changes.differs_only_in_bookmarks(before.changes)
+    identical(after.changes, before.changes)
   require every pid: u32 {
     not after.living.has(pid) or (after.stopped.at(pid) == 0) == (before.stopped.at(pid) == 0)
   }

@@ -22,9 +22,9 @@ spec fn Tables.mirrors_models(self) -> Bool {
     and @stopped.at(0) == 0
     and @looked_after.size() == size
     and @changes.size() == size
-    and @child_guesses.size == size
+    and @bookmarks.size == size
     and @records_mirror_models()
-    and has_passed_no_member(@changes, @members)
+    and bookmarks_are_true(@bookmarks, @changes, @members)
 }
 
 spec fn Tables.records_mirror_models(self) -> Bool {

@@ -100,41 +100,3 @@ spec fn are_linked(slots: [Slot], queues: [Queue], times: Times) -> Bool {
       }
     }
 }
-
-// A bookmark only names a child that's in its own queue.
-spec fn are_in_their_queues(bookmarks: [Bookmark], slots: [Slot]) -> Bool {
-  opaque
-  bookmarks.size == slots.size * kind_count and every number, bookmark in bookmarks {
-    child = u32(bookmark.last_passed)
-    child == 0 or (child < slots.size and slots[child].queue() == number)
-  }
-}
-
-// The group whose waits have passed over a child's change, or no_group.
-spec fn Changes.passed_by(self, child: u32) -> GroupId {
-  opaque
-
-  claim result == no_group or @at(child).parent != no_process
-
-  slot = @slots.get(child) else return no_group
-  Bookmark { group, last_passed } = @bookmarks.get(slot.queue()) else return no_group
-  if last_passed != no_process and @at(child).time <= @at(u32(last_passed)).time {
-    group
-  } else {
-    no_group
-  }
-}
-
-// Whether every change that has been passed over had been already, by the same group's waits.
-spec fn Changes.has_passed_no_more(self, before: Changes) -> Bool {
-  every child: u32 {
-    @passed_by(child) == no_group or @passed_by(child) == before.passed_by(child)
-  }
-}
-
-spec fn Changes.differs_only_in_bookmarks(self, before: Changes) -> Bool {
-  @slots == before.slots
-    and @queues == before.queues
-    and identical(@times, before.times)
-    and every child: u32 { @at(child) == before.at(child) }
-}

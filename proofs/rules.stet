@@ -190,7 +190,7 @@ proof fn reap_keeps_rules(before: Tables, after: Tables, pid: u32) {
     ..before,
     entries: after.entries,
     changes: after.changes,
-    child_guesses: after.child_guesses,
+    bookmarks: after.bookmarks,
     members: before.members.without(pid),
     children: if before.parent_of(pid) == 0 {
       before.children
@@ -247,7 +247,7 @@ proof fn move_keeps_rules(before: Tables, after: Tables, pid: u32, to: u32, sess
   require identical(after, Tables {
     ..before,
     entries: after.entries,
-    changes: after.changes,
+    bookmarks: after.bookmarks,
     members: before.members.without(pid).with_first(to, pid),
     sessions: if before.sessions.at(to) == 0 {
       before.sessions.with_item(to, session)

@@ -51,17 +51,3 @@ spec fn Tables.has_none_below(
     not (kind < limit and options.asks_for(kind) and @offers(child, parent, target, kind))
   }
 }
-
-// No wait for a group has passed over the change of a child that's now in it.
-spec fn has_passed_no_member(changes: Changes, members: Lists) -> Bool {
-  opaque
-  every child: u32 {
-    changes.passed_by(child) == no_group or u32(changes.passed_by(child)) != members.at(child).list
-  }
-}
-
-// What a wait's search does.
-spec fn Tables.has_only_searched(self, before: Tables) -> Bool {
-  identical(self, Tables { ..before, changes: @changes, child_guesses: @child_guesses })
-    and @changes.differs_only_in_bookmarks(before.changes)
-}

@@ -150,8 +150,9 @@ fn Tables.hand_over(edit self, child: Pid, notify: fn(Notice)) {
   if uncollected is some(change) { @tell_parent(child, change, notify) }
 }
 
-// Makes a child the adopter's, or else nobody's. Its change is dropped, and nobody is told.
-fn Tables.change_parent(edit self, child: Pid) {
+// Makes a child the adopter's, or else nobody's. Its change is dropped, and nobody is told. It's
+// inline since a call for each child slows an exit.
+inline fn Tables.change_parent(edit self, child: Pid) {
   spec parent = (old self).parent_of(u32(child))
 
   proved require @mirrors_models() and @has_valid_adopter() and @stops_are_counted()
@@ -162,7 +163,7 @@ fn Tables.change_parent(edit self, child: Pid) {
   }
 
   proof neighbors(@children, u32(child))
-  @changes.discard(child)
+  @drop_change(child)
   @remove_child(child)
   if @adopter == no_process { return }
 

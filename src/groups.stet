@@ -205,7 +205,8 @@ fn Tables.change_group(edit self, pid: Pid, to: GroupId, session: SessionId) {
     @open_group(to, session)
   }
 
-  @changes.rewind(pid, to)
+  // Its parent's waits for the new group mustn't skip a change that it brings there.
+  @rewind_bookmark(pid, to)
   @remove_member(pid)
   @add_member(pid, to)
   if state == :stopped { @move_stop(pid, from, to) }
@@ -314,7 +315,7 @@ fn Tables.forget_group(edit self, id: GroupId) {
 
 fn Tables.add_member(edit self, pid: Pid, group: GroupId) {
   proved require @mirrors_models() and @is_id(u32(pid)) and @is_id(u32(group))
-  proved require @group_of(u32(pid)) == 0 and @changes.passed_by(u32(pid)) != group
+  proved require @group_of(u32(pid)) == 0 and not @has_passed(u32(pid), u32(group))
   claim @mirrors_models() and @members == (old @members).with_first(u32(group), u32(pid))
 
   proof neighbors(@members, u32(group))

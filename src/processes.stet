@@ -185,7 +185,7 @@ pub fn JobControl.reap(edit self, pid: Pid) fails Refusal {
   Process { state, group, .. } = @tables.read_process(pid)
   if state != :exited { fail :not_exited }
 
-  @tables.changes.discard(pid)
+  @tables.drop_change(pid)
   @tables.remove_child(pid)
   @tables.remove_member(pid)
   proof reap_keeps_rules(old @tables, @tables, u32(pid))
@@ -300,11 +300,10 @@ fn Tables.remove_child(edit self, child: Pid) {
     @entries[u32(child)].process
   if parent == no_process { return }
 
-  if next != no_process {
-    @entries[u32(next)].process.previous_sibling = previous
-    if @child_guesses[u32(parent)] == child { @child_guesses[u32(parent)] = next }
-  }
+  // This keeps the parent's waits for a group quick.
+  @bookmark_next_child(parent, child, next)
 
+  if next != no_process { @entries[u32(next)].process.previous_sibling = previous }
   if previous == no_process {
     @entries[u32(parent)].process.first_child = next
   } else {

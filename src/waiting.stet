@@ -74,14 +74,15 @@ pub fn JobControl.wait(
   )
 
   @tables.check_running(caller)
-  if not @tables.has_child(caller, target) { fail :no_such_child }
+  if not @tables.search_for_child(caller, target) { fail :no_such_child }
 
-  found = try @tables.find_change(caller, target, options)
-  if found.change is :exited(_) { @reap(found.child) } else { @tables.changes.discard(found.child) }
+  found = try @tables.search_for_change(caller, target, options)
+  if found.change is :exited(_) { @reap(found.child) } else { @tables.drop_change(found.child) }
   found
 }
 
-fn Tables.has_child(edit self, parent: Pid, target: WaitTarget) -> Bool {
+// Returns whether any child fits. Like the two searches below, it can move the parent's bookmark.
+fn Tables.search_for_child(edit self, parent: Pid, target: WaitTarget) -> Bool {
   proved require @is_valid() and @is_id(u32(parent))
   claim result == any child: u32 { (old self).fits(child, parent, target) }
   claim @mirrors_models() and (result or identical(self, old self))
@@ -89,42 +90,11 @@ fn Tables.has_child(edit self, parent: Pid, target: WaitTarget) -> Bool {
   match target {
     :any_child => @read_process(parent).first_child != no_process
     :child(child) => @is_child_of(child, parent)
-    :group(group) => @has_child_in(parent, group)
+    :group(group) => @search_children(parent, group)
   }
 }
 
-// Two walks take turns. One starts at the first child, and so finds a new one at once. The other
-// goes round from where it last stopped, so a run of waits doesn't keep passing another job's
-// members.
-fn Tables.has_child_in(edit self, parent: Pid, group: GroupId) -> Bool {
-  proved require @mirrors_models() and @is_id(u32(parent))
-  claim result == any other: u32 { (old self).fits(other, parent, :group(group)) }
-  claim @mirrors_models() and (result or identical(self, old self))
-
-  first = @read_process(parent).first_child
-  var child = first, guess = @child_guesses[u32(parent)]
-  while child != no_process {
-    invariant child == no_process or @parent_of(u32(child)) == u32(parent)
-    invariant every other: u32 {
-      if @children.is_before(other, u32(parent), u32(child)) { @group_of(other) != u32(group) }
-    }
-
-    decreases @children.at(u32(child)).rank
-
-    if not @is_child_of(guess, parent) { guess = first }
-    if @read_process(child).group == group or @read_process(guess).group == group {
-      @child_guesses[u32(parent)] = guess
-      return true
-    }
-
-    child = @read_process(child).next_sibling
-    guess = @read_process(guess).next_sibling
-  }
-
-  false
-}
-
-fn Tables.find_change(
+fn Tables.search_for_change(
   edit self,
   parent: Pid,
   target: WaitTarget,
@@ -143,13 +113,15 @@ fn Tables.find_change(
   for kind in 0..kind_count {
     invariant @has_none_below(kind, parent, target, options)
 
-    if options.asks_for(kind) and @find_oldest(parent, target, kind) is some(found) { return found }
+    if options.asks_for(kind) and @search_for_oldest(parent, target, kind) is some(found) {
+      return found
+    }
   }
 
   none
 }
 
-fn Tables.find_oldest(edit self, parent: Pid, target: WaitTarget, kind: Kind) -> Collected? {
+fn Tables.search_for_oldest(edit self, parent: Pid, target: WaitTarget, kind: Kind) -> Collected? {
   proved require @can_search(parent, target)
   claim @can_search(parent, target) and @has_only_searched(old self)
   claim if result is some(found) {
@@ -161,50 +133,15 @@ fn Tables.find_oldest(edit self, parent: Pid, target: WaitTarget, kind: Kind) ->
   child = match target {
     :any_child => @changes.oldest(parent, kind)
     :child(pid) => pid
-    :group(group) => @oldest_in(parent, kind, group)
+    :group(group) => @search_queue(parent, kind, group)
   }
 
   change = try @changes.get(child)
   if change.kind() == kind { Collected { child, change } } else { none }
 }
 
-// The first child in a parent's queue that's in this group, or no_process.
-fn Tables.oldest_in(edit self, parent: Pid, kind: Kind, group: GroupId) -> Pid {
-  proved require @mirrors_models() and @is_id(u32(parent)) and group != no_group
-  claim @mirrors_models() and @has_only_searched(old self)
-  claim u32(result) < @entries.size
-  claim result == no_process
-    or (@changes.at(u32(result)).is_in(parent, kind) and @group_of(u32(result)) == u32(group))
-
-  claim every other: u32 {
-    if @changes.at(other).is_in(parent, kind) and @group_of(other) == u32(group) {
-      @is_no_newer(result, other)
-    }
-  }
-
-  var child = @changes.first_unpassed(parent, kind, group)
-  while child != no_process and @read_process(child).group != group {
-    invariant @mirrors_models() and @has_only_searched(old self)
-    invariant child == no_process or @changes.at(u32(child)).is_in(parent, kind)
-
-    // The queue is in order, so the walk hasn't passed any child that's in the group.
-    invariant every other: u32 {
-      if @changes.at(other).is_in(parent, kind) and @group_of(other) == u32(group) {
-        @is_no_newer(child, other)
-      }
-    }
-
-    decreases if child == no_process { 0 } else { @changes.now() - @changes.at(u32(child)).time }
-
-    @changes.pass(child, group)
-    child = @changes.next(child)
-  }
-
-  child
-}
-
-// Gives a child's parent a change to collect, and a SIGCHLD. A parent that's in the middle of its
-// own exit gets no signal.
+// Gives a child's parent a change to collect, in place of any earlier one, and a SIGCHLD. A parent
+// that's in the middle of its own exit gets no signal.
 fn Tables.tell_parent(edit self, child: Pid, change: ChildChange, notify: fn(Notice)) {
   proved require @can_signal() and @is_id(u32(child))
   claim @can_signal() and @has_only_reported(old self)
@@ -212,6 +149,7 @@ fn Tables.tell_parent(edit self, child: Pid, change: ChildChange, notify: fn(Not
 
   parent = @read_process(child).parent
   if parent == no_process { return }
+  @drop_change(child)
   @changes.post(child, parent, change)
   _ = @deliver(parent, :child_changed, about: child, notify)
 }
