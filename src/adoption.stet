@@ -79,7 +79,7 @@ fn Tables.give_up(edit self, child: Pid, notify: fn(Notice)) {
 
   proof before_giving_up(self, u32(child))
   process = @read_process(child)
-  was_counted = process.can_be_looked_after() and @looks_after(@parent_group(child), process.group)
+  was_counted = @has_outside_parent(process, @parent_group(child))
   uncollected = @changes.get(child)
   @change_parent(child)
   spec handed = self

@@ -7,20 +7,23 @@
 
 part of jobcontrol
 
-// Whether a parent in the first group is an outside parent to a child in the second. A missing
+// Whether a process counts as having an outside parent, if its parent is in this group. A missing
 // parent is in no_group, whose session matches no other.
-fn Tables.looks_after(self, parent_group: GroupId, child_group: GroupId) -> Bool {
+fn Tables.has_outside_parent(self, process: Process, parent_group: GroupId) -> Bool {
   proved require @mirrors_models()
     and u32(parent_group) < @entries.size
-    and @is_id(u32(child_group))
-  claim result == (@counted_in(u32(child_group), u32(parent_group)) != 0)
+    and u32(process.group) < @entries.size
+  proved require process.state == :exited or process.group != no_group
+  claim result
+    == (process.state != :exited
+      and not process.is_adopted
+      and @counted_in(u32(process.group), u32(parent_group)) != 0)
 
-  parent_group != child_group
-    and @read_group(parent_group).session == @read_group(child_group).session
+  process.state != :exited
+    and not process.is_adopted
+    and parent_group != process.group
+    and @read_group(parent_group).session == @read_group(process.group).session
 }
-
-// Whether its parent would count as an outside parent, if their groups allowed it.
-fn Process.can_be_looked_after(self) -> Bool { @state != :exited and not @is_adopted }
 
 fn Tables.parent_group(self, pid: Pid) -> GroupId {
   proved require @mirrors_models() and @is_id(u32(pid))
@@ -46,9 +49,10 @@ fn Tables.count_exit(edit self, pid: Pid, notify: fn(Notice)) {
       }
   }
 
-  Process { group, is_adopted, .. } = @read_process(pid)
-  if not is_adopted and @looks_after(@parent_group(pid), group) {
-    @lose_outside_parent(pid, group, notify)
+  // The counts still have the process as alive.
+  alive = Process { ..@read_process(pid), state: :running }
+  if @has_outside_parent(alive, @parent_group(pid)) {
+    @lose_outside_parent(pid, alive.group, notify)
   }
 
   proof before_any_child(old self, self, pid)
@@ -65,7 +69,7 @@ fn Tables.count_exit(edit self, pid: Pid, notify: fn(Notice)) {
     spec before = self
     proof before_child_is_uncounted(old self, self, pid, child)
     process = @read_process(child)
-    if process.can_be_looked_after() and @looks_after(group, process.group) {
+    if @has_outside_parent(process, alive.group) {
       @lose_outside_parent(child, process.group, notify)
     }
 
@@ -118,17 +122,19 @@ fn Tables.count_own_move(edit self, pid: Pid, from: GroupId, to: GroupId) -> Boo
   claim @has_counted_move_up_to(old self, pid, to, Pid(u32(@children.at(u32(pid)).first)))
   claim result == ((old @looked_after).at(u32(pid)) != 0)
 
-  is_adopted = @read_process(pid).is_adopted
+  process = @read_process(pid)
   parent_group = @parent_group(pid)
+  was_counted = @has_outside_parent(Process { ..process, group: from }, parent_group)
+  is_counted = @has_outside_parent(process, parent_group)
   @set_count_aside(pid)
   proof has_room(@looked_after, u32(pid), 0, u32(to))
-  if not is_adopted and @looks_after(parent_group, to) { @gain_outside_parent(pid, to) }
+  if is_counted { @gain_outside_parent(pid, to) }
   proof {
     quiet_step(old self, self)
     start_walk(@children, u32(pid))
   }
 
-  not is_adopted and @looks_after(parent_group, from)
+  was_counted
 }
 
 fn Tables.recount_child(edit self, child: Pid, from: GroupId, to: GroupId, notify: fn(Notice)) {
@@ -142,8 +148,8 @@ fn Tables.recount_child(edit self, child: Pid, from: GroupId, to: GroupId, notif
 
   process = @read_process(child)
   group = process.group
-  was_counted = process.can_be_looked_after() and @looks_after(from, group)
-  is_counted = process.can_be_looked_after() and @looks_after(to, group)
+  was_counted = @has_outside_parent(process, from)
+  is_counted = @has_outside_parent(process, to)
   if was_counted and not is_counted {
     @lose_outside_parent(child, group, notify)
   } else {
