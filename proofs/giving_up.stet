@@ -20,8 +20,8 @@ spec fn Tables.has_changed_parent(self, before: Tables, child: u32) -> Bool {
     }
 }
 
-// What the whole call does to the changes.
-spec fn Tables.has_reported_giving_up(self, before: Tables, child: u32) -> Bool {
+// What hand_over does to the changes.
+spec fn Tables.has_reported_handover(self, before: Tables, child: u32) -> Bool {
   opaque
   every other: u32 {
     if @parent_of(other) != 0 and @has_stopped_or_resumed(before, other) {
@@ -38,14 +38,9 @@ proof fn before_giving_up(tables: Tables, child: u32) {
     and tables.looked_after.at(child) == tables.due_in(child)
 }
 
-proof fn giving_up_hangs_up(
-  start: Tables,
-  handed: Tables,
-  counted: Tables,
-  end: Tables,
-  child: u32,
-) {
-  require handed.can_signal(), counted.has_uncounted(handed, child), end.has_only_reported(counted)
+proof fn handover_hangs_up(start: Tables, handed: Tables, counted: Tables, end: Tables) {
+  require identical(counted, handed) or counted.has_hung_up(handed, 0)
+  require handed.can_signal(), end.has_only_reported(counted)
   require handed.notices == start.notices,
     handed.stopped == start.stopped,
     handed.looked_after == start.looked_after
@@ -56,7 +51,7 @@ proof fn giving_up_hangs_up(
   claim end.has_sent_hangups(start, 0) and counted.has_hung_up(handed, 0)
 }
 
-proof fn giving_up_is_reported(
+proof fn handover_is_reported(
   start: Tables,
   handed: Tables,
   counted: Tables,
@@ -65,9 +60,7 @@ proof fn giving_up_is_reported(
 ) {
   spec was = start.changes.at(child)
 
-  require start.changes_are_true(),
-    start.parent_of(child) != 0,
-    handed.has_changed_parent(start, child)
+  require start.parent_of(child) != 0, handed.has_changed_parent(start, child)
   require handed.notices == start.notices, handed.stopped == start.stopped
   require counted.has_hung_up(handed, 0),
     counted.children == handed.children,
@@ -83,8 +76,15 @@ proof fn giving_up_is_reported(
     identical(end.living, start.living),
     end.stopped == counted.stopped
 
-  claim end.has_reported_giving_up(start, child)
-  claim end.changes_are_true()
+  claim end.has_reported_handover(start, child) and end.changes.now() >= start.changes.now()
+}
+
+proof fn handover_keeps_changes_true(before: Tables, after: Tables, child: u32) {
+  require before.changes_are_true(), before.parent_of(child) != 0
+  require after.has_reported_handover(before, child), identical(after.living, before.living)
+  require every other: u32 { after.has_handed_over(before, other, other == child) }
+
+  claim after.changes_are_true()
 }
 
 proof fn giving_up_keeps_rules(before: Tables, after: Tables, child: u32) {
@@ -113,7 +113,7 @@ proof fn giving_up_keeps_rules(before: Tables, after: Tables, child: u32) {
 
 // Restates the rule on the models in the terms that callers use.
 proof fn giving_up_in_public(before: JobControl, after: JobControl, child: u32) {
-  require after.tables.has_reported_giving_up(before.tables, child)
+  require after.tables.has_reported_handover(before.tables, child)
   require identical(after.tables.living, before.tables.living),
     before.tables.parent_of(child) != 0,
     before.tables.parent_of(child) != u32(after.adopter())

@@ -70,30 +70,17 @@ pub fn JobControl.give_up_child(edit self, caller: Pid, child: Pid, notify: fn(N
   }
 }
 
-// The child changes parents before any hangup, so that its old one never hears of the continue.
 fn Tables.give_up(edit self, child: Pid, notify: fn(Notice)) {
   proved require @may_give_up(u32(child))
   claim @is_valid() and @changes_are_true() and @has_sent_hangups(old self, 0)
   claim every other: u32 { @has_handed_over(old self, other, other == u32(child)) }
-  claim @has_reported_giving_up(old self, u32(child))
+  claim @has_reported_handover(old self, u32(child))
 
   proof before_giving_up(self, u32(child))
-  process = @read_process(child)
-  was_counted = @has_outside_parent(process, @parent_group(child))
-  uncollected = @changes.get(child)
-  @change_parent(child)
-  spec handed = self
-  if was_counted { @lose_outside_parent(child, process.group, notify) }
-  spec counted = self
-
-  // If a hangup resumed the child, the adopter has been told of that newer change instead.
-  if uncollected is some(change) and @changes.get(child) is none {
-    @tell_parent(child, change, notify)
-  }
-
+  is_counted = @has_outside_parent(@read_process(child), @parent_group(child))
+  @hand_over(child, is_counted, notify)
   proof {
-    giving_up_hangs_up(old self, handed, counted, self, u32(child))
-    giving_up_is_reported(old self, handed, counted, self, u32(child))
+    handover_keeps_changes_true(old self, self, u32(child))
     giving_up_keeps_rules(old self, self, u32(child))
   }
 }
@@ -104,7 +91,7 @@ fn Tables.hand_over_children(edit self, parent: Pid, notify: fn(Notice)) {
     and @is_id(u32(parent))
     and @has_valid_adopter()
     and @adopter != parent
-  claim @can_signal() and @has_only_reported(old self)
+  claim @can_signal() and @has_only_reported(old self) and @looked_after == old @looked_after
   claim every other: u32 {
     @has_handed_over(old self, other, (old self).parent_of(other) == u32(parent))
   }
@@ -126,28 +113,59 @@ fn Tables.hand_over_children(edit self, parent: Pid, notify: fn(Notice)) {
     decreases @children.at(u32(child)).rank
 
     proof start_walk(@children, u32(parent))
-    @hand_over(child, notify)
+
+    // count_exit has already taken all these children out of their groups' counts.
+    @hand_over(child, is_counted: false, notify)
     child = @read_process(parent).first_child
   }
 
   proof start_walk(@children, u32(parent))
 }
 
-fn Tables.hand_over(edit self, child: Pid, notify: fn(Notice)) {
+// Gives a child and its uncollected change to the adopter, if there is one. If its group still
+// counts it as having an outside parent, the group loses that parent, and may be hung up.
+fn Tables.hand_over(edit self, child: Pid, is_counted: Bool, notify: fn(Notice)) {
   spec parent = (old self).parent_of(u32(child))
 
   proved require @can_signal() and @has_valid_adopter()
   proved require @parent_of(u32(child)) != 0 and @parent_of(u32(child)) != u32(@adopter)
-  proved require @children.at(@parent_of(u32(child))).first == u32(child)
-  claim @can_signal() and @has_only_reported(old self)
+  proved require if is_counted {
+    0 < @looked_after.at(u32(child)) and @looked_after.at(u32(child)) == @group_of(u32(child))
+  }
+
+  claim @can_signal() and @has_sent_hangups(old self, 0)
   claim every other: u32 { @has_handed_over(old self, other, other == u32(child)) }
-  claim every other: u32 { @has_passed_on_change(old self, other, other == u32(child)) }
-  claim @changes.now() >= (old @changes).now()
-  claim @children.at(@children.at(parent).first).rank < (old @children).at(u32(child)).rank
+  claim @has_reported_handover(old self, u32(child)) and @changes.now() >= (old @changes).now()
+  claim if is_counted {
+    @looked_after == (old @looked_after).with_item(u32(child), 0)
+  } else {
+    @looked_after == old @looked_after and @has_only_reported(old self)
+  }
+
+  claim if (old @children).at(parent).first == u32(child) {
+    @children.at(@children.at(parent).first).rank < (old @children).at(u32(child)).rank
+  }
 
   uncollected = @changes.get(child)
   @change_parent(child)
-  if uncollected is some(change) { @tell_parent(child, change, notify) }
+  spec handed = self
+
+  // The child has left its old parent by now, so that one never hears of a hangup's continue.
+  if is_counted {
+    @lose_outside_parent(child, @read_process(child).group, notify)
+  }
+
+  spec counted = self
+
+  // If a hangup resumed the child, the adopter has been told of that newer change instead.
+  if uncollected is some(change) and @changes.get(child) is none {
+    @tell_parent(child, change, notify)
+  }
+
+  proof {
+    handover_hangs_up(old self, handed, counted, self)
+    handover_is_reported(old self, handed, counted, self, u32(child))
+  }
 }
 
 // Makes a child the adopter's, or else nobody's. Its change is dropped, and nobody is told. It's
