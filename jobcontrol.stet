@@ -15,9 +15,16 @@ import ./src/byte_queue { ByteQueue }
 
 part src/ids, src/processes, src/groups, src/orphans, src/signals, src/terminals, src/input
 part src/changes, src/waiting, src/bookmarks, src/adoption
-part src/terms, src/valid, proofs/mirror, proofs/rules, proofs/hangups
-part proofs/exits, proofs/moves, proofs/queues, proofs/reports, proofs/waits, proofs/giving_up
-part proofs/bookmarks
+
+// What the claims say, and what's true between calls.
+part src/terms, src/valid
+
+// The proofs that calls share, by subject.
+part proofs/mirror, proofs/rules, proofs/counts, proofs/signals, proofs/hangups, proofs/terminals
+part proofs/queues, proofs/bookmarks, proofs/reports, proofs/adoption
+
+// The proofs that only one kind of call needs.
+part proofs/exits, proofs/moves, proofs/waits, proofs/giving_up
 
 // Processes, groups and sessions share one range of numbers, starting at 1. A group or a session
 // has the number of the process that started it.

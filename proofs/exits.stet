@@ -1,6 +1,19 @@
-// The proof that count_exit gets the counts right, and hangs up just the groups that it strands.
+// The proof that an exit gets the counts right, hangs up just the groups that it strands, and tells
+// each parent once.
 
 part of jobcontrol
+
+// The counts are as they were before this process exited.
+spec fn Tables.is_counted_before_exit(self, pid: u32) -> Bool {
+  @group_of(pid) != 0 and not @living.has(pid) and every other: u32 {
+    @looked_after.at(other)
+      == if (other == pid or @living.has(other)) and not @adopted.has(other) {
+        @counted_in(@group_of(other), @group_of(@parent_of(other)))
+      } else {
+        0
+      }
+  }
+}
 
 // The process and its children before this one are no longer counted, and no count has risen.
 spec fn Tables.has_counted_exit_up_to(self, start: Tables, pid: Pid, child: Pid) -> Bool {
@@ -12,15 +25,6 @@ spec fn Tables.has_counted_exit_up_to(self, start: Tables, pid: Pid, child: Pid)
     and every group: u32 {
       group == 0 or @looked_after.count(group) <= start.looked_after.count(group)
     }
-}
-
-// This process, and nobody else, has stopped being counted, if it was.
-spec fn Tables.has_uncounted(self, before: Tables, pid: u32) -> Bool {
-  if before.looked_after.at(pid) == 0 {
-    identical(self, before)
-  } else {
-    @looked_after == before.looked_after.with_item(pid, 0) and @has_hung_up(before, 0)
-  }
 }
 
 proof fn before_any_child(start: Tables, now: Tables, pid: Pid) {
@@ -85,10 +89,73 @@ proof fn after_exit_is_counted(start: Tables, now: Tables, pid: Pid) {
   }
 }
 
-// Whether a process has gone to the adopter, if it's one that should have, or else been left alone.
-spec fn Tables.has_handed_over(self, before: Tables, pid: u32, is_target: Bool) -> Bool {
-  @parent_of(pid) == (if is_target { u32(@adopter) } else { before.parent_of(pid) })
-    and @adopted.has(pid) == (before.adopted.has(pid) or (is_target and @adopter != no_process))
+// What a whole exit does to the changes.
+spec fn Tables.has_reported_exit(self, before: Tables, pid: u32, status: u32) -> Bool {
+  opaque
+  every other: u32 {
+    was = before.changes.at(other)
+    if @parent_of(other) == 0 {
+      @changes.at(other) == Pending {}
+        and reports_in(@notices, other) == reports_in(before.notices, other)
+    } else if other == pid {
+      @has_posted(before, other, :exited(status))
+    } else if @has_stopped_or_resumed(before, other) {
+      @stopped.at(other) == 0 and @has_posted(before, other, :continued)
+    } else if before.parent_of(other) == pid and was.parent != no_process {
+      @has_posted(before, other, was.change)
+    } else {
+      @has_no_news(before, other)
+    }
+  }
+}
+
+proof fn exit_is_reported(
+  start: Tables,
+  counted: Tables,
+  handed: Tables,
+  end: Tables,
+  pid: u32,
+  status: u32,
+) {
+  require start.changes_are_true(), pid != 0, start.parent_of(pid) != pid
+  require counted.has_reported(start),
+    counted.children == start.children,
+    identical(counted.living, start.living.without(pid))
+  require every other: u32 {
+    if counted.has_stopped_or_resumed(start, other) { counted.stopped.at(other) == 0 }
+  }
+
+  require handed.changes.now() >= counted.changes.now(), identical(handed.living, counted.living)
+  require every other: u32 {
+    handed.has_handed_over(counted, other, counted.parent_of(other) == pid)
+  }
+
+  require every other: u32 {
+    handed.has_passed_on_change(counted, other, counted.parent_of(other) == pid)
+  }
+
+  require end.has_posted_only(handed, pid, :exited(status)),
+    end.children == handed.children,
+    identical(end.living, counted.living),
+    end.stopped == counted.stopped
+
+  claim end.has_reported_exit(start, pid, status)
+  claim end.changes_are_true()
+  claim end.parent_of(pid) == 0 or end.has_posted(start, pid, :exited(status))
+}
+
+// These two restate the rules on the models in the terms that callers use.
+proof fn exit_in_public(before: JobControl, after: JobControl, pid: u32, status: u32) {
+  require after.tables.has_reported_exit(before.tables, pid, status)
+  require before.tables.living.has(pid),
+    identical(after.tables.living, before.tables.living.without(pid))
+  require every other: u32 {
+    after.tables.has_handed_over(before.tables, other, before.tables.parent_of(other) == pid)
+  }
+
+  claim after.has_told_parents(before)
+
+  parents_are_alive(after.tables)
 }
 
 proof fn exit_rescues_dependents(

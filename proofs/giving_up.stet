@@ -1,5 +1,4 @@
-// The proof that giving up a child keeps the rules. Its three steps take the tables from `start` to
-// `handed` (the child has its new parent), `counted` (any hangup is done) and `end`.
+// The proof that give_up_child, which is one handover, keeps its claims.
 
 part of jobcontrol
 
@@ -11,104 +10,10 @@ spec fn Tables.may_give_up(self, child: u32) -> Bool {
     and @parent_of(child) != u32(@adopter)
 }
 
-// What change_parent does.
-spec fn Tables.has_changed_parent(self, before: Tables, child: u32) -> Bool {
-  @changes.now() == before.changes.now()
-    and (every other: u32 { @has_handed_over(before, other, other == child) })
-    and every other: u32 {
-      @changes.at(other) == if other == child { Pending {} } else { before.changes.at(other) }
-    }
-}
-
-// What hand_over does to the changes.
-spec fn Tables.has_reported_handover(self, before: Tables, child: u32) -> Bool {
-  opaque
-  every other: u32 {
-    if @parent_of(other) != 0 and @has_stopped_or_resumed(before, other) {
-      @stopped.at(other) == 0 and @has_posted(before, other, :continued)
-    } else {
-      @has_passed_on_change(before, other, other == child)
-    }
-  }
-}
-
 proof fn before_giving_up(tables: Tables, child: u32) {
   require tables.may_give_up(child)
   claim tables.is_id(tables.group_of(child))
     and tables.looked_after.at(child) == tables.due_in(child)
-}
-
-proof fn handover_hangs_up(start: Tables, handed: Tables, counted: Tables, end: Tables) {
-  require identical(counted, handed) or counted.has_hung_up(handed, 0)
-  require handed.can_signal(), end.has_only_reported(counted)
-  require handed.notices == start.notices,
-    handed.stopped == start.stopped,
-    handed.looked_after == start.looked_after
-  require end.members == counted.members,
-    identical(end.living, counted.living),
-    end.looked_after == counted.looked_after
-
-  claim end.has_sent_hangups(start, 0) and counted.has_hung_up(handed, 0)
-}
-
-proof fn handover_is_reported(
-  start: Tables,
-  handed: Tables,
-  counted: Tables,
-  end: Tables,
-  child: u32,
-) {
-  spec was = start.changes.at(child)
-
-  require start.parent_of(child) != 0, handed.has_changed_parent(start, child)
-  require handed.notices == start.notices, handed.stopped == start.stopped
-  require counted.has_hung_up(handed, 0),
-    counted.children == handed.children,
-    identical(counted.living, start.living)
-  require if was.parent != no_process and counted.changes.at(child).parent == no_process {
-    end.has_posted_only(counted, child, was.change)
-  } else {
-    identical(end, counted)
-  }
-
-  require end.children == handed.children,
-    end.adopter == handed.adopter,
-    identical(end.living, start.living),
-    end.stopped == counted.stopped
-
-  claim end.has_reported_handover(start, child) and end.changes.now() >= start.changes.now()
-}
-
-proof fn handover_keeps_changes_true(before: Tables, after: Tables, child: u32) {
-  require before.changes_are_true(), before.parent_of(child) != 0
-  require after.has_reported_handover(before, child), identical(after.living, before.living)
-  require every other: u32 { after.has_handed_over(before, other, other == child) }
-
-  claim after.changes_are_true()
-}
-
-proof fn giving_up_keeps_rules(before: Tables, after: Tables, child: u32) {
-  require before.may_give_up(child), after.can_signal(), after.adopter == before.adopter
-  require after.members == before.members,
-    after.sessions == before.sessions,
-    after.free_ids == before.free_ids,
-    identical(after.living, before.living),
-    identical(after.terminals, before.terminals)
-  require every other: u32 { after.has_handed_over(before, other, other == child) }
-  require every other: u32 {
-    after.looked_after.at(other) == if other == child { 0 } else { before.looked_after.at(other) }
-  }
-
-  claim after.is_valid_until_closed(0)
-  claim every number: u32 { after.is_free_if_unused(number) }
-  claim after.parents_are_counted()
-
-  all_have_sessions(before)
-  prove every number: u32 {
-    after.living.has(number) or after.children.at(number).first == 0
-  } by {
-    if number != 0 { start_walk(after.children, number) }
-  }
 }
 
 // Restates the rule on the models in the terms that callers use.
@@ -125,19 +30,4 @@ proof fn giving_up_in_public(before: JobControl, after: JobControl, child: u32) 
   claim after.adopter() != no_process or after.uncollected(Pid(child)) is none
 
   parents_are_alive(before.tables)
-}
-
-proof fn strangers_stay_apart(before: JobControl, after: JobControl) {
-  about after.has_kept_strangers_apart(before)
-
-  require after.has_told_parents(before) or after.tables.notices == before.tables.notices
-  require every child: u32 {
-    parent = after.tables.parent_of(child)
-    before.tables.group_of(child) == 0
-      or parent == 0
-      or parent == before.tables.parent_of(child)
-      or parent == u32(after.adopter())
-  }
-
-  claim after.has_kept_strangers_apart(before)
 }

@@ -1,6 +1,20 @@
-// The proof that count_move gets the counts right, and hangs up just the groups that it strands.
+// The proof that a move gets the counts right, and hangs up just the groups that it strands.
 
 part of jobcontrol
+
+// A process may start a session of its own. Otherwise it stays in the one that it's in, and can't
+// be its leader.
+spec fn Tables.may_move(self, pid: Int, to: Int, session: Int) -> Bool {
+  from = @group_of(pid)
+  stays = session == @sessions.at(from) and session != pid
+  from != 0
+    and to != from
+    and if @sessions.at(to) == 0 {
+      to == pid and (stays or session == pid)
+    } else {
+      stays and @sessions.at(to) == session
+    }
+}
 
 // The counts are as they were before this process left a group.
 spec fn Tables.is_counted_before_move(self, pid: u32, from: Int) -> Bool {
@@ -64,14 +78,6 @@ spec fn Tables.has_room_for(self, child: u32, parent_group: u32) -> Bool {
     or group == @looked_after.at(child)
     or group == 0
     or @looked_after.count(group) < @entries.size - 1
-}
-
-spec fn Tables.has_same_processes(self, other: Tables) -> Bool {
-  @members == other.members
-    and @children == other.children
-    and @sessions == other.sessions
-    and identical(@living, other.living)
-    and identical(@adopted, other.adopted)
 }
 
 proof fn before_child_is_recounted(
@@ -165,11 +171,7 @@ proof fn after_move_is_counted(
     before.has_counted_move_up_to(start, pid, to, no_process),
     before.has_hung_up(start, 0)
   require now.can_signal(), now.has_same_processes(start)
-  require if before.looked_after.at(0) == 0 {
-    identical(now, before)
-  } else {
-    now.looked_after == before.looked_after.with_item(0, 0) and now.has_hung_up(before, 0)
-  }
+  require now.has_uncounted(before, 0)
 
   claim now.parents_are_counted()
   claim now.has_hung_up(start, 0)

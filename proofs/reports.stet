@@ -49,21 +49,6 @@ spec fn Tables.has_stopped_or_resumed(self, before: Tables, pid: u32) -> Bool {
   @living.has(pid) and (@stopped.at(pid) == 0) != (before.stopped.at(pid) == 0)
 }
 
-// The change that deliver returns is the one that its signal made.
-spec fn Tables.has_delivered(
-  self,
-  before: Tables,
-  pid: u32,
-  signal: Signal,
-  change: Change,
-) -> Bool {
-  @has_stopped_or_resumed(before, pid) == (change != :unchanged)
-    and if change != :unchanged {
-      (@stopped.at(pid) != 0) == (change == :stopped)
-        and signals_in(@notices, pid) == signals_in(before.notices, pid) + [signal]
-    }
-}
-
 // What tell_parent does.
 spec fn Tables.has_posted_only(self, before: Tables, child: u32, change: ChildChange) -> Bool {
   @changes.now() >= before.changes.now() and every pid: u32 {
@@ -105,74 +90,7 @@ proof fn reports_keep_changes_true(before: Tables, after: Tables) {
   claim after.changes_are_true()
 }
 
-// Whether a child's change has gone with it, if it was handed over, or else been left alone.
-spec fn Tables.has_passed_on_change(self, before: Tables, child: u32, is_target: Bool) -> Bool {
-  was = before.changes.at(child)
-  if not is_target { return @has_no_news(before, child) }
-  if @adopter != no_process and was.parent != no_process {
-    return @has_posted(before, child, was.change)
-  }
-
-  @changes.at(child) == Pending {}
-    and reports_in(@notices, child) == reports_in(before.notices, child)
-}
-
-// What a whole exit does to the changes.
-spec fn Tables.has_reported_exit(self, before: Tables, pid: u32, status: u32) -> Bool {
-  opaque
-  every other: u32 {
-    was = before.changes.at(other)
-    if @parent_of(other) == 0 {
-      @changes.at(other) == Pending {}
-        and reports_in(@notices, other) == reports_in(before.notices, other)
-    } else if other == pid {
-      @has_posted(before, other, :exited(status))
-    } else if @has_stopped_or_resumed(before, other) {
-      @stopped.at(other) == 0 and @has_posted(before, other, :continued)
-    } else if before.parent_of(other) == pid and was.parent != no_process {
-      @has_posted(before, other, was.change)
-    } else {
-      @has_no_news(before, other)
-    }
-  }
-}
-
-proof fn exit_is_reported(
-  start: Tables,
-  counted: Tables,
-  handed: Tables,
-  end: Tables,
-  pid: u32,
-  status: u32,
-) {
-  require start.changes_are_true(), pid != 0, start.parent_of(pid) != pid
-  require counted.has_reported(start),
-    counted.children == start.children,
-    identical(counted.living, start.living.without(pid))
-  require every other: u32 {
-    if counted.has_stopped_or_resumed(start, other) { counted.stopped.at(other) == 0 }
-  }
-
-  require handed.changes.now() >= counted.changes.now(), identical(handed.living, counted.living)
-  require every other: u32 {
-    handed.has_handed_over(counted, other, counted.parent_of(other) == pid)
-  }
-
-  require every other: u32 {
-    handed.has_passed_on_change(counted, other, counted.parent_of(other) == pid)
-  }
-
-  require end.has_posted_only(handed, pid, :exited(status)),
-    end.children == handed.children,
-    identical(end.living, counted.living),
-    end.stopped == counted.stopped
-
-  claim end.has_reported_exit(start, pid, status)
-  claim end.changes_are_true()
-  claim end.parent_of(pid) == 0 or end.has_posted(start, pid, :exited(status))
-}
-
-// These two restate the rules on the models in the terms that callers use.
+// Restates the rule on the models in the terms that callers use.
 proof fn reports_in_public(before: JobControl, after: JobControl) {
   about after.has_told_parents(before)
 
@@ -185,23 +103,25 @@ proof fn reports_in_public(before: JobControl, after: JobControl) {
   parents_are_alive(after.tables)
 }
 
-proof fn exit_in_public(before: JobControl, after: JobControl, pid: u32, status: u32) {
-  require after.tables.has_reported_exit(before.tables, pid, status)
-  require before.tables.living.has(pid),
-    identical(after.tables.living, before.tables.living.without(pid))
-  require every other: u32 {
-    after.tables.has_handed_over(before.tables, other, before.tables.parent_of(other) == pid)
-  }
-
-  claim after.has_told_parents(before)
-
-  parents_are_alive(after.tables)
-}
-
 proof fn telling_wakes_parents(before: JobControl, after: JobControl) {
   about after.has_woken_parents(before)
 
   require after.has_told_parents(before)
 
   claim after.has_woken_parents(before)
+}
+
+proof fn strangers_stay_apart(before: JobControl, after: JobControl) {
+  about after.has_kept_strangers_apart(before)
+
+  require after.has_told_parents(before) or after.tables.notices == before.tables.notices
+  require every child: u32 {
+    parent = after.tables.parent_of(child)
+    before.tables.group_of(child) == 0
+      or parent == 0
+      or parent == before.tables.parent_of(child)
+      or parent == u32(after.adopter())
+  }
+
+  claim after.has_kept_strangers_apart(before)
 }

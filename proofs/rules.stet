@@ -36,21 +36,6 @@ proof fn parents_are_alive(tables: Tables) {
   }
 }
 
-spec fn Tables.is_blank_group(self, group: u32) -> Bool {
-  @members.at(group).first == 0 and @stopped.count(group) == 0 and @looked_after.count(group) == 0
-}
-
-// A group with no members counts nobody.
-proof fn counts_nobody(tables: Tables, group: u32) {
-  require tables.mirrors_models(), tables.stops_are_counted(), tables.parents_are_counted()
-  require group != 0, tables.members.at(group).first == 0
-  claim tables.stopped.count(group) == 0 and tables.looked_after.count(group) == 0
-  claim every pid: u32 { tables.group_of(pid) != group }
-
-  emptiness(tables.stopped, group)
-  emptiness(tables.looked_after, group)
-}
-
 // With a parent of 0, this is a spawn.
 proof fn birth_keeps_rules(before: Tables, after: Tables, pid: u32, parent: u32) {
   spec group = if parent == 0 { pid } else { u32(before.group_of(parent)) }
@@ -122,24 +107,6 @@ proof fn birth_keeps_parents(before: JobControl, after: JobControl, child: Pid) 
   }
 
   parents_are_alive(before.tables)
-}
-
-// The counts are as they were before this process exited.
-spec fn Tables.is_counted_before_exit(self, pid: u32) -> Bool {
-  @group_of(pid) != 0 and not @living.has(pid) and every other: u32 {
-    @looked_after.at(other)
-      == if (other == pid or @living.has(other)) and not @adopted.has(other) {
-        @counted_in(@group_of(other), @group_of(@parent_of(other)))
-      } else {
-        0
-      }
-  }
-}
-
-spec fn Tables.has_freed_terminal(self, before: Tables, session: SessionId) -> Bool {
-  @terminals.size == before.terminals.size and every id, was in before.terminals {
-    if was.session == session { @terminals[id].is_free() } else { identical(@terminals[id], was) }
-  }
 }
 
 proof fn exit_keeps_rules(before: Tables, after: Tables, pid: u32) {
@@ -226,20 +193,6 @@ proof fn reap_keeps_rules(before: Tables, after: Tables, pid: u32) {
   }
 }
 
-// A process may start a session of its own. Otherwise it stays in the one that it's in, and can't
-// be its leader.
-spec fn Tables.may_move(self, pid: Int, to: Int, session: Int) -> Bool {
-  from = @group_of(pid)
-  stays = session == @sessions.at(from) and session != pid
-  from != 0
-    and to != from
-    and if @sessions.at(to) == 0 {
-      to == pid and (stays or session == pid)
-    } else {
-      stays and @sessions.at(to) == session
-    }
-}
-
 proof fn move_keeps_rules(before: Tables, after: Tables, pid: u32, to: u32, session: u32) {
   spec from = u32(before.group_of(pid))
 
@@ -286,15 +239,6 @@ proof fn move_keeps_rules(before: Tables, after: Tables, pid: u32, to: u32, sess
   }
 
   prove after.sessions.count(session) > 0 by { bounds(after.sessions, to, session) }
-}
-
-// Whether the terminals are as they were, except that a group which has ended has no foreground.
-spec fn Tables.keeps_terminals(self, before: Tables) -> Bool {
-  @terminals.size == before.terminals.size and every id, was in before.terminals {
-    identical(@terminals[id], was)
-      or (identical(@terminals[id], Terminal { ..was, foreground: no_group })
-        and @sessions.at(u32(was.foreground)) == 0)
-  }
 }
 
 proof fn close_keeps_rules(before: Tables, after: Tables, group: u32) {
