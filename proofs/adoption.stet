@@ -44,8 +44,8 @@ spec fn Tables.has_reported_handover(self, before: Tables, child: u32) -> Bool {
 }
 
 proof fn handover_hangs_up(start: Tables, handed: Tables, counted: Tables, end: Tables) {
-  require identical(counted, handed) or counted.has_hung_up(handed, 0)
-  require handed.can_signal(), end.has_only_reported(counted)
+  require identical(counted, handed) or counted.has_hung_up_and_reported(handed, 0)
+  require handed.can_signal(), end.keeps_stops_and_signals(counted)
   require handed.notices == start.notices,
     handed.stopped == start.stopped,
     handed.looked_after == start.looked_after
@@ -53,7 +53,7 @@ proof fn handover_hangs_up(start: Tables, handed: Tables, counted: Tables, end: 
     identical(end.living, counted.living),
     end.looked_after == counted.looked_after
 
-  claim end.has_sent_hangups(start, 0) and counted.has_hung_up(handed, 0)
+  claim end.has_sent_hangups(start, 0) and counted.has_hung_up_and_reported(handed, 0)
 }
 
 proof fn handover_is_reported(
@@ -67,7 +67,7 @@ proof fn handover_is_reported(
 
   require start.parent_of(child) != 0, handed.has_changed_parent(start, child)
   require handed.notices == start.notices, handed.stopped == start.stopped
-  require counted.has_hung_up(handed, 0),
+  require counted.has_hung_up_and_reported(handed, 0),
     counted.children == handed.children,
     identical(counted.living, start.living)
   require if was.parent != no_process and counted.changes.at(child).parent == no_process {

@@ -16,7 +16,7 @@ spec fn Tables.has_uncounted(self, before: Tables, pid: u32) -> Bool {
   if before.looked_after.at(pid) == 0 {
     identical(self, before)
   } else {
-    @looked_after == before.looked_after.with_item(pid, 0) and @has_hung_up(before, 0)
+    @looked_after == before.looked_after.with_item(pid, 0) and @has_hung_up_and_reported(before, 0)
   }
 }
 

@@ -31,7 +31,7 @@ proof fn before_any_child(start: Tables, now: Tables, pid: Pid) {
   require start.can_signal(), start.is_counted_before_exit(u32(pid))
   require now.has_uncounted(start, u32(pid))
   claim now.has_counted_exit_up_to(start, pid, Pid(u32(start.children.at(u32(pid)).first)))
-  claim now.has_hung_up(start, 0)
+  claim now.has_hung_up_and_reported(start, 0)
 }
 
 proof fn before_child_is_uncounted(start: Tables, now: Tables, pid: Pid, child: Pid) {
@@ -63,11 +63,11 @@ proof fn after_child_is_uncounted(
   require before.can_signal(),
     before.has_same_processes(start),
     before.has_counted_exit_up_to(start, pid, child),
-    before.has_hung_up(start, 0)
+    before.has_hung_up_and_reported(start, 0)
   require now.can_signal(), now.has_same_processes(start), now.has_uncounted(before, number)
 
   claim now.has_counted_exit_up_to(start, pid, Pid(u32(start.children.at(number).next)))
-  claim now.has_hung_up(start, 0)
+  claim now.has_hung_up_and_reported(start, 0)
 
   walk(start.children, number)
   if before.looked_after.at(number) != 0 { join_steps(start, before, now, 0) }

@@ -2,8 +2,8 @@
 
 part of jobcontrol
 
-// What a call that hangs up groups does, and so does each part of one.
-spec fn Tables.has_hung_up(self, before: Tables, lost_terminal: Int) -> Bool {
+// Whether a step sent just the hangups that were due, and told the parents of any that it resumed.
+spec fn Tables.has_hung_up_and_reported(self, before: Tables, lost_terminal: Int) -> Bool {
   @has_sent_hangups(before, lost_terminal) and @has_reported(before)
 }
 
@@ -42,12 +42,12 @@ proof fn quiet_step(before: Tables, after: Tables) {
   }
 
   require after.mirrors_models()
-  claim after.has_hung_up(before, 0)
+  claim after.has_hung_up_and_reported(before, 0)
 }
 
 // A first step that signals nobody and changes no count makes no difference.
 proof fn same_start(start: Tables, middle: Tables, end: Tables, lost_terminal: u32) {
-  require end.has_hung_up(middle, lost_terminal)
+  require end.has_hung_up_and_reported(middle, lost_terminal)
   require middle.notices == start.notices,
     identical(middle.changes, start.changes),
     middle.looked_after == start.looked_after
@@ -55,12 +55,13 @@ proof fn same_start(start: Tables, middle: Tables, end: Tables, lost_terminal: u
     not end.living.has(pid) or middle.stopped.at(pid) == start.stopped.at(pid)
   }
 
-  claim end.has_hung_up(start, lost_terminal)
+  claim end.has_hung_up_and_reported(start, lost_terminal)
 }
 
 // Two steps make one, unless a count falls to 0 and rises again, or rises from 0 and falls again.
 proof fn join_steps(start: Tables, middle: Tables, end: Tables, lost_terminal: u32) {
-  require middle.has_hung_up(start, lost_terminal), end.has_hung_up(middle, 0)
+  require middle.has_hung_up_and_reported(start, lost_terminal),
+    end.has_hung_up_and_reported(middle, 0)
   require end.can_signal(),
     end.members == middle.members,
     end.children == middle.children,
@@ -73,7 +74,7 @@ proof fn join_steps(start: Tables, middle: Tables, end: Tables, lost_terminal: u
       or (middle.looked_after.count(group) > 0 and end.looked_after.count(group) > 0)
   }
 
-  claim end.has_hung_up(start, lost_terminal)
+  claim end.has_hung_up_and_reported(start, lost_terminal)
 
   join_reports(start, middle, end)
 }
@@ -94,12 +95,12 @@ proof fn lost_parent(start: Tables, middle: Tables, end: Tables, member: u32, gr
     identical(end.living, start.living),
     end.looked_after == middle.looked_after
   require if middle.looked_after.count(group) == 0 and middle.stopped.count(group) > 0 {
-    end.has_hung_up(middle, group)
+    end.has_hung_up_and_reported(middle, group)
   } else {
     identical(end, middle)
   }
 
-  claim end.has_hung_up(start, 0)
+  claim end.has_hung_up_and_reported(start, 0)
 
   emptiness(start.stopped, group)
 }

@@ -130,14 +130,14 @@ proof fn after_child_is_recounted(
   require before.can_signal(),
     before.has_same_processes(start),
     before.has_counted_move_up_to(start, pid, to, child),
-    before.has_hung_up(start, 0)
+    before.has_hung_up_and_reported(start, 0)
   require now.can_signal(),
     now.has_same_processes(start),
     now.has_recounted(before, number, u32(to)),
-    now.has_hung_up(before, 0)
+    now.has_hung_up_and_reported(before, 0)
 
   claim now.has_counted_move_up_to(start, pid, to, Pid(u32(start.children.at(number).next)))
-  claim now.has_hung_up(start, 0)
+  claim now.has_hung_up_and_reported(start, 0)
 
   walk(start.children, number)
   before_child_is_recounted(start, before, pid, from, to, child)
@@ -169,12 +169,12 @@ proof fn after_move_is_counted(
   require before.can_signal(),
     before.has_same_processes(start),
     before.has_counted_move_up_to(start, pid, to, no_process),
-    before.has_hung_up(start, 0)
+    before.has_hung_up_and_reported(start, 0)
   require now.can_signal(), now.has_same_processes(start)
   require now.has_uncounted(before, 0)
 
   claim now.parents_are_counted()
-  claim now.has_hung_up(start, 0)
+  claim now.has_hung_up_and_reported(start, 0)
 
   after_all_children(start, before, pid, from, to)
   if before.looked_after.at(0) != 0 { join_steps(start, before, now, 0) }

@@ -12,8 +12,9 @@ spec fn signals_in(notices: [Sent], pid: Int) -> [Signal] {
     .map(sent => sent.notice.signal)
 }
 
-// Whether a step stopped and resumed nobody, and sent nothing but reports of children's changes.
-spec fn Tables.has_only_reported(self, before: Tables) -> Bool {
+// Whether a step stopped and resumed nobody, and added nothing to signals_in. That leaves out each
+// SIGCHLD that reports a child's change, so this says nothing about those.
+spec fn Tables.keeps_stops_and_signals(self, before: Tables) -> Bool {
   @stopped == before.stopped
     and every pid: u32 { signals_in(@notices, pid) == signals_in(before.notices, pid) }
 }

@@ -91,7 +91,7 @@ fn Tables.hand_over_children(edit self, parent: Pid, notify: fn(Notice)) {
     and @is_id(u32(parent))
     and @has_valid_adopter()
     and @adopter != parent
-  claim @can_signal() and @has_only_reported(old self) and @looked_after == old @looked_after
+  claim @can_signal() and @keeps_stops_and_signals(old self) and @looked_after == old @looked_after
   claim every other: u32 {
     @has_handed_over(old self, other, (old self).parent_of(other) == u32(parent))
   }
@@ -139,7 +139,7 @@ fn Tables.hand_over(edit self, child: Pid, is_counted: Bool, notify: fn(Notice))
   claim if is_counted {
     @looked_after == (old @looked_after).with_item(u32(child), 0)
   } else {
-    @looked_after == old @looked_after and @has_only_reported(old self)
+    @looked_after == old @looked_after and @keeps_stops_and_signals(old self)
   }
 
   claim if (old @children).at(parent).first == u32(child) {

@@ -171,7 +171,7 @@ fn Tables.move(edit self, pid: Pid, to: GroupId, session: SessionId, notify: fn(
       or (@sessions.at(group) == 0 and @members.at(group).first == 0)
   }
 
-  claim @has_hung_up(old self, 0)
+  claim @has_hung_up_and_reported(old self, 0)
 
   Process { state, group: from, .. } = @read_process(pid)
   @change_group(pid, to, session)
@@ -188,7 +188,7 @@ fn Tables.change_group(edit self, pid: Pid, to: GroupId, session: SessionId) {
   proved require @is_valid() and @may_move(u32(pid), u32(to), u32(session))
   claim @is_valid_until_closed(u32((old self).group_of(u32(pid))))
   claim every number: u32 { @is_free_if_unused(number) }
-  claim @has_hung_up(old self, 0)
+  claim @has_hung_up_and_reported(old self, 0)
   claim @stops_are_counted() and @is_counted_before_move(u32(pid), (old self).group_of(u32(pid)))
   claim every other: u32 {
     @group_of(other) == if other == u32(pid) { u32(to) } else { (old self).group_of(other) }

@@ -35,7 +35,7 @@ fn Tables.parent_group(self, pid: Pid) -> GroupId {
 // Updates the counts for a process that has just exited, and still has its children.
 fn Tables.count_exit(edit self, pid: Pid, notify: fn(Notice)) {
   proved require @can_signal() and @is_counted_before_exit(u32(pid))
-  claim @can_signal() and @has_hung_up(old self, 0)
+  claim @can_signal() and @has_hung_up_and_reported(old self, 0)
   claim every group: u32 {
     group == 0 or @looked_after.count(group) <= (old @looked_after).count(group)
   }
@@ -63,7 +63,8 @@ fn Tables.count_exit(edit self, pid: Pid, notify: fn(Notice)) {
     invariant @can_signal() and (child == no_process or @parent_of(u32(child)) == u32(pid))
 
     // Each group that has been stranded so far has been hung up once.
-    invariant @has_counted_exit_up_to(old self, pid, child) and @has_hung_up(old self, 0)
+    invariant @has_counted_exit_up_to(old self, pid, child)
+      and @has_hung_up_and_reported(old self, 0)
     decreases @children.at(u32(child)).rank
 
     spec before = self
@@ -87,7 +88,7 @@ fn Tables.count_exit(edit self, pid: Pid, notify: fn(Notice)) {
 // parent left, and only take from the others.
 fn Tables.count_move(edit self, pid: Pid, from: GroupId, to: GroupId, notify: fn(Notice)) {
   proved require @can_signal() and @has_just_moved(pid, from, to)
-  claim @can_signal() and @parents_are_counted() and @has_hung_up(old self, 0)
+  claim @can_signal() and @parents_are_counted() and @has_hung_up_and_reported(old self, 0)
 
   had_outside_parent = @count_own_move(pid, from, to)
   proof start_walk(@children, u32(pid))
@@ -96,7 +97,8 @@ fn Tables.count_move(edit self, pid: Pid, from: GroupId, to: GroupId, notify: fn
     invariant @can_signal() and (child == no_process or @parent_of(u32(child)) == u32(pid))
 
     // The earlier children are recounted, and each group that this stranded has been hung up once.
-    invariant @has_counted_move_up_to(old self, pid, to, child) and @has_hung_up(old self, 0)
+    invariant @has_counted_move_up_to(old self, pid, to, child)
+      and @has_hung_up_and_reported(old self, 0)
     decreases @children.at(u32(child)).rank
 
     spec before = self
@@ -118,7 +120,7 @@ fn Tables.count_move(edit self, pid: Pid, from: GroupId, to: GroupId, notify: fn
 // Counts a process in its new group, and returns whether its old one still has to lose it.
 fn Tables.count_own_move(edit self, pid: Pid, from: GroupId, to: GroupId) -> Bool {
   proved require @can_signal() and @has_just_moved(pid, from, to)
-  claim @can_signal() and @has_hung_up(old self, 0)
+  claim @can_signal() and @has_hung_up_and_reported(old self, 0)
   claim @has_counted_move_up_to(old self, pid, to, Pid(u32(@children.at(u32(pid)).first)))
   claim result == ((old @looked_after).at(u32(pid)) != 0)
 
@@ -143,7 +145,7 @@ fn Tables.recount_child(edit self, child: Pid, from: GroupId, to: GroupId, notif
   proved require (not @can_be_looked_after(u32(child)) and @looked_after.at(u32(child)) == 0)
     or (@can_be_looked_after(u32(child))
       and @looked_after.at(u32(child)) == @counted_in(@group_of(u32(child)), u32(from)))
-  claim @can_signal() and @has_hung_up(old self, 0)
+  claim @can_signal() and @has_hung_up_and_reported(old self, 0)
   claim @has_recounted(old self, u32(child), u32(to))
 
   process = @read_process(child)
@@ -189,7 +191,7 @@ fn Tables.lose_outside_parent(edit self, member: Pid, id: GroupId, notify: fn(No
     and u32(member) < @entries.size
     and @looked_after.at(u32(member)) == u32(id)
   claim @can_signal() and @looked_after == (old @looked_after).with_item(u32(member), 0)
-  claim @has_hung_up(old self, 0)
+  claim @has_hung_up_and_reported(old self, 0)
 
   @uncount_outside_parent(member, id)
   spec uncounted = self
@@ -212,7 +214,7 @@ fn Tables.uncount_outside_parent(edit self, _member: Pid, group: GroupId) {
 // Every member has its hangup before any of them runs again.
 fn Tables.hang_up_group(edit self, group: GroupId, notify: fn(Notice)) {
   proved require @can_signal() and @is_id(u32(group))
-  claim @can_signal() and @has_hung_up(old self, u32(group))
+  claim @can_signal() and @has_hung_up_and_reported(old self, u32(group))
 
   @send_to_group(group, :hangup, notify)
   @send_to_group(group, :resume, notify)

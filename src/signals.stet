@@ -104,7 +104,7 @@ fn Tables.deliver(edit self, pid: Pid, signal: Signal, about: Pid, notify: fn(No
     every other: u32 { @has_sent(old self, other, signal, other == u32(pid)) }
   }
 
-  claim if about != no_process and signal == :child_changed { @has_only_reported(old self) }
+  claim if about != no_process and signal == :child_changed { @keeps_stops_and_signals(old self) }
   claim if about == no_process { @has_delivered(old self, u32(pid), signal, result) }
   claim if about == no_process or signal == :child_changed {
     every child: u32 {

@@ -294,7 +294,8 @@ fn Tables.release_terminal(edit self, session: SessionId, notify: fn(Notice)) {
   proved require @can_signal() and @is_id(u32(session))
   proved require every terminal in @terminals { u32(terminal.foreground) < @entries.size }
   claim @has_freed_terminal(old self, session)
-  claim @can_signal() and @has_hung_up(old self, u32((old self).foreground_of(session)))
+  claim @can_signal()
+    and @has_hung_up_and_reported(old self, u32((old self).foreground_of(session)))
 
   foreground = @free_terminal(session)
   if foreground != no_group { @hang_up_group(foreground, notify) }

@@ -144,7 +144,7 @@ fn Tables.search_for_oldest(edit self, parent: Pid, target: WaitTarget, kind: Ki
 // that's in the middle of its own exit gets no signal.
 fn Tables.tell_parent(edit self, child: Pid, change: ChildChange, notify: fn(Notice)) {
   proved require @can_signal() and @is_id(u32(child))
-  claim @can_signal() and @has_only_reported(old self)
+  claim @can_signal() and @keeps_stops_and_signals(old self)
   claim @has_posted_only(old self, u32(child), change)
 
   parent = @read_process(child).parent
