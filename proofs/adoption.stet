@@ -91,27 +91,3 @@ proof fn handover_keeps_changes_true(before: Tables, after: Tables, child: u32) 
 
   claim after.changes_are_true()
 }
-
-proof fn giving_up_keeps_rules(before: Tables, after: Tables, child: u32) {
-  require before.may_give_up(child), after.can_signal(), after.adopter == before.adopter
-  require after.members == before.members,
-    after.sessions == before.sessions,
-    after.free_ids == before.free_ids,
-    identical(after.living, before.living),
-    identical(after.terminals, before.terminals)
-  require every other: u32 { after.has_handed_over(before, other, other == child) }
-  require every other: u32 {
-    after.looked_after.at(other) == if other == child { 0 } else { before.looked_after.at(other) }
-  }
-
-  claim after.is_valid_until_closed(0)
-  claim every number: u32 { after.is_free_if_unused(number) }
-  claim after.parents_are_counted()
-
-  all_have_sessions(before)
-  prove every number: u32 {
-    after.living.has(number) or after.children.at(number).first == 0
-  } by {
-    if number != 0 { start_walk(after.children, number) }
-  }
-}

@@ -109,29 +109,31 @@ proof fn birth_keeps_parents(before: JobControl, after: JobControl, child: Pid) 
   parents_are_alive(before.tables)
 }
 
-proof fn exit_keeps_rules(before: Tables, after: Tables, pid: u32) {
-  require before.is_valid(), before.living.has(pid), after.can_signal()
+// In an exit, this process ends and its children are handed over. Otherwise it's given up, and is
+// itself handed over.
+proof fn handover_keeps_rules(before: Tables, after: Tables, pid: u32, is_exit: Bool) {
+  require before.is_valid(), before.group_of(pid) != 0
+  require after.can_signal(), after.has_valid_adopter()
   require after.members == before.members,
     after.sessions == before.sessions,
     after.free_ids == before.free_ids
-  require identical(after.living, before.living.without(pid)), after.has_valid_adopter()
-  require every other: u32 {
-    after.has_handed_over(before, other, before.parent_of(other) == pid)
+  require if is_exit {
+    identical(after.living, before.living.without(pid))
+  } else {
+    identical(after.living, before.living) and before.parent_of(pid) != 0
   }
 
-  require if before.sessions.at(before.group_of(pid)) == pid {
+  require if is_exit and before.sessions.at(before.group_of(pid)) == pid {
     after.has_freed_terminal(before, SessionId(pid))
   } else {
     identical(after.terminals, before.terminals)
   }
 
   require every other: u32 {
-    after.looked_after.at(other)
-      == if other == pid or before.parent_of(other) == pid {
-        0
-      } else {
-        before.looked_after.at(other)
-      }
+    is_handed = if is_exit { before.parent_of(other) == pid } else { other == pid }
+    after.has_handed_over(before, other, is_handed)
+      and after.looked_after.at(other)
+        == if is_handed or other == pid { 0 } else { before.looked_after.at(other) }
   }
 
   claim after.is_valid_until_closed(0)

@@ -81,7 +81,7 @@ fn Tables.give_up(edit self, child: Pid, notify: fn(Notice)) {
   @hand_over(child, is_counted, notify)
   proof {
     handover_keeps_changes_true(old self, self, u32(child))
-    giving_up_keeps_rules(old self, self, u32(child))
+    handover_keeps_rules(old self, self, u32(child), is_exit: false)
   }
 }
 

@@ -163,7 +163,7 @@ pub fn JobControl.exit(edit self, pid: Pid, notify: fn(Notice), status: u32 = 0)
   spec handed = @tables
   @tables.tell_parent(pid, :exited(status), notify)
   proof {
-    exit_keeps_rules(old @tables, @tables, u32(pid))
+    handover_keeps_rules(old @tables, @tables, u32(pid), is_exit: true)
     join_steps(old @tables, released, counted, u32(lost_terminal))
     parents_are_alive(old @tables)
     exit_is_reported(old @tables, counted, handed, @tables, u32(pid), status)
