@@ -133,7 +133,7 @@ test/scale.stet and test/collecting.stet time these with a million ids, which ta
 
 ## What's proved
 These hold after any sequence of calls, with any arguments. The claims are on `JobControl` and its
-methods, and in proved.stet. src/terms.stet defines their terms, and src/valid.stet says what's true
+methods, and in proved.stet. src/terms/ defines their terms, and src/valid.stet says what's true
 between calls.
 
 An *outside parent* is a member's parent that's in another group of the same session, and a group

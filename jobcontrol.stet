@@ -16,8 +16,14 @@ import ./src/byte_queue { ByteQueue }
 part src/ids, src/processes, src/groups, src/orphans, src/signals, src/terminals, src/input
 part src/changes, src/waiting, src/bookmarks, src/adoption
 
-// What the claims say, and what's true between calls.
-part src/terms, src/valid
+// The terms that the package's claims use, and that an importer's can use too. None of them is
+// compiled. Each reads the real records, apart from those about past notices and times, and its
+// own claim ties it to the proofs' models.
+part src/terms/processes, src/terms/signals, src/terms/orphans, src/terms/terminals
+part src/terms/waiting
+
+// What's true between calls.
+part src/valid
 
 // The proofs that calls share, by subject.
 part proofs/mirror, proofs/rules, proofs/counts, proofs/signals, proofs/hangups, proofs/terminals
