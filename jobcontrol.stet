@@ -96,27 +96,26 @@ type Tables {
   notices: ProofOnly<List<Sent>> = proof_only([]),
 }
 
-// The tables as they are between calls.
+// The tables as they are between calls. A call that a claim leaves out with `except` has claims of
+// its own on that subject.
 pub type JobControl { tables: Tables }
+  // --- The whole system ---
   // The links, counts, free ids and terminals all agree with each other.
   claim @tables.is_valid()
-  // The adopter is alive, and has no parent.
-  claim @tables.has_valid_adopter()
-  // Each uncollected change is still true, and an exit stays until its child is reaped.
-  claim @tables.changes_are_true()
-  // A parent that sleeps until SIGCHLD never misses something to collect.
-  claim every pub method { @has_woken_parents(old self) }
-  // A parent gets each new change, with one SIGCHLD. While the child is its own, only a wait or a
-  // reap takes that change from it.
-  claim every pub method except [wait, reap] { @has_told_parents(old self) }
-  // A process that has given up a child never hears of it again, unless it adopts it.
-  claim every pub method { @has_kept_strangers_apart(old self) }
-  // A group stays in its session for as long as it exists.
+  // No call changes the limits that it was made with.
   claim every pub method {
-    every group: GroupId {
-      was = (old self).group_session(group)
-      was == no_session or @group_session(group) == no_session or @group_session(group) == was
-    }
+    @max_id() == (old self).max_id()
+      and every id: TerminalId { @input_capacity(id) == (old self).input_capacity(id) }
+  }
+  // A refused call changes nothing, and signals nobody.
+  claim every pub method {
+    if fails { identical(self, old self) }
+  }
+
+  // --- Processes and their parents ---
+  // Only an exit ends a process.
+  claim every pub method except [exit] {
+    every pid: Pid { @state(pid) != :exited or (old self).state(pid) == :exited }
   }
   // Unless it's given up, a process keeps its parent until that exits, and then has the adopter, if
   // any. Nothing else makes it an adopted child. Every recount rests on this.
@@ -132,34 +131,48 @@ pub type JobControl { tables: Tables }
         }
     }
   }
-  // No call changes the limits that it was made with.
-  claim every pub method {
-    @max_id() == (old self).max_id()
-      and every id: TerminalId { @input_capacity(id) == (old self).input_capacity(id) }
-  }
-  // The next few claims each list the calls that can do something, and those say more themselves.
-  // No other call puts a process in a group, or takes one out.
+  // The adopter is alive, and has no parent.
+  claim @tables.has_valid_adopter()
+  // The adopter only changes when one is named, or by an exit.
+  claim every pub method except [set_adopter, exit] { @adopter() == (old self).adopter() }
+
+  // --- Waiting ---
+  // Each uncollected change is still true, and an exit stays until its child is reaped.
+  claim @tables.changes_are_true()
+  // A parent gets each new change, with one SIGCHLD. While the child is its own, only a wait or a
+  // reap takes that change from it.
+  claim every pub method except [wait, reap] { @has_told_parents(old self) }
+  // A parent that sleeps until SIGCHLD never misses something to collect.
+  claim every pub method { @has_woken_parents(old self) }
+  // A process that has given up a child never hears of it again, unless it adopts it.
+  claim every pub method { @has_kept_strangers_apart(old self) }
+
+  // --- Groups and sessions ---
+  // A process only joins or leaves a group when it starts, moves or is reaped.
   claim every pub method except [spawn, fork, reap, wait, set_group, start_session] {
     every pid: Pid { @stored_group(pid) == (old self).stored_group(pid) }
   }
-  // No other call ends a process.
-  claim every pub method except [exit] {
-    every pid: Pid { @state(pid) != :exited or (old self).state(pid) == :exited }
+  // A group stays in its session for as long as it exists.
+  claim every pub method {
+    every group: GroupId {
+      was = (old self).group_session(group)
+      was == no_session or @group_session(group) == no_session or @group_session(group) == was
+    }
   }
-  // No other call changes the adopter.
-  claim every pub method except [set_adopter, exit] { @adopter() == (old self).adopter() }
-  // No other call can orphan a group.
+  // Only an exit, a move or giving up a child can orphan a group.
   claim every pub method except [exit, set_group, start_session, give_up_child] {
     every group: GroupId {
       group == no_group
         or @recount_outside_parents(group) == (old self).recount_outside_parents(group)
     }
   }
-  // No other call gives a terminal to a session, or takes it away.
+
+  // --- Terminals ---
+  // A terminal only changes sessions when it's acquired or hung up, or by an exit.
   claim every pub method except [acquire_terminal, hang_up, exit] {
     every id: TerminalId { @owner(id) == (old self).owner(id) }
   }
-  // No other call gives a group the foreground, and it's only lost with the group or the terminal.
+  // Only these calls give a group the foreground. It's only lost with the group or the terminal.
   claim every pub method except [acquire_terminal, set_foreground] {
     every id: TerminalId {
       was = (old self).foreground(id)
@@ -172,21 +185,11 @@ pub type JobControl { tables: Tables }
   claim every pub method {
     every id: TerminalId { @owner(id) == (old self).owner(id) or @unread(id).is_empty() }
   }
-  // No other call adds to the input, or takes any without discarding it all.
-  claim every pub method except [type_in, read] {
-    every id: TerminalId {
-      @unread(id) == (old self).unread(id) or @unread(id).is_empty()
-    }
-  }
-  // No other call discards input while the session keeps its terminal, so typing ahead works.
+  // While a session keeps its terminal, only these calls add or take input, so typing ahead works.
   claim every pub method except [type_in, read, press, discard_input] {
     every id: TerminalId {
       @owner(id) != (old self).owner(id) or @unread(id) == (old self).unread(id)
     }
-  }
-  // A refused call changes nothing, and signals nobody.
-  claim every pub method {
-    if fails { identical(self, old self) }
   }
 
 // Makes an empty system, whose ids run from 1 to max_id. Each terminal holds up to

@@ -149,6 +149,9 @@ pub fn JobControl.press(edit self, id: TerminalId, key: SignalKey, notify: fn(No
   // A key is input too, so the background never gets it.
   claim @has_signaled_only(old self, (old self).foreground(id), key.signal)
 
+  // It adds no input, and discards all of this terminal's.
+  claim @keeps_other_terminals(old self, id) and @unread(id).is_empty()
+
   @tables.check_terminal(id)
   @tables.discard_input(id)
   foreground = @tables.foreground(id)
