@@ -24,7 +24,7 @@ pub fn JobControl.type_in(edit self, id: TerminalId, bytes: [u8]) -> Size fails 
   @tables.check_terminal(id)
 
   // Keeping it would hand it to whoever logs in next.
-  if @tables.terminals[u32(id)].session == no_session { fail :no_session }
+  if @tables.owner(id) == no_session { fail :no_session }
   @tables.terminals[u32(id)].input.push(bytes)
 }
 
@@ -109,7 +109,7 @@ pub fn JobControl.discard_input(
   claim if not is_allowed { @unread(id) == before.unread(id) }
 
   access = @request_change(caller, id, notify)
-  if access == :granted { @tables.discard_input(id) }
+  if access == :granted { @tables.clear_input(id) }
   access
 }
 
@@ -118,4 +118,11 @@ fn Tables.take_input(edit self, id: TerminalId, edit buffer: [u8]) -> Reading {
 
   edit input = @terminals[u32(id)].input
   if input.size == 0 and not buffer.is_empty() { :empty } else { :received(input.pop(edit buffer)) }
+}
+
+// Empties a terminal's input. Any test of who may do that is the caller's job.
+fn Tables.clear_input(edit self, id: TerminalId) {
+  proved require u32(id) < @terminals.size
+
+  @terminals[u32(id)].input.clear()
 }

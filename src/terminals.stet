@@ -68,9 +68,9 @@ pub fn JobControl.acquire_terminal(edit self, caller: Pid, id: TerminalId) fails
   proof has_a_session(@tables, u32(caller))
   session = @tables.session_of(caller)
   if session != caller.own_session() { fail :not_session_leader }
-  if @tables.terminals[u32(id)].session == session { return }
+  if @tables.owner(id) == session { return }
   if @tables.entries[u32(session)].session.terminal is not none { fail :has_terminal }
-  if @tables.terminals[u32(id)].session != no_session { fail :terminal_taken }
+  if @tables.owner(id) != no_session { fail :terminal_taken }
 
   @tables.entries[u32(session)].session.terminal = id
   @tables.terminals[u32(id)].session = session
@@ -93,6 +93,8 @@ pub fn JobControl.set_foreground(
   // Only the terminal's session can choose. From the background, it must ignore or block SIGTTOU.
   claim (succeeds and result == :granted) == (old self).may_set_foreground(caller, id, group)
 
+  // This can't call request_change, since a bad group has to be refused between its two steps:
+  // after a bad caller, and before anyone is signaled.
   @tables.check_user(caller, id)
   if not @tables.has_group(group) { fail :no_such_group }
   if @tables.read_group(group).session != @tables.session_of(caller) { fail :other_session }
@@ -135,9 +137,7 @@ pub fn JobControl.set_stops_writers(
   stops_writers: Bool,
   notify: fn(Notice),
 ) -> Access fails Refusal {
-  @tables.check_user(caller, id)
-  proof has_a_session(@tables, u32(caller))
-  access = @tables.admit(caller, id, notify)
+  access = @request_change(caller, id, notify)
   if access == :granted { @tables.store_stops_writers(id, stops_writers) }
   access
 }
@@ -153,7 +153,7 @@ pub fn JobControl.press(edit self, id: TerminalId, key: SignalKey, notify: fn(No
   claim @keeps_other_terminals(old self, id) and @unread(id).is_empty()
 
   @tables.check_terminal(id)
-  @tables.discard_input(id)
+  @tables.clear_input(id)
   foreground = @tables.foreground(id)
   if foreground != no_group { @tables.send_to_group(foreground, key.signal, notify) }
 }
@@ -206,12 +206,6 @@ fn Tables.stops_writers(self, id: TerminalId) -> Bool {
   proved require u32(id) < @terminals.size
 
   @terminals[u32(id)].stops_writers
-}
-
-fn Tables.discard_input(edit self, id: TerminalId) {
-  proved require u32(id) < @terminals.size
-
-  @terminals[u32(id)].input.clear()
 }
 
 fn Tables.give_foreground(edit self, id: TerminalId, group: GroupId) {
@@ -312,10 +306,10 @@ fn Tables.free_terminal(edit self, session: SessionId) -> GroupId {
   claim result == no_group or any was in old @terminals { was.foreground == result }
 
   id = @entries[u32(session)].session.terminal.take() else return no_group
+  @clear_input(id)
   edit terminal = @terminals[u32(id)]
   terminal.session = no_session
   terminal.stops_writers = false
-  terminal.input.clear()
   replace(edit terminal.foreground, no_group)
 }
 
