@@ -1,12 +1,40 @@
 # jobcontrol
-POSIX-style job control for a small kernel, as a Stet package. It keeps processes in groups and
-sessions, and decides who may use each terminal. It stops a job that reads from the background, and
-hangs up a stopped job when nobody is left to resume it. Parents wait for their children through it,
-and your init can adopt the ones that are left behind or given up.
+This Stet package gives a small kernel POSIX-style job control, which is what lets a shell run several
+programs on one terminal. It decides which of them may use the terminal, stops one that reads out of
+turn, and deals with a stopped one that nobody is left to resume. Parents also wait for their children
+through it.
 
-Add it to a program with `stet add PATH/TO/THIS/FOLDER kernel/jobcontrol`. That runs some of
-its proofs, which can take a minute or two.
+The package only keeps records and makes decisions. Your kernel calls it for each system call or
+terminal event, and then runs, parks and signals the real processes as it's told.
 
+## The words that this page uses
+- A **group** is a set of processes that are signaled together. A shell makes one for each command or
+  pipeline, so it's also called a **job**.
+- A **session** is a set of groups, usually those of one login. The process that started it is its
+  **leader**, and may acquire one terminal for it.
+- The **foreground** is the one group of a session that may read its terminal. The session's other
+  groups are in the **background**.
+- An **outside parent** is a living member's parent that's in another group of the same session, as a
+  shell is to its jobs. A group with none is **orphaned**, since nobody is placed to resume it.
+- To **hang up** a group is to send each living member a SIGHUP (a hangup) and then a SIGCONT (a
+  continue). That happens when a group with a stopped member becomes orphaned.
+- A **notice** tells your kernel to deliver one signal to one process. Its **effect**, in the field
+  `notice.change`, says whether that signal stopped the process, resumed it or did neither.
+- A child's **change** is its latest exit, stop or continue, which its parent **collects** with `wait`.
+- To **reap** a process that has exited is to forget it. Until then it keeps its id and its group.
+- The **adopter** is the process, usually init, that gets each child whose parent exits or gives it up.
+
+## Running it
+Make a project, and add the package to it. Adding it runs some of its proofs, which can take a minute
+or two.
+```sh
+stet new my_kernel tool empty
+cd my_kernel
+stet add PATH/TO/THIS/FOLDER kernel/jobcontrol
+```
+
+Put this in src/main.stet. A shell starts `cat` in the background, `cat` tries to read the terminal,
+and then the shell exits.
 ```stet
 import kernel/jobcontrol { JobControl, Notice, TerminalId }
 
@@ -35,6 +63,8 @@ fn main() {
   jobs.exit(shell, deliver)
 }
 ```
+
+Run it with `stet run src/main.stet`, and it prints this:
 ```text
 SIGTTIN to 2: stopped
 SIGCHLD to 1: unchanged
@@ -42,53 +72,43 @@ cat is in the background
 SIGHUP to 2: unchanged
 SIGCONT to 2: resumed
 ```
+The read stops `cat`, which is process 2, and the shell gets a SIGCHLD. The shell's exit then orphans
+that stopped job, so it's hung up.
 
-demo/main.stet follows a whole login. Build it with `stet build demo/main.stet -o tmp/demo`.
+demo/main.stet follows a whole login. Run it from this package's folder with `stet run demo/main.stet`.
 
 ## The calls
-| Call | Use it for |
+| Call | What it does |
 |-|-|
-| `JobControl.new(max_id, terminal_count, input_capacity)` | Boot. It allocates all the memory that the package will use |
-| `spawn` | A process with no parent, in a new session |
-| `fork`, `exec` | fork and exec |
-| `exit(pid, notify, status)` | exit or a fatal signal. The status is a u32 of your choosing, or 0 if you leave it out |
-| `wait(caller, target, options)` | waitpid, for `:any_child`, `:child(pid)` or `:group(id)`. It returns the child and its change, or none for "nothing yet" |
-| `reap` | Forgetting a process that has exited, when nobody will wait for it |
-| `set_adopter` | Naming your init, which then gets the children of each process that exits |
-| `give_up_child(caller, child, notify)` | A child that its parent will never wait for, in place of forking twice. The adopter gets it at once. If that orphans a job with a stopped member, the job is hung up |
-| `set_group`, `start_session` | setpgid and setsid. In `set_group`, a process of 0 means the caller, and a group of 0 means the one with the moved process's id |
-| `signal_process`, `signal_group` | kill and killpg |
-| `set_actions` | sigaction and sigprocmask, for SIGTSTP, SIGTTIN and SIGTTOU |
-| `acquire_terminal`, `set_foreground` | TIOCSCTTY and tcsetpgrp |
-| `read` | A read from a terminal |
-| `discard_input` | tcflush, for input. Unread input outlasts an exit or a change of foreground, so a shell calls this to drop what was typed for a job, such as a password. It's allowed just when `request_change` is |
-| `request_write`, `request_change`, `set_stops_writers` | The checks before write and tcsetattr, and TOSTOP |
-| `type_in`, `press`, `hang_up` | The driver's input, its ^C, ^\ and ^Z, and a dropped line |
-| `process`, `group`, `terminal`, `each_child`, `each_member` | getpgid, getsid, tcgetpgrp, ps and the like |
+| `JobControl.new(max_id, terminal_count, input_capacity)` | Call this at boot. It allocates all the memory that the package will use. |
+| `spawn` | It starts a process with no parent, in a new session. |
+| `fork`, `exec` | They serve fork and exec. |
+| `exit(pid, notify, status)` | It ends a process, for exit or a fatal signal. The status is a u32 of your choosing, or 0 if you leave it out. |
+| `wait(caller, target, options)` | It serves waitpid, for `:any_child`, `:child(pid)` or `:group(id)`. It returns the child and its change, or none for "nothing yet". |
+| `reap` | It forgets a process that has exited, when nobody will wait for it. |
+| `set_adopter` | It names the adopter. |
+| `give_up_child(caller, child, notify)` | It gives the adopter a child that its parent will never wait for, at once, in place of forking twice. If that orphans a job with a stopped member, the job is hung up, so continue it first if it should survive. |
+| `set_group`, `start_session` | They move a process, as setpgid and setsid do. In `set_group`, a process of 0 means the caller, and a group of 0 means the one with the moved process's id. |
+| `signal_process`, `signal_group` | They serve kill and killpg. |
+| `set_actions` | It serves sigaction and sigprocmask, for SIGTSTP, SIGTTIN and SIGTTOU. |
+| `acquire_terminal`, `set_foreground` | They serve TIOCSCTTY and tcsetpgrp. |
+| `read` | It reads from a terminal. |
+| `discard_input` | It serves tcflush, for input. Unread input is kept when a job exits or loses the foreground, so a shell calls this to drop what was typed for that job, such as a password. It's allowed just when `request_change` is. |
+| `request_write`, `request_change` | They make the checks that come before write and tcsetattr. |
+| `set_stops_writers` | It sets or clears TOSTOP, which stops a job that writes from the background. |
+| `type_in`, `press`, `hang_up` | Your driver calls these for input, for the signal keys ^C, ^\ and ^Z, and for a dropped line. |
+| `process`, `group`, `terminal`, `each_child`, `each_member` | They describe things, for getpgid, getsid, tcgetpgrp, ps and the like. |
 
 A call that's refused fails with a `Refusal`, whose `errno` names the nearest POSIX error. NOTES.md
-has the finer rules, and the places where they differ from POSIX.
+has the finer rules, and the other places where they differ from POSIX.
 
 ## What your kernel does
 - **Deliver the notices.** A call that can signal takes a function, and passes it a `Notice` for
-  each process. Its `change` says whether to park or wake that process. The function can't call back
+  each signal. Park or wake the process as the notice's effect says. The function can't call back
   into the package, so if a signal is fatal, call `exit` afterward.
 - **Keep blocked signals pending.** Say `:block` in `set_actions` while a process blocks a stop
-  signal. It then gets a notice that changes nothing. When it unblocks the signal, set its real
-  action and send the signal again, unless a SIGCONT has come since.
-- **Repeat a call that waits.** After `:signaled`, repeat it when the process next runs. After
-  `:empty`, repeat it when there's input, or when the session loses the terminal, which happens in
-  `hang_up` and in its leader's `exit`. If the process is stopped, put that off, as below.
-- **Put a waiting parent to sleep.** `wait` never blocks. After none, park the caller before you
-  release your lock, and repeat the call at its next SIGCHLD notice, even if it ignores or blocks
-  that signal. A move, a `reap` or a `give_up_child` sends that parent no SIGCHLD for the child
-  itself, but changes which children fit, so repeat its wait after those too. If the parent is
-  stopped, put that off, as below.
-- **Put off a stopped process's sleeping call until it resumes.** A stopped process can make no calls,
-  so a repeat would be refused with ESRCH. Check just before each repeat, since a process can be
-  stopped after it's woken, even by the same call. At a notice whose `change` is `:resumed`, repeat
-  its sleeping call whether or not anything came meanwhile. No second SIGCHLD will come, and a reader
-  may now be in the background.
+  signal. It then gets a notice whose effect is `:unchanged`. When it unblocks the signal, set its
+  real action and send the signal again, unless a SIGCONT has come since.
 - **Reap each process that has exited and has no parent,** or its id is never freed. While there's
   no adopter, that includes the children that an `exit` leaves, so list them first with `each_child`.
   The adopter's own exit leaves its children in the same way, and so does `give_up_child` while
@@ -103,6 +123,21 @@ has the finer rules, and the places where they differ from POSIX.
   discipline, and a `JobControl` is a plain value with one owner. Any session's leader can acquire a
   free terminal, even one that was just hung up on it, so check who's asking, or an old login could
   read the next one's password.
+
+### Sleeping and repeating calls
+No call blocks. When one can't finish yet, park the caller before you release your lock, and repeat
+the call later. Its answer says when:
+- **After `:signaled`,** repeat the call when the process next runs.
+- **After a read gives `:empty`,** repeat it when there's input, or when the session loses the
+  terminal, which happens in `hang_up` and in its leader's `exit`.
+- **After a wait gives none,** repeat it at the parent's next SIGCHLD notice, even if it ignores or
+  blocks that signal. Repeat it too when one of its children is moved, reaped or given up. Those send
+  it no SIGCHLD for that child, but alter which children its wait is for.
+
+A stopped process can make no calls, so a repeat would be refused with ESRCH. Check just before each
+repeat, since a process can be stopped after it's woken, even by the same call. If it's stopped, put
+the repeat off. At a notice whose effect is `:resumed`, repeat that process's sleeping call whether or
+not anything came meanwhile. No second SIGCHLD will come, and a reader may now be in the background.
 
 ## Speed
 An exit or a move visits the process's own children, and the members of any group that it hangs up.
@@ -136,10 +171,7 @@ These hold after any sequence of calls, with any arguments. The claims are on `J
 methods, and in proved.stet. src/terms/ defines their terms, and src/valid.stet says what's true
 between calls.
 
-An *outside parent* is a member's parent that's in another group of the same session, and a group
-with none is *orphaned*. A child's *change* is its latest exit, stop or continue, which its parent
-collects with `wait`. Where a rule says that nobody else is signaled, a parent still gets its SIGCHLD
-for a change.
+Where a rule says that nobody else is signaled, a parent still gets its SIGCHLD for a child's change.
 
 **Counts and orphans**
 - A group's counts of outside parents and of stopped members always match a search of all the
@@ -193,7 +225,8 @@ for a change.
   there's none. Nothing else is written to its buffer.
 - A reader in the background of its own terminal is stopped, if its action for SIGTTIN is `:stop` and
   its group isn't orphaned. A read signals nobody outside a background reader's own group.
-- A signal key never reaches a process outside the foreground group.
+- A signal key never reaches a process outside the foreground group. It discards all of its terminal's
+  unread input.
 - The foreground is always a group of the terminal's own session. Only `acquire_terminal` and
   `set_foreground` give it to a group.
 - `acquire_terminal` never takes a terminal from another session.
@@ -235,7 +268,7 @@ for a change.
   sleeps and repeats calls as this page says. On random calls, it never has a repeat refused for being
   stopped, and never leaves a running process asleep beside input or a change that it could take.
 - **The finer rules:** the rest of what signals do and whom they reach (such as that ^C reaches the
-  whole foreground group, and that ^Z stops it), blocked signals, a notice's `change`, that all of a
+  whole foreground group, and that ^Z stops it), blocked signals, a notice's effect, that all of a
   group's hangups come before its continues, the rules for writes and TOSTOP, when a parent may
   move a child, which refusal most calls give, the order in which ids are reused, and what the calls
   that only describe things report, apart from a group's counts.

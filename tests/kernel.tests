@@ -1,5 +1,5 @@
-// A kernel that sleeps and repeats calls just as README.md's "What your kernel does" says. Keep the
-// two in step. It only knows what the package's answers and notices tell it.
+// A kernel that sleeps and repeats calls just as README.md's section on that says. Keep the two in
+// step. It only knows what the package's answers and notices tell it.
 
 import jobcontrol { JobControl, Notice, Pid, Refusal, TerminalId }
 import ./calls { Answer, Call, make_call }
