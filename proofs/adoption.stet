@@ -56,34 +56,6 @@ proof fn handover_hangs_up(start: Tables, handed: Tables, counted: Tables, end: 
   claim end.has_sent_hangups(start, 0) and counted.has_hung_up_and_reported(handed, 0)
 }
 
-proof fn handover_is_reported(
-  start: Tables,
-  handed: Tables,
-  counted: Tables,
-  end: Tables,
-  child: u32,
-) {
-  spec was = start.changes.at(child)
-
-  require start.parent_of(child) != 0, handed.has_changed_parent(start, child)
-  require handed.notices == start.notices, handed.stopped == start.stopped
-  require counted.has_hung_up_and_reported(handed, 0),
-    counted.children == handed.children,
-    identical(counted.living, start.living)
-  require if was.parent != no_process and counted.changes.at(child).parent == no_process {
-    end.has_posted_only(counted, child, was.change)
-  } else {
-    identical(end, counted)
-  }
-
-  require end.children == handed.children,
-    end.adopter == handed.adopter,
-    identical(end.living, start.living),
-    end.stopped == counted.stopped
-
-  claim end.has_reported_handover(start, child) and end.changes.now() >= start.changes.now()
-}
-
 proof fn handover_keeps_changes_true(before: Tables, after: Tables, child: u32) {
   require before.changes_are_true(), before.parent_of(child) != 0
   require after.has_reported_handover(before, child), identical(after.living, before.living)

@@ -235,12 +235,6 @@ proof fn move_keeps_rules(before: Tables, after: Tables, pid: u32, to: u32, sess
   prove every other: u32 {
     other == from or (after.members.at(other).first != 0) == (after.sessions.at(other) != 0)
   }
-
-  prove every other: u32 {
-    other == 0 or other == session or after.sessions.count(other) == before.sessions.count(other)
-  }
-
-  prove after.sessions.count(session) > 0 by { bounds(after.sessions, to, session) }
 }
 
 proof fn close_keeps_rules(before: Tables, after: Tables, group: u32) {

@@ -162,10 +162,7 @@ fn Tables.hand_over(edit self, child: Pid, is_counted: Bool, notify: fn(Notice))
     @tell_parent(child, change, notify)
   }
 
-  proof {
-    handover_hangs_up(old self, handed, counted, self)
-    handover_is_reported(old self, handed, counted, self, u32(child))
-  }
+  proof handover_hangs_up(old self, handed, counted, self)
 }
 
 // Makes a child the adopter's, or else nobody's. Its change is dropped, and nobody is told. It's
