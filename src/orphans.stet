@@ -127,7 +127,7 @@ fn Tables.count_own_move(edit self, pid: Pid, from: GroupId, to: GroupId) -> Boo
   process = @read_process(pid)
   parent_group = @parent_group(pid)
   was_counted = @has_outside_parent(Process { ..process, group: from }, parent_group)
-  is_counted = @has_outside_parent(process, parent_group)
+  is_counted = @has_outside_parent(Process { ..process, group: to }, parent_group)
   @set_count_aside(pid)
   proof has_room(@looked_after, u32(pid), 0, u32(to))
   if is_counted { @gain_outside_parent(pid, to) }
