@@ -78,8 +78,7 @@ type Tables {
   last_free: Pid = no_process,
   terminals: List<Terminal>,
   changes: Changes,
-  // Indexed by a parent's id.
-  bookmarks: List<Bookmark>,
+  bookmarks: Bookmarks,
   adopter: Pid = no_process,
   // These models are only for the proofs, and hold nothing at run time.
   members: ProofOnly<Lists>,
@@ -209,7 +208,7 @@ pub fn JobControl.new(
     entries: List.filled(Int(max_id) + 1, Entry {}),
     terminals: List.filled(terminal_count, Terminal { input: ByteQueue.new(input_capacity) }),
     changes: Changes.new(max_id),
-    bookmarks: List.filled(Int(max_id) + 1, Bookmark {}),
+    bookmarks: Bookmarks.new(max_id),
     members: proof_only(Lists.empty(max_id + 1)),
     children: proof_only(Lists.empty(max_id + 1)),
     free_ids: proof_only(Lists.empty(max_id + 1)),

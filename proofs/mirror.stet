@@ -22,9 +22,10 @@ spec fn Tables.mirrors_models(self) -> Bool {
     and @stopped.at(0) == 0
     and @looked_after.size() == size
     and @changes.size() == size
-    and @bookmarks.size == size
+    and @bookmarks.among_children.size == size
+    and @bookmarks.in_queues.size == size * kind_count
     and @records_mirror_models()
-    and bookmarks_are_true(@bookmarks, @changes, @members)
+    and bookmarks_are_true(@bookmarks.in_queues, @changes, @members)
 }
 
 spec fn Tables.records_mirror_models(self) -> Bool {

@@ -6,18 +6,26 @@
 
 part of jobcontrol
 
-type Bookmark {
-  // Where the search of the parent's children stopped. This only affects speed: it may be any id,
-  // and is tested before it's used. bookmark_next_child keeps it useful.
-  child: Pid = no_process,
-  // How far the search of each of its queues of changes got, indexed by Kind. This affects answers,
-  // since a wait trusts it. drop_change and rewind_bookmark keep it true.
-  passed: [Passed; kind_count] = [Passed {}; kind_count],
+type Bookmarks {
+  // Where the search of each parent's children stopped, indexed by its id. These only affect speed:
+  // one may be any id, and is tested before it's used. bookmark_next_child keeps them useful.
+  among_children: List<Pid>,
+  // How far the search of each queue of changes got, indexed by queue_number. These affect answers,
+  // since a wait trusts them. drop_change and rewind_bookmark keep them true.
+  in_queues: List<Passed>,
 }
 
 // No child from the front of a queue up to `last` is in this group. `last` has to be in that queue,
 // or else be no_process.
 type Passed { group: GroupId = no_group, last: Pid = no_process }
+
+fn Bookmarks.new(max_id: u32) -> Bookmarks {
+  size = Int(max_id) + 1
+  Bookmarks {
+    among_children: List.filled(size, no_process),
+    in_queues: List.filled(size * kind_count, Passed {}),
+  }
+}
 
 // Returns whether a parent has a child in this group, and if so moves its bookmark.
 //
@@ -29,7 +37,7 @@ fn Tables.search_children(edit self, parent: Pid, group: GroupId) -> Bool {
   claim @mirrors_models() and (result or identical(self, old self))
 
   first = @read_process(parent).first_child
-  var child = first, guess = @bookmarks[u32(parent)].child
+  var child = first, guess = @bookmarks.among_children[u32(parent)]
   while child != no_process {
     invariant child == no_process or @parent_of(u32(child)) == u32(parent)
     invariant every other: u32 {
@@ -40,7 +48,7 @@ fn Tables.search_children(edit self, parent: Pid, group: GroupId) -> Bool {
 
     if not @is_child_of(guess, parent) { guess = first }
     if @read_process(child).group == group or @read_process(guess).group == group {
-      @bookmarks[u32(parent)].child = guess
+      @bookmarks.among_children[u32(parent)] = guess
       return true
     }
 
@@ -66,7 +74,7 @@ fn Tables.search_queue(edit self, parent: Pid, kind: Kind, group: GroupId) -> Pi
     }
   }
 
-  passed = @bookmarks[u32(parent)].passed[kind]
+  passed = @bookmarks.in_queues[queue_number(parent, kind)]
   can_carry_on = passed.group == group and passed.last != no_process
   var child = if can_carry_on { @changes.next(passed.last) } else { @changes.oldest(parent, kind) }
   while child != no_process and @read_process(child).group != group {
@@ -82,7 +90,7 @@ fn Tables.search_queue(edit self, parent: Pid, kind: Kind, group: GroupId) -> Pi
 
     decreases if child == no_process { 0 } else { @changes.now() - @changes.at(u32(child)).time }
 
-    @bookmarks[u32(parent)].passed[kind] = Passed { group, last: child }
+    @bookmarks.in_queues[queue_number(parent, kind)] = Passed { group, last: child }
     child = @changes.next(child)
   }
 
@@ -95,8 +103,11 @@ fn Tables.bookmark_next_child(edit self, parent: Pid, child: Pid, next: Pid) {
   proved require @mirrors_models() and @is_id(u32(parent))
   claim @mirrors_models()
 
-  edit bookmark = @bookmarks[u32(parent)]
-  if bookmark.child == child { bookmark.child = next }
+  // After the last child, a search goes back to the first anyway.
+  if next == no_process { return }
+
+  edit bookmark = @bookmarks.among_children[u32(parent)]
+  if bookmark == child { bookmark = next }
 }
 
 // Drops a child's uncollected change, if it has one. A bookmark on it steps back, or else a wait
@@ -109,11 +120,11 @@ fn Tables.drop_change(edit self, child: Pid) {
     other == u32(child) or @changes.at(other) == (old @changes).at(other)
   }
 
-  Slot { parent, change, older, .. } = @changes.slots[u32(child)]
+  Slot { parent, older, .. } = @changes.slots[u32(child)]
   if parent == no_process { return }
 
-  @changes.unlink(child)
-  edit passed = @bookmarks[u32(parent)].passed[change.kind()]
+  queue = @changes.unlink(child)
+  edit passed = @bookmarks.in_queues[queue]
   if passed.last == child { passed.last = older }
 }
 
@@ -126,6 +137,6 @@ fn Tables.rewind_bookmark(edit self, child: Pid, group: GroupId) {
   Slot { parent, change, .. } = @changes.slots[u32(child)]
   if parent == no_process { return }
 
-  edit passed = @bookmarks[u32(parent)].passed[change.kind()]
+  edit passed = @bookmarks.in_queues[queue_number(parent, change.kind())]
   if passed.group == group { passed.last = no_process }
 }

@@ -116,9 +116,13 @@ fn Changes.post(edit self, child: Pid, parent: Pid, change: ChildChange) {
   )
 }
 
-// Takes a child's change out of its queue. Call it through drop_change, for the bookmark's sake.
-fn Changes.unlink(edit self, child: Pid) {
-  proved require @at(u32(child)).parent != no_process
+// Takes a child's change out of its queue, and returns that queue's number. Call it through
+// drop_change, which keeps up the queue's bookmark.
+fn Changes.unlink(edit self, child: Pid) -> Int {
+  spec own = (old self).at(u32(child))
+
+  proved require own.parent != no_process
+  claim result == queue_number(own.parent, own.change.kind()) and u32(own.parent) < @size()
   claim @size() == (old self).size() and @now() == (old self).now()
   claim @at(u32(child)) == Pending {}
   claim every other: u32 { other == u32(child) or @at(other) == (old self).at(other) }
@@ -128,4 +132,5 @@ fn Changes.unlink(edit self, child: Pid) {
   if older == no_process { @queues[queue].oldest = newer } else { @slots[u32(older)].newer = newer }
   if newer == no_process { @queues[queue].newest = older } else { @slots[u32(newer)].older = older }
   @slots[u32(child)].parent = no_process
+  queue
 }

@@ -81,7 +81,7 @@ pub fn JobControl.wait(
   found
 }
 
-// Returns whether any child fits. Like the two searches below, it can move the parent's bookmark.
+// Returns whether any child fits. Like the two searches below, it can move a bookmark.
 fn Tables.search_for_child(edit self, parent: Pid, target: WaitTarget) -> Bool {
   proved require @is_valid() and @is_id(u32(parent))
   claim result == any child: u32 { (old self).fits(child, parent, target) }
